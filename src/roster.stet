@@ -1,0 +1,101 @@
+// What the benefits team loads for one campaign: who works when, and which rooms and presenters are
+// available.
+import error
+import json { Json }
+import ./span { Span }
+
+const max_employees = 10_000
+const max_shifts = 250_000
+const longest_shift = 168h
+
+const id_bytes = ascii_set_where(c => c is 'a'..='z' | 'A'..='Z' | '0'..='9' | '-' | '_')
+
+// The team's own name for a campaign, site, room, presenter, department or employee.
+pub type Id = Text
+  where 1 <= it.size <= 64 and it.bytes.all(c => id_bytes.has(c)),
+    "has to be 1 to 64 letters, digits, hyphens or underscores"
+
+// Upper case is refused, so that "ES" can't silently fail to match "es".
+pub type Language = Id where it == it.lower_ascii(), "has to be in lower case"
+
+pub type Languages = List<Language> where 1 <= it.size <= 50, "has to list 1 to 50 languages"
+pub type Name = Text where 1 <= it.size <= 200
+pub type Headcount = Int where 0 <= it <= 1_000_000
+pub type Seats = Int where 1 <= it <= 1_000_000
+pub type SessionMinutes = Int where 5 <= it <= 480
+pub type WaitMinutes = Int where 0 <= it <= 43_200
+
+pub type StepMinutes = Int
+  where 5 <= it <= 60 and 60 % it == 0, "has to be 5 or more, and divide 60"
+
+pub data Settings {
+  session_minutes: SessionMinutes = 45,
+  start_every_minutes: StepMinutes = 15,
+  travel_minutes: WaitMinutes = 60,  // A presenter needs this long between two sites.
+  notice_minutes: WaitMinutes = 0,   // Places in a session are fixed this long before it starts.
+}
+
+// A different minimum for part of the campaign, such as a night or a weekend.
+pub data Period { start: Moment, end: Moment, minimum_staff: Headcount }
+  where start < end, "has to end after it starts"
+
+pub data Department {
+  site: Id,
+  minimum_staff: Headcount,
+  max_away: Headcount,  // The most people who may be at briefings at once.
+  periods: List<Period> = [],
+}
+
+pub data Room { site: Id, seats: Seats, available: List<Span> }
+
+pub data Presenter { languages: Languages, sites: List<Id>, available: List<Span> }
+
+pub data Shift { department: Id, start: Moment, end: Moment }
+  where start < end, "has to end after it starts"
+
+pub fn Shift.span(self) -> Span { Span { start: @start, end: @end } }
+
+pub data Employee { name: Name, languages: Languages, deadline: Moment, shifts: List<Shift> }
+pub Employee is Json
+
+pub data Roster {
+  settings: Settings = Settings {},
+  departments: Map<Id, Department> = Map(),
+  rooms: Map<Id, Room> = Map(),
+  presenters: Map<Id, Presenter> = Map(),
+  employees: Map<Id, Employee> = Map(),
+}
+
+pub Roster is Json
+
+// Fails with 400, and names the field, if the roster is too large or its shifts make no sense.
+pub fn Roster.validate(self) {
+  if @employees.size > max_employees {
+    fail error.with_field(error.bad_request("a roster has at most 10,000 employees"), "employees")
+  }
+
+  var shift_count = 0
+  for id, employee in @employees {
+    @validate_shifts(employee.shifts) catch e { fail error.with_field(e, "employees.{id}.shifts") }
+
+    shift_count += employee.shifts.size
+  }
+
+  if shift_count > max_shifts {
+    fail error.with_field(error.bad_request("a roster has at most 250,000 shifts"), "employees")
+  }
+}
+
+fn Roster.validate_shifts(self, shifts: [Shift]) {
+  for shift in shifts {
+    error.check(@departments.has(shift.department), "a shift's department isn't in the roster")
+    error.check(shift.end - shift.start <= longest_shift, "a shift lasts at most a week")
+  }
+
+  // Staffing is counted in shifts, so two at once would count one person twice.
+  var spans = shifts.map(shift => shift.span())
+  spans.sort_by_int(span => span.start.micros())
+  for i in 1..spans.size {
+    error.check(not spans[i - 1].overlaps(spans[i]), "an employee's shifts can't overlap")
+  }
+}

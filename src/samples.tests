@@ -1,0 +1,40 @@
+// Small rosters for tests. Times are hours after the start of a Tuesday, the day after a simulated
+// server starts.
+import ./roster { Department, Employee, Presenter, Room, Roster, Settings, Shift }
+import ./span { Span }
+
+pub fn hour(n: Int) -> Moment { Moment.from_seconds(1_803_945_600) + 1h * n }
+
+pub fn hours(start: Int, end: Int) -> Span { Span { start: hour(start), end: hour(end) } }
+
+pub fn shift(start: Int, end: Int, department: Str = "ward") -> Shift {
+  Shift { department, start: hour(start), end: hour(end) }
+}
+
+pub fn worker(start: Int, end: Int, language: Str = "en", department: Str = "ward") -> Employee {
+  Employee {
+    name: "A. Worker",
+    languages: [language],
+    deadline: hour(72),
+    shifts: [shift(start, end, department)],
+  }
+}
+
+// One site, with two departments, a room of two seats and a presenter who speaks English and
+// Spanish. Sessions last an hour, and start on the hour.
+pub fn clinic(employees: [(Str, Employee)]) -> Roster {
+  var roster = Roster { settings: Settings { session_minutes: 60, start_every_minutes: 60 } }
+  for id in ["ward", "lab"] {
+    roster.departments[id] = Department { site: "north", minimum_staff: 0, max_away: 10 }
+  }
+
+  roster.rooms["oak"] = Room { site: "north", seats: 2, available: [hours(0, 72)] }
+  roster.presenters["pat"] = Presenter {
+    languages: ["en", "es"],
+    sites: ["north"],
+    available: [hours(0, 72)],
+  }
+
+  for (id, employee) in employees { roster.employees[id] = employee }
+  roster
+}
