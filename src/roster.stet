@@ -39,6 +39,8 @@ pub data Settings {
 pub data Period { start: Moment, end: Moment, minimum_staff: Headcount }
   where start < end, "has to end after it starts"
 
+pub fn Period.has(self, at: Moment) -> Bool { @start <= at < @end }
+
 pub data Department {
   site: Id,
   minimum_staff: Headcount,
