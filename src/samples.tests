@@ -1,6 +1,7 @@
 // Small rosters for tests. Times are hours after the start of a Tuesday, the day after a simulated
 // server starts.
 import ./roster { Department, Employee, Presenter, Room, Roster, Settings, Shift }
+import ./schedule { Place, Schedule, Session }
 import ./span { Span }
 
 pub fn hour(n: Int) -> Moment { Moment.from_seconds(1_803_945_600) + 1h * n }
@@ -37,4 +38,19 @@ pub fn clinic(employees: [(Str, Employee)]) -> Roster {
 
   for (id, employee) in employees { roster.employees[id] = employee }
   roster
+}
+
+pub fn session_at(start: Int, language: Str = "en") -> Session {
+  Session { site: "north", room: "oak", presenter: "pat", language, span: hours(start, start + 1) }
+}
+
+// Numbers the sessions from 1, and gives each of their people a provisional place.
+pub fn schedule_of(sessions: [(Session, List<Text>)]) -> Schedule {
+  var schedule = Schedule { next_session_id: sessions.size + 1 }
+  for index, (session, people) in sessions {
+    schedule.sessions[index + 1] = session
+    for id in people { schedule.places[id] = Place { session: index + 1 } }
+  }
+
+  schedule
 }

@@ -1,0 +1,242 @@
+// The checks that a schedule has to pass before it's saved. They share no logic with the code that
+// builds schedules, so a mistake there is refused here.
+//
+// A session that's over can't be undone, so its room, presenter and staffing aren't checked again.
+import ./roster { Employee, Id, Roster, Shift }
+import ./schedule { Schedule, Session }
+import ./span { Span }
+import ./staffing { find_shortage, may_be_away }
+import ./tally { people_at }
+
+// Every place is one that its holder can attend.
+pub fn places_suit(roster: Roster, schedule: Schedule) -> Bool {
+  claim result == every id, place in schedule.places {
+    roster.employees.get(id) is some(employee)
+      and schedule.sessions.get(place.session) is some(session)
+      and is_reachable(roster, employee, session)
+  }
+
+  for id, place in schedule.places {
+    employee = roster.employees.get(id) else return false
+    session = schedule.sessions.get(place.session) else return false
+    if not can_attend(roster, employee, session) { return false }
+  }
+
+  true
+}
+
+spec fn is_reachable(roster: Roster, employee: Employee, session: Session) -> Bool {
+  employee.languages.has(session.language)
+    and session.span.end <= employee.deadline
+    and any shift in employee.shifts {
+      shift.start <= session.span.start
+        and session.span.end <= shift.end
+        and roster.departments.get(shift.department) is some(department)
+        and department.site == session.site
+    }
+}
+
+fn can_attend(roster: Roster, employee: Employee, session: Session) -> Bool {
+  claim result == is_reachable(roster, employee, session)
+
+  if session.span.end > employee.deadline or not employee.languages.has(session.language) {
+    return false
+  }
+
+  employee.shifts.any(shift => {
+    shift.span().contains(session.span)
+      and roster.departments.get(shift.department)?.site == session.site
+  })
+}
+
+// Every session has its room and its presenter, and a seat for each of its places.
+pub fn sessions_are_real(roster: Roster, schedule: Schedule, now: Moment) -> Bool {
+  claim result == every id, session in schedule.sessions {
+    if session.span.end > now {
+      is_hosted(roster, session, schedule.places.values().count(place => place.session == id))
+    }
+  }
+
+  by_session = schedule.places.values().group_by(place => place.session)
+  for id, session in schedule.sessions {
+    if session.span.end <= now { continue }
+    if not can_host(roster, session, by_session.get(id)?.size else 0) { return false }
+  }
+
+  true
+}
+
+spec fn is_hosted(roster: Roster, session: Session, people: Int) -> Bool {
+  room = roster.rooms.get(session.room) else return false
+  presenter = roster.presenters.get(session.presenter) else return false
+  room.site == session.site
+    and people <= room.seats
+    and (any free in room.available {
+      free.start <= session.span.start and session.span.end <= free.end
+    })
+    and presenter.sites.has(session.site)
+    and presenter.languages.has(session.language)
+    and (any free in presenter.available {
+      free.start <= session.span.start and session.span.end <= free.end
+    })
+}
+
+fn can_host(roster: Roster, session: Session, people: Int) -> Bool {
+  claim result == is_hosted(roster, session, people)
+
+  room = roster.rooms.get(session.room) else return false
+  presenter = roster.presenters.get(session.presenter) else return false
+  if room.site != session.site or not presenter.sites.has(session.site) { return false }
+  people <= room.seats
+    and presenter.languages.has(session.language)
+    and room.available.any(free => free.contains(session.span))
+    and presenter.available.any(free => free.contains(session.span))
+}
+
+// No room or presenter is booked twice, and presenters have time to travel between sites.
+pub fn nothing_clashes(roster: Roster, schedule: Schedule, now: Moment) -> Bool {
+  claim result == every a_id, a in schedule.sessions {
+    every b_id, b in schedule.sessions {
+      if a_id != b_id and a.span.end > now and b.span.end > now {
+        can_both_happen(a, b, 1m * roster.settings.travel_minutes)
+      }
+    }
+  }
+
+  travel = 1m * roster.settings.travel_minutes
+  for a_id, a in schedule.sessions {
+    for b_id, b in schedule.sessions {
+      if a_id != b_id and a.span.end > now and b.span.end > now and clash(a, b, travel) {
+        return false
+      }
+    }
+  }
+
+  true
+}
+
+fn clash(a: Session, b: Session, travel: Duration) -> Bool {
+  proved require travel >= 0s
+  claim result != can_both_happen(a, b, travel)
+
+  if a.span.end + travel <= b.span.start or b.span.end + travel <= a.span.start { return false }
+  if a.presenter == b.presenter and a.site != b.site { return true }
+  a.span.overlaps(b.span) and (a.room == b.room or a.presenter == b.presenter)
+}
+
+spec fn can_both_happen(a: Session, b: Session, travel: Duration) -> Bool {
+  are_apart = a.span.end <= b.span.start or b.span.end <= a.span.start
+  has_travel_time = a.span.end + travel <= b.span.start or b.span.end + travel <= a.span.start
+  (are_apart or (a.room != b.room and a.presenter != b.presenter))
+    and (has_travel_time or a.presenter != b.presenter or a.site == b.site)
+}
+
+// From `now` on, no briefing takes a department below its minimum or over its limit.
+pub fn departments_are_staffed(roster: Roster, schedule: Schedule, now: Moment) -> Bool {
+  claim result == every id, department in roster.departments {
+    every at: Moment {
+      if at >= now {
+        may_be_away(department, at, on_shift(roster, id, at), away(roster, schedule, id, at))
+      }
+    }
+  }
+
+  (shifts, absences) = (shifts_by_department(roster), absences_by_department(roster, schedule))
+  for id, department in roster.departments {
+    if find_shortage(department, spans_in(shifts, id), spans_in(absences, id), now) is not none {
+      return false
+    }
+  }
+
+  true
+}
+
+// One or zero, since an employee's shifts don't overlap.
+spec fn shifts_at(shifts: [Shift], department: Str, at: Moment) -> Int {
+  shifts.count(shift => shift.department == department and shift.start <= at < shift.end)
+}
+
+spec fn on_shift(roster: Roster, department: Str, at: Moment) -> Int {
+  roster.employees.entry_list().sum(entry => shifts_at(entry.value.shifts, department, at))
+}
+
+// The same, but zero unless the employee is at a briefing.
+spec fn missed_at(
+  schedule: Schedule,
+  id: Str,
+  shifts: [Shift],
+  department: Str,
+  at: Moment,
+) -> Int {
+  is_at_briefing = schedule.session_of(id) is some(session) and session.span.has(at)
+  if is_at_briefing { shifts_at(shifts, department, at) } else { 0 }
+}
+
+spec fn away(roster: Roster, schedule: Schedule, department: Str, at: Moment) -> Int {
+  roster.employees.entry_list()
+    .sum(entry => missed_at(schedule, entry.key, entry.value.shifts, department, at))
+}
+
+type Groups = Map<Id, List<Span>>
+
+fn spans_in(groups: Groups, department: Str) -> [Span] { groups.get(department) else [] }
+
+fn shifts_by_department(roster: Roster) -> Groups {
+  claim every department: Id, at: Moment {
+    people_at(spans_in(result, department), at) == on_shift(roster, department, at)
+  }
+
+  var groups: Groups = Map()
+  for done in 0..roster.employees.size {
+    invariant every department: Id, at: Moment {
+      people_at(spans_in(groups, department), at) == roster.employees.entry_list()[..done]
+        .sum(entry => shifts_at(entry.value.shifts, department, at))
+    }
+
+    add_shifts(edit groups, roster.employees.value_at(done).shifts, none)
+  }
+
+  groups
+}
+
+fn absences_by_department(roster: Roster, schedule: Schedule) -> Groups {
+  claim every department: Id, at: Moment {
+    people_at(spans_in(result, department), at) == away(roster, schedule, department, at)
+  }
+
+  var groups: Groups = Map()
+  for done in 0..roster.employees.size {
+    invariant every department: Id, at: Moment {
+      people_at(spans_in(groups, department), at) == roster.employees.entry_list()[..done]
+        .sum(entry => missed_at(schedule, entry.key, entry.value.shifts, department, at))
+    }
+
+    (id, employee) = (roster.employees.key_at(done), roster.employees.value_at(done))
+    if schedule.session_of(id) is some(session) {
+      add_shifts(edit groups, employee.shifts, session.span)
+    }
+  }
+
+  groups
+}
+
+// Adds each shift to its department's group, or just the part of it that's `during` a span.
+fn add_shifts(edit groups: Groups, shifts: [Shift], during: Span?) {
+  claim every department: Id, at: Moment {
+    people_at(spans_in(groups, department), at)
+      == people_at(spans_in(old groups, department), at)
+        + if during is some(span) and not span.has(at) {
+          0
+        } else {
+          shifts_at(shifts, department, at)
+        }
+  }
+
+  for shift in shifts {
+    limit = during else shift.span()
+    (start, end) = (max(shift.start, limit.start), min(shift.end, limit.end))
+    if start < end {
+      groups.get_or_insert(shift.department, []).push(Span { start, end })
+    }
+  }
+}
