@@ -1,0 +1,67 @@
+// How many more people a department can spare at each moment, as places are given and taken back.
+import ./roster { Department }
+import ./span { Span }
+
+// A step lasts until the next one. `above_minimum` is for the shifts alone, and may be negative.
+data Step { start: Moment, above_minimum: Int, away: Int = 0 }
+
+// The steps are in order, and there's one in force at every moment of every shift.
+pub type Spare { max_away: Int, steps: List<Step> }
+
+pub fn Spare.of(department: Department, shifts: [Span]) -> Spare {
+  var arrivals = Map<Moment, Int>()
+  for shift in shifts {
+    arrivals.get_or_insert(shift.start, 0) += 1
+    arrivals.get_or_insert(shift.end, 0) -= 1
+  }
+
+  for period in department.periods {
+    for at in [period.start, period.end] { _ = arrivals.get_or_insert(at, 0) }
+  }
+
+  var steps = List<Step>(), on_shift = 0
+  for start in arrivals.keys().sorted() {
+    on_shift += arrivals[start]
+    minimums =
+      department.periods.filter(period => period.has(start)).map(period => period.minimum_staff)
+    steps.push(Step {
+      start,
+      above_minimum: on_shift - (minimums.max() else department.minimum_staff),
+    })
+  }
+
+  Spare { max_away: department.max_away, steps }
+}
+
+// How many more people each rule would let go, for the whole of a span.
+pub data Allowance { by_minimum: Int, by_limit: Int }
+
+pub fn Allowance.people(self) -> Int { min(@by_minimum, @by_limit) }
+
+// Like the methods below, this takes a span that's within one of the department's shifts.
+pub fn Spare.during(self, span: Span) -> Allowance {
+  var allowance = Allowance { by_minimum: Int.max_value(), by_limit: @max_away }
+  for step in @steps[@step_at(span.start)..] {
+    if step.start >= span.end { break }
+    allowance.by_minimum = min(allowance.by_minimum, step.above_minimum - step.away)
+    allowance.by_limit = min(allowance.by_limit, @max_away - step.away)
+  }
+
+  allowance
+}
+
+pub fn Spare.add_away(edit self, span: Span, people: Int) {
+  first = @split_at(span.start)
+  end = @split_at(span.end)
+  for i in first..end { @steps[i].away += people }
+}
+
+fn Spare.step_at(self, at: Moment) -> Int { @steps.partition_point(step => step.start <= at) - 1 }
+
+// Returns the index of a step that starts exactly at `at`.
+fn Spare.split_at(edit self, at: Moment) -> Int {
+  index = @step_at(at)
+  if @steps[index].start == at { return index }
+  @steps.insert(index + 1, Step { ..@steps[index], start: at })
+  index + 1
+}
