@@ -1,0 +1,204 @@
+// A working copy of a campaign's schedule, with the indexes that make it quick to ask who can go
+// where. Here a person is an employee's position in the roster, and likewise for a department.
+import json { Json }
+import ./hosts { Hosts }
+import ./roster { Employee, Id, Roster }
+import ./schedule { Place, Schedule, Session }
+import ./span { Span }
+import ./spare { Spare }
+
+// A session that suits someone's shift, language and deadline, and the department that they'd
+// leave.
+pub data Option { session: Int, department: Int }
+
+pub data Seat { option: Option, is_confirmed: Bool = false }
+
+// Why an option has no place for one more.
+pub type Obstacle = session_full | minimum_staffing | too_many_away
+pub Obstacle is Json
+
+pub data Sitting { id: Int, session: Session, seats: Int, people: List<Int> = [] }
+
+pub type Board {
+  pub readonly roster: Frozen<Roster>,
+  pub readonly now: Moment,
+  // A session that starts before this is closed: nobody is moved in or out.
+  pub readonly opens: Moment,
+  pub readonly sittings: Map<Int, Sitting> = Map(),
+  pub readonly seats: List<Seat?>,              // By person
+  pub readonly spare: List<Spare>,              // By department
+  by_site: Map<Id, List<(Span, Int)>> = Map(),  // Sessions' times and ids, in order of their starts
+  next_session_id: Int,
+}
+
+// Keeps whatever in `saved` still holds with this roster, and drops the rest. Where places compete,
+// those in closed sessions win, and then those that are confirmed.
+pub fn Board.open(roster: Frozen<Roster>, saved: Schedule, now: Moment) -> Board {
+  var board = Board {
+    roster,
+    now,
+    opens: now + 1m * roster.settings.notice_minutes,
+    seats: List.filled(roster.employees.size, none),
+    spare: spare_by_department(roster),
+    next_session_id: saved.next_session_id,
+  }
+
+  var hosts = Hosts.of(roster)
+  for entry in saved.sessions.entry_list().sorted_by(entry => entry.value.span.start) {
+    if entry.value.span.end <= now or hosts.can_hold(entry.value) {
+      hosts.book(entry.value)
+      board.insert(entry.key, entry.value)
+    }
+  }
+
+  var claimed = List<(Int, Seat)>()
+  for id, place in saved.places {
+    person = roster.employees.position(id) else continue
+    option = board.option(person, place.session) else continue
+    claimed.push((person, Seat { option, is_confirmed: place.is_confirmed }))
+  }
+
+  claimed.sort_by(((_, seat)) => (board.is_open(seat.option.session), not seat.is_confirmed))
+  for (person, seat) in claimed {
+    if board.obstacle(seat.option) is none { board.seat(person, seat) }
+  }
+
+  board
+}
+
+fn spare_by_department(roster: Roster) -> List<Spare> {
+  var shifts = List.filled(roster.departments.size, List<Span>())
+  for _, employee in roster.employees {
+    for shift in employee.shifts {
+      shifts[department_index(roster, shift.department)].push(shift.span())
+    }
+  }
+
+  List.filled_by(shifts.size, i => Spare.of(roster.departments.value_at(i), shifts[i]))
+}
+
+fn department_index(roster: Roster, id: Str) -> Int {
+  roster.departments.position(id) else panic("a loaded roster has every shift's department")
+}
+
+pub fn Board.schedule(self) -> Schedule {
+  var schedule = Schedule { next_session_id: @next_session_id }
+  for id, sitting in @sittings { schedule.sessions[id] = sitting.session }
+  for person, seat in @seats {
+    Seat { option, is_confirmed } = seat else continue
+    schedule.places[@roster.employees.key_at(person)] = Place {
+      session: option.session,
+      is_confirmed,
+    }
+  }
+
+  schedule
+}
+
+pub fn Board.employee(self, person: Int) -> read Employee { @roster.employees.value_at(person) }
+
+pub fn Board.is_open(self, session: Int) -> Bool { @sittings[session].session.span.start >= @opens }
+
+// Everyone who has no place, in the roster's order.
+pub fn Board.waiting(self) -> List<Int> {
+  List.filled_by(@seats.size, person => person).filter(person => @seats[person] is none)
+}
+
+// The part of a shift that a session could use: it's past the notice, and before the deadline.
+pub data Window { site: Id, department: Int, span: Span }
+
+pub fn Board.windows(self, person: Int) -> List<Window> {
+  employee = @employee(person)
+  employee.shifts.filter_map(shift => {
+    (start, end) = (max(shift.start, @opens), min(shift.end, employee.deadline))
+    if start >= end { return none }
+    department = department_index(@roster, shift.department)
+    Window {
+      site: @roster.departments.value_at(department).site,
+      department,
+      span: Span { start, end },
+    }
+  })
+}
+
+// The open sessions that suit a person, earliest first, whether or not they have a place free.
+pub fn Board.options(self, person: Int) -> List<Option> {
+  languages = @employee(person).languages
+  var options = List<Option>()
+  for window in @windows(person).sorted_by(window => window.span.start) {
+    for (span, session) in @starting_in(window.site, window.span) {
+      if span.end <= window.span.end and languages.has(@sittings[session].session.language) {
+        options.push(Option { session, department: window.department })
+      }
+    }
+  }
+
+  options
+}
+
+// Returns none unless the session exists and suits the person. It may be closed.
+pub fn Board.option(self, person: Int, session_id: Int) -> Option? {
+  (employee, session) = (@employee(person), (try @sittings.get(session_id)).session)
+  shift = try employee.shifts.first_where(shift => shift.span().contains(session.span))
+  department = department_index(@roster, shift.department)
+  suits = @roster.departments.value_at(department).site == session.site
+    and employee.languages.has(session.language)
+    and session.span.end <= employee.deadline
+  if suits { Option { session: session_id, department } } else { none }
+}
+
+// The times and ids of the sessions that start at a site during a span.
+pub fn Board.starting_in(self, site: Str, during: Span) -> [(Span, Int)] {
+  sessions = @by_site.get(site) else return []
+  first = sessions.partition_point(((span, _)) => span.start < during.start)
+  sessions[first..sessions.partition_point(((span, _)) => span.start < during.end)]
+}
+
+// Returns none if one more person could take this option.
+pub fn Board.obstacle(self, option: Option) -> Obstacle? {
+  sitting = @sittings[option.session]
+  span = @still_to_come(sitting.session.span) else return none
+  if sitting.people.size >= sitting.seats { return :session_full }
+  allowance = @spare[option.department].during(span)
+  if allowance.by_minimum < 1 { return :minimum_staffing }
+  if allowance.by_limit < 1 { return :too_many_away }
+  none
+}
+
+// What's past can't be changed, so it isn't held to the limits on seats and staffing.
+fn Board.still_to_come(self, span: Span) -> Span? {
+  if span.end <= @now { none } else { Span { start: max(span.start, @now), end: span.end } }
+}
+
+// The caller has to have found that the option has no obstacle.
+pub fn Board.seat(edit self, person: Int, seat: Seat) {
+  require @seats[person] is none
+
+  @seats[person] = seat
+  @sittings[seat.option.session].people.push(person)
+  @add_away(seat.option, 1)
+}
+
+// Returns the seat that the person had.
+pub fn Board.unseat(edit self, person: Int) -> Seat? {
+  seat = try @seats[person].take()
+  @sittings[seat.option.session].people.retain(other => other != person)
+  @add_away(seat.option, -1)
+  seat
+}
+
+fn Board.add_away(edit self, option: Option, people: Int) {
+  span = @still_to_come(@sittings[option.session].session.span) else return
+  @spare[option.department].add_away(span, people)
+}
+
+fn Board.insert(edit self, id: Int, session: Session) {
+  // Only a session that's over can have lost its room.
+  seats = if session.span.end <= @now { 0 } else { @roster.rooms[session.room].seats }
+  @sittings[id] = Sitting { id, session, seats }
+  edit at_site = @by_site.get_or_insert(session.site, [])
+  at_site.insert(
+    at_site.partition_point(((span, _)) => span.start <= session.span.start),
+    (session.span, id),
+  )
+}

@@ -1,0 +1,56 @@
+import ./samples { clinic, hour, hours, schedule_of, session_at, shift, worker }
+
+fn reopened(roster: Roster, saved: Schedule, now: Int = 0) -> Schedule {
+  Board.open(Frozen.of(roster), saved, hour(now)).schedule()
+}
+
+fn pair() -> Roster { clinic([("ann", worker(8, 16)), ("bo", worker(8, 16))]) }
+
+fn together() -> Schedule { schedule_of([(session_at(9), ["ann", "bo"])]) }
+
+test "options are the open sessions in a shift, in a language and by the deadline" {
+  ann = Employee {
+    ..worker(0, 1),
+    deadline: hour(33),
+    shifts: [shift(30, 38), shift(22, 24, "lab")],
+  }
+
+  sessions = [32, 33, 21, 22, 23, 24, 30].map(start => session_at(start)) + [session_at(31, "es")]
+  saved = schedule_of(sessions.map(session => (session, List<Text>())))
+  var roster = clinic([("ann", ann)])
+  roster.settings.notice_minutes = 60
+  board = Board.open(Frozen.of(roster), saved, hour(22))
+  expect board.options(0).map(option => (option.session, option.department))
+    == [(5, 1), (7, 0), (1, 0)]
+}
+
+test "a schedule that still holds is unchanged" {
+  expect reopened(pair(), together()) == together()
+}
+
+test "a place is dropped when its holder leaves, or it no longer suits them" {
+  for bo in [worker(10, 16), worker(8, 16, "es"), Employee { ..worker(8, 16), deadline: hour(9) }] {
+    expect reopened(clinic([("ann", worker(8, 16)), ("bo", bo)]), together()).places.keys()
+      == ["ann"]
+  }
+
+  expect reopened(clinic([("ann", worker(8, 16))]), together()).places.keys() == ["ann"]
+}
+
+test "a confirmed place is the one that's kept when there's room for fewer" {
+  var saved = together(), smaller = pair(), stricter = pair()
+  saved.places["bo"].is_confirmed = true
+  smaller.rooms["oak"].seats = 1
+  stricter.departments["ward"].minimum_staff = 1
+  for roster in [smaller, stricter] { expect reopened(roster, saved).places.keys() == ["bo"] }
+}
+
+test "a session is dropped with its presenter's time, unless it's over" {
+  var roster = pair()
+  roster.presenters["pat"].available = [hours(12, 20)]
+  expect reopened(roster, together(), now: 9) == Schedule { next_session_id: 2 }
+
+  roster.rooms.clear()
+  roster.departments["ward"].minimum_staff = 5
+  expect reopened(roster, together(), now: 10) == together()
+}
