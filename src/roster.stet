@@ -7,6 +7,7 @@ import ./span { Span }
 const max_employees = 10_000
 const max_shifts = 250_000
 const longest_shift = 168h
+pub const max_session_minutes = 480
 
 const id_bytes = ascii_set_where(c => c is 'a'..='z' | 'A'..='Z' | '0'..='9' | '-' | '_')
 
@@ -22,7 +23,7 @@ pub type Languages = List<Language> where 1 <= it.size <= 50, "has to list 1 to 
 pub type Name = Text where 1 <= it.size <= 200
 pub type Headcount = Int where 0 <= it <= 1_000_000
 pub type Seats = Int where 1 <= it <= 1_000_000
-pub type SessionMinutes = Int where 5 <= it <= 480
+pub type SessionMinutes = Int where 5 <= it <= max_session_minutes
 pub type WaitMinutes = Int where 0 <= it <= 43_200
 
 pub type StepMinutes = Int
