@@ -192,6 +192,34 @@ fn Board.add_away(edit self, option: Option, people: Int) {
   @spare[option.department].add_away(span, people)
 }
 
+// The rooms and presenters that new sessions can have, once the unused ones are canceled.
+pub fn Board.hosts(self) -> Hosts {
+  var hosts = Hosts.of(@roster)
+  for id, sitting in @sittings {
+    if not @is_unused(id) { hosts.book(sitting.session) }
+  }
+
+  hosts
+}
+
+fn Board.is_unused(self, session: Int) -> Bool {
+  @is_open(session) and @sittings[session].people.is_empty()
+}
+
+pub fn Board.cancel_unused_sessions(edit self) {
+  unused = Set.of(@sittings.keys().filter(id => @is_unused(id)))
+  @sittings.retain((id, _) => not unused.has(id))
+  for site in @by_site.keys() { @by_site[site].retain(((_, id)) => not unused.has(id)) }
+}
+
+// Returns the session's id. The caller has to have found that its room and presenter are free.
+pub fn Board.add_session(edit self, session: Session) -> Int {
+  id = @next_session_id
+  @next_session_id += 1
+  @insert(id, session)
+  id
+}
+
 fn Board.insert(edit self, id: Int, session: Session) {
   // Only a session that's over can have lost its room.
   seats = if session.span.end <= @now { 0 } else { @roster.rooms[session.room].seats }

@@ -36,6 +36,18 @@ pub data Settings {
   notice_minutes: WaitMinutes = 0,   // Places in a session are fixed this long before it starts.
 }
 
+// Every time that a session could take within a span, in order.
+pub fn Settings.slots(self, within: Span) -> List<Span> {
+  (step, length) = (1m * @start_every_minutes, 1m * @session_minutes)
+  var slots = List<Span>(), start = within.start.round_up(step)
+  while start + length <= within.end {
+    slots.push(Span { start, end: start + length })
+    start += step
+  }
+
+  slots
+}
+
 // A different minimum for part of the campaign, such as a night or a weekend.
 pub data Period { start: Moment, end: Moment, minimum_staff: Headcount }
   where start < end, "has to end after it starts"

@@ -1,0 +1,214 @@
+// Picks new sessions. It keeps taking the one that reaches the most people who still lack a place,
+// until no session would reach anyone.
+import ./board { Board, Seat }
+import ./hosts { Hosts }
+import ./roster { Id, Language }
+import ./schedule { Session }
+import ./seating
+import ./span { Span }
+import ./spare { Spare }
+
+pub data Proposal { session: Session, people: List<Id> }
+
+const max_passes = 4
+
+// The largest sessions can use up the only time that suits a few. So if anyone is left out, this
+// tries again with their sessions first, and keeps whichever pass reaches the most people.
+pub fn propose(board: Board) -> List<Proposal> {
+  survey = survey(board)
+  var best = List<Proposal>(), goes_first = List.filled(board.seats.size, false)
+  for _ in 0..max_passes {
+    var pass = Pass.start(board)
+    if goes_first.has(true) { pass.add_sessions(board, survey, goes_first) }
+    pass.add_sessions(board, survey, List.filled(board.seats.size, true))
+    if reach(pass.proposals) > reach(best) { best = pass.proposals }
+
+    left_out =
+      board.waiting().filter(person => pass.lacks_place[person] and survey.chances[person] > 0)
+    if left_out.all(person => goes_first[person]) { break }
+    for person in left_out { goes_first[person] = true }
+  }
+
+  best
+}
+
+fn reach(proposals: [Proposal]) -> Int { proposals.sum(proposal => proposal.people.size) }
+
+// Adds the proposals to a board, which may have changed since they were made. Whatever no longer
+// fits is left out.
+pub fn adopt(edit board: Board, proposals: [Proposal]) {
+  board.cancel_unused_sessions()
+  var hosts = board.hosts()
+  for Proposal { session, people } in proposals {
+    if session.span.start < board.opens or not hosts.can_hold(session) { continue }
+    hosts.book(session)
+    session_id = board.add_session(session)
+    for id in people {
+      person = board.roster.employees.position(id) else continue
+      option = board.option(person, session_id) else continue
+      if board.seats[person] is none and board.obstacle(option) is none {
+        board.seat(person, Seat { option })
+      }
+    }
+  }
+
+  seating.fill(edit board)
+  board.cancel_unused_sessions()
+}
+
+// A time when someone who lacks a place could come.
+data Opening { person: Int, department: Int, span: Span }
+
+// The openings at one site in one language, in order of their starts.
+data Audience { site: Id, language: Language, openings: List<Opening>, longest: Duration }
+
+// A time when there's a room and a presenter for an audience. It reaches at most `reach` people.
+data Candidate { audience: Int, span: Span, reach: Int = Int.max_value() }
+
+fn is_better(a: Candidate, b: Candidate) -> Bool {
+  (b.reach, a.span.start, a.audience) < (a.reach, b.span.start, b.audience)
+}
+
+// What's the same for every pass. `chances` has the number of candidates that suit each person.
+data Survey { audiences: List<Audience>, candidates: List<Candidate>, chances: List<Int> }
+
+fn survey(board: Board) -> Survey {
+  (hosts, settings) = (board.hosts(), board.roster.settings)
+  var found = Survey {
+    audiences: audiences(board),
+    candidates: [],
+    chances: List.filled(board.seats.size, 0),
+  }
+
+  for index, audience in found.audiences {
+    var slots = List<Span>(), next = board.opens
+    for opening in audience.openings {
+      if opening.span.end <= next { continue }
+      for slot in settings.slots(Span { ..opening.span, start: max(opening.span.start, next) }) {
+        next = slot.start + 1us
+        if hosts.presenter_for(audience.site, audience.language, slot) is none { continue }
+        if hosts.room_for(audience.site, slot, 1) is not none { slots.push(slot) }
+      }
+    }
+
+    for Opening { person, span, .. } in audience.openings {
+      from_start = slots[slots.partition_point(slot => slot.start < span.start)..]
+      found.chances[person] += from_start.partition_point(slot => slot.end <= span.end)
+    }
+
+    found.candidates.extend(slots.map(span => Candidate { audience: index, span }))
+  }
+
+  found
+}
+
+fn audiences(board: Board) -> List<Audience> {
+  var spoken = Set<Language>(), groups = Map<(Id, Language), List<Opening>>()
+  for _, presenter in board.roster.presenters { spoken.extend(presenter.languages) }
+  for person in board.waiting() {
+    windows = board.windows(person)
+    for language in Set.of(board.employee(person).languages).intersection(spoken) {
+      for window in windows {
+        opening = Opening { person, department: window.department, span: window.span }
+        groups.get_or_insert((window.site, language), []).push(opening)
+      }
+    }
+  }
+
+  groups.map(((site, language), openings) => Audience {
+    site,
+    language,
+    openings: openings.sorted_by(opening => opening.span.start),
+    longest: openings.map(opening => opening.span.end - opening.span.start).max()
+      else panic("a group isn't empty"),
+  })
+}
+
+// One attempt at a plan.
+type Pass {
+  hosts: Hosts,
+  spare: List<Spare>,
+  lacks_place: List<Bool>,
+  proposals: List<Proposal> = [],
+}
+
+fn Pass.start(board: Board) -> Pass {
+  Pass {
+    hosts: board.hosts(),
+    spare: board.spare,
+    lacks_place: board.seats.map(seat => seat is none),
+  }
+}
+
+// Adds sessions until none would reach anyone who `counts`. A candidate's reach can only fall, so
+// if the top one's hasn't, it's the best, and the others needn't be worked out again.
+fn Pass.add_sessions(edit self, board: Board, survey: Survey, counts: [Bool]) {
+  var candidates = Heap.of(survey.candidates, is_better)
+  while candidates.pop(is_better) is some(candidate) {
+    audience = survey.audiences[candidate.audience]
+    reach = @reach(audience, candidate.span, counts)
+    if reach == 0 { continue }
+    if reach == candidate.reach {
+      // Seats go first to those who count, and then to those with the fewest other chances.
+      ranked = @free_during(audience, candidate.span).sorted_by(opening => {
+        person = opening.person
+        (not counts[person], survey.chances[person], board.employee(person).deadline)
+      })
+
+      @book(board, audience, candidate.span, ranked)
+    }
+
+    // Even once it's booked, another room and presenter may be free at the same time.
+    candidates.push(Candidate { ..candidate, reach }, is_better)
+  }
+}
+
+fn Pass.reach(self, audience: Audience, span: Span, counts: [Bool]) -> Int {
+  if @hosts.presenter_for(audience.site, audience.language, span) is none { return 0 }
+  people = @who_can_leave(
+    @free_during(audience, span).filter(opening => counts[opening.person]),
+    span,
+  ).size
+  room = @hosts.room_for(audience.site, span, people) else return 0
+  min(people, room.seats)
+}
+
+fn Pass.free_during(self, audience: Audience, span: Span) -> List<Opening> {
+  first =
+    audience.openings.partition_point(opening => opening.span.start < span.start - audience.longest)
+  end = audience.openings.partition_point(opening => opening.span.start <= span.start)
+  audience.openings[first..end].filter(
+    opening => span.end <= opening.span.end and @lacks_place[opening.person]
+  )
+}
+
+// From each department, keeps as many of the first as it can spare.
+fn Pass.who_can_leave(self, openings: [Opening], span: Span) -> List<Opening> {
+  var allowances = Map<Int, Int>()
+  openings.filter(opening => {
+    edit left = allowances.get_or_insert_by(
+      opening.department,
+      () => @spare[opening.department].during(span).people(),
+    )
+    left -= 1
+    left >= 0
+  })
+}
+
+fn Pass.book(edit self, board: Board, audience: Audience, span: Span, ranked: [Opening]) {
+  Audience { site, language, .. } = audience
+  able = @who_can_leave(ranked, span)
+  room = @hosts.room_for(site, span, able.size) else panic("a candidate with reach has a room")
+  presenter = @hosts.presenter_for(site, language, span) else panic("it has a presenter too")
+  session = Session { site, room: room.id, presenter, language, span }
+  @hosts.book(session)
+
+  var people = List<Id>()
+  for Opening { person, department, .. } in able.first_items(room.seats) {
+    @lacks_place[person] = false
+    @spare[department].add_away(span, 1)
+    people.push(board.roster.employees.key_at(person))
+  }
+
+  @proposals.push(Proposal { session, people })
+}

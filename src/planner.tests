@@ -1,0 +1,57 @@
+import ./roster { Roster }
+import ./samples { clinic, hour, hours, schedule_of, session_at, worker }
+import ./schedule { Schedule }
+
+fn planned(roster: Roster, saved: Schedule = Schedule {}, now: Int = 0) -> Schedule {
+  var board = Board.open(Frozen.of(roster), saved, hour(now))
+  adopt(edit board, propose(board))
+  board.schedule()
+}
+
+test "the session that reaches the most people is picked first" {
+  roster = clinic([("early", worker(2, 6)), ("day", worker(8, 16)), ("late", worker(15, 23))])
+  expect planned(roster)
+    == schedule_of([(session_at(15), ["day", "late"]), (session_at(2), ["early"])])
+}
+
+test "a night shift is reached across midnight, and nothing is planned in the past" {
+  var roster = clinic([("night", worker(22, 30))])
+  roster.presenters["pat"].available = [hours(0, 20), hours(25, 28)]
+  expect planned(roster) == schedule_of([(session_at(25), ["night"])])
+  expect planned(roster, now: 26) == schedule_of([(session_at(26), ["night"])])
+  expect planned(roster, now: 28) == Schedule {}
+}
+
+test "a department that can spare one person sends them in turn" {
+  var roster = clinic([("a", worker(8, 10)), ("b", worker(8, 10))])
+  roster.departments["ward"].minimum_staff = 1
+  expect planned(roster) == schedule_of([(session_at(8), ["a"]), (session_at(9), ["b"])])
+}
+
+test "a large session gives way when it would take the only time that suits someone" {
+  roster = clinic([("a", worker(8, 16)), ("b", worker(8, 16)), ("eva", worker(8, 9, "es"))])
+  expect planned(roster)
+    == schedule_of([(session_at(8, "es"), ["eva"]), (session_at(9), ["a", "b"])])
+}
+
+test "planning again keeps places, and cancels a session that nobody is in" {
+  roster = clinic([("a", worker(8, 16)), ("eva", worker(8, 9, "es"))])
+  after = planned(roster, schedule_of([(session_at(12), ["a"]), (session_at(8), [])]))
+  expect after.sessions.keys() == [1, 3] and after.places["a"].session == 1
+  expect after.session_of("eva") == session_at(8, "es")
+  expect planned(roster, after) == after
+}
+
+test "proposals that have gone stale are left out" {
+  roster = clinic([("a", worker(8, 16))])
+  var board = Board.open(Frozen.of(roster), Schedule {}, hour(0))
+  proposals = propose(board)
+  for _ in 0..2 { adopt(edit board, proposals) }
+  expect board.schedule() == schedule_of([(session_at(8), ["a"])])
+
+  for (changed, now) in [(clinic([("a", worker(9, 16))]), 0), (clinic([]), 0), (roster, 9)] {
+    board = Board.open(Frozen.of(changed), Schedule {}, hour(now))
+    adopt(edit board, proposals)
+    expect board.sittings.is_empty()
+  }
+}
