@@ -1,27 +1,114 @@
-// The team's routes for loading a campaign.
+// The team's routes for loading and planning a campaign.
+import json { Json }
 import server/http { Request, Response }
 import server/verbs { Verbs }
 import ./access { Team }
+import ./board { Board }
+import ./planner
 import ./roster { Id, Roster }
-import ./state { database }
+import ./schedule { Schedule }
+import ./seating
+import ./state { database, State }
+import ./views { SessionView }
 
 pub fn add_routes(edit router: http.Router<Text>) {
   router.with(http.Options { max_body: 48 << 20, memory: 1 << 30, cpu: 10s }, group => {
     // allow(mass-assignment): a roster holds only what the team loads.
     group.write("PUT /campaigns/:campaign", load)
-    group.read("GET /campaigns/:campaign", show)
   })
+
+  router.with(http.Options { memory: 1 << 30, cpu: 60s, time_limit: 120s }, group => {
+    group.write("POST /campaigns/:campaign/plan", plan)
+  })
+
+  router.read("GET /campaigns/:campaign", show)
+  router.read("GET /campaigns/:campaign/sessions", list_sessions)
 }
 
 fn load(team: Team, request: Request, campaign: Id, take roster: Roster) -> Response {
   roster.validate()
   loaded = Frozen.of(roster)
-  database.write(request, team, (state, _) => {
-    state.rosters.put(campaign, loaded)
-    http.empty(204)
+  database.write(request, team, (state, tx) => replace_roster(edit state, campaign, loaded, tx.now))
+}
+
+// Drops the sessions and places that no longer hold, and seats whoever can be seated.
+fn replace_roster(
+  edit state: State,
+  campaign: Str,
+  roster: Frozen<Roster>,
+  now: Moment,
+) -> Response {
+  state.rosters.put(campaign, roster)
+  var board = state.board(campaign, now)
+  seating.fill(edit board)
+  save_and_report(edit state, campaign, board)
+}
+
+fn plan(team: Team, request: Request, campaign: Id) -> Response {
+  // The search is slow, so it's done on a snapshot while others go on changing the schedule.
+  now = Clock.now()
+  proposals = database.read(request, state => planner.propose(state.board(campaign, now)))
+  database.write(request, team, (state, tx) => {
+    var board = state.board(campaign, tx.now)
+    planner.adopt(edit board, proposals)
+    save_and_report(edit state, campaign, board)
   })
+}
+
+// What a change did, so that the team knows whom to tell.
+data Changes is Json {
+  covered: Int,
+  unreached: Int,
+  sessions_added: List<Int>,
+  sessions_canceled: List<Int>,
+  placed: List<Id>,
+  moved: List<Id>,
+  lost_place: List<Id>,
+}
+
+fn save_and_report(edit state: State, campaign: Str, board: Board) -> Response {
+  before = state.schedule(campaign)
+  state.save(campaign, board)
+  after = state.schedule(campaign)
+  http.json_of(200, changes(before.value, after.value, board.roster.employees.size))
+}
+
+fn changes(before: Schedule, after: Schedule, employees: Int) -> Changes {
+  Changes {
+    covered: after.places.size,
+    unreached: employees - after.places.size,
+    sessions_added: after.sessions.keys().filter(id => not before.sessions.has(id)),
+    sessions_canceled: before.sessions.keys().filter(id => not after.sessions.has(id)),
+    placed: after.places.keys().filter(id => not before.places.has(id)),
+    moved: after.places.keys()
+      .filter(id => before.places.get(id) is some(was) and was.session != after.places[id].session),
+    lost_place: before.places.keys().filter(id => not after.places.has(id)),
+  }
 }
 
 fn show(_: Team, request: Request, campaign: Id) -> Response {
   database.read(request, state => http.json_of(200, state.roster(campaign).value))
+}
+
+data Attendee { employee: Id, name: Text, confirmed: Bool }
+data Listed { session: SessionView, places: List<Attendee> }
+data Sessions is Json { sessions: List<Listed> }
+
+fn list_sessions(_: Team, request: Request, campaign: Id) -> Response {
+  database.read(request, state => {
+    (roster, schedule) = (state.roster(campaign), state.schedule(campaign))
+    var listed = Map<Int, Listed>()
+    for id, session in schedule.sessions {
+      listed[id] = Listed { session: SessionView.of(id, session), places: [] }
+    }
+
+    for employee, place in schedule.places {
+      name = roster.employees[employee].name
+      listed[place.session].places.push(Attendee { employee, name, confirmed: place.is_confirmed })
+    }
+
+    http.json_of(200, Sessions {
+      sessions: listed.values().sorted_by(each => (each.session.start, each.session.id)),
+    })
+  })
 }

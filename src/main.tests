@@ -1,8 +1,9 @@
 // These tests run the real server on a simulated network, disk and clock.
 import json
+import tasks
 import server/scenarios { Reply, TestClient, anonymous, as_user, kill, start }
 import ./roster { Roster }
-import ./samples { clinic, worker }
+import ./samples { clinic, hours, worker }
 
 const team_token = "a-long-token-for-the-team"
 
@@ -20,7 +21,7 @@ test "a roster survives a crash, and only the team can read or replace it" with 
   with_server(() => {
     roster = clinic([("ann", worker(8, 16))])
     expect team().get("/campaigns/fall").status() == 404
-    expect load(roster).status() == 204
+    expect load(roster).status() == 200
     expect anonymous().put("/campaigns/fall", "\{}").status() == 401
     expect anonymous().get("/campaigns/fall").status() == 401
 
@@ -46,5 +47,51 @@ test "a bad roster is refused with the field that's at fault" with scenarios {
     twice = good.replace(`"lab":`, `"ward":`)
     expect team().put("/campaigns/fall", twice).status() == 400
     expect team().get("/campaigns/fall").status() == 404
+  })
+}
+
+fn plan() -> Reply { team().post("/campaigns/fall/plan", "") }
+
+fn sessions() -> Reply { team().get("/campaigns/fall/sessions") }
+
+test "a plan reserves a provisional place on each shift" with scenarios {
+  with_server(() => {
+    expect plan().status() == 404
+    _ = load(clinic([("ann", worker(8, 16)), ("bo", worker(22, 30, "es"))]))
+    expect plan().body
+      == `{"covered":2,"unreached":0,"sessions_added":[1,2],"sessions_canceled":[],"placed":["ann","bo"],"moved":[],"lost_place":[]}`
+    expect sessions().json_at("sessions.1.session")
+      == `{"id":2,"site":"north","room":"oak","presenter":"pat","language":"es","start":"2027-03-02T22:00:00.000Z","end":"2027-03-02T23:00:00.000Z"}`
+    expect sessions().json_at("sessions.1.places")
+      == `[{"employee":"bo","name":"A. Worker","confirmed":false}]`
+  })
+}
+
+test "a new roster says who was placed, who was moved and who lost a place" with scenarios {
+  with_server(() => {
+    _ = load(clinic([("ann", worker(8, 16)), ("bo", worker(22, 30)), ("cy", worker(40, 48))]))
+    _ = plan()
+    var roster = clinic([
+      ("ann", worker(22, 30)),
+      ("bo", worker(22, 30)),
+      ("cy", worker(40, 48)),
+      ("di", worker(8, 16)),
+    ])
+    roster.presenters["pat"].available = [hours(0, 30)]
+    expect load(roster).body
+      == `{"covered":3,"unreached":1,"sessions_added":[],"sessions_canceled":[3],"placed":["di"],"moved":["ann"],"lost_place":["cy"]}`
+  })
+}
+
+test "two plans and a new roster at once leave a schedule that suits that roster" with scenarios {
+  with_server(() => {
+    _ = load(clinic([("ann", worker(8, 16)), ("bo", worker(22, 30))]))
+    changed = clinic([("ann", worker(8, 16)), ("bo", worker(40, 48))])
+    replies =
+      simulate(only: [], () => tasks.map_index(3, i => if i == 2 { load(changed) } else { plan() }))
+    expect replies.all(reply => reply.status() == 200)
+    expect plan().int_at("covered") == 2
+    expect sessions().int_at("sessions.size") == 2
+    expect sessions().text_at("sessions.1.session.start") == "2027-03-03T16:00:00.000Z"
   })
 }
