@@ -9,10 +9,12 @@ import server/http
 import server/saved_state
 import ./access
 import ./campaigns
+import ./places
 import ./state { database }
 
 fn add_routes(edit router: http.Router<Text>) {
   campaigns.add_routes(edit router)
+  places.add_routes(edit router)
   router.health("/healthz", () => true)
 }
 
@@ -24,7 +26,7 @@ fn main() {
   http_config = http.Config {
     max_body: 65_536,
     staff_role: access.team_role,
-    logged_params: ["campaign"],
+    logged_params: ["campaign", "employee"],
   }
 
   // Check the settings first, since opening the data may upgrade it, and that can't be undone.

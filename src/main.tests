@@ -95,3 +95,63 @@ test "two plans and a new roster at once leave a schedule that suits that roster
     expect sessions().text_at("sessions.1.session.start") == "2027-03-03T16:00:00.000Z"
   })
 }
+
+fn place_of(employee: Str) -> Text { "/campaigns/fall/employees/{employee}/place" }
+
+fn choice(session: Int) -> Text { json.object().put("session", session).finish() }
+
+// Session 1 is at 8:00, and is full with Ann and Bo, who have no other option. Session 2 is at
+// 14:00 with Cy and Di, and session 3 is at 20:00 with Ed. Cy and Di could come to any of them.
+fn plan_a_day() {
+  _ = load(clinic([
+    ("ann", worker(8, 9)),
+    ("bo", worker(8, 9)),
+    ("cy", worker(14, 15)),
+    ("di", worker(14, 15)),
+    ("ed", worker(20, 21)),
+  ]))
+  _ = plan()
+  _ = load(clinic([
+    ("ann", worker(8, 9)),
+    ("bo", worker(8, 9)),
+    ("cy", worker(8, 21)),
+    ("di", worker(8, 21)),
+    ("ed", worker(20, 21)),
+  ]))
+}
+
+test "the team sees an employee's options, and switches for them" with scenarios {
+  with_server(() => {
+    plan_a_day()
+    before = team().get(place_of("cy"))
+    expect before.int_at("place.session.id") == 2 and before.json_at("place.confirmed") == "false"
+    expect before.text_at("options.0.obstacle") == "session_full"
+      and before.json_at("options.2.obstacle") == "null"
+
+    expect team().put(place_of("cy"), choice(1)).text_at("error") == "session_full"
+    expect team().put(place_of("ann"), choice(3)).text_at("error") == "unsuitable"
+    expect team().put(place_of("cy"), choice(9)).status() == 404
+    expect team().put(place_of("nobody"), choice(3)).status() == 404
+    expect team().get(place_of("cy")).body == before.body
+
+    expect team().put(place_of("cy"), choice(3)).json_at("confirmed") == "true"
+    expect team().get(place_of("cy")).int_at("place.session.id") == 3
+  })
+}
+
+test "when two people want the last seat at once, one gets it and the other keeps their place"
+    with scenarios {
+  with_server(() => {
+    plan_a_day()
+    people = ["cy", "di"]
+    statuses = simulate(
+      only: [],
+      () => tasks.map_index(2, i => team().put(place_of(people[i]), choice(3)).status()),
+    )
+    expect statuses.sorted() == [200, 409]
+    for i, person in people {
+      expect team().get(place_of(person)).int_at("place.session.id")
+        == if statuses[i] == 200 { 3 } else { 2 }
+    }
+  })
+}

@@ -1,6 +1,6 @@
 // Gives out places in sessions that exist. To make room, it may move one provisional place to
 // another session, but it never takes a place away.
-import ./board { Board, Option, Seat }
+import ./board { Board, Obstacle, Option, Seat }
 import ./roster
 import ./span { Span }
 
@@ -21,8 +21,49 @@ pub fn fill(edit board: Board) {
   }
 }
 
+pub type Refusal = no_such_session | unsuitable | closed | blocked(Obstacle)
+
+// Gives a person a confirmed place in a session, which may be the one that they're already in. If
+// it's refused, no place has changed.
+pub fn choose(edit board: Board, person: Int, session: Int) {
+  if not board.sittings.has(session) { fail Refusal.no_such_session }
+  option = board.option(person, session) else fail Refusal.unsuitable
+  is_held = board.seats[person]?.option == option
+  if not is_held and not board.is_open(session) { fail Refusal.closed }
+
+  // Their own seat is given up first, so that someone who's in the way can have it.
+  previous = board.unseat(person)
+  chosen = Seat { option, is_confirmed: true }
+  var search = Search {}
+  if board.obstacle(option) is some(obstacle) {
+    if not search.make_room(edit board, person, chosen) {
+      if previous is some(seat) { board.seat(person, seat) }
+      fail Refusal.blocked(obstacle)
+    }
+  } else {
+    board.seat(person, chosen)
+  }
+
+  if not is_held { fill(edit board) }
+}
+
+// Each of a person's options, with the obstacle that `choose` would refuse it for.
+pub fn choices(take board: Board, person: Int) -> List<(Option, Obstacle?)> {
+  _ = board.unseat(person)
+  var search = Search {}
+  board.options(person).map(option => {
+    obstacle = board.obstacle(option)
+    is_possible = obstacle is none or search.find_move(edit board, person, option) is not none
+    (option, if is_possible { none } else { obstacle })
+  })
+}
+
+fn first_free(board: Board, options: [Option]) -> Option? {
+  options.first_where(option => board.obstacle(option) is none)
+}
+
 fn take_first_free(edit board: Board, person: Int, options: [Option]) -> Bool {
-  option = options.first_where(option => board.obstacle(option) is none) else return false
+  option = first_free(board, options) else return false
   board.seat(person, Seat { option })
   true
 }
@@ -31,26 +72,40 @@ fn take_first_free(edit board: Board, person: Int, options: [Option]) -> Bool {
 // make this stale, so `fill` only stops after a round in which nothing moved.
 type Search { hopeless: Set<Option> = Set(), has_other_option: Map<Int, Bool> = Map() }
 
+// Someone who's in the way, and where they could go instead.
+data Move { person: Int, to: Option }
+
 // Seats a person by moving someone who's in the way. If it returns false, no place has changed.
 fn Search.make_room(edit self, edit board: Board, person: Int, seat: Seat) -> Bool {
-  if @hopeless.has(seat.option) { return false }
-  for other in in_the_way(board, seat.option) {
+  move = @find_move(edit board, person, seat.option) else return false
+  _ = board.unseat(move.person)
+  board.seat(person, seat)
+  board.seat(move.person, Seat { option: move.to })
+  true
+}
+
+// This tries moves on the board, and undoes each of them.
+fn Search.find_move(edit self, edit board: Board, person: Int, option: Option) -> Move? {
+  if @hopeless.has(option) { return none }
+  for other in in_the_way(board, option) {
     if not @has_other_option.get_or_insert_by(other, () => has_other_option(edit board, other)) {
       continue
     }
 
+    var found: Option? = none
     vacated = board.unseat(other) else panic("whoever is in the way has a seat")
-    if board.obstacle(seat.option) is none {
-      board.seat(person, seat)
-      if take_first_free(edit board, other, board.options(other)) { return true }
+    if board.obstacle(option) is none {
+      board.seat(person, Seat { option })
+      found = first_free(board, board.options(other))
       _ = board.unseat(person)
     }
 
     board.seat(other, vacated)
+    if found is some(to) { return Move { person: other, to } }
   }
 
-  @hopeless.add(seat.option)
-  false
+  @hopeless.add(option)
+  none
 }
 
 // Those who may be moved, and who hold a seat in the option's session if that's full, or else are

@@ -1,6 +1,6 @@
-import ./roster { Room, Roster }
+import ./roster { Period, Roster }
 import ./samples { clinic, hour, schedule_of, session_at, worker }
-import ./schedule { Schedule, Session }
+import ./schedule { Place, Schedule, Session }
 
 fn filled(roster: Roster, saved: Schedule, now: Int = 0) -> Schedule {
   var board = Board.open(Frozen.of(roster), saved, hour(now))
@@ -48,4 +48,52 @@ test "a colleague is moved out of another session, if the department can't spare
   saved = schedule_of([(session_at(9), ["bo"]), (spanish, []), (session_at(14), [])])
   expect filled(roster, saved)
     == schedule_of([(session_at(9), []), (spanish, ["cy"]), (session_at(14), ["bo"])])
+}
+
+fn after_choice(roster: Roster, saved: Schedule, id: Str, session: Int, now: Int = 0) -> Schedule {
+  var board = Board.open(Frozen.of(roster), saved, hour(now))
+  choose(
+    edit board,
+    roster.employees.position(id) else panic("the test names an employee"),
+    session,
+  )
+  board.schedule()
+}
+
+test "a switch is refused if it would take someone's only option" {
+  expect after_choice(trio(), all_placed(), "bo", 1) fails :blocked(:session_full)
+}
+
+test "a switch can swap with a provisional place, but not with a confirmed one" {
+  var roster = clinic([("ann", worker(8, 16)), ("bo", worker(8, 16))])
+  roster.rooms["oak"].seats = 1
+  swapped =
+    after_choice(roster, schedule_of([(session_at(9), ["ann"]), (session_at(14), ["bo"])]), "bo", 1)
+  expect swapped.places["bo"] == Place { session: 1, is_confirmed: true }
+  expect swapped.places["ann"] == Place { session: 2 }
+  expect after_choice(roster, swapped, "ann", 1) fails :blocked(:session_full)
+}
+
+test "a seat that a switch frees goes to someone who lacks one" {
+  var saved = morning_is_full()
+  saved.places["bo"].is_confirmed = true
+  expect after_choice(trio(), saved, "bo", 2).places["cy"] == Place { session: 1 }
+}
+
+test "a switch is held to a department's minimum and its limit" {
+  pair = clinic([("ann", worker(8, 10)), ("bo", worker(8, 16))])
+  saved = schedule_of([(session_at(9), ["ann"]), (session_at(14), ["bo"])])
+  var limited = copy pair, short = copy pair
+  limited.departments["ward"].max_away = 1
+  short.departments["ward"].periods = [Period { start: hour(8), end: hour(10), minimum_staff: 1 }]
+  expect after_choice(pair, saved, "bo", 1).places["bo"].session == 1
+  expect after_choice(limited, saved, "bo", 1) fails :blocked(:too_many_away)
+  expect after_choice(short, saved, "bo", 1) fails :blocked(:minimum_staffing)
+}
+
+test "a session that has begun can be confirmed or left, but not joined" {
+  saved = schedule_of([(session_at(9), ["bo"]), (session_at(14), [])])
+  expect after_choice(trio(), saved, "ann", 1, now: 10) fails :closed
+  expect after_choice(trio(), saved, "bo", 1, now: 10).places["bo"].is_confirmed
+  expect after_choice(trio(), saved, "bo", 2, now: 10).places["bo"].session == 2
 }

@@ -1,0 +1,113 @@
+// The routes for seeing and choosing one employee's place.
+import error
+import json { Json }
+import server/http { Request, Response }
+import server/verbs { Verbs }
+import ./access { Team }
+import ./board { Board, Obstacle }
+import ./roster { Id }
+import ./seating { Refusal }
+import ./state { database, State }
+import ./views { SessionView }
+
+pub fn add_routes(edit router: http.Router<Text>) {
+  router.read("GET /campaigns/:campaign/employees/:employee/place", show_for_team)
+  router.write("PUT /campaigns/:campaign/employees/:employee/place", choose_for_team)
+}
+
+data Choice is Json { session: Int }
+
+fn show_for_team(_: Team, request: Request, campaign: Id, employee: Id) -> Response {
+  now = Clock.now()
+  database.read(request, state => show(state.board(campaign, now), employee))
+}
+
+fn choose_for_team(
+  team: Team,
+  request: Request,
+  campaign: Id,
+  employee: Id,
+  choice: Choice,
+) -> Response {
+  database.write(
+    request,
+    team,
+    (state, tx) => choose(edit state, campaign, employee, choice, tx.now),
+  )
+}
+
+data PlaceView is Json { session: SessionView, confirmed: Bool }
+data OptionView { session: SessionView, obstacle: Obstacle? }
+OptionView is Json { writes_null = true }
+
+data Overview {
+  employee: Id,
+  name: Text,
+  deadline: Moment,
+  place: PlaceView?,
+  options: List<OptionView>,
+}
+
+Overview is Json { writes_null = true }
+
+fn show(board: Board, employee: Id) -> Response {
+  person = error.found(board.roster.employees.position(employee))
+  options = seating.choices(board, person).map(((option, obstacle)) => {
+    OptionView { session: session_view(board, option.session), obstacle }
+  })
+
+  details = board.employee(person)
+  place = place_view(board, person)
+  http.json_of(200, Overview {
+    employee,
+    name: details.name,
+    deadline: details.deadline,
+    place,
+    options,
+  })
+}
+
+fn choose(
+  edit state: State,
+  campaign: Str,
+  employee: Str,
+  choice: Choice,
+  now: Moment,
+) -> Response {
+  var board = state.board(campaign, now)
+  person = error.found(board.roster.employees.position(employee))
+  seating.choose(edit board, person, choice.session) catch refusal { fail to_error(refusal) }
+  state.save(campaign, board)
+  http.json_of(
+    200,
+    place_view(board, person) else panic("a choice that isn't refused gives a place"),
+  )
+}
+
+fn to_error(refusal: Refusal) -> error.Error {
+  match refusal {
+    :no_such_session => error.not_found("there's no such session")
+    :unsuitable => error.conflict(
+      "that session doesn't suit your shifts, site, languages or deadline",
+      code: "unsuitable",
+    )
+    :closed => error.conflict("it's too late to join that session", code: "closed")
+    :blocked(:session_full) =>
+      error.conflict("that session is full, and nobody in it can move", code: "session_full")
+    :blocked(:minimum_staffing) => error.conflict(
+      "your department would drop below its minimum staffing",
+      code: "minimum_staffing",
+    )
+    :blocked(:too_many_away) =>
+      error.conflict("too many people from your department would be away", code: "too_many_away")
+  }
+}
+
+fn place_view(board: Board, person: Int) -> PlaceView? {
+  seat = try board.seats[person]
+  PlaceView { session: session_view(board, seat.option.session), confirmed: seat.is_confirmed }
+}
+
+fn session_view(board: Board, id: Int) -> SessionView {
+  SessionView.of(id, board.sittings[id].session)
+}
