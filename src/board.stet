@@ -173,6 +173,7 @@ fn Board.still_to_come(self, span: Span) -> Span? {
 // The caller has to have found that the option has no obstacle.
 pub fn Board.seat(edit self, person: Int, seat: Seat) {
   require @seats[person] is none
+  claim @seats == (old @seats).with_item_at(person, seat)
 
   @seats[person] = seat
   @sittings[seat.option.session].people.push(person)
@@ -181,6 +182,9 @@ pub fn Board.seat(edit self, person: Int, seat: Seat) {
 
 // Returns the seat that the person had.
 pub fn Board.unseat(edit self, person: Int) -> Seat? {
+  claim result == (old @seats)[person]
+  claim @seats == (old @seats).with_item_at(person, none)
+
   seat = try @seats[person].take()
   @sittings[seat.option.session].people.retain(other => other != person)
   @add_away(seat.option, -1)

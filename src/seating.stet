@@ -4,15 +4,32 @@ import ./board { Board, Obstacle, Option, Seat }
 import ./roster
 import ./span { Span }
 
+// Whoever had a place still has one, and if it was confirmed, it's the same one.
+spec fn is_kept(before: Seat?, after: Seat?) -> Bool {
+  seat = before else return true
+  after is not none and (not seat.is_confirmed or after == before)
+}
+
+spec fn all_are_kept(before: [Seat?], after: [Seat?]) -> Bool {
+  after.size == before.size
+    and every person in 0..before.size { is_kept(before[person], after[person]) }
+}
+
 // Gives a provisional place to everyone who can have one, starting with those who have the fewest
 // options. Every change ends with this, so a seat that's left free is of no use to anyone waiting.
 pub fn fill(edit board: Board) {
+  claim all_are_kept(old board.seats, board.seats)
+
   var waiting = board.waiting().map(person => (person, board.options(person)))
   waiting.sort_by(((person, options)) => (options.size, board.employee(person).deadline))
   loop {
+    invariant all_are_kept(old board.seats, board.seats)
+
     count = waiting.size
     var search = Search {}
     waiting.retain(((person, options)) => {
+      invariant all_are_kept(old board.seats, board.seats)
+
       not take_first_free(edit board, person, options)
         and not options.any(option => search.make_room(edit board, person, Seat { option }))
     })
@@ -26,6 +43,16 @@ pub type Refusal = no_such_session | unsuitable | closed | blocked(Obstacle)
 // Gives a person a confirmed place in a session, which may be the one that they're already in. If
 // it's refused, no place has changed.
 pub fn choose(edit board: Board, person: Int, session: Int) {
+  claim if fails { board.seats == old board.seats }
+  claim if succeeds {
+    board.seats[person] is some(seat) and seat.option.session == session and seat.is_confirmed
+  }
+
+  claim board.seats.size == old board.seats.size
+  claim every other in 0..board.seats.size {
+    other == person or is_kept((old board.seats)[other], board.seats[other])
+  }
+
   if not board.sittings.has(session) { fail Refusal.no_such_session }
   option = board.option(person, session) else fail Refusal.unsuitable
   is_held = board.seats[person]?.option == option
@@ -63,6 +90,8 @@ fn first_free(board: Board, options: [Option]) -> Option? {
 }
 
 fn take_first_free(edit board: Board, person: Int, options: [Option]) -> Bool {
+  claim all_are_kept(old board.seats, board.seats)
+
   option = first_free(board, options) else return false
   board.seat(person, Seat { option })
   true
@@ -77,6 +106,9 @@ data Move { person: Int, to: Option }
 
 // Seats a person by moving someone who's in the way. If it returns false, no place has changed.
 fn Search.make_room(edit self, edit board: Board, person: Int, seat: Seat) -> Bool {
+  claim all_are_kept(old board.seats, board.seats)
+  claim if result { board.seats[person] == seat } else { board.seats == old board.seats }
+
   move = @find_move(edit board, person, seat.option) else return false
   _ = board.unseat(move.person)
   board.seat(person, seat)
@@ -86,8 +118,14 @@ fn Search.make_room(edit self, edit board: Board, person: Int, seat: Seat) -> Bo
 
 // This tries moves on the board, and undoes each of them.
 fn Search.find_move(edit self, edit board: Board, person: Int, option: Option) -> Move? {
+  require board.seats[person] is none
+  claim board.seats == old board.seats
+  claim if result is some(move) { is_provisional(board.seats, move.person) }
+
   if @hopeless.has(option) { return none }
   for other in in_the_way(board, option) {
+    invariant board.seats == old board.seats
+
     if not @has_other_option.get_or_insert_by(other, () => has_other_option(edit board, other)) {
       continue
     }
@@ -108,9 +146,15 @@ fn Search.find_move(edit self, edit board: Board, person: Int, option: Option) -
   none
 }
 
+spec fn is_provisional(seats: [Seat?], person: Int) -> Bool {
+  0 <= person < seats.size and seats[person] is some(seat) and not seat.is_confirmed
+}
+
 // Those who may be moved, and who hold a seat in the option's session if that's full, or else are
 // away from its department at the same time.
 fn in_the_way(board: Board, option: Option) -> List<Int> {
+  claim every person in result { is_provisional(board.seats, person) }
+
   sitting = board.sittings[option.session]
   if board.obstacle(option) is :session_full {
     return sitting.people.filter(person => board.seats[person]?.is_confirmed == false)
@@ -132,6 +176,8 @@ fn in_the_way(board: Board, option: Option) -> List<Int> {
 
 // This only edits the board for a moment.
 fn has_other_option(edit board: Board, person: Int) -> Bool {
+  claim board.seats == old board.seats
+
   seat = board.unseat(person) else panic("whoever is in the way has a seat")
   found =
     board.options(person).any(option => option != seat.option and board.obstacle(option) is none)
