@@ -1,12 +1,37 @@
-// Who may call. The benefits team signs in with the tokens in TEAM_TOKENS.
+// Who may call. The benefits team signs in with the tokens in TEAM_TOKENS, and an employee with a
+// key that the team has issued for one campaign.
+import codec
+import error
 import server/auth
 import server/config
 import server/http
+import ./state { database }
 
 pub const team_role = 1
+const employee_role = 0
 
 pub type Team = http.Staff<Text>
 
 pub fn sign_in(team_tokens: config.Tokens, request: http.SignInRequest) -> auth.SignIn<Text> {
-  auth.by_proof(auth.verify_token(request.bearer(), team_tokens), team_role)
+  if auth.verify_token(request.bearer(), team_tokens) is some(proof) {
+    return auth.by_proof(proof, team_role)
+  }
+
+  auth.by_hash(request.bearer(), hash => {
+    (campaign, employee) = database.state().key_holder(codec.hex(hash)) else return :unknown
+    :found(caller_id(campaign, employee), employee_role)
+  })
+}
+
+// An id has no colon, so these can be taken apart again.
+pub fn caller_id(campaign: Str, employee: Str) -> Text { "employee:{campaign}:{employee}" }
+
+// The employee whose key signed a request in.
+pub check KeyHolder { pub readonly campaign: Text, pub readonly employee: Text }
+
+// Fails with 403 for the team, who have no place of their own.
+pub fn key_holder(caller: http.SignedIn<Text>) -> KeyHolder {
+  if caller.role != employee_role { fail error.forbidden("this needs an employee's key") }
+  [_, campaign, employee] = caller.id.split(':').list() else panic("sign_in made this id")
+  KeyHolder { campaign, employee }
 }

@@ -31,7 +31,7 @@ fn load(team: Team, request: Request, campaign: Id, take roster: Roster) -> Resp
   database.write(request, team, (state, tx) => replace_roster(edit state, campaign, loaded, tx.now))
 }
 
-// Drops the sessions and places that no longer hold, and seats whoever can be seated.
+// Drops the keys, sessions and places that no longer hold, and seats whoever can be seated.
 fn replace_roster(
   edit state: State,
   campaign: Str,
@@ -39,6 +39,10 @@ fn replace_roster(
   now: Moment,
 ) -> Response {
   state.rosters.put(campaign, roster)
+  for key in state.keys.all().under(campaign).keys() {
+    if not roster.employees.has(key.1) { state.keys.remove(key) }
+  }
+
   var board = state.board(campaign, now)
   seating.fill(edit board)
   save_and_report(edit state, campaign, board)

@@ -9,11 +9,13 @@ import server/http
 import server/saved_state
 import ./access
 import ./campaigns
+import ./keys
 import ./places
 import ./state { database }
 
 fn add_routes(edit router: http.Router<Text>) {
   campaigns.add_routes(edit router)
+  keys.add_routes(edit router)
   places.add_routes(edit router)
   router.health("/healthz", () => true)
 }

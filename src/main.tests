@@ -155,3 +155,58 @@ test "when two people want the last seat at once, one gets it and the other keep
     }
   })
 }
+
+fn key_of(employee: Str) -> Text { "/campaigns/fall/employees/{employee}/key" }
+
+fn signed_in(employee: Str) -> TestClient {
+  key = team().post(key_of(employee), "").text_at("key")
+  as_user(employee).with_header("authorization", "Bearer {key}")
+}
+
+test "an employee sees and switches their own place, and nobody else's" with scenarios {
+  with_server(() => {
+    plan_a_day()
+    cy = signed_in("cy")
+    expect cy.get("/me/place").body == team().get(place_of("cy")).body
+    expect cy.put("/me/place", choice(3)).int_at("session.id") == 3
+    expect team().get(place_of("cy")).json_at("place.confirmed") == "true"
+
+    expect cy.get(place_of("di")).status() == 403
+    expect cy.put(place_of("di"), choice(2)).status() == 403
+    expect cy.post(key_of("di"), "").status() == 403
+    expect team().get("/me/place").status() == 403
+    expect team().post(key_of("nobody"), "").status() == 404
+  })
+}
+
+test "a key ends when it's replaced or revoked, or its holder leaves the roster" with scenarios {
+  with_server(() => {
+    plan_a_day()
+    (replaced, ann, bo, cy) = (signed_in("ann"), signed_in("ann"), signed_in("bo"), signed_in("cy"))
+    expect team().delete(key_of("bo")).status() == 204
+    _ = load(clinic([("ann", worker(8, 9)), ("bo", worker(8, 9))]))
+    _ = load(clinic([("ann", worker(8, 9)), ("bo", worker(8, 9)), ("cy", worker(8, 9))]))
+    expect ann.get("/me/place").status() == 200
+    for client in [replaced, bo, cy] { expect client.get("/me/place").status() == 401 }
+  })
+}
+
+// This runs many times, with a crash, a power loss or a disk fault at each write in turn.
+test "whatever fails, an acknowledged switch is kept and nobody loses a place" with scenarios {
+  with_server(() => {
+    plan_a_day()
+    clients = [signed_in("cy"), signed_in("di")]
+    replies = simulate(() => tasks.map_index(2, i => clients[i].put("/me/place", choice(3))))
+    for i, reply in replies {
+      if reply.end is :status(200) {
+        expect clients[i].get("/me/place").int_at("place.session.id") == 3
+      }
+    }
+
+    for id in ["ann", "bo", "cy", "di", "ed"] {
+      expect team().get(place_of(id)).json_at("place") != "null"
+    }
+
+    expect sessions().int_at("sessions.2.places.size") <= 2
+  })
+}

@@ -1,7 +1,7 @@
 // The routes for seeing and choosing one employee's place.
 import error
 import json { Json }
-import server/http { Request, Response }
+import server/http { Request, Response, SignedIn }
 import server/verbs { Verbs }
 import ./access { Team }
 import ./board { Board, Obstacle }
@@ -11,11 +11,27 @@ import ./state { database, State }
 import ./views { SessionView }
 
 pub fn add_routes(edit router: http.Router<Text>) {
+  router.read("GET /me/place", show_own)
+  router.write("PUT /me/place", choose_own)
   router.read("GET /campaigns/:campaign/employees/:employee/place", show_for_team)
   router.write("PUT /campaigns/:campaign/employees/:employee/place", choose_for_team)
 }
 
 data Choice is Json { session: Int }
+
+fn show_own(caller: SignedIn<Text>, request: Request) -> Response {
+  (me, now) = (access.key_holder(caller), Clock.now())
+  database.read(request, state => show(state.board(me.campaign, now), me.employee))
+}
+
+fn choose_own(caller: SignedIn<Text>, request: Request, choice: Choice) -> Response {
+  me = access.key_holder(caller)
+  database.write(
+    request,
+    caller,
+    (state, tx) => choose(edit state, me.campaign, me.employee, choice, tx.now),
+  )
+}
 
 fn show_for_team(_: Team, request: Request, campaign: Id, employee: Id) -> Response {
   now = Clock.now()

@@ -8,11 +8,19 @@ import ./board { Board }
 import ./roster { Roster }
 import ./schedule { Schedule }
 
+pub data Key { hash: Text }
+pub data KeyIndexes { hash: store.Index<Text> }
+
+pub KeyIndexes is store.Indexes<(Text, Text), Key> {
+  fn add_keys(edit self, _holder: (Text, Text), key: Key) { @hash.add_unique(key.hash) }
+}
+
 // Each table's key is, or begins with, a campaign's id. A roster is large and seldom changes, so
 // it's kept apart from its schedule.
 pub type State {
   pub rosters: store.Table<Text, Frozen<Roster>> = store.Table(),
   pub schedules: store.Table<Text, Frozen<Schedule>> = store.Table(),
+  pub keys: store.Table<(Text, Text), Key, store.InMemory, KeyIndexes> = store.Table(),
 }
 
 pub State is store.Tables
@@ -35,32 +43,72 @@ pub fn State.save(edit self, campaign: Str, board: Board) {
   @schedules.put(campaign, Frozen.of(board.schedule()))
 }
 
+// The campaign and the employee that a key was issued for.
+pub fn State.key_holder(self, hash: Str) -> (Text, Text)? {
+  (try @keys.find(it => it.hash, hash)).0
+}
+
 pub State is saved_state.Stored {
+  // A key may have been revoked since its request began.
+  fn check_caller(self, user: saved_state.AppUser, _now: Moment) {
+    hash = user.key_hash else return
+    if @key_holder(hash) is none { fail error.new(401, code: "key_revoked") }
+  }
+
   fn rules(before: State, after: State, edit tx: Tx) {
     // A new table won't compile until it's listed here.
-    State { rosters, schedules } = after
+    State { rosters, schedules, keys } = after
 
+    (reloaded, rescheduled) =
+      (changed(before.rosters, rosters), changed(before.schedules, schedules))
     is_team = tx.role >= access.team_role
-    team_loads = is_team or rosters.all_changes(before.rosters, (_, _, _) => false)
-    tx.guard_rule("only the team changes a roster", team_loads)
+    tx.guard_rule("only the team changes a roster", is_team or reloaded.is_empty())
+    tx.guard_rule(
+      "only the team changes a key",
+      is_team or keys.all_changes(before.keys, (_, _, _) => false),
+    )
 
-    // A change to either a roster or its schedule can break these.
-    var campaigns = Set<Text>()
-    _ = rosters.all_changes(before.rosters, (id, _, _) => {
-      campaigns.add(id)
-      true
-    })
-
-    _ = schedules.all_changes(before.schedules, (id, _, _) => {
-      campaigns.add(id)
-      true
-    })
-
-    for campaign in campaigns {
+    for campaign in reloaded.union(rescheduled) {
       roster = rosters.get(campaign) else Frozen.of(Roster {})
       audit_campaign(roster.value, after.schedule(campaign).value, edit tx)
     }
+
+    // Only a new roster can cost someone their place.
+    for campaign in rescheduled.difference(reloaded) {
+      (was, now) = (before.schedule(campaign), after.schedule(campaign))
+      tx.guard_rule("nobody loses a place", was.places.all((id, _) => now.places.has(id)))
+
+      choosers = choosers(was.value, now.value)
+      are_own = choosers.all(id => access.caller_id(campaign, id) == tx.user_id)
+      tx.guard_rule(
+        "a confirmed place is its holder's choice",
+        are_own or (is_team and choosers.size == 1),
+      )
+    }
   }
+}
+
+// The campaigns whose rows differ.
+fn changed<V: Copy + Owned + Equal>(
+  before: store.Table<Text, V>,
+  after: store.Table<Text, V>,
+) -> Set<Text> {
+  var campaigns = Set<Text>()
+  _ = after.all_changes(before, (campaign, _, _) => {
+    campaigns.add(campaign)
+    true
+  })
+
+  campaigns
+}
+
+// Those whose place has changed, and is or was confirmed.
+fn choosers(before: Schedule, after: Schedule) -> List<Text> {
+  after.places.filter_map((id, place) => {
+    earlier = before.places.get(id)
+    is_choice = earlier != place and (place.is_confirmed or earlier?.is_confirmed == true)
+    if is_choice { Text(copy id) } else { none }
+  })
 }
 
 fn audit_campaign(roster: Roster, schedule: Schedule, edit tx: Tx) {

@@ -1,6 +1,6 @@
 // These tests break each rule in `State.rules` on purpose, which no route does.
 import ./samples { clinic, schedule_of, session_at, worker }
-import ./schedule { Session }
+import ./schedule { Place, Session }
 
 fn trio() -> Roster {
   var roster =
@@ -10,7 +10,10 @@ fn trio() -> Roster {
 }
 
 fn starting_schedule() -> Schedule {
-  schedule_of([(session_at(9), ["ann", "cy"]), (session_at(14), ["bo"]), (session_at(15), [])])
+  var schedule =
+    schedule_of([(session_at(9), ["ann", "cy"]), (session_at(14), ["bo"]), (session_at(15), [])])
+  schedule.places["cy"].is_confirmed = true
+  schedule
 }
 
 // Returns the name of the rule that an edit breaks, or "" if it's allowed.
@@ -29,7 +32,10 @@ fn team() -> Tx {
 }
 
 fn team_saves(schedule: Schedule) -> Text {
-  broken_rule(team(), state => state.schedules.put("fall", Frozen.of(schedule)))
+  broken_rule(team(), state => {
+    state.rosters.put("spring", Frozen.of(trio()))
+    state.schedules.put("spring", Frozen.of(schedule))
+  })
 }
 
 test "a schedule that fails an audit isn't saved" {
@@ -55,4 +61,38 @@ test "only the team changes a roster" {
   expect broken_rule(team(), state => state.rosters.put("spring", Frozen.of(trio()))) == ""
   expect broken_rule(stranger, state => state.rosters.put("spring", Frozen.of(trio())))
     == "only the team changes a roster"
+}
+
+fn employee(id: Str) -> Tx {
+  saved_state.fake_tx(access.caller_id("fall", id), Moment.epoch())
+}
+
+fn edits(take tx: Tx, make_edit: fn(edit Schedule)) -> Text {
+  var schedule = starting_schedule()
+  make_edit(edit schedule)
+  broken_rule(tx, state => state.schedules.put("fall", Frozen.of(schedule)))
+}
+
+test "only a new roster can take a place away" {
+  expect edits(employee("ann"), schedule => _ = schedule.places.swap_remove("bo"))
+    == "nobody loses a place"
+  expect edits(team(), schedule => _ = schedule.places.swap_remove("bo")) == "nobody loses a place"
+}
+
+test "nobody confirms or moves another's confirmed place, but the team may act for one person" {
+  (refused, chosen) =
+    ("a confirmed place is its holder's choice", Place { session: 3, is_confirmed: true })
+  expect edits(employee("ann"), schedule => schedule.places["bo"].session = 3) == ""
+  expect edits(employee("cy"), schedule => schedule.places["cy"] = chosen) == ""
+  expect edits(team(), schedule => schedule.places["cy"] = chosen) == ""
+  expect edits(employee("ann"), schedule => schedule.places["bo"] = chosen) == refused
+  expect edits(employee("ann"), schedule => schedule.places["cy"] = Place { session: 3 }) == refused
+  expect edits(team(), schedule => for id in ["bo", "cy"] { schedule.places[id] = chosen })
+    == refused
+}
+
+test "only the team changes a key" {
+  expect broken_rule(team(), state => state.keys.put(("fall", "bo"), Key { hash: "00" })) == ""
+  expect broken_rule(employee("ann"), state => state.keys.put(("fall", "bo"), Key { hash: "00" }))
+    == "only the team changes a key"
 }
