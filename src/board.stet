@@ -14,10 +14,12 @@ pub data Option { session: Int, department: Int }
 pub data Seat { option: Option, is_confirmed: Bool = false }
 
 // Why an option has no place for one more.
-pub type Obstacle = session_full | minimum_staffing | too_many_away
+pub type Obstacle = minimum_staffing | too_many_away | session_full
 pub Obstacle is Json
 
 pub data Sitting { id: Int, session: Session, seats: Int, people: List<Int> = [] }
+
+pub fn Sitting.is_full(self) -> Bool { @people.size >= @seats }
 
 pub type Board {
   pub readonly roster: Frozen<Roster>,
@@ -158,11 +160,10 @@ pub fn Board.starting_in(self, site: Str, during: Span) -> [(Span, Int)] {
 pub fn Board.obstacle(self, option: Option) -> Obstacle? {
   sitting = @sittings[option.session]
   span = @still_to_come(sitting.session.span) else return none
-  if sitting.people.size >= sitting.seats { return :session_full }
   allowance = @spare[option.department].during(span)
   if allowance.by_minimum < 1 { return :minimum_staffing }
   if allowance.by_limit < 1 { return :too_many_away }
-  none
+  if sitting.is_full() { :session_full } else { none }
 }
 
 // What's past can't be changed, so it isn't held to the limits on seats and staffing.

@@ -9,7 +9,6 @@ import ./roster { Id, Roster }
 import ./schedule { Schedule }
 import ./seating
 import ./state { database, State }
-import ./views { SessionView }
 
 pub fn add_routes(edit router: http.Router<Text>) {
   router.with(http.Options { max_body: 48 << 20, memory: 1 << 30, cpu: 10s }, group => {
@@ -22,7 +21,6 @@ pub fn add_routes(edit router: http.Router<Text>) {
   })
 
   router.read("GET /campaigns/:campaign", show)
-  router.read("GET /campaigns/:campaign/sessions", list_sessions)
 }
 
 fn load(team: Team, request: Request, campaign: Id, take roster: Roster) -> Response {
@@ -92,27 +90,4 @@ fn changes(before: Schedule, after: Schedule, employees: Int) -> Changes {
 
 fn show(_: Team, request: Request, campaign: Id) -> Response {
   database.read(request, state => http.json_of(200, state.roster(campaign).value))
-}
-
-data Attendee { employee: Id, name: Text, confirmed: Bool }
-data Listed { session: SessionView, places: List<Attendee> }
-data Sessions is Json { sessions: List<Listed> }
-
-fn list_sessions(_: Team, request: Request, campaign: Id) -> Response {
-  database.read(request, state => {
-    (roster, schedule) = (state.roster(campaign), state.schedule(campaign))
-    var listed = Map<Int, Listed>()
-    for id, session in schedule.sessions {
-      listed[id] = Listed { session: SessionView.of(id, session), places: [] }
-    }
-
-    for employee, place in schedule.places {
-      name = roster.employees[employee].name
-      listed[place.session].places.push(Attendee { employee, name, confirmed: place.is_confirmed })
-    }
-
-    http.json_of(200, Sessions {
-      sessions: listed.values().sorted_by(each => (each.session.start, each.session.id)),
-    })
-  })
 }

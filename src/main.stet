@@ -11,12 +11,14 @@ import ./access
 import ./campaigns
 import ./keys
 import ./places
+import ./reports
 import ./state { database }
 
 fn add_routes(edit router: http.Router<Text>) {
   campaigns.add_routes(edit router)
   keys.add_routes(edit router)
   places.add_routes(edit router)
+  reports.add_routes(edit router)
   router.health("/healthz", () => true)
 }
 

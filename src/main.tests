@@ -1,7 +1,7 @@
 // These tests run the real server on a simulated network, disk and clock.
 import json
 import tasks
-import server/scenarios { Reply, TestClient, anonymous, as_user, kill, start }
+import server/scenarios { Reply, TestClient, anonymous, as_user, kill, start, wait }
 import ./roster { Roster }
 import ./samples { clinic, hours, worker }
 
@@ -208,5 +208,24 @@ test "whatever fails, an acknowledged switch is kept and nobody loses a place" w
     }
 
     expect sessions().int_at("sessions.2.places.size") <= 2
+  })
+}
+
+fn unreached() -> Reply { team().get("/campaigns/fall/unreached") }
+
+test "the team sees who is unreached and why, as the plan is made and time passes" with scenarios {
+  with_server(() => {
+    _ = load(clinic([("ann", worker(8, 16)), ("luc", worker(8, 16, "fr"))]))
+    expect unreached().json_at("reasons") == `{"not_planned":1,"no_language":1}`
+    expect unreached().text_at("employees.0.closest.start") == "2027-03-02T08:00:00.000Z"
+
+    _ = plan()
+    expect unreached().int_at("covered") == 1 and unreached().int_at("unreached") == 1
+    expect unreached().json_at("employees")
+      == `[{"employee":"luc","name":"A. Worker","languages":["fr"],"deadline":"2027-03-05T00:00:00.000Z","reason":"no_language","message":"No presenter speaks a language that they understand."}]`
+
+    wait(96h)
+    expect unreached().int_at("covered") == 1
+      and unreached().json_at("reasons") == `{"deadline_passed":1}`
   })
 }

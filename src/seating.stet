@@ -156,7 +156,7 @@ fn in_the_way(board: Board, option: Option) -> List<Int> {
   claim every person in result { is_provisional(board.seats, person) }
 
   sitting = board.sittings[option.session]
-  if board.obstacle(option) is :session_full {
+  if sitting.is_full() {
     return sitting.people.filter(person => board.seats[person]?.is_confirmed == false)
   }
 

@@ -1,0 +1,51 @@
+import ./roster { Employee, Roster }
+import ./samples { clinic, hour, hours, schedule_of, session_at, worker }
+import ./schedule { Schedule }
+
+// The finding for the last person in the roster.
+fn finding(roster: Roster, saved: Schedule = Schedule {}, now: Int = 0) -> Finding {
+  explain(Board.open(Frozen.of(roster), saved, hour(now))).last()
+    else panic("someone lacks a place")
+}
+
+fn ann() -> Roster { clinic([("ann", worker(8, 16))]) }
+
+test "reasons that come from the employee" {
+  expect finding(ann()).reason == :not_planned
+  expect finding(ann(), now: 72).reason == :deadline_passed
+  expect finding(ann(), now: 16).reason == :no_shift
+  expect finding(clinic([("ann", Employee { ..worker(8, 16), deadline: hour(8) })])).reason
+    == :no_shift
+  expect finding(clinic([("ann", worker(8, 16, "fr"))])).reason == :no_language
+}
+
+test "a room and a presenter have to be available at the same time" {
+  var roster = ann()
+  roster.rooms["oak"].available = [hours(16, 24)]
+  expect finding(roster).reason == :no_room
+
+  roster.rooms["oak"].available = [hours(12, 24)]
+  roster.presenters["pat"].available = [hours(0, 12)]
+  closest = Closest { department: "ward", start: hour(12), end: hour(13) }
+  expect finding(roster) == Finding { person: 0, reason: :no_presenter, closest }
+}
+
+test "reasons that come from other people's places" {
+  var roster = clinic([("a", worker(8, 9)), ("b", worker(8, 9)), ("c", worker(8, 9))])
+  full = schedule_of([(session_at(8), ["a", "b"])])
+  expect finding(roster, full).reason == :session_full
+
+  roster.employees["c"].languages = ["es"]
+  expect finding(roster, full).reason == :all_booked
+  expect finding(roster, schedule_of([(session_at(8), [])])).reason == :not_planned
+}
+
+test "a full session isn't blamed if the department couldn't spare them anyway" {
+  var roster = clinic([("a", worker(8, 9)), ("b", worker(8, 9)), ("c", worker(8, 9))])
+  full = schedule_of([(session_at(8), ["a", "b"])])
+  roster.departments["ward"].max_away = 2
+  expect finding(roster, full).reason == :too_many_away
+
+  roster.departments["ward"].minimum_staff = 1
+  expect finding(roster, full).reason == :minimum_staffing
+}

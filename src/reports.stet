@@ -1,0 +1,84 @@
+// The team's reports: who is in each session, and who is still unreached.
+import json { Json }
+import server/http { Request, Response }
+import server/verbs { Verbs }
+import ./access { Team }
+import ./reasons { Closest, Reason }
+import ./roster { Id, Languages }
+import ./state { database }
+import ./views { SessionView }
+
+pub fn add_routes(edit router: http.Router<Text>) {
+  router.read("GET /campaigns/:campaign/sessions", list_sessions)
+  router.read("GET /campaigns/:campaign/unreached", list_unreached)
+}
+
+data Unreached {
+  employee: Id,
+  name: Text,
+  languages: Languages,
+  deadline: Moment,
+  reason: Reason,
+  message: Text,
+  closest: Closest?,
+}
+
+data Coverage is Json {
+  covered: Int,
+  unreached: Int,
+  reasons: Map<Text, Int>,
+  employees: List<Unreached>,
+}
+
+fn list_unreached(_: Team, request: Request, campaign: Id) -> Response {
+  now = Clock.now()
+  database.read(request, state => {
+    board = state.board(campaign, now)
+    var employees = List<Unreached>(), counts = Map<Text, Int>()
+    for reasons.Finding { person, reason, closest } in reasons.explain(board) {
+      (employee, details) = (board.roster.employees.key_at(person), board.employee(person))
+      counts.increment(reason.name)
+      employees.push(Unreached {
+        employee,
+        name: details.name,
+        languages: details.languages,
+        deadline: details.deadline,
+        reason,
+        message: reason.message,
+        closest,
+      })
+    }
+
+    employees.sort_by(each => each.deadline)
+    unreached = employees.size
+    http.json_of(200, Coverage {
+      covered: board.seats.size - unreached,
+      unreached,
+      reasons: counts,
+      employees,
+    })
+  })
+}
+
+data Attendee { employee: Id, name: Text, confirmed: Bool }
+data Listed { session: SessionView, places: List<Attendee> }
+data Sessions is Json { sessions: List<Listed> }
+
+fn list_sessions(_: Team, request: Request, campaign: Id) -> Response {
+  database.read(request, state => {
+    (roster, schedule) = (state.roster(campaign), state.schedule(campaign))
+    var listed = Map<Int, Listed>()
+    for id, session in schedule.sessions {
+      listed[id] = Listed { session: SessionView.of(id, session), places: [] }
+    }
+
+    for employee, place in schedule.places {
+      name = roster.employees[employee].name
+      listed[place.session].places.push(Attendee { employee, name, confirmed: place.is_confirmed })
+    }
+
+    http.json_of(200, Sessions {
+      sessions: listed.values().sorted_by(each => (each.session.start, each.session.id)),
+    })
+  })
+}
