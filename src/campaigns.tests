@@ -1,0 +1,108 @@
+// Runs random campaigns, and compares each step with the model.
+import random { Rng }
+import ./model { World, half_hour, random_employee, random_roster }
+import ./reasons
+
+fn World.board(self) -> Board { Board.open(Frozen.of(@roster), @schedule, @now) }
+
+fn World.lacking(self) -> List<Text> {
+  @roster.employees.filter_map((id, _) => if @schedule.places.has(id) {
+    none
+  } else {
+    Text(copy id)
+  })
+}
+
+// A plan moves no confirmed place, and reaches at least as many as the best one session would.
+fn World.plan(edit self) {
+  lacking = @lacking()
+  best = @additions().map(addition => @attendance(addition, lacking)).max() else 0
+  var board = @board()
+  planner.adopt(edit board, planner.propose(board))
+  after = board.schedule()
+  expect after.places.size >= @schedule.places.size + best
+  for id, place in @schedule.places {
+    expect after.places.has(id) and (not place.is_confirmed or after.places[id] == place)
+  }
+
+  @schedule = after
+}
+
+// A switch is offered, and works, exactly when the model finds a way.
+fn World.switch(edit self, edit rng: Rng) {
+  person = rng.below(@roster.employees.size)
+  id = copy @roster.employees.key_at(person)
+  offered = seating.choices(@board(), person)
+    .filter(((_, obstacle)) => obstacle is none)
+    .map(((option, _)) => option.session)
+  expect offered.sorted()
+    == @schedule.sessions.keys().filter(session => @can_join(id, session)).sorted()
+
+  sessions = @schedule.sessions.keys()
+  session = copy (rng.choice(if rng.below(2) == 0 { offered } else { sessions }) else return)
+  is_possible = offered.has(session) or @schedule.places.get(id)?.session == session
+  var board = @board()
+  seating.choose(edit board, person, session) catch _ {
+    expect not is_possible and board.schedule() == @schedule
+    return
+  }
+
+  after = board.schedule()
+  expect is_possible and after.sessions == @schedule.sessions
+  for other, place in @schedule.places {
+    expect after.places.has(other)
+    if other != id and (place.is_confirmed or not @is_open(after.sessions[place.session])) {
+      expect after.places[other] == place
+    }
+  }
+
+  @schedule = after
+}
+
+// Replaces a part of the roster. If the schedule still holds, it keeps all of its places.
+fn World.reload(edit self, edit rng: Rng) {
+  other = random_roster(edit rng)
+  match rng.below(8) {
+    0 => @roster.settings = other.settings
+    1 => @roster.departments = other.departments
+    2 => @roster.rooms = other.rooms
+    3 => @roster.presenters = other.presenters
+    4 => @roster.employees.swap_remove("e{rng.below(16)}")
+    else => @roster.employees["e{rng.below(16)}"] = random_employee(edit rng)
+  }
+
+  var board = @board()
+  seating.fill(edit board)
+  if @allows(@schedule) { expect board.schedule().places.size >= @schedule.places.size }
+  @schedule = board.schedule()
+}
+
+// No seat is left that someone could have, and each reason is true.
+fn World.check_unreached(self) {
+  (lacking, additions) = (@lacking(), @additions())
+  findings = reasons.explain(@board())
+  expect findings.map(finding => Text(copy @roster.employees.key_at(finding.person))) == lacking
+  for i, id in lacking {
+    expect not @open_sessions().any(session => @can_join(id, session))
+    could_be_planned = additions.any(addition => @attendance(addition, [id]) == 1)
+    expect (findings[i].reason is :not_planned) == could_be_planned
+  }
+}
+
+test "random campaigns match the model" (seed: Int) {
+  var rng = random.new(seed)
+  var world = World { roster: random_roster(edit rng), schedule: Schedule {}, now: half_hour(-1) }
+  world.plan()
+  for _ in 0..12 {
+    match rng.below(8) {
+      0 => world.plan()
+      1 => world.now += 25m * rng.below(4)
+      2 | 3 => world.reload(edit rng)
+      else => world.switch(edit rng)
+    }
+
+    expect world.allows(world.schedule)
+    expect world.board().schedule() == world.schedule
+    world.check_unreached()
+  }
+}
