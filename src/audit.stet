@@ -93,11 +93,12 @@ fn can_host(roster: Roster, session: Session, people: Int) -> Bool {
     and presenter.available.any(free => free.contains(session.span))
 }
 
-// No room or presenter is booked twice, and presenters have time to travel between sites.
+// No room or presenter is booked twice, and presenters have time to travel between sites, even
+// from a session that's over.
 pub fn nothing_clashes(roster: Roster, schedule: Schedule, now: Moment) -> Bool {
   claim result == every a_id, a in schedule.sessions {
     every b_id, b in schedule.sessions {
-      if a_id != b_id and a.span.end > now and b.span.end > now {
+      if a_id != b_id and (a.span.end > now or b.span.end > now) {
         can_both_happen(a, b, 1m * roster.settings.travel_minutes)
       }
     }
@@ -106,7 +107,7 @@ pub fn nothing_clashes(roster: Roster, schedule: Schedule, now: Moment) -> Bool 
   travel = 1m * roster.settings.travel_minutes
   for a_id, a in schedule.sessions {
     for b_id, b in schedule.sessions {
-      if a_id != b_id and a.span.end > now and b.span.end > now and clash(a, b, travel) {
+      if a_id != b_id and (a.span.end > now or b.span.end > now) and clash(a, b, travel) {
         return false
       }
     }

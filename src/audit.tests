@@ -49,3 +49,10 @@ test "only a department's own people count toward its minimum" {
   expect departments_are_staffed(roster, schedule_of([(session_at(9), ["a", "c"])]), hour(0))
   expect not departments_are_staffed(roster, schedule_of([(session_at(9), ["a", "b"])]), hour(0))
 }
+
+test "a presenter still has to travel from a session that has just ended" {
+  elsewhere = Session { ..session_at(10), site: "south", room: "elm" }
+  schedule = schedule_of([(session_at(9), []), (elsewhere, [])])
+  expect not nothing_clashes(clinic([]), schedule, hour(10))
+  expect nothing_clashes(clinic([]), schedule, hour(11))
+}

@@ -89,11 +89,16 @@ fn World.check_unreached(self) {
   }
 }
 
-test "random campaigns match the model" (seed: Int) {
+test "random campaigns match the model" {
+  set_time_limit(120s)
+  for seed in 0..1_000 { run_campaign(seed) }
+}
+
+fn run_campaign(seed: Int) {
   var rng = random.new(seed)
   var world = World { roster: random_roster(edit rng), schedule: Schedule {}, now: half_hour(-1) }
   world.plan()
-  for _ in 0..12 {
+  for _ in 0..30 {
     match rng.below(8) {
       0 => world.plan()
       1 => world.now += 25m * rng.below(4)

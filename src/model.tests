@@ -109,7 +109,7 @@ pub fn random_roster(edit rng: Rng) -> Roster {
     roster.departments["d{i}"] = Department {
       site,
       minimum_staff: rng.below(2),
-      max_away: 1 + rng.below(3),
+      max_away: 1 + rng.below(2),
       periods: [Period { start, end, minimum_staff: rng.below(3) }],
     }
 
@@ -120,7 +120,7 @@ pub fn random_roster(edit rng: Rng) -> Roster {
     }
   }
 
-  for i in 0..2 {
+  for i in 0..3 {
     sites: List<Id> = if i == 0 { ["north"] } else { ["north", "south"] }
     roster.presenters["p{i}"] = Presenter {
       languages: random_languages(edit rng),
@@ -129,7 +129,7 @@ pub fn random_roster(edit rng: Rng) -> Roster {
     }
   }
 
-  for i in 0..12 { roster.employees["e{i}"] = random_employee(edit rng) }
+  for i in 0..16 { roster.employees["e{i}"] = random_employee(edit rng) }
   roster
 }
 
@@ -143,7 +143,7 @@ pub fn random_employee(edit rng: Rng) -> Employee {
   Employee {
     name: "A. Worker",
     languages: random_languages(edit rng),
-    deadline: half_hour(4 + rng.below(day_length)),
+    deadline: half_hour(6 + rng.below(day_length)),
     shifts,
   }
 }

@@ -1,5 +1,5 @@
 import ./roster { Period, Roster }
-import ./samples { clinic, hour, schedule_of, session_at, worker }
+import ./samples { clinic, hour, hours, schedule_of, session_at, worker }
 import ./schedule { Place, Schedule, Session }
 
 fn filled(roster: Roster, saved: Schedule, now: Int = 0) -> Schedule {
@@ -48,6 +48,43 @@ test "a colleague is moved out of another session, if the department can't spare
   saved = schedule_of([(session_at(9), ["bo"]), (spanish, []), (session_at(14), [])])
   expect filled(roster, saved)
     == schedule_of([(session_at(9), []), (spanish, ["cy"]), (session_at(14), ["bo"])])
+}
+
+// Bo has the seat at 9:00 in English, which keeps his colleague Cy from the one in Spanish.
+fn side_by_side() -> (Roster, Schedule) {
+  var roster = clinic([
+    ("al", worker(7, 8, "en", "lab")),
+    ("bo", worker(8, 16)),
+    ("cy", worker(8, 11, "es")),
+    ("di", worker(7, 10, "en", "lab")),
+  ])
+  roster.departments["ward"].max_away = 1
+  roster.rooms["oak"].seats = 1
+  roster.rooms["elm"] = copy roster.rooms["oak"]
+  roster.presenters["sam"] = copy roster.presenters["pat"]
+  spanish = Session { ..session_at(9, "es"), room: "elm", presenter: "sam" }
+  (
+    roster,
+    schedule_of([
+      (session_at(9), ["bo"]),
+      (spanish, []),
+      (session_at(14), []),
+      (session_at(7), ["di"]),
+    ]),
+  )
+}
+
+test "one move can open the way for another" {
+  (roster, saved) = side_by_side()
+  after = filled(roster, saved)
+  expect ["al", "bo", "cy", "di"].map(id => after.places.get(id)?.session else 0) == [4, 3, 2, 1]
+}
+
+test "a colleague isn't moved out of a session that has begun" {
+  var (roster, saved) = side_by_side()
+  saved.sessions[1].span = hours(8, 10)
+  expect filled(roster, saved, now: 8).places.has("cy")
+  expect filled(roster, saved, now: 9) == saved
 }
 
 fn after_choice(roster: Roster, saved: Schedule, id: Str, session: Int, now: Int = 0) -> Schedule {
