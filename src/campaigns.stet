@@ -1,11 +1,12 @@
 // The team's routes for loading and planning a campaign.
+import error
 import json { Json }
 import server/http { Request, Response }
 import server/verbs { Verbs }
 import ./access { Team }
 import ./board { Board }
 import ./planner
-import ./roster { Id, Roster }
+import ./roster { Employee, Id, Roster }
 import ./schedule { Schedule }
 import ./seating
 import ./state { database, State }
@@ -14,19 +15,49 @@ pub fn add_routes(edit router: http.Router<Text>) {
   router.with(http.Options { max_body: 48 << 20, memory: 1 << 30, cpu: 10s }, group => {
     // allow(mass-assignment): a roster holds only what the team loads.
     group.write("PUT /campaigns/:campaign", load)
+
+    // allow(mass-assignment): so does an employee.
+    group.write("PUT /campaigns/:campaign/employees/:employee", put_employee)
+    group.write("DELETE /campaigns/:campaign/employees/:employee", remove_employee)
   })
 
   router.with(http.Options { memory: 1 << 30, cpu: 60s, time_limit: 120s }, group => {
     group.write("POST /campaigns/:campaign/plan", plan)
   })
 
+  router.read("GET /campaigns", list)
   router.read("GET /campaigns/:campaign", show)
+  router.write("DELETE /campaigns/:campaign", remove)
 }
 
 fn load(team: Team, request: Request, campaign: Id, take roster: Roster) -> Response {
   roster.validate()
   loaded = Frozen.of(roster)
   database.write(request, team, (state, tx) => replace_roster(edit state, campaign, loaded, tx.now))
+}
+
+fn put_employee(
+  team: Team,
+  request: Request,
+  campaign: Id,
+  employee: Id,
+  details: Employee,
+) -> Response {
+  database.write(request, team, (state, tx) => {
+    var roster = state.roster(campaign).into_owned()
+    roster.employees[employee] = details
+    roster.validate()
+    replace_roster(edit state, campaign, Frozen.of(roster), tx.now)
+  })
+}
+
+fn remove_employee(team: Team, request: Request, campaign: Id, employee: Id) -> Response {
+  database.write(request, team, (state, tx) => {
+    var roster = state.roster(campaign).into_owned()
+    if not roster.employees.has(employee) { fail error.not_found() }
+    roster.employees.retain((id, _) => id != employee)  // This keeps the others in order.
+    replace_roster(edit state, campaign, Frozen.of(roster), tx.now)
+  })
 }
 
 // Drops the keys, sessions and places that no longer hold, and seats whoever can be seated.
@@ -90,4 +121,18 @@ fn changes(before: Schedule, after: Schedule, employees: Int) -> Changes {
 
 fn show(_: Team, request: Request, campaign: Id) -> Response {
   database.read(request, state => http.json_of(200, state.roster(campaign).value))
+}
+
+data Campaigns is Json { campaigns: List<Text> }
+
+fn list(_: Team, request: Request) -> Campaigns {
+  database.read(request, state => Campaigns { campaigns: state.rosters.all().keys() })
+}
+
+fn remove(team: Team, request: Request, campaign: Id) -> Response {
+  database.write(request, team, (state, _) => {
+    if not state.rosters.has(campaign) { fail error.not_found() }
+    state.remove_campaign(campaign)
+    http.empty(204)
+  })
 }

@@ -1,8 +1,10 @@
 // These tests run the real server on a simulated network, disk and clock.
 import json
 import tasks
+import server/access_test { Customer }
+import server/request_search
 import server/scenarios { Reply, TestClient, anonymous, as_user, kill, start, wait }
-import ./roster { Roster }
+import ./roster { Employee, Roster }
 import ./samples { clinic, hours, worker }
 
 const team_token = "a-long-token-for-the-team"
@@ -228,4 +230,59 @@ test "the team sees who is unreached and why, as the plan is made and time passe
     expect unreached().int_at("covered") == 1
       and unreached().json_at("reasons") == `{"deadline_passed":1}`
   })
+}
+
+test "a late hire gets a free seat, and a leaver's seat is passed on" with scenarios {
+  with_server(() => {
+    plan_a_day()
+    path = "/campaigns/fall/employees"
+    expect team().put("{path}/flo", json.encode(worker(20, 22))).json_at("placed") == `["flo"]`
+    expect team().put("{path}/gus", json.encode(worker(8, 9))).int_at("unreached") == 1
+    expect team().put("{path}/hal", json.encode(worker(8, 9, "en", "kitchen"))).status() == 400
+
+    left = team().delete("{path}/ann")
+    expect left.json_at("placed") == `["gus"]` and left.json_at("lost_place") == `["ann"]`
+    expect team().delete("{path}/ann").status() == 404
+  })
+}
+
+test "deleting a campaign ends its sessions and keys, and leaves the others" with scenarios {
+  with_server(() => {
+    plan_a_day()
+    ann = signed_in("ann")
+    _ = team().put("/campaigns/fall2", "\{}")
+    expect team().get("/campaigns").body == `{"campaigns":["fall","fall2"]}`
+    expect team().delete("/campaigns/fall").status() == 204
+    expect team().get("/campaigns").body == `{"campaigns":["fall2"]}`
+
+    _ = load(clinic([("ann", worker(8, 9))]))
+    expect sessions().int_at("sessions.size") == 0 and ann.get("/me/place").status() == 401
+  })
+}
+
+fn with_campaign(scene: fn()) {
+  with_server(() => {
+    plan_a_day()
+    _ = team().delete("/campaigns/fall/employees/ed")  // so that there's a seat for each customer
+    scene()
+  })
+}
+
+// To these two tests, each employee is a customer, and the team are staff.
+fn set_up_customer(name: Str) -> Customer {
+  _ = team().put("/campaigns/{name}", json.encode(clinic([(name, worker(8, 16))])))
+  _ = team()
+    .put("/campaigns/fall/employees/{name}", json.encode(Employee { ..worker(8, 48), name }))
+  employee = signed_in(name)
+  _ = employee.put("/me/place", choice(employee.get("/me/place").int_at("place.session.id")))
+  Customer { people: [employee], staff: [team()], staff_only: ["/campaigns/*"] }
+}
+
+test "each route keeps employees apart, and out of the team's routes" with scenarios {
+  set_time_limit(5m)
+  access_test.run(with_campaign, set_up_customer)
+}
+
+test "no sequence of requests breaks a rule" (seed: request_search.Seed) with scenarios {
+  request_search.run(with_campaign, seed, set_up_customer)
 }

@@ -43,6 +43,14 @@ pub fn State.save(edit self, campaign: Str, board: Board) {
   @schedules.put(campaign, Frozen.of(board.schedule()))
 }
 
+pub fn State.remove_campaign(edit self, campaign: Str) {
+  // A new table won't compile until it's listed here.
+  State { rosters: _, schedules: _, keys: _ } = self
+  @rosters.remove(campaign)
+  @schedules.remove(campaign)
+  _ = @keys.remove_range(:under(campaign))
+}
+
 // The campaign and the employee that a key was issued for.
 pub fn State.key_holder(self, hash: Str) -> (Text, Text)? {
   (try @keys.find(it => it.hash, hash)).0
