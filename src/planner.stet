@@ -1,6 +1,6 @@
 // Picks new sessions. It keeps taking the one that reaches the most people who still lack a place,
 // until no session would reach anyone.
-import ./board { Board, Seat }
+import ./board { Board, Option, Seat }
 import ./hosts { Hosts }
 import ./roster { Id, Language }
 import ./schedule { Session }
@@ -12,9 +12,46 @@ pub data Proposal { session: Session, people: List<Id> }
 
 const max_passes = 4
 
+pub fn propose(board: Board) -> List<Proposal> {
+  proposals = best_pass(board)
+
+  // Someone may still be kept out of a session by a colleague who could come at another time. So
+  // plan for those colleagues too. `adopt` then moves them, or cancels what it can't use.
+  var trial = copy board
+  adopt(edit trial, proposals)
+  if displace_colleagues(edit trial) == 0 { proposals } else { proposals + best_pass(trial) }
+}
+
+// Gives each person who lacks a place the one that's in their way, and returns how many got one.
+fn displace_colleagues(edit trial: Board) -> Int {
+  var free_time = Map<Int, Int>()
+  trial.waiting().count(person => trial.options(person).any(option => {
+    other = seating.in_the_way(trial, option).max_by(other => {
+      free_time.get_or_insert_by(
+        other,
+        () => trial.windows(other).sum(window => window.span.length().seconds()),
+      )
+    })
+
+    displace(edit trial, other else return false, person, option)
+  }))
+}
+
+fn displace(edit trial: Board, other: Int, person: Int, option: Option) -> Bool {
+  vacated = trial.unseat(other) else panic("whoever is in the way has a seat")
+  if trial.obstacle(option) is none {
+    // It's marked as confirmed so that the next person doesn't take it in turn.
+    trial.seat(person, Seat { option, is_confirmed: true })
+    return true
+  }
+
+  trial.seat(other, vacated)
+  false
+}
+
 // The largest sessions can use up the only time that suits a few. So if anyone is left out, this
 // tries again with their sessions first, and keeps whichever pass reaches the most people.
-pub fn propose(board: Board) -> List<Proposal> {
+fn best_pass(board: Board) -> List<Proposal> {
   survey = survey(board)
   var best = List<Proposal>(), goes_first = List.filled(board.seats.size, false)
   for _ in 0..max_passes {
@@ -119,8 +156,7 @@ fn audiences(board: Board) -> List<Audience> {
     site,
     language,
     openings: openings.sorted_by(opening => opening.span.start),
-    longest: openings.map(opening => opening.span.end - opening.span.start).max()
-      else panic("a group isn't empty"),
+    longest: openings.map(opening => opening.span.length()).max() else panic("a group isn't empty"),
   })
 }
 

@@ -55,3 +55,13 @@ test "proposals that have gone stale are left out" {
     expect board.sittings.is_empty()
   }
 }
+
+test "a session is added for someone who could leave a seat to a late hire" {
+  roster = clinic([("a", worker(8, 9)), ("b", worker(8, 16)), ("hire", worker(8, 9))])
+  var saved = schedule_of([(session_at(8), ["a", "b"])])
+  expect planned(roster, saved)
+    == schedule_of([(session_at(8), ["a", "hire"]), (session_at(9), ["b"])])
+
+  saved.places["b"].is_confirmed = true
+  expect planned(roster, saved) == saved
+}

@@ -146,13 +146,13 @@ fn Search.find_move(edit self, edit board: Board, person: Int, option: Option) -
   none
 }
 
-spec fn is_provisional(seats: [Seat?], person: Int) -> Bool {
+pub spec fn is_provisional(seats: [Seat?], person: Int) -> Bool {
   0 <= person < seats.size and seats[person] is some(seat) and not seat.is_confirmed
 }
 
 // Those who may be moved, and who hold a seat in the option's session if that's full, or else are
 // away from its department at the same time.
-fn in_the_way(board: Board, option: Option) -> List<Int> {
+pub fn in_the_way(board: Board, option: Option) -> List<Int> {
   claim every person in result { is_provisional(board.seats, person) }
 
   sitting = board.sittings[option.session]

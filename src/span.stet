@@ -5,6 +5,8 @@ import json { Json }
 pub data Span { start: Moment, end: Moment } where start < end, "has to end after it starts"
 pub Span is Json
 
+pub fn Span.length(self) -> Duration { @end - @start }
+
 pub fn Span.has(self, at: Moment) -> Bool { @start <= at < @end }
 
 pub fn Span.contains(self, inner: Span) -> Bool { @start <= inner.start and inner.end <= @end }
