@@ -10,7 +10,7 @@ import ./spare { Spare }
 
 pub data Proposal { session: Session, people: List<Id> }
 
-const max_passes = 4
+const max_passes = 8
 
 pub fn propose(board: Board) -> List<Proposal> {
   proposals = best_pass(board)
