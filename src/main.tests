@@ -270,7 +270,8 @@ fn with_campaign(scene: fn()) {
 
 // To these two tests, each employee is a customer, and the team are staff.
 fn set_up_customer(name: Str) -> Customer {
-  _ = team().put("/campaigns/{name}", json.encode(clinic([(name, worker(8, 16))])))
+  own_campaign = clinic([(name, worker(8, 16)), ("{name}2", worker(8, 16))])
+  _ = team().put("/campaigns/{name}", json.encode(own_campaign))
   _ = team()
     .put("/campaigns/fall/employees/{name}", json.encode(Employee { ..worker(8, 48), name }))
   employee = signed_in(name)

@@ -11,10 +11,13 @@ import ./state { database, State }
 import ./views { SessionView }
 
 pub fn add_routes(edit router: http.Router<Text>) {
-  router.read("GET /me/place", show_own)
-  router.write("PUT /me/place", choose_own)
-  router.read("GET /campaigns/:campaign/employees/:employee/place", show_for_team)
-  router.write("PUT /campaigns/:campaign/employees/:employee/place", choose_for_team)
+  // Each of these reads the whole roster, which at its largest takes about a tenth of a second.
+  router.with(http.Options { cpu: 2s }, group => {
+    group.read("GET /me/place", show_own)
+    group.write("PUT /me/place", choose_own)
+    group.read("GET /campaigns/:campaign/employees/:employee/place", show_for_team)
+    group.write("PUT /campaigns/:campaign/employees/:employee/place", choose_for_team)
+  })
 }
 
 data Choice is Json { session: Int }

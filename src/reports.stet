@@ -10,7 +10,9 @@ import ./views { SessionView }
 
 pub fn add_routes(edit router: http.Router<Text>) {
   router.read("GET /campaigns/:campaign/sessions", list_sessions)
-  router.read("GET /campaigns/:campaign/unreached", list_unreached)
+  router.with(http.Options { cpu: 10s }, group => {
+    group.read("GET /campaigns/:campaign/unreached", list_unreached)
+  })
 }
 
 data Unreached {

@@ -1,0 +1,134 @@
+// Runs the largest roster through the built server: 10,000 employees with 250,000 shifts, at 20
+// sites over five weeks. Tests of behavior, races and failures are in src/.
+import exec
+import json { Json }
+import random
+import settings
+import tasks
+import web
+import /src/roster { Department, Employee, Presenter, Room, Roster, Shift }
+import /src/span { Span }
+
+const token: Literal = "a-long-token-for-the-team"
+const site_count = 20
+const days = 35
+const languages: List<Text> = ["en", "es", "tl", "vi", "zh"]
+
+// Each day has three shifts of eight hours.
+fn shift_time(first_day: Moment, day: Int, shift: Int) -> Span {
+  start = first_day + 24h * day + 8h * shift
+  Span { start, end: start + 8h }
+}
+
+fn largest_roster(first_day: Moment) -> Roster {
+  var roster = Roster {}, rng = random.new(1)
+  whole = Span { start: first_day, end: first_day + 24h * days }
+  for i in 0..200 {
+    roster.departments["d{i}"] = Department {
+      site: "s{i % site_count}",
+      minimum_staff: 3,
+      max_away: 3,
+    }
+  }
+
+  for i in 0..60 {
+    roster.rooms["r{i}"] = Room { site: "s{i % site_count}", seats: 15 + i / 3, available: [whole] }
+  }
+
+  for i in 0..15 {
+    roster.presenters["p{i}"] = Presenter {
+      languages: ["en", languages[i % 5]],
+      sites: List.filled_by(site_count, site => "s{site}"),
+      available: List.filled_by(days, day => shift_time(first_day, day, i % 3)),
+    }
+  }
+
+  for i in 0..10_000 {
+    var workdays = List.filled_by(days, day => day)
+    rng.shuffle(edit workdays)
+    language = if i == 0 {
+      "fr"
+    } else if rng.below(3) == 0 {
+      languages[rng.below(5)][..]
+    } else {
+      "en"
+    }
+
+    roster.employees["e{i}"] = Employee {
+      name: "Person {i}",
+      languages: [language],
+      deadline: first_day + 168h * (3 + rng.below(3)),
+      shifts: workdays[..25].map(day => {
+        Span { start, end } = shift_time(first_day, day, i % 3)
+        Shift { department: "d{i % 200}", start, end }
+      }),
+    }
+  }
+
+  roster
+}
+
+// Starts the server, and waits until it says that it's ready.
+fn start() -> exec.Child {
+  program = settings.program("PROGRAM") else panic("PROGRAM isn't set")
+  options = exec.Start {
+    output: :pipe,
+    error: :inherit,
+    settings: [exec.EnvVar { name: "TEAM_TOKENS", value: "hr:{token}" }],
+    overrides: exec.any_environment(),
+  }
+
+  :started(server) = exec.start(program, options) else panic("the server didn't start")
+  if Exec.stream(server, :output)?.next() is none { panic("the server didn't start") }
+  server
+}
+
+data Counts is Json { covered: Int, unreached: Int }
+data Listed { id: Int }
+data Option { session: Listed, obstacle: Text? }
+data Place is Json { session: Listed, confirmed: Bool }
+data Overview is Json { place: Place, options: List<Option> }
+data Issued is Json { key: Text }
+
+fn put(client: web.Client, path: Url, body: Str) {
+  _ = client.request(path, web.Request { method: "PUT", body: :bytes("application/json", body) })
+}
+
+// An employee takes the last session that's offered to them. Returns a client with their key, and
+// that session.
+fn switch(team: web.Client, url: Url, employee: Int) -> (web.Client, Listed) {
+  key = team.post_json<Issued>("/campaigns/fall/employees/e{employee}/key", "\{}").key
+  client = web.Client { site: web.site(url), auth: web.bearer_from_secret(key, url) }
+  options = client.get_json<Overview>("/me/place").options
+  last = options.last_where(option => option.obstacle is none) else panic("nothing is offered")
+  put(client, "/me/place", json.object().put("session", last.session.id).finish())
+  (client, last.session)
+}
+
+fn main() {
+  url = settings.url("URL") else panic("URL isn't set")
+  var server = start()
+  team = web.Client { site: web.site(url), auth: web.bearer_from_secret(token, url), timeout: 120s }
+  put(team, "/campaigns/fall", json.encode(largest_roster(Clock.now().round_up(24h) + 24h)))
+
+  // Nobody presents in the first employee's language.
+  expected = Counts { covered: 9_999, unreached: 1 }
+  if team.post_json<Counts>("/campaigns/fall/plan", "\{}") != expected {
+    panic("the plan left people out")
+  }
+
+  // These work at different sites, so they can't want the same seat.
+  switched = tasks.map_index(10, i => switch(team, url, i + 1))
+
+  // It's all really on the disk.
+  _ = exec.stop(server, :kill, 0s)
+  server = start()
+  if team.get_json<Counts>("/campaigns/fall/unreached") != expected { panic("a place is lost") }
+  for (client, session) in switched {
+    if client.get_json<Overview>("/me/place").place != Place { session, confirmed: true } {
+      panic("a switch is lost")
+    }
+  }
+
+  if exec.stop(server, :term, 10s) is not :exited(0) { panic("the server didn't stop cleanly") }
+}
