@@ -1,9 +1,10 @@
 # Notes
 
 ## Open questions about the spec
-- **What is someone's "only option"?** It's read as both the place that they hold and, if they have none, a seat that they could take. So a switch may move a colleague's provisional place to another session that suits them, but never leaves them without one. A free seat goes to someone who lacks a place before anyone can switch to it. If provisional places should never move, that's a small change.
+- **What is someone's "only option"?** It's read as both the place that they hold and, if they have none, a seat that they could take. So a switch may move a colleague's provisional place to another session that suits them, but never leaves them without one. A free seat goes to someone who lacks a place before anyone can switch to it.
 - **Does a place in a past session count as covered?** It does, since the spec asks for places and not attendance. Someone who missed their session can switch to a later one.
 - **What if a department is below its minimum with nobody at a briefing?** The service can't mend that. It takes the roster, and lets nobody leave that department at those times.
+- **How do people hear of a change?** The spec names no mail, so none is sent. A provisional place can move until its session closes, and the team isn't told when a switch moves one. Employees should confirm theirs.
 
 ## Rules that must always hold
 1. I count as covered only if I have a place in a session that's during my shift, at the site where I'm working, in a language that I understand, and over by my deadline.
@@ -12,3 +13,18 @@
 4. Briefings never take my department below its minimum staffing, or take more of us at once than its limit.
 5. Everyone who isn't covered is on the team's list, with a reason that's true.
 6. Only the team and I can see or choose my place.
+
+## Other rules
+- A session lies within one shift, and within one of its room's and one of its presenter's available spans. Spans that touch aren't joined.
+- Sessions start on multiples of `start_every_minutes`, counted in UTC. Of two that would reach as many people, the earlier is picked.
+- A session gets the smallest free room that seats its people, and the free presenter with the fewest languages.
+- Seats go first to those with the fewest other options, and then to the earliest deadline.
+- To make room for one person, at most one provisional place moves.
+- Switching confirms the new place, and a confirmation can't be undone. Only a change of roster, or a switch by or for its holder, can then move it.
+- A change of roster drops the sessions and places that no longer hold, and seats those people elsewhere if it can. Where too few places are left, those in closed sessions are kept first, and then those that are confirmed.
+- A change of roster adds no session, and doesn't change the time or length of one. To cancel a session, take its time out of its room's or its presenter's availability.
+- A plan cancels the open sessions that nobody is in.
+- A session that's over stays on record, even if its room or presenter leaves the roster.
+- Where a department's periods overlap, the highest minimum applies.
+- An employee's shifts can't overlap, and each lasts at most a week.
+- An employee's key is for one campaign, and ends when they leave its roster.

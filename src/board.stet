@@ -24,7 +24,7 @@ pub fn Sitting.is_full(self) -> Bool { @people.size >= @seats }
 pub type Board {
   pub readonly roster: Frozen<Roster>,
   pub readonly now: Moment,
-  // A session that starts before this is closed: nobody is moved in or out.
+  // A session that starts before this is closed: nobody joins it, or is moved out to make room.
   pub readonly opens: Moment,
   pub readonly sittings: Map<Int, Sitting> = Map(),
   pub readonly seats: List<Seat?>,              // By person
