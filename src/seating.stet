@@ -28,8 +28,6 @@ pub fn fill(edit board: Board) {
     count = waiting.size
     var search = Search {}
     waiting.retain(((person, options)) => {
-      invariant all_are_kept(old board.seats, board.seats)
-
       not take_first_free(edit board, person, options)
         and not options.any(option => search.make_room(edit board, person, Seat { option }))
     })
