@@ -5,6 +5,7 @@ import server/store
 import ./access
 import ./audit
 import ./board { Board }
+import ./continuity { Change }
 import ./roster { Roster }
 import ./schedule { Schedule }
 
@@ -78,20 +79,13 @@ pub State is saved_state.Stored {
 
     for campaign in reloaded.union(rescheduled) {
       roster = rosters.get(campaign) else Frozen.of(Roster {})
-      audit_campaign(roster.value, after.schedule(campaign).value, edit tx)
-    }
+      schedule = after.schedule(campaign)
+      audit_campaign(roster.value, schedule.value, edit tx)
+      if not rosters.has(campaign) and not schedules.has(campaign) { continue }  // It was deleted.
 
-    // Only a new roster can cost someone their place.
-    for campaign in rescheduled.difference(reloaded) {
-      (was, now) = (before.schedule(campaign), after.schedule(campaign))
-      tx.guard_rule("nobody loses a place", was.places.all((id, _) => now.places.has(id)))
-
-      choosers = choosers(was.value, now.value)
-      are_own = choosers.all(id => access.caller_id(campaign, id) == tx.user_id)
-      tx.guard_rule(
-        "a confirmed place is its holder's choice",
-        are_own or (is_team and choosers.size == 1),
-      )
+      change = Change { roster, before: before.schedule(campaign), after: schedule, now: tx.now }
+      check_any_change(change, edit tx)
+      if not reloaded.has(campaign) { check_plan_or_switch(campaign, change, is_team, edit tx) }
     }
   }
 }
@@ -110,18 +104,36 @@ fn changed<V: Copy + Owned + Equal>(
   campaigns
 }
 
-// Those whose place has changed, and is or was confirmed.
-fn choosers(before: Schedule, after: Schedule) -> List<Text> {
-  after.places.filter_map((id, place) => {
-    earlier = before.places.get(id)
-    is_choice = earlier != place and (place.is_confirmed or earlier?.is_confirmed == true)
-    if is_choice { Text(copy id) } else { none }
-  })
-}
-
 fn audit_campaign(roster: Roster, schedule: Schedule, edit tx: Tx) {
   tx.guard_rule("every place suits its holder", audit.places_suit(roster, schedule))
   tx.guard_rule("every session is real", audit.sessions_are_real(roster, schedule, tx.now))
   tx.guard_rule("no sessions clash", audit.nothing_clashes(roster, schedule, tx.now))
   tx.guard_rule("departments stay staffed", audit.departments_are_staffed(roster, schedule, tx.now))
+}
+
+fn check_any_change(change: Change, edit tx: Tx) {
+  tx.guard_rule("a session stays as it was saved", change.keeps_the_record())
+  tx.guard_rule("a session's id isn't reused", change.uses_fresh_ids())
+  tx.guard_rule("nobody joins a closed session", change.joins_only_open_sessions())
+}
+
+fn check_plan_or_switch(campaign: Str, change: Change, is_team: Bool, edit tx: Tx) {
+  tx.guard_rule("nobody loses a place", change.unseats_nobody())
+  tx.guard_rule(
+    "only the team adds or cancels a session",
+    is_team or change.after.sessions == change.before.sessions,
+  )
+
+  // The team may act for one person at a time.
+  chooser = change.chooser()
+  may_choose = if chooser is some(id) {
+    is_team or access.caller_id(campaign, id) == tx.user_id
+  } else {
+    true
+  }
+
+  tx.guard_rule(
+    "a confirmed or closed place is its holder's choice",
+    may_choose and change.is_chosen_only_by(chooser),
+  )
 }

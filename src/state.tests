@@ -1,11 +1,12 @@
 // These tests break each rule in `State.rules` on purpose, which no route does.
-import ./samples { clinic, schedule_of, session_at, worker }
+import ./samples { clinic, hour, schedule_of, session_at, worker }
 import ./schedule { Place, Session }
 
 fn trio() -> Roster {
   var roster =
     clinic([("ann", worker(8, 16)), ("bo", worker(8, 16)), ("cy", worker(8, 16, "en", "lab"))])
   roster.departments["ward"].minimum_staff = 1
+  roster.settings.notice_minutes = 60
   roster
 }
 
@@ -27,8 +28,8 @@ fn broken_rule(take tx: Tx, make_edit: fn(edit State)) -> Text {
   tx.broken_rule.map(broken => "{broken.text()}") else ""
 }
 
-fn team() -> Tx {
-  saved_state.fake_tx("hr", Moment.epoch(), role: access.team_role)
+fn team(now: Moment = Moment.epoch()) -> Tx {
+  saved_state.fake_tx("hr", now, role: access.team_role)
 }
 
 fn team_saves(schedule: Schedule) -> Text {
@@ -63,8 +64,8 @@ test "only the team changes a roster" {
     == "only the team changes a roster"
 }
 
-fn employee(id: Str) -> Tx {
-  saved_state.fake_tx(access.caller_id("fall", id), Moment.epoch())
+fn employee(id: Str, now: Moment = Moment.epoch()) -> Tx {
+  saved_state.fake_tx(access.caller_id("fall", id), now)
 }
 
 fn edits(take tx: Tx, make_edit: fn(edit Schedule)) -> Text {
@@ -79,16 +80,76 @@ test "only a new roster can take a place away" {
   expect edits(team(), schedule => _ = schedule.places.swap_remove("bo")) == "nobody loses a place"
 }
 
+const not_their_choice = "a confirmed or closed place is its holder's choice"
+
 test "nobody confirms or moves another's confirmed place, but the team may act for one person" {
-  (refused, chosen) =
-    ("a confirmed place is its holder's choice", Place { session: 3, is_confirmed: true })
+  chosen = Place { session: 3, is_confirmed: true }
   expect edits(employee("ann"), schedule => schedule.places["bo"].session = 3) == ""
   expect edits(employee("cy"), schedule => schedule.places["cy"] = chosen) == ""
   expect edits(team(), schedule => schedule.places["cy"] = chosen) == ""
-  expect edits(employee("ann"), schedule => schedule.places["bo"] = chosen) == refused
-  expect edits(employee("ann"), schedule => schedule.places["cy"] = Place { session: 3 }) == refused
+  expect edits(employee("ann"), schedule => schedule.places["bo"] = chosen) == not_their_choice
+  expect edits(employee("ann"), schedule => schedule.places["cy"] = Place { session: 3 })
+    == not_their_choice
   expect edits(team(), schedule => for id in ["bo", "cy"] { schedule.places[id] = chosen })
-    == refused
+    == not_their_choice
+}
+
+test "a plan can't move even one confirmed place, and a confirmation can't be undone" {
+  expect edits(team(), schedule => schedule.places["cy"] = Place { session: 3 }) == not_their_choice
+  expect edits(employee("cy"), schedule => schedule.places["cy"].is_confirmed = false)
+    == not_their_choice
+}
+
+test "nobody joins a session once it has closed" {
+  (closes, chosen) = (hour(14), Place { session: 3, is_confirmed: true })
+  expect edits(employee("ann", closes), schedule => schedule.places["ann"] = chosen) == ""
+
+  (now, refused) = (each(closes + 1ms, hour(15), hour(99)), "nobody joins a closed session")
+  expect edits(employee("ann", now), schedule => schedule.places["ann"] = chosen) == refused
+  expect edits(team(now), schedule => schedule.places["ann"] = chosen) == refused
+
+  var roster = trio(), schedule = starting_schedule()
+  roster.employees["hire"] = worker(8, 16)
+  schedule.places["hire"] = Place { session: 3 }
+  expect broken_rule(team(now), state => {
+    state.rosters.put("fall", Frozen.of(roster))
+    state.schedules.put("fall", Frozen.of(schedule))
+  }) == refused
+}
+
+test "only its holder's own switch takes a provisional place out of a closed session" {
+  (closes, chosen) = (hour(8), Place { session: 3, is_confirmed: true })
+  expect edits(employee("bo", closes), schedule => schedule.places["ann"].session = 3) == ""
+
+  now = each(closes + 1ms, hour(9), hour(12))
+  expect edits(employee("bo", now), schedule => schedule.places["ann"].session = 3)
+    == not_their_choice
+  expect edits(team(now), schedule => schedule.places["ann"].session = 3) == not_their_choice
+  expect edits(employee("ann", now), schedule => schedule.places["ann"] = chosen) == ""
+  expect edits(team(now), schedule => schedule.places["ann"] = chosen) == ""
+}
+
+test "a session can't be edited, or be removed once it's over" {
+  refused = "a session stays as it was saved"
+  expect edits(team(), schedule => schedule.sessions[1] = session_at(10)) == refused
+  expect edits(team(), schedule => _ = schedule.sessions.swap_remove(3)) == ""
+  expect edits(team(hour(16)), schedule => _ = schedule.sessions.swap_remove(3)) == refused
+}
+
+fn add_session(edit schedule: Schedule, id: Int, next_id: Int) {
+  schedule.sessions[id] = session_at(20)
+  schedule.next_session_id = next_id
+}
+
+test "only the team adds a session, and its id is a new one" {
+  expect edits(team(), schedule => add_session(edit schedule, 4, 5)) == ""
+  expect edits(employee("bo"), schedule => add_session(edit schedule, 4, 5))
+    == "only the team adds or cancels a session"
+
+  refused = "a session's id isn't reused"
+  expect edits(team(), schedule => add_session(edit schedule, 0, 5)) == refused
+  expect edits(team(), schedule => add_session(edit schedule, 4, 4)) == refused
+  expect edits(team(), schedule => schedule.next_session_id = 3) == refused
 }
 
 test "only the team changes a key" {

@@ -1,0 +1,90 @@
+// The checks on how a saved schedule may change. Like the audit, which looks at one schedule alone,
+// they share no logic with the code that builds schedules.
+import ./roster { Id, Roster }
+import ./schedule { Place, Schedule }
+
+// One save of a campaign. `roster` is the one that's in force after it.
+pub data Change {
+  roster: Frozen<Roster>,
+  before: Frozen<Schedule>,
+  after: Frozen<Schedule>,
+  now: Moment,
+}
+
+fn Change.is_open(self, schedule: Schedule, session_id: Int) -> Bool {
+  schedule.sessions.get(session_id) is some(session)
+    and session.span.start - @now >= 1m * @roster.settings.notice_minutes
+}
+
+// A place names its session by id, so editing a session would move everyone in it unnoticed.
+pub fn Change.keeps_the_record(self) -> Bool {
+  every id, session in @before.sessions {
+    if @after.sessions.get(id) is some(saved) { saved == session } else { session.span.end > @now }
+  }
+}
+
+// Otherwise, someone who chose from an old list of options could get a session that they never saw.
+pub fn Change.uses_fresh_ids(self) -> Bool {
+  @before.next_session_id <= @after.next_session_id and every id, _ in @after.sessions {
+    @before.sessions.has(id) or @before.next_session_id <= id < @after.next_session_id
+  }
+}
+
+pub fn Change.joins_only_open_sessions(self) -> Bool {
+  every id, place in @after.places {
+    (@before.places.get(id)?.session == place.session and @before.sessions.has(place.session))
+      or @is_open(@after.value, place.session)
+  }
+}
+
+// Nobody counts as covered by a briefing that began before they had a place in it. The audit relies
+// on this when it skips the seats and staffing of a session that's over.
+pub proof fn nobody_is_covered_after_the_fact(change: Change, id: Id) {
+  require change.keeps_the_record(), change.joins_only_open_sessions()
+  claim if change.after.session_of(id) is some(session) and session.span.start < change.now {
+    change.before.session_of(id) == session
+  }
+}
+
+// The service may move a place to make room only while it's provisional and its session is open.
+fn Change.is_movable(self, place: Place) -> Bool {
+  not place.is_confirmed and @is_open(@before.value, place.session)
+}
+
+pub fn Change.unseats_nobody(self) -> Bool {
+  every id, _ in @before.places { @after.places.has(id) }
+}
+
+// Whether a person's new place is one that the service couldn't have given them by itself.
+fn Change.takes_a_choice(self, id: Str, place: Place) -> Bool {
+  earlier = @before.places.get(id) else return place.is_confirmed
+  earlier != place and (place.is_confirmed or not @is_movable(earlier))
+}
+
+// The person who switched or confirmed their place, if anyone did.
+pub fn Change.chooser(self) -> Id? {
+  for id, place in @after.places {
+    if place.is_confirmed and @before.places.get(id) != place { return id }
+  }
+
+  none
+}
+
+pub fn Change.is_chosen_only_by(self, chooser: Id?) -> Bool {
+  every id, place in @after.places { not @takes_a_choice(id, place) or chooser == id }
+}
+
+// Whatever someone else chooses, I still have a place, and it isn't confirmed for me. If I've
+// confirmed it, or its session has closed, it's in the same room at the same time.
+pub proof fn others_cannot_disturb_a_place(change: Change, chooser: Id?, me: Id) {
+  require change.keeps_the_record(), change.unseats_nobody(), change.is_chosen_only_by(chooser)
+  require chooser != me
+  claim if change.before.places.get(me) is some(place)
+      and change.before.session_of(me) is some(session) {
+    has_closed = session.span.start - change.now < 1m * change.roster.settings.notice_minutes
+    change.after.places.get(me)?.is_confirmed == place.is_confirmed
+      and if (place.is_confirmed or has_closed) and change.after.session_of(me) is some(saved) {
+        saved == session
+      }
+  }
+}
