@@ -101,6 +101,16 @@ pub fn Board.employee(self, person: Int) -> read Employee { @roster.employees.va
 
 pub fn Board.is_open(self, session: Int) -> Bool { @sittings[session].session.span.start >= @opens }
 
+pub spec fn Board.has_open(self, session: Int) -> Bool {
+  @sittings.get(session) is some(sitting) and sitting.session.span.start >= @opens
+}
+
+pub spec fn Board.has_sessions_of(self, other: Board) -> Bool {
+  @opens == other.opens and every id: Int {
+    @sittings.get(id)?.session == other.sittings.get(id)?.session
+  }
+}
+
 // Everyone who has no place, in the roster's order.
 pub fn Board.waiting(self) -> List<Int> {
   List.filled_by(@seats.size, person => person).filter(person => @seats[person] is none)
@@ -110,6 +120,8 @@ pub fn Board.waiting(self) -> List<Int> {
 pub data Window { site: Id, department: Int, span: Span }
 
 pub fn Board.windows(self, person: Int) -> List<Window> {
+  claim every window in result { window.span.start >= @opens }
+
   employee = @employee(person)
   employee.shifts.filter_map(shift => {
     (start, end) = (max(shift.start, @opens), min(shift.end, employee.deadline))
@@ -125,12 +137,15 @@ pub fn Board.windows(self, person: Int) -> List<Window> {
 
 // The open sessions that suit a person, earliest first, whether or not they have a place free.
 pub fn Board.options(self, person: Int) -> List<Option> {
+  claim every option in result { @has_open(option.session) }
+
   languages = @employee(person).languages
   var options = List<Option>()
   for window in @windows(person).sorted_by(window => window.span.start) {
-    for (span, session) in @starting_in(window.site, window.span) {
-      if span.end <= window.span.end and languages.has(@sittings[session].session.language) {
-        options.push(Option { session, department: window.department })
+    for (_, id) in @starting_in(window.site, window.span) {
+      session = @sittings[id].session
+      if window.span.contains(session.span) and languages.has(session.language) {
+        options.push(Option { session: id, department: window.department })
       }
     }
   }
@@ -175,6 +190,7 @@ fn Board.still_to_come(self, span: Span) -> Span? {
 pub fn Board.seat(edit self, person: Int, seat: Seat) {
   require @seats[person] is none
   claim @seats == (old @seats).with_item_at(person, seat)
+  claim @has_sessions_of(old self)
 
   @seats[person] = seat
   @sittings[seat.option.session].people.push(person)
@@ -185,6 +201,7 @@ pub fn Board.seat(edit self, person: Int, seat: Seat) {
 pub fn Board.unseat(edit self, person: Int) -> Seat? {
   claim result == (old @seats)[person]
   claim @seats == (old @seats).with_item_at(person, none)
+  claim @has_sessions_of(old self)
 
   seat = try @seats[person].take()
   @sittings[seat.option.session].people.retain(other => other != person)

@@ -4,32 +4,53 @@ import ./board { Board, Obstacle, Option, Seat }
 import ./roster
 import ./span { Span }
 
-// Whoever had a place still has one, and if it was confirmed, it's the same one.
-spec fn is_kept(before: Seat?, after: Seat?) -> Bool {
-  seat = before else return true
-  after is not none and (not seat.is_confirmed or after == before)
+// All that may happen to a place without its holder's choice. Either it's the same, or it's now a
+// provisional one in an open session, and any that they had before was too.
+spec fn is_kept(board: Board, before: Seat?, after: Seat?) -> Bool {
+  after == before or (is_movable(board, after) and (before is none or is_movable(board, before)))
 }
 
-spec fn all_are_kept(before: [Seat?], after: [Seat?]) -> Bool {
-  after.size == before.size
-    and every person in 0..before.size { is_kept(before[person], after[person]) }
+pub spec fn is_movable(board: Board, place: Seat?) -> Bool {
+  place is some(seat) and not seat.is_confirmed and board.has_open(seat.option.session)
+}
+
+spec fn all_are_kept(before: Board, after: Board) -> Bool {
+  after.has_sessions_of(before)
+    and after.seats.size == before.seats.size
+    and every person in 0..before.seats.size {
+      is_kept(before, before.seats[person], after.seats[person])
+    }
+}
+
+spec fn others_are_kept(before: Board, after: Board, person: Int) -> Bool {
+  after.has_sessions_of(before)
+    and after.seats.size == before.seats.size
+    and every other in 0..before.seats.size {
+      other == person or is_kept(before, before.seats[other], after.seats[other])
+    }
+}
+
+spec fn is_unchanged(before: Board, after: Board) -> Bool {
+  after.has_sessions_of(before) and after.seats == before.seats
 }
 
 // Gives a provisional place to everyone who can have one, starting with those who have the fewest
 // options. Every change ends with this, so a seat that's left free is of no use to anyone waiting.
 pub fn fill(edit board: Board) {
-  claim all_are_kept(old board.seats, board.seats)
+  claim all_are_kept(old board, board)
 
   var waiting = board.waiting().map(person => (person, board.options(person)))
   waiting.sort_by(((person, options)) => (options.size, board.employee(person).deadline))
   loop {
-    invariant all_are_kept(old board.seats, board.seats)
+    invariant all_are_kept(old board, board)
+    invariant every entry in waiting { are_open(old board, entry.1) }
 
     count = waiting.size
     var search = Search {}
     waiting.retain(((person, options)) => {
-      not take_first_free(edit board, person, options)
-        and not options.any(option => search.make_room(edit board, person, Seat { option }))
+      invariant all_are_kept(old board, board)
+
+      not search.take_any(edit board, person, options)
     })
 
     if waiting.size == count { return }
@@ -41,15 +62,16 @@ pub type Refusal = no_such_session | unsuitable | closed | blocked(Obstacle)
 // Gives a person a confirmed place in a session, which may be the one that they're already in. If
 // it's refused, no place has changed.
 pub fn choose(edit board: Board, person: Int, session: Int) {
-  claim if fails { board.seats == old board.seats }
+  claim if fails { is_unchanged(old board, board) }
   claim if succeeds {
     board.seats[person] is some(seat) and seat.option.session == session and seat.is_confirmed
   }
 
-  claim board.seats.size == old board.seats.size
-  claim every other in 0..board.seats.size {
-    other == person or is_kept((old board.seats)[other], board.seats[other])
+  claim if succeeds {
+    (old board).has_open(session) or (old board.seats)[person]?.option.session == session
   }
+
+  claim others_are_kept(old board, board, person)
 
   if not board.sittings.has(session) { fail Refusal.no_such_session }
   option = board.option(person, session) else fail Refusal.unsuitable
@@ -87,25 +109,40 @@ fn first_free(board: Board, options: [Option]) -> Option? {
   options.first_where(option => board.obstacle(option) is none)
 }
 
-fn take_first_free(edit board: Board, person: Int, options: [Option]) -> Bool {
-  claim all_are_kept(old board.seats, board.seats)
-
-  option = first_free(board, options) else return false
-  board.seat(person, Seat { option })
-  true
-}
-
 // What a round has learned, which keeps it from trying the same moves for each person. A move can
 // make this stale, so `fill` only stops after a round in which nothing moved.
 type Search { hopeless: Set<Option> = Set(), has_other_option: Map<Int, Bool> = Map() }
+
+spec fn are_open(board: Board, options: [Option]) -> Bool {
+  every option in options { board.has_open(option.session) }
+}
+
+// Seats a person in the first of their options that's free, or else where room can be made.
+fn Search.take_any(edit self, edit board: Board, person: Int, options: [Option]) -> Bool {
+  proved require are_open(board, options)
+  claim all_are_kept(old board, board)
+
+  if first_free(board, options) is some(option) {
+    board.seat(person, Seat { option })
+    return true
+  }
+
+  for option in options {
+    invariant is_unchanged(old board, board)
+
+    if @make_room(edit board, person, Seat { option }) { return true }
+  }
+
+  false
+}
 
 // Someone who's in the way, and where they could go instead.
 data Move { person: Int, to: Option }
 
 // Seats a person by moving someone who's in the way. If it returns false, no place has changed.
 fn Search.make_room(edit self, edit board: Board, person: Int, seat: Seat) -> Bool {
-  claim all_are_kept(old board.seats, board.seats)
-  claim if result { board.seats[person] == seat } else { board.seats == old board.seats }
+  claim others_are_kept(old board, board, person)
+  claim if result { board.seats[person] == seat } else { is_unchanged(old board, board) }
 
   move = @find_move(edit board, person, seat.option) else return false
   _ = board.unseat(move.person)
@@ -117,12 +154,14 @@ fn Search.make_room(edit self, edit board: Board, person: Int, seat: Seat) -> Bo
 // This tries moves on the board, and undoes each of them.
 fn Search.find_move(edit self, edit board: Board, person: Int, option: Option) -> Move? {
   require board.seats[person] is none
-  claim board.seats == old board.seats
-  claim if result is some(move) { is_provisional(board.seats, move.person) }
+  claim is_unchanged(old board, board)
+  claim if result is some(move) {
+    may_be_moved(board, move.person) and board.has_open(move.to.session)
+  }
 
   if @hopeless.has(option) { return none }
   for other in in_the_way(board, option) {
-    invariant board.seats == old board.seats
+    invariant is_unchanged(old board, board)
 
     if not @has_other_option.get_or_insert_by(other, () => has_other_option(edit board, other)) {
       continue
@@ -144,18 +183,22 @@ fn Search.find_move(edit self, edit board: Board, person: Int, option: Option) -
   none
 }
 
-pub spec fn is_provisional(seats: [Seat?], person: Int) -> Bool {
-  0 <= person < seats.size and seats[person] is some(seat) and not seat.is_confirmed
+pub spec fn may_be_moved(board: Board, person: Int) -> Bool {
+  0 <= person < board.seats.size and is_movable(board, board.seats[person])
 }
 
 // Those who may be moved, and who hold a seat in the option's session if that's full, or else are
 // away from its department at the same time.
 pub fn in_the_way(board: Board, option: Option) -> List<Int> {
-  claim every person in result { is_provisional(board.seats, person) }
+  claim every person in result { may_be_moved(board, person) }
 
   sitting = board.sittings[option.session]
   if sitting.is_full() {
-    return sitting.people.filter(person => board.seats[person]?.is_confirmed == false)
+    return sitting.people.filter(person => {
+      board.seats[person] is some(seat)
+        and not seat.is_confirmed
+        and board.is_open(seat.option.session)
+    })
   }
 
   span = sitting.session.span
@@ -174,7 +217,7 @@ pub fn in_the_way(board: Board, option: Option) -> List<Int> {
 
 // This only edits the board for a moment.
 fn has_other_option(edit board: Board, person: Int) -> Bool {
-  claim board.seats == old board.seats
+  claim is_unchanged(old board, board)
 
   seat = board.unseat(person) else panic("whoever is in the way has a seat")
   found =
