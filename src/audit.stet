@@ -152,7 +152,63 @@ pub fn departments_are_staffed(roster: Roster, schedule: Schedule, now: Moment) 
   true
 }
 
-// One or zero, since an employee's shifts don't overlap.
+// The check above counts shifts. In a valid roster, that's the same as counting people.
+pub proof fn enough_people_stay_at_work(
+  roster: Roster,
+  schedule: Schedule,
+  now: Moment,
+  id: Id,
+  at: Moment,
+) {
+  require roster.is_valid(), departments_are_staffed(roster, schedule, now), at >= now
+  claim if roster.departments.get(id) is some(department) {
+    staff = roster.employees.entry_list()
+    gone =
+      staff.count(each => works_in(each.value, id, at) and is_at_briefing(schedule, each.key, at))
+    may_be_away(department, at, staff.count(each => works_in(each.value, id, at)), gone)
+  }
+
+  shifts_are_people(roster.employees.entry_list(), schedule, id, at)
+}
+
+proof fn shifts_are_people(
+  staff: [MapEntry<Id, Employee>],
+  schedule: Schedule,
+  id: Id,
+  at: Moment,
+) {
+  require every each in staff { each.value.works_one_shift_at_a_time() }
+  claim staff.sum(each => missed_at(schedule, each.key, each.value.shifts, id, at))
+    == staff.count(each => works_in(each.value, id, at) and is_at_briefing(schedule, each.key, at))
+  claim staff.sum(each => shifts_at(each.value.shifts, id, at))
+    == staff.count(each => works_in(each.value, id, at))
+
+  prove every each in staff {
+    shifts_at(each.value.shifts, id, at) == Int(works_in(each.value, id, at))
+  } by {
+    counts_once(each.value, id, at)
+  }
+}
+
+proof fn counts_once(employee: Employee, department: Id, at: Moment) {
+  require employee.works_one_shift_at_a_time()
+  claim shifts_at(employee.shifts, department, at) == Int(works_in(employee, department, at))
+
+  prove employee.shifts.count(shift => shift.start <= at < shift.end) <= 1
+}
+
+spec fn works_in(employee: Employee, department: Str, at: Moment) -> Bool {
+  any shift in employee.shifts {
+    shift.department == department and shift.start <= at < shift.end
+  }
+}
+
+spec fn is_at_briefing(schedule: Schedule, employee: Str, at: Moment) -> Bool {
+  schedule.places.get(employee) is some(place)
+    and schedule.sessions.get(place.session) is some(session)
+    and session.span.start <= at < session.span.end
+}
+
 spec fn shifts_at(shifts: [Shift], department: Str, at: Moment) -> Int {
   shifts.count(shift => shift.department == department and shift.start <= at < shift.end)
 }
@@ -169,8 +225,7 @@ spec fn missed_at(
   department: Str,
   at: Moment,
 ) -> Int {
-  is_at_briefing = schedule.session_of(id) is some(session) and session.span.has(at)
-  if is_at_briefing { shifts_at(shifts, department, at) } else { 0 }
+  if is_at_briefing(schedule, id, at) { shifts_at(shifts, department, at) } else { 0 }
 }
 
 spec fn away(roster: Roster, schedule: Schedule, department: Str, at: Moment) -> Int {

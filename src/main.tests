@@ -5,7 +5,7 @@ import server/access_test { Customer }
 import server/request_search
 import server/scenarios { Reply, TestClient, anonymous, as_user, kill, start, wait }
 import ./roster { Employee, Roster }
-import ./samples { clinic, hours, worker }
+import ./samples { clinic, hours, shift, worker }
 
 const team_token = "a-long-token-for-the-team"
 
@@ -49,6 +49,19 @@ test "a bad roster is refused with the field that's at fault" with scenarios {
     twice = good.replace(`"lab":`, `"ward":`)
     expect team().put("/campaigns/fall", twice).status() == 400
     expect team().get("/campaigns/fall").status() == 404
+  })
+}
+
+test "overlapping shifts are refused in a whole roster, and for one employee" with scenarios {
+  with_server(() => {
+    doubled = Employee { ..worker(8, 16), shifts: [shift(8, 16), shift(15, 20, "lab")] }
+    _ = load(clinic([]))
+    for reply in [
+      load(clinic([("ann", doubled)])),
+      team().put("/campaigns/fall/employees/ann", json.encode(doubled)),
+    ] {
+      expect reply.status() == 400 and reply.text_at("field") == "employees.ann.shifts"
+    }
   })
 }
 

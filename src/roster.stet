@@ -3,6 +3,7 @@
 import error
 import json { Json }
 import ./span { Span }
+import ./tally
 
 const max_employees = 10_000
 const max_shifts = 250_000
@@ -73,6 +74,10 @@ pub fn Shift.span(self) -> Span { Span { start: @start, end: @end } }
 pub data Employee { name: Name, languages: Languages, deadline: Moment, shifts: List<Shift> }
 pub Employee is Json
 
+pub spec fn Employee.works_one_shift_at_a_time(self) -> Bool {
+  every at: Moment { @shifts.count(shift => shift.start <= at < shift.end) <= 1 }
+}
+
 pub data Roster {
   settings: Settings = Settings {},
   departments: Map<Id, Department> = Map(),
@@ -83,15 +88,29 @@ pub data Roster {
 
 pub Roster is Json
 
+pub spec fn Roster.is_valid(self) -> Bool {
+  @employees.size <= 10_000
+    and @employees.values().sum(employee => employee.shifts.size) <= 250_000
+    and every _, employee in @employees { @has_valid_shifts(employee) }
+}
+
+pub spec fn Roster.has_valid_shifts(self, employee: Employee) -> Bool {
+  employee.works_one_shift_at_a_time() and every shift in employee.shifts {
+    @departments.has(shift.department) and shift.end - shift.start <= 24h * 7
+  }
+}
+
 // Fails with 400, and names the field, if the roster is too large or its shifts make no sense.
 pub fn Roster.validate(self) {
+  claim succeeds == @is_valid()
+
   if @employees.size > max_employees {
     fail error.with_field(error.bad_request("a roster has at most 10,000 employees"), "employees")
   }
 
   var shift_count = 0
   for id, employee in @employees {
-    @validate_shifts(employee.shifts) catch e { fail error.with_field(e, "employees.{id}.shifts") }
+    @validate_shifts(employee) catch e { fail error.with_field(e, "employees.{id}.shifts") }
 
     shift_count += employee.shifts.size
   }
@@ -101,16 +120,19 @@ pub fn Roster.validate(self) {
   }
 }
 
-fn Roster.validate_shifts(self, shifts: [Shift]) {
-  for shift in shifts {
+fn Roster.validate_shifts(self, employee: Employee) {
+  claim succeeds == @has_valid_shifts(employee)
+
+  for shift in employee.shifts {
     error.check(@departments.has(shift.department), "a shift's department isn't in the roster")
     error.check(shift.end - shift.start <= longest_shift, "a shift lasts at most a week")
   }
 
   // Staffing is counted in shifts, so two at once would count one person twice.
-  var spans = shifts.map(shift => shift.span())
-  spans.sort_by_int(span => span.start.micros())
-  for i in 1..spans.size {
-    error.check(not spans[i - 1].overlaps(spans[i]), "an employee's shifts can't overlap")
+  spans = employee.shifts.map(shift => shift.span())
+  prove every at: Moment {
+    tally.people_at(spans, at) == employee.shifts.count(shift => shift.start <= at < shift.end)
   }
+
+  error.check(tally.find_overlap(spans) is none, "an employee's shifts can't overlap")
 }

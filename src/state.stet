@@ -77,6 +77,11 @@ pub State is saved_state.Stored {
       is_team or keys.all_changes(before.keys, (_, _, _) => false),
     )
 
+    tx.guard_rule("a saved roster is valid", rosters.all_changes(before.rosters, (_, _, saved) => {
+      (saved else return true).validate() catch _ { return false }
+      true
+    }))
+
     for campaign in reloaded.union(rescheduled) {
       roster = rosters.get(campaign) else Frozen.of(Roster {})
       schedule = after.schedule(campaign)

@@ -1,5 +1,5 @@
 // These tests break each rule in `State.rules` on purpose, which no route does.
-import ./samples { clinic, hour, schedule_of, session_at, worker }
+import ./samples { clinic, hour, schedule_of, session_at, shift, worker }
 import ./schedule { Place, Session }
 
 fn trio() -> Roster {
@@ -55,6 +55,14 @@ test "a roster can't change or go in a way that its schedule doesn't follow" {
     == "departments stay staffed"
   expect broken_rule(team(), state => state.rosters.remove("fall"))
     == "every place suits its holder"
+}
+
+test "a roster isn't saved if one person would count twice toward a minimum" {
+  var roster = trio()
+  roster.departments["ward"].minimum_staff = 2
+  for id in ["ann", "bo"] { roster.employees[id].shifts.push(shift(8, 16)) }
+  expect broken_rule(team(), state => state.rosters.put("fall", Frozen.of(roster)))
+    == "a saved roster is valid"
 }
 
 test "only the team changes a roster" {

@@ -64,3 +64,25 @@ fn read_passed(times: [Moment], at: Moment) -> Reading {
   count = times.partition_point(time => time <= at)
   Reading { count, until: times.get(count) else end_of_time }
 }
+
+// Returns a moment that's in more than one of the spans, if there is one.
+pub fn find_overlap(spans: [Span]) -> Moment? {
+  claim if result is some(at) { people_at(spans, at) > 1 }
+  claim if result is none {
+    every at: Moment { people_at(spans, at) <= 1 }
+  }
+
+  tally = Tally.of(spans)
+  var at = (try spans.min_by(span => span.start)).start
+  while at < end_of_time {
+    invariant every earlier: Moment {
+      if earlier < at { people_at(spans, earlier) <= 1 }
+    }
+
+    reading = tally.read(at)
+    if reading.count > 1 { return at }
+    at = reading.until
+  }
+
+  none
+}
