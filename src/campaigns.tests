@@ -1,9 +1,32 @@
 // Runs random campaigns, and compares each step with the model.
 import random { Rng }
-import ./model { World, half_hour, random_employee, random_roster }
+import server/saved_state
+import ./model { World }
+import ./random_rosters { change_at_random, half_hour, random_roster }
 import ./reasons
 
 fn World.board(self) -> Board { Board.open(Frozen.of(@roster), @schedule, @now) }
+
+fn World.state(self) -> State {
+  var state = State {}
+  state.rosters.put("fall", Frozen.of(@roster))
+  state.schedules.put("fall", Frozen.of(@schedule))
+  state
+}
+
+// The rules on saves have to accept whatever the service does, or a fair request would get 500.
+fn World.save(edit self, roster: Roster, schedule: Schedule, by_employee: Str? = none) {
+  after = World { roster, schedule, now: @now }
+  var tx = if by_employee is some(id) {
+    saved_state.fake_tx(access.caller_id("fall", id), @now)
+  } else {
+    saved_state.fake_tx("hr", @now, role: access.team_role)
+  }
+
+  saved_state.run_rules(@state(), after.state(), edit tx)
+  expect tx.broken_rule.map(broken => "{broken.text()}") is none
+  self = after
+}
 
 fn World.lacking(self) -> List<Text> {
   @roster.employees.filter_map((id, _) => if @schedule.places.has(id) {
@@ -25,7 +48,7 @@ fn World.plan(edit self) {
     expect after.places.has(id) and (not place.is_confirmed or after.places[id] == place)
   }
 
-  @schedule = after
+  @save(@roster, after)
 }
 
 // A switch is offered, and works, exactly when the model finds a way.
@@ -56,25 +79,20 @@ fn World.switch(edit self, edit rng: Rng) {
     }
   }
 
-  @schedule = after
+  @save(@roster, after, by_employee: id)
 }
 
 // Replaces a part of the roster. If the schedule still holds, it keeps all of its places.
 fn World.reload(edit self, edit rng: Rng) {
-  other = random_roster(edit rng)
-  match rng.below(8) {
-    0 => @roster.settings = other.settings
-    1 => @roster.departments = other.departments
-    2 => @roster.rooms = other.rooms
-    3 => @roster.presenters = other.presenters
-    4 => @roster.employees.swap_remove("e{rng.below(16)}")
-    else => @roster.employees["e{rng.below(16)}"] = random_employee(edit rng)
+  var roster = copy @roster, state = @state()
+  _ = change_at_random(edit roster, edit rng)
+  _ = replace_roster(edit state, "fall", Frozen.of(roster), @now)
+  after = state.schedule("fall")
+  if (World { ..self, roster }).allows(@schedule) {
+    expect after.places.size >= @schedule.places.size
   }
 
-  var board = @board()
-  seating.fill(edit board)
-  if @allows(@schedule) { expect board.schedule().places.size >= @schedule.places.size }
-  @schedule = board.schedule()
+  @save(roster, after.value)
 }
 
 // No seat is left that someone could have, and each reason is true.
