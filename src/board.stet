@@ -45,12 +45,9 @@ pub fn Board.open(roster: Frozen<Roster>, saved: Schedule, now: Moment) -> Board
     next_session_id: saved.next_session_id,
   }
 
-  var hosts = Hosts.of(roster)
+  kept = board.sessions_that_hold(saved)
   for entry in saved.sessions.entry_list().sorted_by(entry => entry.value.span.start) {
-    if entry.value.span.end <= now or hosts.can_hold(entry.value) {
-      hosts.book(entry.value)
-      board.insert(entry.key, entry.value)
-    }
+    if kept.has(entry.key) { board.insert(entry.key, entry.value) }
   }
 
   var claimed = List<(Int, Seat)>()
@@ -66,6 +63,32 @@ pub fn Board.open(roster: Frozen<Roster>, saved: Schedule, now: Moment) -> Board
   }
 
   board
+}
+
+// Sessions compete if a presenter no longer has time to travel between them. One that's over always
+// wins, and the others rank as their best places do.
+fn Board.sessions_that_hold(self, saved: Schedule) -> Set<Int> {
+  var used = Set<Int>(), confirmed = Set<Int>()
+  for _, place in saved.places {
+    used.add(place.session)
+    if place.is_confirmed { confirmed.add(place.session) }
+  }
+
+  ranked = saved.sessions.keys().sorted_by(id => {
+    span = saved.sessions[id].span
+    (span.end > @now, not used.has(id), span.start >= @opens, not confirmed.has(id), span.start)
+  })
+
+  var hosts = Hosts.of(@roster), kept = Set<Int>()
+  for id in ranked {
+    session = saved.sessions[id]
+    if session.span.end <= @now or hosts.can_hold(session) {
+      hosts.book(session)
+      kept.add(id)
+    }
+  }
+
+  kept
 }
 
 fn spare_by_department(roster: Roster) -> List<Spare> {

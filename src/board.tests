@@ -1,3 +1,4 @@
+import ./roster { Room }
 import ./samples { clinic, hour, hours, schedule_of, session_at, shift, worker }
 
 fn reopened(roster: Roster, saved: Schedule, now: Int = 0) -> Schedule {
@@ -53,4 +54,23 @@ test "a session is dropped with its presenter's time, unless it's over" {
   roster.rooms.clear()
   roster.departments["ward"].minimum_staff = 5
   expect reopened(roster, together(), now: 10) == together()
+}
+
+test "of two sessions that no longer leave time to travel, the one with the firmer place is kept" {
+  var roster = clinic([("ann", worker(8, 16)), ("bo", worker(8, 16, "en", "lab"))])
+  roster.departments["lab"].site = "south"
+  roster.rooms["elm"] = Room { ..roster.rooms["oak"], site: "south" }
+  roster.presenters["pat"].sites.push("south")
+  south = Session { ..session_at(11), site: "south", room: "elm" }
+  var saved = schedule_of([(session_at(9), ["ann"]), (south, ["bo"])])
+  expect reopened(roster, saved) == saved
+
+  roster.settings.travel_minutes = 61
+  expect reopened(roster, saved).sessions.keys() == [1]
+  expect reopened(roster, schedule_of([(session_at(9), []), (south, ["bo"])])).sessions.keys()
+    == [2]
+
+  saved.places["bo"].is_confirmed = true
+  expect reopened(roster, saved).places.keys() == ["bo"]
+  expect reopened(roster, saved, now: 10).places.keys() == ["ann"]
 }

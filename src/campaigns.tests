@@ -4,6 +4,7 @@ import server/saved_state
 import ./model { World }
 import ./random_rosters { change_at_random, half_hour, random_roster }
 import ./reasons
+import ./reload_model
 
 fn World.board(self) -> Board { Board.open(Frozen.of(@roster), @schedule, @now) }
 
@@ -82,17 +83,21 @@ fn World.switch(edit self, edit rng: Rng) {
   @save(@roster, after, by_employee: id)
 }
 
-// Replaces a part of the roster. If the schedule still holds, it keeps all of its places.
+// Replaces a part of the roster. The schedule keeps whatever still holds.
 fn World.reload(edit self, edit rng: Rng) {
   var roster = copy @roster, state = @state()
-  _ = change_at_random(edit roster, edit rng)
+  changed = change_at_random(edit roster, edit rng)
   _ = replace_roster(edit state, "fall", Frozen.of(roster), @now)
   after = state.schedule("fall")
   if (World { ..self, roster }).allows(@schedule) {
     expect after.places.size >= @schedule.places.size
   }
 
+  before = copy self
   @save(roster, after.value)
+  reload_model.expect_untouched_places_stay(changed, before, self)
+  reload_model.expect_no_needless_loss(before, self)
+  reload_model.expect_no_needless_cancellation(before, self)
 }
 
 // No seat is left that someone could have, and each reason is true.
