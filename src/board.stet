@@ -34,8 +34,14 @@ pub type Board {
 }
 
 // Keeps whatever in `saved` still holds with this roster, and drops the rest. Where places compete,
-// those in closed sessions win, and then those that are confirmed.
-pub fn Board.open(roster: Frozen<Roster>, saved: Schedule, now: Moment) -> Board {
+// those in closed sessions win, then those that are confirmed, and then those whose holders were in
+// the same department in the `previous` roster.
+pub fn Board.open(
+  roster: Frozen<Roster>,
+  saved: Schedule,
+  now: Moment,
+  previous: Frozen<Roster>? = none,
+) -> Board {
   var board = Board {
     roster,
     now,
@@ -57,12 +63,25 @@ pub fn Board.open(roster: Frozen<Roster>, saved: Schedule, now: Moment) -> Board
     claimed.push((person, Seat { option, is_confirmed: place.is_confirmed }))
   }
 
-  claimed.sort_by(((_, seat)) => (board.is_open(seat.option.session), not seat.is_confirmed))
+  claimed.sort_by(((person, seat)) => {
+    has_transferred =
+      previous is some(earlier) and board.has_transferred(earlier.value, person, seat.option)
+    (board.is_open(seat.option.session), not seat.is_confirmed, has_transferred)
+  })
+
   for (person, seat) in claimed {
     if board.obstacle(seat.option) is none { board.seat(person, seat) }
   }
 
   board
+}
+
+// Whether this option takes a person from another department than it did in an earlier roster.
+fn Board.has_transferred(self, earlier: Roster, person: Int, option: Option) -> Bool {
+  employee = earlier.employees.get(@roster.employees.key_at(person)) else return true
+  department = @roster.departments.key_at(option.department)
+  span = @sittings[option.session].session.span
+  not employee.shifts.any(shift => shift.span().contains(span) and shift.department == department)
 }
 
 // Sessions compete if a presenter no longer has time to travel between them. One that's over always

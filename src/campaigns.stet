@@ -67,12 +67,13 @@ fn replace_roster(
   roster: Frozen<Roster>,
   now: Moment,
 ) -> Response {
+  previous = state.rosters.get(campaign)
   state.rosters.put(campaign, roster)
   for key in state.keys.all().under(campaign).keys() {
     if not roster.employees.has(key.1) { state.keys.remove(key) }
   }
 
-  var board = state.board(campaign, now)
+  var board = Board.open(roster, state.schedule(campaign).value, now, previous)
   seating.fill(edit board)
   save_and_report(edit state, campaign, board)
 }

@@ -259,6 +259,21 @@ test "a late hire gets a free seat, and a leaver's seat is passed on" with scena
   })
 }
 
+test "someone who changes department doesn't take a new colleague's confirmed place"
+    with scenarios {
+  with_server(() => {
+    var roster = clinic([("ann", worker(8, 9, "en", "lab")), ("bo", worker(8, 9))])
+    roster.departments["ward"].max_away = 1
+    _ = load(roster)
+    _ = plan()
+    for id in ["ann", "bo"] { expect team().put(place_of(id), choice(1)).status() == 200 }
+
+    reply = team().put("/campaigns/fall/employees/ann", json.encode(worker(8, 9)))
+    expect reply.json_at("lost_place") == `["ann"]`
+    expect team().get(place_of("bo")).json_at("place.confirmed") == "true"
+  })
+}
+
 test "deleting a campaign ends its sessions and keys, and leaves the others" with scenarios {
   with_server(() => {
     plan_a_day()

@@ -2,7 +2,7 @@
 // audit what's allowed, so it shares nothing with the board or the planner.
 import ./audit
 import ./random_rosters { day_length, half_hour }
-import ./roster { Roster }
+import ./roster { Id, Roster }
 import ./schedule { Place, Schedule, Session }
 import ./span { Span }
 
@@ -17,6 +17,15 @@ pub fn World.allows(self, schedule: Schedule) -> Bool {
 
 pub fn World.is_open(self, session: Session) -> Bool {
   session.span.start - @now >= 1m * @roster.settings.notice_minutes
+}
+
+// Returns none unless the span lies within one of the employee's shifts.
+pub fn World.department_during(self, id: Str, span: Span) -> Id? {
+  for shift in (try @roster.employees.get(id)).shifts {
+    if shift.start <= span.start and span.end <= shift.end { return shift.department }
+  }
+
+  none
 }
 
 pub fn World.open_sessions(self) -> List<Int> {

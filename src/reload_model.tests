@@ -54,14 +54,20 @@ pub fn expect_untouched_places_stay(changed: Part, before: World, after: World) 
   expect moved <= seated
 }
 
+fn has_transferred(before: World, after: World, id: Str) -> Bool {
+  span = before.schedule.sessions[before.schedule.places[id].session].span
+  before.department_during(id, span) != after.department_during(id, span)
+}
+
 // A place is dropped only if it can't be put back beside those that rank as high and were kept.
 pub fn expect_no_needless_loss(before: World, after: World) {
   for id, place in before.schedule.places {
     if is_kept(before, after, id) { continue }
+    own_rank = (rank(before, after, place), has_transferred(before, after, id))
     var restored = Schedule { ..after.schedule, places: Map() }
     for other, theirs in before.schedule.places {
       is_rival = is_kept(before, after, other)
-        and rank(before, after, theirs) <= rank(before, after, place)
+        and (rank(before, after, theirs), has_transferred(before, after, other)) <= own_rank
         and after.allows(Schedule { ..after.schedule, places: Map.of_pairs([(other, theirs)]) })
       if other == id or is_rival { restored.places[other] = theirs }
     }
