@@ -2,11 +2,13 @@
 // builds schedules, so a mistake there is refused here.
 //
 // A session that's over can't be undone, so its room, presenter and staffing aren't checked again.
+part vacancies
+
 import ./roster { Employee, Id, Roster, Shift }
-import ./schedule { Schedule, Session }
+import ./schedule { Place, Schedule, Session }
 import ./span { Span }
-import ./staffing { find_shortage, may_be_away }
-import ./tally { people_at }
+import ./staffing { can_spare_another, find_shortage, may_be_away }
+import ./tally { Tally, people_at }
 
 // Every place is one that its holder can attend.
 pub fn places_suit(roster: Roster, schedule: Schedule) -> Bool {
@@ -25,7 +27,7 @@ pub fn places_suit(roster: Roster, schedule: Schedule) -> Bool {
   true
 }
 
-spec fn is_reachable(roster: Roster, employee: Employee, session: Session) -> Bool {
+pub spec fn is_reachable(roster: Roster, employee: Employee, session: Session) -> Bool {
   employee.languages.has(session.language)
     and session.span.end <= employee.deadline
     and any shift in employee.shifts {
@@ -36,7 +38,7 @@ spec fn is_reachable(roster: Roster, employee: Employee, session: Session) -> Bo
     }
 }
 
-fn can_attend(roster: Roster, employee: Employee, session: Session) -> Bool {
+pub fn can_attend(roster: Roster, employee: Employee, session: Session) -> Bool {
   claim result == is_reachable(roster, employee, session)
 
   if session.span.end > employee.deadline or not employee.languages.has(session.language) {
@@ -57,16 +59,26 @@ pub fn sessions_are_real(roster: Roster, schedule: Schedule, now: Moment) -> Boo
     }
   }
 
-  by_session = schedule.places.values().group_by(place => place.session)
+  seats_taken = seats_taken(schedule)
   for id, session in schedule.sessions {
     if session.span.end <= now { continue }
-    if not can_host(roster, session, by_session.get(id)?.size else 0) { return false }
+    if not can_host(roster, session, seats_taken.get(id) else 0) { return false }
   }
 
   true
 }
 
-spec fn is_hosted(roster: Roster, session: Session, people: Int) -> Bool {
+fn seats_taken(schedule: Schedule) -> Map<Int, Int> {
+  claim every id: Int {
+    (result.get(id) else 0) == schedule.places.values().count(place => place.session == id)
+  }
+
+  var taken = Map<Int, Int>()
+  for place in schedule.places.values() { taken.increment(place.session) }
+  taken
+}
+
+pub spec fn is_hosted(roster: Roster, session: Session, people: Int) -> Bool {
   room = roster.rooms.get(session.room) else return false
   presenter = roster.presenters.get(session.presenter) else return false
   room.site == session.site
@@ -81,7 +93,7 @@ spec fn is_hosted(roster: Roster, session: Session, people: Int) -> Bool {
     })
 }
 
-fn can_host(roster: Roster, session: Session, people: Int) -> Bool {
+pub fn can_host(roster: Roster, session: Session, people: Int) -> Bool {
   claim result == is_hosted(roster, session, people)
 
   room = roster.rooms.get(session.room) else return false
@@ -116,7 +128,7 @@ pub fn nothing_clashes(roster: Roster, schedule: Schedule, now: Moment) -> Bool 
   true
 }
 
-fn clash(a: Session, b: Session, travel: Duration) -> Bool {
+pub fn clash(a: Session, b: Session, travel: Duration) -> Bool {
   proved require travel >= 0s
   claim result != can_both_happen(a, b, travel)
 
@@ -125,7 +137,7 @@ fn clash(a: Session, b: Session, travel: Duration) -> Bool {
   a.span.overlaps(b.span) and (a.room == b.room or a.presenter == b.presenter)
 }
 
-spec fn can_both_happen(a: Session, b: Session, travel: Duration) -> Bool {
+pub spec fn can_both_happen(a: Session, b: Session, travel: Duration) -> Bool {
   are_apart = a.span.end <= b.span.start or b.span.end <= a.span.start
   has_travel_time = a.span.end + travel <= b.span.start or b.span.end + travel <= a.span.start
   (are_apart or (a.room != b.room and a.presenter != b.presenter))

@@ -1,5 +1,6 @@
 // The checks on how a saved schedule may change. Like the audit, which looks at one schedule alone,
 // they share no logic with the code that builds schedules.
+import ./audit
 import ./roster { Id, Roster }
 import ./schedule { Place, Schedule }
 
@@ -63,6 +64,10 @@ fn Change.takes_a_choice(self, id: Str, place: Place) -> Bool {
 
 // The person who switched or confirmed their place, if anyone did.
 pub fn Change.chooser(self) -> Id? {
+  claim (result is none) == every id, place in @after.places {
+    not place.is_confirmed or @before.places.get(id) == place
+  }
+
   for id, place in @after.places {
     if place.is_confirmed and @before.places.get(id) != place { return id }
   }
@@ -87,4 +92,56 @@ pub proof fn others_cannot_disturb_a_place(change: Change, chooser: Id?, me: Id)
         saved == session
       }
   }
+}
+
+// A change of roster adds no session, and cancels one only if it can't be held beside the rest.
+pub fn Change.keeps_sessions_that_hold(self) -> Bool {
+  travel = 1m * @roster.settings.travel_minutes
+  @after.sessions.all((id, _) => @before.sessions.has(id))
+    and every id, session in @before.sessions {
+      @after.sessions.has(id)
+        or not audit.can_host(@roster.value, session, 0)
+        or @after.sessions.any((_, other) => audit.clash(session, other, travel))
+    }
+}
+
+// Where places compete, the one with the earlier rank wins.
+type Rank = closed_and_confirmed | closed | confirmed | movable
+
+fn Change.rank(self, place: Place) -> Rank {
+  match (@is_open(@before.value, place.session), place.is_confirmed) {
+    (false, true) => :closed_and_confirmed
+    (false, false) => :closed
+    (true, true) => :confirmed
+    (true, false) => :movable
+  }
+}
+
+fn Change.is_kept(self, id: Str, place: Place) -> Bool {
+  @after.places.get(id) is some(saved) and (saved == place or @is_movable(place))
+}
+
+// A change of roster takes a place only if there's no longer room for it, even with newcomers and
+// all the places of a lower rank left out.
+pub fn Change.keeps_places_that_hold(self) -> Bool {
+  Rank.all.all(rank => {
+    var taken = copy @before.places
+    taken.retain((id, place) => @rank(place) == rank and not @is_kept(id, place))
+    taken.is_empty() or not audit.has_room_for_any(@roster.value, @rivals(rank), taken, @now)
+  })
+}
+
+// The places that could fairly have won against one of this rank, where they were before the
+// change.
+fn Change.rivals(self, rank: Rank) -> Schedule {
+  var rivals = Schedule { ..@after.value, places: @before.places }
+  rivals.places.retain((id, place) => {
+    Int(@rank(place)) <= Int(rank)
+      and @is_kept(id, place)
+      and @roster.employees.get(id) is some(employee)
+      and @after.sessions.get(place.session) is some(session)
+      and audit.can_attend(@roster.value, employee, session)
+  })
+
+  rivals
 }

@@ -65,6 +65,40 @@ pub fn find_shortage(
   none
 }
 
+// Whether one more person could be away for the whole time from `start` to `end`.
+pub fn can_spare_another(
+  department: Department,
+  on_shift: Tally,
+  away: Tally,
+  start: Moment,
+  end: Moment,
+) -> Bool {
+  proved require on_shift.is_in_order() and away.is_in_order()
+  proved require every at: Moment { away.count_at(at) >= 0 }
+  claim result == every at: Moment {
+    if start <= at < end {
+      may_be_away(department, at, on_shift.count_at(at), away.count_at(at) + 1)
+    }
+  }
+
+  var at = start
+  while at < end {
+    invariant at >= start
+    invariant every earlier: Moment {
+      if start <= earlier < at {
+        may_be_away(department, earlier, on_shift.count_at(earlier), away.count_at(earlier) + 1)
+      }
+    }
+
+    (working, absent) = (on_shift.read(at), away.read(at))
+    if absent.count >= department.max_away { return false }
+    if working.count - absent.count <= minimum_at(department, at) { return false }
+    at = min(min(absent.until, working.until), next_change(department.periods, at))
+  }
+
+  true
+}
+
 fn minimum_at(department: Department, at: Moment) -> Int {
   var highest: Int? = none
   for done, period in department.periods {

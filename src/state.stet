@@ -90,7 +90,11 @@ pub State is saved_state.Stored {
 
       change = Change { roster, before: before.schedule(campaign), after: schedule, now: tx.now }
       check_any_change(change, edit tx)
-      if not reloaded.has(campaign) { check_plan_or_switch(campaign, change, is_team, edit tx) }
+      if reloaded.has(campaign) {
+        check_new_roster(change, edit tx)
+      } else {
+        check_plan_or_switch(campaign, change, is_team, edit tx)
+      }
     }
   }
 }
@@ -120,6 +124,12 @@ fn check_any_change(change: Change, edit tx: Tx) {
   tx.guard_rule("a session stays as it was saved", change.keeps_the_record())
   tx.guard_rule("a session's id isn't reused", change.uses_fresh_ids())
   tx.guard_rule("nobody joins a closed session", change.joins_only_open_sessions())
+}
+
+fn check_new_roster(change: Change, edit tx: Tx) {
+  tx.guard_rule("a new roster confirms no place", change.chooser() is none)
+  tx.guard_rule("a new roster keeps just the sessions that hold", change.keeps_sessions_that_hold())
+  tx.guard_rule("a new roster keeps the places that hold", change.keeps_places_that_hold())
 }
 
 fn check_plan_or_switch(campaign: Str, change: Change, is_team: Bool, edit tx: Tx) {

@@ -1,5 +1,5 @@
 // These tests break each rule in `State.rules` on purpose, which no route does.
-import ./samples { clinic, hour, schedule_of, session_at, shift, worker }
+import ./samples { clinic, hour, hours, schedule_of, session_at, shift, worker }
 import ./schedule { Place, Session }
 
 fn trio() -> Roster {
@@ -18,10 +18,14 @@ fn starting_schedule() -> Schedule {
 }
 
 // Returns the name of the rule that an edit breaks, or "" if it's allowed.
-fn broken_rule(take tx: Tx, make_edit: fn(edit State)) -> Text {
+fn broken_rule(
+  take tx: Tx,
+  make_edit: fn(edit State),
+  saved: Schedule = starting_schedule(),
+) -> Text {
   var before = State {}
   before.rosters.put("fall", Frozen.of(trio()))
-  before.schedules.put("fall", Frozen.of(starting_schedule()))
+  before.schedules.put("fall", Frozen.of(saved))
   var after = copy before
   make_edit(edit after)
   saved_state.run_rules(before, after, edit tx)
@@ -33,10 +37,7 @@ fn team(now: Moment = Moment.epoch()) -> Tx {
 }
 
 fn team_saves(schedule: Schedule) -> Text {
-  broken_rule(team(), state => {
-    state.rosters.put("spring", Frozen.of(trio()))
-    state.schedules.put("spring", Frozen.of(schedule))
-  })
+  broken_rule(team(), state => state.schedules.put("fall", Frozen.of(schedule)), saved: Schedule {})
 }
 
 test "a schedule that fails an audit isn't saved" {
@@ -116,13 +117,8 @@ test "nobody joins a session once it has closed" {
   expect edits(employee("ann", now), schedule => schedule.places["ann"] = chosen) == refused
   expect edits(team(now), schedule => schedule.places["ann"] = chosen) == refused
 
-  var roster = trio(), schedule = starting_schedule()
-  roster.employees["hire"] = worker(8, 16)
-  schedule.places["hire"] = Place { session: 3 }
-  expect broken_rule(team(now), state => {
-    state.rosters.put("fall", Frozen.of(roster))
-    state.schedules.put("fall", Frozen.of(schedule))
-  }) == refused
+  expect reloads(with_hire(), now, schedule => schedule.places["hire"] = Place { session: 3 })
+    == refused
 }
 
 test "only its holder's own switch takes a provisional place out of a closed session" {
@@ -158,6 +154,78 @@ test "only the team adds a session, and its id is a new one" {
   expect edits(team(), schedule => add_session(edit schedule, 0, 5)) == refused
   expect edits(team(), schedule => add_session(edit schedule, 4, 4)) == refused
   expect edits(team(), schedule => schedule.next_session_id = 3) == refused
+}
+
+fn reloads(roster: Roster, now: Moment, make_edit: fn(edit Schedule)) -> Text {
+  var schedule = starting_schedule()
+  make_edit(edit schedule)
+  broken_rule(team(now), state => {
+    state.rosters.put("fall", Frozen.of(roster))
+    state.schedules.put("fall", Frozen.of(schedule))
+  })
+}
+
+fn drops(roster: Roster, ids: [Str], now: Int = 0) -> Text {
+  reloads(roster, hour(now), schedule => for id in ids { schedule.places.swap_remove(id) })
+}
+
+fn with_hire() -> Roster {
+  var roster = trio()
+  roster.employees["hire"] = worker(8, 16)
+  roster
+}
+
+const needless_loss = "a new roster keeps the places that hold"
+
+test "a new hire can move a provisional place, but costs nobody theirs" {
+  expect reloads(with_hire(), hour(0), schedule => {
+    schedule.places["ann"].session = 3
+    schedule.places["hire"] = Place { session: 1 }
+  }) == ""
+
+  expect reloads(with_hire(), hour(0), schedule => {
+    schedule.places.swap_remove("ann")
+    schedule.places["hire"] = Place { session: 1 }
+  }) == needless_loss
+
+  expect drops(with_hire(), [each("ann", "bo", "cy")], now: each(0, 9, 99)) == needless_loss
+}
+
+test "a new hire moves no confirmed or closed place, and confirms none" {
+  expect reloads(with_hire(), hour(0), schedule => schedule.places["cy"] = Place { session: 3 })
+    == needless_loss
+  expect reloads(with_hire(), hour(0), schedule => schedule.places["cy"].is_confirmed = false)
+    == needless_loss
+  expect reloads(with_hire(), hour(9), schedule => schedule.places["ann"].session = 3)
+    == needless_loss
+  expect reloads(with_hire(), hour(0), schedule => schedule.places["bo"].is_confirmed = true)
+    == "a new roster confirms no place"
+}
+
+test "a room that loses a seat costs one place, and not the confirmed one" {
+  var roster = trio()
+  roster.rooms["oak"].seats = 1
+  expect drops(roster, ["ann"]) == ""
+  expect drops(roster, ["cy"]) == needless_loss
+  expect drops(roster, ["ann", each("bo", "cy")]) == needless_loss
+  expect drops(roster, ["ann"], now: 10) == needless_loss
+}
+
+test "a department that can spare fewer people costs places only there" {
+  var roster = trio()
+  roster.employees["bo"] = worker(10, 16)  // This leaves Ann alone during her session.
+  expect drops(roster, ["ann"]) == ""
+  expect drops(roster, ["ann", each("bo", "cy")]) == needless_loss
+}
+
+test "a new roster cancels only the sessions that can't be held, and adds none" {
+  refused = "a new roster keeps just the sessions that hold"
+  var roster = with_hire()
+  expect reloads(roster, hour(0), schedule => _ = schedule.sessions.swap_remove(3)) == refused
+  expect reloads(roster, hour(0), schedule => add_session(edit schedule, 4, 5)) == refused
+
+  roster.presenters["pat"].available = [hours(0, 15)]
+  expect reloads(roster, hour(0), schedule => _ = schedule.sessions.swap_remove(3)) == ""
 }
 
 test "only the team changes a key" {

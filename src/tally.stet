@@ -10,10 +10,10 @@ pub type Tally { starts: List<Moment>, ends: List<Moment> }
 // A count, which stays the same up to `until`.
 pub data Reading { count: Int, until: Moment }
 
+pub spec fn Tally.is_in_order(self) -> Bool { is_in_order(@starts) and is_in_order(@ends) }
+
 pub spec fn Tally.counts(self, spans: [Span]) -> Bool {
-  is_in_order(@starts)
-    and is_in_order(@ends)
-    and every at: Moment { @count_at(at) == people_at(spans, at) }
+  @is_in_order() and every at: Moment { @count_at(at) == people_at(spans, at) }
 }
 
 pub fn Tally.of(spans: [Span]) -> Tally {
@@ -28,7 +28,7 @@ pub fn Tally.of(spans: [Span]) -> Tally {
 pub spec fn Tally.count_at(self, at: Moment) -> Int { passed(@starts, at) - passed(@ends, at) }
 
 pub fn Tally.read(self, at: Moment) -> Reading {
-  proved require is_in_order(@starts) and is_in_order(@ends)
+  proved require @is_in_order()
   claim result.count == @count_at(at)
   claim every later: Moment {
     if at <= later < result.until { @count_at(later) == result.count }
