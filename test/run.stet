@@ -105,11 +105,20 @@ fn switch(team: web.Client, url: Url, employee: Int) -> (web.Client, Listed) {
   (client, last.session)
 }
 
+fn check_switches(switched: [(web.Client, Listed)]) {
+  for (client, session) in switched {
+    if client.get_json<Overview>("/me/place").place != Place { session, confirmed: true } {
+      panic("a switch is lost")
+    }
+  }
+}
+
 fn main() {
   url = settings.url("URL") else panic("URL isn't set")
   var server = start()
   team = web.Client { site: web.site(url), auth: web.bearer_from_secret(token, url), timeout: 120s }
-  put(team, "/campaigns/fall", json.encode(largest_roster(Clock.now().round_up(24h) + 24h)))
+  var roster = largest_roster(Clock.now().round_up(24h) + 24h)
+  put(team, "/campaigns/fall", json.encode(roster))
 
   // Nobody presents in the first employee's language.
   expected = Counts { covered: 9_999, unreached: 1 }
@@ -124,11 +133,12 @@ fn main() {
   _ = exec.stop(server, :kill, 0s)
   server = start()
   if team.get_json<Counts>("/campaigns/fall/unreached") != expected { panic("a place is lost") }
-  for (client, session) in switched {
-    if client.get_json<Overview>("/me/place").place != Place { session, confirmed: true } {
-      panic("a switch is lost")
-    }
-  }
+  check_switches(switched)
+
+  // Now most places are dropped, and the save checks each of them. The confirmed ones stay.
+  for id in roster.rooms.keys() { roster.rooms[id].seats = 1 }
+  put(team, "/campaigns/fall", json.encode(roster))
+  check_switches(switched)
 
   if exec.stop(server, :term, 10s) is not :exited(0) { panic("the server didn't stop cleanly") }
 }
