@@ -68,7 +68,7 @@ when you load a roster again, since a past place only counts while its shift is 
 ## Why someone is unreached
 
 The service looks at every time that they could come, and gives the reason for the one that came
-`closest`. Each of these is closer than those above it.
+`closest`, or the earliest of those that tie. Each of these is closer than those above it.
 
 | Reason | |
 |-|-|

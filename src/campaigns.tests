@@ -1,9 +1,10 @@
 // Runs random campaigns, and compares each step with the model.
 import random { Rng }
 import server/saved_state
-import ./model { World }
+import ./model { World, new_session }
 import ./random_rosters { change_at_random, half_hour, random_roster }
-import ./reasons
+import ./reasons { Reason }
+import ./reasons_model { why_unreached }
 import ./reload_model
 
 fn World.board(self) -> Board { Board.open(Frozen.of(@roster), @schedule, @now) }
@@ -50,6 +51,9 @@ fn World.plan(edit self) {
   }
 
   @save(@roster, after)
+
+  // The team isn't told to run the plan that it has just run.
+  expect reasons.explain(@board()).all(finding => finding.reason is not :not_planned)
 }
 
 // A switch is offered, and works, exactly when the model finds a way.
@@ -100,24 +104,30 @@ fn World.reload(edit self, edit rng: Rng) {
   reload_model.expect_no_needless_cancellation(before, self)
 }
 
-// No seat is left that someone could have, and each reason is true.
-fn World.check_unreached(self) {
+// No seat is left that someone could have, and each reason is true. Returns the reasons.
+fn World.check_unreached(self) -> List<Reason> {
   (lacking, additions) = (@lacking(), @additions())
+  addable = additions.map(addition => addition.sessions[new_session])
   findings = reasons.explain(@board())
   expect findings.map(finding => Text(copy @roster.employees.key_at(finding.person))) == lacking
   for i, id in lacking {
     expect not @open_sessions().any(session => @can_join(id, session))
     could_be_planned = additions.any(addition => @attendance(addition, [id]) == 1)
     expect (findings[i].reason is :not_planned) == could_be_planned
+    expect (findings[i].reason, findings[i].closest) == why_unreached(self, id, addable)
   }
+
+  findings.map(finding => finding.reason)
 }
 
 test "random campaigns match the model" {
   set_time_limit(120s)
-  for seed in 0..1_000 { run_campaign(seed) }
+  var seen = Map<Reason, Int>()
+  for seed in 0..1_000 { run_campaign(seed, edit seen) }
+  for reason in Reason.all { expect (seen.get(reason) else 0) >= 100 }
 }
 
-fn run_campaign(seed: Int) {
+fn run_campaign(seed: Int, edit seen: Map<Reason, Int>) {
   var rng = random.new(seed)
   var world = World { roster: random_roster(edit rng), schedule: Schedule {}, now: half_hour(-1) }
   world.plan()
@@ -131,6 +141,6 @@ fn run_campaign(seed: Int) {
 
     expect world.allows(world.schedule)
     expect world.board().schedule() == world.schedule
-    world.check_unreached()
+    for reason in world.check_unreached() { seen.increment(reason) }
   }
 }

@@ -98,4 +98,4 @@ pub fn World.attendance(self, take addition: Schedule, people: [Text]) -> Int {
   })
 }
 
-const new_session = 0
+pub const new_session = 0

@@ -1,5 +1,5 @@
 // Why someone has no place. It looks at every time that they could come, and reports the one that
-// came closest.
+// came closest, or the earliest of those that tie.
 import json { Json }
 import ./board { Board }
 import ./hosts { Hosts }
@@ -43,7 +43,7 @@ fn Inquiry.explain(edit self, board: Board, person: Int) -> Finding {
   if employee.deadline <= board.now { return Finding { person, reason: :deadline_passed } }
 
   var finding = Finding { person, reason: :no_shift }
-  for window in board.windows(person) {
+  for window in board.windows(person).sorted_by(window => window.span.start) {
     edit known = @known.get_or_insert((window.site, employee.languages), Map())
     for slot in board.roster.settings.slots(window.span) {
       reason = known.get_or_insert_by(
@@ -89,7 +89,7 @@ fn hosting(unbooked: Hosts, booked: Hosts, site: Str, languages: Languages, slot
 // Keeps this time if it's the closest yet. `best` is its reason if the department can spare
 // someone.
 fn Finding.consider(edit self, board: Board, department: Int, span: Span, best: Reason) {
-  if not is_closer(best, @reason) { return }
+  if not @is_beaten_by(best, span) { return }
   allowance = board.spare[department].during(span)
   reason: Reason = if is_closer(:minimum_staffing, best) or allowance.people() > 0 {
     best
@@ -99,13 +99,18 @@ fn Finding.consider(edit self, board: Board, department: Int, span: Span, best: 
     :too_many_away
   }
 
-  if not is_closer(reason, @reason) { return }
+  if not @is_beaten_by(reason, span) { return }
   @reason = reason
   @closest = Closest {
     department: board.roster.departments.key_at(department),
     start: span.start,
     end: span.end,
   }
+}
+
+fn Finding.is_beaten_by(self, reason: Reason, span: Span) -> Bool {
+  is_closer(reason, @reason)
+    or (reason == @reason and @closest is some(closest) and span.start < closest.start)
 }
 
 fn is_closer(a: Reason, b: Reason) -> Bool { Int(a) > Int(b) }

@@ -1,5 +1,5 @@
 import ./roster { Employee, Roster }
-import ./samples { clinic, hour, hours, schedule_of, session_at, worker }
+import ./samples { clinic, hour, hours, schedule_of, session_at, shift, worker }
 import ./schedule { Schedule }
 
 // The finding for the last person in the roster.
@@ -48,4 +48,11 @@ test "a full session isn't blamed if the department couldn't spare them anyway" 
 
   roster.departments["ward"].minimum_staff = 1
   expect finding(roster, full).reason == :minimum_staffing
+}
+
+test "of times that come equally close, the earliest is given, however the shifts are listed" {
+  var roster = ann()
+  roster.employees["ann"].shifts = [shift(32, 40), shift(8, 16, "lab")]
+  roster.rooms["oak"].available = each([hours(0, 72)], [hours(0, 1)])
+  expect finding(roster).closest == Closest { department: "lab", start: hour(8), end: hour(9) }
 }
