@@ -81,10 +81,10 @@ fn replace_roster(
 fn plan(team: Team, request: Request, campaign: Id) -> Response {
   // The search is slow, so it's done on a snapshot while others go on changing the schedule.
   now = Clock.now()
-  proposals = database.read(request, state => planner.propose(state.board(campaign, now)))
+  proposed = database.read(request, state => planner.propose(state.board(campaign, now)))
   database.write(request, team, (state, tx) => {
     var board = state.board(campaign, tx.now)
-    planner.adopt(edit board, proposals)
+    planner.adopt(edit board, proposed)
     save_and_report(edit state, campaign, board)
   })
 }

@@ -127,6 +127,12 @@ test "random campaigns match the model" {
   for reason in Reason.all { expect (seen.get(reason) else 0) >= 100 }
 }
 
+// A longer run found these.
+test "a plan uses the presenter that one of its own moves has freed" {
+  var seen = Map<Reason, Int>()
+  run_campaign(each(6_160, 17_554, 19_492), edit seen)
+}
+
 fn run_campaign(seed: Int, edit seen: Map<Reason, Int>) {
   var rng = random.new(seed)
   var world = World { roster: random_roster(edit rng), schedule: Schedule {}, now: half_hour(-1) }

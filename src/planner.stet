@@ -2,6 +2,7 @@
 // until no session would reach anyone.
 import ./board { Board, Option, Seat }
 import ./hosts { Hosts }
+import ./reasons
 import ./roster { Id, Language }
 import ./schedule { Session }
 import ./seating
@@ -12,13 +13,30 @@ pub data Proposal { session: Session, people: List<Id> }
 
 const max_passes = 8
 
-pub fn propose(board: Board) -> List<Proposal> {
+// Each round builds on the schedule that the earlier ones leave.
+pub data Plan { rounds: List<List<Proposal>> }
+
+// A round can move the last person out of a session, which frees its room and presenter for another
+// round.
+pub fn propose(board: Board) -> Plan {
+  var trial = copy board, rounds = List<List<Proposal>>()
+  loop {
+    (lacking, proposals) = (trial.waiting().size, propose_round(trial))
+    adopt_round(edit trial, proposals)
+    rounds.push(proposals)
+    could_reach_more = trial.waiting().size < lacking
+      and reasons.explain(trial).any(finding => finding.reason is :not_planned)
+    if not could_reach_more { return Plan { rounds } }
+  }
+}
+
+fn propose_round(board: Board) -> List<Proposal> {
   proposals = best_pass(board)
 
   // Someone may still be kept out of a session by a colleague who could come at another time. So
   // plan for those colleagues too. `adopt` then moves them, or cancels what it can't use.
   var trial = copy board
-  adopt(edit trial, proposals)
+  adopt_round(edit trial, proposals)
   if displace_colleagues(edit trial) == 0 { proposals } else { proposals + best_pass(trial) }
 }
 
@@ -71,9 +89,13 @@ fn best_pass(board: Board) -> List<Proposal> {
 
 fn reach(proposals: [Proposal]) -> Int { proposals.sum(proposal => proposal.people.size) }
 
-// Adds the proposals to a board, which may have changed since they were made. Whatever no longer
-// fits is left out.
-pub fn adopt(edit board: Board, proposals: [Proposal]) {
+// Adds a plan to a board, which may have changed since it was made. Whatever no longer fits is left
+// out.
+pub fn adopt(edit board: Board, plan: Plan) {
+  for proposals in plan.rounds { adopt_round(edit board, proposals) }
+}
+
+fn adopt_round(edit board: Board, proposals: [Proposal]) {
   board.cancel_unused_sessions()
   var hosts = board.hosts()
   for Proposal { session, people } in proposals {
