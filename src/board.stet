@@ -155,6 +155,10 @@ pub spec fn Board.has_sessions_of(self, other: Board) -> Bool {
 
 // Everyone who has no place, in the roster's order.
 pub fn Board.waiting(self) -> List<Int> {
+  claim every person: Int {
+    result.has(person) == (0 <= person < @seats.size and @seats[person] is none)
+  }
+
   List.filled_by(@seats.size, person => person).filter(person => @seats[person] is none)
 }
 

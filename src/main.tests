@@ -1,11 +1,19 @@
 // These tests run the real server on a simulated network, disk and clock.
 import json
+import random
 import tasks
 import server/access_test { Customer }
 import server/request_search
 import server/scenarios { Reply, TestClient, anonymous, as_user, kill, start, wait }
+import ./model { World, new_session }
+import ./random_rosters { change_at_random, half_hour, random_roster }
+import ./reasons { Closest, Reason }
+import ./reasons_model { why_unreached }
 import ./roster { Employee, Roster }
 import ./samples { clinic, hours, shift, worker }
+import ./schedule { Place, Schedule, Session }
+import ./span { Span }
+import ./views { SessionView }
 
 const team_token = "a-long-token-for-the-team"
 
@@ -242,6 +250,76 @@ test "the team sees who is unreached and why, as the plan is made and time passe
     wait(96h)
     expect unreached().int_at("covered") == 1
       and unreached().json_at("reasons") == `{"deadline_passed":1}`
+  })
+}
+
+data Attendee { employee: Text, confirmed: Bool }
+data ListedSession { session: SessionView, places: List<Attendee> }
+data SessionList is json.Json { sessions: List<ListedSession> }
+
+fn listed_schedule() -> Schedule {
+  var listed = Schedule {}
+  for ListedSession { session, places: attendees } in json.decode<SessionList>(
+    sessions().body
+  ).sessions {
+    SessionView { id, site, room, presenter, language, .. } = session
+    span = Span { start: session.start, end: session.end }
+    listed.sessions[id] = Session { site, room, presenter, language, span }
+    for attendee in attendees {
+      listed.places[attendee.employee] = Place { session: id, is_confirmed: attendee.confirmed }
+    }
+  }
+
+  listed
+}
+
+data ReportRow { employee: Text, reason: Reason, closest: Closest? }
+
+data Report is json.Json {
+  covered: Int,
+  unreached: Int,
+  reasons: Map<Text, Int>,
+  employees: List<ReportRow>,
+}
+
+fn expected_report(world: World) -> Report {
+  employees = world.roster.employees
+  lacking = employees.keys().filter(id => not world.schedule.places.has(id))
+  addable = world.additions().map(addition => addition.sessions[new_session])
+  var report = Report {
+    covered: world.schedule.places.size,
+    unreached: lacking.size,
+    reasons: Map(),
+    employees: [],
+  }
+
+  for employee in lacking.sorted_by(id => employees[id].deadline) {
+    (reason, closest) = why_unreached(world, employee, addable)
+    report.reasons.increment(reason.name)
+    report.employees.push(ReportRow { employee, reason, closest })
+  }
+
+  report
+}
+
+test "the listed sessions pass the audit, and the report matches the model" (seed: u32)
+    with scenarios {
+  with_server(() => {
+    var rng = random.new(seed)
+    var roster = random_roster(edit rng)
+    _ = load(roster)
+    _ = plan()
+    for hour in 0..5 {
+      // No session closes within a minute of this, so the time that requests take doesn't matter.
+      now = half_hour(2 * hour) - 2m
+      wait(now - Clock.now())
+      _ = change_at_random(edit roster, edit rng)
+      expect load(roster).status() == 200
+
+      world = World { roster, schedule: listed_schedule(), now }
+      expect world.allows(world.schedule)
+      expect json.decode<Report>(unreached().body) == expected_report(world)
+    }
   })
 }
 

@@ -27,6 +27,8 @@ pub data Finding { person: Int, reason: Reason, closest: Closest? = none }
 
 // Has a finding for each person who lacks a place.
 pub fn explain(board: Board) -> List<Finding> {
+  claim result.map(finding => finding.person) == board.waiting()
+
   var inquiry = Inquiry { unbooked: Hosts.of(board.roster), booked: board.hosts() }
   board.waiting().map(person => inquiry.explain(board, person))
 }
@@ -39,6 +41,8 @@ type Inquiry {
 }
 
 fn Inquiry.explain(edit self, board: Board, person: Int) -> Finding {
+  claim result.person == person
+
   employee = board.employee(person)
   if employee.deadline <= board.now { return Finding { person, reason: :deadline_passed } }
 
