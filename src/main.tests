@@ -5,6 +5,7 @@ import tasks
 import server/access_test { Customer }
 import server/request_search
 import server/scenarios { Reply, TestClient, anonymous, as_user, kill, start, wait }
+import server/two_worlds
 import ./model { World, new_session }
 import ./random_rosters { change_at_random, half_hour, random_roster }
 import ./reasons { Closest, Reason }
@@ -363,6 +364,48 @@ test "deleting a campaign ends its sessions and keys, and leaves the others" wit
 
     _ = load(clinic([("ann", worker(8, 9))]))
     expect sessions().int_at("sessions.size") == 0 and ann.get("/me/place").status() == 401
+  })
+}
+
+// A colleague who's kept out of a session does learn that. Here both sessions have seats to spare.
+test "a colleague can't tell which session someone is in, or whether they've confirmed it"
+    with scenarios {
+  set_time_limit(5m)
+  two_worlds.run(with_server, worlds => {
+    var roster = clinic([("ann", worker(8, 9)), ("bo", worker(14, 15))])
+    roster.rooms["oak"].seats = 5
+    _ = load(roster)
+    _ = plan()
+    for id in ["ann", "bo"] { roster.employees[id] = worker(8, 15) }
+    _ = load(roster)
+
+    (ann, bo) = (signed_in("ann"), signed_in("bo"))
+    _ = worlds.secretly(
+      owner: ann,
+      outsiders: [bo, anonymous()],
+      () => ann.put("/me/place", choice(2)),
+    )
+    for session in [1, 2] { expect bo.put("/me/place", choice(session)).status() == 200 }
+  })
+}
+
+test "a colleague who's refused can't tell who took the last seat" with scenarios {
+  set_time_limit(5m)
+  two_worlds.run(with_server, worlds => {
+    plan_a_day()
+    _ = team().put("/campaigns/fall/employees/bo", json.encode(Employee {
+      ..worker(8, 9),
+      shifts: [shift(8, 9), shift(20, 21)],
+    }))
+
+    (bo, cy, di) = (signed_in("bo"), signed_in("cy"), signed_in("di"))
+    _ = worlds.secretly_either(
+      owner: cy,
+      outsiders: [bo, anonymous()],
+      () => cy.put("/me/place", choice(3)),
+      () => di.put("/me/place", choice(3)),
+    )
+    expect bo.put("/me/place", choice(3)).text_at("error") == "session_full"
   })
 }
 
