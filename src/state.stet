@@ -57,6 +57,11 @@ pub fn State.key_holder(self, hash: Str) -> (Text, Text)? {
   (try @keys.find(it => it.hash, hash)).0
 }
 
+fn State.is_on_roster(self, holder: (Text, Text)) -> Bool {
+  (campaign, employee) = holder
+  @rosters.get(campaign) is some(roster) and roster.employees.has(employee)
+}
+
 pub State is saved_state.Stored {
   // A key may have been revoked since its request began.
   fn check_caller(self, user: saved_state.AppUser, _now: Moment) {
@@ -81,6 +86,15 @@ pub State is saved_state.Stored {
       (saved else return true).validate() catch _ { return false }
       true
     }))
+
+    // Otherwise, a leaver's key would work for the next person who's given their id.
+    tx.guard_rule(
+      "a key's holder is on the roster",
+      keys.all_changes(before.keys, (holder, _, key) => key is none or after.is_on_roster(holder))
+        and reloaded.all(
+          campaign => keys.all().under(campaign).keys().all(holder => after.is_on_roster(holder))
+        ),
+    )
 
     for campaign in reloaded.union(rescheduled) {
       roster = rosters.get(campaign) else Frozen.of(Roster {})

@@ -26,6 +26,7 @@ fn broken_rule(
   var before = State {}
   before.rosters.put("fall", Frozen.of(trio()))
   before.schedules.put("fall", Frozen.of(saved))
+  before.keys.put(("fall", "cy"), Key { hash: "cc" })
   var after = copy before
   make_edit(edit after)
   saved_state.run_rules(before, after, edit tx)
@@ -54,8 +55,10 @@ test "a roster can't change or go in a way that its schedule doesn't follow" {
   stricter.departments["ward"].minimum_staff = 2
   expect broken_rule(team(), state => state.rosters.put("fall", Frozen.of(stricter)))
     == "departments stay staffed"
-  expect broken_rule(team(), state => state.rosters.remove("fall"))
-    == "every place suits its holder"
+  expect broken_rule(team(), state => {
+    state.rosters.remove("fall")
+    state.keys.remove(("fall", "cy"))
+  }) == "every place suits its holder"
 }
 
 test "a roster isn't saved if one person would count twice toward a minimum" {
@@ -232,4 +235,14 @@ test "only the team changes a key" {
   expect broken_rule(team(), state => state.keys.put(("fall", "bo"), Key { hash: "00" })) == ""
   expect broken_rule(employee("ann"), state => state.keys.put(("fall", "bo"), Key { hash: "00" }))
     == "only the team changes a key"
+}
+
+test "a key can't be for a stranger, or outlast its holder's time on the roster" {
+  refused = "a key's holder is on the roster"
+  expect broken_rule(team(), state => state.keys.put(("fall", "zed"), Key { hash: "00" }))
+    == refused
+
+  var roster = trio()
+  roster.employees.swap_remove("cy")
+  expect drops(roster, ["cy"]) == refused
 }
