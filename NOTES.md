@@ -5,6 +5,7 @@
 - **Does a place in a past session count as covered?** It does, since the spec asks for places and not attendance. Someone who missed their session can switch to a later one.
 - **What if a department is below its minimum with nobody at a briefing?** The service can't mend that. It takes the roster, and lets nobody leave that department at those times.
 - **How do people hear of a change?** The spec names no mail, so none is sent. A provisional place can move until its session closes, and the team isn't told when a switch moves one. Employees should confirm theirs.
+- **May a refusal hint at a colleague's place?** No reply to an employee names anyone else. But in a small department, `too_many_away` or `minimum_staffing` lets them work out when a colleague is at a briefing. That's accepted, since they have to be told that they can't go then.
 
 ## Rules that must always hold
 1. I count as covered only if I have a place in a session that's during my shift, at the site where I'm working, in a language that I understand, and over by my deadline.
@@ -13,6 +14,8 @@
 4. Briefings never take my department below its minimum staffing, or take more of us at once than its limit.
 5. Everyone who isn't covered is on the team's list, with a reason that's true.
 6. Only the team and I can see or choose my place.
+7. I'm never put into a session that has closed or is over, and no plan or anyone else's switch takes me out of one.
+8. A change of roster takes my place away, or moves one that's confirmed or closed, only if that place no longer holds.
 
 ## Other rules
 - A session lies within one shift, and within one of its room's and one of its presenter's available spans. Spans that touch aren't joined.

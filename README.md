@@ -85,28 +85,66 @@ The service looks at every time that they could come, and gives the reason for t
 
 ## What's proved, and what's tested
 
-**Checked on every save.** A schedule is refused unless it passes an audit, and the audit is proved
-to accept exactly the schedules in which:
+The numbers are those of the rules in [NOTES.md](NOTES.md).
+
+### Checked on every save
+
+A save that fails one of these checks is refused with 500. That the service's own changes pass them
+is only tested.
+
+The audit (src/audit.stet) is proved to accept exactly the schedules in which:
 - Every place is within its holder's shift, at that shift's site, in one of their languages, and
-  over by their deadline.
+  over by their deadline (1).
 - Every session that isn't over has an available room with enough seats, and an available presenter
-  who speaks its language and has time to travel. Neither is booked twice.
+  who speaks its language and has time to travel. Neither is booked twice (2).
 - At every moment from now on when anyone is at a briefing, their department has its minimum at work
-  and no more than `max_away` away. This counts shifts, and it's only tested that one person's
-  overlapping shifts are refused.
+  and no more than `max_away` away (4).
 
-Every save also checks that only a change of roster takes a place away, and that an employee changes
-nobody else's confirmed place.
+A roster's check is proved to accept exactly those that are within the size limits, and whose shifts
+are in known departments, last at most a week, and never overlap for one person. For such a roster,
+it's proved that the audit's staffing counts each person once.
 
-**Proved.** A switch gives the place that was asked for, or else changes no place. It leaves everyone
-else who had a place with one, and doesn't move their confirmed places. Loading and saving the
-schedule around it is only tested.
+Each save is also compared with the last (src/continuity.stet):
+- Nobody is put into a closed session. No session is edited, or removed once it's over, and no id is
+  reused. It's proved to follow that nobody is covered by a briefing that began before they had a
+  place in it (7).
+- A plan or a switch unseats nobody, and a place that's confirmed or closed changes only by a switch
+  by or for its holder. It's proved to follow that anyone else's keeps its room and time (3, 7).
+- A change of roster cancels a session only if it can't be held beside the rest. It takes a place
+  away, or moves a confirmed or closed one, only if that no longer fits beside the kept places that
+  rank as high (8). The tests of whether a session or a place fits are proved. The ranking, and
+  picking what to compare with, are only tested.
 
-**Only tested.** A thousand random campaigns are compared with a search of every possibility. That
-covers the planner's and the switches' passing the audit, that no seat is left free which someone
-unreached could take, that a switch is offered exactly when it would work, and that `not_planned` is
-given exactly when it's true. The other reasons have example tests. Sign-in, races, crashes and disk
-faults are tested on a simulated server, and the largest roster on the real one.
+Last, only the team changes rosters, sessions and keys, and a key's holder is on the roster (6).
+
+### Proved
+
+These are about the working copy of a schedule. Loading it, saving it and writing the reply are only
+tested.
+- A switch gives the place that was asked for, or else changes no place. It never joins a closed
+  session. That a fair switch isn't refused is only tested.
+- A switch, and the filling of free seats, leave everyone else who had a place with one. They don't
+  move those people's confirmed or closed places, confirm a place for them, or put them into a
+  closed session (3, 7).
+- The list of the unreached has everyone without a place, and nobody else (5).
+
+### Only tested
+
+A thousand random campaigns, of 30 steps each, are compared with slow models that try every
+possibility. Their rosters have up to 16 people and cover a few hours. They check that:
+- Every plan, switch and change of roster passes the checks on saves.
+- No seat is left free which someone unreached could take, a switch is offered exactly when it would
+  work, and a plan leaves nobody as `not_planned` (3).
+- A change to one person, room, presenter or department leaves the places that it doesn't touch,
+  except for a provisional one that moves to make room. What it does touch gives way in the order
+  that NOTES.md gives (8).
+- Each unreached person's reason and `closest` are those that the table above gives. Each reason
+  comes up at least 100 times (5).
+
+A simulated server is tested for sign-in, races, crashes and disk faults, and its report is compared
+with the model. It's also tested that a colleague can't tell which of two sessions with free seats
+someone chose, or who took the last seat (6). They can tell that a session is full, or that their
+department can't spare them. The largest roster is tested on the real server.
 
 The planner is greedy, with a few retries for those it leaves out. It may miss a plan that would
 reach more people.

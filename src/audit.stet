@@ -2,6 +2,7 @@
 // builds schedules, so a mistake there is refused here.
 //
 // A session that's over can't be undone, so its room, presenter and staffing aren't checked again.
+// The checks in continuity.stet keep anyone from being added to it.
 part vacancies
 
 import ./roster { Employee, Id, Roster, Shift }
