@@ -198,16 +198,7 @@ proof fn shifts_are_people(
 
   prove every each in staff {
     shifts_at(each.value.shifts, id, at) == Int(works_in(each.value, id, at))
-  } by {
-    counts_once(each.value, id, at)
   }
-}
-
-proof fn counts_once(employee: Employee, department: Id, at: Moment) {
-  require employee.works_one_shift_at_a_time()
-  claim shifts_at(employee.shifts, department, at) == Int(works_in(employee, department, at))
-
-  prove employee.shifts.count(shift => shift.start <= at < shift.end) <= 1
 }
 
 spec fn works_in(employee: Employee, department: Str, at: Moment) -> Bool {

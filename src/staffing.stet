@@ -84,6 +84,8 @@ pub fn can_spare_another(
   var at = start
   while at < end {
     invariant at >= start
+
+    // Nothing changes between two steps, so one reading stands for every moment up to the next.
     invariant every earlier: Moment {
       if start <= earlier < at {
         may_be_away(department, earlier, on_shift.count_at(earlier), away.count_at(earlier) + 1)

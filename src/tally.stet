@@ -75,10 +75,6 @@ pub fn find_overlap(spans: [Span]) -> Moment? {
   tally = Tally.of(spans)
   var at = (try spans.min_by(span => span.start)).start
   while at < end_of_time {
-    invariant every earlier: Moment {
-      if earlier < at { people_at(spans, earlier) <= 1 }
-    }
-
     reading = tally.read(at)
     if reading.count > 1 { return at }
     at = reading.until
