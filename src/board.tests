@@ -56,13 +56,19 @@ test "a session is dropped with its presenter's time, unless it's over" {
   expect reopened(roster, together(), now: 10) == together()
 }
 
-test "of two sessions that no longer leave time to travel, the one with the firmer place is kept" {
+// Pat has just the hour that it takes to get from Ann's session to Bo's.
+fn two_sites() -> (Roster, Schedule) {
   var roster = clinic([("ann", worker(8, 16)), ("bo", worker(8, 16, "en", "lab"))])
   roster.departments["lab"].site = "south"
   roster.rooms["elm"] = Room { ..roster.rooms["oak"], site: "south" }
   roster.presenters["pat"].sites.push("south")
   south = Session { ..session_at(11), site: "south", room: "elm" }
-  var saved = schedule_of([(session_at(9), ["ann"]), (south, ["bo"])])
+  (roster, schedule_of([(session_at(9), ["ann"]), (south, ["bo"])]))
+}
+
+test "of two sessions that no longer leave time to travel, the one with the firmer place is kept" {
+  var (roster, saved) = two_sites()
+  south = copy saved.sessions[2]
   expect reopened(roster, saved) == saved
 
   roster.settings.travel_minutes = 61
@@ -73,4 +79,17 @@ test "of two sessions that no longer leave time to travel, the one with the firm
   saved.places["bo"].is_confirmed = true
   expect reopened(roster, saved).places.keys() == ["bo"]
   expect reopened(roster, saved, now: 10).places.keys() == ["ann"]
+}
+
+test "a place that no longer holds doesn't win a presenter for its session" {
+  var (roster, saved) = two_sites()
+  roster.settings.travel_minutes = 61
+  saved.places["ann"].is_confirmed = true
+  match each(0..3) {
+    0 => _ = roster.employees.swap_remove("ann")
+    1 => roster.employees["ann"] = worker(22, 30)
+    else => roster.departments["ward"].minimum_staff = 1
+  }
+
+  expect reopened(roster, saved).places.keys() == ["bo"]
 }
