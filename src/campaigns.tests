@@ -2,7 +2,7 @@
 import random { Rng }
 import server/saved_state
 import ./model { World, new_session }
-import ./random_rosters { change_at_random, half_hour, random_roster }
+import ./random_rosters { Part, change_at_random, half_hour, random_roster }
 import ./reasons { Reason }
 import ./reasons_model { why_unreached }
 import ./reload_model
@@ -89,8 +89,13 @@ fn World.switch(edit self, edit rng: Rng) {
 
 // Replaces a part of the roster. The schedule keeps whatever still holds.
 fn World.reload(edit self, edit rng: Rng) {
-  var roster = copy @roster, state = @state()
+  var roster = copy @roster
   changed = change_at_random(edit roster, edit rng)
+  @load(roster, changed)
+}
+
+fn World.load(edit self, roster: Roster, changed: Part) {
+  var state = @state()
   _ = replace_roster(edit state, "fall", Frozen.of(roster), @now)
   after = state.schedule("fall")
   if (World { ..self, roster }).allows(@schedule) {
@@ -131,6 +136,23 @@ test "random campaigns match the model" {
 test "a plan uses the presenter that one of its own moves has freed" {
   var seen = Map<Reason, Int>()
   run_campaign(each(6_160, 17_554, 19_492), edit seen)
+}
+
+// With more time needed for travel, sessions compete while the places in them are changing too.
+test "a roster that changes in several ways at once costs only the places that it has to" {
+  set_time_limit(120s)
+  for seed in 0..2_000 {
+    var rng = random.new(seed)
+    var world = World { roster: random_roster(edit rng), schedule: Schedule {}, now: half_hour(-1) }
+    world.plan()
+    for _ in 0..rng.below(6) { world.switch(edit rng) }
+    world.now += 25m * rng.below(6)
+
+    var roster = copy world.roster
+    for _ in 0..rng.below(8) { _ = change_at_random(edit roster, edit rng) }
+    roster.settings.travel_minutes += 60 * rng.below(4)
+    world.load(roster, :several)
+  }
 }
 
 fn run_campaign(seed: Int, edit seen: Map<Reason, Int>) {

@@ -121,8 +121,8 @@ fn Change.is_kept(self, id: Str, place: Place) -> Bool {
   @after.places.get(id) is some(saved) and (saved == place or @is_movable(place))
 }
 
-// A change of roster takes a place only if there's no longer room for it, even with newcomers and
-// all the places of a lower rank left out.
+// A change of roster takes a place only if there's no longer room for it and its session, even with
+// newcomers, all the places of a lower rank, and the sessions that only they need left out.
 pub fn Change.keeps_places_that_hold(self) -> Bool {
   Rank.all.all(rank => {
     var taken = copy @before.places
@@ -132,7 +132,7 @@ pub fn Change.keeps_places_that_hold(self) -> Bool {
 }
 
 // The places that could fairly have won against one of this rank, where they were before the
-// change.
+// change. Each canceled session is put back, unless one that they need is in its way.
 fn Change.rivals(self, rank: Rank) -> Schedule {
   var rivals = Schedule { ..@after.value, places: @before.places }
   rivals.places.retain((id, place) => {
@@ -142,6 +142,17 @@ fn Change.rivals(self, rank: Rank) -> Schedule {
       and @after.sessions.get(place.session) is some(session)
       and audit.can_attend(@roster.value, employee, session)
   })
+
+  used = Set.of(rivals.places.values().map(place => place.session))
+  var needed = copy @after.sessions
+  needed.retain((id, session) => used.has(id) or session.span.end <= @now)
+  travel = 1m * @roster.settings.travel_minutes
+  for id, session in @before.sessions {
+    if @after.sessions.has(id) { continue }
+    if not needed.any((_, other) => audit.clash(session, other, travel)) {
+      rivals.sessions[id] = session
+    }
+  }
 
   rivals
 }

@@ -2,6 +2,7 @@
 // what's allowed.
 import ./model { World }
 import ./random_rosters { Part }
+import ./roster { Id }
 import ./schedule { Place, Schedule }
 
 // Where places compete, the lower rank wins.
@@ -59,39 +60,52 @@ fn has_transferred(before: World, after: World, id: Str) -> Bool {
   before.department_during(id, span) != after.department_during(id, span)
 }
 
-// A place is dropped only if it can't be put back beside those that rank as high and were kept.
-pub fn expect_no_needless_loss(before: World, after: World) {
-  for id, place in before.schedule.places {
-    if is_kept(before, after, id) { continue }
-    own_rank = (rank(before, after, place), has_transferred(before, after, id))
-    var restored = Schedule { ..after.schedule, places: Map() }
-    for other, theirs in before.schedule.places {
-      is_rival = is_kept(before, after, other)
-        and (rank(before, after, theirs), has_transferred(before, after, other)) <= own_rank
-        and after.allows(Schedule { ..after.schedule, places: Map.of_pairs([(other, theirs)]) })
-      if other == id or is_rival { restored.places[other] = theirs }
-    }
+// Whether a place was kept, or only moved to make room, and still holds where it was.
+fn survives(before: World, after: World, id: Str) -> Bool {
+  places = Map.of_pairs([(Id(copy id), before.schedule.places[id])])
+  is_kept(before, after, id) and after.allows(Schedule { ..after.schedule, places })
+}
 
-    expect not after.allows(restored)
+// The sessions that are over or that these places are in, and nothing else.
+fn only(before: World, after: World, people: [Id]) -> Schedule {
+  var schedule = copy before.schedule
+  schedule.places.retain((id, _) => people.has(id))
+  used = schedule.places.values().map(place => place.session)
+  schedule.sessions.retain((id, session) => session.span.end <= after.now or used.has(id))
+  schedule
+}
+
+// A place is dropped only if it can't be put back, with its session, beside those that rank as high
+// and were kept.
+pub fn expect_no_needless_loss(before: World, after: World) {
+  people = before.schedule.places.keys()
+  for id in people {
+    if is_kept(before, after, id) { continue }
+    rivals = people.filter(other => {
+      survives(before, after, other)
+        and standing(before, after, other) <= standing(before, after, id)
+    })
+
+    expect not after.allows(only(before, after, rivals + [id]))
   }
 }
 
-// Likewise for a session, which ranks as its best place does, or first of all once it's over.
+fn standing(before: World, after: World, id: Str) -> ((Bool, Bool), Bool) {
+  (rank(before, after, before.schedule.places[id]), has_transferred(before, after, id))
+}
+
+// Even with nobody in it, a session is canceled only for one that's in use, over or no later.
 pub fn expect_no_needless_cancellation(before: World, after: World) {
   expect after.schedule.sessions.all((id, session) => before.schedule.sessions.get(id) == session)
+  in_use =
+    only(before, after, before.schedule.places.keys().filter(id => survives(before, after, id)))
   for id, session in before.schedule.sessions {
     if after.schedule.sessions.has(id) { continue }
     var restored = Schedule { ..after.schedule, places: Map() }
     restored.sessions.retain(
-      (other, _) => session_rank(before, after, other) <= session_rank(before, after, id)
+      (other, kept) => in_use.sessions.has(other) or kept.span.start <= session.span.start
     )
     restored.sessions[id] = session
     expect not after.allows(restored)
   }
-}
-
-fn session_rank(before: World, after: World, id: Int) -> (Bool, Bool, (Bool, Bool)) {
-  places = before.schedule.places.values().filter(place => place.session == id)
-  best = places.map(place => rank(before, after, place)).min() else movable
-  (before.schedule.sessions[id].span.end > after.now, places.is_empty(), best)
 }

@@ -1,4 +1,5 @@
 // These tests break each rule in `State.rules` on purpose, which no route does.
+import ./roster { Room }
 import ./samples { clinic, hour, hours, schedule_of, session_at, shift, worker }
 import ./schedule { Place, Session }
 
@@ -229,6 +230,25 @@ test "a new roster cancels only the sessions that can't be held, and adds none" 
 
   roster.presenters["pat"].available = [hours(0, 15)]
   expect reloads(roster, hour(0), schedule => _ = schedule.sessions.swap_remove(3)) == ""
+}
+
+test "a presenter who can't give two sessions gives the one with the firmer place" {
+  var roster = trio(), saved = starting_schedule()
+  roster.departments["lab"].site = "south"
+  roster.rooms["elm"] = Room { ..roster.rooms["oak"], site: "south" }
+  roster.presenters["pat"].sites.push("south")
+  roster.settings.travel_minutes = 120
+  saved.sessions[3] = Session { ..session_at(12), site: "south", room: "elm" }
+  saved.places["cy"].session = 3
+  for (canceled, loser, verdict) in [(2, "bo", ""), (3, "cy", needless_loss)] {
+    var after = copy saved
+    after.sessions.swap_remove(canceled)
+    after.places.swap_remove(loser)
+    expect broken_rule(team(), state => {
+      state.rosters.put("fall", Frozen.of(roster))
+      state.schedules.put("fall", Frozen.of(after))
+    }, saved) == verdict
+  }
 }
 
 test "only the team changes a key" {
