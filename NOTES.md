@@ -24,8 +24,8 @@
 - Seats go first to those with the fewest other options, and then to the earliest deadline.
 - To make room for one person, at most one provisional place moves.
 - Switching confirms the new place, and a confirmation can't be undone. Only a change of roster, or a switch by or for its holder, can then move it.
-- A change of roster drops the sessions and places that no longer hold, and seats those people elsewhere if it can. Where too few places are left, those in closed sessions are kept first, and then those that are confirmed. Between equals, someone who has just changed department gives way.
-- If a presenter no longer has time to travel between two sessions, the one whose best place comes first in that order is kept, and else the earlier. An empty one comes last.
+- A change of roster drops the sessions and places that no longer hold, and seats those people elsewhere if it can. Where too few places are left, those in closed sessions are kept first, and then those that are confirmed. Between equals, someone who has just changed department gives way, and else the one whose session is later.
+- If a presenter no longer has time to travel between two sessions, the one whose best place comes first in that order is kept. Only places that still hold count. A session with none comes last, and of two such the earlier is kept.
 - A change of roster adds no session, and doesn't change the time or length of one. To cancel a session, take its time out of its room's or its presenter's availability.
 - A plan cancels the open sessions that nobody is in.
 - A session that's over stays on record, even if its room or presenter leaves the roster.

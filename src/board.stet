@@ -33,9 +33,7 @@ pub type Board {
   next_session_id: Int,
 }
 
-// Keeps whatever in `saved` still holds with this roster, and drops the rest. Where places compete,
-// those in closed sessions win, then those that are confirmed, and then those whose holders were in
-// the same department in the `previous` roster.
+// Keeps whatever in `saved` still holds with this roster, and drops the rest.
 pub fn Board.open(
   roster: Frozen<Roster>,
   saved: Schedule,
@@ -51,29 +49,66 @@ pub fn Board.open(
     next_session_id: saved.next_session_id,
   }
 
-  kept = board.sessions_that_hold(saved)
+  unbooked = Hosts.of(roster)
   for entry in saved.sessions.entry_list().sorted_by(entry => entry.value.span.start) {
-    if kept.has(entry.key) { board.insert(entry.key, entry.value) }
+    if entry.value.span.end <= now or unbooked.can_hold(entry.value) {
+      board.insert(entry.key, entry.value)
+    }
   }
 
-  var claimed = List<(Int, Seat)>()
+  // Sessions compete if a presenter no longer has time to travel between them. Those that are over
+  // come first, then each as its first place is kept, and last those that are left empty.
+  var kept = Bookings { hosts: unbooked }
+  for _, sitting in board.sittings {
+    if sitting.session.span.end <= now { kept.add(sitting) }
+  }
+
+  for (person, seat) in board.ranked_places(saved, previous) {
+    if board.obstacle(seat.option) is none and kept.try_add(board.sittings[seat.option.session]) {
+      board.seat(person, seat)
+    }
+  }
+
+  for _, sitting in board.sittings { _ = kept.try_add(sitting) }
+  board.keep_sessions(kept.sessions)
+  board
+}
+
+// The sessions that have been given their rooms and presenters.
+type Bookings { hosts: Hosts, sessions: Set<Int> = Set() }
+
+fn Bookings.add(edit self, sitting: Sitting) {
+  @hosts.book(sitting.session)
+  @sessions.add(sitting.id)
+}
+
+// Returns false if another session is in the way.
+fn Bookings.try_add(edit self, sitting: Sitting) -> Bool {
+  if @sessions.has(sitting.id) { return true }
+  if not @hosts.can_hold(sitting.session) { return false }
+  @add(sitting)
+  true
+}
+
+// The saved places that still suit their holders. Those in closed sessions come first, then those
+// that are confirmed, then those whose holders were in the same department in the `previous`
+// roster, and then the earliest.
+fn Board.ranked_places(self, saved: Schedule, previous: Frozen<Roster>?) -> List<(Int, Seat)> {
+  var places = List<(Int, Seat)>()
   for id, place in saved.places {
-    person = roster.employees.position(id) else continue
-    option = board.option(person, place.session) else continue
-    claimed.push((person, Seat { option, is_confirmed: place.is_confirmed }))
+    person = @roster.employees.position(id) else continue
+    option = @option(person, place.session) else continue
+    places.push((person, Seat { option, is_confirmed: place.is_confirmed }))
   }
 
-  claimed.sort_by(((person, seat)) => {
+  places.sort_by(((person, seat)) => {
     has_transferred =
-      previous is some(earlier) and board.has_transferred(earlier.value, person, seat.option)
-    (board.is_open(seat.option.session), not seat.is_confirmed, has_transferred)
+      previous is some(earlier) and @has_transferred(earlier.value, person, seat.option)
+    start = @sittings[seat.option.session].session.span.start
+    (start >= @opens, not seat.is_confirmed, has_transferred, start)
   })
 
-  for (person, seat) in claimed {
-    if board.obstacle(seat.option) is none { board.seat(person, seat) }
-  }
-
-  board
+  places
 }
 
 // Whether this option takes a person from another department than it did in an earlier roster.
@@ -82,32 +117,6 @@ fn Board.has_transferred(self, earlier: Roster, person: Int, option: Option) -> 
   department = @roster.departments.key_at(option.department)
   span = @sittings[option.session].session.span
   not employee.shifts.any(shift => shift.span().contains(span) and shift.department == department)
-}
-
-// Sessions compete if a presenter no longer has time to travel between them. One that's over always
-// wins, and the others rank as their best places do.
-fn Board.sessions_that_hold(self, saved: Schedule) -> Set<Int> {
-  var used = Set<Int>(), confirmed = Set<Int>()
-  for _, place in saved.places {
-    used.add(place.session)
-    if place.is_confirmed { confirmed.add(place.session) }
-  }
-
-  ranked = saved.sessions.keys().sorted_by(id => {
-    span = saved.sessions[id].span
-    (span.end > @now, not used.has(id), span.start >= @opens, not confirmed.has(id), span.start)
-  })
-
-  var hosts = Hosts.of(@roster), kept = Set<Int>()
-  for id in ranked {
-    session = saved.sessions[id]
-    if session.span.end <= @now or hosts.can_hold(session) {
-      hosts.book(session)
-      kept.add(id)
-    }
-  }
-
-  kept
 }
 
 fn spare_by_department(roster: Roster) -> List<Spare> {
@@ -275,9 +284,13 @@ fn Board.is_unused(self, session: Int) -> Bool {
 }
 
 pub fn Board.cancel_unused_sessions(edit self) {
-  unused = Set.of(@sittings.keys().filter(id => @is_unused(id)))
-  @sittings.retain((id, _) => not unused.has(id))
-  for site in @by_site.keys() { @by_site[site].retain(((_, id)) => not unused.has(id)) }
+  @keep_sessions(Set.of(@sittings.keys().filter(id => not @is_unused(id))))
+}
+
+// Cancels the others, which have to be empty.
+fn Board.keep_sessions(edit self, kept: Set<Int>) {
+  @sittings.retain((id, _) => kept.has(id))
+  for site in @by_site.keys() { @by_site[site].retain(((_, id)) => kept.has(id)) }
 }
 
 // Returns the session's id. The caller has to have found that its room and presenter are free.

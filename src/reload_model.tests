@@ -90,8 +90,10 @@ pub fn expect_no_needless_loss(before: World, after: World) {
   }
 }
 
-fn standing(before: World, after: World, id: Str) -> ((Bool, Bool), Bool) {
-  (rank(before, after, before.schedule.places[id]), has_transferred(before, after, id))
+fn standing(before: World, after: World, id: Str) -> ((Bool, Bool), Bool, Moment) {
+  place = before.schedule.places[id]
+  start = before.schedule.sessions[place.session].span.start
+  (rank(before, after, place), has_transferred(before, after, id), start)
 }
 
 // Even with nobody in it, a session is canceled only for one that's in use, over or no later.
