@@ -107,6 +107,15 @@ test "a new roster says who was placed, who was moved and who lost a place" with
   })
 }
 
+test "a roster with only its settings is refused, and cancels nothing" with scenarios {
+  with_server(() => {
+    _ = load(clinic([("ann", worker(8, 16))]))
+    _ = plan()
+    expect team().put("/campaigns/fall", `{"settings":{"notice_minutes":60}}`).status() == 400
+    expect sessions().int_at("sessions.0.places.size") == 1
+  })
+}
+
 test "two plans and a new roster at once leave a schedule that suits that roster" with scenarios {
   with_server(() => {
     _ = load(clinic([("ann", worker(8, 16)), ("bo", worker(22, 30))]))
