@@ -50,7 +50,8 @@ A plan or a change of roster replies with the sessions that were added or cancel
 
 ## The roster
 
-[example.json](example.json) has every field. Times are RFC 3339, with any offset, and come back in
+[example.json](example.json) has every field, and only those marked optional below may be left out.
+A roster replaces the last one whole. Times are RFC 3339, with any offset, and come back in
 UTC. A roster can have 10,000 employees and 250,000 shifts. At that size a plan takes a few seconds,
 and a switch under a tenth of one.
 

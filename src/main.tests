@@ -366,7 +366,7 @@ test "deleting a campaign ends its sessions and keys, and leaves the others" wit
   with_server(() => {
     plan_a_day()
     ann = signed_in("ann")
-    _ = team().put("/campaigns/fall2", "\{}")
+    _ = team().put("/campaigns/fall2", json.encode(Roster.empty()))
     expect team().get("/campaigns").body == `{"campaigns":["fall","fall2"]}`
     expect team().delete("/campaigns/fall").status() == 204
     expect team().get("/campaigns").body == `{"campaigns":["fall2"]}`

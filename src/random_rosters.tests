@@ -13,14 +13,12 @@ pub fn half_hour(n: Int) -> Moment { hour(0) + 30m * n }
 
 // A small and crowded roster, in which every limit is often reached.
 pub fn random_roster(edit rng: Rng) -> Roster {
-  var roster = Roster {
-    settings: Settings {
-      session_minutes: [30, 45, 60][rng.below(3)],
-      start_every_minutes: [20, 30, 30, 60][rng.below(4)],
-      travel_minutes: 30 * rng.below(3),
-      notice_minutes: 30 * rng.below(2),
-    },
-  }
+  var roster = Roster.empty(Settings {
+    session_minutes: [30, 45, 60][rng.below(3)],
+    start_every_minutes: [20, 30, 30, 60][rng.below(4)],
+    travel_minutes: 30 * rng.below(3),
+    notice_minutes: 30 * rng.below(2),
+  })
 
   for i, site in ["north", "north", "south"] {
     Span { start, end } = random_span(edit rng)

@@ -78,15 +78,20 @@ pub spec fn Employee.works_one_shift_at_a_time(self) -> Bool {
   every at: Moment { @shifts.count(shift => shift.start <= at < shift.end) <= 1 }
 }
 
+// The lists have no defaults, since one that was left out by mistake would cancel every place.
 pub data Roster {
   settings: Settings = Settings {},
-  departments: Map<Id, Department> = Map(),
-  rooms: Map<Id, Room> = Map(),
-  presenters: Map<Id, Presenter> = Map(),
-  employees: Map<Id, Employee> = Map(),
+  departments: Map<Id, Department>,
+  rooms: Map<Id, Room>,
+  presenters: Map<Id, Presenter>,
+  employees: Map<Id, Employee>,
 }
 
 pub Roster is Json
+
+pub fn Roster.empty(settings: Settings = Settings {}) -> Roster {
+  Roster { settings, departments: Map(), rooms: Map(), presenters: Map(), employees: Map() }
+}
 
 pub spec fn Roster.is_valid(self) -> Bool {
   @employees.size <= 10_000

@@ -97,7 +97,7 @@ pub State is saved_state.Stored {
     )
 
     for campaign in reloaded.union(rescheduled) {
-      roster = rosters.get(campaign) else Frozen.of(Roster {})
+      roster = rosters.get(campaign) else Frozen.of(Roster.empty())
       schedule = after.schedule(campaign)
       audit_campaign(roster.value, schedule.value, edit tx)
       if not rosters.has(campaign) and not schedules.has(campaign) { continue }  // It was deleted.

@@ -21,7 +21,7 @@ fn shift_time(first_day: Moment, day: Int, shift: Int) -> Span {
 }
 
 fn largest_roster(first_day: Moment) -> Roster {
-  var roster = Roster {}, rng = random.new(1)
+  var roster = Roster.empty(), rng = random.new(1)
   whole = Span { start: first_day, end: first_day + 24h * days }
   for i in 0..200 {
     roster.departments["d{i}"] = Department {
