@@ -1,4 +1,4 @@
-import ./roster { Roster }
+import ./roster { Roster, Settings }
 import ./samples { clinic, hour, hours, schedule_of, session_at, worker }
 import ./schedule { Schedule }
 
@@ -64,4 +64,18 @@ test "a session is added for someone who could leave a seat to a late hire" {
 
   saved.places["b"].is_confirmed = true
   expect planned(roster, saved) == saved
+}
+
+test "a plan that was made for other settings adds no session of the old length or times" {
+  var roster = clinic([("a", worker(8, 16))])
+  roster.settings = each(
+    Settings { session_minutes: 45, start_every_minutes: 60 },
+    Settings { session_minutes: 60, start_every_minutes: 15 },
+  )
+  roster.employees["a"].shifts[0].start += 15m
+  proposals = propose(Board.open(Frozen.of(roster), Schedule {}, hour(0)))
+
+  var board = Board.open(Frozen.of(clinic([("a", worker(8, 16))])), Schedule {}, hour(0))
+  adopt(edit board, proposals)
+  expect board.sittings.is_empty()
 }
