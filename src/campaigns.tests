@@ -155,18 +155,34 @@ test "a roster that changes in several ways at once costs only the places that i
   }
 }
 
+test "whatever happens while a plan is being made, it can still be saved" {
+  for seed in 0..500 {
+    var rng = random.new(seed)
+    var world = World { roster: random_roster(edit rng), schedule: Schedule {}, now: half_hour(-1) }
+    proposed = planner.propose(world.board())
+    for _ in 0..rng.below(6) { world.step(edit rng) }
+
+    var board = world.board()
+    planner.adopt(edit board, proposed)
+    world.save(world.roster, board.schedule())
+  }
+}
+
+fn World.step(edit self, edit rng: Rng) {
+  match rng.below(8) {
+    0 => @plan()
+    1 => @now += 25m * rng.below(4)
+    2 | 3 => @reload(edit rng)
+    else => @switch(edit rng)
+  }
+}
+
 fn run_campaign(seed: Int, edit seen: Map<Reason, Int>) {
   var rng = random.new(seed)
   var world = World { roster: random_roster(edit rng), schedule: Schedule {}, now: half_hour(-1) }
   world.plan()
   for _ in 0..30 {
-    match rng.below(8) {
-      0 => world.plan()
-      1 => world.now += 25m * rng.below(4)
-      2 | 3 => world.reload(edit rng)
-      else => world.switch(edit rng)
-    }
-
+    world.step(edit rng)
     expect world.allows(world.schedule)
     expect world.board().schedule() == world.schedule
     for reason in world.check_unreached() { seen.increment(reason) }

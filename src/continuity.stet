@@ -31,6 +31,16 @@ pub fn Change.uses_fresh_ids(self) -> Bool {
   }
 }
 
+// A session keeps its time and length for good, so it has to be added with the right ones.
+pub fn Change.adds_sessions_as_set(self) -> Bool {
+  settings = @roster.settings
+  every id, session in @after.sessions {
+    @before.sessions.has(id)
+      or (session.span.length() == 1m * settings.session_minutes
+        and session.span.start.micros() % (1m * settings.start_every_minutes).micros() == 0)
+  }
+}
+
 pub fn Change.joins_only_open_sessions(self) -> Bool {
   every id, place in @after.places {
     (@before.places.get(id)?.session == place.session and @before.sessions.has(place.session))

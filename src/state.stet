@@ -137,6 +137,7 @@ fn audit_campaign(roster: Roster, schedule: Schedule, edit tx: Tx) {
 fn check_any_change(change: Change, edit tx: Tx) {
   tx.guard_rule("a session stays as it was saved", change.keeps_the_record())
   tx.guard_rule("a session's id isn't reused", change.uses_fresh_ids())
+  tx.guard_rule("a new session follows the settings", change.adds_sessions_as_set())
   tx.guard_rule("nobody joins a closed session", change.joins_only_open_sessions())
 }
 

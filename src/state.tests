@@ -2,6 +2,7 @@
 import ./roster { Room }
 import ./samples { clinic, hour, hours, schedule_of, session_at, shift, worker }
 import ./schedule { Place, Session }
+import ./span { Span }
 
 fn trio() -> Roster {
   var roster =
@@ -158,6 +159,16 @@ test "only the team adds a session, and its id is a new one" {
   expect edits(team(), schedule => add_session(edit schedule, 0, 5)) == refused
   expect edits(team(), schedule => add_session(edit schedule, 4, 4)) == refused
   expect edits(team(), schedule => schedule.next_session_id = 3) == refused
+}
+
+test "a new session is as long as the settings say, and starts when they allow" {
+  span = each(
+    hours(20, 22),
+    Span { start: hour(20), end: hour(21) - 15m },
+    Span { start: hour(20) + 15m, end: hour(21) + 15m },
+  )
+  expect team_saves(schedule_of([(Session { ..session_at(20), span }, [])]))
+    == "a new session follows the settings"
 }
 
 fn reloads(roster: Roster, now: Moment, make_edit: fn(edit Schedule)) -> Text {
