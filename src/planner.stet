@@ -99,7 +99,8 @@ fn adopt_round(edit board: Board, proposals: [Proposal]) {
   board.cancel_unused_sessions()
   var hosts = board.hosts()
   for Proposal { session, people } in proposals {
-    if session.span.start < board.opens or not hosts.can_hold(session) { continue }
+    is_a_slot = board.roster.settings.slots(session.span) == [session.span]
+    if not is_a_slot or session.span.start < board.opens or not hosts.can_hold(session) { continue }
     hosts.book(session)
     session_id = board.add_session(session)
     for id in people {
