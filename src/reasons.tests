@@ -56,3 +56,9 @@ test "of times that come equally close, the earliest is given, however the shift
   roster.rooms["oak"].available = each([hours(0, 72)], [hours(0, 1)])
   expect finding(roster).closest == Closest { department: "lab", start: hour(8), end: hour(9) }
 }
+
+test "a shift isn't blamed when it's the notice that leaves no time" {
+  var roster = ann()
+  roster.settings.notice_minutes = 1_440
+  expect finding(roster).reason != :no_shift
+}
