@@ -1,4 +1,7 @@
-import ./roster { Employee, Roster }
+import random
+import ./planner
+import ./random_rosters { half_hour, random_roster }
+import ./roster { Employee, Roster, Settings }
 import ./samples { clinic, hour, hours, schedule_of, session_at, shift, worker }
 import ./schedule { Schedule }
 
@@ -61,4 +64,25 @@ test "a shift isn't blamed when it's the notice that leaves no time" {
   var roster = ann()
   roster.settings.notice_minutes = 1_440
   expect finding(roster).reason != :no_shift
+}
+
+// A roster of one person, in which the team has taken away every obstacle that it can.
+fn ideal_for(roster: Roster, person: Int) -> Roster {
+  var ideal = clinic([("me", roster.employees.value_at(person))])
+  ideal.settings = Settings { ..roster.settings, notice_minutes: 0 }
+  ideal.presenters["pat"].languages = copy ideal.employees["me"].languages
+  for edit shift in ideal.employees["me"].shifts { shift.department = "ward" }
+  ideal
+}
+
+test "someone's shifts or deadline are blamed just when nothing else could help" (seed: u32) {
+  var rng = random.new(seed)
+  var roster = random_roster(edit rng)
+  roster.settings.notice_minutes = rng.below(240)
+  now = half_hour(0) + 1m * rng.below(360)
+  for Finding { person, reason, .. } in explain(Board.open(Frozen.of(roster), Schedule {}, now)) {
+    var board = Board.open(Frozen.of(ideal_for(roster, person)), Schedule {}, now)
+    planner.adopt(edit board, planner.propose(board))
+    expect (reason is :no_shift | :deadline_passed) == (board.seats[0] is none)
+  }
 }
