@@ -75,8 +75,9 @@ The service looks at every time that they could come, and gives the reason for t
 |-|-|
 | `deadline_passed` | Their deadline has passed |
 | `no_shift` | No shift has time for a session before the deadline |
+| `too_soon` | Their only times are within `notice_minutes` of now |
 | `no_language` | No presenter speaks their language |
-| `no_room` | No room at their site is available during their shifts |
+| `no_room` | No room at their site is available when they could come |
 | `no_presenter` | No presenter of their language is available when a room is |
 | `minimum_staffing` | Their department would drop below its minimum |
 | `too_many_away` | Their department would go over `max_away` |

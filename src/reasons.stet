@@ -10,8 +10,9 @@ import ./span { Span }
 pub table Reason   | message: Str {
   deadline_passed  | "Their deadline has passed."
   no_shift         | "No shift has time for a session between now and their deadline."
+  too_soon         | "Their only times are so soon that a session would already be closed."
   no_language      | "No presenter speaks a language that they understand."
-  no_room          | "No room at their site is available during their shifts."
+  no_room          | "No room at their site is available when they could come."
   no_presenter     | "No presenter of their language is available when a room is."
   minimum_staffing | "Their department would drop below its minimum staffing."
   too_many_away    | "Their department would have too many people away at once."
@@ -68,14 +69,27 @@ fn Inquiry.explain(edit self, board: Board, person: Int) -> Finding {
     )
   }
 
+  if finding.reason is :no_shift {
+    return if has_time_left(board, person) {
+      Finding { person, reason: :too_soon }
+    } else {
+      finding
+    }
+  }
+
   is_spoken = board.roster.presenters.any(
     (_, presenter) => presenter.languages.any(each => employee.languages.has(each))
   )
-  if finding.reason is not :no_shift and not is_spoken {
-    Finding { person, reason: :no_language }
-  } else {
-    finding
-  }
+  if is_spoken { finding } else { Finding { person, reason: :no_language } }
+}
+
+// Whether a shift would have time for a session, if no notice were needed.
+fn has_time_left(board: Board, person: Int) -> Bool {
+  employee = board.employee(person)
+  employee.shifts.any(shift => {
+    (start, end) = (max(shift.start, board.now), min(shift.end, employee.deadline))
+    start < end and not board.roster.settings.slots(Span { start, end }).is_empty()
+  })
 }
 
 // How close rooms and presenters alone come to a new session at this time.

@@ -63,7 +63,7 @@ test "of times that come equally close, the earliest is given, however the shift
 test "a shift isn't blamed when it's the notice that leaves no time" {
   var roster = ann()
   roster.settings.notice_minutes = 1_440
-  expect finding(roster).reason != :no_shift
+  expect finding(roster).reason == :too_soon
 }
 
 // A roster of one person, in which the team has taken away every obstacle that it can.

@@ -24,11 +24,16 @@ pub fn why_unreached(world: World, id: Str, addable: [Session]) -> (Reason, Clos
   tries = try_new_sessions(world, id, addable) + try_saved_sessions(world, id)
   (reason, closest) = tries.min_by(
     ((reason, time)) => (closest_first.find(reason) else panic("it's listed"), time.start)
-  ) else return (:no_shift, none)
+  ) else return (if could_come_without_notice(world, id) { :too_soon } else { :no_shift }, none)
   is_spoken = employee.languages.any(
     language => world.roster.presenters.any((_, presenter) => presenter.languages.has(language))
   )
   if is_spoken { (reason, closest) } else { (:no_language, none) }
+}
+
+fn could_come_without_notice(take world: World, id: Str) -> Bool {
+  world.roster.settings.notice_minutes = 0
+  world.times().any(span => visit(world, id, span) is not none)
 }
 
 // Returns none unless the employee could come at this time.
