@@ -82,7 +82,7 @@ The service looks at every time that they could come, and gives the reason for t
 | `minimum_staffing` | Their department would drop below its minimum |
 | `too_many_away` | Their department would go over `max_away` |
 | `all_booked` | The rooms or presenters are booked for other sessions |
-| `session_full` | A session suits them, but it's full and nobody in it can move |
+| `session_full` | A session suits them, but it's full, and moving one provisional place wouldn't free a seat |
 | `not_planned` | A session could be added, so run the plan |
 
 ## What's proved, and what's tested

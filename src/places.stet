@@ -111,8 +111,10 @@ fn to_error(refusal: Refusal) -> error.Error {
       code: "unsuitable",
     )
     :closed => error.conflict("it's too late to join that session", code: "closed")
-    :blocked(:session_full) =>
-      error.conflict("that session is full, and nobody in it can move", code: "session_full")
+    :blocked(:session_full) => error.conflict(
+      "that session is full, and no one move would free a seat",
+      code: "session_full",
+    )
     :blocked(:minimum_staffing) => error.conflict(
       "your department would drop below its minimum staffing",
       code: "minimum_staffing",

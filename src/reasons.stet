@@ -17,7 +17,7 @@ pub table Reason   | message: Str {
   minimum_staffing | "Their department would drop below its minimum staffing."
   too_many_away    | "Their department would have too many people away at once."
   all_booked       | "The rooms or presenters that they could have are booked for other sessions."
-  session_full     | "A session suits them, but it's full and nobody in it can move."
+  session_full     | "A session suits them, but it's full, and no one move would free a seat."
   not_planned      | "A session could be added for them. Run the plan."
 }
 
