@@ -6,6 +6,7 @@ import ./roster { Employee, Id, Roster }
 import ./schedule { Place, Schedule, Session }
 import ./span { Span }
 import ./spare { Spare }
+import ./timetable { Timetable }
 
 // A session that suits someone's shift, language and deadline, and the department that they'd
 // leave.
@@ -27,9 +28,9 @@ pub type Board {
   // A session that starts before this is closed: nobody joins it, or is moved out to make room.
   pub readonly opens: Moment,
   pub readonly sittings: Map<Int, Sitting> = Map(),
-  pub readonly seats: List<Seat?>,              // By person
-  pub readonly spare: List<Spare>,              // By department
-  by_site: Map<Id, List<(Span, Int)>> = Map(),  // Sessions' times and ids, in order of their starts
+  pub readonly seats: List<Seat?>,  // By person
+  pub readonly spare: List<Spare>,  // By department
+  pub readonly timetable: Timetable = Timetable.empty(),
   next_session_id: Int,
 }
 
@@ -197,7 +198,7 @@ pub fn Board.options(self, person: Int) -> List<Option> {
   languages = @employee(person).languages
   var options = List<Option>()
   for window in @windows(person).sorted_by(window => window.span.start) {
-    for (_, id) in @starting_in(window.site, window.span) {
+    for (_, id) in @timetable.starting_in(window.site, window.span) {
       session = @sittings[id].session
       if window.span.contains(session.span) and languages.has(session.language) {
         options.push(Option { session: id, department: window.department })
@@ -217,13 +218,6 @@ pub fn Board.option(self, person: Int, session_id: Int) -> Option? {
     and employee.languages.has(session.language)
     and session.span.end <= employee.deadline
   if suits { Option { session: session_id, department } } else { none }
-}
-
-// The times and ids of the sessions that start at a site during a span.
-pub fn Board.starting_in(self, site: Str, during: Span) -> [(Span, Int)] {
-  sessions = @by_site.get(site) else return []
-  first = sessions.partition_point(((span, _)) => span.start < during.start)
-  sessions[first..sessions.partition_point(((span, _)) => span.start < during.end)]
 }
 
 // Returns none if one more person could take this option.
@@ -290,7 +284,7 @@ pub fn Board.cancel_unused_sessions(edit self) {
 // Cancels the others, which have to be empty.
 fn Board.keep_sessions(edit self, kept: Set<Int>) {
   @sittings.retain((id, _) => kept.has(id))
-  for site in @by_site.keys() { @by_site[site].retain(((_, id)) => kept.has(id)) }
+  @timetable.retain(id => kept.has(id))
 }
 
 // Returns the session's id. The caller has to have found that its room and presenter are free.
@@ -305,9 +299,5 @@ fn Board.insert(edit self, id: Int, session: Session) {
   // Only a session that's over can have lost its room.
   seats = if session.span.end <= @now { 0 } else { @roster.rooms[session.room].seats }
   @sittings[id] = Sitting { id, session, seats }
-  edit at_site = @by_site.get_or_insert(session.site, [])
-  at_site.insert(
-    at_site.partition_point(((span, _)) => span.start <= session.span.start),
-    (session.span, id),
-  )
+  @timetable.add(id, session)
 }

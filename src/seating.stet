@@ -204,7 +204,7 @@ pub fn in_the_way(board: Board, option: Option) -> List<Int> {
   span = sitting.session.span
   nearby = Span { start: span.start - 1m * roster.max_session_minutes, end: span.end }
   var people = List<Int>()
-  for (other_span, session) in board.starting_in(sitting.session.site, nearby) {
+  for (other_span, session) in board.timetable.starting_in(sitting.session.site, nearby) {
     if not other_span.overlaps(span) or not board.is_open(session) { continue }
     provisional = Seat { option: Option { session, department: option.department } }
     people.extend(
