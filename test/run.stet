@@ -6,7 +6,7 @@ import random
 import settings
 import tasks
 import web
-import /src/roster { Department, Employee, Presenter, Room, Roster, Shift }
+import /src/roster { Department, Employee, Presenter, Room, Roster, Settings, Shift }
 import /src/span { Span }
 
 const token: Literal = "a-long-token-for-the-team"
@@ -68,6 +68,36 @@ fn largest_roster(first_day: Moment) -> Roster {
   roster
 }
 
+// As large, but everyone works the same hours at one site, so every session suits everyone. Each
+// room has time for 400 sessions.
+fn office(first_day: Moment, rooms: Int, seats: Int) -> Roster {
+  var roster = Roster.empty(Settings { session_minutes: 30 })
+  available = List.filled_by(25, day => shift_time(first_day, day, 1))
+  for i in 0..200 {
+    roster.departments["d{i}"] = Department { site: "s", minimum_staff: 3, max_away: 5 }
+  }
+
+  for i in 0..rooms {
+    roster.rooms["r{i}"] = Room { site: "s", seats, available }
+    roster.presenters["p{i}"] = Presenter { languages: ["en"], sites: ["s"], available }
+  }
+
+  for i in 0..10_000 {
+    roster.employees["e{i}"] = Employee {
+      name: "Person {i}",
+      languages: ["en"],
+      deadline: first_day + 24h * days,
+      shifts: available.map(span => Shift {
+        department: "d{i % 200}",
+        start: span.start,
+        end: span.end,
+      }),
+    }
+  }
+
+  roster
+}
+
 // Starts the server, and waits until it says that it's ready.
 fn start() -> exec.Child {
   program = settings.program("PROGRAM") else panic("PROGRAM isn't set")
@@ -113,11 +143,22 @@ fn check_switches(switched: [(web.Client, Listed)]) {
   }
 }
 
+fn check_crowded(team: web.Client, url: Url, roster: Roster, covered: Int) {
+  _ = team.request("/campaigns/fall", web.Request { method: "DELETE" })
+  put(team, "/campaigns/fall", json.encode(roster))
+  if team.post_json<Counts>("/campaigns/fall/plan", "\{}").covered != covered {
+    panic("the plan left seats empty")
+  }
+
+  check_switches([switch(team, url, 0)])
+}
+
 fn main() {
   url = settings.url("URL") else panic("URL isn't set")
   var server = start()
   team = web.Client { site: web.site(url), auth: web.bearer_from_secret(token, url), timeout: 120s }
-  var roster = largest_roster(Clock.now().round_up(24h) + 24h)
+  first_day = Clock.now().round_up(24h) + 24h
+  var roster = largest_roster(first_day)
   put(team, "/campaigns/fall", json.encode(roster))
 
   // Nobody presents in the first employee's language.
@@ -139,6 +180,8 @@ fn main() {
   for id in roster.rooms.keys() { roster.rooms[id].seats = 1 }
   put(team, "/campaigns/fall", json.encode(roster))
   check_switches(switched)
+
+  check_crowded(team, url, office(first_day, rooms: 20, seats: 1), covered: 8_000)
 
   if exec.stop(server, :term, 10s) is not :exited(0) { panic("the server didn't stop cleanly") }
 }
