@@ -70,11 +70,11 @@ fn largest_roster(first_day: Moment) -> Roster {
 
 // As large, but everyone works the same hours at one site, so every session suits everyone. Each
 // room has time for 400 sessions.
-fn office(first_day: Moment, rooms: Int, seats: Int) -> Roster {
+fn office(first_day: Moment, departments: Int, max_away: Int, rooms: Int, seats: Int) -> Roster {
   var roster = Roster.empty(Settings { session_minutes: 30 })
   available = List.filled_by(25, day => shift_time(first_day, day, 1))
-  for i in 0..200 {
-    roster.departments["d{i}"] = Department { site: "s", minimum_staff: 3, max_away: 5 }
+  for i in 0..departments {
+    roster.departments["d{i}"] = Department { site: "s", minimum_staff: 3, max_away }
   }
 
   for i in 0..rooms {
@@ -88,7 +88,7 @@ fn office(first_day: Moment, rooms: Int, seats: Int) -> Roster {
       languages: ["en"],
       deadline: first_day + 24h * days,
       shifts: available.map(span => Shift {
-        department: "d{i % 200}",
+        department: "d{i % departments}",
         start: span.start,
         end: span.end,
       }),
@@ -143,14 +143,34 @@ fn check_switches(switched: [(web.Client, Listed)]) {
   }
 }
 
-fn check_crowded(team: web.Client, url: Url, roster: Roster, covered: Int) {
+type Shortage = seats | max_away | minimum_staff
+
+// Each of these leaves 2,000 people out.
+fn crowded(first_day: Moment, shortage: Shortage) -> Roster {
+  match shortage {
+    :seats => office(first_day, departments: 200, max_away: 5, rooms: 20, seats: 1)
+    :max_away => office(first_day, departments: 20, max_away: 1, rooms: 10, seats: 2)
+    :minimum_staff => {
+      var roster = office(first_day, departments: 200, max_away: 5, rooms: 5, seats: 4)
+      for i in 160..200 { roster.departments["d{i}"].minimum_staff = 50 }
+      roster
+    }
+  }
+}
+
+// Whatever keeps people out, each change that looks for seats for them stays within its limits.
+fn check_crowded(team: web.Client, url: Url, take roster: Roster) {
   _ = team.request("/campaigns/fall", web.Request { method: "DELETE" })
   put(team, "/campaigns/fall", json.encode(roster))
-  if team.post_json<Counts>("/campaigns/fall/plan", "\{}").covered != covered {
+  if team.post_json<Counts>("/campaigns/fall/plan", "\{}").covered != 8_000 {
     panic("the plan left seats empty")
   }
 
-  check_switches([switch(team, url, 0)])
+  first = switch(team, url, 0)
+  _ = team.request("/campaigns/fall/employees/e1", web.Request { method: "DELETE" })
+  for id in roster.rooms.keys() { roster.rooms[id].seats += 1 }
+  put(team, "/campaigns/fall", json.encode(roster))
+  check_switches([first, switch(team, url, 2)])
 }
 
 fn main() {
@@ -181,7 +201,7 @@ fn main() {
   put(team, "/campaigns/fall", json.encode(roster))
   check_switches(switched)
 
-  check_crowded(team, url, office(first_day, rooms: 20, seats: 1), covered: 8_000)
+  for shortage in Shortage.all { check_crowded(team, url, crowded(first_day, shortage)) }
 
   if exec.stop(server, :term, 10s) is not :exited(0) { panic("the server didn't stop cleanly") }
 }
