@@ -51,9 +51,11 @@ A plan or a change of roster replies with the sessions that were added or cancel
 ## The roster
 
 [example.json](example.json) has every field, and only those marked optional below may be left out.
-A roster replaces the last one whole. Times are RFC 3339, with any offset, and come back in
-UTC. A roster can have 10,000 employees and 250,000 shifts. At that size a plan takes a few seconds,
-and a switch under a tenth of one.
+A roster replaces the last one whole. Times are RFC 3339, with any offset, and come back in UTC.
+
+A roster can have 10,000 employees and 250,000 shifts. At that size, with a thousand sessions, a
+plan takes about a second and a switch under a tenth of one. With 8,000 sessions at one site and
+thousands of people left out, a plan takes 10 seconds and a switch up to about one.
 
 | Part | Fields |
 |-|-|

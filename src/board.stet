@@ -31,6 +31,7 @@ pub type Board {
   pub readonly seats: List<Seat?>,  // By person
   pub readonly spare: List<Spare>,  // By department
   pub readonly timetable: Timetable = Timetable.empty(),
+  vacant: Timetable = Timetable.empty(),  // The sessions that aren't full
   next_session_id: Int,
 }
 
@@ -195,18 +196,48 @@ pub fn Board.windows(self, person: Int) -> List<Window> {
 pub fn Board.options(self, person: Int) -> List<Option> {
   claim every option in result { @has_open(option.session) }
 
-  languages = @employee(person).languages
+  @options_in(@timetable, person)
+}
+
+// The same, among just some of the board's sessions.
+pub fn Board.options_in(self, timetable: Timetable, person: Int) -> List<Option> {
+  claim every option in result { @has_open(option.session) }
+
   var options = List<Option>()
   for window in @windows(person).sorted_by(window => window.span.start) {
-    for (_, id) in @timetable.starting_in(window.site, window.span) {
-      session = @sittings[id].session
-      if window.span.contains(session.span) and languages.has(session.language) {
+    for (_, id) in timetable.starting_in(window.site, window.span) {
+      if @suits(person, window, id) {
         options.push(Option { session: id, department: window.department })
       }
     }
   }
 
   options
+}
+
+// The first of a person's options that has no obstacle. This is asked for thousands of people at a
+// time, so it doesn't look at full sessions, or at times when their department can't spare them.
+pub fn Board.first_free(self, person: Int, except: Option? = none) -> Option? {
+  claim if result is some(option) { @has_open(option.session) }
+
+  for window in @windows(person).sorted_by(window => window.span.start) {
+    if @vacant.starting_in(window.site, window.span).is_empty() { continue }
+    for starts in @spare[window.department].chances(window.span) {
+      for (_, id) in @vacant.starting_in(window.site, starts) {
+        option = Option { session: id, department: window.department }
+        if @suits(person, window, id) and except != option and @obstacle(option) is none {
+          return option
+        }
+      }
+    }
+  }
+
+  none
+}
+
+fn Board.suits(self, person: Int, window: Window, session_id: Int) -> Bool {
+  session = @sittings[session_id].session
+  window.span.contains(session.span) and @employee(person).languages.has(session.language)
 }
 
 // Returns none unless the session exists and suits the person. It may be closed.
@@ -242,7 +273,9 @@ pub fn Board.seat(edit self, person: Int, seat: Seat) {
   claim @has_sessions_of(old self)
 
   @seats[person] = seat
-  @sittings[seat.option.session].people.push(person)
+  edit sitting = @sittings[seat.option.session]
+  sitting.people.push(person)
+  if sitting.is_full() { @vacant.remove(sitting.id, sitting.session) }
   @add_away(seat.option, 1)
 }
 
@@ -253,7 +286,9 @@ pub fn Board.unseat(edit self, person: Int) -> Seat? {
   claim @has_sessions_of(old self)
 
   seat = try @seats[person].take()
-  @sittings[seat.option.session].people.retain(other => other != person)
+  edit sitting = @sittings[seat.option.session]
+  sitting.people.retain(other => other != person)
+  if sitting.people.size == sitting.seats - 1 { @vacant.add(sitting.id, sitting.session) }
   @add_away(seat.option, -1)
   seat
 }
@@ -285,6 +320,7 @@ pub fn Board.cancel_unused_sessions(edit self) {
 fn Board.keep_sessions(edit self, kept: Set<Int>) {
   @sittings.retain((id, _) => kept.has(id))
   @timetable.retain(id => kept.has(id))
+  @vacant.retain(id => kept.has(id))
 }
 
 // Returns the session's id. The caller has to have found that its room and presenter are free.
@@ -300,4 +336,5 @@ fn Board.insert(edit self, id: Int, session: Session) {
   seats = if session.span.end <= @now { 0 } else { @roster.rooms[session.room].seats }
   @sittings[id] = Sitting { id, session, seats }
   @timetable.add(id, session)
+  if seats > 0 { @vacant.add(id, session) }
 }

@@ -1,3 +1,6 @@
+import random
+import ./planner
+import ./random_rosters { random_roster }
 import ./roster { Room }
 import ./samples { clinic, hour, hours, schedule_of, session_at, shift, worker }
 
@@ -92,4 +95,18 @@ test "a place that no longer holds doesn't win a presenter for its session" {
   }
 
   expect reopened(roster, saved).places.keys() == ["bo"]
+}
+
+test "the first free option is the first with no obstacle, as places come and go" (seed: u32) {
+  var rng = random.new(seed)
+  var board = Board.open(Frozen.of(random_roster(edit rng)), Schedule {}, hour(0))
+  planner.adopt(edit board, planner.propose(board))
+  for _ in 0..100 {
+    person = rng.below(board.seats.size)
+    _ = board.unseat(person)
+    free = board.options(person).filter(option => board.obstacle(option) is none)
+    expect board.first_free(person) == free.first()
+    expect board.first_free(person, except: free.first()) == free.get(1)
+    if rng.below(4) > 0 and rng.choice(free) is some(option) { board.seat(person, Seat { option }) }
+  }
 }

@@ -3,6 +3,7 @@
 import ./board { Board, Obstacle, Option, Seat }
 import ./roster
 import ./span { Span }
+import ./timetable { Timetable }
 
 // All that may happen to a place without its holder's choice. Either it's the same, or it's now a
 // provisional one in an open session, and any that they had before was too.
@@ -39,22 +40,39 @@ spec fn is_unchanged(before: Board, after: Board) -> Bool {
 pub fn fill(edit board: Board) {
   claim all_are_kept(old board, board)
 
-  var waiting = board.waiting().map(person => (person, board.options(person)))
-  waiting.sort_by(((person, options)) => (options.size, board.employee(person).deadline))
   loop {
     invariant all_are_kept(old board, board)
-    invariant every entry in waiting { are_open(old board, entry.1) }
 
-    count = waiting.size
-    var search = Search {}
-    waiting.retain(((person, options)) => {
+    hopeful = could_be_seated(edit board)
+    if hopeful.is_empty() { return }
+    var search = Search.start(board)
+    for person in in_order_of_need(board, hopeful) {
       invariant all_are_kept(old board, board)
 
-      not search.take_any(edit board, person, options)
-    })
-
-    if waiting.size == count { return }
+      search.take_any(edit board, person)
+    }
   }
+}
+
+// Those without a place for whom there's a seat, though perhaps not for all of them at once.
+fn could_be_seated(edit board: Board) -> List<Int> {
+  claim is_unchanged(old board, board)
+
+  var search = Search.start(board), people = List<Int>()
+  for person in board.waiting() {
+    invariant is_unchanged(old board, board)
+
+    if search.can_seat(edit board, person) { people.push(person) }
+  }
+
+  people
+}
+
+fn in_order_of_need(board: Board, people: [Int]) -> List<Int> {
+  people
+    .map(person => (board.options(person).size, board.employee(person).deadline, person))
+    .sorted()
+    .map(entry => entry.2)
 }
 
 pub type Refusal = no_such_session | unsuitable | closed | blocked(Obstacle)
@@ -81,8 +99,8 @@ pub fn choose(edit board: Board, person: Int, session: Int) {
   // Their own seat is given up first, so that someone who's in the way can have it.
   previous = board.unseat(person)
   chosen = Seat { option, is_confirmed: true }
-  var search = Search {}
   if board.obstacle(option) is some(obstacle) {
+    var search = Search.start(board)
     if not search.make_room(edit board, person, chosen) {
       if previous is some(seat) { board.seat(person, seat) }
       fail Refusal.blocked(obstacle)
@@ -97,7 +115,7 @@ pub fn choose(edit board: Board, person: Int, session: Int) {
 // Each of a person's options, with the obstacle that `choose` would refuse it for.
 pub fn choices(take board: Board, person: Int) -> List<(Option, Obstacle?)> {
   _ = board.unseat(person)
-  var search = Search {}
+  var search = Search.start(board)
   board.options(person).map(option => {
     obstacle = board.obstacle(option)
     is_possible = obstacle is none or search.find_move(edit board, person, option) is not none
@@ -105,35 +123,41 @@ pub fn choices(take board: Board, person: Int) -> List<(Option, Obstacle?)> {
   })
 }
 
-fn first_free(board: Board, options: [Option]) -> Option? {
-  options.first_where(option => board.obstacle(option) is none)
+// What a round knows, which keeps it from trying the same sessions and moves for each person. A
+// move can make this stale, so `fill` only stops when a new search finds nobody to seat.
+type Search {
+  worth_trying: Timetable,  // All but the full sessions that nobody was found able to leave
+  hopeless: Set<Option> = Set(),
+  has_other_option: Map<Int, Bool> = Map(),
 }
 
-// What a round has learned, which keeps it from trying the same moves for each person. A move can
-// make this stale, so `fill` only stops after a round in which nothing moved.
-type Search { hopeless: Set<Option> = Set(), has_other_option: Map<Int, Bool> = Map() }
+fn Search.start(board: Board) -> Search { Search { worth_trying: board.timetable } }
 
-spec fn are_open(board: Board, options: [Option]) -> Bool {
-  every option in options { board.has_open(option.session) }
-}
+fn Search.can_seat(edit self, edit board: Board, person: Int) -> Bool {
+  claim is_unchanged(old board, board)
 
-// Seats a person in the first of their options that's free, or else where room can be made.
-fn Search.take_any(edit self, edit board: Board, person: Int, options: [Option]) -> Bool {
-  proved require are_open(board, options)
-  claim all_are_kept(old board, board)
-
-  if first_free(board, options) is some(option) {
-    board.seat(person, Seat { option })
-    return true
-  }
-
+  if board.first_free(person) is not none { return true }
+  options = board.options_in(@worth_trying, person)
   for option in options {
     invariant is_unchanged(old board, board)
 
-    if @make_room(edit board, person, Seat { option }) { return true }
+    if @find_move(edit board, person, option) is not none { return true }
   }
 
   false
+}
+
+// Seats a person in the first of their options that's free, or else where room can be made.
+fn Search.take_any(edit self, edit board: Board, person: Int) {
+  claim all_are_kept(old board, board)
+
+  if board.first_free(person) is some(option) { return board.seat(person, Seat { option }) }
+  options = board.options_in(@worth_trying, person)
+  for option in options {
+    invariant is_unchanged(old board, board)
+
+    if @make_room(edit board, person, Seat { option }) { return }
+  }
 }
 
 // Someone who's in the way, and where they could go instead.
@@ -160,18 +184,20 @@ fn Search.find_move(edit self, edit board: Board, person: Int, option: Option) -
   }
 
   if @hopeless.has(option) { return none }
+  var could_anyone_leave = false
   for other in in_the_way(board, option) {
     invariant is_unchanged(old board, board)
 
-    if not @has_other_option.get_or_insert_by(other, () => has_other_option(edit board, other)) {
-      continue
-    }
+    could_leave =
+      @has_other_option.get_or_insert_by(other, () => has_other_option(edit board, other))
+    if not could_leave { continue }
+    could_anyone_leave = true
 
     var found: Option? = none
     vacated = board.unseat(other) else panic("whoever is in the way has a seat")
     if board.obstacle(option) is none {
       board.seat(person, Seat { option })
-      found = first_free(board, board.options(other))
+      found = board.first_free(other)
       _ = board.unseat(person)
     }
 
@@ -179,7 +205,13 @@ fn Search.find_move(edit self, edit board: Board, person: Int, option: Option) -
     if found is some(to) { return Move { person: other, to } }
   }
 
-  @hopeless.add(option)
+  sitting = board.sittings[option.session]
+  if sitting.is_full() and not could_anyone_leave {
+    @worth_trying.remove(option.session, sitting.session)
+  } else {
+    @hopeless.add(option)
+  }
+
   none
 }
 
@@ -220,8 +252,7 @@ fn has_other_option(edit board: Board, person: Int) -> Bool {
   claim is_unchanged(old board, board)
 
   seat = board.unseat(person) else panic("whoever is in the way has a seat")
-  found =
-    board.options(person).any(option => option != seat.option and board.obstacle(option) is none)
+  found = board.first_free(person, except: seat.option) is not none
   board.seat(person, seat)
   found
 }

@@ -50,6 +50,24 @@ pub fn Spare.during(self, span: Span) -> Allowance {
   allowance
 }
 
+// The parts of a span in which one more person could be away, in order.
+pub fn Spare.chances(self, span: Span) -> List<Span> {
+  var parts = List<Span>()
+  for i in @step_at(span.start)..@steps.size - 1 {
+    step = @steps[i]
+    if step.start >= span.end { break }
+    if step.away >= min(step.above_minimum, @max_away) { continue }
+    (start, end) = (max(step.start, span.start), min(@steps[i + 1].start, span.end))
+    if parts.last()?.end == start {
+      parts[parts.size - 1].end = end
+    } else {
+      parts.push(Span { start, end })
+    }
+  }
+
+  parts
+}
+
 pub fn Spare.add_away(edit self, span: Span, people: Int) {
   first = @split_at(span.start)
   end = @split_at(span.end)

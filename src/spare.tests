@@ -29,6 +29,7 @@ test "one more may leave exactly when the proved check finds no shortage" (
     span = stretch.span()
     is_safe = staffing.find_shortage(department, shifts, absences + [span], hour(0)) is none
     expect (spare.during(span).people() > 0) == is_safe
+    expect spare.chances(hours(0, 11)).any(part => part.contains(span)) == is_safe
     if is_safe {
       spare.add_away(span, 1)
       absences.push(span)
