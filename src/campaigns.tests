@@ -84,6 +84,13 @@ fn World.switch(edit self, edit rng: Rng) {
     }
   }
 
+  // The claims would allow every provisional place to move. At most one does for each person
+  // seated.
+  moved = @schedule.places.count((other, place) => other != id and after.places[other] != place)
+  var joined = copy @schedule
+  joined.places[id] = after.places[id]
+  expect moved <= Int(not @allows(joined)) + after.places.size - joined.places.size
+
   @save(@roster, after, by_employee: id)
 }
 

@@ -224,6 +224,23 @@ test "a key ends when it's replaced or revoked, or its holder leaves the roster"
   })
 }
 
+// This is for `State.check_caller`. After a much slower body, the library refuses it first,
+// with 503.
+test "a switch that's still being sent when its key is revoked changes nothing" with scenarios {
+  with_server(() => {
+    plan_a_day()
+    cy = signed_in("cy").with_slow_body(2s)
+    statuses = tasks.map_index(2, i => {
+      if i == 0 { return cy.put("/me/place", choice(3)).status() }
+      wait(1s)
+      team().delete(key_of("cy")).status()
+    })
+
+    expect statuses == [401, 204]
+    expect team().get(place_of("cy")).int_at("place.session.id") == 2
+  })
+}
+
 // This runs many times, with a crash, a power loss or a disk fault at each write in turn.
 test "whatever fails, an acknowledged switch is kept and nobody loses a place" with scenarios {
   with_server(() => {

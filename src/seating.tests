@@ -25,6 +25,24 @@ test "those with the fewest options are seated first" {
   expect filled(trio(), schedule_of([(session_at(9), []), (session_at(14), [])])) == all_placed()
 }
 
+test "the last seat goes to whoever has the fewest options, even if the others are full" {
+  roster = clinic([
+    ("ann", worker(8, 16)),
+    ("bo", worker(8, 10)),
+    ("cy", worker(8, 10)),
+    ("di", worker(14, 15)),
+    ("ed", worker(14, 15)),
+  ])
+  saved = schedule_of([(session_at(9), ["cy"]), (session_at(14), ["di", "ed"])])
+  expect filled(roster, saved).places.keys() == ["bo", "cy", "di", "ed"]
+}
+
+test "of those with as many options, the one with the earliest deadline is seated first" {
+  var roster = clinic([("ann", worker(8, 10)), ("bo", worker(8, 10)), ("cy", worker(8, 10))])
+  roster.employees["ann"].deadline = hour(73)
+  expect filled(roster, schedule_of([(session_at(9), [])])).places.keys() == ["bo", "cy"]
+}
+
 test "a provisional place is moved to make room for someone's only option" {
   expect filled(trio(), morning_is_full()) == all_placed()
 }
