@@ -2,15 +2,21 @@
 
 ## Open questions about the spec
 - **What is someone's "only option"?** It's read as both the place that they hold and, if they have none, a seat that they could take. So a switch may move a colleague's provisional place to another session that suits them, but never leaves them without one. A free seat goes to someone who lacks a place before anyone can switch to it.
+- **Should a switch protect a session that isn't planned yet?** It doesn't. Say that a late hire is `not_planned`, and can only come at 14:00. If a colleague switches to 14:00 before the team runs the plan, and their department can spare just one, the plan can no longer reach the hire. So run the plan after each change of roster. The alternatives are to plan by itself at each change, or to refuse such a switch.
+- **How hard should the service try to reach everyone?** The plan is greedy, and at most one provisional place moves to seat someone. So a person can be `session_full` when two moves would have seated them. Longer chains would reach a few more, and move more people who weren't asked.
+- **Do campaigns share rooms, presenters and departments?** Each is taken to stand alone, since the spec has one a year. Two that overlap can book the same room, or together take a department below its minimum. The alternative is to check them against each other by id.
+- **Should a past place outlast its shift?** It doesn't. A roster that leaves out past shifts makes everyone who has already been briefed unreached, and loading the shifts again doesn't undo that. The alternative is to keep such a place for as long as its holder is on the roster.
 - **Does a place in a past session count as covered?** It does, since the spec asks for places and not attendance. Someone who missed their session can switch to a later one.
 - **What if a department is below its minimum with nobody at a briefing?** The service can't mend that. It takes the roster, and lets nobody leave that department at those times.
-- **How do people hear of a change?** The spec names no mail, so none is sent. A provisional place can move until its session closes, and the team isn't told when a switch moves one. Employees should confirm theirs.
-- **May a refusal hint at a colleague's place?** No reply to an employee names anyone else. But in a small department, `too_many_away` or `minimum_staffing` lets them work out when a colleague is at a briefing. That's accepted, since they have to be told that they can't go then.
+- **How do people hear of a change?** The spec names no mail, so none is sent. A provisional place can move until its session closes, and the team isn't told when a switch moves one. Employees should confirm theirs. With the default of no notice, a plan can also pick a session that starts in a minute or two, and its people count as covered. Should the default be a day?
+- **May a refusal hint at a colleague's place?** No reply to an employee names anyone else. But in a small department, `too_many_away` or `minimum_staffing` lets them work out when a colleague is at a briefing. Their list of options shows this without their trying to switch. That's accepted, since they have to be told that they can't go then. The alternative is one vague word for every obstacle, which hides less than it seems to when the room is known to have seats.
 
 ## Rules that must always hold
+These are within one campaign.
+
 1. I count as covered only if I have a place in a session that's during my shift, at the site where I'm working, in a language that I understand, and over by my deadline.
 2. My place is a real one: the room has a seat for me, and the room and the presenter are available and not booked twice.
-3. Nobody else's switch leaves me without a place, takes the only seat that I could have had, or moves a place that I've confirmed.
+3. Nobody else's switch leaves me without a place, takes the only seat that I could have had in a session that's been planned, or moves a place that I've confirmed.
 4. Briefings never take my department below its minimum staffing, or take more of us at once than its limit.
 5. Everyone who isn't covered is on the team's list, with a reason that's true.
 6. Only the team and I can see or choose my place.
@@ -27,6 +33,7 @@
 - A change of roster drops the sessions and places that no longer hold, and seats those people elsewhere if it can. Where too few places are left, those in closed sessions are kept first, and then those that are confirmed. Between equals, someone who has just changed department gives way, and else the one whose session is later.
 - If a presenter no longer has time to travel between two sessions, the one whose best place comes first in that order is kept. Only places that still hold count. A session with none comes last, and of two such the earlier is kept.
 - A change of roster adds no session, and doesn't change the time or length of one. To cancel a session, take its time out of its room's or its presenter's availability.
+- If the campaign changes while a plan is being made, the plan leaves out whatever no longer fits, including sessions of another length.
 - A plan cancels the open sessions that nobody is in.
 - A session that's over stays on record, even if its room or presenter leaves the roster.
 - Where a department's periods overlap, the highest minimum applies.

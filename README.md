@@ -89,7 +89,7 @@ The service looks at every time that they could come, and gives the reason for t
 
 ## What's proved, and what's tested
 
-The numbers are those of the rules in [NOTES.md](NOTES.md).
+The numbers are those of the rules in [NOTES.md](NOTES.md). Nothing is checked between campaigns.
 
 ### Checked on every save
 
@@ -112,12 +112,13 @@ Each save is also compared with the last (src/continuity.stet):
 - Nobody is put into a closed session. No session is edited, or removed once it's over, and no id is
   reused. It's proved to follow that nobody is covered by a briefing that began before they had a
   place in it (7).
+- A new session has the length that the settings give, and starts at a time that they allow.
 - A plan or a switch unseats nobody, and a place that's confirmed or closed changes only by a switch
   by or for its holder. It's proved to follow that anyone else's keeps its room and time (3, 7).
 - A change of roster cancels a session only if it can't be held beside the rest. It takes a place
-  away, or moves a confirmed or closed one, only if that no longer fits beside the kept places that
-  rank as high (8). The tests of whether a session or a place fits are proved. The ranking, and
-  picking what to compare with, are only tested.
+  away, or moves a confirmed or closed one, only if that and its session no longer fit beside the
+  kept places that rank as high, and their sessions (8). The tests of whether a session or a place
+  fits are proved. The ranking, and picking what to compare with, are only tested.
 
 Last, only the team changes rosters, sessions and keys, and a key's holder is on the roster (6).
 
@@ -139,16 +140,21 @@ possibility. Their rosters have up to 16 people and cover a few hours. They chec
 - Every plan, switch and change of roster passes the checks on saves.
 - No seat is left free which someone unreached could take, a switch is offered exactly when it would
   work, and a plan leaves nobody as `not_planned` (3).
+- A switch moves at most one provisional place for each person that it seats.
 - A change to one person, room, presenter or department leaves the places that it doesn't touch,
   except for a provisional one that moves to make room. What it does touch gives way in the order
   that NOTES.md gives (8).
 - Each unreached person's reason and `closest` are those that the table above gives. Each reason
   comes up at least 100 times (5).
 
+Other random tests change a roster in several ways at once (8), save a plan that has gone stale, and
+check that someone's shifts or deadline are blamed only when nothing else could help (5).
+
 A simulated server is tested for sign-in, races, crashes and disk faults, and its report is compared
 with the model. It's also tested that a colleague can't tell which of two sessions with free seats
 someone chose, or who took the last seat (6). They can tell that a session is full, or that their
-department can't spare them. The largest roster is tested on the real server.
+department can't spare them. The largest roster is tested on the real server, both spread over 20
+sites and crowded into one.
 
 The planner is greedy, with a few retries for those it leaves out. It may miss a plan that would
 reach more people.
