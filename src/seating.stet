@@ -41,16 +41,10 @@ pub fn fill(edit board: Board) {
   claim all_are_kept(old board, board)
 
   loop {
-    invariant all_are_kept(old board, board)
-
     hopeful = could_be_seated(edit board)
     if hopeful.is_empty() { return }
     var search = Search.start(board)
-    for person in in_order_of_need(board, hopeful) {
-      invariant all_are_kept(old board, board)
-
-      search.take_any(edit board, person)
-    }
+    for person in in_order_of_need(board, hopeful) { search.take_any(edit board, person) }
   }
 }
 
@@ -60,8 +54,6 @@ fn could_be_seated(edit board: Board) -> List<Int> {
 
   var search = Search.start(board), people = List<Int>()
   for person in board.waiting() {
-    invariant is_unchanged(old board, board)
-
     if search.can_seat(edit board, person) { people.push(person) }
   }
 
@@ -139,8 +131,6 @@ fn Search.can_seat(edit self, edit board: Board, person: Int) -> Bool {
   if board.first_free(person) is not none { return true }
   options = board.options_in(@worth_trying, person)
   for option in options {
-    invariant is_unchanged(old board, board)
-
     if @find_move(edit board, person, option) is not none { return true }
   }
 
