@@ -10,8 +10,8 @@ import ./model { World, new_session }
 import ./random_rosters { change_at_random, half_hour, random_roster }
 import ./reasons { Closest, Reason }
 import ./reasons_model { why_unreached }
-import ./roster { Employee, Roster }
-import ./samples { clinic, hours, shift, worker }
+import ./roster { Department, Employee, Presenter, Roster }
+import ./samples { clinic, hour, hours, shift, worker }
 import ./schedule { Place, Schedule, Session }
 import ./span { Span }
 import ./views { SessionView }
@@ -336,9 +336,9 @@ test "the listed sessions pass the audit, and the report matches the model" (see
     var roster = random_roster(edit rng)
     _ = load(roster)
     _ = plan()
-    for hour in 0..5 {
+    for round in 0..5 {
       // No session closes within a minute of this, so the time that requests take doesn't matter.
-      now = half_hour(2 * hour) - 2m
+      now = half_hour(2 * round) - 2m
       wait(now - Clock.now())
       _ = change_at_random(edit roster, edit rng)
       expect load(roster).status() == 200
@@ -390,6 +390,90 @@ test "deleting a campaign ends its sessions and keys, and leaves the others" wit
 
     _ = load(clinic([("ann", worker(8, 9))]))
     expect sessions().int_at("sessions.size") == 0 and ann.get("/me/place").status() == 401
+  })
+}
+
+fn hire(id: Str, employee: Employee) -> Reply {
+  team().put("/campaigns/fall/employees/{id}", json.encode(employee))
+}
+
+// The ward spares one person. Ann and Al are in session 1 at 9:00, and Bo is in session 2 at 11:00.
+fn plan_a_morning() -> Roster {
+  var roster = clinic([
+    ("ann", worker(9, 12)),
+    ("al", worker(9, 10, "en", "desk")),
+    ("bo", worker(11, 12, "en", "desk")),
+  ])
+  roster.departments["desk"] = Department { ..roster.departments["ward"], max_away: 5 }
+  roster.departments["ward"].max_away = 1
+  roster.rooms["elm"] = copy roster.rooms["oak"]
+  roster.presenters["pat"].languages = ["en"]
+  roster.presenters["rosa"] = Presenter { ..roster.presenters["pat"], languages: ["es"] }
+  _ = load(roster)
+  _ = plan()
+  expect ["ann", "al", "bo"].map(id => start_of(id)) == [hour(9), hour(9), hour(11)]
+  roster
+}
+
+fn start_of(employee: Str) -> Moment {
+  (listed_schedule().session_of(employee) else panic("the test expects a place")).span.start
+}
+
+fn is_refused(reply: Reply, code: Str) -> Bool {
+  reply.status() == 409 and reply.text_at("error") == code
+}
+
+test "a switch can't take the only time at which a late hire could be planned for" with scenarios {
+  with_server(() => {
+    _ = plan_a_morning()
+    _ = hire("eva", worker(11, 12, "es"))
+    expect unreached().json_at("reasons") == `{"not_planned":1}`
+
+    (ann, before) = (signed_in("ann"), sessions().body)
+    for reply in [ann.put("/me/place", choice(2)), team().put(place_of("ann"), choice(2))] {
+      expect is_refused(reply, "someones_only_option") and not reply.body.contains("eva")
+    }
+
+    expect sessions().body == before
+    expect ann.get("/me/place").json_at("options.0.obstacle") == "null"
+    expect ann.get("/me/place").text_at("options.1.obstacle") == "someones_only_option"
+    expect ann.put("/me/place", choice(1)).status() == 200
+
+    _ = plan()
+    expect start_of("eva") == hour(11)
+    expect is_refused(ann.put("/me/place", choice(2)), "too_many_away")
+  })
+}
+
+test "a switch can take one of a late hire's times, if they have another" with scenarios {
+  with_server(() => {
+    _ = plan_a_morning()
+    _ = hire("eva", worker(10, 12, "es"))
+    expect signed_in("ann").put("/me/place", choice(2)).status() == 200
+    _ = plan()
+    expect start_of("eva") == hour(10)
+  })
+}
+
+test "no time is kept for someone whom no plan could reach" with scenarios {
+  with_server(() => {
+    _ = plan_a_morning()
+    _ = hire("eva", worker(11, 12, "vi"))
+    expect unreached().json_at("reasons") == `{"no_language":1}`
+    expect signed_in("ann").put("/me/place", choice(2)).status() == 200
+  })
+}
+
+test "a switch can't move a colleague into a late hire's only time" with scenarios {
+  with_server(() => {
+    _ = plan_a_morning()
+    _ = hire("di", worker(9, 12, "en", "desk"))
+    expect start_of("di") == hour(11)
+    _ = hire("eva", worker(11, 12, "es"))
+
+    before = sessions().body
+    expect is_refused(signed_in("di").put("/me/place", choice(1)), "someones_only_option")
+    expect sessions().body == before
   })
 }
 
