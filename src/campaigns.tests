@@ -2,10 +2,13 @@
 import random { Rng }
 import server/saved_state
 import ./model { World, new_session }
-import ./random_rosters { Part, change_at_random, half_hour, random_roster }
+import ./random_rosters {
+  Part, change_at_random, day_length, half_hour, random_hire, random_roster, roomy_roster,
+}
 import ./reasons { Reason }
 import ./reasons_model { why_unreached }
 import ./reload_model
+import ./roster { Shift }
 
 fn World.board(self) -> Board { Board.open(Frozen.of(@roster), @schedule, @now) }
 
@@ -56,27 +59,62 @@ fn World.plan(edit self) {
   expect reasons.explain(@board()).all(finding => finding.reason is not :not_planned)
 }
 
-// A switch is offered, and works, exactly when the model finds a way.
+// The ways for someone to join a session, and those after which a session could still be added for
+// each other person who is waiting for a plan.
+data Ways { all: List<Schedule>, fair: List<Schedule> }
+
+fn World.ways_by_session(self, person: Int) -> Map<Int, Ways> {
+  id = @roster.employees.key_at(person)
+  unplanned = @lacking().filter(other => other != id and @could_plan_for(other))
+  Map.of(@schedule.sessions.keys(), session => {
+    all = @ways_to_join(id, session)
+    fair = all.filter(schedule => {
+      after = World { ..self, schedule }
+      unplanned.all(other => after.could_plan_for(other))
+    })
+
+    (session, Ways { all, fair })
+  })
+}
+
+// A switch is offered exactly when the model finds a fair way. Returns the sessions on offer.
+fn World.check_offers(self, person: Int, ways: Map<Int, Ways>) -> List<Int> {
+  choices = seating.choices(@board(), person)
+  offered = choices.filter(((_, obstacle)) => obstacle is none).map(((option, _)) => option.session)
+  expect offered.sorted() == ways.keys().filter(id => not ways[id].fair.is_empty()).sorted()
+  for (option, obstacle) in choices {
+    name = (obstacle else continue).name
+    expect (name == "someones_only_option") == not ways[option.session].all.is_empty()
+  }
+
+  offered
+}
+
 fn World.switch(edit self, edit rng: Rng) {
   person = rng.below(@roster.employees.size)
-  id = copy @roster.employees.key_at(person)
-  offered = seating.choices(@board(), person)
-    .filter(((_, obstacle)) => obstacle is none)
-    .map(((option, _)) => option.session)
-  expect offered.sorted()
-    == @schedule.sessions.keys().filter(session => @can_join(id, session)).sorted()
-
-  sessions = @schedule.sessions.keys()
+  ways = @ways_by_session(person)
+  (offered, sessions) = (@check_offers(person, ways), @schedule.sessions.keys())
   session = copy (rng.choice(if rng.below(2) == 0 { offered } else { sessions }) else return)
-  is_possible = offered.has(session) or @schedule.places.get(id)?.session == session
+  @switch_to(person, session, ways[session].fair)
+}
+
+// A switch works exactly when the model finds a fair way, and it takes one of those ways.
+fn World.switch_to(edit self, person: Int, session: Int, ways: [Schedule]) {
+  id = copy @roster.employees.key_at(person)
+  is_held = @schedule.places.get(id)?.session == session
+  is_possible = is_held or not ways.is_empty()
   var board = @board()
-  seating.choose(edit board, person, session) catch _ {
+  seating.choose(edit board, person, session) catch refusal {
     expect not is_possible and board.schedule() == @schedule
+    listed = seating.choices(board, person).first_where(((option, _)) => option.session == session)
+    expect (listed else return).1 is some(obstacle) and refusal == :blocked(obstacle)
     return
   }
 
+  // Seating those who had no place may take more moves, which aren't part of the switch.
   after = board.schedule()
   expect is_possible and after.sessions == @schedule.sessions
+  expect is_held or ways.has(after) or after.places.size > ways[0].places.size
   for other, place in @schedule.places {
     expect after.places.has(other)
     if other != id and (place.is_confirmed or not @is_open(after.sessions[place.session])) {
@@ -123,7 +161,7 @@ fn World.check_unreached(self) -> List<Reason> {
   findings = reasons.explain(@board())
   expect findings.map(finding => Text(copy @roster.employees.key_at(finding.person))) == lacking
   for i, id in lacking {
-    expect not @open_sessions().any(session => @can_join(id, session))
+    expect @open_sessions().all(session => @ways_to_join(id, session).is_empty())
     could_be_planned = additions.any(addition => @attendance(addition, [id]) == 1)
     expect (findings[i].reason is :not_planned) == could_be_planned
     expect (findings[i].reason, findings[i].closest) == why_unreached(self, id, addable)
@@ -160,6 +198,51 @@ test "a roster that changes in several ways at once costs only the places that i
     roster.settings.travel_minutes += 60 * rng.below(4)
     world.load(roster, :several)
   }
+}
+
+// A campaign in which some have left since the plan, and late hires with short shifts wait for the
+// next one.
+fn with_late_hires(edit rng: Rng) -> World {
+  var world = World { roster: roomy_roster(edit rng), schedule: Schedule {}, now: half_hour(-1) }
+  world.plan()
+  world.now += 25m * rng.below(3)
+  var roster = copy world.roster
+  roster.employees.retain((_, _) => rng.below(4) > 0)
+  for id in roster.employees.keys() {
+    // Longer shifts give a choice of sessions.
+    shift = Shift {
+      ..roster.employees[id].shifts[0],
+      start: half_hour(0),
+      end: half_hour(day_length),
+    }
+
+    if rng.below(2) == 0 { roster.employees[id].shifts = [shift] }
+  }
+
+  for i in 0..8 { roster.employees["hire{i}"] = random_hire(edit rng) }
+  world.load(roster, :several)
+  world
+}
+
+test "no switch leaves a late hire without a time, and no other is refused for their sake" {
+  set_time_limit(120s)
+  var refused = 0, rerouted = 0
+  for seed in 0..400 {
+    var rng = random.new(seed)
+    world = with_late_hires(edit rng)
+    for person in 0..world.roster.employees.size {
+      ways = world.ways_by_session(person)
+      _ = world.check_offers(person, ways)
+      for session, Ways { all, fair } in ways {
+        if fair.size == all.size { continue }
+        if fair.is_empty() { refused += 1 } else { rerouted += 1 }
+        var trial = copy world
+        trial.switch_to(person, session, fair)
+      }
+    }
+  }
+
+  expect refused >= 100 and rerouted >= 100
 }
 
 test "whatever happens while a plan is being made, it can still be saved" {

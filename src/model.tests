@@ -32,21 +32,31 @@ pub fn World.open_sessions(self) -> List<Int> {
   @schedule.sessions.keys().filter(id => @is_open(@schedule.sessions[id]))
 }
 
-// Whether someone could join an open session, if one provisional place may move between open ones.
-pub fn World.can_join(self, id: Str, session: Int) -> Bool {
+// Every schedule in which someone has joined an open session. If there's no room for them, one
+// provisional place may move between open sessions.
+pub fn World.ways_to_join(self, id: Str, session: Int) -> List<Schedule> {
   open = @open_sessions()
-  if not open.has(session) { return false }
-  var joined = copy @schedule
-  joined.places[id] = Place { session }
-  if @allows(joined) { return true }
-  if not audit.places_suit(@roster, joined) { return false }
-  @schedule.places.any((other, place) => {
-    other != id and not place.is_confirmed and open.has(place.session) and open.any(elsewhere => {
+  if not open.has(session) { return [] }
+  var joined = copy @schedule, ways = List<Schedule>()
+  joined.places[id] = Place { session, is_confirmed: true }
+  if @allows(joined) { return [joined] }
+  if not audit.places_suit(@roster, joined) { return [] }
+  for other, place in @schedule.places {
+    if other == id or place.is_confirmed or not open.has(place.session) { continue }
+    for elsewhere in open {
       var moved = copy joined
       moved.places[other].session = elsewhere
-      @allows(moved)
-    })
-  })
+      if @allows(moved) { ways.push(moved) }
+    }
+  }
+
+  ways
+}
+
+// Whether someone lacks a place, and a session could be added for them.
+pub fn World.could_plan_for(self, id: Str) -> Bool {
+  not @schedule.places.has(id)
+    and @additions(suiting: id).any(addition => @attendance(addition, [id]) == 1)
 }
 
 // Every time that the settings allow a session to have, until the last shift has ended.
@@ -58,8 +68,9 @@ pub fn World.times(self) -> List<Span> {
   })
 }
 
-// Every session that could be added, once those that nobody is in are canceled.
-pub fn World.additions(self) -> List<Schedule> {
+// Every session that could be added, once those that nobody is in are canceled, or just those that
+// would suit one person.
+pub fn World.additions(self, suiting: Str? = none) -> List<Schedule> {
   var base = copy @schedule, found = List<Schedule>()
   base.sessions.retain(
     (id, session) => not @is_open(session)
@@ -75,6 +86,10 @@ pub fn World.additions(self) -> List<Schedule> {
             presenter: presenter_id,
             language,
             span,
+          }
+
+          if suiting is some(id) and not audit.can_attend(@roster, @roster.employees[id], session) {
+            continue
           }
 
           var added = copy base

@@ -67,6 +67,40 @@ fn random_employee(edit rng: Rng) -> Employee {
   }
 }
 
+// A roster with time for many sessions, and whose presenters can be asked for Vietnamese.
+pub fn roomy_roster(edit rng: Rng) -> Roster {
+  var roster = random_roster(edit rng)
+  for i in 0..3 {
+    day = Span { start: half_hour(0), end: half_hour(day_length) }
+    roster.rooms["r{i}"].available.push(day)
+    roster.presenters["p{i}"].available.push(day)
+    if i == 2 or rng.below(2) == 0 { roster.presenters["p{i}"].languages.push("vi") }
+  }
+
+  roster
+}
+
+// Someone who speaks Vietnamese, or seldom English, and has up to three short shifts.
+pub fn random_hire(edit rng: Rng) -> Employee {
+  var shifts = List<Shift>(), start = rng.below(day_length / 2)
+  for _ in 0..1 + rng.below(3) {
+    end = start + 1 + rng.below(3)
+    shifts.push(Shift {
+      department: "d{rng.below(3)}",
+      start: half_hour(start),
+      end: half_hour(end),
+    })
+
+    start = end + rng.below(3)
+  }
+
+  Employee {
+    ..random_employee(edit rng),
+    languages: [if rng.below(4) == 0 { "en" } else { "vi" }],
+    shifts,
+  }
+}
+
 fn random_languages(edit rng: Rng) -> Languages {
   match rng.below(4) {
     0 => ["es"]
