@@ -1,8 +1,8 @@
 # Notes
 
 ## Open questions about the spec
-- **What is someone's "only option"?** It's read as both the place that they hold and, if they have none, a seat that they could take. So a switch may move a colleague's provisional place to another session that suits them, but never leaves them without one. A free seat goes to someone who lacks a place before anyone can switch to it.
-- **Should a switch protect a session that isn't planned yet?** It doesn't. Say that a late hire is `not_planned`, and can only come at 14:00. If a colleague switches to 14:00 before the team runs the plan, and their department can spare just one, the plan can no longer reach the hire. So run the plan after each change of roster. The alternatives are to plan by itself at each change, or to refuse such a switch.
+- **What is someone's "only option"?** It's read as the place that they hold and, if they have none, a seat that they could take or the last time at which a session could be added for them. So a switch may move a colleague's provisional place to another session that suits them, but never leaves them without one. A free seat goes to someone who lacks a place before anyone can switch to it.
+- **Should a switch be refused even if it frees a seat for the person whose time it takes?** It is, since seats that go to people who had none don't count as part of a switch. So a few harmless switches wait until the plan has been run. The alternative is to allow one when that seat goes to them.
 - **How hard should the service try to reach everyone?** The plan is greedy, and at most one provisional place moves to seat someone. So a person can be `session_full` when two moves would have seated them. Longer chains would reach a few more, and move more people who weren't asked.
 - **Do campaigns share rooms, presenters and departments?** Each is taken to stand alone, since the spec has one a year. Two that overlap can book the same room, or together take a department below its minimum. The alternative is to check them against each other by id.
 - **Should a past place outlast its shift?** It doesn't. A roster that leaves out past shifts makes everyone who has already been briefed unreached, and loading the shifts again doesn't undo that. The alternative is to keep such a place for as long as its holder is on the roster.
@@ -16,7 +16,7 @@ These are within one campaign.
 
 1. I count as covered only if I have a place in a session that's during my shift, at the site where I'm working, in a language that I understand, and over by my deadline.
 2. My place is a real one: the room has a seat for me, and the room and the presenter are available and not booked twice.
-3. Nobody else's switch leaves me without a place, takes the only seat that I could have had in a session that's been planned, or moves a place that I've confirmed.
+3. Nobody else's switch leaves me without a place, takes my only option, whether or not its session has been planned yet, or moves a place that I've confirmed.
 4. Briefings never take my department below its minimum staffing, or take more of us at once than its limit.
 5. Everyone who isn't covered is on the team's list, with a reason that's true.
 6. Only the team and I can see or choose my place.
@@ -29,6 +29,7 @@ These are within one campaign.
 - A session gets the smallest free room that seats its people, and the free presenter with the fewest languages.
 - Seats go first to those with the fewest other options, and then to the earliest deadline.
 - To make room for one person, at most one provisional place moves.
+- Of the moves that would make room for a switch, the first that leaves everyone who is `not_planned` a time is made. Nobody is moved just to keep such a time free.
 - Switching confirms the new place, and a confirmation can't be undone. Only a change of roster, or a switch by or for its holder, can then move it.
 - A change of roster drops the sessions and places that no longer hold, and seats those people elsewhere if it can. Where too few places are left, those in closed sessions are kept first, and then those that are confirmed. Between equals, someone who has just changed department gives way, and else the one whose session is later.
 - If a presenter no longer has time to travel between two sessions, the one whose best place comes first in that order is kept. Only places that still hold count. A session with none comes last, and of two such the earlier is kept.

@@ -48,6 +48,11 @@ A plan or a change of roster replies with the sessions that were added or cancel
 `placed`, was `moved` or `lost_place`. A refused switch changes nothing, and gets 409 with
 `unsuitable`, `closed`, `minimum_staffing`, `too_many_away` or `session_full`.
 
+If none of those applies, it gets `someones_only_option` when someone else who is `not_planned`
+would have no time left at which a session could be added for them. A colleague's move to make room
+counts as part of the switch, and seats that then go to people who had none don't. Each such person
+is judged alone, so two of them may still need the same time. Confirming a place always works.
+
 ## The roster
 
 [example.json](example.json) has every field, and only those marked optional below may be left out.
@@ -140,6 +145,9 @@ possibility. Their rosters have up to 16 people and cover a few hours. They chec
 - Every plan, switch and change of roster passes the checks on saves.
 - No seat is left free which someone unreached could take, a switch is offered exactly when it would
   work, and a plan leaves nobody as `not_planned` (3).
+- No switch, with its move, takes the last time of someone who is `not_planned`, and no other is
+  refused for their sake (3). Another 400 campaigns with late hires try this for every person and
+  session.
 - A switch moves at most one provisional place for each person that it seats.
 - A change to one person, room, presenter or department leaves the places that it doesn't touch,
   except for a provisional one that moves to make room. What it does touch gives way in the order
@@ -154,7 +162,7 @@ A simulated server is tested for sign-in, races, crashes and disk faults, and it
 with the model. It's also tested that a colleague can't tell which of two sessions with free seats
 someone chose, or who took the last seat (6). They can tell that a session is full, or that their
 department can't spare them. The largest roster is tested on the real server, both spread over 20
-sites and crowded into one.
+sites and crowded into one, and with 6,000 people who are `not_planned`.
 
 The planner is greedy, with a few retries for those it leaves out. It may miss a plan that would
 reach more people.

@@ -14,8 +14,11 @@ pub data Option { session: Int, department: Int }
 
 pub data Seat { option: Option, is_confirmed: Bool = false }
 
-// Why an option has no place for one more.
-pub type Obstacle = minimum_staffing | too_many_away | session_full
+// Someone who's in the way, and where they could go instead.
+pub data Move { person: Int, to: Option }
+
+// Why an option has no place for one more. The last of these only stands in the way of a switch.
+pub type Obstacle = minimum_staffing | too_many_away | session_full | someones_only_option
 pub Obstacle is Json
 
 pub data Sitting { id: Int, session: Session, seats: Int, people: List<Int> = [] }
@@ -220,12 +223,19 @@ pub fn Board.options_in(self, timetable: Timetable, person: Int) -> List<Option>
 pub fn Board.first_free(self, person: Int, except: Option? = none) -> Option? {
   claim if result is some(option) { @has_open(option.session) }
 
+  @first_free_where(person, option => except != option)
+}
+
+// The same, among those that are accepted. It only asks about options that have no obstacle.
+pub fn Board.first_free_where(self, person: Int, accepts: fn(Option) -> Bool) -> Option? {
+  claim if result is some(option) { @has_open(option.session) }
+
   for window in @windows(person).sorted_by(window => window.span.start) {
     if @vacant.starting_in(window.site, window.span).is_empty() { continue }
     for starts in @spare[window.department].chances(window.span) {
       for (_, id) in @vacant.starting_in(window.site, starts) {
         option = Option { session: id, department: window.department }
-        if @suits(person, window, id) and except != option and @obstacle(option) is none {
+        if @suits(person, window, id) and @obstacle(option) is none and accepts(option) {
           return option
         }
       }

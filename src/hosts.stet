@@ -72,6 +72,10 @@ fn Hosts.can_present(self, presenter: Int, site: Str, language: Language, span: 
     and @presenters[presenter].is_free(site, span, 1m * @roster.settings.travel_minutes)
 }
 
+pub fn Hosts.can_add(self, site: Str, language: Language, span: Span) -> Bool {
+  @room_for(site, span, 1) is not none and @presenter_for(site, language, span) is not none
+}
+
 pub fn Hosts.can_hold(self, session: Session) -> Bool {
   room = @roster.rooms.position(session.room) else return false
   presenter = @roster.presenters.position(session.presenter) else return false
@@ -88,4 +92,12 @@ pub fn Hosts.book(edit self, session: Session) {
   if @roster.presenters.position(session.presenter) is some(i) {
     @presenters[i].bookings.push(booking)
   }
+}
+
+// Undoes `book`, for a session that isn't over.
+pub fn Hosts.cancel(edit self, session: Session) {
+  room = @roster.rooms.position(session.room) else panic("it has its room")
+  presenter = @roster.presenters.position(session.presenter) else panic("it has its presenter")
+  @rooms[room].bookings.retain(booking => booking.span != session.span)
+  @presenters[presenter].bookings.retain(booking => booking.span != session.span)
 }

@@ -11,7 +11,7 @@ import ./random_rosters { change_at_random, half_hour, random_roster }
 import ./reasons { Closest, Reason }
 import ./reasons_model { why_unreached }
 import ./roster { Department, Employee, Presenter, Roster }
-import ./samples { clinic, hour, hours, shift, worker }
+import ./samples { clinic, hour, hours, shift, small_ward, worker }
 import ./schedule { Place, Schedule, Session }
 import ./span { Span }
 import ./views { SessionView }
@@ -474,6 +474,30 @@ test "a switch can't move a colleague into a late hire's only time" with scenari
     before = sessions().body
     expect is_refused(signed_in("di").put("/me/place", choice(1)), "someones_only_option")
     expect sessions().body == before
+  })
+}
+
+test "when two switches at once would take a late hire's last two times, one is refused"
+    with scenarios {
+  with_server(() => {
+    var roster = small_ward([("ann", worker(8, 9)), ("bo", worker(9, 10))])
+    for (id, start) in [("cy", 14), ("di", 15)] {
+      roster.employees[id] = worker(start, start + 1, "en", "lab")
+    }
+
+    for id in ["oak", "elm"] { roster.rooms[id].seats = 2 }
+    _ = load(roster)
+    _ = plan()
+    people = ["ann", "bo"]
+    for id in people { roster.employees[id] = worker(8, 16) }
+    roster.employees["eva"] = worker(14, 16, "es")
+    _ = load(roster)
+    statuses = simulate(
+      only: [],
+      () => tasks.map_index(2, i => team().put(place_of(people[i]), choice(3 + i)).status()),
+    )
+    expect statuses.sorted() == [200, 409]
+    expect plan().json_at("placed") == `["eva"]`
   })
 }
 

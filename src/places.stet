@@ -121,6 +121,10 @@ fn to_error(refusal: Refusal) -> error.Error {
     )
     :blocked(:too_many_away) =>
       error.conflict("too many people from your department would be away", code: "too_many_away")
+    :blocked(:someones_only_option) => error.conflict(
+      "that would leave someone else with no time for a briefing",
+      code: "someones_only_option",
+    )
   }
 }
 

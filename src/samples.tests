@@ -40,6 +40,17 @@ pub fn clinic(employees: [(Str, Employee)]) -> Roster {
   roster
 }
 
+// The ward spares one person. With two rooms of one seat, and a presenter for each language, only
+// that keeps a late hire who speaks Spanish from a time.
+pub fn small_ward(employees: [(Str, Employee)]) -> Roster {
+  var roster = clinic(employees)
+  roster.departments["ward"].max_away = 1
+  roster.rooms["oak"].seats = 1
+  roster.rooms["elm"] = copy roster.rooms["oak"]
+  roster.presenters["rosa"] = Presenter { ..roster.presenters["pat"], languages: ["es"] }
+  roster
+}
+
 pub fn session_at(start: Int, language: Str = "en") -> Session {
   Session { site: "north", room: "oak", presenter: "pat", language, span: hours(start, start + 1) }
 }

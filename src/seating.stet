@@ -1,9 +1,10 @@
 // Gives out places in sessions that exist. To make room, it may move one provisional place to
 // another session, but it never takes a place away.
-import ./board { Board, Obstacle, Option, Seat }
+import ./board { Board, Move, Obstacle, Option, Seat }
 import ./roster
 import ./span { Span }
 import ./timetable { Timetable }
+import ./unplanned { Unplanned }
 
 // All that may happen to a place without its holder's choice. Either it's the same, or it's now a
 // provisional one in an open session, and any that they had before was too.
@@ -88,30 +89,34 @@ pub fn choose(edit board: Board, person: Int, session: Int) {
   is_held = board.seats[person]?.option == option
   if not is_held and not board.is_open(session) { fail Refusal.closed }
 
-  // Their own seat is given up first, so that someone who's in the way can have it.
-  previous = board.unseat(person)
   chosen = Seat { option, is_confirmed: true }
-  if board.obstacle(option) is some(obstacle) {
-    var search = Search.start(board)
-    if not search.make_room(edit board, person, chosen) {
+  if is_held {
+    _ = board.unseat(person)
+    return board.seat(person, chosen)
+  }
+
+  // Their own seat is given up first, so that someone who's in the way can have it.
+  var unplanned = Unplanned.of(board, person), search = Search.start(board)
+  previous = board.unseat(person)
+  match search.find_way(edit board, edit unplanned, person, option) {
+    :free => board.seat(person, chosen)
+    :after(move) => make_room(edit board, person, chosen, move)
+    :blocked(obstacle) => {
       if previous is some(seat) { board.seat(person, seat) }
       fail Refusal.blocked(obstacle)
     }
-  } else {
-    board.seat(person, chosen)
   }
 
-  if not is_held { fill(edit board) }
+  fill(edit board)
 }
 
 // Each of a person's options, with the obstacle that `choose` would refuse it for.
 pub fn choices(take board: Board, person: Int) -> List<(Option, Obstacle?)> {
+  var unplanned = Unplanned.of(board, person), search = Search.start(board)
   _ = board.unseat(person)
-  var search = Search.start(board)
   board.options(person).map(option => {
-    obstacle = board.obstacle(option)
-    is_possible = obstacle is none or search.find_move(edit board, person, option) is not none
-    (option, if is_possible { none } else { obstacle })
+    way = search.find_way(edit board, edit unplanned, person, option)
+    (option, if way is :blocked(obstacle) { obstacle } else { none })
   })
 }
 
@@ -131,7 +136,7 @@ fn Search.can_seat(edit self, edit board: Board, person: Int) -> Bool {
   if board.first_free(person) is not none { return true }
   options = board.options_in(@worth_trying, person)
   for option in options {
-    if @find_move(edit board, person, option) is not none { return true }
+    if @find_move(edit board, person, option, _ => true) is not none { return true }
   }
 
   false
@@ -146,32 +151,62 @@ fn Search.take_any(edit self, edit board: Board, person: Int) {
   for option in options {
     invariant is_unchanged(old board, board)
 
-    if @make_room(edit board, person, Seat { option }) { return }
+    move = @find_move(edit board, person, option, _ => true) else continue
+    return make_room(edit board, person, Seat { option }, move)
   }
 }
 
-// Someone who's in the way, and where they could go instead.
-data Move { person: Int, to: Option }
+type Way = free | after(Move) | blocked(Obstacle)
 
-// Seats a person by moving someone who's in the way. If it returns false, no place has changed.
-fn Search.make_room(edit self, edit board: Board, person: Int, seat: Seat) -> Bool {
+// How someone who has given up their seat could switch to an option.
+fn Search.find_way(
+  edit self,
+  edit board: Board,
+  edit unplanned: Unplanned,
+  person: Int,
+  option: Option,
+) -> Way {
+  claim is_unchanged(old board, board)
+  claim if result is :after(move) { may_be_made(board, move) }
+
+  var obstacle = board.obstacle(option)
+    else return if unplanned.allow(option) { :free } else { :blocked(:someones_only_option) }
+  found = @find_move(edit board, person, option, move => {
+    obstacle = :someones_only_option  // This move would do, so nothing else is in the way.
+    unplanned.allow_with(option, move)
+  })
+
+  if found is some(move) { :after(move) } else { :blocked(obstacle) }
+}
+
+// Seats a person by moving someone who's in the way.
+fn make_room(edit board: Board, person: Int, seat: Seat, move: Move) {
+  proved require may_be_made(board, move)
+  require board.seats[person] is none
   claim others_are_kept(old board, board, person)
-  claim if result { board.seats[person] == seat } else { is_unchanged(old board, board) }
+  claim board.seats[person] == seat
 
-  move = @find_move(edit board, person, seat.option) else return false
   _ = board.unseat(move.person)
   board.seat(person, seat)
   board.seat(move.person, Seat { option: move.to })
-  true
 }
 
-// This tries moves on the board, and undoes each of them.
-fn Search.find_move(edit self, edit board: Board, person: Int, option: Option) -> Move? {
+spec fn may_be_made(board: Board, move: Move) -> Bool {
+  may_be_moved(board, move.person) and board.has_open(move.to.session)
+}
+
+// The first move that would make room and is accepted. This tries moves on the board, and undoes
+// each of them.
+fn Search.find_move(
+  edit self,
+  edit board: Board,
+  person: Int,
+  option: Option,
+  accepts: fn(Move) -> Bool,
+) -> Move? {
   require board.seats[person] is none
   claim is_unchanged(old board, board)
-  claim if result is some(move) {
-    may_be_moved(board, move.person) and board.has_open(move.to.session)
-  }
+  claim if result is some(move) { may_be_made(board, move) }
 
   if @hopeless.has(option) { return none }
   var could_anyone_leave = false
@@ -187,7 +222,7 @@ fn Search.find_move(edit self, edit board: Board, person: Int, option: Option) -
     vacated = board.unseat(other) else panic("whoever is in the way has a seat")
     if board.obstacle(option) is none {
       board.seat(person, Seat { option })
-      found = board.first_free(other)
+      found = board.first_free_where(other, to => accepts(Move { person: other, to }))
       _ = board.unseat(person)
     }
 

@@ -1,5 +1,5 @@
-import ./roster { Period, Roster }
-import ./samples { clinic, hour, hours, schedule_of, session_at, worker }
+import ./roster { Employee, Period, Presenter, Room, Roster }
+import ./samples { clinic, hour, hours, schedule_of, session_at, shift, small_ward, worker }
 import ./schedule { Place, Schedule, Session }
 
 fn filled(roster: Roster, saved: Schedule, now: Int = 0) -> Schedule {
@@ -151,4 +151,133 @@ test "a session that has begun can be confirmed or left, but not joined" {
   expect after_choice(trio(), saved, "ann", 1, now: 10) fails :closed
   expect after_choice(trio(), saved, "bo", 1, now: 10).places["bo"].is_confirmed
   expect after_choice(trio(), saved, "bo", 2, now: 10).places["bo"].session == 2
+}
+
+fn three_sessions(first: List<Text>, second: List<Text> = []) -> Schedule {
+  schedule_of([(session_at(9), first), (session_at(14), second), (session_at(20), [])])
+}
+
+test "of the moves that would make room, one that leaves a late hire their time is made" {
+  var roster = small_ward([
+    ("ann", worker(8, 21)),
+    ("di", worker(8, 10, "en", "lab")),
+    ("eva", worker(14, 15, "es")),
+  ])
+  expect after_choice(roster, three_sessions(["ann"]), "di", 1).places["ann"].session == 3
+
+  roster.employees["ann"] = worker(8, 16)
+  expect after_choice(roster, three_sessions(["ann"]), "di", 1) fails :blocked(
+    :someones_only_option
+  )
+}
+
+test "a switch and its move can't take a late hire's two times between them" {
+  var roster = small_ward([
+    ("ann", worker(8, 16, "en", "lab")),
+    ("di", worker(8, 10)),
+    ("eva", Employee { ..worker(0, 1, "es"), shifts: [shift(9, 10), shift(14, 15, "lab")] }),
+  ])
+  roster.departments["lab"].max_away = 1
+  expect after_choice(roster, three_sessions(["ann"]), "di", 1) fails :blocked(
+    :someones_only_option
+  )
+}
+
+test "a late hire's only time can be taken, if the switch or its move gives them another" {
+  roster = small_ward([
+    ("ann", worker(8, 16)),
+    ("di", worker(8, 10, "en", "lab")),
+    ("eva", Employee { ..worker(0, 1, "es"), shifts: [shift(9, 10), shift(14, 15)] }),
+  ])
+  (chooser, session) = each(("ann", 2), ("di", 1))
+  expect after_choice(roster, three_sessions(["ann"]), chooser, session).places["ann"].session == 2
+}
+
+test "the time that a switch gives back has to suit each late hire" {
+  eva = Employee { ..worker(0, 1, "es"), shifts: [shift(9, 10), shift(14, 15)] }
+  var roster = small_ward([("ann", worker(8, 16)), ("eva", eva), ("flo", eva)])
+  expect after_choice(roster, three_sessions([], ["ann"]), "ann", 1).places["ann"].session == 1
+
+  match each(0..4) {
+    0 => roster.employees["flo"].shifts = [shift(9, 10)]
+    1 => roster.employees["flo"].deadline = hour(14)
+    2 => {
+      roster.employees["flo"].languages = ["vi"]
+      roster.presenters["minh"] = Presenter {
+        languages: ["vi"],
+        sites: ["north"],
+        available: [hours(9, 10)],
+      }
+    }
+    else => {
+      roster.employees["flo"].shifts[1].department = "lab"
+      roster.departments["lab"].max_away = 0
+    }
+  }
+
+  expect after_choice(roster, three_sessions([], ["ann"]), "ann", 1) fails :blocked(
+    :someones_only_option
+  )
+}
+
+test "nobody joins an empty session whose room or presenter is a late hire's only one" {
+  var roster = clinic([("ann", worker(8, 16)), ("eva", worker(14, 15, "es", "lab"))])
+  expect after_choice(roster, three_sessions(["ann"]), "ann", 2) fails :blocked(
+    :someones_only_option
+  )
+
+  // Pat would need the hour after the session to get to Eva's site.
+  roster.departments["lab"].site = "south"
+  roster.rooms["elm"] = Room { ..roster.rooms["oak"], site: "south" }
+  roster.presenters["pat"].sites.push("south")
+  roster.employees["eva"] = worker(15, 16, "es", "lab")
+  expect after_choice(roster, three_sessions(["ann"]), "ann", 2) fails :blocked(
+    :someones_only_option
+  )
+
+  roster.settings.travel_minutes = 0
+  expect after_choice(roster, three_sessions(["ann"]), "ann", 2).places["ann"].session == 2
+}
+
+test "leaving a session that has begun frees no room for a late hire" {
+  eva = Employee { ..worker(0, 1, "es"), shifts: [shift(10, 11), shift(14, 15)] }
+  var saved = three_sessions(["ann"])
+  saved.sessions[1].span = hours(9, 11)
+  roster = clinic([("ann", worker(8, 16)), ("eva", eva)])
+  expect after_choice(roster, saved, "ann", 2, now: 9).places["ann"].session == 2
+  expect after_choice(roster, saved, "ann", 2, now: 10) fails :blocked(:someones_only_option)
+}
+
+test "a late hire's only time is kept for them when it runs past midnight" {
+  var roster = small_ward([("ann", worker(8, 30)), ("eva", worker(23, 25, "es"))])
+  roster.settings.session_minutes = 120
+  saved = schedule_of([(session_at(9), ["ann"]), (session_at(24), [])])
+  expect after_choice(roster, saved, "ann", 2) fails :blocked(:someones_only_option)
+}
+
+test "someone may use their own only time" {
+  roster = small_ward([("ann", worker(9, 10))])
+  expect after_choice(roster, three_sessions([]), "ann", 1).places["ann"].session == 1
+}
+
+test "late hires are judged one at a time, so two may be left needing the same time" {
+  eva = worker(13, 15, "es")
+  roster = small_ward([("ann", worker(8, 16)), ("eva", eva), ("flo", eva)])
+  expect after_choice(roster, three_sessions(["ann"]), "ann", 2).places["ann"].session == 2
+}
+
+test "a seat that then goes to someone who had none isn't part of the switch" {
+  var roster = small_ward([
+    ("ann", worker(8, 16, "en", "lab")),
+    ("cy", worker(9, 10)),
+    ("eva", worker(9, 10, "es")),
+  ])
+  expect after_choice(roster, three_sessions(["ann"]), "ann", 2).places["cy"].session == 1
+
+  // Nor does it make up for a time that the switch takes. Here Di would get Ann's seat.
+  roster = clinic([("ann", worker(8, 16)), ("cy", worker(9, 10)), ("di", worker(9, 10))])
+  roster.employees["di"].shifts.push(shift(14, 15))
+  roster.employees["ann"].languages.push("es")
+  saved = schedule_of([(session_at(9), ["ann", "cy"]), (session_at(14, "es"), [])])
+  expect after_choice(roster, saved, "ann", 2) fails :blocked(:someones_only_option)
 }

@@ -119,6 +119,10 @@ data Option { session: Listed, obstacle: Text? }
 data Place is Json { session: Listed, confirmed: Bool }
 data Overview is Json { place: Place, options: List<Option> }
 data Issued is Json { key: Text }
+data Attendee { employee: Text }
+data Sitting { session: Span, places: List<Attendee> }
+data Sittings is Json { sessions: List<Sitting> }
+data Reasons is Json { reasons: Map<Text, Int> }
 
 fn put(client: web.Client, path: Url, body: Str) {
   _ = client.request(path, web.Request { method: "PUT", body: :bytes("application/json", body) })
@@ -126,8 +130,8 @@ fn put(client: web.Client, path: Url, body: Str) {
 
 // An employee takes the last session that's offered to them. Returns a client with their key, and
 // that session.
-fn switch(team: web.Client, url: Url, employee: Int) -> (web.Client, Listed) {
-  key = team.post_json<Issued>("/campaigns/fall/employees/e{employee}/key", "\{}").key
+fn switch(team: web.Client, url: Url, employee: Str) -> (web.Client, Listed) {
+  key = team.post_json<Issued>("/campaigns/fall/employees/{employee}/key", "\{}").key
   client = web.Client { site: web.site(url), auth: web.bearer_from_secret(key, url) }
   options = client.get_json<Overview>("/me/place").options
   last = options.last_where(option => option.obstacle is none) else panic("nothing is offered")
@@ -166,11 +170,49 @@ fn check_crowded(team: web.Client, url: Url, take roster: Roster) {
     panic("the plan left seats empty")
   }
 
-  first = switch(team, url, 0)
+  first = switch(team, url, "e0")
   _ = team.request("/campaigns/fall/employees/e1", web.Request { method: "DELETE" })
   for id in roster.rooms.keys() { roster.rooms[id].seats += 1 }
   put(team, "/campaigns/fall", json.encode(roster))
-  check_switches([first, switch(team, url, 2)])
+  check_switches([first, switch(team, url, "e2")])
+}
+
+// 4,000 people keep their places, and 6,000 late hires wait for a plan. Of those, 4,000 can each
+// only come at a time that a leaver has freed, so that every free seat is someone's only option.
+fn check_late_hires(team: web.Client, url: Url, first_day: Moment) {
+  var roster = crowded(first_day, :max_away)
+  roster.rooms["extra"] = copy roster.rooms["r0"]
+  roster.presenters["rosa"] = Presenter { ..roster.presenters["p0"], languages: ["es"] }
+  _ = team.request("/campaigns/fall", web.Request { method: "DELETE" })
+  put(team, "/campaigns/fall", json.encode(roster))
+  _ = team.post_json<Counts>("/campaigns/fall/plan", "\{}")
+
+  var places = List<(Text, Span)>()  // in order of time
+  for sitting in team.get_json<Sittings>("/campaigns/fall/sessions").sessions {
+    for attendee in sitting.places { places.push((attendee.employee, sitting.session)) }
+  }
+
+  for (id, Span { start, end }) in places[..4_000] {
+    edit hire = roster.employees[id]
+    hire.shifts = [Shift { ..hire.shifts[0], start, end }]
+  }
+
+  stays = Set.of(places[4_000..].map(place => place.0))
+  for id in roster.employees.keys() {
+    if not stays.has(id) { roster.employees[id].languages = ["es"] }
+  }
+
+  put(team, "/campaigns/fall", json.encode(roster))
+  last = places[places.size - 1].0
+  options = team.get_json<Overview>("/campaigns/fall/employees/{last}/place").options
+  if options.count(option => option.obstacle == "someones_only_option") < 2_000 {
+    panic("a late hire's only time is on offer")
+  }
+
+  check_switches([switch(team, url, last)])
+  if team.get_json<Reasons>("/campaigns/fall/unreached").reasons["not_planned"] != 6_000 {
+    panic("a late hire has no time left")
+  }
 }
 
 fn main() {
@@ -188,7 +230,7 @@ fn main() {
   }
 
   // These work at different sites, so they can't want the same seat.
-  switched = tasks.map_index(10, i => switch(team, url, i + 1))
+  switched = tasks.map_index(10, i => switch(team, url, "e{i + 1}"))
 
   // It's all really on the disk.
   _ = exec.stop(server, :kill, 0s)
@@ -202,6 +244,7 @@ fn main() {
   check_switches(switched)
 
   for shortage in Shortage.all { check_crowded(team, url, crowded(first_day, shortage)) }
+  check_late_hires(team, url, first_day)
 
   if exec.stop(server, :term, 10s) is not :exited(0) { panic("the server didn't stop cleanly") }
 }

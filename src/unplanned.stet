@@ -1,0 +1,118 @@
+// Says whether one person's switch would take the last time at which a session could be added for
+// someone else who is `not_planned`. Each of those people is judged alone.
+import ./board { Board, Move, Option }
+import ./outlook { Chance, Outlook, Step }
+
+// Those who have the same first chance, by their last.
+data Group { first: Chance, by_last: Map<Chance, List<Int>> }
+
+// A list of options tries thousands of switches, with thousands of people to look out for. So a
+// person's times are searched only if a switch takes both their first and their last.
+pub type Unplanned {
+  outlook: Outlook,
+  groups: List<Group>,  // In order of their first chances
+  given_up: List<Step>,  // Every switch begins with the chooser's leaving any place that they have.
+  replacements: Map<(Option, Option), Bool> = Map(),  // `may_replace`'s answers
+  arrivals: Map<Step, Int?> = Map(),  // `stranded_by_arrival`'s answers
+}
+
+fn joining(option: Option) -> Step {
+  Step { session: option.session, department: option.department, people: 1 }
+}
+
+fn leaving(option: Option) -> Step { Step { ..joining(option), people: -1 } }
+
+// The board is the one before the switch, on which the chooser still has their place.
+pub fn Unplanned.of(board: Board, chooser: Int) -> Unplanned {
+  var outlook = Outlook.of(board), groups = Map<Chance, Map<Chance, List<Int>>>()
+  for person in board.waiting() {
+    if person == chooser { continue }
+    first = outlook.find_chance(person) else continue
+    last = outlook.find_chance(person, from_end: true) else panic("they have a chance")
+    groups.get_or_insert(first, Map()).get_or_insert(last, []).push(person)
+  }
+
+  Unplanned {
+    outlook,
+    groups: groups
+      .map((first, by_last) => Group { first, by_last })
+      .sorted_by(group => group.first.span.start),
+    given_up: if board.seats[chooser] is some(seat) { [leaving(seat.option)] } else { [] },
+  }
+}
+
+// Whether everyone would still have a time, if the chooser took an option that has no obstacle.
+pub fn Unplanned.allow(edit self, option: Option) -> Bool {
+  @groups.is_empty() or @stranded_by([joining(option)]) is none
+}
+
+// The same, if a move makes room for them. Millions of moves can do harm for a few reasons, so each
+// part of the switch is tried first, and only once.
+pub fn Unplanned.allow_with(edit self, option: Option, move: Move) -> Bool {
+  if @groups.is_empty() { return true }
+  from = (@outlook.board.seats[move.person] else panic("whoever moves has a seat")).option
+  if not @may_replace(from, option) { return false }
+
+  // What it does to a room and a presenter is the same whichever department the mover is in.
+  for arrival in [Step { ..joining(move.to), department: none }, joining(move.to)] {
+    person = @stranded_by_arrival(arrival) else continue
+
+    // Only the place that the move leaves could give them a time again.
+    if not @works_near(person, from) { return false }
+  }
+
+  @stranded_by([leaving(from), joining(option), joining(move.to)]) is none
+}
+
+fn Unplanned.may_replace(edit self, from: Option, option: Option) -> Bool {
+  if @replacements.get((from, option)) is some(known) { return known }
+  is_harmless = @stranded_by([leaving(from), joining(option)]) is none
+  @replacements[(from, option)] = is_harmless
+  is_harmless
+}
+
+fn Unplanned.stranded_by_arrival(edit self, arrival: Step) -> Int? {
+  if @arrivals.get(arrival) is some(known) { return known }
+  stranded = @stranded_by([arrival])
+  @arrivals[arrival] = stranded
+  stranded
+}
+
+fn Unplanned.works_near(self, person: Int, option: Option) -> Bool {
+  near = @outlook.near(option.session)
+  @outlook.board.employee(person).shifts.any(shift => shift.span().overlaps(near))
+}
+
+// Someone who would have no time left after these steps.
+fn Unplanned.stranded_by(edit self, steps: [Step]) -> Int? {
+  change = @given_up + steps
+  @outlook.make(change)
+  var found: Int? = none
+  for step in steps {
+    if step.people > 0 and found is none { found = @stranded_near(step.session) }
+  }
+
+  @outlook.undo(change)
+  found
+}
+
+// Looks among those whose first chance a place in this session could have taken.
+fn Unplanned.stranded_near(edit self, session: Int) -> Int? {
+  near = @outlook.near(session)
+  start = @groups.partition_point(group => group.first.span.start < near.start)
+  end = @groups.partition_point(group => group.first.span.start < near.end)
+  var found: Chance? = none  // A time that the switch gives back often serves many people.
+  for group in @groups[start..end] {
+    if @outlook.leaves(group.first) { continue }
+    for last, people in group.by_last {
+      if @outlook.leaves(last) { continue }
+      for person in people {
+        if found is some(chance) and @outlook.suits(person, chance) { continue }
+        found = @outlook.find_chance(person)
+        if found is none { return person }
+      }
+    }
+  }
+
+  none
+}
