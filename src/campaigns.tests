@@ -150,6 +150,7 @@ fn World.load(edit self, roster: Roster, changed: Part) {
   before = copy self
   @save(roster, after.value)
   reload_model.expect_untouched_places_stay(changed, before, self)
+  reload_model.expect_past_places_stay(before, self)
   reload_model.expect_no_needless_loss(before, self)
   reload_model.expect_no_needless_cancellation(before, self)
 }
@@ -197,6 +198,25 @@ test "a roster that changes in several ways at once costs only the places that i
     for _ in 0..rng.below(8) { _ = change_at_random(edit roster, edit rng) }
     roster.settings.travel_minutes += 60 * rng.below(4)
     world.load(roster, :several)
+  }
+}
+
+test "a past place outlasts a roster in which everything else is new" {
+  for seed in 0..300 {
+    var rng = random.new(seed)
+    var world = World { roster: random_roster(edit rng), schedule: Schedule {}, now: half_hour(-1) }
+    world.plan()
+    world.now = half_hour(rng.below(day_length))
+
+    var roster = random_roster(edit rng)
+    if rng.below(4) == 0 {
+      roster = Roster { ..Roster.empty(roster.settings), employees: roster.employees }
+      for id in roster.employees.keys() { roster.employees[id].shifts.clear() }
+    }
+
+    world.load(roster, :several)
+    for _ in 0..4 { world.switch(edit rng) }
+    world.plan()
   }
 }
 

@@ -141,6 +141,20 @@ pub fn Change.keeps_places_that_hold(self) -> Bool {
   })
 }
 
+// Once my session is over, my place stays whatever a roster says of shifts, departments, rooms or
+// presenters.
+pub proof fn a_past_place_stays(change: Change, me: Id) {
+  require change.keeps_the_record(), change.keeps_places_that_hold()
+  claim if change.before.session_of(me) is some(session)
+      and session.span.end <= change.now
+      and change.roster.employees.get(me) is some(employee)
+      and employee.languages.has(session.language)
+      and session.span.end <= employee.deadline {
+    change.after.places.get(me) == change.before.places.get(me)
+      and change.after.session_of(me) == session
+  }
+}
+
 // The places that could fairly have won against one of this rank, where they were before the
 // change. Each canceled session is put back, unless one that they need is in its way.
 fn Change.rivals(self, rank: Rank) -> Schedule {

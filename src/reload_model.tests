@@ -55,6 +55,18 @@ pub fn expect_untouched_places_stay(changed: Part, before: World, after: World) 
   expect moved <= seated
 }
 
+// This one doesn't ask the audit. Only these three things can cost someone a past place.
+pub fn expect_past_places_stay(before: World, after: World) {
+  for id, place in before.schedule.places {
+    session = before.schedule.sessions[place.session]
+    if session.span.end > after.now { continue }
+    stays = after.roster.employees.get(id) is some(employee)
+      and employee.languages.has(session.language)
+      and employee.deadline >= session.span.end
+    expect (after.schedule.places.get(id) == place) == stays
+  }
+}
+
 fn has_transferred(before: World, after: World, id: Str) -> Bool {
   span = before.schedule.sessions[before.schedule.places[id].session].span
   before.department_during(id, span) != after.department_during(id, span)
