@@ -5,7 +5,6 @@
 - **Should a switch be refused even if it frees a seat for the person whose time it takes?** It is, since seats that go to people who had none don't count as part of a switch. So a few harmless switches wait until the plan has been run. The alternative is to allow one when that seat goes to them.
 - **How hard should the service try to reach everyone?** The plan is greedy, and at most one provisional place moves to seat someone. So a person can be `session_full` when two moves would have seated them. Longer chains would reach a few more, and move more people who weren't asked.
 - **Do campaigns share rooms, presenters and departments?** Each is taken to stand alone, since the spec has one a year. Two that overlap can book the same room, or together take a department below its minimum. The alternative is to check them against each other by id.
-- **Should a past place outlast its shift?** It doesn't. A roster that leaves out past shifts makes everyone who has already been briefed unreached, and loading the shifts again doesn't undo that. The alternative is to keep such a place for as long as its holder is on the roster.
 - **Does a place in a past session count as covered?** It does, since the spec asks for places and not attendance. Someone who missed their session can switch to a later one.
 - **What if a department is below its minimum with nobody at a briefing?** The service can't mend that. It takes the roster, and lets nobody leave that department at those times.
 - **How do people hear of a change?** The spec names no mail, so none is sent. A provisional place can move until its session closes, and the team isn't told when a switch moves one. Employees should confirm theirs. With the default of no notice, a plan can also pick a session that starts in a minute or two, and its people count as covered. Should the default be a day?
@@ -14,7 +13,7 @@
 ## Rules that must always hold
 These are within one campaign.
 
-1. I count as covered only if I have a place in a session that's during my shift, at the site where I'm working, in a language that I understand, and over by my deadline.
+1. I count as covered only if I have a place in a session that's during my shift, at the site where I'm working, in a language that I understand, and over by my deadline. My shift and site are as the roster had them until the session was over.
 2. My place is a real one: the room has a seat for me, and the room and the presenter are available and not booked twice.
 3. Nobody else's switch leaves me without a place, takes my only option, whether or not its session has been planned yet, or moves a place that I've confirmed.
 4. Briefings never take my department below its minimum staffing, or take more of us at once than its limit.
@@ -22,6 +21,7 @@ These are within one campaign.
 6. Only the team and I can see or choose my place.
 7. I'm never put into a session that has closed or is over, and no plan or anyone else's switch takes me out of one.
 8. A change of roster takes my place away, or moves one that's confirmed or closed, only if that place no longer holds.
+9. Once my session is over, no change to shifts, departments, rooms or presenters makes me unreached. My place goes only if I leave the roster, no longer have its language, or get a deadline before its end.
 
 ## Other rules
 - A session lies within one shift, and within one of its room's and one of its presenter's available spans. Spans that touch aren't joined.

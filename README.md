@@ -70,8 +70,11 @@ thousands of people left out, a plan takes 10 seconds and a switch up to about o
 | `presenters` | `languages` (in lower case), `sites`, and when they're `available` |
 | `employees` | `name`, `languages`, `deadline`, and `shifts`, each in a `department` |
 
-Staffing is counted from the shifts, so list everyone who works in a department. Keep past shifts
-when you load a roster again, since a past place only counts while its shift is there.
+Staffing is counted from the shifts, so list everyone who works in a department.
+
+A later roster may leave out past shifts. A place in a session that's over stays, unless its holder
+leaves the roster, no longer has its language, or gets a deadline before its end. They can still
+switch to a later session. Keep a shift for as long as a session in it hasn't ended.
 
 ## Why someone is unreached
 
@@ -102,8 +105,8 @@ A save that fails one of these checks is refused with 500. That the service's ow
 is only tested.
 
 The audit (src/audit.stet) is proved to accept exactly the schedules in which:
-- Every place is within its holder's shift, at that shift's site, in one of their languages, and
-  over by their deadline (1).
+- Every place is in one of its holder's languages, and over by their deadline. Until its session is
+  over, it's also within their shift, at that shift's site (1).
 - Every session that isn't over has an available room with enough seats, and an available presenter
   who speaks its language and has time to travel. Neither is booked twice (2).
 - At every moment from now on when anyone is at a briefing, their department has its minimum at work
@@ -124,6 +127,8 @@ Each save is also compared with the last (src/continuity.stet):
   away, or moves a confirmed or closed one, only if that and its session no longer fit beside the
   kept places that rank as high, and their sessions (8). The tests of whether a session or a place
   fits are proved. The ranking, and picking what to compare with, are only tested.
+- It's proved to follow that a change of roster keeps a place in a session that's over, if its
+  holder is still listed, with its language and a deadline no earlier than its end (9).
 
 Last, only the team changes rosters, sessions and keys, and a key's holder is on the roster (6).
 

@@ -1,8 +1,8 @@
 // The checks that a schedule has to pass before it's saved. They share no logic with the code that
 // builds schedules, so a mistake there is refused here.
 //
-// A session that's over can't be undone, so its room, presenter and staffing aren't checked again.
-// The checks in continuity.stet keep anyone from being added to it.
+// A session that's over can't be undone, so its room, presenter and staffing aren't checked again,
+// nor its people's shifts. The checks in continuity.stet keep anyone from being added to it.
 part vacancies
 
 import ./roster { Employee, Id, Roster, Shift }
@@ -11,42 +11,47 @@ import ./span { Span }
 import ./staffing { can_spare_another, find_shortage, may_be_away }
 import ./tally { Tally, people_at }
 
-// Every place is one that its holder can attend.
-pub fn places_suit(roster: Roster, schedule: Schedule) -> Bool {
+// Every place is one that its holder can attend, or could at the time.
+pub fn places_suit(roster: Roster, schedule: Schedule, now: Moment) -> Bool {
   claim result == every id, place in schedule.places {
     roster.employees.get(id) is some(employee)
       and schedule.sessions.get(place.session) is some(session)
-      and is_reachable(roster, employee, session)
+      and is_reachable(roster, employee, session, now)
   }
 
   for id, place in schedule.places {
     employee = roster.employees.get(id) else return false
     session = schedule.sessions.get(place.session) else return false
-    if not can_attend(roster, employee, session) { return false }
+    if not can_attend(roster, employee, session, now) { return false }
   }
 
   true
 }
 
-pub spec fn is_reachable(roster: Roster, employee: Employee, session: Session) -> Bool {
+pub spec fn is_reachable(
+  roster: Roster,
+  employee: Employee,
+  session: Session,
+  now: Moment,
+) -> Bool {
   employee.languages.has(session.language)
     and session.span.end <= employee.deadline
-    and any shift in employee.shifts {
+    and (session.span.end <= now or any shift in employee.shifts {
       shift.start <= session.span.start
         and session.span.end <= shift.end
         and roster.departments.get(shift.department) is some(department)
         and department.site == session.site
-    }
+    })
 }
 
-pub fn can_attend(roster: Roster, employee: Employee, session: Session) -> Bool {
-  claim result == is_reachable(roster, employee, session)
+pub fn can_attend(roster: Roster, employee: Employee, session: Session, now: Moment) -> Bool {
+  claim result == is_reachable(roster, employee, session, now)
 
   if session.span.end > employee.deadline or not employee.languages.has(session.language) {
     return false
   }
 
-  employee.shifts.any(shift => {
+  session.span.end <= now or employee.shifts.any(shift => {
     shift.span().contains(session.span)
       and roster.departments.get(shift.department)?.site == session.site
   })

@@ -3,7 +3,7 @@ import ./samples { clinic, hour, session_at, schedule_of, worker }
 test "a place has to be in its holder's shift, site and language, and by their deadline" {
   roster = clinic([("ann", Employee { ..worker(8, 16), deadline: hour(12) })])
   for start in [8, 11] {
-    expect places_suit(roster, schedule_of([(session_at(start), ["ann"])]))
+    expect places_suit(roster, schedule_of([(session_at(start), ["ann"])]), hour(0))
   }
 
   for session in [
@@ -12,10 +12,19 @@ test "a place has to be in its holder's shift, site and language, and by their d
     session_at(9, "es"),
     Session { ..session_at(9), site: "south" },
   ] {
-    expect not places_suit(roster, schedule_of([(session, ["ann"])]))
+    expect not places_suit(roster, schedule_of([(session, ["ann"])]), hour(0))
   }
 
-  expect not places_suit(roster, schedule_of([(session_at(9), ["stranger"])]))
+  expect not places_suit(roster, schedule_of([(session_at(9), ["stranger"])]), hour(0))
+}
+
+test "once its session is over, a place needs no shift, but still its language and deadline" {
+  roster = clinic([("ann", Employee { ..worker(30, 38), deadline: hour(12) })])
+  past = schedule_of([(session_at(11), ["ann"])])
+  expect places_suit(roster, past, hour(12)) and not places_suit(roster, past, hour(12) - 1ms)
+  for session in [session_at(12), session_at(9, "es")] {
+    expect not places_suit(roster, schedule_of([(session, ["ann"])]), hour(20))
+  }
 }
 
 test "a session needs its room, its presenter and enough seats, until it's over" {

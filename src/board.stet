@@ -9,8 +9,8 @@ import ./spare { Spare }
 import ./timetable { Timetable }
 
 // A session that suits someone's shift, language and deadline, and the department that they'd
-// leave.
-pub data Option { session: Int, department: Int }
+// leave. A place in a session that's over has none, since its shift may have left the roster.
+pub data Option { session: Int, department: Int? }
 
 pub data Seat { option: Option, is_confirmed: Bool = false }
 
@@ -102,7 +102,7 @@ fn Board.ranked_places(self, saved: Schedule, previous: Frozen<Roster>?) -> List
   var places = List<(Int, Seat)>()
   for id, place in saved.places {
     person = @roster.employees.position(id) else continue
-    option = @option(person, place.session) else continue
+    option = @held_option(person, place.session) else continue
     places.push((person, Seat { option, is_confirmed: place.is_confirmed }))
   }
 
@@ -116,10 +116,19 @@ fn Board.ranked_places(self, saved: Schedule, previous: Frozen<Roster>?) -> List
   places
 }
 
+// Like `option`, for a place that the person has already. Once its session is over, shifts have no
+// bearing on it.
+fn Board.held_option(self, person: Int, session_id: Int) -> Option? {
+  (employee, session) = (@employee(person), (try @sittings.get(session_id)).session)
+  if session.span.end > @now { return @option(person, session_id) }
+  suits = employee.languages.has(session.language) and session.span.end <= employee.deadline
+  if suits { Option { session: session_id, department: none } } else { none }
+}
+
 // Whether this option takes a person from another department than it did in an earlier roster.
 fn Board.has_transferred(self, earlier: Roster, person: Int, option: Option) -> Bool {
   employee = earlier.employees.get(@roster.employees.key_at(person)) else return true
-  department = @roster.departments.key_at(option.department)
+  department = @roster.departments.key_at(option.department else return false)
   span = @sittings[option.session].session.span
   not employee.shifts.any(shift => shift.span().contains(span) and shift.department == department)
 }
@@ -264,16 +273,19 @@ pub fn Board.option(self, person: Int, session_id: Int) -> Option? {
 // Returns none if one more person could take this option.
 pub fn Board.obstacle(self, option: Option) -> Obstacle? {
   sitting = @sittings[option.session]
-  span = @still_to_come(sitting.session.span) else return none
-  allowance = @spare[option.department].during(span)
+  (department, span) = @absence(option) else return none
+  allowance = @spare[department].during(span)
   if allowance.by_minimum < 1 { return :minimum_staffing }
   if allowance.by_limit < 1 { return :too_many_away }
   if sitting.is_full() { :session_full } else { none }
 }
 
-// What's past can't be changed, so it isn't held to the limits on seats and staffing.
-fn Board.still_to_come(self, span: Span) -> Span? {
-  if span.end <= @now { none } else { Span { start: max(span.start, @now), end: span.end } }
+// The department that an option takes someone from, and when. What's past can't be changed, so it
+// isn't held to the limits on seats and staffing.
+fn Board.absence(self, option: Option) -> (Int, Span)? {
+  span = @sittings[option.session].session.span
+  if span.end <= @now { return none }
+  (try option.department, Span { start: max(span.start, @now), end: span.end })
 }
 
 // The caller has to have found that the option has no obstacle.
@@ -304,8 +316,8 @@ pub fn Board.unseat(edit self, person: Int) -> Seat? {
 }
 
 fn Board.add_away(edit self, option: Option, people: Int) {
-  span = @still_to_come(@sittings[option.session].session.span) else return
-  @spare[option.department].add_away(span, people)
+  (department, span) = @absence(option) else return
+  @spare[department].add_away(span, people)
 }
 
 // The rooms and presenters that new sessions can have, once the unused ones are canceled.

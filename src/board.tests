@@ -25,7 +25,7 @@ test "options are the open sessions in a shift, in a language and by the deadlin
   roster.settings.notice_minutes = 60
   board = Board.open(Frozen.of(roster), saved, hour(22))
   expect board.options(0).map(option => (option.session, option.department))
-    == [(5, 1), (7, 0), (1, 0)]
+    == [(5, some(1)), (7, some(0)), (1, some(0))]
 }
 
 test "a schedule that still holds is unchanged" {
@@ -56,6 +56,12 @@ test "a session is dropped with its presenter's time, unless it's over" {
 
   roster.rooms.clear()
   roster.departments["ward"].minimum_staff = 5
+  expect reopened(roster, together(), now: 10) == together()
+}
+
+test "a place needs its shift until the moment that its session is over" {
+  roster = clinic([("ann", worker(30, 38)), ("bo", worker(8, 16))])
+  expect reopened(roster, together(), now: 9).places.keys() == ["bo"]
   expect reopened(roster, together(), now: 10) == together()
 }
 

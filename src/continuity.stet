@@ -134,11 +134,15 @@ fn Change.is_kept(self, id: Str, place: Place) -> Bool {
 // A change of roster takes a place only if there's no longer room for it and its session, even with
 // newcomers, all the places of a lower rank, and the sessions that only they need left out.
 pub fn Change.keeps_places_that_hold(self) -> Bool {
-  Rank.all.all(rank => {
-    var taken = copy @before.places
-    taken.retain((id, place) => @rank(place) == rank and not @is_kept(id, place))
-    taken.is_empty() or not audit.has_room_for_any(@roster.value, @rivals(rank), taken, @now)
-  })
+  claim result == every rank: Rank { @keeps_places_of(rank) }
+
+  Rank.all.all(rank => @keeps_places_of(rank))
+}
+
+fn Change.keeps_places_of(self, rank: Rank) -> Bool {
+  var taken = copy @before.places
+  taken.retain((id, place) => @rank(place) == rank and not @is_kept(id, place))
+  taken.is_empty() or not audit.has_room_for_any(@roster.value, @rivals(rank), taken, @now)
 }
 
 // Once my session is over, my place stays whatever a roster says of shifts, departments, rooms or
@@ -153,18 +157,24 @@ pub proof fn a_past_place_stays(change: Change, me: Id) {
     change.after.places.get(me) == change.before.places.get(me)
       and change.after.session_of(me) == session
   }
+
+  if change.before.places.get(me) is some(place) {
+    prove change.keeps_places_of(change.rank(place))
+  }
 }
 
 // The places that could fairly have won against one of this rank, where they were before the
 // change. Each canceled session is put back, unless one that they need is in its way.
 fn Change.rivals(self, rank: Rank) -> Schedule {
+  claim every id, session in @after.sessions { result.sessions.get(id) == session }
+
   var rivals = Schedule { ..@after.value, places: @before.places }
   rivals.places.retain((id, place) => {
     Int(@rank(place)) <= Int(rank)
       and @is_kept(id, place)
       and @roster.employees.get(id) is some(employee)
       and @after.sessions.get(place.session) is some(session)
-      and audit.can_attend(@roster.value, employee, session)
+      and audit.can_attend(@roster.value, employee, session, @now)
   })
 
   used = Set.of(rivals.places.values().map(place => place.session))

@@ -506,7 +506,7 @@ test "when two switches at once would take a late hire's last two times, one is 
 fn load_after_briefing() -> Reply {
   _ = load(clinic([("ann", worker(9, 10)), ("bo", worker(9, 10))]))
   _ = plan()
-  wait(hour(10) - Clock.now())
+  wait(hour(11) - Clock.now())
   load(clinic([("ann", worker(57, 65)), ("bo", Employee { ..worker(9, 10), shifts: [] })]))
 }
 

@@ -9,7 +9,7 @@ import ./span { Span }
 pub data World { roster: Roster, schedule: Schedule, now: Moment }
 
 pub fn World.allows(self, schedule: Schedule) -> Bool {
-  audit.places_suit(@roster, schedule)
+  audit.places_suit(@roster, schedule, @now)
     and audit.sessions_are_real(@roster, schedule, @now)
     and audit.nothing_clashes(@roster, schedule, @now)
     and audit.departments_are_staffed(@roster, schedule, @now)
@@ -40,7 +40,7 @@ pub fn World.ways_to_join(self, id: Str, session: Int) -> List<Schedule> {
   var joined = copy @schedule, ways = List<Schedule>()
   joined.places[id] = Place { session, is_confirmed: true }
   if @allows(joined) { return [joined] }
-  if not audit.places_suit(@roster, joined) { return [] }
+  if not audit.places_suit(@roster, joined, @now) { return [] }
   for other, place in @schedule.places {
     if other == id or place.is_confirmed or not open.has(place.session) { continue }
     for elsewhere in open {
@@ -88,7 +88,8 @@ pub fn World.additions(self, suiting: Str? = none) -> List<Schedule> {
             span,
           }
 
-          if suiting is some(id) and not audit.can_attend(@roster, @roster.employees[id], session) {
+          if suiting is some(id)
+              and not audit.can_attend(@roster, @roster.employees[id], session, @now) {
             continue
           }
 

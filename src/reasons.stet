@@ -63,7 +63,7 @@ fn Inquiry.explain(edit self, board: Board, person: Int) -> Finding {
   for option in board.options(person) {
     finding.consider(
       board,
-      option.department,
+      option.department else panic("an open session takes them from a department"),
       board.sittings[option.session].session.span,
       :session_full,
     )

@@ -84,20 +84,19 @@ pub fn choose(edit board: Board, person: Int, session: Int) {
 
   claim others_are_kept(old board, board, person)
 
+  if board.seats[person]?.option is some(held) and held.session == session {
+    _ = board.unseat(person)
+    return board.seat(person, Seat { option: held, is_confirmed: true })
+  }
+
   if not board.sittings.has(session) { fail Refusal.no_such_session }
   option = board.option(person, session) else fail Refusal.unsuitable
-  is_held = board.seats[person]?.option == option
-  if not is_held and not board.is_open(session) { fail Refusal.closed }
-
-  chosen = Seat { option, is_confirmed: true }
-  if is_held {
-    _ = board.unseat(person)
-    return board.seat(person, chosen)
-  }
+  if not board.is_open(session) { fail Refusal.closed }
 
   // Their own seat is given up first, so that someone who's in the way can have it.
   var unplanned = Unplanned.of(board, person), search = Search.start(board)
   previous = board.unseat(person)
+  chosen = Seat { option, is_confirmed: true }
   match search.find_way(edit board, edit unplanned, person, option) {
     :free => board.seat(person, chosen)
     :after(move) => make_room(edit board, person, chosen, move)

@@ -128,7 +128,7 @@ fn changed<V: Copy + Owned + Equal>(
 }
 
 fn audit_campaign(roster: Roster, schedule: Schedule, edit tx: Tx) {
-  tx.guard_rule("every place suits its holder", audit.places_suit(roster, schedule))
+  tx.guard_rule("every place suits its holder", audit.places_suit(roster, schedule, tx.now))
   tx.guard_rule("every session is real", audit.sessions_are_real(roster, schedule, tx.now))
   tx.guard_rule("no sessions clash", audit.nothing_clashes(roster, schedule, tx.now))
   tx.guard_rule("departments stay staffed", audit.departments_are_staffed(roster, schedule, tx.now))

@@ -226,6 +226,14 @@ test "a room that loses a seat costs one place, and not the confirmed one" {
   expect drops(roster, ["ann"], now: 10) == needless_loss
 }
 
+test "a roster without past shifts costs nobody a past place" {
+  var roster = trio()
+  roster.employees["cy"].shifts.clear()
+  expect drops(roster, ["cy"], now: 9) == ""
+  expect drops(roster, ["cy"], now: 10) == needless_loss
+  expect drops(roster, [], now: 10) == ""
+}
+
 test "a department that can spare fewer people costs places only there" {
   var roster = trio()
   roster.employees["bo"] = worker(10, 16)  // This leaves Ann alone during her session.

@@ -10,7 +10,7 @@ pub spec fn has_room(
 ) -> Bool {
   employee = roster.employees.get(id) else return false
   session = schedule.sessions.get(session_id) else return false
-  if not is_reachable(roster, employee, session) { return false }
+  if not is_reachable(roster, employee, session, now) { return false }
   if session.span.end <= now { return true }
   is_hosted(
     roster,
@@ -68,7 +68,7 @@ pub fn has_room_for_any(
   for id, place in wanted {
     employee = roster.employees.get(id) else continue
     session = schedule.sessions.get(place.session) else continue
-    if not can_attend(roster, employee, session) { continue }
+    if not can_attend(roster, employee, session, now) { continue }
     if session.span.end <= now { return true }
     if not can_host(roster, session, (seats_taken.get(place.session) else 0) + 1) { continue }
     if can_leave(roster, schedule, headcounts, employee, session.span, now) { return true }
