@@ -548,6 +548,28 @@ test "a past place without its shift can be confirmed, or given up for a later o
   })
 }
 
+fn switch_once(client: TestClient, idempotency_key: Str, session: Int) -> Reply {
+  client.with_header("idempotency-key", idempotency_key).put("/me/place", choice(session))
+}
+
+test "someone who's given a leaver's id doesn't get the leaver's reply" with scenarios {
+  with_server(() => {
+    _ = plan_a_morning()
+    expect switch_once(signed_in("ann"), "switch-1", 2).status() == 200
+    if each(true, false) {
+      _ = team().delete("/campaigns/fall/employees/ann")
+    } else {
+      _ = team().delete("/campaigns/fall")
+      _ = plan_a_morning()
+    }
+
+    _ = hire("ann", worker(9, 10))
+    newcomer = signed_in("ann")
+    expect is_refused(switch_once(newcomer, "switch-1", 2), "unsuitable")
+    expect switch_once(newcomer, "switch-1", 1).int_at("session.id") == 1
+  })
+}
+
 // A colleague who's kept out of a session does learn that. Here both sessions have seats to spare.
 test "a colleague can't tell which session someone is in, or whether they've confirmed it"
     with scenarios {
