@@ -570,6 +570,66 @@ test "someone who's given a leaver's id doesn't get the leaver's reply" with sce
   })
 }
 
+// Loads a campaign in which Ann can have either of two sessions.
+fn plan_for_ann() {
+  var roster = clinic([("al", worker(9, 10)), ("bo", worker(11, 12))])
+  _ = load(roster)
+  _ = plan()
+  roster.employees["ann"] = worker(9, 12)
+  _ = load(roster)
+}
+
+test "a switch is a repeat just when the same person has sent it before" (seed: u32)
+    with scenarios {
+  with_server(() => {
+    plan_for_ann()
+    var rng = random.new(seed), ann = signed_in("ann")
+    var sent = Map<Int, Int>(), confirmed: Int? = none  // These are about whoever is Ann now.
+    for _ in 0..20 {
+      match rng.below(6) {
+        0 => {
+          // She leaves, in any of the ways that there are, and someone else gets her id.
+          if rng.below(2) == 0 { _ = team().delete(key_of("ann")) }
+          _ = match rng.below(3) {
+            0 => team().delete("/campaigns/fall/employees/ann")
+            1 => load(clinic([("al", worker(9, 10)), ("bo", worker(11, 12))]))
+            else => team().delete("/campaigns/fall")
+          }
+
+          plan_for_ann()
+          (ann, sent, confirmed) = (signed_in("ann"), Map(), none)
+        }
+        1 => {
+          // None of these makes her someone else.
+          match rng.below(3) {
+            0 => _ = team().delete(key_of("ann"))
+            1 => _ = hire("ann", worker(8, 13))
+            else => {
+              kill()
+              start([])
+            }
+          }
+
+          ann = signed_in("ann")
+        }
+        else => {
+          (key, session) = (rng.below(3), 1 + rng.below(2))
+          reply = switch_once(ann, "switch-{key}", session)
+          if not sent.has(key) { (sent[key], confirmed) = (session, session) }
+          if sent[key] == session {
+            expect reply.int_at("session.id") == session
+          } else {
+            expect is_refused(reply, "key_reused")
+          }
+
+          place = listed_schedule().places["ann"]
+          expect place.is_confirmed and place.session == confirmed
+        }
+      }
+    }
+  })
+}
+
 // A colleague who's kept out of a session does learn that. Here both sessions have seats to spare.
 test "a colleague can't tell which session someone is in, or whether they've confirmed it"
     with scenarios {
