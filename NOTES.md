@@ -22,6 +22,7 @@ These are within one campaign.
 7. I'm never put into a session that has closed or is over, and no plan or anyone else's switch takes me out of one.
 8. A change of roster takes my place away, or moves one that's confirmed or closed, only if that place no longer holds.
 9. Once my session is over, no change to shifts, departments, rooms or presenters makes me unreached. My place goes only if I leave the roster, no longer have its language, or get a deadline before its end.
+10. I never get a reply that was meant for someone who had my id before me, or who has it after me.
 
 ## Other rules
 - A session lies within one shift, and within one of its room's and one of its presenter's available spans. Spans that touch aren't joined.
@@ -40,3 +41,4 @@ These are within one campaign.
 - Where a department's periods overlap, the highest minimum applies.
 - An employee's shifts can't overlap, and each lasts at most a week.
 - An employee's key is for one campaign, and ends when they leave its roster.
+- An id is taken to be the same person for as long as it stays on the roster, whatever else about them changes.

@@ -53,6 +53,10 @@ would have no time left at which a session could be added for them. A colleague'
 counts as part of the switch, and seats that then go to people who had none don't. Each such person
 is judged alone, so two of them may still need the same time. Confirming a place always works.
 
+A write that repeats its sender's `idempotency-key` header within a day gets the first reply, even
+if they've been issued a new key since. To give a leaver's id to someone new, first remove the
+leaver or delete the campaign. The newcomer then gets none of their replies.
+
 ## The roster
 
 [example.json](example.json) has every field, and only those marked optional below may be left out.
@@ -162,6 +166,9 @@ possibility. Their rosters have up to 16 people and cover a few hours. They chec
 
 Other random tests change a roster in several ways at once (8), save a plan that has gone stale, and
 check that someone's shifts or deadline are blamed only when nothing else could help (5).
+
+Random switches are sent under a few idempotency keys while an id changes hands, and each has to be
+answered for the person who sent it (10).
 
 A simulated server is tested for sign-in, races, crashes and disk faults, and its report is compared
 with the model. It's also tested that a colleague can't tell which of two sessions with free seats

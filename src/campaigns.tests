@@ -23,7 +23,7 @@ fn World.state(self) -> State {
 fn World.save(edit self, roster: Roster, schedule: Schedule, by_employee: Str? = none) {
   after = World { roster, schedule, now: @now }
   var tx = if by_employee is some(id) {
-    saved_state.fake_tx(access.caller_id("fall", id), @now)
+    saved_state.fake_tx(access.caller_id("fall", id, "1"), @now)
   } else {
     saved_state.fake_tx("hr", @now, role: access.team_role)
   }

@@ -16,9 +16,10 @@ pub fn add_routes(edit router: http.Router<Text>) {
 // A new key replaces the employee's last one. Only its hash is saved.
 fn issue(team: Team, request: Request, campaign: Id, employee: Id) -> Response {
   token = auth.new_token()
-  response = database.write(request, team, (state, _) => {
+  response = database.write(request, team, (state, tx) => {
     if not state.roster(campaign).employees.has(employee) { fail error.not_found() }
-    state.keys.put((campaign, employee), Key { hash: codec.hex(token.hash) })
+    tenure = state.keys.get((campaign, employee))?.tenure else tx.new_id()
+    state.keys.put((campaign, employee), Key { hash: codec.hex(token.hash), tenure })
     http.json(201, "\{}")
   })
 
@@ -27,8 +28,8 @@ fn issue(team: Team, request: Request, campaign: Id, employee: Id) -> Response {
 
 fn revoke(team: Team, request: Request, campaign: Id, employee: Id) -> Response {
   database.write(request, team, (state, _) => {
-    if not state.keys.has((campaign, employee)) { fail error.not_found() }
-    state.keys.remove((campaign, employee))
+    if state.keys.get((campaign, employee))?.hash is none { fail error.not_found() }
+    _ = state.keys.update((campaign, employee), key => { key.hash = none })
     http.empty(204)
   })
 }

@@ -216,7 +216,7 @@ test "a key ends when it's replaced or revoked, or its holder leaves the roster"
   with_server(() => {
     plan_a_day()
     (replaced, ann, bo, cy) = (signed_in("ann"), signed_in("ann"), signed_in("bo"), signed_in("cy"))
-    expect team().delete(key_of("bo")).status() == 204
+    for status in [204, 404] { expect team().delete(key_of("bo")).status() == status }
     _ = load(clinic([("ann", worker(8, 9)), ("bo", worker(8, 9))]))
     _ = load(clinic([("ann", worker(8, 9)), ("bo", worker(8, 9)), ("cy", worker(8, 9))]))
     expect ann.get("/me/place").status() == 200
@@ -567,6 +567,22 @@ test "someone who's given a leaver's id doesn't get the leaver's reply" with sce
     newcomer = signed_in("ann")
     expect is_refused(switch_once(newcomer, "switch-1", 2), "unsuitable")
     expect switch_once(newcomer, "switch-1", 1).int_at("session.id") == 1
+  })
+}
+
+test "a leaver's slow request isn't answered for the next person with their id" with scenarios {
+  with_server(() => {
+    plan_a_day()
+    (cy, method) = (signed_in("cy").with_slow_body(2s), each("GET", "PUT"))
+    statuses = tasks.map_index(2, i => {
+      if i == 0 { return cy.call(method, "/me/place", choice(3)).status() }
+      wait(1s)
+      _ = team().delete("/campaigns/fall/employees/cy")
+      _ = hire("cy", worker(8, 21))
+      team().post(key_of("cy"), "").status()
+    })
+
+    expect statuses == [401, 201]
   })
 }
 

@@ -24,7 +24,10 @@ data Choice is Json { session: Int }
 
 fn show_own(caller: SignedIn<Text>, request: Request) -> Response {
   (me, now) = (access.key_holder(caller), Clock.now())
-  database.read(request, state => show(state.board(me.campaign, now), me.employee))
+  database.read(request, state => {
+    me.check_still_here(state)
+    show(state.board(me.campaign, now), me.employee)
+  })
 }
 
 fn choose_own(caller: SignedIn<Text>, request: Request, choice: Choice) -> Response {

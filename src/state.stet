@@ -9,11 +9,16 @@ import ./continuity { Change }
 import ./roster { Roster }
 import ./schedule { Schedule }
 
-pub data Key { hash: Text }
+// The row lasts until its holder leaves the roster, so a revoked key only loses its hash. `tenure`
+// tells them from anyone else who has had their id, and passes to each key that they're given.
+pub data Key { hash: Text?, tenure: Text = "" }
+
 pub data KeyIndexes { hash: store.Index<Text> }
 
 pub KeyIndexes is store.Indexes<(Text, Text), Key> {
-  fn add_keys(edit self, _holder: (Text, Text), key: Key) { @hash.add_unique(key.hash) }
+  fn add_keys(edit self, _holder: (Text, Text), key: Key) {
+    if key.hash is some(hash) { @hash.add_unique(hash) }
+  }
 }
 
 // Each table's key is, or begins with, a campaign's id. A roster is large and seldom changes, so
@@ -52,9 +57,10 @@ pub fn State.remove_campaign(edit self, campaign: Str) {
   _ = @keys.remove_range(:under(campaign))
 }
 
-// The campaign and the employee that a key was issued for.
-pub fn State.key_holder(self, hash: Str) -> (Text, Text)? {
-  (try @keys.find(it => it.hash, hash)).0
+// The caller's id of the employee that a key was issued for.
+pub fn State.key_holder(self, hash: Str) -> Text? {
+  ((campaign, employee), key) = try @keys.find(it => it.hash, hash)
+  access.caller_id(campaign, employee, key.tenure)
 }
 
 fn State.is_on_roster(self, holder: (Text, Text)) -> Bool {
@@ -87,7 +93,7 @@ pub State is saved_state.Stored {
       true
     }))
 
-    // Otherwise, a leaver's key would work for the next person who's given their id.
+    // Otherwise, a leaver's key and replies would pass to the next person who's given their id.
     tx.guard_rule(
       "a key's holder is on the roster",
       keys.all_changes(before.keys, (holder, _, key) => key is none or after.is_on_roster(holder))
@@ -157,7 +163,7 @@ fn check_plan_or_switch(campaign: Str, change: Change, is_team: Bool, edit tx: T
   // The team may act for one person at a time.
   chooser = change.chooser()
   may_choose = if chooser is some(id) {
-    is_team or access.caller_id(campaign, id) == tx.user_id
+    is_team or access.is_caller(tx.user_id, campaign, id)
   } else {
     true
   }

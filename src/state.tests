@@ -79,7 +79,7 @@ test "only the team changes a roster" {
 }
 
 fn employee(id: Str, now: Moment = Moment.epoch()) -> Tx {
-  saved_state.fake_tx(access.caller_id("fall", id), now)
+  saved_state.fake_tx(access.caller_id("fall", id, "1"), now)
 }
 
 fn edits(take tx: Tx, make_edit: fn(edit Schedule)) -> Text {
