@@ -68,7 +68,7 @@ thousands of people left out, a plan takes 10 seconds and a switch up to about o
 
 | Part | Fields |
 |-|-|
-| `settings` (optional) | `session_minutes` (45), `start_every_minutes` (15), `travel_minutes` (60) for a presenter between sites, and `notice_minutes` (0). A session closes that long before it starts. Nobody can join it then, or is moved out to make room |
+| `settings` (optional) | `session_minutes` (45), `start_every_minutes` (15), `travel_minutes` (60) for a presenter between sites, and `notice_minutes` (1440). A session closes that long before it starts. Nobody can join it then, or is moved out to make room |
 | `departments` | `site`, `minimum_staff`, `max_away` (how many may leave together), and optional `periods` with another minimum, as for nights |
 | `rooms` | `site`, `seats`, and when it's `available` |
 | `presenters` | `languages` (in lower case), `sites`, and when they're `available` |

@@ -646,6 +646,31 @@ test "a switch is a repeat just when the same person has sent it before" (seed: 
   })
 }
 
+test "a roster that doesn't give a notice gets a day's, and one that gives 0 keeps it"
+    with scenarios {
+  with_server(() => {
+    // The server starts just after 9:00 on the day before `hour(0)`.
+    var roster = clinic([("ann", worker(-15, 33)), ("bo", worker(-15, -7))])
+    roster.rooms["oak"].available = [hours(-15, 57)]
+    roster.presenters["pat"].available = [hours(-15, 57)]
+    without_notice = json.encode(roster).replace(`,"notice_minutes":0`, "")
+    without_settings =
+      "\{" + (without_notice.cut_text("},").1 else panic("the settings come first"))
+    _ = team().put("/campaigns/fall", each(without_notice, without_settings))
+    expect team().get("/campaigns/fall").int_at("settings.notice_minutes") == 1_440
+
+    a_day_ahead = Clock.now() + 24h
+    _ = plan()
+    expect start_of("ann") >= a_day_ahead and unreached().json_at("reasons") == `{"too_soon":1}`
+
+    _ = load(roster)
+    kill()
+    start([])
+    expect team().get("/campaigns/fall").int_at("settings.notice_minutes") == 0
+    expect plan().json_at("placed") == `["bo"]`
+  })
+}
+
 // A colleague who's kept out of a session does learn that. Here both sessions have seats to spare.
 test "a colleague can't tell which session someone is in, or whether they've confirmed it"
     with scenarios {

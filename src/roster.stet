@@ -33,8 +33,8 @@ pub type StepMinutes = Int
 pub data Settings {
   session_minutes: SessionMinutes = 45,
   start_every_minutes: StepMinutes = 15,
-  travel_minutes: WaitMinutes = 60,  // A presenter needs this long between two sites.
-  notice_minutes: WaitMinutes = 0,   // Places in a session are fixed this long before it starts.
+  travel_minutes: WaitMinutes = 60,     // A presenter needs this long between two sites.
+  notice_minutes: WaitMinutes = 1_440,  // Places in a session are fixed this long before it starts.
 }
 
 // Every time that a session could take within a span, in order.

@@ -22,9 +22,10 @@ pub fn worker(start: Int, end: Int, language: Str = "en", department: Str = "war
 }
 
 // One site, with two departments, a room of two seats and a presenter who speaks English and
-// Spanish. Sessions last an hour, and start on the hour.
+// Spanish. Sessions last an hour, start on the hour and need no notice.
 pub fn clinic(employees: [(Str, Employee)]) -> Roster {
-  var roster = Roster.empty(Settings { session_minutes: 60, start_every_minutes: 60 })
+  var roster =
+    Roster.empty(Settings { session_minutes: 60, start_every_minutes: 60, notice_minutes: 0 })
   for id in ["ward", "lab"] {
     roster.departments[id] = Department { site: "north", minimum_staff: 0, max_away: 10 }
   }

@@ -219,7 +219,7 @@ fn main() {
   url = settings.url("URL") else panic("URL isn't set")
   var server = start()
   team = web.Client { site: web.site(url), auth: web.bearer_from_secret(token, url), timeout: 120s }
-  first_day = Clock.now().round_up(24h) + 24h
+  first_day = Clock.now().round_up(24h) + 48h  // so that no session closes while this runs
   var roster = largest_roster(first_day)
   put(team, "/campaigns/fall", json.encode(roster))
 
