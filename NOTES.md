@@ -1,14 +1,7 @@
 # Notes
 
 ## Open questions about the spec
-- **What is someone's "only option"?** It's read as the place that they hold and, if they have none, a seat that they could take or the last time at which a session could be added for them. So a switch may move a colleague's provisional place to another session that suits them, but never leaves them without one. A free seat goes to someone who lacks a place before anyone can switch to it.
 - **Should a switch be refused even if it frees a seat for the person whose time it takes?** It is, since seats that go to people who had none don't count as part of a switch. So a few harmless switches wait until the plan has been run. The alternative is to allow one when that seat goes to them.
-- **How hard should the service try to reach everyone?** The plan is greedy, and at most one provisional place moves to seat someone. So a person can be `session_full` when two moves would have seated them. Longer chains would reach a few more, and move more people who weren't asked.
-- **Do campaigns share rooms, presenters and departments?** Each is taken to stand alone, since the spec has one a year. Two that overlap can book the same room, or together take a department below its minimum. The alternative is to check them against each other by id.
-- **Does a place in a past session count as covered?** It does, since the spec asks for places and not attendance. Someone who missed their session can switch to a later one.
-- **What if a department is below its minimum with nobody at a briefing?** The service can't mend that. It takes the roster, and lets nobody leave that department at those times.
-- **How do people hear of a change?** The spec names no mail, so none is sent. A provisional place can move until its session closes, and the team isn't told when a switch moves one. Employees should confirm theirs. With the default of no notice, a plan can also pick a session that starts in a minute or two, and its people count as covered. Should the default be a day?
-- **May a refusal hint at a colleague's place?** No reply to an employee names anyone else. But in a small department, `too_many_away` or `minimum_staffing` lets them work out when a colleague is at a briefing. Their list of options shows this without their trying to switch. That's accepted, since they have to be told that they can't go then. The alternative is one vague word for every obstacle, which hides less than it seems to when the room is known to have seats.
 
 ## Rules that must always hold
 These are within one campaign.
@@ -29,7 +22,6 @@ These are within one campaign.
 - Sessions start on multiples of `start_every_minutes`, counted in UTC. Of two that would reach as many people, the earlier is picked.
 - A session gets the smallest free room that seats its people, and the free presenter with the fewest languages.
 - Seats go first to those with the fewest other options, and then to the earliest deadline.
-- To make room for one person, at most one provisional place moves.
 - Of the moves that would make room for a switch, the first that leaves everyone who is `not_planned` a time is made. Nobody is moved just to keep such a time free.
 - Switching confirms the new place, and a confirmation can't be undone. Only a change of roster, or a switch by or for its holder, can then move it.
 - A change of roster drops the sessions and places that no longer hold, and seats those people elsewhere if it can. Where too few places are left, those in closed sessions are kept first, and then those that are confirmed. Between equals, someone who has just changed department gives way, and else the one whose session is later.

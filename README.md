@@ -64,7 +64,8 @@ A roster replaces the last one whole. Times are RFC 3339, with any offset, and c
 
 A roster can have 10,000 employees and 250,000 shifts. At that size, with a thousand sessions, a
 plan takes about a second and a switch under a tenth of one. With 8,000 sessions at one site and
-thousands of people left out, a plan takes 10 seconds and a switch up to about one.
+thousands of people left out, a plan takes 10 seconds and a switch up to about one. A list of options
+takes up to about a second too, when thousands of free seats are each someone's only option.
 
 | Part | Fields |
 |-|-|
@@ -99,9 +100,27 @@ The service looks at every time that they could come, and gives the reason for t
 | `session_full` | A session suits them, but it's full, and moving one provisional place wouldn't free a seat |
 | `not_planned` | A session could be added, so run the plan |
 
+## Limits
+
+- To make room for someone, a switch or a plan may move one provisional place to another session
+  that suits its holder. So a person can be `session_full` when two moves would have seated them.
+- The planner is greedy, with a few retries for those it leaves out. It may miss a plan that would
+  reach more people.
+- Each campaign stands alone. Two that overlap can book the same room or presenter, or together take
+  a department below its minimum.
+- A roster is accepted even if a department is below its minimum with nobody at a briefing. Nobody
+  leaves that department at those times.
+- A place in a past session counts as covered, whether or not its holder came.
+- No mail is sent. A provisional place can move until its session closes, and the team isn't told
+  when a switch moves one, so employees should confirm theirs.
+- No reply to an employee names anyone else. But in a small department, an obstacle may hint at when
+  a colleague is away, or at the only time that they could come.
+- While the machine's clock is set back into a session that had finished, it's judged as one that
+  isn't over. Switches may then fail with 500, and a change of roster can drop its places.
+
 ## What's proved, and what's tested
 
-The numbers are those of the rules in [NOTES.md](NOTES.md). Nothing is checked between campaigns.
+The numbers are those of the rules in [NOTES.md](NOTES.md).
 
 ### Checked on every save
 
@@ -172,9 +191,6 @@ answered for the person who sent it (10).
 
 A simulated server is tested for sign-in, races, crashes and disk faults, and its report is compared
 with the model. It's also tested that a colleague can't tell which of two sessions with free seats
-someone chose, or who took the last seat (6). They can tell that a session is full, or that their
-department can't spare them. The largest roster is tested on the real server, both spread over 20
-sites and crowded into one, and with 6,000 people who are `not_planned`.
-
-The planner is greedy, with a few retries for those it leaves out. It may miss a plan that would
-reach more people.
+someone chose, or who took the last seat (6). They can tell that a session is full, that their
+department can't spare them, or that someone else needs that time. The largest roster is tested on
+the real server, spread over 20 sites, crowded into one, and with 6,000 people `not_planned`.
