@@ -95,7 +95,7 @@ pub fn Outlook.leaves(edit self, chance: Chance) -> Bool {
 
 // A person's earliest chance, or their latest.
 pub fn Outlook.find_chance(edit self, person: Int, from_end: Bool = false) -> Chance? {
-  languages = @board.employee(person).languages.filter_map(language => @spoken.find(language))
+  languages = @languages_of(person)
   if languages.is_empty() { return none }
   var windows = @board.windows(person).sorted_by(window => window.span.start)
   if from_end { windows.reverse() }
@@ -109,6 +109,20 @@ pub fn Outlook.find_chance(edit self, person: Int, from_end: Bool = false) -> Ch
   }
 
   none
+}
+
+pub fn Outlook.has_chance_in(edit self, person: Int, span: Span) -> Bool {
+  for window in @board.windows(person).filter(window => window.span.overlaps(span)) {
+    for chance in @languages_of(person).flat_map(language => @worth_trying(window, language)) {
+      if span.contains(chance.span) and @leaves(chance) { return true }
+    }
+  }
+
+  false
+}
+
+fn Outlook.languages_of(self, person: Int) -> List<Int> {
+  @board.employee(person).languages.filter_map(language => @spoken.find(language))
 }
 
 // Whether a chance that was found for someone else is this person's too.

@@ -14,6 +14,7 @@ pub type Unplanned {
   given_up: List<Step>,  // Every switch begins with the chooser's leaving any place that they have.
   replacements: Map<(Option, Option), Bool> = Map(),  // `may_replace`'s answers
   arrivals: Map<Step, Int?> = Map(),  // `stranded_by_arrival`'s answers
+  gains: Map<(Int, Option), Bool> = Map(),  // `could_gain`'s answers
 }
 
 fn joining(option: Option) -> Step {
@@ -58,7 +59,7 @@ pub fn Unplanned.allow_with(edit self, option: Option, move: Move) -> Bool {
     person = @stranded_by_arrival(arrival) else continue
 
     // Only the place that the move leaves could give them a time again.
-    if not @works_near(person, from) { return false }
+    if not @could_gain(person, from) { return false }
   }
 
   @stranded_by([leaving(from), joining(option), joining(move.to)]) is none
@@ -78,9 +79,20 @@ fn Unplanned.stranded_by_arrival(edit self, arrival: Step) -> Int? {
   stranded
 }
 
-fn Unplanned.works_near(self, person: Int, option: Option) -> Bool {
-  near = @outlook.near(option.session)
-  @outlook.board.employee(person).shifts.any(shift => shift.span().overlaps(near))
+// Whether a person could have a time near a place, once it has been left.
+fn Unplanned.could_gain(edit self, person: Int, from: Option) -> Bool {
+  near = @outlook.near(from.session)
+  if not @outlook.board.employee(person).shifts.any(shift => shift.span().overlaps(near)) {
+    return false
+  }
+
+  if @gains.get((person, from)) is some(known) { return known }
+  change = @given_up + [leaving(from)]
+  @outlook.make(change)
+  has_time = @outlook.has_chance_in(person, near)
+  @outlook.undo(change)
+  @gains[(person, from)] = has_time
+  has_time
 }
 
 // Someone who would have no time left after these steps.

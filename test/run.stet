@@ -182,7 +182,13 @@ fn check_crowded(team: web.Client, url: Url, take roster: Roster) {
 fn check_late_hires(team: web.Client, url: Url, first_day: Moment) {
   var roster = crowded(first_day, :max_away)
   roster.rooms["extra"] = copy roster.rooms["r0"]
-  roster.presenters["rosa"] = Presenter { ..roster.presenters["p0"], languages: ["es"] }
+  rosa_leaves = shift_time(first_day, 13, 1).start
+  roster.presenters["rosa"] = Presenter {
+    languages: ["es"],
+    sites: ["s"],
+    available: [Span { start: first_day, end: rosa_leaves }],
+  }
+
   _ = team.request("/campaigns/fall", web.Request { method: "DELETE" })
   put(team, "/campaigns/fall", json.encode(roster))
   _ = team.post_json<Counts>("/campaigns/fall/plan", "\{}")
@@ -194,7 +200,8 @@ fn check_late_hires(team: web.Client, url: Url, first_day: Moment) {
 
   for (id, Span { start, end }) in places[..4_000] {
     edit hire = roster.employees[id]
-    hire.shifts = [Shift { ..hire.shifts[0], start, end }]
+    only_time = Shift { ..hire.shifts[0], start, end }
+    hire.shifts = [only_time] + hire.shifts.filter(shift => shift.start >= rosa_leaves)
   }
 
   stays = Set.of(places[4_000..].map(place => place.0))
