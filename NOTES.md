@@ -1,7 +1,7 @@
 # Notes
 
 ## Open questions about the spec
-- **Should a switch be refused even if it frees a seat for the person whose time it takes?** It is, since seats that go to people who had none don't count as part of a switch. So a few harmless switches wait until the plan has been run. The alternative is to allow one when that seat goes to them.
+- **Should a mark of present count again by itself, once a mistake in the roster is put right?** It doesn't, since only recording a sheet leads into a session that's over. So if someone who was briefed is given the wrong language and then the right one, they're unreached or rebooked until the team sends that sheet again.
 
 ## Rules that must always hold
 These are within one campaign.
@@ -12,10 +12,15 @@ These are within one campaign.
 4. Briefings never take my department below its minimum staffing, or take more of us at once than its limit.
 5. Everyone who isn't covered is on the team's list, with a reason that's true.
 6. Only the team and I can see or choose my place.
-7. I'm never put into a session that has closed or is over, and no plan or anyone else's switch takes me out of one.
+7. I'm never put into a session that has closed or is over, and no plan or anyone else's switch takes me out of one. The one way in is that a sheet is recorded, and I'm marked present in a session where I had a place when it ended.
 8. A change of roster takes my place away, or moves one that's confirmed or closed, only if that place no longer holds.
-9. Once my session is over, no change to shifts, departments, rooms or presenters makes me unreached. My place goes only if I leave the roster, no longer have its language, or get a deadline before its end.
-10. I never get a reply that was meant for someone who had my id before me, or who has it after me.
+9. Once my session is over, no change to shifts, departments, rooms or presenters makes me unreached. A change of roster takes my place only if I leave, no longer have its language, or get a deadline before its end.
+10. I never get a reply that was meant for someone who had my id before me, or who has it after me. Nor do I inherit their marks, or their line on a sheet.
+11. A session that I'm marked as having missed never counts as my cover.
+12. While I'm briefed, no plan, switch or free seat books me into another session.
+13. Recording a sheet unseats nobody who isn't on it, and moves no confirmed or closed place of theirs.
+14. A session's sheet has those who had a place in it when it ended, for as long as they're on the roster. Only the team's recording of that sheet changes their marks.
+15. Once a sheet that I'm on has been recorded, my place is in the earliest session where I'm marked present that suits my languages and deadline. If there's none, I keep any place that I have in another session.
 
 ## Other rules
 - A session lies within one shift, and within one of its room's and one of its presenter's available spans. Spans that touch aren't joined.
@@ -23,7 +28,10 @@ These are within one campaign.
 - A session gets the smallest free room that seats its people, and the free presenter with the fewest languages.
 - Seats go first to those with the fewest other options, and then to the earliest deadline.
 - Of the moves that would make room for a switch, the first that leaves everyone who is `not_planned` a time is made. Nobody is moved just to keep such a time free.
-- Switching confirms the new place, and a confirmation can't be undone. Only a change of roster, or a switch by or for its holder, can then move it.
+- Switching confirms the new place, and a confirmation can't be undone. Only a change of roster, a switch by or for its holder, or the recording of a sheet that they're on can then move it.
+- A place that a recording leaves where it is stays confirmed, if it was.
+- A briefed person's switch to a session that doesn't exist gets 404, like anyone's.
+- If several ids that are sent as present aren't on the sheet, the refusal names the first. A text that couldn't be an id gets 400.
 - A change of roster drops the sessions and places that no longer hold, and seats those people elsewhere if it can. Where too few places are left, those in closed sessions are kept first, and then those that are confirmed. Between equals, someone who has just changed department gives way, and else the one whose session is later.
 - If a presenter no longer has time to travel between two sessions, the one whose best place comes first in that order is kept. Only places that still hold count. A session with none comes last, and of two such the earlier is kept.
 - A change of roster adds no session, and doesn't change the time or length of one. To cancel a session, take its time out of its room's or its presenter's availability.
