@@ -36,6 +36,7 @@ A campaign is one enrollment round. The team chooses every id except a session's
 | `POST /campaigns/:c/plan` | Adds sessions for those who lack a place. Run it again after any change |
 | `GET /campaigns/:c/sessions` | Lists the sessions, and who is in each |
 | `GET /campaigns/:c/unreached` | Lists who isn't covered and why, earliest deadline first |
+| `GET /campaigns/:c/sessions/:s/attendance` | Shows a finished session's sign-in sheet |
 | `POST`, `DELETE /campaigns/:c/employees/:e/key` | Issues an employee's key, which replaces their last, or revokes it |
 | `GET`, `PUT /campaigns/:c/employees/:e/place` | The same as the two below, on an employee's behalf |
 
@@ -80,6 +81,16 @@ Staffing is counted from the shifts, so list everyone who works in a department.
 A later roster may leave out past shifts. A place in a session that's over stays, unless its holder
 leaves the roster, no longer has its language, or gets a deadline before its end. They can still
 switch to a later session. Keep a shift for as long as a session in it hasn't ended.
+
+## Attendance
+
+A session's sheet has those who had a place in it when it ended, even if they've since switched or
+lost it. Someone who leaves the roster leaves every sheet. It lists `people` in order of id, each
+with an `attendance` of `present`, `absent`, or null until it's recorded. A session that isn't over
+gets 409 `not_over`.
+
+The list of the unreached has `sheets_due`, the finished sessions with someone on the sheet and
+nothing recorded, earliest end first.
 
 ## Why someone is unreached
 

@@ -57,6 +57,11 @@ pub fn can_attend(roster: Roster, employee: Employee, session: Session, now: Mom
   })
 }
 
+// No sheet has lost its session, as one could while the clock is set back.
+pub fn sheets_have_sessions(schedule: Schedule) -> Bool {
+  every session, _ in schedule.sheets { schedule.sessions.has(session) }
+}
+
 // Every session has its room and its presenter, and a seat for each of its places.
 pub fn sessions_are_real(roster: Roster, schedule: Schedule, now: Moment) -> Bool {
   claim result == every id, session in schedule.sessions {

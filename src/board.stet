@@ -4,6 +4,7 @@ import json { Json }
 import ./hosts { Hosts }
 import ./roster { Employee, Id, Roster }
 import ./schedule { Place, Schedule, Session }
+import ./sheets { Sheets }
 import ./span { Span }
 import ./spare { Spare }
 import ./timetable { Timetable }
@@ -36,6 +37,7 @@ pub type Board {
   pub readonly timetable: Timetable = Timetable.empty(),
   vacant: Timetable = Timetable.empty(),  // The sessions that aren't full
   next_session_id: Int,
+  sheets: Frozen<Sheets>,  // In full, so that they don't change with the seats
 }
 
 // Keeps whatever in `saved` still holds with this roster, and drops the rest.
@@ -52,6 +54,7 @@ pub fn Board.open(
     seats: List.filled(roster.employees.size, none),
     spare: spare_by_department(roster),
     next_session_id: saved.next_session_id,
+    sheets: Frozen.of(without_leavers(sheets.in_full(saved, now), roster)),
   }
 
   unbooked = Hosts.of(roster)
@@ -77,6 +80,14 @@ pub fn Board.open(
   for _, sitting in board.sittings { _ = kept.try_add(sitting) }
   board.keep_sessions(kept.sessions)
   board
+}
+
+fn without_leavers(take all: Sheets, roster: Roster) -> Sheets {
+  for session in all.keys() {
+    all[session].marks.retain((id, _) => roster.employees.has(id))
+  }
+
+  all
 }
 
 // The sessions that have been given their rooms and presenters.
@@ -159,6 +170,7 @@ pub fn Board.schedule(self) -> Schedule {
     }
   }
 
+  schedule.sheets = sheets.to_save(@sheets.value, schedule.places)
   schedule
 }
 

@@ -9,6 +9,8 @@ import ./reasons { Reason }
 import ./reasons_model { why_unreached }
 import ./reload_model
 import ./roster { Shift }
+import ./schedule { Mark }
+import ./sheets
 
 fn World.board(self) -> Board { Board.open(Frozen.of(@roster), @schedule, @now) }
 
@@ -21,7 +23,8 @@ fn World.state(self) -> State {
 
 // The rules on saves have to accept whatever the service does, or a fair request would get 500.
 fn World.save(edit self, roster: Roster, schedule: Schedule, by_employee: Str? = none) {
-  after = World { roster, schedule, now: @now }
+  var after = World { ..self, roster, schedule }
+  after.marks.retain(((_, id), _) => roster.employees.has(id))
   var tx = if by_employee is some(id) {
     saved_state.fake_tx(access.caller_id("fall", id, "1"), @now)
   } else {
@@ -31,6 +34,16 @@ fn World.save(edit self, roster: Roster, schedule: Schedule, by_employee: Str? =
   saved_state.run_rules(@state(), after.state(), edit tx)
   expect tx.broken_rule.map(broken => "{broken.text()}") is none
   self = after
+  @check_sheets()
+}
+
+fn World.check_sheets(self) {
+  var marks = Map<(Int, Id), Mark>()
+  for session, sheet in sheets.in_full(@schedule, @now) {
+    for id, mark in sheet.marks { marks[(session, id)] = mark }
+  }
+
+  expect marks == @marks
 }
 
 fn World.lacking(self) -> List<Text> {
@@ -114,7 +127,9 @@ fn World.switch_to(edit self, person: Int, session: Int, ways: [Schedule]) {
   // Seating those who had no place may take more moves, which aren't part of the switch.
   after = board.schedule()
   expect is_possible and after.sessions == @schedule.sessions
-  expect is_held or ways.has(after) or after.places.size > ways[0].places.size
+  expect is_held
+    or ways.has(Schedule { ..after, sheets: @schedule.sheets })  // `save` checks the sheets.
+    or after.places.size > ways[0].places.size
   for other, place in @schedule.places {
     expect after.places.has(other)
     if other != id and (place.is_confirmed or not @is_open(after.sessions[place.session])) {
@@ -192,7 +207,7 @@ test "a roster that changes in several ways at once costs only the places that i
     var world = World { roster: random_roster(edit rng), schedule: Schedule {}, now: half_hour(-1) }
     world.plan()
     for _ in 0..rng.below(6) { world.switch(edit rng) }
-    world.now += 25m * rng.below(6)
+    world.wait_until(world.now + 25m * rng.below(6))
 
     var roster = copy world.roster
     for _ in 0..rng.below(8) { _ = change_at_random(edit roster, edit rng) }
@@ -206,7 +221,7 @@ test "a past place outlasts a roster in which everything else is new" {
     var rng = random.new(seed)
     var world = World { roster: random_roster(edit rng), schedule: Schedule {}, now: half_hour(-1) }
     world.plan()
-    world.now = half_hour(rng.below(day_length))
+    world.wait_until(half_hour(rng.below(day_length)))
 
     var roster = random_roster(edit rng)
     if rng.below(4) == 0 {
@@ -225,7 +240,7 @@ test "a past place outlasts a roster in which everything else is new" {
 fn with_late_hires(edit rng: Rng) -> World {
   var world = World { roster: roomy_roster(edit rng), schedule: Schedule {}, now: half_hour(-1) }
   world.plan()
-  world.now += 25m * rng.below(3)
+  world.wait_until(world.now + 25m * rng.below(3))
   var roster = copy world.roster
   roster.employees.retain((_, _) => rng.below(4) > 0)
   for id in roster.employees.keys() {
@@ -281,7 +296,7 @@ test "whatever happens while a plan is being made, it can still be saved" {
 fn World.step(edit self, edit rng: Rng) {
   match rng.below(8) {
     0 => @plan()
-    1 => @now += 25m * rng.below(4)
+    1 => @wait_until(@now + 25m * rng.below(4))
     2 | 3 => @reload(edit rng)
     else => @switch(edit rng)
   }

@@ -1,8 +1,10 @@
 // The checks on how a saved schedule may change. Like the audit, which looks at one schedule alone,
 // they share no logic with the code that builds schedules.
+part sheet_checks
+
 import ./audit
 import ./roster { Id, Roster }
-import ./schedule { Place, Schedule }
+import ./schedule { Mark, Place, Schedule }
 
 // One save of a campaign. `roster` is the one that's in force after it.
 pub data Change {

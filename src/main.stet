@@ -8,6 +8,7 @@ import server/config
 import server/http
 import server/saved_state
 import ./access
+import ./attendance
 import ./campaigns
 import ./keys
 import ./places
@@ -15,6 +16,7 @@ import ./reports
 import ./state { database }
 
 fn add_routes(edit router: http.Router<Text>) {
+  attendance.add_routes(edit router)
   campaigns.add_routes(edit router)
   keys.add_routes(edit router)
   places.add_routes(edit router)

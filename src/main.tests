@@ -717,6 +717,7 @@ fn with_campaign(scene: fn()) {
   with_server(() => {
     plan_a_day()
     _ = team().delete("/campaigns/fall/employees/ed")  // so that there's a seat for each customer
+    wait_until(hour(9))                                // so that session 1 has a sheet
     scene()
   })
 }
@@ -727,6 +728,7 @@ fn set_up_customer(name: Str) -> Customer {
   _ = team().put("/campaigns/{name}", json.encode(own_campaign))
   _ = team()
     .put("/campaigns/fall/employees/{name}", json.encode(Employee { ..worker(8, 48), name }))
+  _ = team().get(sheet_path(1))
   employee = signed_in(name)
   _ = employee.put("/me/place", choice(employee.get("/me/place").int_at("place.session.id")))
   Customer { people: [employee], staff: [team()], staff_only: ["/campaigns/*"] }
@@ -739,4 +741,88 @@ test "each route keeps employees apart, and out of the team's routes" with scena
 
 test "no sequence of requests breaks a rule" (seed: request_search.Seed) with scenarios {
   request_search.run(with_campaign, seed, set_up_customer)
+}
+
+// Ann and Al are in session 1 at 9:00, and Bo is in session 2 at 11:00. Ann could come to either.
+fn plan_two_sessions() -> Roster {
+  var roster = clinic([
+    ("ann", Employee { ..worker(9, 12), name: "Ann", deadline: hour(24) }),
+    ("al", Employee { ..worker(9, 10), name: "Al", deadline: hour(24) }),
+    ("bo", Employee { ..worker(11, 12), name: "Bo", deadline: hour(24) }),
+  ])
+  roster.departments.swap_remove("lab")
+  roster.departments["ward"].max_away = 5
+  roster.presenters["pat"].languages = ["en"]
+  _ = load(roster)
+  _ = plan()
+  expect ["ann", "al", "bo"].map(id => listed_schedule().places[id].session) == [1, 1, 2]
+  roster
+}
+
+// The server's clock may be a fraction of a second behind the test's.
+fn wait_until(at: Moment) { wait(at + 1s - Clock.now()) }
+
+fn after_first_session(scene: fn(Roster)) {
+  with_server(() => {
+    roster = plan_two_sessions()
+    wait_until(hour(10))
+    scene(roster)
+  })
+}
+
+fn sheet_path(session: Int) -> Text { "/campaigns/fall/sessions/{session}/attendance" }
+
+data SheetLine { employee: Text, attendance: Text? }
+data SheetLines is json.Json { people: List<SheetLine> }
+
+// Such as "al present, ann null".
+fn sheet(session: Int) -> Text {
+  json.decode<SheetLines>(team().get(sheet_path(session)).body).people
+    .map(line => "{line.employee} {line.attendance else "null"}")
+    .join(", ")
+}
+
+test "a session's sheet is due once it's over, and only the team sees it" with scenarios {
+  with_server(() => {
+    _ = plan_two_sessions()
+    wait_until(hour(10) - 1m)
+    expect is_refused(team().get(sheet_path(1)), "not_over")
+    expect unreached().json_at("sheets_due") == "[]"
+
+    wait_until(hour(10))
+    expect team().get(sheet_path(1)).body
+      == `{"people":[{"employee":"al","name":"Al","attendance":null},{"employee":"ann","name":"Ann","attendance":null}]}`
+    expect unreached().int_at("covered") == 3 and unreached().json_at("sheets_due") == "[1]"
+    expect signed_in("ann").get(sheet_path(1)).status() == 403
+    expect team().get(sheet_path(99)).status() == 404
+    expect team().get("/campaigns/spring/sessions/1/attendance").status() == 404
+  })
+}
+
+test "a sheet keeps those who switch or lose their place after its session, until they leave"
+    with scenarios {
+  after_first_session(roster => {
+    expect team().put(place_of("ann"), choice(2)).status() == 200
+    expect hire("al", worker(9, 10, "es")).json_at("lost_place") == `["al"]`
+    kill()
+    start([])
+    expect sheet(1) == "al null, ann null" and unreached().json_at("sheets_due") == "[1]"
+
+    for id in ["al", "ann"] {
+      _ = team().delete("/campaigns/fall/employees/{id}")
+      _ = hire(id, roster.employees[id])
+    }
+
+    expect sheet(1) == "" and unreached().json_at("sheets_due") == "[]"
+  })
+}
+
+test "someone who switches before their session ends isn't on its sheet" with scenarios {
+  with_server(() => {
+    _ = plan_two_sessions()
+    wait_until(hour(10) - 1m)
+    expect team().put(place_of("ann"), choice(2)).status() == 200
+    wait_until(hour(12))
+    expect sheet(1) == "al null" and sheet(2) == "ann null, bo null"
+  })
 }

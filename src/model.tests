@@ -3,10 +3,27 @@
 import ./audit
 import ./random_rosters { day_length, half_hour }
 import ./roster { Id, Roster }
-import ./schedule { Place, Schedule, Session }
+import ./schedule { Mark, Place, Schedule, Session }
 import ./span { Span }
 
-pub data World { roster: Roster, schedule: Schedule, now: Moment }
+// `marks` has the model's own sheets, by session and employee. It never reads the schedule's.
+pub data World {
+  roster: Roster,
+  schedule: Schedule,
+  now: Moment,
+  marks: Map<(Int, Id), Mark> = Map(),
+}
+
+// Each sheet is written out at the moment when its session ends.
+pub fn World.wait_until(edit self, later: Moment) {
+  for id, place in @schedule.places {
+    if @now < @schedule.sessions[place.session].span.end <= later {
+      @marks[(place.session, id)] = :unrecorded
+    }
+  }
+
+  @now = later
+}
 
 pub fn World.allows(self, schedule: Schedule) -> Bool {
   audit.places_suit(@roster, schedule, @now)

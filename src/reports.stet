@@ -5,6 +5,7 @@ import server/verbs { Verbs }
 import ./access { Team }
 import ./reasons { Closest, Reason }
 import ./roster { Id, Languages }
+import ./sheets
 import ./state { database }
 import ./views { SessionView }
 
@@ -28,6 +29,7 @@ data Unreached {
 data Coverage is Json {
   covered: Int,
   unreached: Int,
+  sheets_due: List<Int>,
   reasons: Map<Text, Int>,
   employees: List<Unreached>,
 }
@@ -35,7 +37,7 @@ data Coverage is Json {
 fn list_unreached(_: Team, request: Request, campaign: Id) -> Response {
   now = Clock.now()
   database.read(request, state => {
-    board = state.board(campaign, now)
+    (board, schedule) = (state.board(campaign, now), state.schedule(campaign))
     var employees = List<Unreached>(), counts = Map<Text, Int>()
     for reasons.Finding { person, reason, closest } in reasons.explain(board) {
       (employee, details) = (board.roster.employees.key_at(person), board.employee(person))
@@ -56,6 +58,7 @@ fn list_unreached(_: Team, request: Request, campaign: Id) -> Response {
     http.json_of(200, Coverage {
       covered: board.seats.size - unreached,
       unreached,
+      sheets_due: sheets.due(schedule.value, now),
       reasons: counts,
       employees,
     })

@@ -115,6 +115,8 @@ pub State is saved_state.Stored {
       } else {
         check_plan_or_switch(campaign, change, is_team, edit tx)
       }
+
+      tx.guard_rule("a sheet keeps its people and their marks", change.keeps_the_sheets())
     }
   }
 }
@@ -138,6 +140,7 @@ fn audit_campaign(roster: Roster, schedule: Schedule, edit tx: Tx) {
   tx.guard_rule("every session is real", audit.sessions_are_real(roster, schedule, tx.now))
   tx.guard_rule("no sessions clash", audit.nothing_clashes(roster, schedule, tx.now))
   tx.guard_rule("departments stay staffed", audit.departments_are_staffed(roster, schedule, tx.now))
+  tx.guard_rule("every sheet has its session", audit.sheets_have_sessions(schedule))
 }
 
 fn check_any_change(change: Change, edit tx: Tx) {

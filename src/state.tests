@@ -1,7 +1,7 @@
 // These tests break each rule in `State.rules` on purpose, which no route does.
-import ./roster { Room }
+import ./roster { Id, Room }
 import ./samples { clinic, hour, hours, schedule_of, session_at, shift, worker }
-import ./schedule { Place, Session }
+import ./schedule { Mark, Place, Session, Sheet }
 import ./span { Span }
 
 fn trio() -> Roster {
@@ -114,28 +114,36 @@ test "a plan can't move even one confirmed place, and a confirmation can't be un
     == not_their_choice
 }
 
+fn sheet_of(marks: [(Id, Mark)]) -> Sheet { Sheet { marks: Map.of_pairs(marks) } }
+
+// Ann switches to session 3. If her own is over, she stays on its sheet.
+fn switch_ann(edit schedule: Schedule, now: Moment) {
+  schedule.places["ann"] = Place { session: 3, is_confirmed: true }
+  if now >= hour(10) { schedule.sheets[1] = sheet_of([("ann", :unrecorded)]) }
+}
+
 test "nobody joins a session once it has closed" {
-  (closes, chosen) = (hour(14), Place { session: 3, is_confirmed: true })
-  expect edits(employee("ann", closes), schedule => schedule.places["ann"] = chosen) == ""
+  closes = hour(14)
+  expect edits(employee("ann", closes), schedule => switch_ann(edit schedule, closes)) == ""
 
   (now, refused) = (each(closes + 1ms, hour(15), hour(99)), "nobody joins a closed session")
-  expect edits(employee("ann", now), schedule => schedule.places["ann"] = chosen) == refused
-  expect edits(team(now), schedule => schedule.places["ann"] = chosen) == refused
+  expect edits(employee("ann", now), schedule => switch_ann(edit schedule, now)) == refused
+  expect edits(team(now), schedule => switch_ann(edit schedule, now)) == refused
 
   expect reloads(with_hire(), now, schedule => schedule.places["hire"] = Place { session: 3 })
     == refused
 }
 
 test "only its holder's own switch takes a provisional place out of a closed session" {
-  (closes, chosen) = (hour(8), Place { session: 3, is_confirmed: true })
+  closes = hour(8)
   expect edits(employee("bo", closes), schedule => schedule.places["ann"].session = 3) == ""
 
   now = each(closes + 1ms, hour(9), hour(12))
   expect edits(employee("bo", now), schedule => schedule.places["ann"].session = 3)
     == not_their_choice
   expect edits(team(now), schedule => schedule.places["ann"].session = 3) == not_their_choice
-  expect edits(employee("ann", now), schedule => schedule.places["ann"] = chosen) == ""
-  expect edits(team(now), schedule => schedule.places["ann"] = chosen) == ""
+  expect edits(employee("ann", now), schedule => switch_ann(edit schedule, now)) == ""
+  expect edits(team(now), schedule => switch_ann(edit schedule, now)) == ""
 }
 
 test "a session can't be edited, or be removed once it's over" {
@@ -284,4 +292,28 @@ test "a key can't be for a stranger, or outlast its holder's time on the roster"
   var roster = trio()
   roster.employees.swap_remove("cy")
   expect drops(roster, ["cy"]) == refused
+}
+
+const sheet_changed = "a sheet keeps its people and their marks"
+
+test "a switch takes nobody off a sheet, and nobody is added to one or marked" {
+  (now, chosen) = (hour(10), Place { session: 3, is_confirmed: true })
+  expect edits(employee("ann", now), schedule => schedule.places["ann"] = chosen) == sheet_changed
+  line = each(("bo", Mark.unrecorded), ("stranger", Mark.unrecorded), ("ann", Mark.present))
+  expect edits(team(now), schedule => schedule.sheets[1] = sheet_of([line])) == sheet_changed
+  expect edits(team(now), schedule => schedule.sheets[9] = Sheet {})
+    == "every sheet has its session"
+}
+
+test "a new roster takes just its leavers off a sheet" {
+  var without_bo = trio(), in_spanish = trio()
+  without_bo.employees.swap_remove("bo")
+  in_spanish.employees["bo"].languages = ["es"]
+  for (roster, has_left) in [(without_bo, true), (in_spanish, false)] {
+    expect drops(roster, ["bo"], now: 15) == if has_left { "" } else { sheet_changed }
+    expect reloads(roster, hour(15), schedule => {
+      schedule.places.swap_remove("bo")
+      schedule.sheets[2] = sheet_of([("bo", :unrecorded)])
+    }) == if has_left { sheet_changed } else { "" }
+  }
 }
