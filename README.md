@@ -36,7 +36,7 @@ A campaign is one enrollment round. The team chooses every id except a session's
 | `POST /campaigns/:c/plan` | Adds sessions for those who lack a place. Run it again after any change |
 | `GET /campaigns/:c/sessions` | Lists the sessions, and who is in each |
 | `GET /campaigns/:c/unreached` | Lists who isn't covered and why, earliest deadline first |
-| `GET /campaigns/:c/sessions/:s/attendance` | Shows a finished session's sign-in sheet |
+| `GET`, `PUT /campaigns/:c/sessions/:s/attendance` | Shows a finished session's sign-in sheet, or records it |
 | `POST`, `DELETE /campaigns/:c/employees/:e/key` | Issues an employee's key, which replaces their last, or revokes it |
 | `GET`, `PUT /campaigns/:c/employees/:e/place` | The same as the two below, on an employee's behalf |
 
@@ -45,8 +45,8 @@ A campaign is one enrollment round. The team chooses every id except a session's
 | `GET /me/place` | Their place and their `options`. They can switch to one whose `obstacle` is null |
 | `PUT /me/place` | `{"session": 2}` switches to that session, or confirms the one that they're in |
 
-A plan or a change of roster replies with the sessions that were added or canceled, and with who was
-`placed`, was `moved` or `lost_place`. A refused switch changes nothing, and gets 409 with
+A plan, a change of roster or a recorded sheet replies with the sessions that were added or canceled,
+and with who was `placed`, was `moved` or `lost_place`. A refused switch changes nothing, and gets 409 with
 `unsuitable`, `closed`, `minimum_staffing`, `too_many_away` or `session_full`.
 
 If none of those applies, it gets `someones_only_option` when someone else who is `not_planned`
@@ -89,6 +89,17 @@ lost it. Someone who leaves the roster leaves every sheet. It lists `people` in 
 with an `attendance` of `present`, `absent`, or null until it's recorded. A session that isn't over
 gets 409 `not_over`.
 
+`PUT` with `{"present": ["al"]}` marks those people present, and everyone else on the sheet absent.
+To correct a mistake, send it again. An id that isn't on the sheet gets 409 `not_booked`, and nothing
+changes. For each person on the sheet:
+- If they're now marked present in a session that suits their languages and deadline, their place is
+  in the earliest of those. They give up any other, even a confirmed one, and a place that comes back
+  is unconfirmed.
+- Otherwise they lose their place if it's in this session, and keep it if it's elsewhere.
+
+Free seats are then filled, so a no-show gets a provisional place where one can be found. No session
+is added, so run the plan for anyone who is left `not_planned`.
+
 The list of the unreached has `sheets_due`, the finished sessions with someone on the sheet and
 nothing recorded, earliest end first.
 
@@ -121,7 +132,7 @@ The service looks at every time that they could come, and gives the reason for t
   a department below its minimum.
 - A roster is accepted even if a department is below its minimum with nobody at a briefing. Nobody
   leaves that department at those times.
-- A place in a past session counts as covered, whether or not its holder came.
+- Until its sheet is recorded, a place in a past session counts as covered.
 - No mail is sent. A provisional place can move until its session closes, and the team isn't told
   when a switch moves one, so employees should confirm theirs.
 - No reply to an employee names anyone else. But in a small department, an obstacle may hint at when

@@ -4,13 +4,21 @@ import json { Json }
 import server/http { Request, Response }
 import server/verbs { Verbs }
 import ./access { Team }
+import ./board { Board }
+import ./campaigns
 import ./roster { Id }
 import ./schedule { Mark, Schedule, Sheet }
+import ./seating
 import ./sheets
-import ./state { database }
+import ./state { database, State }
 
 pub fn add_routes(edit router: http.Router<Text>) {
   router.read("GET /campaigns/:campaign/sessions/:session/attendance", show)
+
+  // The longest ids of a whole roster take 670 KB. Seats are filled as after a change of roster.
+  router.with(http.Options { max_body: 8 << 20, memory: 1 << 30, cpu: 10s }, group => {
+    group.write("PUT /campaigns/:campaign/sessions/:session/attendance", record)
+  })
 }
 
 data Line { employee: Id, name: Text, attendance: Mark? }
@@ -30,6 +38,43 @@ fn show(_: Team, request: Request, campaign: Id, session: Int) -> Response {
 
     http.json_of(200, SheetView { people })
   })
+}
+
+data SignedSheet is Json { present: List<Id> }
+
+fn record(team: Team, request: Request, campaign: Id, session: Int, sent: SignedSheet) -> Response {
+  present = Set.of(sent.present)
+  database.write(
+    request,
+    team,
+    (state, tx) => record_and_rebook(edit state, campaign, session, present, tx.now),
+  )
+}
+
+pub fn record_and_rebook(
+  edit state: State,
+  campaign: Str,
+  session: Int,
+  present: Set<Id>,
+  now: Moment,
+) -> Response {
+  roster = state.roster(campaign)
+  var schedule = state.schedule(campaign).into_owned()
+  sheet = find_sheet(schedule, session, now)
+  for id in present {
+    if not sheet.marks.has(id) { fail not_booked(id) }
+  }
+
+  sheets.record(edit schedule, roster.value, session, present, now)
+  var board = Board.open(roster, schedule, now)
+  seating.fill(edit board)
+  campaigns.save_and_report(edit state, campaign, board)
+}
+
+// The message begins with the field, so it names the id.
+fn not_booked(id: Id) -> error.Error {
+  refusal = error.conflict("isn't on that session's sheet", code: "not_booked")
+  error.with_field(refusal, "present.{id}")
 }
 
 // Fails with 404 if there's no such session, and with 409 if it isn't over.

@@ -2,7 +2,8 @@
 // builds schedules, so a mistake there is refused here.
 //
 // A session that's over can't be undone, so its room, presenter and staffing aren't checked again,
-// nor its people's shifts. The checks in continuity.stet keep anyone from being added to it.
+// nor its people's shifts. The checks in continuity.stet keep anyone from being added to it
+// who had no place in it when it ended.
 part vacancies
 
 import ./roster { Employee, Id, Roster, Shift }
@@ -55,6 +56,13 @@ pub fn can_attend(roster: Roster, employee: Employee, session: Session, now: Mom
     shift.span().contains(session.span)
       and roster.departments.get(shift.department)?.site == session.site
   })
+}
+
+// Nobody's place is in a session that they're marked as having missed.
+pub fn no_place_was_missed(schedule: Schedule) -> Bool {
+  every id, place in schedule.places {
+    not (schedule.sheets.get(place.session) is some(sheet) and sheet.marks.get(id) is some(:absent))
+  }
 }
 
 // No sheet has lost its session, as one could while the clock is set back.

@@ -132,8 +132,7 @@ fn Board.ranked_places(self, saved: Schedule, previous: Frozen<Roster>?) -> List
 fn Board.held_option(self, person: Int, session_id: Int) -> Option? {
   (employee, session) = (@employee(person), (try @sittings.get(session_id)).session)
   if session.span.end > @now { return @option(person, session_id) }
-  suits = employee.languages.has(session.language) and session.span.end <= employee.deadline
-  if suits { Option { session: session_id, department: none } } else { none }
+  if session.counts_for(employee) { Option { session: session_id, department: none } } else { none }
 }
 
 // Whether this option takes a person from another department than it did in an earlier roster.

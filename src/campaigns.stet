@@ -100,7 +100,7 @@ data Changes is Json {
   lost_place: List<Id>,
 }
 
-fn save_and_report(edit state: State, campaign: Str, board: Board) -> Response {
+pub fn save_and_report(edit state: State, campaign: Str, board: Board) -> Response {
   before = state.schedule(campaign)
   state.save(campaign, board)
   after = state.schedule(campaign)

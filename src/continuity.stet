@@ -12,6 +12,7 @@ pub data Change {
   before: Frozen<Schedule>,
   after: Frozen<Schedule>,
   now: Moment,
+  recorded: Int?,  // The session whose sheet it records
 }
 
 fn Change.is_open(self, schedule: Schedule, session_id: Int) -> Bool {
@@ -47,15 +48,22 @@ pub fn Change.joins_only_open_sessions(self) -> Bool {
   every id, place in @after.places {
     (@before.places.get(id)?.session == place.session and @before.sessions.has(place.session))
       or @is_open(@after.value, place.session)
+      or (@is_on_recorded_sheet(id) and @is_briefed(@after.value, id))
   }
 }
 
-// Nobody counts as covered by a briefing that began before they had a place in it. The audit relies
-// on this when it skips the seats and staffing of a session that's over.
+// Nobody counts as covered by a briefing that has begun, unless they had that place already, or
+// were on its sheet and are marked present. The audit relies on this when it skips the seats and
+// staffing of a session that's over.
 pub proof fn nobody_is_covered_after_the_fact(change: Change, id: Id) {
-  require change.keeps_the_record(), change.joins_only_open_sessions()
-  claim if change.after.session_of(id) is some(session) and session.span.start < change.now {
+  require change.keeps_the_record(), change.joins_only_open_sessions(), change.keeps_the_sheets()
+  claim if change.after.places.get(id) is some(place)
+      and change.after.session_of(id) is some(session)
+      and session.span.start < change.now {
     change.before.session_of(id) == session
+      or (change.is_on_recorded_sheet(id)
+        and change.mark(change.before.value, place.session, id) is not none
+        and change.mark(change.after.value, place.session, id) is some(:present))
   }
 }
 

@@ -729,6 +729,7 @@ fn set_up_customer(name: Str) -> Customer {
   _ = team()
     .put("/campaigns/fall/employees/{name}", json.encode(Employee { ..worker(8, 48), name }))
   _ = team().get(sheet_path(1))
+  _ = record(1, ["ann", "bo"])
   employee = signed_in(name)
   _ = employee.put("/me/place", choice(employee.get("/me/place").int_at("place.session.id")))
   Customer { people: [employee], staff: [team()], staff_only: ["/campaigns/*"] }
@@ -772,6 +773,10 @@ fn after_first_session(scene: fn(Roster)) {
 
 fn sheet_path(session: Int) -> Text { "/campaigns/fall/sessions/{session}/attendance" }
 
+fn record(session: Int, present: [Str]) -> Reply {
+  team().put(sheet_path(session), json.object().put("present", present).finish())
+}
+
 data SheetLine { employee: Text, attendance: Text? }
 data SheetLines is json.Json { people: List<SheetLine> }
 
@@ -782,19 +787,25 @@ fn sheet(session: Int) -> Text {
     .join(", ")
 }
 
-test "a session's sheet is due once it's over, and only the team sees it" with scenarios {
+test "a session's sheet is due once it's over, and only the team sees or records it"
+    with scenarios {
   with_server(() => {
     _ = plan_two_sessions()
     wait_until(hour(10) - 1m)
-    expect is_refused(team().get(sheet_path(1)), "not_over")
+    for reply in [team().get(sheet_path(1)), record(1, ["al"])] {
+      expect is_refused(reply, "not_over")
+    }
+
     expect unreached().json_at("sheets_due") == "[]"
 
     wait_until(hour(10))
     expect team().get(sheet_path(1)).body
       == `{"people":[{"employee":"al","name":"Al","attendance":null},{"employee":"ann","name":"Ann","attendance":null}]}`
     expect unreached().int_at("covered") == 3 and unreached().json_at("sheets_due") == "[1]"
-    expect signed_in("ann").get(sheet_path(1)).status() == 403
-    expect team().get(sheet_path(99)).status() == 404
+    ann = signed_in("ann")
+    expect ann.get(sheet_path(1)).status() == 403
+    expect ann.put(sheet_path(1), `{"present":["ann"]}`).status() == 403
+    expect team().get(sheet_path(99)).status() == 404 and record(99, []).status() == 404
     expect team().get("/campaigns/spring/sessions/1/attendance").status() == 404
   })
 }
@@ -824,5 +835,130 @@ test "someone who switches before their session ends isn't on its sheet" with sc
     expect team().put(place_of("ann"), choice(2)).status() == 200
     wait_until(hour(12))
     expect sheet(1) == "al null" and sheet(2) == "ann null, bo null"
+  })
+}
+
+test "a sheet is refused whole if it names someone who isn't on it, or has no list" with scenarios {
+  after_first_session(_ => {
+    before = sessions().body
+    for id in [Text(copy "bo"), "Z".repeat(64)] {
+      reply = record(1, ["al", id])
+      expect is_refused(reply, "not_booked")
+      expect reply.text_at("message") == "present.{id}: isn't on that session's sheet"
+    }
+
+    for body in ["\{}", `{"present":null}`, `{"present":["not an id"]}`] {
+      expect team().put(sheet_path(1), body).status() == 400
+    }
+
+    expect sheet(1) == "al null, ann null" and unreached().json_at("sheets_due") == "[1]"
+    expect sessions().body == before
+  })
+}
+
+fn held_by(employee: Str) -> Place? { listed_schedule().places.get(employee) }
+
+test "a no-show is rebooked, and sending the sheet again changes nothing" with scenarios {
+  after_first_session(_ => {
+    expect record(1, ["al"]).body
+      == `{"covered":3,"unreached":0,"sessions_added":[],"sessions_canceled":[],"placed":[],"moved":["ann"],"lost_place":[]}`
+    for round in 0..3 {
+      if round == 1 {
+        kill()
+        start([])
+      } else if round == 2 {
+        expect record(1, ["al", "al"]).body
+          == `{"covered":3,"unreached":0,"sessions_added":[],"sessions_canceled":[],"placed":[],"moved":[],"lost_place":[]}`
+      }
+
+      expect sheet(1) == "al present, ann absent" and held_by("ann") == Place { session: 2 }
+      expect sessions().json_at("sessions.0.places")
+        == `[{"employee":"al","name":"Al","confirmed":false}]`
+      expect unreached().json_at("sheets_due") == "[]"
+    }
+  })
+}
+
+test "a no-show whom no session suits is unreached, and is planned for like anyone" with scenarios {
+  after_first_session(roster => {
+    reply = record(1, [])
+    expect reply.json_at("moved") == `["ann"]` and reply.json_at("lost_place") == `["al"]`
+    expect unreached().json_at("reasons") == `{"no_shift":1}`
+
+    _ = hire("al", Employee { ..roster.employees["al"], shifts: [shift(9, 10), shift(13, 14)] })
+    expect unreached().json_at("reasons") == `{"not_planned":1}`
+    expect plan().json_at("placed") == `["al"]` and start_of("al") == hour(13)
+  })
+}
+
+test "a correction brings a place back, and passes on the seat that it frees" with scenarios {
+  after_first_session(_ => {
+    _ = record(1, ["al"])
+    ann = signed_in("ann")
+    expect ann.put("/me/place", choice(2)).status() == 200
+    _ = hire("cy", worker(11, 12))
+    expect unreached().json_at("reasons") == `{"session_full":1}`
+
+    reply = record(1, ["al", "ann"])
+    expect reply.json_at("moved") == `["ann"]` and reply.json_at("placed") == `["cy"]`
+    expect held_by("ann") == Place { session: 1 }
+    expect ann.put("/me/place", choice(1)).status() == 200
+
+    _ = record(1, ["al", "ann"])
+    expect held_by("ann") == Place { session: 1, is_confirmed: true }
+  })
+}
+
+test "a no-show who has switched already keeps that place" with scenarios {
+  after_first_session(_ => {
+    expect signed_in("ann").put("/me/place", choice(2)).status() == 200
+    expect sheet(1) == "al null, ann null"
+    reply = record(1, ["al"])
+    expect ["placed", "moved", "lost_place"].all(list => reply.json_at(list) == "[]")
+    expect held_by("ann") == Place { session: 2, is_confirmed: true }
+  })
+}
+
+test "someone who came twice has the earlier session, for as long as they're marked there"
+    with scenarios {
+  after_first_session(_ => {
+    _ = record(1, ["al"])
+    wait_until(hour(12))
+    _ = record(2, ["ann", "bo"])
+    _ = record(1, ["al", "ann"])
+    expect held_by("ann") == Place { session: 1 } and sheet(2) == "ann present, bo present"
+    _ = record(1, ["al"])
+    expect held_by("ann") == Place { session: 2 }
+  })
+}
+
+test "a newcomer inherits no mark, and a roster without shifts alters none" with scenarios {
+  after_first_session(roster => {
+    _ = record(1, ["al"])
+    _ = team().delete("/campaigns/fall/employees/ann")
+    _ = hire("ann", roster.employees["ann"])
+    expect sheet(1) == "al present" and is_refused(record(1, ["al", "ann"]), "not_booked")
+
+    var later = copy roster
+    later.employees["al"].shifts.clear()
+    expect load(later).status() == 200
+    expect sheet(1) == "al present" and held_by("al") == Place { session: 1 }
+  })
+}
+
+test "being present covers nobody whom the session doesn't suit" with scenarios {
+  after_first_session(roster => {
+    _ = record(1, ["al"])
+    ann = roster.employees["ann"]
+    _ = hire("ann", Employee { ..ann, languages: ["es"] })
+    expect unreached().json_at("reasons") == `{"no_language":1}`
+    expect record(1, ["al", "ann"]).int_at("unreached") == 1
+    expect sheet(1) == "al present, ann present" and held_by("ann") is none
+
+    // Once it suits her again, it takes the sheet to bring her place back.
+    _ = hire("ann", ann)
+    expect held_by("ann") == Place { session: 2 }
+    expect record(1, ["al", "ann"]).json_at("moved") == `["ann"]`
+    expect held_by("ann") == Place { session: 1 }
   })
 }

@@ -1,5 +1,17 @@
-// The checks on how the sign-in sheets may change.
+// The checks on how the sign-in sheets may change, and what recording one may do to places.
 part of continuity
+
+// The session whose sheet a save records. If it records several, `keeps_the_sheets` refuses any
+// change to the others.
+pub fn find_recorded(before: Schedule, after: Schedule) -> Int? {
+  for session, sheet in after.sheets {
+    if sheet.times_recorded != (before.sheets.get(session)?.times_recorded else 0) {
+      return session
+    }
+  }
+
+  none
+}
 
 // None unless the person is on the session's sheet.
 fn Change.mark(self, schedule: Schedule, session_id: Int, id: Str) -> Mark? {
@@ -13,12 +25,23 @@ fn Change.mark(self, schedule: Schedule, session_id: Int, id: Str) -> Mark? {
   if is_still_in_it { Mark.unrecorded } else { none }
 }
 
-fn Change.keeps_line(self, session: Int, id: Str) -> Bool {
-  (earlier, saved) = (@mark(@before.value, session, id), @mark(@after.value, session, id))
-  if @roster.employees.has(id) { saved == earlier } else { saved is none }
+fn Change.is_on_recorded_sheet(self, id: Str) -> Bool {
+  @recorded is some(session) and @mark(@before.value, session, id) is not none
 }
 
-// Nobody is added to a sheet, and nobody is taken off one unless they leave the roster.
+fn Change.is_briefed(self, schedule: Schedule, id: Str) -> Bool {
+  schedule.places.get(id) is some(place) and @mark(schedule, place.session, id) is some(:present)
+}
+
+fn Change.keeps_line(self, session: Int, id: Str) -> Bool {
+  (earlier, saved) = (@mark(@before.value, session, id), @mark(@after.value, session, id))
+  if not @roster.employees.has(id) { return saved is none }
+  if @recorded == session and earlier is not none { return saved is some(:present | :absent) }
+  saved == earlier
+}
+
+// Nobody is added to a sheet, and nobody is taken off one unless they leave the roster. Marks
+// change only on the sheet that's recorded, where everyone gets one.
 pub fn Change.keeps_the_sheets(self) -> Bool {
   claim result == every session: Int, id: Id { @keeps_line(session, id) }
 
@@ -30,4 +53,43 @@ fn Change.keeps_lines_in(self, schedule: Schedule) -> Bool {
     and every session, sheet in schedule.sheets {
       every id, _ in sheet.marks { @keeps_line(session, id) }
     }
+}
+
+pub fn Change.records_a_finished_session(self) -> Bool {
+  @recorded is some(id) and @before.sessions.get(id) is some(session) and session.span.end <= @now
+}
+
+// A recording changes no place but a provisional one in an open session, unless its holder is on
+// the sheet, and either missed that very session or is now briefed in another.
+pub fn Change.takes_only_the_places_it_should(self) -> Bool {
+  every id, place in @before.places {
+    @is_kept(id, place)
+      or (@recorded == place.session and @mark(@after.value, place.session, id) is some(:absent))
+      or (@is_on_recorded_sheet(id)
+        and @is_briefed(@after.value, id)
+        and @after.places.get(id)?.session != place.session)
+  }
+}
+
+// Those on the recorded sheet are briefed, and no later than any session where they're marked
+// present and that suits them.
+pub fn Change.places_those_who_came(self) -> Bool {
+  every session_id, sheet in @after.sheets {
+    every id, mark in sheet.marks {
+      mark is not :present or not @is_on_recorded_sheet(id) or @is_briefed_by(id, session_id)
+    }
+  }
+}
+
+// This is true if the session doesn't suit them.
+fn Change.is_briefed_by(self, id: Str, session_id: Int) -> Bool {
+  employee = @roster.employees.get(id) else return false
+  session = @after.sessions.get(session_id) else return false
+  if not employee.languages.has(session.language) or employee.deadline < session.span.end {
+    return true
+  }
+
+  @is_briefed(@after.value, id)
+    and @after.session_of(id) is some(held)
+    and held.span.start <= session.span.start
 }

@@ -108,10 +108,14 @@ pub State is saved_state.Stored {
       audit_campaign(roster.value, schedule.value, edit tx)
       if not rosters.has(campaign) and not schedules.has(campaign) { continue }  // It was deleted.
 
-      change = Change { roster, before: before.schedule(campaign), after: schedule, now: tx.now }
+      earlier = before.schedule(campaign)
+      recorded = continuity.find_recorded(earlier.value, schedule.value)
+      change = Change { roster, before: earlier, after: schedule, now: tx.now, recorded }
       check_any_change(change, edit tx)
       if reloaded.has(campaign) {
         check_new_roster(change, edit tx)
+      } else if recorded is not none {
+        check_recording(change, is_team, edit tx)
       } else {
         check_plan_or_switch(campaign, change, is_team, edit tx)
       }
@@ -141,6 +145,7 @@ fn audit_campaign(roster: Roster, schedule: Schedule, edit tx: Tx) {
   tx.guard_rule("no sessions clash", audit.nothing_clashes(roster, schedule, tx.now))
   tx.guard_rule("departments stay staffed", audit.departments_are_staffed(roster, schedule, tx.now))
   tx.guard_rule("every sheet has its session", audit.sheets_have_sessions(schedule))
+  tx.guard_rule("a missed session is nobody's cover", audit.no_place_was_missed(schedule))
 }
 
 fn check_any_change(change: Change, edit tx: Tx) {
@@ -152,8 +157,18 @@ fn check_any_change(change: Change, edit tx: Tx) {
 
 fn check_new_roster(change: Change, edit tx: Tx) {
   tx.guard_rule("a new roster confirms no place", change.chooser() is none)
+  tx.guard_rule("a new roster records no sheet", change.recorded is none)
   tx.guard_rule("a new roster keeps just the sessions that hold", change.keeps_sessions_that_hold())
   tx.guard_rule("a new roster keeps the places that hold", change.keeps_places_that_hold())
+}
+
+fn check_recording(change: Change, is_team: Bool, edit tx: Tx) {
+  tx.guard_rule("only the team records a sheet", is_team)
+  tx.guard_rule("a recorded session is over", change.records_a_finished_session())
+  tx.guard_rule("a recording keeps the sessions", change.after.sessions == change.before.sessions)
+  tx.guard_rule("a recording confirms no place", change.chooser() is none)
+  tx.guard_rule("a recording leaves other places alone", change.takes_only_the_places_it_should())
+  tx.guard_rule("those who came have their earliest session", change.places_those_who_came())
 }
 
 fn check_plan_or_switch(campaign: Str, change: Change, is_team: Bool, edit tx: Tx) {

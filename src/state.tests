@@ -317,3 +317,99 @@ test "a new roster takes just its leavers off a sheet" {
     }) == if has_left { sheet_changed } else { "" }
   }
 }
+
+// Records session 1, which Ann and Cy were in, and takes the places of those who missed it.
+fn record_first(edit schedule: Schedule, present: [Id]) {
+  var sheet = Sheet { times_recorded: 1 + (schedule.sheets.get(1)?.times_recorded else 0) }
+  for id in ["ann", "cy"] {
+    sheet.marks[id] = if present.has(id) { :present } else { :absent }
+  }
+
+  schedule.sheets[1] = sheet
+  schedule.places.retain((id, place) => place.session != 1 or present.has(id))
+}
+
+// Ann is marked absent and Cy present, and the same save makes another edit.
+fn records(make_edit: fn(edit Schedule), now: Int = 10) -> Text {
+  edits(team(hour(now)), schedule => {
+    record_first(edit schedule, ["cy"])
+    make_edit(edit schedule)
+  })
+}
+
+test "only the team records a sheet, once its session is over, and not with a new roster" {
+  expect records(_ => {}) == ""
+  expect records(_ => {}, now: 9) == "a recorded session is over"
+  expect edits(employee("cy", hour(10)), schedule => record_first(edit schedule, ["cy"]))
+    == "only the team records a sheet"
+  expect reloads(with_hire(), hour(10), schedule => record_first(edit schedule, ["ann", "cy"]))
+    == "a new roster records no sheet"
+}
+
+test "a recording marks everyone on its sheet, and nobody else" {
+  expect records(schedule => schedule.sheets[1].marks["cy"] = :unrecorded) == sheet_changed
+  expect records(schedule => schedule.sheets[1].marks["bo"] = :absent) == sheet_changed
+  expect records(schedule => schedule.sheets[2] = sheet_of([("bo", :present)]), now: 15)
+    == sheet_changed
+}
+
+test "a no-show can only be given a provisional place, in an open session that exists" {
+  expect records(schedule => schedule.places["ann"] = Place { session: 3 }) == ""
+  expect records(schedule => schedule.places["ann"] = Place { session: 1 })
+    == "a missed session is nobody's cover"
+  expect records(schedule => schedule.places["ann"] = Place { session: 3 }, now: 15)
+    == "nobody joins a closed session"
+  expect records(schedule => schedule.places["ann"] = Place { session: 3, is_confirmed: true })
+    == "a recording confirms no place"
+  expect records(schedule => add_session(edit schedule, 4, 5)) == "a recording keeps the sessions"
+}
+
+const disturbed = "a recording leaves other places alone"
+
+test "a recording unseats nobody else, moves no closed place, and undoes no confirmation" {
+  expect records(schedule => schedule.places["bo"].session = 3) == ""
+  expect records(schedule => schedule.places["bo"].session = 3, now: 14) == disturbed
+  expect records(schedule => _ = schedule.places.swap_remove(each("bo", "cy"))) == disturbed
+  expect records(schedule => schedule.places["cy"].is_confirmed = false) == disturbed
+}
+
+// Ann missed session 1, and has a confirmed place in session 3.
+fn rebooked() -> Schedule {
+  var schedule = starting_schedule()
+  record_first(edit schedule, ["cy"])
+  schedule.places["ann"] = Place { session: 3, is_confirmed: true }
+  schedule
+}
+
+fn edits_from(saved: Schedule, take tx: Tx, make_edit: fn(edit Schedule)) -> Text {
+  var schedule = copy saved
+  make_edit(edit schedule)
+  broken_rule(tx, state => state.schedules.put("fall", Frozen.of(schedule)), saved)
+}
+
+test "a no-show keeps a place elsewhere, and a correction brings back their earliest" {
+  expect edits_from(rebooked(), team(hour(10)), schedule => {
+    record_first(edit schedule, ["cy"])
+    schedule.places.swap_remove("ann")
+  }) == disturbed
+
+  var saved = rebooked()
+  if each(true, false) { saved.sheets[3] = sheet_of([("ann", :present)]) }
+  for (session, verdict) in [(1, ""), (3, "those who came have their earliest session")] {
+    expect edits_from(saved, team(hour(if saved.sheets.has(3) { 16 } else { 10 })), schedule => {
+      record_first(edit schedule, ["ann", "cy"])
+      schedule.places["ann"] = Place { session, is_confirmed: session == 3 }
+    }) == verdict
+  }
+}
+
+test "a mark of present lets nobody into a finished session, but by a recording of their sheet" {
+  var saved = rebooked()
+  saved.sheets[1].marks["ann"] = :present
+  expect edits_from(saved, team(hour(15)), schedule => {
+    schedule.places["ann"] = Place { session: 1 }
+    if each(true, false) {
+      schedule.sheets[2] = Sheet { ..sheet_of([("bo", :present)]), times_recorded: 1 }
+    }
+  }) == "nobody joins a closed session"
+}
