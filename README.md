@@ -45,14 +45,16 @@ A campaign is one enrollment round. The team chooses every id except a session's
 | `GET /me/place` | Their place and their `options`. They can switch to one whose `obstacle` is null |
 | `PUT /me/place` | `{"session": 2}` switches to that session, or confirms the one that they're in |
 
-A plan, a change of roster or a recorded sheet replies with the sessions that were added or canceled,
-and with who was `placed`, was `moved` or `lost_place`. A refused switch changes nothing, and gets 409 with
-`unsuitable`, `closed`, `minimum_staffing`, `too_many_away` or `session_full`.
+A plan, a change of roster or a recorded sheet replies with the sessions that were added or
+canceled, and with who was `placed`, was `moved` or `lost_place`. A refused switch changes nothing,
+and gets 409 with `already_briefed`, `unsuitable`, `closed`, `minimum_staffing`, `too_many_away` or
+`session_full`.
 
 If none of those applies, it gets `someones_only_option` when someone else who is `not_planned`
 would have no time left at which a session could be added for them. A colleague's move to make room
-counts as part of the switch, and seats that then go to people who had none don't. Each such person
-is judged alone, so two of them may still need the same time. Confirming a place always works.
+counts as part of the switch, and seats that then go to people who had none don't. That holds even
+if the seat that's freed would go to the person whose time is taken. Each such person is judged
+alone, so two of them may still need the same time. Confirming a place always works.
 
 A write that repeats its sender's `idempotency-key` header within a day gets the first reply, even
 if they've been issued a new key since. To give a leaver's id to someone new, first remove the
@@ -65,8 +67,8 @@ A roster replaces the last one whole. Times are RFC 3339, with any offset, and c
 
 A roster can have 10,000 employees and 250,000 shifts. At that size, with a thousand sessions, a
 plan takes about a second and a switch under a tenth of one. With 8,000 sessions at one site and
-thousands of people left out, a plan takes 10 seconds and a switch up to about one. A list of options
-takes up to about a second too, when thousands of free seats are each someone's only option.
+thousands of people left out, a plan takes 10 seconds and a switch up to about one. A list of
+options takes up to about a second too, when thousands of free seats are each someone's only option.
 
 | Part | Fields |
 |-|-|
@@ -78,9 +80,10 @@ takes up to about a second too, when thousands of free seats are each someone's 
 
 Staffing is counted from the shifts, so list everyone who works in a department.
 
-A later roster may leave out past shifts. A place in a session that's over stays, unless its holder
-leaves the roster, no longer has its language, or gets a deadline before its end. They can still
-switch to a later session. Keep a shift for as long as a session in it hasn't ended.
+A later roster may leave out past shifts. It keeps a place in a session that's over, unless its
+holder leaves the roster, no longer has its language, or gets a deadline before its end. Unless
+they're briefed, they can still switch to a later session. Keep a shift for as long as a session in
+it hasn't ended.
 
 ## Attendance
 
@@ -90,15 +93,18 @@ with an `attendance` of `present`, `absent`, or null until it's recorded. A sess
 gets 409 `not_over`.
 
 `PUT` with `{"present": ["al"]}` marks those people present, and everyone else on the sheet absent.
-To correct a mistake, send it again. An id that isn't on the sheet gets 409 `not_booked`, and nothing
-changes. For each person on the sheet:
+To correct a mistake, send it again. An id that isn't on the sheet gets 409 `not_booked`, and
+nothing changes. For each person on the sheet:
 - If they're now marked present in a session that suits their languages and deadline, their place is
-  in the earliest of those. They give up any other, even a confirmed one, and a place that comes back
-  is unconfirmed.
+  in the earliest of those. They give up any other, even a confirmed one, and a place that comes
+  back is unconfirmed.
 - Otherwise they lose their place if it's in this session, and keep it if it's elsewhere.
 
 Free seats are then filled, so a no-show gets a provisional place where one can be found. No session
 is added, so run the plan for anyone who is left `not_planned`.
+
+Someone is *briefed* while their place is in a session where they're marked present. They can
+confirm it, but any switch gets `already_briefed`, ahead of any other 409.
 
 The list of the unreached has `sheets_due`, the finished sessions with someone on the sheet and
 nothing recorded, earliest end first.

@@ -18,8 +18,14 @@ pub data Seat { option: Option, is_confirmed: Bool = false }
 // Someone who's in the way, and where they could go instead.
 pub data Move { person: Int, to: Option }
 
-// Why an option has no place for one more. The last of these only stands in the way of a switch.
-pub type Obstacle = minimum_staffing | too_many_away | session_full | someones_only_option
+// Why an option has no place for one more. The last two only stand in the way of a switch.
+pub type Obstacle =
+  | minimum_staffing
+  | too_many_away
+  | session_full
+  | someones_only_option
+  | already_briefed
+
 pub Obstacle is Json
 
 pub data Sitting { id: Int, session: Session, seats: Int, people: List<Int> = [] }
@@ -174,6 +180,13 @@ pub fn Board.schedule(self) -> Schedule {
 }
 
 pub fn Board.employee(self, person: Int) -> read Employee { @roster.employees.value_at(person) }
+
+// Whether a person's place is in a session where they're marked present.
+pub fn Board.is_briefed(self, person: Int) -> Bool {
+  @seats[person] is some(seat)
+    and @sheets.get(seat.option.session) is some(sheet)
+    and sheet.marks.get(@roster.employees.key_at(person)) is some(:present)
+}
 
 pub fn Board.is_open(self, session: Int) -> Bool { @sittings[session].session.span.start >= @opens }
 

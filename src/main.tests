@@ -902,6 +902,8 @@ test "a correction brings a place back, and passes on the seat that it frees" wi
     reply = record(1, ["al", "ann"])
     expect reply.json_at("moved") == `["ann"]` and reply.json_at("placed") == `["cy"]`
     expect held_by("ann") == Place { session: 1 }
+    expect ann.get("/me/place").text_at("options.0.obstacle") == "already_briefed"
+    expect is_refused(ann.put("/me/place", choice(2)), "already_briefed")
     expect ann.put("/me/place", choice(1)).status() == 200
 
     _ = record(1, ["al", "ann"])
@@ -960,5 +962,61 @@ test "being present covers nobody whom the session doesn't suit" with scenarios 
     expect held_by("ann") == Place { session: 2 }
     expect record(1, ["al", "ann"]).json_at("moved") == `["ann"]`
     expect held_by("ann") == Place { session: 1 }
+  })
+}
+
+test "a briefed person can confirm their place, but nobody can switch it" with scenarios {
+  after_first_session(_ => {
+    _ = hire("cy", worker(14, 15))
+    _ = plan()
+    _ = record(1, ["al", "ann"])
+    (ann, before) = (signed_in("ann"), sessions().body)
+    expect ann.get("/me/place").int_at("options.size") == 1
+    expect ann.get("/me/place").text_at("options.0.obstacle") == "already_briefed"
+
+    // Session 2 is free and then closed, and session 3 doesn't suit her.
+    for time in [10, 11] {
+      wait_until(hour(time) + 1m)
+      for session in [2, 3] {
+        expect is_refused(ann.put("/me/place", choice(session)), "already_briefed")
+        expect is_refused(team().put(place_of("ann"), choice(session)), "already_briefed")
+      }
+    }
+
+    expect ann.put("/me/place", choice(99)).status() == 404 and sessions().body == before
+    expect ann.put("/me/place", choice(1)).json_at("confirmed") == "true"
+  })
+}
+
+test "whichever comes first of a switch and the sheet, someone who came ends up in that session"
+    with scenarios {
+  after_first_session(_ => {
+    ann = signed_in("ann")
+    replies = simulate(only: [], () => tasks.map_index(3, i => match i {
+      0 => record(1, ["ann"])
+      1 => ann.put("/me/place", choice(2))
+      else => plan()
+    }))
+
+    expect replies[0].status() == 200 and replies[2].status() == 200
+    if replies[0].json_at("moved") == "[]" {
+      expect is_refused(replies[1], "already_briefed")
+    } else {
+      expect replies[1].status() == 200
+    }
+
+    expect held_by("ann") == Place { session: 1 } and sheet(1) == "al absent, ann present"
+  })
+}
+
+test "whatever fails, a sheet's marks and what they do to places are saved together"
+    with scenarios {
+  after_first_session(_ => {
+    reply = simulate(() => record(1, ["al"]))
+    if reply.end is :status(200) or sheet(1) != "al null, ann null" {
+      expect sheet(1) == "al present, ann absent" and held_by("ann") == Place { session: 2 }
+    } else {
+      expect held_by("ann") == Place { session: 1 }
+    }
   })
 }

@@ -128,6 +128,8 @@ fn to_error(refusal: Refusal) -> error.Error {
       "that would leave someone else with no time for a briefing",
       code: "someones_only_option",
     )
+    :blocked(:already_briefed) =>
+      error.conflict("you've already been to a briefing", code: "already_briefed")
   }
 }
 

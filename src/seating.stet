@@ -82,6 +82,10 @@ pub fn choose(edit board: Board, person: Int, session: Int) {
     (old board).has_open(session) or (old board.seats)[person]?.option.session == session
   }
 
+  claim if (old board).is_briefed(person) and succeeds {
+    (old board.seats)[person]?.option.session == session
+  }
+
   claim others_are_kept(old board, board, person)
 
   if board.seats[person]?.option is some(held) and held.session == session {
@@ -90,6 +94,7 @@ pub fn choose(edit board: Board, person: Int, session: Int) {
   }
 
   if not board.sittings.has(session) { fail Refusal.no_such_session }
+  if board.is_briefed(person) { fail Refusal.blocked(:already_briefed) }
   option = board.option(person, session) else fail Refusal.unsuitable
   if not board.is_open(session) { fail Refusal.closed }
 
@@ -111,6 +116,10 @@ pub fn choose(edit board: Board, person: Int, session: Int) {
 
 // Each of a person's options, with the obstacle that `choose` would refuse it for.
 pub fn choices(take board: Board, person: Int) -> List<(Option, Obstacle?)> {
+  if board.is_briefed(person) {
+    return board.options(person).map(option => (option, some(Obstacle.already_briefed)))
+  }
+
   var unplanned = Unplanned.of(board, person), search = Search.start(board)
   _ = board.unseat(person)
   board.options(person).map(option => {

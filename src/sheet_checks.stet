@@ -55,6 +55,25 @@ fn Change.keeps_lines_in(self, schedule: Schedule) -> Bool {
     }
 }
 
+// Someone who's briefed keeps their session, unless a sheet that they're on is recorded, or the
+// roster no longer lets it count for them.
+pub fn Change.keeps_the_briefed(self) -> Bool {
+  every id, place in @before.places {
+    not @is_briefed(@before.value, id)
+      or @after.places.get(id)?.session == place.session
+      or @is_on_recorded_sheet(id)
+      or not @could_count(id, place.session)
+  }
+}
+
+// Whether a finished session suits someone's languages and deadline.
+fn Change.could_count(self, id: Str, session_id: Int) -> Bool {
+  @roster.employees.get(id) is some(employee)
+    and @before.sessions.get(session_id) is some(session)
+    and employee.languages.has(session.language)
+    and session.span.end <= employee.deadline
+}
+
 pub fn Change.records_a_finished_session(self) -> Bool {
   @recorded is some(id) and @before.sessions.get(id) is some(session) and session.span.end <= @now
 }
@@ -76,20 +95,17 @@ pub fn Change.takes_only_the_places_it_should(self) -> Bool {
 pub fn Change.places_those_who_came(self) -> Bool {
   every session_id, sheet in @after.sheets {
     every id, mark in sheet.marks {
-      mark is not :present or not @is_on_recorded_sheet(id) or @is_briefed_by(id, session_id)
+      mark is not :present
+        or not @is_on_recorded_sheet(id)
+        or not @could_count(id, session_id)
+        or @is_briefed_by(id, session_id)
     }
   }
 }
 
-// This is true if the session doesn't suit them.
 fn Change.is_briefed_by(self, id: Str, session_id: Int) -> Bool {
-  employee = @roster.employees.get(id) else return false
-  session = @after.sessions.get(session_id) else return false
-  if not employee.languages.has(session.language) or employee.deadline < session.span.end {
-    return true
-  }
-
   @is_briefed(@after.value, id)
+    and @before.sessions.get(session_id) is some(session)
     and @after.session_of(id) is some(held)
     and held.span.start <= session.span.start
 }

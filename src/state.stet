@@ -121,6 +121,7 @@ pub State is saved_state.Stored {
       }
 
       tx.guard_rule("a sheet keeps its people and their marks", change.keeps_the_sheets())
+      tx.guard_rule("the briefed aren't booked again", change.keeps_the_briefed())
     }
   }
 }

@@ -413,3 +413,25 @@ test "a mark of present lets nobody into a finished session, but by a recording 
     }
   }) == "nobody joins a closed session"
 }
+
+const booked_again = "the briefed aren't booked again"
+
+test "a briefed person's place isn't switched by them, or by the team" {
+  (now, chosen) = (hour(10), Place { session: 2, is_confirmed: true })
+  expect edits_from(rebooked(), employee("ann", now), schedule => {
+    schedule.places["ann"] = chosen
+    schedule.places["bo"].session = 3
+  }) == ""
+
+  expect edits_from(rebooked(), employee("cy", now), schedule => schedule.places["cy"] = chosen)
+    == booked_again
+  expect edits_from(rebooked(), team(now), schedule => schedule.places["cy"] = chosen)
+    == booked_again
+}
+
+test "a briefed person isn't moved to make room, even if the clock is set back" {
+  var saved = rebooked()
+  saved.places["cy"].is_confirmed = false
+  expect edits_from(saved, team(hour(0)), schedule => schedule.places["cy"].session = 2)
+    == booked_again
+}
