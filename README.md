@@ -106,8 +106,10 @@ is added, so run the plan for anyone who is left `not_planned`.
 Someone is *briefed* while their place is in a session where they're marked present. They can
 confirm it, but any switch gets `already_briefed`, ahead of any other 409.
 
-The list of the unreached has `sheets_due`, the finished sessions with someone on the sheet and
-nothing recorded, earliest end first.
+The list of the unreached has a count of the `briefed`, and `sheets_due`: the finished sessions with
+someone on the sheet and nothing recorded, earliest end first. Each person in it has `missed`, the
+sessions where they're marked absent, earliest first. Beside an employee's `place` and `options` are
+their `missed`, and whether they're `briefed`.
 
 ## Why someone is unreached
 

@@ -272,7 +272,7 @@ test "the team sees who is unreached and why, as the plan is made and time passe
     _ = plan()
     expect unreached().int_at("covered") == 1 and unreached().int_at("unreached") == 1
     expect unreached().json_at("employees")
-      == `[{"employee":"luc","name":"A. Worker","languages":["fr"],"deadline":"2027-03-05T00:00:00.000Z","reason":"no_language","message":"No presenter speaks a language that they understand."}]`
+      == `[{"employee":"luc","name":"A. Worker","languages":["fr"],"deadline":"2027-03-05T00:00:00.000Z","reason":"no_language","message":"No presenter speaks a language that they understand.","missed":[]}]`
 
     wait(96h)
     expect unreached().int_at("covered") == 1
@@ -801,7 +801,8 @@ test "a session's sheet is due once it's over, and only the team sees or records
     wait_until(hour(10))
     expect team().get(sheet_path(1)).body
       == `{"people":[{"employee":"al","name":"Al","attendance":null},{"employee":"ann","name":"Ann","attendance":null}]}`
-    expect unreached().int_at("covered") == 3 and unreached().json_at("sheets_due") == "[1]"
+    expect unreached().int_at("covered") == 3 and unreached().int_at("briefed") == 0
+    expect unreached().json_at("sheets_due") == "[1]"
     ann = signed_in("ann")
     expect ann.get(sheet_path(1)).status() == 403
     expect ann.put(sheet_path(1), `{"present":["ann"]}`).status() == 403
@@ -858,6 +859,10 @@ test "a sheet is refused whole if it names someone who isn't on it, or has no li
 
 fn held_by(employee: Str) -> Place? { listed_schedule().places.get(employee) }
 
+fn missed(employee: Str) -> Text { team().get(place_of(employee)).json_at("missed") }
+
+fn is_briefed(employee: Str) -> Bool { team().get(place_of(employee)).json_at("briefed") == "true" }
+
 test "a no-show is rebooked, and sending the sheet again changes nothing" with scenarios {
   after_first_session(_ => {
     expect record(1, ["al"]).body
@@ -874,7 +879,9 @@ test "a no-show is rebooked, and sending the sheet again changes nothing" with s
       expect sheet(1) == "al present, ann absent" and held_by("ann") == Place { session: 2 }
       expect sessions().json_at("sessions.0.places")
         == `[{"employee":"al","name":"Al","confirmed":false}]`
-      expect unreached().json_at("sheets_due") == "[]"
+      expect unreached().int_at("briefed") == 1 and unreached().json_at("sheets_due") == "[]"
+      own = signed_in("ann").get("/me/place")
+      expect own.json_at("missed") == "[1]" and own.json_at("briefed") == "false"
     }
   })
 }
@@ -884,6 +891,7 @@ test "a no-show whom no session suits is unreached, and is planned for like anyo
     reply = record(1, [])
     expect reply.json_at("moved") == `["ann"]` and reply.json_at("lost_place") == `["al"]`
     expect unreached().json_at("reasons") == `{"no_shift":1}`
+    expect unreached().json_at("employees.0.missed") == "[1]" and missed("al") == "[1]"
 
     _ = hire("al", Employee { ..roster.employees["al"], shifts: [shift(9, 10), shift(13, 14)] })
     expect unreached().json_at("reasons") == `{"not_planned":1}`
@@ -901,7 +909,7 @@ test "a correction brings a place back, and passes on the seat that it frees" wi
 
     reply = record(1, ["al", "ann"])
     expect reply.json_at("moved") == `["ann"]` and reply.json_at("placed") == `["cy"]`
-    expect held_by("ann") == Place { session: 1 }
+    expect held_by("ann") == Place { session: 1 } and is_briefed("ann") and missed("ann") == "[]"
     expect ann.get("/me/place").text_at("options.0.obstacle") == "already_briefed"
     expect is_refused(ann.put("/me/place", choice(2)), "already_briefed")
     expect ann.put("/me/place", choice(1)).status() == 200
@@ -917,7 +925,7 @@ test "a no-show who has switched already keeps that place" with scenarios {
     expect sheet(1) == "al null, ann null"
     reply = record(1, ["al"])
     expect ["placed", "moved", "lost_place"].all(list => reply.json_at(list) == "[]")
-    expect held_by("ann") == Place { session: 2, is_confirmed: true }
+    expect held_by("ann") == Place { session: 2, is_confirmed: true } and missed("ann") == "[1]"
   })
 }
 
@@ -927,10 +935,12 @@ test "someone who came twice has the earlier session, for as long as they're mar
     _ = record(1, ["al"])
     wait_until(hour(12))
     _ = record(2, ["ann", "bo"])
+    expect unreached().int_at("briefed") == 3
     _ = record(1, ["al", "ann"])
     expect held_by("ann") == Place { session: 1 } and sheet(2) == "ann present, bo present"
+    expect unreached().int_at("briefed") == 3
     _ = record(1, ["al"])
-    expect held_by("ann") == Place { session: 2 }
+    expect held_by("ann") == Place { session: 2 } and unreached().int_at("briefed") == 3
   })
 }
 
@@ -940,11 +950,12 @@ test "a newcomer inherits no mark, and a roster without shifts alters none" with
     _ = team().delete("/campaigns/fall/employees/ann")
     _ = hire("ann", roster.employees["ann"])
     expect sheet(1) == "al present" and is_refused(record(1, ["al", "ann"]), "not_booked")
+    expect missed("ann") == "[]"
 
     var later = copy roster
     later.employees["al"].shifts.clear()
     expect load(later).status() == 200
-    expect sheet(1) == "al present" and held_by("al") == Place { session: 1 }
+    expect sheet(1) == "al present" and held_by("al") == Place { session: 1 } and is_briefed("al")
   })
 }
 
@@ -956,6 +967,7 @@ test "being present covers nobody whom the session doesn't suit" with scenarios 
     expect unreached().json_at("reasons") == `{"no_language":1}`
     expect record(1, ["al", "ann"]).int_at("unreached") == 1
     expect sheet(1) == "al present, ann present" and held_by("ann") is none
+    expect missed("ann") == "[]" and not is_briefed("ann") and unreached().int_at("briefed") == 1
 
     // Once it suits her again, it takes the sheet to bring her place back.
     _ = hire("ann", ann)
@@ -1018,5 +1030,24 @@ test "whatever fails, a sheet's marks and what they do to places are saved toget
     } else {
       expect held_by("ann") == Place { session: 1 }
     }
+  })
+}
+
+test "missed sessions are listed earliest first, whatever their ids and the order of recording"
+    with scenarios {
+  with_server(() => {
+    _ = load(clinic([("bo", worker(11, 12))]))
+    _ = plan()
+    _ = hire("ann", worker(9, 10))
+    _ = plan()
+    wait_until(hour(10))
+    _ = hire("ann", worker(9, 12))
+    expect team().put(place_of("ann"), choice(1)).status() == 200
+
+    wait_until(hour(12))
+    expect unreached().json_at("sheets_due") == "[2,1]"
+    for session in [1, 2] { _ = record(session, []) }
+    expect missed("ann") == "[2,1]" and missed("bo") == "[1]"
+    expect unreached().json_at("employees.1.missed") == "[2,1]"
   })
 }

@@ -7,6 +7,7 @@ import ./access { Team }
 import ./board { Board, Obstacle }
 import ./roster { Id }
 import ./seating { Refusal }
+import ./sheets
 import ./state { database, State }
 import ./views { SessionView }
 
@@ -26,7 +27,7 @@ fn show_own(caller: SignedIn<Text>, request: Request) -> Response {
   (me, now) = (access.key_holder(caller), Clock.now())
   database.read(request, state => {
     me.check_still_here(state)
-    show(state.board(me.campaign, now), me.employee)
+    show(state, me.campaign, me.employee, now)
   })
 }
 
@@ -41,7 +42,7 @@ fn choose_own(caller: SignedIn<Text>, request: Request, choice: Choice) -> Respo
 
 fn show_for_team(_: Team, request: Request, campaign: Id, employee: Id) -> Response {
   now = Clock.now()
-  database.read(request, state => show(state.board(campaign, now), employee))
+  database.read(request, state => show(state, campaign, employee, now))
 }
 
 fn choose_for_team(
@@ -67,12 +68,15 @@ data Overview {
   name: Text,
   deadline: Moment,
   place: PlaceView?,
+  briefed: Bool,
+  missed: List<Int>,
   options: List<OptionView>,
 }
 
 Overview is Json { writes_null = true }
 
-fn show(board: Board, employee: Id) -> Response {
+fn show(state: State, campaign: Str, employee: Id, now: Moment) -> Response {
+  board = state.board(campaign, now)
   person = error.found(board.roster.employees.position(employee))
   options = seating.choices(board, person).map(((option, obstacle)) => {
     OptionView { session: session_view(board, option.session), obstacle }
@@ -80,11 +84,14 @@ fn show(board: Board, employee: Id) -> Response {
 
   details = board.employee(person)
   place = place_view(board, person)
+  missed = sheets.sessions_marked(state.schedule(campaign).value, :absent)
   http.json_of(200, Overview {
     employee,
     name: details.name,
     deadline: details.deadline,
     place,
+    briefed: board.is_briefed(person),
+    missed: missed.get(employee) else [],
     options,
   })
 }

@@ -24,10 +24,12 @@ data Unreached {
   reason: Reason,
   message: Text,
   closest: Closest?,
+  missed: List<Int>,
 }
 
 data Coverage is Json {
   covered: Int,
+  briefed: Int,
   unreached: Int,
   sheets_due: List<Int>,
   reasons: Map<Text, Int>,
@@ -38,6 +40,7 @@ fn list_unreached(_: Team, request: Request, campaign: Id) -> Response {
   now = Clock.now()
   database.read(request, state => {
     (board, schedule) = (state.board(campaign, now), state.schedule(campaign))
+    missed = sheets.sessions_marked(schedule.value, :absent)
     var employees = List<Unreached>(), counts = Map<Text, Int>()
     for reasons.Finding { person, reason, closest } in reasons.explain(board) {
       (employee, details) = (board.roster.employees.key_at(person), board.employee(person))
@@ -50,6 +53,7 @@ fn list_unreached(_: Team, request: Request, campaign: Id) -> Response {
         reason,
         message: reason.message,
         closest,
+        missed: missed.get(employee) else [],
       })
     }
 
@@ -57,6 +61,7 @@ fn list_unreached(_: Team, request: Request, campaign: Id) -> Response {
     unreached = employees.size
     http.json_of(200, Coverage {
       covered: board.seats.size - unreached,
+      briefed: List.filled_by(board.seats.size, i => i).count(person => board.is_briefed(person)),
       unreached,
       sheets_due: sheets.due(schedule.value, now),
       reasons: counts,
