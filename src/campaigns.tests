@@ -1,6 +1,8 @@
 // Runs random campaigns, and compares each step with the model.
 import random { Rng }
 import server/saved_state
+import ./attendance
+import ./attendance_model { after_recording, marked_in, sheet_of }
 import ./model { World, new_session }
 import ./random_rosters {
   Part, change_at_random, day_length, half_hour, random_hire, random_roster, roomy_roster,
@@ -95,7 +97,9 @@ fn World.check_offers(self, person: Int, ways: Map<Int, Ways>) -> List<Int> {
   choices = seating.choices(@board(), person)
   offered = choices.filter(((_, obstacle)) => obstacle is none).map(((option, _)) => option.session)
   expect offered.sorted() == ways.keys().filter(id => not ways[id].fair.is_empty()).sorted()
+  is_briefed = @is_briefed(@roster.employees.key_at(person))
   for (option, obstacle) in choices {
+    expect (obstacle is some(:already_briefed)) == is_briefed
     name = (obstacle else continue).name
     expect (name == "someones_only_option") == not ways[option.session].all.is_empty()
   }
@@ -119,6 +123,7 @@ fn World.switch_to(edit self, person: Int, session: Int, ways: [Schedule]) {
   var board = @board()
   seating.choose(edit board, person, session) catch refusal {
     expect not is_possible and board.schedule() == @schedule
+    expect (refusal is :blocked(:already_briefed)) == @is_briefed(id)
     listed = seating.choices(board, person).first_where(((option, _)) => option.session == session)
     expect (listed else return).1 is some(obstacle) and refusal == :blocked(obstacle)
     return
@@ -312,4 +317,110 @@ fn run_campaign(seed: Int, edit seen: Map<Reason, Int>) {
     expect world.board().schedule() == world.schedule
     for reason in world.check_unreached() { seen.increment(reason) }
   }
+}
+
+// Records the sheet of a finished session. Returns what that did to each person on it.
+fn World.record(edit self, edit rng: Rng) -> List<Text> {
+  finished = @schedule.sessions.keys().filter(id => @schedule.sessions[id].span.end <= @now)
+  session = copy (rng.choice(finished) else return [])
+  people = sheet_of(self, session)
+  present = people.filter(_ => rng.below(2) == 0)
+  var state = @state()
+  _ = attendance.record_and_rebook(edit state, "fall", session, Set.of(present), @now)
+
+  // Free seats are filled as they would be if the same roster were loaded again.
+  (before, expected) = (copy self, after_recording(self, session, present))
+  var reloaded = expected.state()
+  _ = replace_roster(edit reloaded, "fall", Frozen.of(@roster), @now)
+  after = state.schedule("fall")
+  expect after.places == reloaded.schedule("fall").places
+
+  @marks = expected.marks
+  @save(@roster, after.value)
+  for id, place in before.schedule.places {
+    if people.has(id) { continue }
+    is_fixed = place.is_confirmed or not @is_open(after.sessions[place.session])
+    expect after.places.has(id) and (not is_fixed or after.places[id] == place)
+  }
+
+  people.map(id => outcome(before, self, id))
+}
+
+fn outcome(before: World, after: World, id: Str) -> Text {
+  (earlier, later) = (before.schedule.session_of(id), after.schedule.session_of(id))
+  if earlier == later {
+    is_uncounted = not after.is_briefed(id) and not marked_in(after, id, :present).is_empty()
+    return if is_uncounted { "came to no avail" } else { "stayed" }
+  }
+
+  if later is none { return "unreached" }
+  if not after.is_briefed(id) { return "rebooked" }
+  if before.is_briefed(id) { "briefed in another session" } else { "came back" }
+}
+
+fn World.check_attendance(self) {
+  @check_sheets()
+  (board, missed) = (@board(), sheets.sessions_marked(@schedule, :absent))
+  for person, id in @roster.employees.keys() {
+    absences = marked_in(self, id, :absent)
+    expect (missed.get(id) else []) == absences and board.is_briefed(person) == @is_briefed(id)
+    expect not absences.has((@schedule.places.get(id) else continue).session)
+  }
+
+  due = @marks.keys().filter(line => @marks[line] is :unrecorded).map(line => line.0)
+  expect Set.of(sheets.due(@schedule, @now)) == Set.of(due)
+}
+
+// A planned campaign of ten people, who work for long enough to come to several sessions.
+fn with_second_chances(edit rng: Rng) -> World {
+  var roster = roomy_roster(edit rng)
+  for i in 10..16 { roster.employees.swap_remove("e{i}") }
+  for id in roster.employees.keys() {
+    edit employee = roster.employees[id]
+    employee.deadline = half_hour(day_length)
+    employee.shifts = [Shift { ..employee.shifts[0], start: half_hour(0), end: employee.deadline }]
+  }
+
+  var world = World { roster, schedule: Schedule {}, now: half_hour(-1) }
+  world.plan()
+  world
+}
+
+// These are what decide whether a session that someone came to counts for them.
+fn World.change_language_or_deadline(edit self, edit rng: Rng) {
+  var roster = copy @roster
+  id = copy roster.employees.key_at(rng.below(roster.employees.size))
+  if rng.below(2) == 0 {
+    roster.employees[id].languages = [if rng.below(2) == 0 { "en" } else { "es" }]
+  } else {
+    roster.employees[id].deadline = half_hour(rng.below(day_length))
+  }
+
+  @load(roster, :employee(id))
+}
+
+test "random campaigns whose attendance is taken match the model" {
+  set_time_limit(120s)
+  var seen = Map<Text, Int>()
+  for seed in 0..300 {
+    var rng = random.new(seed)
+    var world = with_second_chances(edit rng)
+    for step in 0..50 {
+      match if step % 4 == 0 { 0 } else { 1 + rng.below(8) } {
+        0 => world.wait_until(world.now + 30m)
+        1 => world.plan()
+        2 => world.change_language_or_deadline(edit rng)
+        3 | 4 => world.step(edit rng)
+        else => {
+          for each in world.record(edit rng) { seen.increment(each) }
+          _ = world.check_unreached()
+        }
+      }
+
+      expect world.allows(world.schedule)
+      world.check_attendance()
+    }
+  }
+
+  expect seen.size == 6 and seen.all((_, count) => count >= 30)
 }

@@ -25,6 +25,10 @@ pub fn World.wait_until(edit self, later: Moment) {
   @now = later
 }
 
+pub fn World.is_briefed(self, id: Id) -> Bool {
+  @schedule.places.get(id) is some(place) and @marks.get((place.session, id)) == Mark.present
+}
+
 pub fn World.allows(self, schedule: Schedule) -> Bool {
   audit.places_suit(@roster, schedule, @now)
     and audit.sessions_are_real(@roster, schedule, @now)
@@ -53,7 +57,7 @@ pub fn World.open_sessions(self) -> List<Int> {
 // provisional place may move between open sessions.
 pub fn World.ways_to_join(self, id: Str, session: Int) -> List<Schedule> {
   open = @open_sessions()
-  if not open.has(session) { return [] }
+  if not open.has(session) or @is_briefed(id) { return [] }
   var joined = copy @schedule, ways = List<Schedule>()
   joined.places[id] = Place { session, is_confirmed: true }
   if @allows(joined) { return [joined] }
