@@ -146,7 +146,8 @@ The service looks at every time that they could come, and gives the reason for t
 - No reply to an employee names anyone else. But in a small department, an obstacle may hint at when
   a colleague is away, or at the only time that they could come.
 - While the machine's clock is set back into a session that had finished, it's judged as one that
-  isn't over. Switches may then fail with 500, and a change of roster can drop its places.
+  isn't over. Switches may then fail with 500, and a change of roster can drop its places. Any
+  change that would then go against its sheet fails with 500 too.
 
 ## What's proved, and what's tested
 
@@ -165,14 +166,16 @@ The audit (src/audit.stet) is proved to accept exactly the schedules in which:
 - At every moment from now on when anyone is at a briefing, their department has its minimum at work
   and no more than `max_away` away (4).
 
+It also refuses a place in a session where its holder is marked absent (11).
+
 A roster's check is proved to accept exactly those that are within the size limits, and whose shifts
 are in known departments, last at most a week, and never overlap for one person. For such a roster,
 it's proved that the audit's staffing counts each person once.
 
 Each save is also compared with the last (src/continuity.stet):
-- Nobody is put into a closed session. No session is edited, or removed once it's over, and no id is
-  reused. It's proved to follow that nobody is covered by a briefing that began before they had a
-  place in it (7).
+- Nobody is put into a closed session, except when a sheet that they're on is recorded. No session
+  is edited, or removed once it's over, and no id is reused. It's proved to follow that nobody gets
+  a place in a briefing that has begun, unless they were on its sheet and are marked present (7).
 - A new session has the length that the settings give, and starts at a time that they allow.
 - A plan or a switch unseats nobody, and a place that's confirmed or closed changes only by a switch
   by or for its holder. It's proved to follow that anyone else's keeps its room and time (3, 7).
@@ -182,15 +185,28 @@ Each save is also compared with the last (src/continuity.stet):
   fits are proved. The ranking, and picking what to compare with, are only tested.
 - It's proved to follow that a change of roster keeps a place in a session that's over, if its
   holder is still listed, with its language and a deadline no earlier than its end (9).
+- No sheet gains anyone, or loses anyone but those who have left the roster. Marks change only on
+  the sheet that's recorded, where everyone gets one. This check is proved to cover every session
+  and person (14).
+- It's proved to follow from the checks that someone who's briefed stays so, in the same session,
+  unless a sheet that they're on is recorded, or they leave, lose its language or get a deadline
+  before its end (12).
+- A recording is of a finished session, adds or cancels none, and confirms no place. It's proved to
+  follow from its checks that anyone who isn't on the sheet still has a place, and the same one if
+  it's confirmed or closed (13).
+- Those on the recorded sheet have the earliest session that they came to and that suits them. If
+  there's none, they keep a place that's in another session (15). This check is only tested.
 
-Last, only the team changes rosters, sessions and keys, and a key's holder is on the roster (6).
+Last, only the team changes rosters, sessions, marks and keys, and a key's holder is on the roster
+(6).
 
 ### Proved
 
 These are about the working copy of a schedule. Loading it, saving it and writing the reply are only
 tested.
 - A switch gives the place that was asked for, or else changes no place. It never joins a closed
-  session. That a fair switch isn't refused is only tested.
+  session, or gives another session to someone who's briefed (12). That a fair switch isn't refused
+  is only tested.
 - A switch, and the filling of free seats, leave everyone else who had a place with one. They don't
   move those people's confirmed or closed places, confirm a place for them, or put them into a
   closed session (3, 7).
@@ -212,6 +228,10 @@ possibility. Their rosters have up to 16 people and cover a few hours. They chec
   that NOTES.md gives (8).
 - Each unreached person's reason and `closest` are those that the table above gives. Each reason
   comes up at least 100 times (5).
+
+Another 300 campaigns have their sheets recorded and corrected between such steps, while languages
+and deadlines change. Their sheets, places, missed sessions and who is briefed are compared with a
+model that writes out each sheet when its session ends (11 to 15).
 
 Other random tests change a roster in several ways at once (8), save a plan that has gone stale, and
 check that someone's shifts or deadline are blamed only when nothing else could help (5).

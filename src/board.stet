@@ -3,7 +3,7 @@
 import json { Json }
 import ./hosts { Hosts }
 import ./roster { Employee, Id, Roster }
-import ./schedule { Place, Schedule, Session }
+import ./schedule { Mark, Place, Schedule, Session }
 import ./sheets { Sheets }
 import ./span { Span }
 import ./spare { Spare }
@@ -183,9 +183,18 @@ pub fn Board.employee(self, person: Int) -> read Employee { @roster.employees.va
 
 // Whether a person's place is in a session where they're marked present.
 pub fn Board.is_briefed(self, person: Int) -> Bool {
+  claim result == @has_briefed(person)
+
   @seats[person] is some(seat)
     and @sheets.get(seat.option.session) is some(sheet)
     and sheet.marks.get(@roster.employees.key_at(person)) is some(:present)
+}
+
+pub spec fn Board.has_briefed(self, person: Int) -> Bool {
+  if not (0 <= person < @seats.size and person < @roster.employees.size) { return false }
+  seat = @seats[person] else return false
+  sheet = @sheets.get(seat.option.session) else return false
+  sheet.marks.get(@roster.employees.key_at(person)) == Mark.present
 }
 
 pub fn Board.is_open(self, session: Int) -> Bool { @sittings[session].session.span.start >= @opens }

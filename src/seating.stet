@@ -82,7 +82,7 @@ pub fn choose(edit board: Board, person: Int, session: Int) {
     (old board).has_open(session) or (old board.seats)[person]?.option.session == session
   }
 
-  claim if (old board).is_briefed(person) and succeeds {
+  claim if (old board).has_briefed(person) and succeeds {
     (old board.seats)[person]?.option.session == session
   }
 

@@ -14,7 +14,7 @@ pub fn find_recorded(before: Schedule, after: Schedule) -> Int? {
 }
 
 // None unless the person is on the session's sheet.
-fn Change.mark(self, schedule: Schedule, session_id: Int, id: Str) -> Mark? {
+fn Change.mark(self, schedule: Schedule, session_id: Int, id: Id) -> Mark? {
   if schedule.sheets.get(session_id) is some(sheet) and sheet.marks.get(id) is some(mark) {
     return mark
   }
@@ -25,15 +25,15 @@ fn Change.mark(self, schedule: Schedule, session_id: Int, id: Str) -> Mark? {
   if is_still_in_it { Mark.unrecorded } else { none }
 }
 
-fn Change.is_on_recorded_sheet(self, id: Str) -> Bool {
+fn Change.is_on_recorded_sheet(self, id: Id) -> Bool {
   @recorded is some(session) and @mark(@before.value, session, id) is not none
 }
 
-fn Change.is_briefed(self, schedule: Schedule, id: Str) -> Bool {
+fn Change.is_briefed(self, schedule: Schedule, id: Id) -> Bool {
   schedule.places.get(id) is some(place) and @mark(schedule, place.session, id) is some(:present)
 }
 
-fn Change.keeps_line(self, session: Int, id: Str) -> Bool {
+fn Change.keeps_line(self, session: Int, id: Id) -> Bool {
   (earlier, saved) = (@mark(@before.value, session, id), @mark(@after.value, session, id))
   if not @roster.employees.has(id) { return saved is none }
   if @recorded == session and earlier is not none { return saved is some(:present | :absent) }
@@ -49,6 +49,13 @@ pub fn Change.keeps_the_sheets(self) -> Bool {
 }
 
 fn Change.keeps_lines_in(self, schedule: Schedule) -> Bool {
+  claim result == every session: Int, id: Id {
+    if schedule.places.get(id)?.session == session
+        or (schedule.sheets.get(session) is some(sheet) and sheet.marks.has(id)) {
+      @keeps_line(session, id)
+    }
+  }
+
   (every id, place in schedule.places { @keeps_line(place.session, id) })
     and every session, sheet in schedule.sheets {
       every id, _ in sheet.marks { @keeps_line(session, id) }
@@ -66,8 +73,25 @@ pub fn Change.keeps_the_briefed(self) -> Bool {
   }
 }
 
+// Whatever a plan, a switch or someone else's sheet does, I'm still briefed in the same session.
+pub proof fn the_briefed_are_not_booked_again(change: Change, me: Id) {
+  require change.keeps_the_record(), change.keeps_the_sheets(), change.keeps_the_briefed()
+  require not change.is_on_recorded_sheet(me)
+  claim if change.before.places.get(me) is some(place)
+      and change.before.sheets.get(place.session) is some(sheet)
+      and sheet.marks.get(me) is some(:present)
+      and change.before.session_of(me) is some(session)
+      and change.roster.employees.get(me) is some(employee)
+      and employee.languages.has(session.language)
+      and session.span.end <= employee.deadline {
+    change.after.places.get(me)?.session == place.session
+      and change.after.sheets.get(place.session) is some(saved)
+      and saved.marks.get(me) is some(:present)
+  }
+}
+
 // Whether a finished session suits someone's languages and deadline.
-fn Change.could_count(self, id: Str, session_id: Int) -> Bool {
+fn Change.could_count(self, id: Id, session_id: Int) -> Bool {
   @roster.employees.get(id) is some(employee)
     and @before.sessions.get(session_id) is some(session)
     and employee.languages.has(session.language)
@@ -90,6 +114,20 @@ pub fn Change.takes_only_the_places_it_should(self) -> Bool {
   }
 }
 
+// If I had no place in the recorded session and am not on its sheet, I still have a place. If I've
+// confirmed it, or its session has closed, it's the same one.
+pub proof fn a_recording_disturbs_nobody_else(change: Change, session: Int, me: Id) {
+  require change.recorded == session, change.takes_only_the_places_it_should()
+  require not (change.before.sheets.get(session) is some(sheet) and sheet.marks.has(me))
+  claim if change.before.places.get(me) is some(place)
+      and place.session != session
+      and change.before.session_of(me) is some(held) {
+    has_closed = held.span.start - change.now < 1m * change.roster.settings.notice_minutes
+    change.after.places.has(me)
+      and if place.is_confirmed or has_closed { change.after.places.get(me) == place }
+  }
+}
+
 // Those on the recorded sheet are briefed, and no later than any session where they're marked
 // present and that suits them.
 pub fn Change.places_those_who_came(self) -> Bool {
@@ -103,7 +141,7 @@ pub fn Change.places_those_who_came(self) -> Bool {
   }
 }
 
-fn Change.is_briefed_by(self, id: Str, session_id: Int) -> Bool {
+fn Change.is_briefed_by(self, id: Id, session_id: Int) -> Bool {
   @is_briefed(@after.value, id)
     and @before.sessions.get(session_id) is some(session)
     and @after.session_of(id) is some(held)
