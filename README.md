@@ -68,7 +68,8 @@ A roster replaces the last one whole. Times are RFC 3339, with any offset, and c
 A roster can have 10,000 employees and 250,000 shifts. At that size, with a thousand sessions, a
 plan takes about a second and a switch under a tenth of one. With 8,000 sessions at one site and
 thousands of people left out, a plan takes 10 seconds and a switch up to about one. A list of
-options takes up to about a second too, when thousands of free seats are each someone's only option.
+options takes up to about a second too, when thousands of free seats are each someone's only option,
+and so does a sheet with 10,000 no-shows to rebook.
 
 | Part | Fields |
 |-|-|
@@ -244,3 +245,8 @@ with the model. It's also tested that a colleague can't tell which of two sessio
 someone chose, or who took the last seat (6). They can tell that a session is full, that their
 department can't spare them, or that someone else needs that time. The largest roster is tested on
 the real server, spread over 20 sites, crowded into one, and with 6,000 people `not_planned`.
+
+Sheets of 10,000 people are tested on the real server too. That has to wait for a session to end, so
+it takes up to 15 minutes, and is run by hand after `stet build`:
+
+    DATA=$(mktemp -d) PROGRAM=$PWD/tmp/main PORT=8099 URL=http://127.0.0.1:8099 stet run slow/attendance.stet

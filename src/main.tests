@@ -1051,3 +1051,14 @@ test "missed sessions are listed earliest first, whatever their ids and the orde
     expect unreached().json_at("employees.1.missed") == "[2,1]"
   })
 }
+
+// slow/attendance.stet records a sheet that really has 10,000 people.
+test "a request can name as many of the longest ids as a roster has people" with scenarios {
+  with_server(() => {
+    id = "a".repeat(64)
+    _ = load(clinic([(id, worker(9, 10))]))
+    _ = plan()
+    wait_until(hour(10))
+    expect record(1, List.filled(10_000, id[..])).status() == 200 and is_briefed(id)
+  })
+}

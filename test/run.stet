@@ -9,7 +9,7 @@ import web
 import /src/roster { Department, Employee, Presenter, Room, Roster, Settings, Shift }
 import /src/span { Span }
 
-const token: Literal = "a-long-token-for-the-team"
+pub const token: Literal = "a-long-token-for-the-team"
 const site_count = 20
 const days = 35
 const languages: List<Text> = ["en", "es", "tl", "vi", "zh"]
@@ -20,7 +20,7 @@ fn shift_time(first_day: Moment, day: Int, shift: Int) -> Span {
   Span { start, end: start + 8h }
 }
 
-fn largest_roster(first_day: Moment) -> Roster {
+pub fn largest_roster(first_day: Moment) -> Roster {
   var roster = Roster.empty(), rng = random.new(1)
   whole = Span { start: first_day, end: first_day + 24h * days }
   for i in 0..200 {
@@ -99,7 +99,7 @@ fn office(first_day: Moment, departments: Int, max_away: Int, rooms: Int, seats:
 }
 
 // Starts the server, and waits until it says that it's ready.
-fn start() -> exec.Child {
+pub fn start() -> exec.Child {
   program = settings.program("PROGRAM") else panic("PROGRAM isn't set")
   options = exec.Start {
     output: :pipe,
@@ -124,7 +124,7 @@ data Sitting { session: Span, places: List<Attendee> }
 data Sittings is Json { sessions: List<Sitting> }
 data Reasons is Json { reasons: Map<Text, Int> }
 
-fn put(client: web.Client, path: Url, body: Str) {
+pub fn put(client: web.Client, path: Url, body: Str) {
   _ = client.request(path, web.Request { method: "PUT", body: :bytes("application/json", body) })
 }
 
@@ -147,10 +147,10 @@ fn check_switches(switched: [(web.Client, Listed)]) {
   }
 }
 
-type Shortage = seats | max_away | minimum_staff
+pub type Shortage = seats | max_away | minimum_staff
 
 // Each of these leaves 2,000 people out.
-fn crowded(first_day: Moment, shortage: Shortage) -> Roster {
+pub fn crowded(first_day: Moment, shortage: Shortage) -> Roster {
   match shortage {
     :seats => office(first_day, departments: 200, max_away: 5, rooms: 20, seats: 1)
     :max_away => office(first_day, departments: 20, max_away: 1, rooms: 10, seats: 2)
