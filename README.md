@@ -53,8 +53,9 @@ and gets 409 with `already_briefed`, `unsuitable`, `closed`, `minimum_staffing`,
 If none of those applies, it gets `someones_only_option` when someone else who is `not_planned`
 would have no time left at which a session could be added for them. A colleague's move to make room
 counts as part of the switch, and seats that then go to people who had none don't. That holds even
-if the seat that's freed would go to the person whose time is taken. Each such person is judged
-alone, so two of them may still need the same time. Confirming a place always works.
+if the seat that's freed would go to the person whose time is taken. Each person who is
+`not_planned` is judged alone, so two of them may still need the same time. Confirming a place
+always works.
 
 A write that repeats its sender's `idempotency-key` header within a day gets the first reply, even
 if they've been issued a new key since. To give a leaver's id to someone new, first remove the
@@ -105,7 +106,7 @@ Free seats are then filled, so a no-show gets a provisional place where one can 
 is added, so run the plan for anyone who is left `not_planned`.
 
 Someone is *briefed* while their place is in a session where they're marked present. They can
-confirm it, but any switch gets `already_briefed`, ahead of any other 409.
+confirm it, but a switch to another session gets `already_briefed`, ahead of any other 409.
 
 The list of the unreached has a count of the `briefed`, and `sheets_due`: the finished sessions with
 someone on the sheet and nothing recorded, earliest end first. Each person in it has `missed`, the
@@ -159,7 +160,8 @@ The numbers are those of the rules in [NOTES.md](NOTES.md).
 A save that fails one of these checks is refused with 500. That the service's own changes pass them
 is only tested.
 
-The audit (src/audit.stet) is proved to accept exactly the schedules in which:
+The audit of places, sessions and staffing (src/audit.stet) is proved to accept exactly the
+schedules in which:
 - Every place is in one of its holder's languages, and over by their deadline. Until its session is
   over, it's also within their shift, at that shift's site (1).
 - Every session that isn't over has an available room with enough seats, and an available presenter
@@ -167,7 +169,8 @@ The audit (src/audit.stet) is proved to accept exactly the schedules in which:
 - At every moment from now on when anyone is at a briefing, their department has its minimum at work
   and no more than `max_away` away (4).
 
-It also refuses a place in a session where its holder is marked absent (11).
+Two more checks, which are only tested, refuse a place in a session where its holder is marked
+absent (11), and a sheet whose session is gone.
 
 A roster's check is proved to accept exactly those that are within the size limits, and whose shifts
 are in known departments, last at most a week, and never overlap for one person. For such a roster,
