@@ -1,26 +1,28 @@
 # Notes
 
 ## Open questions about the spec
-- **Should a mark of present count again by itself, once a mistake in the roster is put right?** It doesn't, since only recording a sheet leads into a session that's over. So if someone who was briefed is given the wrong language and then the right one, they're unreached or rebooked until the team sends that sheet again.
+- **Should a briefing count for a walk-in who was off shift, or working at another site?** It doesn't, because of rule 1 and SPEC.md. They go on the sheet as present, but aren't briefed, and keep any other place. Giving them the shift afterwards doesn't change that.
+- **Which shifts count for a walk-in who joined the roster after the session?** Rule 1 has no roster to go by, so it's the first one that lists them. That way, someone who got `not_on_roster` can be added and then entered.
 
 ## Rules that must always hold
 These are within one campaign.
 
 1. I count as covered only if I have a place in a session that's during my shift, at the site where I'm working, in a language that I understand, and over by my deadline. My shift and site are as the roster had them until the session was over.
-2. My place is a real one: the room has a seat for me, and the room and the presenter are available and not booked twice.
+2. My place is a real one: the room has a seat for me, and the room and the presenter are available and not booked twice. A walk-in needs no seat.
 3. Nobody else's switch leaves me without a place, takes my only option, whether or not its session has been planned yet, or moves a place that I've confirmed.
-4. Briefings never take my department below its minimum staffing, or take more of us at once than its limit.
+4. Briefings never take my department below its minimum staffing, or take more of us at once than its limit. Walk-ins aren't held to this, since they've already been.
 5. Everyone who isn't covered is on the team's list, with a reason that's true.
 6. Only the team and I can see or choose my place.
-7. I'm never put into a session that has closed or is over, and no plan or anyone else's switch takes me out of one. The one way in is that a sheet is recorded, and I'm marked present in a session where I had a place when it ended.
+7. I'm never put into a session that has closed or is over, and no plan or anyone else's switch takes me out of one. The only ways in are that a sheet is recorded, and I'm marked present in a session where I had a place when it ended, or where I'm a walk-in.
 8. A change of roster takes my place away, or moves one that's confirmed or closed, only if that place no longer holds.
 9. Once my session is over, no change to shifts, departments, rooms or presenters makes me unreached. A change of roster takes my place only if I leave, no longer have its language, or get a deadline before its end.
-10. I never get a reply that was meant for someone who had my id before me, or who has it after me. Nor do I inherit their marks, or their line on a sheet.
+10. I never get a reply that was meant for someone who had my id before me, or who has it after me. Nor do I inherit their marks, their past shifts, or their line on a sheet.
 11. A session that I'm marked as having missed never counts as my cover.
 12. While I'm briefed, no plan, switch or free seat books me into another session.
-13. Recording a sheet unseats nobody who isn't on it, and moves no confirmed or closed place of theirs.
-14. A session's sheet has those who had a place in it when it ended, for as long as they're on the roster. Only the team's recording of that sheet changes their marks.
-15. Once a sheet that I'm on has been recorded, my place is in the earliest session where I'm marked present that suits my languages and deadline. If there's none, I keep any place that I have in another session.
+13. Recording a sheet unseats nobody who is on neither the old sheet nor the new one, and moves no confirmed or closed place of theirs.
+14. A session's sheet has those who had a place in it when it ended, and the walk-ins that its last recording named, for as long as they're on the roster. Nobody is both. Only the team's recording of that sheet changes its marks or its walk-ins.
+15. Once a sheet has been recorded that I'm on, or that I'm taken off, my place is in the earliest session where I'm marked present that can cover me by rule 1. If there's none, I keep any place that I have in another session.
+16. Entering me as a walk-in, or taking that back, never marks me as having missed a session.
 
 ## Other rules
 - A session lies within one shift, and within one of its room's and one of its presenter's available spans. Spans that touch aren't joined.
@@ -28,8 +30,10 @@ These are within one campaign.
 - A session gets the smallest free room that seats its people, and the free presenter with the fewest languages.
 - Seats go first to those with the fewest other options, and then to the earliest deadline.
 - Of the moves that would make room for a switch, the first that leaves everyone who is `not_planned` a time is made. Nobody is moved just to keep such a time free.
-- Switching confirms the new place, and a confirmation can't be undone. Only a change of roster, a switch by or for its holder, or the recording of a sheet that they're on can then move it.
+- Switching confirms the new place, and a confirmation can't be undone. Only a change of roster, a switch by or for its holder, or the recording of a sheet that they're on, join or leave can then move it.
 - A place that a recording leaves where it is stays confirmed, if it was.
+- Of two sessions that start together, the one with the lower id counts as the earlier for someone who's marked present in both.
+- A walk-in stays on the sheet of a session that they were booked for, if it ended before they were entered.
 - A briefed person's switch to a session that doesn't exist gets 404, like anyone's.
 - If several ids that are sent as present aren't on the sheet, the refusal names the first. A text that couldn't be an id gets 400.
 - A change of roster drops the sessions and places that no longer hold, and seats those people elsewhere if it can. Where too few places are left, those in closed sessions are kept first, and then those that are confirmed. Between equals, someone who has just changed department gives way, and else the one whose session is later.

@@ -143,6 +143,8 @@ The service looks at every time that they could come, and gives the reason for t
 - A roster is accepted even if a department is below its minimum with nobody at a briefing. Nobody
   leaves that department at those times.
 - Until its sheet is recorded, a place in a past session counts as covered.
+- A mark of present that a mistake in the roster kept from counting doesn't count again by itself
+  when that's put right. It does only once a sheet that its holder is on is sent again.
 - No mail is sent. A provisional place can move until its session closes, and the team isn't told
   when a switch moves one, so employees should confirm theirs.
 - No reply to an employee names anyone else. But in a small department, an obstacle may hint at when
