@@ -5,6 +5,7 @@ import server/http { Request, Response }
 import server/verbs { Verbs }
 import ./access { Team }
 import ./board { Board }
+import ./past_shifts
 import ./planner
 import ./roster { Employee, Id, Roster }
 import ./schedule { Schedule }
@@ -69,6 +70,12 @@ fn replace_roster(
 ) -> Response {
   previous = state.rosters.get(campaign)
   state.rosters.put(campaign, roster)
+  if previous is some(earlier) {
+    past = state.past(campaign)
+    kept = past_shifts.after_reload(past.value, earlier.value, roster.value, now)
+    if kept != past.value { state.pasts.put(campaign, Frozen.of(kept)) }
+  }
+
   for key in state.keys.all().under(campaign).keys() {
     if not roster.employees.has(key.1) { state.keys.remove(key) }
   }

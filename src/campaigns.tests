@@ -4,6 +4,7 @@ import server/saved_state
 import ./attendance
 import ./attendance_model { after_recording, marked_in, sheet_of }
 import ./model { World, new_session }
+import ./past_shifts { PastShifts }
 import ./random_rosters {
   Part, change_at_random, day_length, half_hour, random_hire, random_roster, roomy_roster,
 }
@@ -20,13 +21,22 @@ fn World.state(self) -> State {
   var state = State {}
   state.rosters.put("fall", Frozen.of(@roster))
   state.schedules.put("fall", Frozen.of(@schedule))
+  state.pasts.put("fall", Frozen.of(@past))
   state
 }
 
 // The rules on saves have to accept whatever the service does, or a fair request would get 500.
-fn World.save(edit self, roster: Roster, schedule: Schedule, by_employee: Str? = none) {
-  var after = World { ..self, roster, schedule }
+fn World.save(
+  edit self,
+  roster: Roster,
+  schedule: Schedule,
+  by_employee: Str? = none,
+  past: PastShifts? = none,
+) {
+  var after = World { ..self, roster, schedule, past: past else @past }
   after.marks.retain(((_, id), _) => roster.employees.has(id))
+  after.at_work.retain(((_, id), _) => roster.employees.has(id))
+  after.note_who_was_at_work()
   var tx = if by_employee is some(id) {
     saved_state.fake_tx(access.caller_id("fall", id, "1"), @now)
   } else {
@@ -168,7 +178,11 @@ fn World.load(edit self, roster: Roster, changed: Part) {
   }
 
   before = copy self
-  @save(roster, after.value)
+  @save(roster, after.value, past: state.past("fall").value)
+  for (session, id), was_at_work in @at_work {
+    expect past_shifts.was_at_work(@past, roster, id, @schedule.sessions[session]) == was_at_work
+  }
+
   reload_model.expect_untouched_places_stay(changed, before, self)
   reload_model.expect_past_places_stay(before, self)
   reload_model.expect_no_needless_loss(before, self)

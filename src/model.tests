@@ -1,17 +1,21 @@
 // A slow model of what's possible, for tests. It tries every possibility, and only asks the proved
 // audit what's allowed, so it shares nothing with the board or the planner.
 import ./audit
+import ./past_shifts { PastShifts }
 import ./random_rosters { day_length, half_hour }
 import ./roster { Id, Roster }
 import ./schedule { Mark, Place, Schedule, Session }
 import ./span { Span }
 
-// `marks` has the model's own sheets, by session and employee. It never reads the schedule's.
+// `marks` has the model's own sheets, by session and employee, and `at_work` has who was on shift
+// for each finished session. It never reads the schedule's sheets, or `past`.
 pub data World {
   roster: Roster,
   schedule: Schedule,
   now: Moment,
+  past: PastShifts = Map(),
   marks: Map<(Int, Id), Mark> = Map(),
+  at_work: Map<(Int, Id), Bool> = Map(),
 }
 
 // Each sheet is written out at the moment when its session ends.
@@ -23,6 +27,19 @@ pub fn World.wait_until(edit self, later: Moment) {
   }
 
   @now = later
+  @note_who_was_at_work()
+}
+
+// This is settled once, as soon as a session is over and a person is on the roster.
+pub fn World.note_who_was_at_work(edit self) {
+  for session_id, session in @schedule.sessions {
+    if session.span.end > @now { continue }
+    for id in @roster.employees.keys() {
+      if @at_work.has((session_id, id)) { continue }
+      @at_work[(session_id, id)] = @department_during(id, session.span) is some(department)
+        and @roster.departments[department].site == session.site
+    }
+  }
 }
 
 pub fn World.is_briefed(self, id: Id) -> Bool {

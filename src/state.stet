@@ -6,6 +6,7 @@ import ./access
 import ./audit
 import ./board { Board }
 import ./continuity { Change }
+import ./past_shifts { PastShifts }
 import ./roster { Roster }
 import ./schedule { Schedule }
 
@@ -27,6 +28,7 @@ pub type State {
   pub rosters: store.Table<Text, Frozen<Roster>> = store.Table(),
   pub schedules: store.Table<Text, Frozen<Schedule>> = store.Table(),
   pub keys: store.Table<(Text, Text), Key, store.InMemory, KeyIndexes> = store.Table(),
+  pub pasts: store.Table<Text, Frozen<PastShifts>> = store.Table(),
 }
 
 pub State is store.Tables
@@ -41,6 +43,11 @@ pub fn State.schedule(self, campaign: Str) -> Frozen<Schedule> {
   @schedules.get(campaign) else Frozen.of(Schedule {})
 }
 
+// A campaign has none until a roster changes a shift that has begun.
+pub fn State.past(self, campaign: Str) -> Frozen<PastShifts> {
+  @pasts.get(campaign) else Frozen.of(Map())
+}
+
 pub fn State.board(self, campaign: Str, now: Moment) -> Board {
   Board.open(@roster(campaign), @schedule(campaign).value, now)
 }
@@ -51,9 +58,10 @@ pub fn State.save(edit self, campaign: Str, board: Board) {
 
 pub fn State.remove_campaign(edit self, campaign: Str) {
   // A new table won't compile until it's listed here.
-  State { rosters: _, schedules: _, keys: _ } = self
+  State { rosters: _, schedules: _, keys: _, pasts: _ } = self
   @rosters.remove(campaign)
   @schedules.remove(campaign)
+  @pasts.remove(campaign)
   _ = @keys.remove_range(:under(campaign))
 }
 
@@ -77,7 +85,7 @@ pub State is saved_state.Stored {
 
   fn rules(before: State, after: State, edit tx: Tx) {
     // A new table won't compile until it's listed here.
-    State { rosters, schedules, keys } = after
+    State { rosters, schedules, keys, pasts } = after
 
     (reloaded, rescheduled) =
       (changed(before.rosters, rosters), changed(before.schedules, schedules))
@@ -100,6 +108,18 @@ pub State is saved_state.Stored {
         and reloaded.all(
           campaign => keys.all().under(campaign).keys().all(holder => after.is_on_roster(holder))
         ),
+    )
+
+    tx.guard_rule(
+      "past shifts change only with their roster",
+      reloaded.has_all(changed(before.pasts, pasts)),
+    )
+
+    tx.guard_rule(
+      "a leaver's past shifts go with them",
+      reloaded.all(
+        campaign => after.past(campaign).all((id, _) => after.is_on_roster((campaign, id)))
+      ),
     )
 
     for campaign in reloaded.union(rescheduled) {

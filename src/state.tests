@@ -1,4 +1,5 @@
 // These tests break each rule in `State.rules` on purpose, which no route does.
+import ./past_shifts { Version }
 import ./roster { Id, Room }
 import ./samples { clinic, hour, hours, schedule_of, session_at, shift, worker }
 import ./schedule { Mark, Place, Session, Sheet }
@@ -292,6 +293,21 @@ test "a key can't be for a stranger, or outlast its holder's time on the roster"
   var roster = trio()
   roster.employees.swap_remove("cy")
   expect drops(roster, ["cy"]) == refused
+}
+
+fn keep_past_of(edit state: State, id: Id) {
+  state.pasts.put("fall", Frozen.of(Map.of_pairs([(id, [Version { until: hour(0), stints: [] }])])))
+}
+
+test "past shifts are kept only by a change of roster, and only for those who are on it" {
+  expect broken_rule(team(), state => keep_past_of(edit state, "ann"))
+    == "past shifts change only with their roster"
+  for (id, verdict) in [("ann", ""), ("zed", "a leaver's past shifts go with them")] {
+    expect broken_rule(team(), state => {
+      state.rosters.put("fall", Frozen.of(with_hire()))
+      keep_past_of(edit state, id)
+    }) == verdict
+  }
 }
 
 const sheet_changed = "a sheet keeps its people and their marks"

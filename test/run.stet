@@ -222,6 +222,19 @@ fn check_late_hires(team: web.Client, url: Url, first_day: Moment) {
   }
 }
 
+// Every shift is over, and the next roster has none of them, so they all have to be kept.
+fn check_past_shifts(team: web.Client, first_day: Moment) {
+  _ = team.request("/campaigns/fall", web.Request { method: "DELETE" })
+  for day in [first_day - 24h * (days + 3), first_day] {
+    put(team, "/campaigns/fall", json.encode(largest_roster(day)))
+  }
+
+  _ = team.request("/campaigns/fall/employees/e0", web.Request { method: "DELETE" })
+  if team.post_json<Counts>("/campaigns/fall/plan", "\{}").covered != 9_999 {
+    panic("the plan left people out")
+  }
+}
+
 fn main() {
   url = settings.url("URL") else panic("URL isn't set")
   var server = start()
@@ -252,6 +265,7 @@ fn main() {
 
   for shortage in Shortage.all { check_crowded(team, url, crowded(first_day, shortage)) }
   check_late_hires(team, url, first_day)
+  check_past_shifts(team, first_day)
 
   if exec.stop(server, :term, 10s) is not :exited(0) { panic("the server didn't stop cleanly") }
 }
