@@ -21,7 +21,7 @@ pub fn add_routes(edit router: http.Router<Text>) {
   })
 }
 
-data Line { employee: Id, name: Text, attendance: Mark? }
+data Line { employee: Id, name: Text, attendance: Mark?, walk_in: Bool }
 Line is Json { writes_null = true }
 data SheetView is Json { people: List<Line> }
 
@@ -33,21 +33,28 @@ fn show(_: Team, request: Request, campaign: Id, session: Int) -> Response {
     people = marks.keys().sorted().map(employee => Line {
       employee,
       name: roster.employees[employee].name,
-      attendance: if marks[employee] is :unrecorded { none } else { marks[employee] },
+      attendance: attendance(marks[employee]),
+      walk_in: marks[employee] is :walked_in,
     })
 
     http.json_of(200, SheetView { people })
   })
 }
 
-data SignedSheet is Json { present: List<Id> }
+table attendance(mark: Mark) -> Mark? {
+  :unrecorded            => none
+  :present or :walked_in => Mark.present
+  :absent                => Mark.absent
+}
+
+data SignedSheet is Json { present: List<Id>, walk_ins: List<Id> = [] }
 
 fn record(team: Team, request: Request, campaign: Id, session: Int, sent: SignedSheet) -> Response {
-  present = Set.of(sent.present)
+  (present, walk_ins) = (Set.of(sent.present), Set.of(sent.walk_ins))
   database.write(
     request,
     team,
-    (state, tx) => record_and_rebook(edit state, campaign, session, present, tx.now),
+    (state, tx) => record_and_rebook(edit state, campaign, session, present, walk_ins, tx.now),
   )
 }
 
@@ -56,16 +63,22 @@ pub fn record_and_rebook(
   campaign: Str,
   session: Int,
   present: Set<Id>,
+  walk_ins: Set<Id>,
   now: Moment,
 ) -> Response {
   roster = state.roster(campaign)
   var schedule = state.schedule(campaign).into_owned()
   sheet = find_sheet(schedule, session, now)
   for id in present {
-    if not sheet.marks.has(id) { fail not_booked(id) }
+    if not sheet.marks.has(id) and not walk_ins.has(id) { fail not_booked(id) }
   }
 
-  sheets.record(edit schedule, roster.value, session, present, now)
+  for id in walk_ins {
+    if not roster.employees.has(id) { fail not_on_roster(id) }
+  }
+
+  past = state.past(campaign)
+  sheets.record(edit schedule, roster.value, past.value, session, present.union(walk_ins), now)
   var board = Board.open(roster, schedule, now)
   seating.fill(edit board)
   campaigns.save_and_report(edit state, campaign, board)
@@ -75,6 +88,11 @@ pub fn record_and_rebook(
 fn not_booked(id: Id) -> error.Error {
   refusal = error.conflict("isn't on that session's sheet", code: "not_booked")
   error.with_field(refusal, "present.{id}")
+}
+
+fn not_on_roster(id: Id) -> error.Error {
+  refusal = error.conflict("isn't on the roster", code: "not_on_roster")
+  error.with_field(refusal, "walk_ins.{id}")
 }
 
 // Fails with 404 if there's no such session, and with 409 if it isn't over.

@@ -2,10 +2,11 @@
 // builds schedules, so a mistake there is refused here.
 //
 // A session that's over can't be undone, so its room, presenter and staffing aren't checked again,
-// nor its people's shifts. The checks in continuity.stet keep anyone from being added to it
-// who had no place in it when it ended.
+// nor the shifts of those who had a place in it. The checks in continuity.stet keep anyone else
+// from being added to it, except as a walk-in.
 part vacancies
 
+import ./past_shifts { PastShifts }
 import ./roster { Employee, Id, Roster, Shift }
 import ./schedule { Place, Schedule, Session }
 import ./span { Span }
@@ -63,6 +64,33 @@ pub fn no_place_was_missed(schedule: Schedule) -> Bool {
   every id, place in schedule.places {
     not (schedule.sheets.get(place.session) is some(sheet) and sheet.marks.get(id) is some(:absent))
   }
+}
+
+// A walk-in has a place in their session only if it was during their shift, at that shift's site.
+pub fn walk_ins_were_at_work(roster: Roster, past: PastShifts, schedule: Schedule) -> Bool {
+  every id, place in schedule.places {
+    not (schedule.sheets.get(place.session) is some(sheet)
+        and sheet.marks.get(id) is some(:walked_in))
+      or (schedule.sessions.get(place.session) is some(session)
+        and was_on_shift(roster, past, id, session))
+  }
+}
+
+// By the roster that was in force when the session ended, or else the first to list this person.
+pub fn was_on_shift(roster: Roster, past: PastShifts, id: Id, session: Session) -> Bool {
+  if past.get(id) is some(versions) {
+    for version in versions {
+      if version.until < session.span.end { continue }
+      return version.stints.any(stint => {
+        stint.site == session.site and stint.span.contains(session.span)
+      })
+    }
+  }
+
+  roster.employees.get(id) is some(employee) and employee.shifts.any(shift => {
+    shift.span().contains(session.span)
+      and roster.departments.get(shift.department)?.site == session.site
+  })
 }
 
 // No sheet has lost its session, as one could while the clock is set back.

@@ -187,14 +187,14 @@ pub fn Board.is_briefed(self, person: Int) -> Bool {
 
   @seats[person] is some(seat)
     and @sheets.get(seat.option.session) is some(sheet)
-    and sheet.marks.get(@roster.employees.key_at(person)) is some(:present)
+    and sheet.marks.get(@roster.employees.key_at(person)) is some(:present | :walked_in)
 }
 
 pub spec fn Board.has_briefed(self, person: Int) -> Bool {
   if not (0 <= person < @seats.size and person < @roster.employees.size) { return false }
   seat = @seats[person] else return false
   sheet = @sheets.get(seat.option.session) else return false
-  sheet.marks.get(@roster.employees.key_at(person)) == Mark.present
+  sheet.marks.get(@roster.employees.key_at(person)) is some(:present | :walked_in)
 }
 
 pub fn Board.is_open(self, session: Int) -> Bool { @sittings[session].session.span.start >= @opens }

@@ -340,7 +340,7 @@ fn World.record(edit self, edit rng: Rng) -> List<Text> {
   people = sheet_of(self, session)
   present = people.filter(_ => rng.below(2) == 0)
   var state = @state()
-  _ = attendance.record_and_rebook(edit state, "fall", session, Set.of(present), @now)
+  _ = attendance.record_and_rebook(edit state, "fall", session, Set.of(present), Set(), @now)
 
   // Free seats are filled as they would be if the same roster were loaded again.
   (before, expected) = (copy self, after_recording(self, session, present))
@@ -374,7 +374,7 @@ fn outcome(before: World, after: World, id: Str) -> Text {
 
 fn World.check_attendance(self) {
   @check_sheets()
-  (board, missed) = (@board(), sheets.sessions_marked(@schedule, :absent))
+  (board, missed) = (@board(), sheets.sessions_marked(@schedule, [:absent]))
   for person, id in @roster.employees.keys() {
     absences = marked_in(self, id, :absent)
     expect (missed.get(id) else []) == absences and board.is_briefed(person) == @is_briefed(id)

@@ -3,12 +3,14 @@
 part sheet_checks
 
 import ./audit
+import ./past_shifts { PastShifts }
 import ./roster { Id, Roster }
 import ./schedule { Mark, Place, Schedule }
 
-// One save of a campaign. `roster` is the one that's in force after it.
+// One save of a campaign. `roster` and `past` are those that are in force after it.
 pub data Change {
   roster: Frozen<Roster>,
+  past: Frozen<PastShifts>,
   before: Frozen<Schedule>,
   after: Frozen<Schedule>,
   now: Moment,

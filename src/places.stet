@@ -84,7 +84,7 @@ fn show(state: State, campaign: Str, employee: Id, now: Moment) -> Response {
 
   details = board.employee(person)
   place = place_view(board, person)
-  missed = sheets.sessions_marked(state.schedule(campaign).value, :absent)
+  missed = sheets.sessions_marked(state.schedule(campaign).value, [:absent])
   http.json_of(200, Overview {
     employee,
     name: details.name,

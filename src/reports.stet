@@ -40,7 +40,7 @@ fn list_unreached(_: Team, request: Request, campaign: Id) -> Response {
   now = Clock.now()
   database.read(request, state => {
     (board, schedule) = (state.board(campaign, now), state.schedule(campaign))
-    missed = sheets.sessions_marked(schedule.value, :absent)
+    missed = sheets.sessions_marked(schedule.value, [:absent])
     var employees = List<Unreached>(), counts = Map<Text, Int>()
     for reasons.Finding { person, reason, closest } in reasons.explain(board) {
       (employee, details) = (board.roster.employees.key_at(person), board.employee(person))

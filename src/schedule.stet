@@ -13,11 +13,13 @@ pub fn Session.counts_for(self, employee: Employee) -> Bool {
 // A place is provisional until it's confirmed. The service may move a provisional one.
 pub data Place { session: Int, is_confirmed: Bool = false }
 
-pub type Mark = unrecorded | present | absent
+// A walk-in was present without having had a place, so they can't be unrecorded or absent.
+pub type Mark = unrecorded | present | absent | walked_in
 pub Mark is Json
 
-// Those who had a place in a session when it ended. `times_recorded` tells the checks on a save
-// which sheet it records, since sending the same marks again can still bring a place back.
+// Those who had a place in a session when it ended, and its walk-ins. `times_recorded` tells the
+// checks on a save which sheet it records, since sending the same marks again can still bring a
+// place back.
 pub data Sheet { marks: Map<Id, Mark> = Map(), times_recorded: Int = 0 }
 
 pub data Schedule {

@@ -25,23 +25,32 @@ fn Change.mark(self, schedule: Schedule, session_id: Int, id: Id) -> Mark? {
   if is_still_in_it { Mark.unrecorded } else { none }
 }
 
+// On the old sheet or the new one.
 fn Change.is_on_recorded_sheet(self, id: Id) -> Bool {
-  @recorded is some(session) and @mark(@before.value, session, id) is not none
+  @recorded is some(session)
+    and (@mark(@before.value, session, id) is not none
+      or @mark(@after.value, session, id) is not none)
 }
 
 fn Change.is_briefed(self, schedule: Schedule, id: Id) -> Bool {
-  schedule.places.get(id) is some(place) and @mark(schedule, place.session, id) is some(:present)
+  schedule.places.get(id) is some(place)
+    and @mark(schedule, place.session, id) is some(:present | :walked_in)
 }
 
 fn Change.keeps_line(self, session: Int, id: Id) -> Bool {
   (earlier, saved) = (@mark(@before.value, session, id), @mark(@after.value, session, id))
   if not @roster.employees.has(id) { return saved is none }
-  if @recorded == session and earlier is not none { return saved is some(:present | :absent) }
-  saved == earlier
+  if @recorded != session { return saved == earlier }
+  had_a_place = earlier is some(:unrecorded | :present | :absent)
+  if had_a_place {
+    saved is some(:present | :absent)
+  } else {
+    saved is none or saved is some(:walked_in)
+  }
 }
 
-// Nobody is added to a sheet, and nobody is taken off one unless they leave the roster. Marks
-// change only on the sheet that's recorded, where everyone gets one.
+// Whoever leaves the roster leaves every sheet. Otherwise only the sheet that's recorded changes:
+// those who had a place are each marked present or absent, and anyone else on it is a walk-in.
 pub fn Change.keeps_the_sheets(self) -> Bool {
   claim result == every session: Int, id: Id { @keeps_line(session, id) }
 
@@ -103,11 +112,12 @@ pub fn Change.records_a_finished_session(self) -> Bool {
 }
 
 // A recording changes no place but a provisional one in an open session, unless its holder is on
-// the sheet, and either missed that very session or is now briefed in another.
+// the sheet, and either didn't come to that very session or is now briefed in another.
 pub fn Change.takes_only_the_places_it_should(self) -> Bool {
   every id, place in @before.places {
     @is_kept(id, place)
-      or (@recorded == place.session and @mark(@after.value, place.session, id) is some(:absent))
+      or (@recorded == place.session
+        and @mark(@after.value, place.session, id) is none | some(:absent))
       or (@is_on_recorded_sheet(id)
         and @is_briefed(@after.value, id)
         and @after.places.get(id)?.session != place.session)
@@ -133,12 +143,19 @@ pub proof fn a_recording_disturbs_nobody_else(change: Change, session: Int, me: 
 pub fn Change.places_those_who_came(self) -> Bool {
   every session_id, sheet in @after.sheets {
     every id, mark in sheet.marks {
-      mark is not :present
-        or not @is_on_recorded_sheet(id)
+      not @is_on_recorded_sheet(id)
+        or not @came_on_shift(id, session_id, mark)
         or not @could_count(id, session_id)
         or @is_briefed_by(id, session_id)
     }
   }
+}
+
+fn Change.came_on_shift(self, id: Id, session_id: Int, mark: Mark) -> Bool {
+  mark is :present
+    or (mark is :walked_in
+      and @before.sessions.get(session_id) is some(session)
+      and audit.was_on_shift(@roster.value, @past.value, id, session))
 }
 
 fn Change.is_briefed_by(self, id: Id, session_id: Int) -> Bool {

@@ -125,12 +125,13 @@ pub State is saved_state.Stored {
     for campaign in reloaded.union(rescheduled) {
       roster = rosters.get(campaign) else Frozen.of(Roster.empty())
       schedule = after.schedule(campaign)
-      audit_campaign(roster.value, schedule.value, edit tx)
+      past = after.past(campaign)
+      audit_campaign(roster.value, past.value, schedule.value, edit tx)
       if not rosters.has(campaign) and not schedules.has(campaign) { continue }  // It was deleted.
 
       earlier = before.schedule(campaign)
       recorded = continuity.find_recorded(earlier.value, schedule.value)
-      change = Change { roster, before: earlier, after: schedule, now: tx.now, recorded }
+      change = Change { roster, past, before: earlier, after: schedule, now: tx.now, recorded }
       check_any_change(change, edit tx)
       if reloaded.has(campaign) {
         check_new_roster(change, edit tx)
@@ -160,13 +161,17 @@ fn changed<V: Copy + Owned + Equal>(
   campaigns
 }
 
-fn audit_campaign(roster: Roster, schedule: Schedule, edit tx: Tx) {
+fn audit_campaign(roster: Roster, past: PastShifts, schedule: Schedule, edit tx: Tx) {
   tx.guard_rule("every place suits its holder", audit.places_suit(roster, schedule, tx.now))
   tx.guard_rule("every session is real", audit.sessions_are_real(roster, schedule, tx.now))
   tx.guard_rule("no sessions clash", audit.nothing_clashes(roster, schedule, tx.now))
   tx.guard_rule("departments stay staffed", audit.departments_are_staffed(roster, schedule, tx.now))
   tx.guard_rule("every sheet has its session", audit.sheets_have_sessions(schedule))
   tx.guard_rule("a missed session is nobody's cover", audit.no_place_was_missed(schedule))
+  tx.guard_rule(
+    "a walk-in's cover is during their shift",
+    audit.walk_ins_were_at_work(roster, past, schedule),
+  )
 }
 
 fn check_any_change(change: Change, edit tx: Tx) {
