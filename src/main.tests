@@ -1225,3 +1225,85 @@ test "a walk-in is briefed though later rosters leave out their shift" with scen
     expect_di_walked_in()
   })
 }
+
+test "a session that nobody had a place in can have walk-ins, whatever the department's limits"
+    with scenarios {
+  with_full_sessions(now: hour(8), scene: roster => {
+    var strict = copy roster
+    strict.departments["ward"].minimum_staff = 4
+    expect load(strict).int_at("covered") == 0
+    wait_until(hour(10))
+    expect sheet(1) == ""
+    expect effect(record_with(1, [], ["di", "al"]))
+      == "2 covered, placed [al,di], moved [], lost []"
+    expect sheet(1) == "al present walk-in, di present walk-in"
+    expect load(strict).int_at("covered") == 2 and unreached().int_at("briefed") == 2
+
+    expect effect(record_with(1, [], ["ann"])) == "1 covered, placed [ann], moved [], lost [al,di]"
+    expect sheet(1) == "ann present walk-in" and unreached().json_at("sheets_due") == "[]"
+  })
+}
+
+test "a walk-in stays on the sheet of their own session, which decides whether they missed it"
+    with scenarios {
+  with_full_sessions(now: hour(12), scene: _ => {
+    _ = record_with(1, ["al", "ann"], ["di"])
+    expect sheet(2) == "bo null, di null" and missed("di") == "[]" and is_briefed("di")
+    expect record(1, ["al", "ann"]).json_at("lost_place") == `["di"]`
+    expect sheet(2) == "bo null, di null" and missed("di") == "[]"
+
+    // If she came to both, taking back the first leaves her briefed in the second.
+    _ = record(2, ["bo", "di"])
+    expect record_with(1, ["al", "ann"], ["di"]).json_at("moved") == `["di"]`
+    expect record(1, ["al", "ann"]).json_at("moved") == `["di"]`
+    expect held_by("di") == Place { session: 2 } and is_briefed("di")
+  })
+}
+
+test "someone who's added to the roster can be a walk-in, and inherits nothing from a leaver"
+    with scenarios {
+  with_full_sessions(roster => {
+    _ = record_with(1, ["al", "ann"], ["di"])
+    _ = hire("di", roster.employees["bo"])
+    for id in ["ann", "di"] { _ = team().delete("/campaigns/fall/employees/{id}") }
+    expect sheet(1) == "al present"
+    expect is_refused(record_with(1, ["al"], ["di"]), "not_on_roster")
+
+    _ = hire("ann", roster.employees["ann"])
+    _ = hire("di", roster.employees["bo"])
+    expect is_refused(record(1, ["al", "di"]), "not_booked")
+    _ = record_with(1, ["al"], ["ann", "di"])
+    expect sheet(1) == "al present, ann present walk-in, di present walk-in"
+    expect is_briefed("ann") and not is_briefed("di")
+  })
+}
+
+test "two sheets and a switch at once leave a walk-in in the earlier session" with scenarios {
+  with_full_sessions(now: hour(12), scene: roster => {
+    _ = hire("cy", worker(14, 15))
+    _ = plan()
+    _ = hire("di", Employee { ..roster.employees["di"], shifts: [shift(14, 15)] })
+    di = signed_in("di")
+    replies = simulate(only: [], () => tasks.map_index(3, i => match i {
+      0 => record_with(1, ["al"], ["di"])
+      1 => record_with(2, ["bo", "di"], ["ann"])
+      else => di.put("/me/place", choice(3))
+    }))
+
+    expect replies[0].status() == 200 and replies[1].status() == 200
+    expect replies[2].status() == 200 or is_refused(replies[2], "already_briefed")
+    expect held_by("di") == Place { session: 1 } and missed("di") == "[]"
+    expect held_by("ann") == Place { session: 2 } and missed("ann") == "[1]"
+  })
+}
+
+test "whatever fails, a walk-in's line and place are saved together" with scenarios {
+  with_full_sessions(_ => {
+    reply = simulate(() => record_with(1, ["al", "ann"], ["di"]))
+    if reply.end is :status(200) or sheet(1) != "al null, ann null" {
+      expect_di_walked_in()
+    } else {
+      expect held_by("di") == Place { session: 2 }
+    }
+  })
+}

@@ -1,5 +1,5 @@
 // These tests break each rule in `State.rules` on purpose, which no route does.
-import ./past_shifts { Version }
+import ./past_shifts { Stint, Version }
 import ./roster { Id, Room }
 import ./samples { clinic, hour, hours, schedule_of, session_at, shift, worker }
 import ./schedule { Mark, Place, Session, Sheet }
@@ -450,4 +450,73 @@ test "a briefed person isn't moved to make room, even if the clock is set back" 
   saved.places["cy"].is_confirmed = false
   expect edits_from(saved, team(hour(0)), schedule => schedule.places["cy"].session = 2)
     == booked_again
+}
+
+// Bo is entered as a walk-in, and gives up his place in session 2.
+fn walk_in(edit schedule: Schedule) {
+  schedule.sheets[1].marks["bo"] = :walked_in
+  schedule.places["bo"] = Place { session: 1 }
+}
+
+fn with_walk_in() -> Schedule {
+  var schedule = rebooked()
+  walk_in(edit schedule)
+  schedule
+}
+
+test "a recording can add a walk-in, who has to be on the roster and to have had no place there" {
+  expect records(schedule => walk_in(edit schedule)) == ""
+  expect records(schedule => schedule.sheets[1].marks[each("cy", "zed")] = :walked_in)
+    == sheet_changed
+  expect records(schedule => schedule.sheets[1].marks["bo"] = :walked_in)
+    == "those who came have their earliest session"
+  expect records(schedule => schedule.places["bo"].session = 1) == "nobody joins a closed session"
+}
+
+test "only a recording of their sheet adds or removes a walk-in" {
+  expect edits_from(rebooked(), team(hour(10)), schedule => walk_in(edit schedule))
+    == "nobody joins a closed session"
+  expect edits_from(
+    rebooked(),
+    team(hour(10)),
+    schedule => schedule.sheets[1].marks["bo"] = :walked_in,
+  ) == sheet_changed
+  expect edits_from(
+    with_walk_in(),
+    team(hour(10)),
+    schedule => _ = schedule.sheets[1].marks.swap_remove("bo"),
+  ) == sheet_changed
+}
+
+test "a walk-in who's taken back is off the sheet, and neither absent nor still in the session" {
+  for (mark, verdict) in [(none, ""), (some(Mark.absent), sheet_changed)] {
+    expect edits_from(with_walk_in(), team(hour(10)), schedule => {
+      record_first(edit schedule, ["cy"])
+      if mark is some(given) { schedule.sheets[1].marks["bo"] = given }
+      schedule.places.swap_remove("bo")
+    }) == verdict
+  }
+
+  expect edits_from(with_walk_in(), team(hour(10)), schedule => {
+    record_first(edit schedule, ["cy"])
+    schedule.places["bo"] = Place { session: 1 }
+  }) == sheet_changed
+}
+
+test "a walk-in's place goes by the shift that they had at the time" {
+  var roster = trio()
+  roster.employees["bo"] = worker(10, 16)
+  refused = "a walk-in's cover is during their shift"
+  for (site, span, until, verdict) in [
+    ("north", hours(9, 10), 10, ""),
+    ("north", hours(9, 10), 9, refused),
+    ("north", hours(10, 16), 10, refused),
+    ("south", hours(9, 10), 10, refused),
+  ] {
+    version = Version { until: hour(until), stints: [Stint { site, span }] }
+    expect broken_rule(team(hour(10)), state => {
+      state.rosters.put("fall", Frozen.of(roster))
+      state.pasts.put("fall", Frozen.of(Map.of_pairs([("bo", [version])])))
+    }, with_walk_in()) == verdict
+  }
 }
