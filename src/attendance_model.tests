@@ -11,17 +11,32 @@ pub fn sheet_of(world: World, session: Int) -> List<Id> {
 pub fn marked_in(world: World, id: Id, mark: Mark) -> List<Int> {
   world.schedule.sessions.keys()
     .filter(session => world.marks.get((session, id)) == mark)
-    .sorted_by(session => (world.schedule.sessions[session].span.end, session))
+    .sorted_by(session => (world.schedule.sessions[session].span.start, session))
 }
 
 // The marks and places before any free seat is filled.
-pub fn after_recording(take world: World, session: Int, present: [Id]) -> World {
-  for id in sheet_of(world, session) {
-    world.marks[(session, id)] = if present.has(id) { :present } else { :absent }
+pub fn after_recording(take world: World, session: Int, present: [Id], walk_ins: [Id]) -> World {
+  for id in world.roster.employees.keys() {
+    line = (session, id)
+    is_named = present.has(id) or walk_ins.has(id)
+    if world.marks.has(line) and not world.walk_ins.has(line) {
+      world.marks[line] = if is_named { :present } else { :absent }
+    } else if is_named {
+      world.marks[line] = :present
+      world.walk_ins.add(line)
+    } else if world.walk_ins.has(line) {
+      world.marks.swap_remove(line)
+      world.walk_ins.swap_remove(line)
+    } else {
+      continue
+    }
+
     employee = world.roster.employees[id]
     suitable = marked_in(world, id, :present).filter(each => {
       attended = world.schedule.sessions[each]
-      employee.languages.has(attended.language) and employee.deadline >= attended.span.end
+      employee.languages.has(attended.language)
+        and employee.deadline >= attended.span.end
+        and world.at_work[(each, id)]
     })
 
     held = world.schedule.places.get(id)?.session

@@ -35,6 +35,7 @@ fn World.save(
 ) {
   var after = World { ..self, roster, schedule, past: past else @past }
   after.marks.retain(((_, id), _) => roster.employees.has(id))
+  after.walk_ins.retain(((_, id)) => roster.employees.has(id))
   after.at_work.retain(((_, id), _) => roster.employees.has(id))
   after.note_who_was_at_work()
   var tx = if by_employee is some(id) {
@@ -55,7 +56,9 @@ fn World.check_sheets(self) {
     for id, mark in sheet.marks { marks[(session, id)] = mark }
   }
 
-  expect marks == @marks
+  var expected = copy @marks
+  for line in @walk_ins { expected[line] = :walked_in }
+  expect marks == expected
 }
 
 fn World.lacking(self) -> List<Text> {
@@ -333,23 +336,34 @@ fn run_campaign(seed: Int, edit seen: Map<Reason, Int>) {
   }
 }
 
-// Records the sheet of a finished session. Returns what that did to each person on it.
-fn World.record(edit self, edit rng: Rng) -> List<Text> {
+// Records the sheet of a finished session, with up to `most_walk_ins` ids in its second list.
+// Returns what that did to each person on the old sheet or the new one.
+fn World.record(edit self, edit rng: Rng, most_walk_ins: Int) -> List<Text> {
   finished = @schedule.sessions.keys().filter(id => @schedule.sessions[id].span.end <= @now)
   session = copy (rng.choice(finished) else return [])
-  people = sheet_of(self, session)
-  present = people.filter(_ => rng.below(2) == 0)
+  present = sheet_of(self, session).filter(_ => rng.below(2) == 0)
+  ids = @roster.employees.keys()
+  walk_ins =
+    List.filled_by(most_walk_ins, _ => copy ids[rng.below(ids.size)]).filter(_ => rng.below(2) == 0)
+  people = Set.of(sheet_of(self, session) + walk_ins)
   var state = @state()
-  _ = attendance.record_and_rebook(edit state, "fall", session, Set.of(present), Set(), @now)
+  _ = attendance.record_and_rebook(
+    edit state,
+    "fall",
+    session,
+    Set.of(present),
+    Set.of(walk_ins),
+    @now,
+  )
 
   // Free seats are filled as they would be if the same roster were loaded again.
-  (before, expected) = (copy self, after_recording(self, session, present))
+  (before, expected) = (copy self, after_recording(self, session, present, walk_ins))
   var reloaded = expected.state()
   _ = replace_roster(edit reloaded, "fall", Frozen.of(@roster), @now)
   after = state.schedule("fall")
   expect after.places == reloaded.schedule("fall").places
 
-  @marks = expected.marks
+  (@marks, @walk_ins) = (expected.marks, expected.walk_ins)
   @save(@roster, after.value)
   for id, place in before.schedule.places {
     if people.has(id) { continue }
@@ -357,7 +371,16 @@ fn World.record(edit self, edit rng: Rng) -> List<Text> {
     expect after.places.has(id) and (not is_fixed or after.places[id] == place)
   }
 
-  people.map(id => outcome(before, self, id))
+  (missed_before, missed) = (
+    sheets.sessions_marked(before.schedule, [:absent]),
+    sheets.sessions_marked(@schedule, [:absent]),
+  )
+  people.map(id => {
+    (was_walk_in, is_walk_in) = (before.walk_ins.has((session, id)), @walk_ins.has((session, id)))
+    if not was_walk_in and not is_walk_in { return outcome(before, self, id) }
+    expect missed.get(id) == missed_before.get(id)
+    "{if is_walk_in { "walk-in" } else { "taken back" }}: {outcome(before, self, id)}"
+  })
 }
 
 fn outcome(before: World, after: World, id: Str) -> Text {
@@ -413,8 +436,8 @@ fn World.change_language_or_deadline(edit self, edit rng: Rng) {
   @load(roster, :employee(id))
 }
 
-test "random campaigns whose attendance is taken match the model" {
-  set_time_limit(120s)
+// Returns how often each outcome came up.
+fn take_attendance(most_walk_ins: Int) -> Map<Text, Int> {
   var seen = Map<Text, Int>()
   for seed in 0..300 {
     var rng = random.new(seed)
@@ -426,7 +449,7 @@ test "random campaigns whose attendance is taken match the model" {
         2 => world.change_language_or_deadline(edit rng)
         3 | 4 => world.step(edit rng)
         else => {
-          for each in world.record(edit rng) { seen.increment(each) }
+          for each in world.record(edit rng, most_walk_ins) { seen.increment(each) }
           _ = world.check_unreached()
         }
       }
@@ -436,5 +459,23 @@ test "random campaigns whose attendance is taken match the model" {
     }
   }
 
+  seen
+}
+
+test "random campaigns whose attendance is taken match the model" {
+  set_time_limit(120s)
+  seen = take_attendance(most_walk_ins: 0)
   expect seen.size == 6 and seen.all((_, count) => count >= 30)
+}
+
+test "random campaigns with walk-ins match the model" {
+  set_time_limit(120s)
+  seen = take_attendance(most_walk_ins: 4)
+  for each in ["stayed", "came to no avail", "briefed in another session"] {
+    expect seen["walk-in: {each}"] >= 30 and seen["taken back: {each}"] >= 30
+  }
+
+  for each in ["walk-in: came back", "taken back: unreached", "taken back: rebooked"] {
+    expect seen[each] >= 30
+  }
 }

@@ -15,6 +15,7 @@ pub data World {
   now: Moment,
   past: PastShifts = Map(),
   marks: Map<(Int, Id), Mark> = Map(),
+  walk_ins: Set<(Int, Id)> = Set(),  // These are in `marks` too, as present.
   at_work: Map<(Int, Id), Bool> = Map(),
 }
 
