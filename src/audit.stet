@@ -6,7 +6,7 @@
 // from being added to it, except as a walk-in.
 part vacancies
 
-import ./past_shifts { PastShifts }
+import ./past_shifts { PastShifts, versions_of, worked }
 import ./roster { Employee, Id, Roster, Shift }
 import ./schedule { Place, Schedule, Session }
 import ./span { Span }
@@ -68,6 +68,14 @@ pub fn no_place_was_missed(schedule: Schedule) -> Bool {
 
 // A walk-in has a place in their session only if it was during their shift, at that shift's site.
 pub fn walk_ins_were_at_work(roster: Roster, past: PastShifts, schedule: Schedule) -> Bool {
+  claim result == every id, place in schedule.places {
+    if schedule.sheets.get(place.session) is some(sheet)
+        and sheet.marks.get(id) is some(:walked_in) {
+      schedule.sessions.get(place.session) is some(session)
+        and worked(versions_of(past, id), roster, id, session)
+    }
+  }
+
   every id, place in schedule.places {
     not (schedule.sheets.get(place.session) is some(sheet)
         and sheet.marks.get(id) is some(:walked_in))
@@ -78,6 +86,8 @@ pub fn walk_ins_were_at_work(roster: Roster, past: PastShifts, schedule: Schedul
 
 // By the roster that was in force when the session ended, or else the first to list this person.
 pub fn was_on_shift(roster: Roster, past: PastShifts, id: Id, session: Session) -> Bool {
+  claim result == worked(versions_of(past, id), roster, id, session)
+
   if past.get(id) is some(versions) {
     for version in versions {
       if version.until < session.span.end { continue }

@@ -55,8 +55,8 @@ pub fn Change.joins_only_open_sessions(self) -> Bool {
 }
 
 // Nobody counts as covered by a briefing that has begun, unless they had that place already, or
-// were on its sheet and are marked present. The audit relies on this when it skips the seats and
-// staffing of a session that's over.
+// were on its sheet and are marked present, or are its walk-in. The audit relies on this when it
+// skips the seats and staffing of a session that's over.
 pub proof fn nobody_is_covered_after_the_fact(change: Change, id: Id) {
   require change.keeps_the_record(), change.joins_only_open_sessions(), change.keeps_the_sheets()
   claim if change.after.places.get(id) is some(place)
@@ -65,7 +65,9 @@ pub proof fn nobody_is_covered_after_the_fact(change: Change, id: Id) {
     change.before.session_of(id) == session
       or (change.is_on_recorded_sheet(id)
         and change.mark(change.before.value, place.session, id) is not none
-        and change.mark(change.after.value, place.session, id) is some(:present))
+        and change.mark(change.after.value, place.session, id) is some(:present | :walked_in))
+      or (change.recorded == place.session
+        and change.mark(change.after.value, place.session, id) is some(:walked_in))
   }
 }
 

@@ -71,6 +71,22 @@ fn Change.keeps_lines_in(self, schedule: Schedule) -> Bool {
     }
 }
 
+// If I'm a walk-in on the recorded sheet, or was one, I've missed just the sessions that I had
+// before.
+pub proof fn a_walk_in_misses_nothing(change: Change, session: Int, me: Id) {
+  require change.recorded == session, change.keeps_the_sheets(), change.roster.employees.has(me)
+  require has_mark(change.before.value, session, me, :walked_in)
+    or has_mark(change.after.value, session, me, :walked_in)
+  claim every other: Int {
+    has_mark(change.after.value, other, me, :absent)
+      == has_mark(change.before.value, other, me, :absent)
+  }
+}
+
+spec fn has_mark(schedule: Schedule, session: Int, id: Id, mark: Mark) -> Bool {
+  schedule.sheets.get(session) is some(sheet) and sheet.marks.get(id) == mark
+}
+
 // Someone who's briefed keeps their session, unless a sheet that they're on is recorded, or the
 // roster no longer lets it count for them.
 pub fn Change.keeps_the_briefed(self) -> Bool {
@@ -88,14 +104,14 @@ pub proof fn the_briefed_are_not_booked_again(change: Change, me: Id) {
   require not change.is_on_recorded_sheet(me)
   claim if change.before.places.get(me) is some(place)
       and change.before.sheets.get(place.session) is some(sheet)
-      and sheet.marks.get(me) is some(:present)
+      and sheet.marks.get(me) is some(:present | :walked_in)
       and change.before.session_of(me) is some(session)
       and change.roster.employees.get(me) is some(employee)
       and employee.languages.has(session.language)
       and session.span.end <= employee.deadline {
     change.after.places.get(me)?.session == place.session
       and change.after.sheets.get(place.session) is some(saved)
-      and saved.marks.get(me) is some(:present)
+      and saved.marks.get(me) == sheet.marks.get(me)
   }
 }
 
@@ -124,11 +140,12 @@ pub fn Change.takes_only_the_places_it_should(self) -> Bool {
   }
 }
 
-// If I had no place in the recorded session and am not on its sheet, I still have a place. If I've
-// confirmed it, or its session has closed, it's the same one.
+// If I had no place in the recorded session and am on neither its old sheet nor its new one, I
+// still have a place. If I've confirmed it, or its session has closed, it's the same one.
 pub proof fn a_recording_disturbs_nobody_else(change: Change, session: Int, me: Id) {
   require change.recorded == session, change.takes_only_the_places_it_should()
   require not (change.before.sheets.get(session) is some(sheet) and sheet.marks.has(me))
+  require not (change.after.sheets.get(session) is some(sheet) and sheet.marks.has(me))
   claim if change.before.places.get(me) is some(place)
       and place.session != session
       and change.before.session_of(me) is some(held) {
