@@ -28,6 +28,17 @@ fn with_hall(take roster: Roster, span: Span, people: Int) -> Roster {
   roster
 }
 
+// Everyone is at work for the hall's session, but it seats just one. The rest keep later shifts.
+fn with_small_hall(take roster: Roster, span: Span) -> Roster {
+  roster = with_hall(roster, span, people: 1)
+  roster.rooms["hall"].seats = 1
+  for id in roster.employees.keys() {
+    roster.employees[id].shifts[0] = Shift { department: "hall", start: span.start, end: span.end }
+  }
+
+  roster
+}
+
 // So that the session in the hall counts for everyone.
 fn with_english(take roster: Roster) -> Roster {
   for id in roster.employees.keys() { roster.employees[id].languages.push_unique("en") }
@@ -36,7 +47,7 @@ fn with_english(take roster: Roster) -> Roster {
 
 data Planned is Json { covered: Int }
 data Coverage is Json { covered: Int, briefed: Int, sheets_due: List<Int> }
-data Line { attendance: Text? }
+data Line { attendance: Text?, walk_in: Bool }
 data Sheet is Json { people: List<Line> }
 data Overview is Json { briefed: Bool }
 
@@ -45,20 +56,26 @@ fn plan(team: web.Client, campaign: Int, roster: Roster) -> Planned {
   team.post_json<Planned>("/campaigns/c{campaign}/plan", "\{}")
 }
 
-// Everyone is in the hall's session, and the others are empty. `seats` is how many those can take.
-fn check_sheets(team: web.Client, campaign: Int, roster: Roster, seats: Int) {
+// Either everyone is in the hall's session, or just the first is and the rest walk in. `seats` is
+// how many the other sessions can take.
+fn check_sheets(team: web.Client, campaign: Int, roster: Roster, seats: Int, has_walk_ins: Bool) {
   put(team, "/campaigns/c{campaign}", json.encode(roster))
   [hall] = team.get_json<Coverage>("/campaigns/c{campaign}/unreached").sheets_due
     else panic("just the hall's sheet should be due")
   ids = roster.employees.keys()
-  for came in [0, 10_000, 5_000] {
+  for came in [0, 10_000, 5_000, 0] {
     path: Url = "/campaigns/c{campaign}/sessions/{hall}/attendance"
+    walk_ins = ids[..if has_walk_ins { came } else { 0 }]
+    body = json.object().put("present", ids[..came]).put("walk_ins", walk_ins).finish()
     began = Clock.monotonic()
-    put(team, path, json.pretty(json.object().put("present", ids[..came]).finish()))
+    put(team, path, json.pretty(body))
     Console.print("campaign {campaign}, with {came} present: {Clock.monotonic() - began}")
 
     people = team.get_json<Sheet>(path).people
-    if people.size != 10_000 or people.count(line => line.attendance == "present") != came {
+    booked = if has_walk_ins { 1 } else { 10_000 }
+    if people.size != max(booked, came)
+        or people.count(line => line.walk_in) != people.size - booked
+        or people.count(line => line.attendance == "present") != came {
       panic("a mark is wrong")
     }
 
@@ -80,17 +97,29 @@ fn main() {
   rosters = ([largest_roster(first_day)] + Shortage.all.map(each => crowded(first_day, each))).map(
     roster => with_english(with_longest_ids(roster))
   )
-  seats = List.filled_by(rosters.size, i => plan(team, i, rosters[i]).covered)
 
-  // A plan adds the hall's session for one person. A roster then moves everyone else into it.
+  // Each roster has two campaigns, and the second is for walk-ins.
+  seats = List.filled_by(2 * rosters.size, i => plan(team, i, rosters[i / 2]).covered)
+
+  // A plan adds the hall's session for one person. A roster then gives everyone else that shift.
   begins = (Clock.now() + 2m).round_up(5m)
   span = Span { start: begins, end: begins + 5m }
-  for i, roster in rosters {
+  for i in 0..seats.size {
+    roster = rosters[i / 2]
     _ = plan(team, i, with_hall(roster, span, people: 1))
-    put(team, "/campaigns/c{i}", json.encode(with_hall(roster, span, people: 10_000)))
+    at_work = if i % 2 == 0 {
+      with_hall(roster, span, people: 10_000)
+    } else {
+      with_small_hall(roster, span)
+    }
+
+    put(team, "/campaigns/c{i}", json.encode(at_work))
   }
 
   _ = tasks.sleep(span.end + 1s - Clock.now())
-  for i, roster in rosters { check_sheets(team, i, roster, seats[i]) }
+  for i in 0..seats.size {
+    check_sheets(team, i, rosters[i / 2], seats[i], has_walk_ins: i % 2 == 1)
+  }
+
   if exec.stop(server, :term, 10s) is not :exited(0) { panic("the server didn't stop cleanly") }
 }

@@ -1061,7 +1061,9 @@ test "a request can name as many of the longest ids as a roster has people" with
     _ = load(clinic([(id, worker(9, 10))]))
     _ = plan()
     wait_until(hour(10))
-    expect record(1, List.filled(10_000, id[..])).status() == 200 and is_briefed(id)
+    ids = List.filled(10_000, id[..])
+    expect record(1, ids).status() == 200 and is_briefed(id)
+    expect record_with(1, ids, ids).status() == 200 and is_briefed(id)
   })
 }
 
