@@ -85,21 +85,31 @@ Staffing is counted from the shifts, so list everyone who works in a department.
 A later roster may leave out past shifts. It keeps a place in a session that's over, unless its
 holder leaves the roster, no longer has its language, or gets a deadline before its end. Unless
 they're briefed, they can still switch to a later session. Keep a shift for as long as a session in
-it hasn't ended.
+it hasn't ended. The service remembers the past shifts that a roster leaves out or alters, since
+they decide whether a walk-in is covered.
 
 ## Attendance
 
 A session's sheet has those who had a place in it when it ended, even if they've since switched or
-lost it. Someone who leaves the roster leaves every sheet. It lists `people` in order of id, each
-with an `attendance` of `present`, `absent`, or null until it's recorded. A session that isn't over
-gets 409 `not_over`.
+lost it, and its walk-ins. Someone who leaves the roster leaves every sheet. It lists `people` in
+order of id, each with `walk_in`, and an `attendance` of `present`, `absent`, or null until it's
+recorded. A session that isn't over gets 409 `not_over`.
 
-`PUT` with `{"present": ["al"]}` marks those people present, and everyone else on the sheet absent.
-To correct a mistake, send it again. An id that isn't on the sheet gets 409 `not_booked`, and
-nothing changes. For each person on the sheet:
+`PUT` with `{"present": ["al"], "walk_ins": ["di"]}` marks those in either list present, and
+everyone else who had a place absent. `walk_ins` is optional. It adds those who came without a
+place, even if nobody had one, and whatever the room's seats and the department's limits. Someone
+who had a place is never a walk-in. To correct a mistake, send the sheet again. An earlier walk-in
+whom neither list names then leaves it, and hasn't missed the session.
+
+An id in `present` that's neither on the sheet nor in `walk_ins` gets 409 `not_booked`. After that,
+a walk-in who isn't on the roster gets 409 `not_on_roster`. Each names the first such id, and
+changes nothing.
+
+For each person on the old sheet or the new one:
 - If they're now marked present in a session that suits their languages and deadline, their place is
-  in the earliest of those. They give up any other, even a confirmed one, and a place that comes
-  back is unconfirmed.
+  in the earliest of those. They give up any other, even a confirmed one, and the new place is
+  unconfirmed. A session that they walked into also has to have been within their shift, at its
+  site, as the roster had it when the session ended.
 - Otherwise they lose their place if it's in this session, and keep it if it's elsewhere.
 
 Free seats are then filled, so a no-show gets a provisional place where one can be found. No session
@@ -145,6 +155,11 @@ The service looks at every time that they could come, and gives the reason for t
 - Until its sheet is recorded, a place in a past session counts as covered.
 - A mark of present that a mistake in the roster kept from counting doesn't count again by itself
   when that's put right. It does only once a sheet that its holder is on is sent again.
+- A walk-in who was off shift, or at work at another site, is on the sheet but isn't covered by it,
+  even if they're given that shift afterwards. Someone who joined the roster after the session is
+  judged by the shifts that they were first listed with.
+- Past shifts that were left out or altered before the service had walk-ins weren't remembered. For
+  those, it goes by the roster as it was at that upgrade.
 - No mail is sent. A provisional place can move until its session closes, and the team isn't told
   when a switch moves one, so employees should confirm theirs.
 - No reply to an employee names anyone else. But in a small department, an obstacle may hint at when
@@ -170,18 +185,22 @@ schedules in which:
   who speaks its language and has time to travel. Neither is booked twice (2).
 - At every moment from now on when anyone is at a briefing, their department has its minimum at work
   and no more than `max_away` away (4).
+- A walk-in's place is in a session that was within their shift, at that shift's site, going by the
+  past shifts that are remembered (1).
 
-Two more checks, which are only tested, refuse a place in a session where its holder is marked
-absent (11), and a sheet whose session is gone.
+More checks, which are only tested, refuse a place in a session where its holder is marked absent
+(11), a sheet whose session is gone, and past shifts that are a leaver's (10) or that change without
+their roster.
 
 A roster's check is proved to accept exactly those that are within the size limits, and whose shifts
 are in known departments, last at most a week, and never overlap for one person. For such a roster,
 it's proved that the audit's staffing counts each person once.
 
 Each save is also compared with the last (src/continuity.stet):
-- Nobody is put into a closed session, except when a sheet that they're on is recorded. No session
-  is edited, or removed once it's over, and no id is reused. It's proved to follow that nobody gets
-  a place in a briefing that has begun, unless they were on its sheet and are marked present (7).
+- Nobody is put into a closed session, except when a sheet that they're on, join or leave is
+  recorded. No session is edited, or removed once it's over, and no id is reused. It's proved to
+  follow that nobody gets a place in a briefing that has begun, unless they were on its sheet and
+  are marked present, or that save enters them as its walk-in (7).
 - A new session has the length that the settings give, and starts at a time that they allow.
 - A plan or a switch unseats nobody, and a place that's confirmed or closed changes only by a switch
   by or for its holder. It's proved to follow that anyone else's keeps its room and time (3, 7).
@@ -191,17 +210,19 @@ Each save is also compared with the last (src/continuity.stet):
   fits are proved. The ranking, and picking what to compare with, are only tested.
 - It's proved to follow that a change of roster keeps a place in a session that's over, if its
   holder is still listed, with its language and a deadline no earlier than its end (9).
-- No sheet gains anyone, or loses anyone but those who have left the roster. Marks change only on
-  the sheet that's recorded, where everyone gets one. This check is proved to cover every session
-  and person (14).
+- Apart from losing those who have left the roster, only the sheet that's recorded changes. Everyone
+  who had a place stays on it and is marked present or absent, and anyone else on it is a walk-in.
+  This check is proved to cover every session and person (14). It's proved to follow that entering
+  a walk-in, or taking that back, leaves the sessions that they've missed as they were (16).
 - It's proved to follow from the checks that someone who's briefed stays so, in the same session,
-  unless a sheet that they're on is recorded, or they leave, lose its language or get a deadline
-  before its end (12).
+  unless a sheet that they're on or join is recorded, or they leave, lose its language or get a
+  deadline before its end (12).
 - A recording is of a finished session, adds or cancels none, and confirms no place. It's proved to
-  follow from its checks that anyone who isn't on the sheet still has a place, and the same one if
-  it's confirmed or closed (13).
-- Those on the recorded sheet have the earliest session that they came to and that suits them. If
-  there's none, they keep a place that's in another session (15). This check is only tested.
+  follow from its checks that anyone who is on neither the old sheet nor the new one still has a
+  place, and the same one if it's confirmed or closed (13).
+- Those on the old sheet or the new one have the earliest session that they came to and that can
+  cover them. If there's none, they keep a place that's in another session (15). This check is only
+  tested.
 
 Last, only the team changes rosters, sessions, marks and keys, and a key's holder is on the roster
 (6).
@@ -217,6 +238,10 @@ tested.
   move those people's confirmed or closed places, confirm a place for them, or put them into a
   closed session (3, 7).
 - The list of the unreached has everyone without a place, and nobody else (5).
+
+It's also proved that the past shifts which are worked out for a change of roster give the same
+answer as before, for everyone who stays on it, about whether they were at work for a session that's
+over (1). That they're saved with each change is only tested.
 
 ### Only tested
 
@@ -237,7 +262,8 @@ possibility. Their rosters have up to 16 people and cover a few hours. They chec
 
 Another 300 campaigns have their sheets recorded and corrected between such steps, while languages
 and deadlines change. Their sheets, places, missed sessions and who is briefed are compared with a
-model that writes out each sheet when its session ends (11 to 15).
+model that writes out each sheet, and who is at work, when a session ends (11 to 15). They're run
+again with walk-ins, who are entered and taken back at random (1, 16).
 
 Other random tests change a roster in several ways at once (8), save a plan that has gone stale, and
 check that someone's shifts or deadline are blamed only when nothing else could help (5).
@@ -249,9 +275,10 @@ A simulated server is tested for sign-in, races, crashes and disk faults, and it
 with the model. It's also tested that a colleague can't tell which of two sessions with free seats
 someone chose, or who took the last seat (6). They can tell that a session is full, that their
 department can't spare them, or that someone else needs that time. The largest roster is tested on
-the real server, spread over 20 sites, crowded into one, and with 6,000 people `not_planned`.
+the real server, spread over 20 sites, crowded into one, with 6,000 people `not_planned`, and with
+all its shifts past and then left out.
 
-Sheets of 10,000 people are tested on the real server too. That has to wait for a session to end, so
-it takes up to 15 minutes, and is run by hand after `stet build`:
+Sheets of 10,000 people, booked or walking in, are tested on the real server too. That has to wait
+for a session to end, so it takes up to 15 minutes, and is run by hand after `stet build`:
 
     DATA=$(mktemp -d) PROGRAM=$PWD/tmp/main PORT=8099 URL=http://127.0.0.1:8099 stet run slow/attendance.stet
