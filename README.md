@@ -174,74 +174,74 @@ The numbers are those of the rules in [NOTES.md](NOTES.md).
 
 ### Checked on every save
 
-A save that fails one of these checks is refused with 500. That the service's own changes pass them
-is only tested.
+A save that fails one of these checks is refused with 500. Three things are only tested:
+- That the service's own changes pass the checks.
+- That a sheet is saved with the marks and walk-ins that the team sent. The checks don't see the
+  request.
+- How the checks tell what a save is: whose switch, or which sheet's recording and who is on that
+  sheet. What's proved below relies on this.
 
-The audit of places, sessions and staffing (src/audit.stet) is proved to accept exactly the
-schedules in which:
+The check of a roster is proved to accept it exactly when it's within the size limits, and its
+shifts are in known departments, last at most a week, and never overlap for one person.
+
+The audit of a schedule (src/audit.stet) is proved to accept it exactly when:
 - Every place is in one of its holder's languages, and over by their deadline. Until its session is
   over, it's also within their shift, at that shift's site (1).
-- Every session that isn't over has an available room with enough seats, and an available presenter
-  who speaks its language and has time to travel. Neither is booked twice (2).
-- At every moment from now on when anyone is at a briefing, their department has its minimum at work
-  and no more than `max_away` away (4).
 - A walk-in's place is in a session that was within their shift, at that shift's site, going by the
   past shifts that are remembered (1).
+- Every session that isn't over has an available room with enough seats, and an available presenter
+  who speaks its language and has time to travel. Neither is booked twice (2).
+- From now on, the places that are booked never take a department below its minimum, or more than
+  `max_away` of its people at once. Each person counts once. Someone who walks in isn't counted (4).
 
-More checks, which are only tested, refuse a place in a session where its holder is marked absent
-(11), a sheet whose session is gone, and past shifts that are a leaver's (10) or that change without
-their roster.
+Each save is also compared with the last (src/continuity.stet). It's proved that if it passes:
+- Nobody gets a place in a briefing that has begun, unless they're marked present on its sheet. They
+  either had a place when it ended, or are its walk-in (7).
+- A plan, or someone else's switch, leaves you with a place. If yours is confirmed or closed, it
+  keeps its room and time. A provisional one may move (3, 7).
+- So does the recording of a sheet, if you're on neither the old sheet nor the new one (13).
+- Once your session is over, a change of roster keeps your place, unless you leave, lose its
+  language or get a deadline before its end (9).
+- Once you're briefed, you stay so, in the same session. The exceptions are those three, and the
+  recording of a sheet that you're on or join (12).
+- Only the sheet that's recorded changes, except that leavers come off every sheet. Everyone who had
+  a place stays on it and is marked present or absent, and anyone else on it is a walk-in (14).
+- Entering you as a walk-in, or taking that back, doesn't change which sessions you've missed (16).
+  If your own session had already ended, its sheet can still mark you absent.
 
-A roster's check is proved to accept exactly those that are within the size limits, and whose shifts
-are in known departments, last at most a week, and never overlap for one person. For such a roster,
-it's proved that the audit's staffing counts each person once.
-
-Each save is also compared with the last (src/continuity.stet):
+The remaining checks are only tested:
+- Nobody has a place in a session where they're marked absent (11).
 - Nobody is put into a closed session, except when a sheet that they're on, join or leave is
-  recorded. No session is edited, or removed once it's over, and no id is reused. It's proved to
-  follow that nobody gets a place in a briefing that has begun, unless they were on its sheet and
-  are marked present, or that save enters them as its walk-in (7).
-- A new session has the length that the settings give, and starts at a time that they allow.
-- A plan or a switch unseats nobody, and a place that's confirmed or closed changes only by a switch
-  by or for its holder. It's proved to follow that anyone else's keeps its room and time (3, 7).
+  recorded (7).
+- No session is edited, or removed once it's over or has a sheet, and no session's id is reused. A
+  new one has the length that the settings give, and starts at a time that they allow.
 - A change of roster cancels a session only if it can't be held beside the rest. It takes a place
-  away, or moves a confirmed or closed one, only if that and its session no longer fit beside the
-  kept places that rank as high, and their sessions (8). The tests of whether a session or a place
-  fits are proved. The ranking, and picking what to compare with, are only tested.
-- It's proved to follow that a change of roster keeps a place in a session that's over, if its
-  holder is still listed, with its language and a deadline no earlier than its end (9).
-- Apart from losing those who have left the roster, only the sheet that's recorded changes. Everyone
-  who had a place stays on it and is marked present or absent, and anyone else on it is a walk-in.
-  This check is proved to cover every session and person (14). It's proved to follow that entering
-  a walk-in, or taking that back, leaves the sessions that they've missed as they were (16).
-- It's proved to follow from the checks that someone who's briefed stays so, in the same session,
-  unless a sheet that they're on or join is recorded, or they leave, lose its language or get a
-  deadline before its end (12).
-- A recording is of a finished session, adds or cancels none, and confirms no place. It's proved to
-  follow from its checks that anyone who is on neither the old sheet nor the new one still has a
-  place, and the same one if it's confirmed or closed (13).
+  away, or moves a confirmed or closed one, only if that no longer fits beside the places that rank
+  as high (8). Whether a session or a place fits is proved, but the ranking isn't, nor the choice of
+  what to compare it with.
+- A recording is of a finished session, adds or cancels none, and confirms no place.
 - Those on the old sheet or the new one have the earliest session that they came to and that can
-  cover them. If there's none, they keep a place that's in another session (15). This check is only
-  tested.
-
-Last, only the team changes rosters, sessions, marks and keys, and a key's holder is on the roster
-(6).
+  cover them. If there's none, they keep a place that's in another session (15).
+- Past shifts change only with their roster, and a leaver's go with them (10).
+- Only the team changes rosters, sessions, marks and keys, and a key's holder is on the roster (6).
 
 ### Proved
 
 These are about the working copy of a schedule. Loading it, saving it and writing the reply are only
-tested.
+tested. Nothing proves that a request finishes within the server's limits on time and memory.
 - A switch gives the place that was asked for, or else changes no place. It never joins a closed
   session, or gives another session to someone who's briefed (12). That a fair switch isn't refused
   is only tested.
 - A switch, and the filling of free seats, leave everyone else who had a place with one. They don't
   move those people's confirmed or closed places, confirm a place for them, or put them into a
-  closed session (3, 7).
-- The list of the unreached has everyone without a place, and nobody else (5).
+  closed session (3, 7). That a switch spares the only option of someone who has no place yet is
+  only tested, and no check on a save looks at it.
+- The list of the unreached has everyone without a place, and nobody else (5). That its reasons are
+  true is only tested.
 
-It's also proved that the past shifts which are worked out for a change of roster give the same
-answer as before, for everyone who stays on it, about whether they were at work for a session that's
-over (1). That they're saved with each change is only tested.
+It's also proved that a change of roster doesn't alter whether anyone who stays on it was at work
+for a session that's over (1). That relies on the past shifts being saved with each change, which is
+only tested.
 
 ### Only tested
 
