@@ -92,3 +92,92 @@ README.md or NOTES.md allows each of these. I saw each happen, and each could hu
   the same time, and together emptied a department whose minimum was 1.
 - **Someone stays `session_full` when two moves would seat them,** and running the plan doesn't help.
 - **A no-show counts as covered until the sheet is recorded.** `sheets_due` is the only warning.
+
+## 2027-01-09, at cf30503
+
+A second review, of what the first left out. It was run on the built server, on four cores, except
+for the clock, which was set back in a simulated one.
+
+- **Old data.** I upgraded data that the builds at e561f7c, 4896b38 and 64f96cb had written, each
+  with a finished session. Places, settings, keys, a revoked key and a recorded sheet were all kept,
+  and walk-ins worked afterwards. The old builds then refuse to start on that data.
+- **A rush.** 3,000 of 10,000 people sent a switch, 200 at a time, while the team planned and
+  removed people. Nothing got 500, and the 2,988 switches that were allowed all survived a restart.
+- **Changes of roster at scale.** I ran about 800 random campaigns at one to six sites, of up to
+  10,000 people, through lost presenters, new shifts, higher minimums and other room sizes. Each
+  switch got the answer that its option had shown. About 800 more, all at one office, led to bug 2.
+- **The clock.** While it was set back into a finished session whose shifts had left the roster, its
+  one person was listed as `no_shift`, and another's confirmation and a plan got 500. Nothing was
+  lost once the clock was right. I didn't send a changed roster meanwhile.
+- **Odd input.** Minimums that change every 15 minutes for five weeks, deadlines in the years 0 and
+  9999, odd ids on a sheet, and a repeated request for a key were all handled.
+
+### Bugs
+
+1. **A switch takes the only option of a late hire whom the plan would have seated.**
+   - Input: one department with a minimum of 0 and a `max_away` of 1. Sessions last an hour and
+     start on the hour, and one room of ten seats and one presenter are available all day. Bo and Cy
+     work 9:00 to 12:00, and a plan puts Bo in session 1 at 9:00 and Cy in session 2 at 10:00. Add
+     Eva, who works 9:00 to 10:00. She's listed as `too_many_away`, but a plan now would seat her,
+     by moving Bo to a new session at 11:00. Before that plan is run, Cy switches to session 1.
+   - Right answer: Eva can still be seated, as when the switch gets 409 `someones_only_option`.
+     SPEC.md says that "switching never takes away someone else's only option", and rule 3 adds
+     "whether or not its session has been planned yet". README.md gives that refusal only for people
+     who are `not_planned`, but doesn't say that others can lose their only time.
+   - It gave 200, confirmed Cy at 9:00, and moved Bo to 10:00. The plan then added nothing, and Eva
+     stayed unreached. Her reason was the same before and after, so nothing tells the team that the
+     plan would have helped, or that it no longer can.
+2. **A valid change of roster is refused, so a new minimum doesn't take effect.**
+   - Input: one site, with 2,000 teams of five and the default settings. `PUT` `office()` to
+     `/campaigns/x`, and plan, which covers everyone in 53 sessions. Then `PUT`
+     `office(minimum=2, days_off=1)`, in which one presenter has lost the first day.
+
+     ```python
+     import datetime as D, random
+
+     def office(minimum=1, days_off=0):
+         at = lambda h: (D.datetime(2035, 11, 5) + D.timedelta(hours=h)).isoformat() + "Z"
+         days = [{"start": at(24 * d + 9), "end": at(24 * d + 17)} for d in range(35)]
+         host = lambda days: {"languages": ["en"], "sites": ["hq"], "available": days}
+         return {
+             "departments": {f"d{i}": {"site": "hq", "minimum_staff": minimum, "max_away": 2}
+                             for i in range(2000)},
+             "rooms": {r: {"site": "hq", "seats": 200, "available": days} for r in "ab"},
+             "presenters": {"p": host(days[days_off:]), "q": host(days)},
+             "employees": {f"e{i}": {
+                 "name": "N", "languages": ["en"], "deadline": at(840),
+                 "shifts": [dict(d, department=f"d{i // 5}")
+                            for d in random.Random(i).sample(days, 25)],
+             } for i in range(10000)}}
+     ```
+   - Right answer: 200, with who was moved or lost a place. The roster is within README.md's limits,
+     and either change alone takes under half a second.
+   - It gave 422 `over_cpu`, "ask for less at once", after 10 s, and saved nothing. Making the two
+     changes one after the other fails at the second, on every try and after a restart, and the old
+     minimum stays in force. Running the plan between them gets round it, but nothing says so.
+     During one try, a confirmation in another campaign, of five people, waited 9 s. Similar rosters
+     took 5 to 11 s and were accepted, so a faster machine may need a harder one.
+3. **Knowing a second language loses someone a seat to a later deadline.** This is a small one.
+   - Input: one room of one seat, one presenter with `en` and `es`, and sessions of an hour. A and B
+     both work only 9:00 to 10:00. A has `en`. B has `en` and `es`, and the earlier deadline. Plan.
+   - Right answer: B gets the seat. Only one session can be held, so neither has another option, and
+     NOTES.md says that seats then go "to the earliest deadline". B does get it with `en` alone.
+   - It seated A, and left B as `session_full`.
+
+### For the owner to decide
+
+README.md or NOTES.md allows each of these, or is silent. I saw each happen.
+
+- **A late hire is left out of a small room while a large one stands empty.** Two people who can
+  only come at 9:00 were given a room of two seats. A third with the same hour was `session_full`,
+  also after a plan, though a room of 50 was free. Planned together, all three got the large room.
+- **Losing a presenter cancels confirmed places, even if another is free at that time.** The
+  session is dropped, and its people have to be planned for again.
+- **Availability that comes in half-hour pieces counts as none,** since spans that touch aren't
+  joined. Sending a room's two days that way canceled its one-hour session and a confirmed place.
+  The report then said "No room at their site is available when they could come."
+- **One team member's upload removes a hire whom another has just added,** with their place. Only
+  `lost_place` shows it. There's no way to say which roster an upload was based on, and `If-Match`
+  is ignored.
+- **A roster's body can be at most 48 MiB, which README.md doesn't say.** The largest roster, with
+  department ids of 36 characters and indented by four spaces, got 413.
