@@ -1,9 +1,5 @@
 # Notes
 
-## Open questions about the spec
-- **Should a briefing count for a walk-in who was off shift, or working at another site?** It doesn't, because of rule 1 and SPEC.md. They go on the sheet as present, but aren't briefed, and keep any other place. Giving them the shift afterwards doesn't change that.
-- **Which shifts count for a walk-in who joined the roster after the session?** Rule 1 has no roster to go by, so it's the first one that lists them. That way, someone who got `not_on_roster` can be added and then entered.
-
 ## Rules that must always hold
 These are within one campaign.
 
@@ -25,10 +21,10 @@ These are within one campaign.
 16. Entering me as a walk-in, or taking that back, never marks me as having missed a session.
 
 ## Other rules
-- A session lies within one shift, and within one of its room's and one of its presenter's available spans. Spans that touch aren't joined.
+- A session lies within one shift, and within one of its room's and one of its presenter's available spans.
 - Sessions start on multiples of `start_every_minutes`, counted in UTC. Of two that would reach as many people, the earlier is picked.
 - A session gets the smallest free room that seats its people, and the free presenter with the fewest languages.
-- Seats go first to those with the fewest other options, and then to the earliest deadline.
+- Seats go first to those with the fewest other options, and then to the earliest deadline. A time counts once for each language that someone could have it in.
 - Of the moves that would make room for a switch, the first that leaves everyone who is `not_planned` a time is made. Nobody is moved just to keep such a time free.
 - Switching confirms the new place, and a confirmation can't be undone. Only a change of roster, a switch by or for its holder, or the recording of a sheet that they're on, join or leave can then move it.
 - A place that a recording leaves where it is stays confirmed, if it was.

@@ -148,6 +148,12 @@ The service looks at every time that they could come, and gives the reason for t
   that suits its holder. So a person can be `session_full` when two moves would have seated them.
 - The planner is greedy, with a few retries for those it leaves out. It may miss a plan that would
   reach more people.
+- Someone with two languages can lose a last seat to a later deadline.
+- A session never changes its room or presenter. It can be full while a larger room is empty, and
+  it's canceled with its presenter, even while under way.
+- Available spans that touch aren't joined.
+- An upload removes anyone whom it leaves out, with their attendance, even a hire who was just added.
+- A roster's body can be at most 48 MiB.
 - Each campaign stands alone. Two that overlap can book the same room or presenter, or together take
   a department below its minimum.
 - A roster is accepted even if a department is below its minimum with nobody at a briefing. Nobody
