@@ -80,6 +80,15 @@ fn check_second_languages(team: web.Client, edit server: exec.Child, first_day: 
   check_unreached(team, covered)
 }
 
+fn check_plans(team: web.Client, first_day: Moment) {
+  var roster = chain(first_day, shops: 1_000, presenters: 15)
+  roster.settings.start_every_minutes = 5
+  check_unreached(team, plan(team, roster))
+  if plan(team, chain(first_day, shops: 200, presenters: 15)) < 9_695 {
+    panic("the plan covers too few")
+  }
+}
+
 fn main() {
   url = settings.url("URL") else panic("URL isn't set")
   var server = start()
@@ -88,6 +97,7 @@ fn main() {
   team = web.Client { site: web.site(url), auth: web.bearer_from_secret(token, url), timeout: 30s }
   first_day = Clock.now().round_up(24h) + 48h
   check_second_languages(team, edit server, first_day)
+  check_plans(team, first_day)
 
   if exec.stop(server, :term, 10s) is not :exited(0) { panic("the server didn't stop cleanly") }
 }
