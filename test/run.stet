@@ -114,10 +114,10 @@ pub fn start() -> exec.Child {
 }
 
 data Counts is Json { covered: Int, unreached: Int }
-data Listed { id: Int }
-data Option { session: Listed, obstacle: Text? }
-data Place is Json { session: Listed, confirmed: Bool }
-data Overview is Json { place: Place, options: List<Option> }
+pub data Listed { id: Int }
+pub data Option { session: Listed, obstacle: Text? }
+pub data Place is Json { session: Listed, confirmed: Bool }
+pub data Overview is Json { place: Place?, options: List<Option> }
 data Issued is Json { key: Text }
 data Attendee { employee: Text }
 data Sitting { session: Span, places: List<Attendee> }
@@ -128,11 +128,16 @@ pub fn put(client: web.Client, path: Url, body: Str) {
   _ = client.request(path, web.Request { method: "PUT", body: :bytes("application/json", body) })
 }
 
+// A client with a new key for an employee.
+pub fn sign_in(team: web.Client, url: Url, employee: Str) -> web.Client {
+  key = team.post_json<Issued>("/campaigns/fall/employees/{employee}/key", "\{}").key
+  web.Client { site: web.site(url), auth: web.bearer_from_secret(key, url) }
+}
+
 // An employee takes the last session that's offered to them. Returns a client with their key, and
 // that session.
 fn switch(team: web.Client, url: Url, employee: Str) -> (web.Client, Listed) {
-  key = team.post_json<Issued>("/campaigns/fall/employees/{employee}/key", "\{}").key
-  client = web.Client { site: web.site(url), auth: web.bearer_from_secret(key, url) }
+  client = sign_in(team, url, employee)
   options = client.get_json<Overview>("/me/place").options
   last = options.last_where(option => option.obstacle is none) else panic("nothing is offered")
   put(client, "/me/place", json.object().put("session", last.session.id).finish())

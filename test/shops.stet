@@ -6,7 +6,7 @@ import settings
 import web
 import /src/roster { Department, Employee, Presenter, Room, Roster, Shift }
 import /src/span { Span }
-import ./run { put, start, token }
+import ./run { Overview, Place, put, sign_in, start, token }
 
 fn shift_on(first_day: Moment, day: Int, worker: Int) -> Span {
   start = first_day + 24h * day + 8h * (worker % 3)
@@ -89,6 +89,29 @@ fn check_plans(team: web.Client, first_day: Moment) {
   }
 }
 
+// An employee takes the first other session that's offered to them. Returns false if there's none.
+fn switch(team: web.Client, url: Url, employee: Str) -> Bool {
+  // This and the list each take under a second, unless the machine is slow or busy.
+  client = web.Client { ..sign_in(team, url, employee), timeout: 5s }
+  Overview { place, options } = client.get_json<Overview>("/me/place")
+  session = (options.first_where(each => each.obstacle is none and place?.session != each.session)
+    else return false).session
+  put(client, "/me/place", json.object().put("session", session.id).finish())
+  if client.get_json<Overview>("/me/place").place != Place { session, confirmed: true } {
+    panic("a switch is lost")
+  }
+
+  true
+}
+
+fn check_switches(team: web.Client, url: Url, first_day: Moment) {
+  if plan(team, chain(first_day, shops: 800, presenters: 15)) < 6_625 {
+    panic("the plan covers too few")
+  }
+
+  if ["e9", "e10", "e509"].count(id => switch(team, url, id)) == 0 { panic("nothing is offered") }
+}
+
 fn main() {
   url = settings.url("URL") else panic("URL isn't set")
   var server = start()
@@ -98,6 +121,7 @@ fn main() {
   first_day = Clock.now().round_up(24h) + 48h
   check_second_languages(team, edit server, first_day)
   check_plans(team, first_day)
+  check_switches(team, url, first_day)
 
   if exec.stop(server, :term, 10s) is not :exited(0) { panic("the server didn't stop cleanly") }
 }
