@@ -4,7 +4,7 @@ import exec
 import json { Json }
 import settings
 import web
-import /src/roster { Department, Employee, Presenter, Room, Roster, Shift }
+import /src/roster { Department, Employee, Id, Presenter, Room, Roster, Shift }
 import /src/span { Span }
 import ./run { Overview, Place, put, sign_in, start, token }
 
@@ -49,11 +49,11 @@ fn chain(first_day: Moment, shops: Int, presenters: Int) -> Roster {
 }
 
 data Counts is Json { covered: Int }
-data Row { employee: Text, reason: Text }
-data Report is Json { covered: Int, employees: List<Row> }
+pub data Row { employee: Id, reason: Text }
+pub data Report is Json { covered: Int, employees: List<Row> }
 
 // Starts a campaign afresh, and returns how many people its plan covers.
-fn plan(team: web.Client, roster: Roster) -> Int {
+pub fn plan(team: web.Client, roster: Roster) -> Int {
   _ = team.send("/campaigns/fall", web.Request { method: "DELETE" })
   put(team, "/campaigns/fall", json.encode(roster))
   team.post_json<Counts>("/campaigns/fall/plan", "\{}").covered
