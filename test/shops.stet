@@ -48,7 +48,7 @@ fn chain(first_day: Moment, shops: Int, presenters: Int) -> Roster {
   roster
 }
 
-data Counts is Json { covered: Int }
+pub data Counts is Json { covered: Int }
 pub data Row { employee: Id, reason: Text }
 pub data Report is Json { covered: Int, employees: List<Row> }
 
@@ -59,7 +59,7 @@ pub fn plan(team: web.Client, roster: Roster) -> Int {
   team.post_json<Counts>("/campaigns/fall/plan", "\{}").covered
 }
 
-fn check_unreached(team: web.Client, covered: Int) {
+pub fn check_unreached(team: web.Client, covered: Int) {
   report = team.get_json<Report>("/campaigns/fall/unreached")
   listed = Set.of(report.employees.map(row => copy row.employee))
   if report.covered != covered or listed.size != 10_000 - covered { panic("someone isn't listed") }
@@ -90,7 +90,7 @@ fn check_plans(team: web.Client, first_day: Moment) {
 }
 
 // An employee takes the first other session that's offered to them. Returns false if there's none.
-fn switch(team: web.Client, url: Url, employee: Str) -> Bool {
+pub fn switch(team: web.Client, url: Url, employee: Str) -> Bool {
   // This and the list each take under a second, unless the machine is slow or busy.
   client = web.Client { ..sign_in(team, url, employee), timeout: 5s }
   Overview { place, options } = client.get_json<Overview>("/me/place")
