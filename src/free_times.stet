@@ -1,33 +1,104 @@
-// The times at which a room and a presenter are both free. Thousands of people are asked about at
-// once, so each day's times are worked out when they're first needed, and kept.
+// Finds the times at which a room and a presenter are both free. Thousands of people are asked
+// about at once, so it remembers the times that it has ruled out. A booking can't bring one of
+// those back.
 import ./hosts { Hosts }
 import ./roster { Id, Language, Settings }
+import ./schedule { Session }
 import ./span { Span }
 
 pub type FreeTimes {
-  hosts: Hosts,
-  settings: Settings,
-  by_day: Map<(Id, Language), Map<Moment, List<Span>>> = Map(),
+  pub readonly hosts: Hosts,
+  audiences: Map<Id, Map<Language, Audience>> = Map(),  // By site
+
+  // For each group of presenters, the starts for which none of them is free to go anywhere. Many
+  // sites often have the same group.
+  crews: Map<List<Int>, RuledOut> = Map(),
+
+  // Bookings and cancellations that will be undone. Nothing is remembered about the times near
+  // them.
+  trials: List<Trial> = [],
 }
 
-pub fn FreeTimes.of(take hosts: Hosts, settings: Settings) -> FreeTimes {
-  FreeTimes { hosts, settings }
+// A site and a language. `crew` is a position in `FreeTimes.crews`.
+data Audience { crew: Int, ruled_out: RuledOut = RuledOut {} }
+
+data Trial { session: Session, is_booked: Bool }
+
+pub fn FreeTimes.of(take hosts: Hosts) -> FreeTimes { FreeTimes { hosts } }
+
+pub fn FreeTimes.book(edit self, session: Session) { @hosts.book(session) }
+
+// Books a session or cancels it, until `undo_trial`.
+pub fn FreeTimes.try_out(edit self, session: Session, is_booked: Bool) {
+  if is_booked { @hosts.book(session) } else { @hosts.cancel(session) }
+  @trials.push(Trial { session, is_booked })
 }
 
-// Every time within a span that a new session could have, in order.
-pub fn FreeTimes.within(edit self, site: Str, language: Language, span: Span) -> List<Span> {
-  edit known = @by_day.get_or_insert((site, language), Map())
-  var found = List<Span>(), day = span.start.round_down(24h)
-  while day < span.end {
-    starts = Span { start: day, end: day + 24h }
-    times = known.get_or_insert_by(day, () => {
-      @settings.slots(Span { ..starts, end: starts.end + 1m * @settings.session_minutes })
-        .filter(slot => starts.has(slot.start) and @hosts.can_add(site, language, slot))
-    })
+// Undoes the latest.
+pub fn FreeTimes.undo_trial(edit self) {
+  Trial { session, is_booked } = @trials.pop() else panic("there's a trial to undo")
+  if is_booked { @hosts.cancel(session) } else { @hosts.book(session) }
+}
 
-    found.extend(times.filter(slot => span.contains(slot)))
-    day = starts.end
+// This contains every new session whose room, presenter or staffing one at that time could affect.
+pub fn near(settings: Settings, span: Span) -> Span {
+  span.widened(1m * (settings.travel_minutes + settings.session_minutes))
+}
+
+// The earliest time within a span that a new session could have.
+pub fn FreeTimes.first_slot(edit self, site: Str, language: Language, within: Span) -> Span? {
+  settings = @hosts.roster.settings
+  settings.first_slot((try @first_run(site, language, try settings.starts(within))).start)
+}
+
+// The first run of `starts` that a new session could have. Another run may follow it at once.
+pub fn FreeTimes.first_run(edit self, site: Str, language: Language, starts: Span) -> Span? {
+  if @trials.any(trial => near(@hosts.roster.settings, trial.session.span).overlaps(starts)) {
+    members = @hosts.crew(site, language)
+    return with_room(@hosts, site, starts, rest => @hosts.first_presenter(members, site, rest))
   }
 
+  edit audience = @audiences.get_or_insert(site, Map()).get_or_insert_by(language, () => {
+    members = @hosts.crew(site, language)
+    _ = @crews.get_or_insert(members, RuledOut {})
+    Audience { crew: @crews.position(members) else panic("it was just added") }
+  })
+
+  crew = audience.crew
+  audience.ruled_out.first(starts, unknown => with_room(@hosts, site, unknown, rest => {
+    members = copy @crews.key_at(crew)
+    anyone = @crews.value_at(crew).first(rest, left => @hosts.first_presenter(members, none, left))
+    earlier = Span.between(rest.start, anyone?.start else rest.end) else return anyone
+    @hosts.first_visitor(site, language, earlier) else anyone
+  }))
+}
+
+// The first run of starts for which there's a room as well as a presenter.
+fn with_room(hosts: Hosts, site: Str, starts: Span, first_presenter: fn(Span) -> Span?) -> Span? {
+  var rest = starts
+  loop {
+    presenter = try first_presenter(rest)
+    room = try hosts.first_room(site, Span { ..rest, start: presenter.start })
+    if room.intersection(presenter) is some(both) { return both }
+    rest.start = room.start
+  }
+}
+
+// Runs of starts, in order. No two touch.
+data RuledOut { runs: List<Span> = [] }
+
+// Calls `search` for the first run of `starts` that it can find, and rules out what it passes over.
+fn RuledOut.first(edit self, starts: Span, search: fn(Span) -> Span?) -> Span? {
+  index = @runs.partition_point(run => run.end < starts.start)
+  known = @runs.get(index)
+  from = if known is some(run) and run.start <= starts.start { run.end } else { starts.start }
+  found = search(try Span.between(from, starts.end))
+  var passed = Span.between(from, found?.start else starts.end) else return found
+  while @runs.get(index) is some(run) and run.start <= passed.end {
+    passed = Span { start: min(passed.start, run.start), end: max(passed.end, run.end) }
+    _ = @runs.remove(index)
+  }
+
+  @runs.insert(index, passed)
   found
 }

@@ -49,6 +49,18 @@ pub fn Settings.slots(self, within: Span) -> List<Span> {
   slots
 }
 
+// The first time that a session could take from a moment on.
+pub fn Settings.first_slot(self, from: Moment) -> Span {
+  start = from.round_up(1m * @start_every_minutes)
+  Span { start, end: start + 1m * @session_minutes }
+}
+
+// When a session would have to start to lie within a span. A search by such a run of starts doesn't
+// have to try each of them.
+pub fn Settings.starts(self, within: Span) -> Span? {
+  Span.between(@first_slot(within.start).start, within.end - 1m * @session_minutes + 1us)
+}
+
 // A different minimum for part of the campaign, such as a night or a weekend.
 pub data Period { start: Moment, end: Moment, minimum_staff: Headcount }
   where start < end, "has to end after it starts"

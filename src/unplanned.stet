@@ -3,11 +3,14 @@
 import ./board { Board, Move, Option }
 import ./outlook { Chance, Outlook, Step }
 
-// Those who have the same first chance, by their last.
-data Group { first: Chance, by_last: Map<Chance, List<Int>> }
+// Those who have the same chance before the switch.
+data Group { first: Chance, fallbacks: List<Fallback> }
+
+// Some of a group, and the chance that they had when a switch last took their first.
+data Fallback { chance: Chance, people: List<Int> }
 
 // A list of options tries thousands of switches, with thousands of people to look out for. So a
-// person's times are searched only if a switch takes both their first and their last.
+// person's times are searched only if a switch takes both their first chance and their fallback.
 pub type Unplanned {
   outlook: Outlook,
   groups: List<Group>,  // In order of their first chances
@@ -25,18 +28,16 @@ fn leaving(option: Option) -> Step { Step { ..joining(option), people: -1 } }
 
 // The board is the one before the switch, on which the chooser still has their place.
 pub fn Unplanned.of(board: Board, chooser: Int) -> Unplanned {
-  var outlook = Outlook.of(board), groups = Map<Chance, Map<Chance, List<Int>>>()
+  var outlook = Outlook.of(board), groups = Map<Chance, List<Int>>()
   for person in board.waiting() {
     if person == chooser { continue }
-    first = outlook.find_chance(person) else continue
-    last = outlook.find_chance(person, from_end: true) else panic("they have a chance")
-    groups.get_or_insert(first, Map()).get_or_insert(last, []).push(person)
+    groups.get_or_insert(outlook.find_chance(person) else continue, []).push(person)
   }
 
   Unplanned {
     outlook,
     groups: groups
-      .map((first, by_last) => Group { first, by_last })
+      .map((first, people) => Group { first, fallbacks: [Fallback { chance: first, people }] })
       .sorted_by(group => group.first.span.start),
     given_up: if board.seats[chooser] is some(seat) { [leaving(seat.option)] } else { [] },
   }
@@ -89,7 +90,7 @@ fn Unplanned.could_gain(edit self, person: Int, from: Option) -> Bool {
   if @gains.get((person, from)) is some(known) { return known }
   change = @given_up + [leaving(from)]
   @outlook.make(change)
-  has_time = @outlook.has_chance_in(person, near)
+  has_time = @outlook.find_chance(person, during: near) is not none
   @outlook.undo(change)
   @gains[(person, from)] = has_time
   has_time
@@ -113,17 +114,25 @@ fn Unplanned.stranded_near(edit self, session: Int) -> Int? {
   near = @outlook.near(session)
   start = @groups.partition_point(group => group.first.span.start < near.start)
   end = @groups.partition_point(group => group.first.span.start < near.end)
-  var found: Chance? = none  // A time that the switch gives back often serves many people.
-  for group in @groups[start..end] {
+  for edit group in @groups[start..end] {
     if @outlook.leaves(group.first) { continue }
-    for last, people in group.by_last {
-      if @outlook.leaves(last) { continue }
-      for person in people {
-        if found is some(chance) and @outlook.suits(person, chance) { continue }
-        found = @outlook.find_chance(person)
-        if found is none { return person }
-      }
-    }
+    if group.fall_back(edit @outlook) is some(person) { return person }
+  }
+
+  none
+}
+
+// Finds everyone a chance that holds, or returns someone who has none.
+fn Group.fall_back(edit self, edit outlook: Outlook) -> Int? {
+  var next = 0
+  while edit @fallbacks.get(next) is some(fallback) {
+    next += 1
+    if outlook.leaves(fallback.chance) { continue }
+    chance = outlook.find_chance(fallback.people[0]) else return fallback.people[0]
+    others = fallback.people.filter(person => not outlook.suits(person, chance))
+    fallback.people.retain(person => outlook.suits(person, chance))
+    lost = replace(edit fallback.chance, chance)
+    if not others.is_empty() { @fallbacks.push(Fallback { chance: lost, people: others }) }
   }
 
   none
