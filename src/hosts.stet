@@ -14,7 +14,7 @@ pub type Hosts {
   presenters: List<Diary>,
   rooms_by_site: Map<Id, List<Int>>,       // The smallest come first.
   presenters_by_site: Map<Id, List<Int>>,  // Those with the fewest languages come first.
-  visitors: Map<Id, List<Int>> = Map(),    // By site, the presenters who have been booked there
+  visitors: Map<Id, List<Int>> = Map(),    // Of those, the ones who have been booked at the site
 }
 
 // Starts with nothing booked.
@@ -63,6 +63,10 @@ fn Hosts.can_present(self, presenter: Int, site: Str, language: Language, span: 
   @speaks(presenter, language) and @presenters[presenter].is_free(site, span)
 }
 
+fn Hosts.can_go(self, presenter: Int, site: Str) -> Bool {
+  (@presenters_by_site.get(site) else return false).has(presenter)
+}
+
 fn Hosts.speaks(self, presenter: Int, language: Language) -> Bool {
   @roster.presenters.value_at(presenter).languages.has(language)
 }
@@ -76,8 +80,13 @@ pub fn Hosts.can_hold(self, session: Session) -> Bool {
   presenter = @roster.presenters.position(session.presenter) else return false
   @roster.rooms.value_at(room).site == session.site
     and @rooms[room].is_free(session.site, session.span)
-    and @roster.presenters.value_at(presenter).sites.has(session.site)
+    and @can_go(presenter, session.site)
     and @can_present(presenter, session.site, session.language, session.span)
+}
+
+// Those of someone's languages that any presenter speaks.
+pub fn Hosts.spoken_of(self, languages: [Language]) -> List<Language> {
+  languages.filter(language => @spoken.has(language))
 }
 
 // The presenters who speak a language, and can go to a site.
@@ -113,13 +122,13 @@ fn Hosts.first_free(self, diaries: [Diary], among: [Int], site: Str?, starts: Sp
   first
 }
 
-// The room or the presenter of a session that's over may have left the roster.
+// The room or the presenter of a session that's over may have left the roster, or its site.
 pub fn Hosts.book(edit self, session: Session) {
   Session { site, room, presenter, span, .. } = session
   if @roster.rooms.position(room) is some(i) { @rooms[i].book(site, span) }
   if @roster.presenters.position(presenter) is some(i) {
     @presenters[i].book(site, span)
-    @visitors.get_or_insert(site, []).push_unique(i)
+    if @can_go(i, site) { @visitors.get_or_insert(site, []).push_unique(i) }
   }
 }
 

@@ -67,7 +67,7 @@ pub fn Outlook.leaves(self, chance: Chance) -> Bool {
 
 // One of a person's chances, from the earliest shift that has any.
 pub fn Outlook.find_chance(edit self, person: Int, during: Span? = none) -> Chance? {
-  spoken = @board.employee(person).languages.filter(language => @free.hosts.spoken.has(language))
+  spoken = @free.hosts.spoken_of(@board.employee(person).languages)
   for Window { site, department, span } in @board.windows(person)
       .sorted_by(window => window.span.start) {
     for part in @spare[department].chances(span.intersection(during else span) else continue) {

@@ -1,9 +1,10 @@
 // Why someone has no place. It looks at every time that they could come, and reports the one that
 // came closest, or the earliest of those that tie.
 import json { Json }
-import ./board { Board }
+import ./board { Board, Window }
+import ./free_times { FreeTimes }
 import ./hosts { Hosts }
-import ./roster { Id, Languages }
+import ./roster { Id, Language }
 import ./span { Span }
 
 // Each reason is closer to a place than those above it.
@@ -30,16 +31,15 @@ pub data Finding { person: Int, reason: Reason, closest: Closest? = none }
 pub fn explain(board: Board) -> List<Finding> {
   claim result.map(finding => finding.person) == board.waiting()
 
-  var inquiry = Inquiry { unbooked: Hosts.of(board.roster), booked: board.hosts() }
+  var inquiry = Inquiry {
+    unbooked: FreeTimes.of(Hosts.of(board.roster)),
+    booked: FreeTimes.of(board.hosts()),
+  }
+
   board.waiting().map(person => inquiry.explain(board, person))
 }
 
-// `known` keeps `hosting`'s answers, since many people share a site, languages and times.
-type Inquiry {
-  unbooked: Hosts,
-  booked: Hosts,
-  known: Map<(Id, Languages), Map<Moment, Reason>> = Map(),
-}
+type Inquiry { unbooked: FreeTimes, booked: FreeTimes }
 
 fn Inquiry.explain(edit self, board: Board, person: Int) -> Finding {
   claim result.person == person
@@ -47,26 +47,17 @@ fn Inquiry.explain(edit self, board: Board, person: Int) -> Finding {
   employee = board.employee(person)
   if employee.deadline <= board.now { return Finding { person, reason: :deadline_passed } }
 
-  var finding = Finding { person, reason: :no_shift }
-  for window in board.windows(person).sorted_by(window => window.span.start) {
-    edit known = @known.get_or_insert((window.site, employee.languages), Map())
-    for slot in board.roster.settings.slots(window.span) {
-      reason = known.get_or_insert_by(
-        slot.start,
-        () => hosting(@unbooked, @booked, window.site, employee.languages, slot),
-      )
-      finding.consider(board, window.department, slot, reason)
-      if finding.reason is :not_planned { return finding }
-    }
-  }
-
+  spoken = @booked.hosts.spoken_of(employee.languages)
+  var finding = @try_new_sessions(board, person, spoken)
+  if finding.reason is :not_planned { return finding }
   for option in board.options(person) {
     finding.consider(
       board,
       option.department else panic("an open session takes them from a department"),
       board.sittings[option.session].session.span,
-      :session_full,
     )
+
+    if finding.reason is :session_full { break }
   }
 
   if finding.reason is :no_shift {
@@ -77,10 +68,61 @@ fn Inquiry.explain(edit self, board: Board, person: Int) -> Finding {
     }
   }
 
-  is_spoken = board.roster.presenters.any(
-    (_, presenter) => presenter.languages.any(each => employee.languages.has(each))
-  )
-  if is_spoken { finding } else { Finding { person, reason: :no_language } }
+  if spoken.is_empty() { Finding { person, reason: :no_language } } else { finding }
+}
+
+// The closest reason comes first, so a time that gets as far as one gets no further.
+const for_new_sessions: List<Reason> = [
+  :not_planned,
+  :all_booked,
+  :too_many_away,
+  :minimum_staffing,
+  :no_presenter,
+  :no_room,
+]
+
+fn Inquiry.try_new_sessions(edit self, board: Board, person: Int, spoken: [Language]) -> Finding {
+  claim result.person == person
+
+  windows = board.windows(person).sorted_by(window => window.span.start)
+  for reason in for_new_sessions {
+    for window in windows {
+      span = @first_as_close(board, window, spoken, reason) else continue
+      return Finding { person, reason, closest: closest(board, window.department, span) }
+    }
+  }
+
+  Finding { person, reason: :no_shift }
+}
+
+// The earliest time in a window at which a new session would come at least as close as a reason.
+fn Inquiry.first_as_close(
+  edit self,
+  board: Board,
+  window: Window,
+  spoken: [Language],
+  reason: Reason,
+) -> Span? {
+  (Window { site, department, span }, settings) = (window, board.roster.settings)
+  spare = board.spare[department]
+  match reason {
+    :not_planned => first_hosted(edit @booked, site, spoken, spare.chances(span))
+    :all_booked => first_hosted(edit @unbooked, site, spoken, spare.chances(span))
+    :too_many_away => first_hosted(edit @unbooked, site, spoken, spare.above_minimum(span))
+    :minimum_staffing => first_hosted(edit @unbooked, site, spoken, [span])
+    :no_presenter =>
+      settings.first_slot((try @unbooked.hosts.first_room(site, try settings.starts(span))).start)
+    else => settings.first_slot((try settings.starts(span)).start)
+  }
+}
+
+fn first_hosted(edit free: FreeTimes, site: Str, spoken: [Language], parts: [Span]) -> Span? {
+  for part in parts {
+    slots = spoken.filter_map(language => free.first_slot(site, language, part))
+    if slots.min_by(slot => slot.start) is some(slot) { return slot }
+  }
+
+  none
 }
 
 // Whether a shift would have time for a session, if no notice were needed.
@@ -92,25 +134,11 @@ fn has_time_left(board: Board, person: Int) -> Bool {
   })
 }
 
-// How close rooms and presenters alone come to a new session at this time.
-fn hosting(unbooked: Hosts, booked: Hosts, site: Str, languages: Languages, slot: Span) -> Reason {
-  if unbooked.room_for(site, slot, 1) is none { return :no_room }
-  if languages.all(each => unbooked.presenter_for(site, each, slot) is none) {
-    return :no_presenter
-  }
-
-  if booked.room_for(site, slot, 1) is none { return :all_booked }
-  if languages.all(each => booked.presenter_for(site, each, slot) is none) { return :all_booked }
-  :not_planned
-}
-
-// Keeps this time if it's the closest yet. `best` is its reason if the department can spare
-// someone.
-fn Finding.consider(edit self, board: Board, department: Int, span: Span, best: Reason) {
-  if not @is_beaten_by(best, span) { return }
+// Keeps an open session's time if it's the closest yet.
+fn Finding.consider(edit self, board: Board, department: Int, span: Span) {
   allowance = board.spare[department].during(span)
-  reason: Reason = if is_closer(:minimum_staffing, best) or allowance.people() > 0 {
-    best
+  reason: Reason = if allowance.people() > 0 {
+    :session_full
   } else if allowance.by_minimum < 1 {
     :minimum_staffing
   } else {
@@ -119,7 +147,11 @@ fn Finding.consider(edit self, board: Board, department: Int, span: Span, best: 
 
   if not @is_beaten_by(reason, span) { return }
   @reason = reason
-  @closest = Closest {
+  @closest = closest(board, department, span)
+}
+
+fn closest(board: Board, department: Int, span: Span) -> Closest {
+  Closest {
     department: board.roster.departments.key_at(department),
     start: span.start,
     end: span.end,
@@ -128,7 +160,7 @@ fn Finding.consider(edit self, board: Board, department: Int, span: Span, best: 
 
 fn Finding.is_beaten_by(self, reason: Reason, span: Span) -> Bool {
   is_closer(reason, @reason)
-    or (reason == @reason and @closest is some(closest) and span.start < closest.start)
+    or (reason == @reason and @closest is some(earlier) and span.start < earlier.start)
 }
 
 fn is_closer(a: Reason, b: Reason) -> Bool { Int(a) > Int(b) }

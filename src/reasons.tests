@@ -33,6 +33,12 @@ test "a room and a presenter have to be available at the same time" {
   expect finding(roster) == Finding { person: 0, reason: :no_presenter, closest }
 }
 
+test "a presenter who no longer goes to a site isn't counted on for having been there" {
+  var roster = ann()
+  roster.presenters["pat"].sites = ["south"]
+  expect finding(roster, schedule_of([(session_at(2), [])]), now: 4).reason == :no_presenter
+}
+
 test "reasons that come from other people's places" {
   var roster = clinic([("a", worker(8, 9)), ("b", worker(8, 9)), ("c", worker(8, 9))])
   full = schedule_of([(session_at(8), ["a", "b"])])

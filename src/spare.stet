@@ -51,12 +51,17 @@ pub fn Spare.during(self, span: Span) -> Allowance {
 }
 
 // The parts of a span in which one more person could be away, in order.
-pub fn Spare.chances(self, span: Span) -> List<Span> {
+pub fn Spare.chances(self, span: Span) -> List<Span> { @parts_within(span, @max_away) }
+
+// The same, if there were no `max_away`.
+pub fn Spare.above_minimum(self, span: Span) -> List<Span> { @parts_within(span, Int.max_value()) }
+
+fn Spare.parts_within(self, span: Span, max_away: Int) -> List<Span> {
   var parts = List<Span>()
   for i in @step_at(span.start)..@steps.size - 1 {
     step = @steps[i]
     if step.start >= span.end { break }
-    if step.away >= min(step.above_minimum, @max_away) { continue }
+    if step.away >= min(step.above_minimum, max_away) { continue }
     (start, end) = (max(step.start, span.start), min(@steps[i + 1].start, span.end))
     if parts.last()?.end == start {
       parts[parts.size - 1].end = end
