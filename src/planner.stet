@@ -1,9 +1,9 @@
 // Picks new sessions. It keeps taking the one that reaches the most people who still lack a place,
 // until no session would reach anyone.
 import ./board { Board, Option, Seat }
-import ./hosts { Hosts }
+import ./free_times { FreeTimes }
 import ./reasons
-import ./roster { Id, Language }
+import ./roster { Id, Language, Settings }
 import ./schedule { Session }
 import ./seating
 import ./span { Span }
@@ -73,7 +73,7 @@ fn best_pass(board: Board) -> List<Proposal> {
   survey = survey(board)
   var best = List<Proposal>(), goes_first = List.filled(board.seats.size, false)
   for _ in 0..max_passes {
-    var pass = Pass.start(board)
+    var pass = Pass.start(board, survey)
     if goes_first.has(true) { pass.add_sessions(board, survey, goes_first) }
     pass.add_sessions(board, survey, List.filled(board.seats.size, true))
     if reach(pass.proposals) > reach(best) { best = pass.proposals }
@@ -122,49 +122,70 @@ data Opening { person: Int, department: Int, span: Span }
 // The openings at one site in one language, in order of their starts.
 data Audience { site: Id, language: Language, openings: List<Opening>, longest: Duration }
 
-// A time when there's a room and a presenter for an audience. It reaches at most `reach` people.
-data Candidate { audience: Int, span: Span, reach: Int = Int.max_value() }
+// A run of starts for which there was a room and a presenter for an audience. A session with any of
+// those starts reaches at most `reach` people.
+data Candidate { audience: Int, starts: Span, reach: Int = Int.max_value() }
 
 fn is_better(a: Candidate, b: Candidate) -> Bool {
-  (b.reach, a.span.start, a.audience) < (a.reach, b.span.start, b.audience)
+  (b.reach, a.starts.start, a.audience) < (a.reach, b.starts.start, b.audience)
 }
 
-// What's the same for every pass. `chances` has the number of candidates that suit each person.
-data Survey { audiences: List<Audience>, candidates: List<Candidate>, chances: List<Int> }
+// What's the same for every pass. `chances` has the number of sessions that could suit each person.
+data Survey {
+  free: FreeTimes,
+  audiences: List<Audience>,
+  candidates: List<Candidate>,
+  chances: List<Int>,
+}
 
 fn survey(board: Board) -> Survey {
-  (hosts, settings) = (board.hosts(), board.roster.settings)
+  hosts = board.hosts()
   var found = Survey {
-    audiences: audiences(board),
+    free: FreeTimes.of(hosts),
+    audiences: audiences(board, hosts.spoken),
     candidates: [],
     chances: List.filled(board.seats.size, 0),
   }
 
+  settings = board.roster.settings
   for index, audience in found.audiences {
-    var slots = List<Span>(), next = board.opens
-    for opening in audience.openings {
-      if opening.span.end <= next { continue }
-      for slot in settings.slots(Span { ..opening.span, start: max(opening.span.start, next) }) {
-        next = slot.start + 1us
-        if hosts.presenter_for(audience.site, audience.language, slot) is none { continue }
-        if hosts.room_for(audience.site, slot, 1) is not none { slots.push(slot) }
+    runs = free_runs(edit found.free, audience, settings)
+    for Opening { person, span, .. } in audience.openings {
+      starts = settings.starts(span) else continue
+      for run in runs[runs.partition_point(run => run.end <= starts.start)..] {
+        found.chances[person] += settings.count_starts(run.intersection(starts) else break)
       }
     }
 
-    for Opening { person, span, .. } in audience.openings {
-      from_start = slots[slots.partition_point(slot => slot.start < span.start)..]
-      found.chances[person] += from_start.partition_point(slot => slot.end <= span.end)
-    }
-
-    found.candidates.extend(slots.map(span => Candidate { audience: index, span }))
+    found.candidates.extend(runs.map(starts => Candidate { audience: index, starts }))
   }
 
   found
 }
 
-fn audiences(board: Board) -> List<Audience> {
-  var spoken = Set<Language>(), groups = Map<(Id, Language), List<Opening>>()
-  for _, presenter in board.roster.presenters { spoken.extend(presenter.languages) }
+// The starts that have a room and a presenter, and that anyone in an audience could come to.
+fn free_runs(edit free: FreeTimes, audience: Audience, settings: Settings) -> List<Span> {
+  var runs = List<Span>(), next = audience.openings[0].span.start
+  for opening in audience.openings {
+    starts = settings.starts(opening.span) else continue
+    next = max(next, starts.start)
+    while Span.between(next, starts.end) is some(rest) {
+      run = free.first_run(audience.site, audience.language, rest)
+      next = settings.first_slot((run else rest).end).start
+      start = (run else break).start
+      if runs.last()?.end == start {
+        runs[runs.size - 1].end = next
+      } else {
+        runs.push(Span { start, end: next })
+      }
+    }
+  }
+
+  runs
+}
+
+fn audiences(board: Board, spoken: Set<Language>) -> List<Audience> {
+  var groups = Map<(Id, Language), List<Opening>>()
   for person in board.waiting() {
     windows = board.windows(person)
     for language in Set.of(board.employee(person).languages).intersection(spoken) {
@@ -185,58 +206,91 @@ fn audiences(board: Board) -> List<Audience> {
 
 // One attempt at a plan.
 type Pass {
-  hosts: Hosts,
+  free: FreeTimes,
   spare: List<Spare>,
   lacks_place: List<Bool>,
   proposals: List<Proposal> = [],
 }
 
-fn Pass.start(board: Board) -> Pass {
-  Pass {
-    hosts: board.hosts(),
-    spare: board.spare,
-    lacks_place: board.seats.map(seat => seat is none),
-  }
+fn Pass.start(board: Board, survey: Survey) -> Pass {
+  Pass { free: survey.free, spare: board.spare, lacks_place: board.seats.map(seat => seat is none) }
 }
 
 // Adds sessions until none would reach anyone who `counts`. A candidate's reach can only fall, so
 // if the top one's hasn't, it's the best, and the others needn't be worked out again.
 fn Pass.add_sessions(edit self, board: Board, survey: Survey, counts: [Bool]) {
+  settings = board.roster.settings
   var candidates = Heap.of(survey.candidates, is_better)
   while candidates.pop(is_better) is some(candidate) {
-    audience = survey.audiences[candidate.audience]
-    reach = @reach(audience, candidate.span, counts)
-    if reach == 0 { continue }
+    (audience, starts) = (survey.audiences[candidate.audience], candidate.starts)
+    first = (@free.first_run(audience.site, audience.language, starts) else continue).start
+    if first > starts.start {
+      candidates.push(Candidate { ..candidate, starts: Span { ..starts, start: first } }, is_better)
+      continue
+    }
+
+    span = settings.first_slot(first)
+    (reach, rises) = @reach(audience, span, counts, starts)
     if reach == candidate.reach {
       // Seats go first to those who count, and then to those with the fewest other chances.
-      ranked = @free_during(audience, candidate.span).sorted_by(opening => {
+      ranked = @free_during(audience, span).sorted_by(opening => {
         person = opening.person
         (not counts[person], survey.chances[person], board.employee(person).deadline)
       })
 
-      @book(board, audience, candidate.span, ranked)
+      @book(board, audience, span, ranked)
+
+      // Another room and presenter may be free at the same time.
+      candidates.push(candidate, is_better)
+      continue
     }
 
-    // Even once it's booked, another room and presenter may be free at the same time.
-    candidates.push(Candidate { ..candidate, reach }, is_better)
+    end = settings.first_slot(rises).start
+    if reach > 0 {
+      candidates.push(Candidate { ..candidate, starts: Span { ..starts, end }, reach }, is_better)
+    }
+
+    if Span.between(end, starts.end) is some(rest) {
+      candidates.push(Candidate { ..candidate, starts: rest }, is_better)
+    }
   }
 }
 
-fn Pass.reach(self, audience: Audience, span: Span, counts: [Bool]) -> Int {
-  if @hosts.presenter_for(audience.site, audience.language, span) is none { return 0 }
-  people = @who_can_leave(
-    @free_during(audience, span).filter(opening => counts[opening.person]),
-    span,
-  ).size
-  room = @hosts.room_for(audience.site, span, people) else return 0
-  min(people, room.seats)
+// How many people a session would reach at the first of `starts`, which has a room and a presenter.
+// Also returns the next of them at which it could reach more, or else their end.
+fn Pass.reach(self, audience: Audience, span: Span, counts: [Bool], starts: Span) -> (Int, Moment) {
+  present = @free_during(audience, span).filter(opening => counts[opening.person])
+  able = @who_can_leave(present, span)
+  room = @free.hosts.room_for(audience.site, span, able.size) else panic("it has a room")
+  if room.seats < able.size {
+    larger = @free.hosts.first_room(audience.site, starts, seats: room.seats + 1)
+    return (room.seats, larger?.start else starts.end)
+  }
+
+  // Someone else has to arrive, or a department has to be able to spare more.
+  var rises = starts.end
+  for opening in audience.openings[audience.started_by(span.start)..] {
+    if opening.span.start >= rises { break }
+    if counts[opening.person] and @lacks_place[opening.person] { rises = opening.span.start }
+  }
+
+  if able.size < present.size {
+    for opening in present {
+      rises = min(rises, @spare[opening.department].next_change(span.start))
+    }
+  }
+
+  (able.size, rises)
+}
+
+fn Audience.started_by(self, at: Moment) -> Int {
+  @openings.partition_point(opening => opening.span.start <= at)
 }
 
 fn Pass.free_during(self, audience: Audience, span: Span) -> List<Opening> {
   first =
     audience.openings.partition_point(opening => opening.span.start < span.start - audience.longest)
-  end = audience.openings.partition_point(opening => opening.span.start <= span.start)
-  audience.openings[first..end].filter(
+  audience.openings[first..audience.started_by(span.start)].filter(
     opening => span.end <= opening.span.end and @lacks_place[opening.person]
   )
 }
@@ -257,10 +311,10 @@ fn Pass.who_can_leave(self, openings: [Opening], span: Span) -> List<Opening> {
 fn Pass.book(edit self, board: Board, audience: Audience, span: Span, ranked: [Opening]) {
   Audience { site, language, .. } = audience
   able = @who_can_leave(ranked, span)
-  room = @hosts.room_for(site, span, able.size) else panic("a candidate with reach has a room")
-  presenter = @hosts.presenter_for(site, language, span) else panic("it has a presenter too")
+  room = @free.hosts.room_for(site, span, able.size) else panic("a candidate with reach has a room")
+  presenter = @free.hosts.presenter_for(site, language, span) else panic("it has a presenter too")
   session = Session { site, room: room.id, presenter, language, span }
-  @hosts.book(session)
+  @free.book(session)
 
   var people = List<Id>()
   for Opening { person, department, .. } in able.first_items(room.seats) {

@@ -1,3 +1,5 @@
+import random
+import ./random_rosters { day_length, half_hour, random_roster, roomy_roster }
 import ./roster { Roster, Settings }
 import ./samples { clinic, hour, hours, schedule_of, session_at, worker }
 import ./schedule { Schedule }
@@ -78,4 +80,39 @@ test "a plan that was made for other settings adds no session of the old length 
   var board = Board.open(Frozen.of(clinic([("a", worker(8, 16))])), Schedule {}, hour(0))
   adopt(edit board, proposals)
   expect board.sittings.is_empty()
+}
+
+// The session that would reach the most people next, by trying each audience at each time.
+fn best_of_all(pass: Pass, board: Board, survey: Survey) -> (Audience, Span, Int)? {
+  var best: (Audience, Span, Int)? = none
+  for span in board.roster.settings.slots(Span { start: hour(0), end: half_hour(day_length) }) {
+    for audience in survey.audiences {
+      if not pass.free.hosts.can_add(audience.site, audience.language, span) { continue }
+      people = pass.who_can_leave(pass.free_during(audience, span), span).size
+      reach = min(people, pass.free.hosts.room_for(audience.site, span, people)?.seats else 0)
+      if reach > (best?.2 else 0) { best = (audience, span, reach) }
+    }
+  }
+
+  best
+}
+
+test "weighing runs of starts picks the same sessions as trying every start" (seed: u32) {
+  var rng = random.new(seed)
+  var roster = if rng.below(2) == 0 { random_roster(edit rng) } else { roomy_roster(edit rng) }
+  roster.settings.start_every_minutes = 5
+  board = Board.open(Frozen.of(roster), Schedule {}, half_hour(-1))
+  found = survey(board)
+  var pass = Pass.start(board, found), plain = Pass.start(board, found)
+  pass.add_sessions(board, found, List.filled(board.seats.size, true))
+  for Proposal { session, people } in pass.proposals {
+    (audience, span, reach) = best_of_all(plain, board, found) else panic("one is left")
+    expect (session.site, session.language, session.span, people.size)
+      == (audience.site, audience.language, span, reach)
+    chosen = plain.free_during(audience, span)
+      .filter(opening => people.has(roster.employees.key_at(opening.person)))
+    plain.book(board, audience, span, chosen)
+  }
+
+  expect best_of_all(plain, board, found) is none
 }

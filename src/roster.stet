@@ -61,6 +61,11 @@ pub fn Settings.starts(self, within: Span) -> Span? {
   Span.between(@first_slot(within.start).start, within.end - 1m * @session_minutes + 1us)
 }
 
+pub fn Settings.count_starts(self, run: Span) -> Int {
+  (@first_slot(run.end).start - @first_slot(run.start).start).seconds()
+    / (60 * @start_every_minutes)
+}
+
 // A different minimum for part of the campaign, such as a night or a weekend.
 pub data Period { start: Moment, end: Moment, minimum_staff: Headcount }
   where start < end, "has to end after it starts"

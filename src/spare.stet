@@ -73,6 +73,9 @@ fn Spare.parts_within(self, span: Span, max_away: Int) -> List<Span> {
   parts
 }
 
+// The numbers stay as they are at a moment of a shift, at least until this one.
+pub fn Spare.next_change(self, at: Moment) -> Moment { @steps[@step_at(at) + 1].start }
+
 pub fn Spare.add_away(edit self, span: Span, people: Int) {
   first = @split_at(span.start)
   end = @split_at(span.end)
