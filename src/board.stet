@@ -32,6 +32,8 @@ pub data Sitting { id: Int, session: Session, seats: Int, people: List<Int> = []
 
 pub fn Sitting.is_full(self) -> Bool { @people.size >= @seats }
 
+data Absence { person: Int, session: Int, span: Span }
+
 pub type Board {
   pub readonly roster: Frozen<Roster>,
   pub readonly now: Moment,
@@ -42,6 +44,7 @@ pub type Board {
   pub readonly spare: List<Spare>,  // By department
   pub readonly timetable: Timetable = Timetable.empty(),
   vacant: Timetable = Timetable.empty(),  // The sessions that aren't full
+  away: List<List<Absence>>,  // By department, in order of their sessions' starts and then ids
   next_session_id: Int,
   sheets: Frozen<Sheets>,  // In full, so that they don't change with the seats
 }
@@ -59,6 +62,7 @@ pub fn Board.open(
     opens: now + 1m * roster.settings.notice_minutes,
     seats: List.filled(roster.employees.size, none),
     spare: spare_by_department(roster),
+    away: List.filled(roster.departments.size, List<Absence>()),
     next_session_id: saved.next_session_id,
     sheets: Frozen.of(without_leavers(sheets.in_full(saved, now), roster)),
   }
@@ -209,6 +213,18 @@ pub spec fn Board.has_sessions_of(self, other: Board) -> Bool {
   }
 }
 
+pub spec fn Board.is_same_as(self, other: Board) -> Bool {
+  @has_sessions_of(other) and @seats == other.seats
+}
+
+pub spec fn Board.is_movable(self, place: Seat?) -> Bool {
+  place is some(seat) and not seat.is_confirmed and @has_open(seat.option.session)
+}
+
+pub spec fn Board.may_move(self, person: Int) -> Bool {
+  0 <= person < @seats.size and @is_movable(@seats[person])
+}
+
 // Everyone who has no place, in the roster's order.
 pub fn Board.waiting(self) -> List<Int> {
   claim every person: Int {
@@ -241,18 +257,27 @@ pub fn Board.windows(self, person: Int) -> List<Window> {
 pub fn Board.options(self, person: Int) -> List<Option> {
   claim every option in result { @has_open(option.session) }
 
-  @options_in(@timetable, person)
+  @options_in(@timetable, person, window => [window.span])
 }
 
-// The same, among just some of the board's sessions.
-pub fn Board.options_in(self, timetable: Timetable, person: Int) -> List<Option> {
+// The same, among just some of the board's sessions, and those that start in some parts of a
+// window.
+pub fn Board.options_in(
+  self,
+  timetable: Timetable,
+  person: Int,
+  parts: fn(Window) -> List<Span>,
+) -> List<Option> {
   claim every option in result { @has_open(option.session) }
 
   var options = List<Option>()
   for window in @windows(person).sorted_by(window => window.span.start) {
-    for (_, id) in timetable.starting_in(window.site, window.span) {
-      if @suits(person, window, id) {
-        options.push(Option { session: id, department: window.department })
+    if timetable.starting_in(window.site, window.span).is_empty() { continue }
+    for starts in parts(window) {
+      for (_, id) in timetable.starting_in(window.site, starts) {
+        if @suits(person, window, id) {
+          options.push(Option { session: id, department: window.department })
+        }
       }
     }
   }
@@ -313,6 +338,38 @@ pub fn Board.obstacle(self, option: Option) -> Obstacle? {
   if sitting.is_full() { :session_full } else { none }
 }
 
+// Those who may be moved, and who hold a seat in the option's session if that's full, or else are
+// away from its department at the same time.
+pub fn Board.in_the_way(self, option: Option) -> List<Int> {
+  claim every person in result { @may_move(person) }
+
+  sitting = @sittings[option.session]
+  var people = List<Int>()
+  if sitting.is_full() {
+    people.extend(sitting.people)
+  } else if option.department is some(department) {
+    for absence in @absences_near(department, sitting.session.span) {
+      if absence.span.overlaps(sitting.session.span) { people.push(absence.person) }
+    }
+  }
+
+  people.filter(person => {
+    @seats[person] is some(seat) and not seat.is_confirmed and @is_open(seat.option.session)
+  })
+}
+
+// Whether any of a department's people who are away during a span is accepted.
+pub fn Board.any_away(self, department: Int, span: Span, accepts: fn(Int) -> Bool) -> Bool {
+  @absences_near(department, span).any(each => each.span.overlaps(span) and accepts(each.person))
+}
+
+// These include all that overlap the span.
+fn Board.absences_near(self, department: Int, span: Span) -> [Absence] {
+  (all, earliest) = (@away[department], span.start - 1m * roster.max_session_minutes)
+  first = all.partition_point(absence => absence.span.start < earliest)
+  all[first..all.partition_point(absence => absence.span.start < span.end)]
+}
+
 // The department that an option takes someone from, and when. What's past can't be changed, so it
 // isn't held to the limits on seats and staffing.
 fn Board.absence(self, option: Option) -> (Int, Span)? {
@@ -331,7 +388,7 @@ pub fn Board.seat(edit self, person: Int, seat: Seat) {
   edit sitting = @sittings[seat.option.session]
   sitting.people.push(person)
   if sitting.is_full() { @vacant.remove(sitting.id, sitting.session) }
-  @add_away(seat.option, 1)
+  @add_away(person, seat.option)
 }
 
 // Returns the seat that the person had.
@@ -344,13 +401,30 @@ pub fn Board.unseat(edit self, person: Int) -> Seat? {
   edit sitting = @sittings[seat.option.session]
   sitting.people.retain(other => other != person)
   if sitting.people.size == sitting.seats - 1 { @vacant.add(sitting.id, sitting.session) }
-  @add_away(seat.option, -1)
+  @remove_away(person, seat.option)
   seat
 }
 
-fn Board.add_away(edit self, option: Option, people: Int) {
+fn Board.add_away(edit self, person: Int, option: Option) {
   (department, span) = @absence(option) else return
-  @spare[department].add_away(span, people)
+  @spare[department].add_away(span, 1)
+  absence = Absence { person, session: option.session, span }
+  @away[department].insert(up_to(@away[department], absence), absence)
+}
+
+fn Board.remove_away(edit self, person: Int, option: Option) {
+  (department, span) = @absence(option) else return
+  @spare[department].add_away(span, -1)
+  edit all = @away[department]
+  end = up_to(all, Absence { person, session: option.session, span })
+  _ = all.remove(
+    all[..end].find_last_where(each => each.person == person) else panic("they're away")
+  )
+}
+
+// How many absences are for the same session as this one, or an earlier.
+fn up_to(all: [Absence], last: Absence) -> Int {
+  all.partition_point(each => (each.span.start, each.session) <= (last.span.start, last.session))
 }
 
 // The rooms and presenters that new sessions can have, once the unused ones are canceled.

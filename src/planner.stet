@@ -44,7 +44,7 @@ fn propose_round(board: Board) -> List<Proposal> {
 fn displace_colleagues(edit trial: Board) -> Int {
   var free_time = Map<Int, Int>()
   trial.waiting().count(person => trial.options(person).any(option => {
-    other = seating.in_the_way(trial, option).max_by(other => {
+    other = trial.in_the_way(option).max_by(other => {
       free_time.get_or_insert_by(
         other,
         () => trial.windows(other).sum(window => window.span.length().seconds()),

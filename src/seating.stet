@@ -1,19 +1,13 @@
 // Gives out places in sessions that exist. To make room, it may move one provisional place to
 // another session, but it never takes a place away.
 import ./board { Board, Move, Obstacle, Option, Seat }
-import ./roster
-import ./span { Span }
-import ./timetable { Timetable }
+import ./leads { Leads }
 import ./unplanned { Unplanned }
 
 // All that may happen to a place without its holder's choice. Either it's the same, or it's now a
 // provisional one in an open session, and any that they had before was too.
 spec fn is_kept(board: Board, before: Seat?, after: Seat?) -> Bool {
-  after == before or (is_movable(board, after) and (before is none or is_movable(board, before)))
-}
-
-pub spec fn is_movable(board: Board, place: Seat?) -> Bool {
-  place is some(seat) and not seat.is_confirmed and board.has_open(seat.option.session)
+  after == before or (board.is_movable(after) and (before is none or board.is_movable(before)))
 }
 
 spec fn all_are_kept(before: Board, after: Board) -> Bool {
@@ -32,30 +26,27 @@ spec fn others_are_kept(before: Board, after: Board, person: Int) -> Bool {
     }
 }
 
-spec fn is_unchanged(before: Board, after: Board) -> Bool {
-  after.has_sessions_of(before) and after.seats == before.seats
-}
-
 // Gives a provisional place to everyone who can have one, starting with those who have the fewest
 // options. Every change ends with this, so a seat that's left free is of no use to anyone waiting.
 pub fn fill(edit board: Board) {
   claim all_are_kept(old board, board)
 
+  // A move can make leads stale, so this only stops when new ones find nobody to seat.
   loop {
     hopeful = could_be_seated(edit board)
     if hopeful.is_empty() { return }
-    var search = Search.start(board)
-    for person in in_order_of_need(board, hopeful) { search.take_any(edit board, person) }
+    var leads = Leads.start(board)
+    for person in in_order_of_need(board, hopeful) { take_any(edit board, edit leads, person) }
   }
 }
 
 // Those without a place for whom there's a seat, though perhaps not for all of them at once.
 fn could_be_seated(edit board: Board) -> List<Int> {
-  claim is_unchanged(old board, board)
+  claim board.is_same_as(old board)
 
-  var search = Search.start(board), people = List<Int>()
+  var leads = Leads.start(board), people = List<Int>()
   for person in board.waiting() {
-    if search.can_seat(edit board, person) { people.push(person) }
+    if can_seat(edit board, edit leads, person) { people.push(person) }
   }
 
   people
@@ -73,7 +64,7 @@ pub type Refusal = no_such_session | unsuitable | closed | blocked(Obstacle)
 // Gives a person a confirmed place in a session, which may be the one that they're already in. If
 // it's refused, no place has changed.
 pub fn choose(edit board: Board, person: Int, session: Int) {
-  claim if fails { is_unchanged(old board, board) }
+  claim if fails { board.is_same_as(old board) }
   claim if succeeds {
     board.seats[person] is some(seat) and seat.option.session == session and seat.is_confirmed
   }
@@ -99,10 +90,10 @@ pub fn choose(edit board: Board, person: Int, session: Int) {
   if not board.is_open(session) { fail Refusal.closed }
 
   // Their own seat is given up first, so that someone who's in the way can have it.
-  var unplanned = Unplanned.of(board, person), search = Search.start(board)
+  var unplanned = Unplanned.of(board, person), leads = Leads.start(board)
   previous = board.unseat(person)
   chosen = Seat { option, is_confirmed: true }
-  match search.find_way(edit board, edit unplanned, person, option) {
+  match find_way(edit board, edit leads, edit unplanned, person, option) {
     :free => board.seat(person, chosen)
     :after(move) => make_room(edit board, person, chosen, move)
     :blocked(obstacle) => {
@@ -120,46 +111,36 @@ pub fn choices(take board: Board, person: Int) -> List<(Option, Obstacle?)> {
     return board.options(person).map(option => (option, some(Obstacle.already_briefed)))
   }
 
-  var unplanned = Unplanned.of(board, person), search = Search.start(board)
+  var unplanned = Unplanned.of(board, person), leads = Leads.start(board)
   _ = board.unseat(person)
   board.options(person).map(option => {
-    way = search.find_way(edit board, edit unplanned, person, option)
+    way = find_way(edit board, edit leads, edit unplanned, person, option)
     (option, if way is :blocked(obstacle) { obstacle } else { none })
   })
 }
 
-// What a round knows, which keeps it from trying the same sessions and moves for each person. A
-// move can make this stale, so `fill` only stops when a new search finds nobody to seat.
-type Search {
-  worth_trying: Timetable,  // All but the full sessions that nobody was found able to leave
-  hopeless: Set<Option> = Set(),
-  has_other_option: Map<Int, Bool> = Map(),
-}
-
-fn Search.start(board: Board) -> Search { Search { worth_trying: board.timetable } }
-
-fn Search.can_seat(edit self, edit board: Board, person: Int) -> Bool {
-  claim is_unchanged(old board, board)
+fn can_seat(edit board: Board, edit leads: Leads, person: Int) -> Bool {
+  claim board.is_same_as(old board)
 
   if board.first_free(person) is not none { return true }
-  options = board.options_in(@worth_trying, person)
+  options = leads.options(board, person)
   for option in options {
-    if @find_move(edit board, person, option, _ => true) is not none { return true }
+    if find_move(edit board, edit leads, person, option, _ => true) is not none { return true }
   }
 
   false
 }
 
 // Seats a person in the first of their options that's free, or else where room can be made.
-fn Search.take_any(edit self, edit board: Board, person: Int) {
+fn take_any(edit board: Board, edit leads: Leads, person: Int) {
   claim all_are_kept(old board, board)
 
   if board.first_free(person) is some(option) { return board.seat(person, Seat { option }) }
-  options = board.options_in(@worth_trying, person)
+  options = leads.options(board, person)
   for option in options {
-    invariant is_unchanged(old board, board)
+    invariant board.is_same_as(old board)
 
-    move = @find_move(edit board, person, option, _ => true) else continue
+    move = find_move(edit board, edit leads, person, option, _ => true) else continue
     return make_room(edit board, person, Seat { option }, move)
   }
 }
@@ -167,19 +148,19 @@ fn Search.take_any(edit self, edit board: Board, person: Int) {
 type Way = free | after(Move) | blocked(Obstacle)
 
 // How someone who has given up their seat could switch to an option.
-fn Search.find_way(
-  edit self,
+fn find_way(
   edit board: Board,
+  edit leads: Leads,
   edit unplanned: Unplanned,
   person: Int,
   option: Option,
 ) -> Way {
-  claim is_unchanged(old board, board)
+  claim board.is_same_as(old board)
   claim if result is :after(move) { may_be_made(board, move) }
 
   var obstacle = board.obstacle(option)
     else return if unplanned.allow(option) { :free } else { :blocked(:someones_only_option) }
-  found = @find_move(edit board, person, option, move => {
+  found = find_move(edit board, edit leads, person, option, move => {
     obstacle = :someones_only_option  // This move would do, so nothing else is in the way.
     unplanned.allow_with(option, move)
   })
@@ -200,31 +181,28 @@ fn make_room(edit board: Board, person: Int, seat: Seat, move: Move) {
 }
 
 spec fn may_be_made(board: Board, move: Move) -> Bool {
-  may_be_moved(board, move.person) and board.has_open(move.to.session)
+  board.may_move(move.person) and board.has_open(move.to.session)
 }
 
 // The first move that would make room and is accepted. This tries moves on the board, and undoes
 // each of them.
-fn Search.find_move(
-  edit self,
+fn find_move(
   edit board: Board,
+  edit leads: Leads,
   person: Int,
   option: Option,
   accepts: fn(Move) -> Bool,
 ) -> Move? {
   require board.seats[person] is none
-  claim is_unchanged(old board, board)
+  claim board.is_same_as(old board)
   claim if result is some(move) { may_be_made(board, move) }
 
-  if @hopeless.has(option) { return none }
-  var could_anyone_leave = false
-  for other in in_the_way(board, option) {
-    invariant is_unchanged(old board, board)
+  movers = leads.movers(edit board, option, (trial, other, held) => {
+    trial.first_free(other, except: held) is not none
+  })
 
-    could_leave =
-      @has_other_option.get_or_insert_by(other, () => has_other_option(edit board, other))
-    if not could_leave { continue }
-    could_anyone_leave = true
+  for other in movers {
+    invariant board.is_same_as(old board)
 
     var found: Option? = none
     vacated = board.unseat(other) else panic("whoever is in the way has a seat")
@@ -238,54 +216,6 @@ fn Search.find_move(
     if found is some(to) { return Move { person: other, to } }
   }
 
-  sitting = board.sittings[option.session]
-  if sitting.is_full() and not could_anyone_leave {
-    @worth_trying.remove(option.session, sitting.session)
-  } else {
-    @hopeless.add(option)
-  }
-
+  leads.give_up(option, movers)
   none
-}
-
-pub spec fn may_be_moved(board: Board, person: Int) -> Bool {
-  0 <= person < board.seats.size and is_movable(board, board.seats[person])
-}
-
-// Those who may be moved, and who hold a seat in the option's session if that's full, or else are
-// away from its department at the same time.
-pub fn in_the_way(board: Board, option: Option) -> List<Int> {
-  claim every person in result { may_be_moved(board, person) }
-
-  sitting = board.sittings[option.session]
-  if sitting.is_full() {
-    return sitting.people.filter(person => {
-      board.seats[person] is some(seat)
-        and not seat.is_confirmed
-        and board.is_open(seat.option.session)
-    })
-  }
-
-  span = sitting.session.span
-  nearby = Span { start: span.start - 1m * roster.max_session_minutes, end: span.end }
-  var people = List<Int>()
-  for (other_span, session) in board.timetable.starting_in(sitting.session.site, nearby) {
-    if not other_span.overlaps(span) or not board.is_open(session) { continue }
-    provisional = Seat { option: Option { session, department: option.department } }
-    people.extend(
-      board.sittings[session].people.filter(person => board.seats[person] == provisional)
-    )
-  }
-
-  people
-}
-
-// This only edits the board for a moment.
-fn has_other_option(edit board: Board, person: Int) -> Bool {
-  claim is_unchanged(old board, board)
-
-  seat = board.unseat(person) else panic("whoever is in the way has a seat")
-  found = board.first_free(person, except: seat.option) is not none
-  board.seat(person, seat)
-  found
 }

@@ -75,7 +75,8 @@ fn main() {
   _ = roster.presenters["p0"].available.remove(0)
   request = web.Request { method: "PUT", body: :bytes("application/json", json.encode(roster)) }
   changes = json.decode<Changes>(team.request("/campaigns/fall", request).body)
-  if team.get_json<Roster>("/campaigns/fall") != roster { panic("the old roster is in force") }
+  saved = team.request("/campaigns/fall", web.Request { max_body: 48 << 20 }).body
+  if json.decode<Roster>(saved) != roster { panic("the old roster is in force") }
 
   after = listed_schedule(team)
   if not audit.departments_are_staffed(roster, after, first_day) { panic("a team is short") }

@@ -1,0 +1,88 @@
+// Where it's still worth looking for a place that could move to make room. Thousands of people can
+// be waiting at once, so what's learned for one of them is kept for the rest.
+import ./board { Board, Option, Window }
+import ./timetable { Timetable }
+
+pub type Leads {
+  worth_trying: Timetable,  // All but the full sessions that nobody was found able to leave
+  hopeless: Set<Option> = Set(),
+  can_leave: List<Bool?>,  // By person, whether they were found to have somewhere else to go
+}
+
+pub fn Leads.start(board: Board) -> Leads {
+  Leads { worth_trying: board.timetable, can_leave: List.filled(board.seats.size, none) }
+}
+
+// Those of a person's options that a move might open. Where their department can't spare them, it
+// takes a colleague's.
+pub fn Leads.options(self, board: Board, person: Int) -> List<Option> {
+  claim every option in result { board.has_open(option.session) }
+
+  board.options_in(@worth_trying, person, window => {
+    if @has_colleague(board, window) {
+      [window.span]
+    } else {
+      board.spare[window.department].chances(window.span)
+    }
+  })
+}
+
+fn Leads.has_colleague(self, board: Board, window: Window) -> Bool {
+  board.any_away(window.department, window.span, other => {
+    @can_leave[other] != false and board.seats[other]?.is_confirmed == false
+  })
+}
+
+// Those who are in the way of an option, and may have somewhere else to go. `has_place` is asked
+// whether someone who has given up an option could have another.
+pub fn Leads.movers(
+  edit self,
+  edit board: Board,
+  option: Option,
+  has_place: fn(Board, Int, Option) -> Bool,
+) -> List<Int> {
+  claim board.is_same_as(old board)
+  claim every person in result { board.may_move(person) }
+
+  if @hopeless.has(option) { return [] }
+  needs_colleague = board.obstacle(option) is some(:minimum_staffing | :too_many_away)
+  var people = List<Int>()
+  for other in board.in_the_way(option) {
+    invariant board.is_same_as(old board)
+    invariant every person in people { board.may_move(person) }
+
+    if needs_colleague and board.seats[other]?.option.department != option.department { continue }
+    if @could_leave(edit board, other, has_place) { people.push(other) }
+  }
+
+  sitting = board.sittings[option.session]
+  if people.is_empty() and not needs_colleague and sitting.is_full() {
+    @worth_trying.remove(option.session, sitting.session)
+  }
+
+  people
+}
+
+// This only edits the board for a moment.
+fn Leads.could_leave(
+  edit self,
+  edit board: Board,
+  person: Int,
+  has_place: fn(Board, Int, Option) -> Bool,
+) -> Bool {
+  claim board.is_same_as(old board)
+
+  if @can_leave[person] is some(known) { return known }
+  seat = board.unseat(person) else panic("whoever is in the way has a seat")
+  found = has_place(board, person, seat.option)
+  board.seat(person, seat)
+  @can_leave[person] = found
+  found
+}
+
+// None of an option's movers could make room. The seats that they had in view may have been taken
+// since, so they're asked again.
+pub fn Leads.give_up(edit self, option: Option, movers: [Int]) {
+  if not movers.is_empty() { @hopeless.add(option) }
+  for person in movers { @can_leave[person] = none }
+}
