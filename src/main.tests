@@ -501,6 +501,90 @@ test "when two switches at once would take a late hire's last two times, one is 
   })
 }
 
+type Bottleneck = max_away | seats
+
+// Bo is in session 1 at 9:00, and Cy is in session 2 at 10:00. Only one person can come at a time.
+fn plan_for_bo_and_cy(shifts_end: Int = 12, bottleneck: Bottleneck = :max_away) {
+  var roster = clinic([("bo", worker(9, shifts_end)), ("cy", worker(9, shifts_end))])
+  roster.departments["ward"].max_away = if bottleneck is :max_away { 1 } else { 5 }
+  roster.rooms["oak"].seats = if bottleneck is :seats { 1 } else { 10 }
+  _ = load(roster)
+  _ = plan()
+  expect starts_of(["bo", "cy"]) == [hour(9), hour(10)]
+}
+
+fn starts_of(employees: [Str]) -> List<Moment> { employees.map(id => start_of(id)) }
+
+test "a switch can't take a late hire's only option, if a colleague could move to a new session"
+    with scenarios {
+  bottleneck = each(Bottleneck.all)
+  with_server(() => {
+    plan_for_bo_and_cy(bottleneck: bottleneck)
+    _ = hire("eva", worker(9, 10))
+    expect unreached().json_at("reasons") == `{"not_planned":1}`
+    expect unreached().text_at("employees.0.closest.start") == "2027-03-02T09:00:00.000Z"
+
+    (cy, before) = (signed_in("cy"), sessions().body)
+    expect cy.get("/me/place").text_at("options.0.obstacle") == "someones_only_option"
+    for reply in [cy.put("/me/place", choice(1)), team().put(place_of("cy"), choice(1))] {
+      expect is_refused(reply, "someones_only_option")
+    }
+
+    expect sessions().body == before
+    expect plan().body
+      == `{"covered":3,"unreached":0,"sessions_added":[3],"sessions_canceled":[],"placed":["eva"],"moved":["bo"],"lost_place":[]}`
+    expect start_of("bo") == hour(11) and held_by("eva") == Place { session: 1 }
+  })
+}
+
+test "a switch is allowed if the colleague whom it moves can move again for a late hire"
+    with scenarios {
+  with_server(() => {
+    plan_for_bo_and_cy()
+    _ = hire("eva", worker(9, 11))
+    expect unreached().json_at("reasons") == `{"not_planned":1}`
+    expect signed_in("cy").put("/me/place", choice(1)).status() == 200
+    expect held_by("bo") == Place { session: 2 }
+    expect unreached().json_at("reasons") == `{"not_planned":1}`
+
+    _ = plan()
+    expect held_by("eva") == Place { session: 2 } and start_of("bo") == hour(11)
+  })
+}
+
+test "the colleague who could make room can switch, if whoever takes their place could too"
+    with scenarios {
+  with_server(() => {
+    plan_for_bo_and_cy()
+    _ = hire("eva", worker(9, 10))
+    expect signed_in("bo").put("/me/place", choice(2)).status() == 200
+    expect held_by("cy") == Place { session: 1 }
+
+    _ = plan()
+    expect held_by("eva") == Place { session: 1 } and start_of("cy") == hour(11)
+  })
+}
+
+test "confirming works even when it takes a late hire's way in" with scenarios {
+  with_server(() => {
+    plan_for_bo_and_cy()
+    _ = hire("eva", worker(9, 10))
+    bo = signed_in("bo")
+    expect bo.get("/me/place").json_at("options.0.obstacle") == "null"
+    expect bo.put("/me/place", choice(1)).status() == 200
+    expect unreached().json_at("reasons") == `{"too_many_away":1}`
+  })
+}
+
+test "nothing is kept for a late hire if no colleague has a time to move to" with scenarios {
+  with_server(() => {
+    plan_for_bo_and_cy(shifts_end: 11)
+    _ = hire("eva", worker(9, 10))
+    expect unreached().json_at("reasons") == `{"too_many_away":1}`
+    expect signed_in("cy").put("/me/place", choice(1)).status() == 200
+  })
+}
+
 // Ann and Bo were in session 1 at 9:00, which is over. The roster is then loaded with only the
 // shifts that are still to come.
 fn load_after_briefing() -> Reply {
