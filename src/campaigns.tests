@@ -87,18 +87,23 @@ fn World.plan(edit self) {
   expect reasons.explain(@board()).all(finding => finding.reason is not :not_planned)
 }
 
-// The ways for someone to join a session, and those after which a session could still be added for
-// each other person who is waiting for a plan.
+// The ways for someone to join a session, and those that are fair to each other person who is
+// waiting for a plan. Whoever could have a session of their own still can, and whoever needs a
+// colleague to move still has some way in. Confirming a place is always fair.
 data Ways { all: List<Schedule>, fair: List<Schedule> }
 
 fn World.ways_by_session(self, person: Int) -> Map<Int, Ways> {
   id = @roster.employees.key_at(person)
   unplanned = @lacking().filter(other => other != id and @could_plan_for(other))
+  need_room = @lacking()
+    .filter(other => other != id and not unplanned.has(other) and @could_make_room_for(other))
   Map.of(@schedule.sessions.keys(), session => {
     all = @ways_to_join(id, session)
     fair = all.filter(schedule => {
       after = World { ..self, schedule }
-      unplanned.all(other => after.could_plan_for(other))
+      @schedule.places.get(id)?.session == session
+        or (unplanned.all(other => after.could_plan_for(other))
+          and need_room.all(other => after.has_way_in(other)))
     })
 
     (session, Ways { all, fair })
@@ -200,7 +205,8 @@ fn World.check_unreached(self) -> List<Reason> {
   expect findings.map(finding => Text(copy @roster.employees.key_at(finding.person))) == lacking
   for i, id in lacking {
     expect @open_sessions().all(session => @ways_to_join(id, session).is_empty())
-    could_be_planned = additions.any(addition => @attendance(addition, [id]) == 1)
+    could_be_planned =
+      additions.any(addition => @attendance(addition, [id]) == 1) or @could_make_room_for(id)
     expect (findings[i].reason is :not_planned) == could_be_planned
     expect (findings[i].reason, findings[i].closest) == why_unreached(self, id, addable)
   }
@@ -258,8 +264,8 @@ test "a past place outlasts a roster in which everything else is new" {
 }
 
 // A campaign in which some have left since the plan, and late hires with short shifts wait for the
-// next one.
-fn with_late_hires(edit rng: Rng) -> World {
+// next one. If they speak English, the sessions that are there can suit them.
+fn with_late_hires(edit rng: Rng, in_english: Bool = false) -> World {
   var world = World { roster: roomy_roster(edit rng), schedule: Schedule {}, now: half_hour(-1) }
   world.plan()
   world.wait_until(world.now + 25m * rng.below(3))
@@ -276,7 +282,11 @@ fn with_late_hires(edit rng: Rng) -> World {
     if rng.below(2) == 0 { roster.employees[id].shifts = [shift] }
   }
 
-  for i in 0..8 { roster.employees["hire{i}"] = random_hire(edit rng) }
+  for i in 0..8 {
+    roster.employees["hire{i}"] = random_hire(edit rng)
+    if in_english { roster.employees["hire{i}"].languages = ["en"] }
+  }
+
   world.load(roster, :several)
   world
 }
@@ -284,9 +294,10 @@ fn with_late_hires(edit rng: Rng) -> World {
 test "no switch leaves a late hire without a time, and no other is refused for their sake" {
   set_time_limit(120s)
   var refused = 0, rerouted = 0
+  in_english = each(false, true)
   for seed in 0..400 {
     var rng = random.new(seed)
-    world = with_late_hires(edit rng)
+    world = with_late_hires(edit rng, in_english)
     for person in 0..world.roster.employees.size {
       ways = world.ways_by_session(person)
       _ = world.check_offers(person, ways)
@@ -300,6 +311,44 @@ test "no switch leaves a late hire without a time, and no other is refused for t
   }
 
   expect refused >= 100 and rerouted >= 100
+}
+
+// Whether someone has a place once the plan has run.
+fn World.reaches(self, id: Str) -> Bool {
+  var board = @board()
+  planner.adopt(edit board, planner.propose(board))
+  board.schedule().places.has(id)
+}
+
+// This asks the planner itself, so it doesn't depend on the rule for ways in.
+test "if a plan would reach the only person waiting, they're listed so, and no switch changes it" {
+  set_time_limit(120s)
+  var by_a_move = 0
+  for seed in 0..1_000 {
+    var rng = random.new(seed)
+    crowd = with_late_hires(edit rng, in_english: true)
+    for id in crowd.lacking() {
+      var world = copy crowd, roster = copy crowd.roster
+      roster.employees.retain((other, _) => other == id or crowd.schedule.places.has(other))
+      world.load(roster, :several)
+      if world.lacking() != [id] { continue }
+      is_reached = world.reaches(id)
+      expect (reasons.explain(world.board())[0].reason is :not_planned) == is_reached
+      if not is_reached { continue }
+
+      by_a_move += Int(not world.could_plan_for(id))
+      for person, chooser in roster.employees.keys() {
+        for session in world.schedule.sessions.keys() {
+          if world.schedule.places.get(chooser)?.session == session { continue }
+          var board = world.board()
+          seating.choose(edit board, person, session) catch _ { continue }
+          expect (World { ..world, schedule: board.schedule() }).reaches(id)
+        }
+      }
+    }
+  }
+
+  expect by_a_move >= 100
 }
 
 test "whatever happens while a plan is being made, it can still be saved" {

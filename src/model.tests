@@ -98,6 +98,40 @@ pub fn World.could_plan_for(self, id: Str) -> Bool {
     and @additions(suiting: id).any(addition => @attendance(addition, [id]) == 1)
 }
 
+// Whether someone lacks a place, and an open session would take them once one provisional place had
+// moved to a session that could be added.
+pub fn World.could_make_room(self, id: Str, session: Int) -> Bool {
+  open = @open_sessions()
+  var joined = copy @schedule
+  joined.places[id] = Place { session }
+  if @schedule.places.has(id) or not open.has(session) { return false }
+  if not audit.places_suit(@roster, joined, @now) { return false }
+  for other, place in @schedule.places {
+    if place.is_confirmed or not open.has(place.session) { continue }
+    var without = copy joined
+    without.places.swap_remove(other)
+    if not @allows(without) { continue }
+    for addition in @additions(suiting: other) {
+      var moved = Schedule { ..addition, places: joined.places }
+      moved.sessions[session] = @schedule.sessions[session]  // It may have been empty.
+      moved.places[other].session = new_session
+      if @allows(moved) { return true }
+    }
+  }
+
+  false
+}
+
+pub fn World.could_make_room_for(self, id: Str) -> Bool {
+  @open_sessions().any(session => @could_make_room(id, session))
+}
+
+pub fn World.has_way_in(self, id: Str) -> Bool {
+  @could_plan_for(id)
+    or @open_sessions().any(session => not @ways_to_join(id, session).is_empty())
+    or @could_make_room_for(id)
+}
+
 // Every time that the settings allow a session to have, until the last shift has ended.
 pub fn World.times(self) -> List<Span> {
   step = @roster.settings.start_every_minutes

@@ -76,6 +76,7 @@ fn try_saved_sessions(world: World, id: Str) -> List<(Reason, Closest)> {
     time = try visit(world, id, session.span)
     if world.roster.departments[time.department].site != session.site { return none }
     if not world.roster.employees[id].languages.has(session.language) { return none }
+    if world.could_make_room(id, session_id) { return (Reason.not_planned, time) }
     if shortage(world, time) is some(reason) { return (reason, time) }
 
     people = world.schedule.places.count((_, place) => place.session == session_id)
