@@ -237,11 +237,12 @@ pub fn Board.waiting(self) -> List<Int> {
 // The part of a shift that a session could use: it's past the notice, and before the deadline.
 pub data Window { site: Id, department: Int, span: Span }
 
+// These are in order.
 pub fn Board.windows(self, person: Int) -> List<Window> {
   claim every window in result { window.span.start >= @opens }
 
   employee = @employee(person)
-  employee.shifts.filter_map(shift => {
+  windows = employee.shifts.filter_map(shift => {
     (start, end) = (max(shift.start, @opens), min(shift.end, employee.deadline))
     if start >= end { return none }
     department = department_index(@roster, shift.department)
@@ -251,13 +252,20 @@ pub fn Board.windows(self, person: Int) -> List<Window> {
       span: Span { start, end },
     }
   })
+
+  windows.sorted_by(window => window.span.start)
 }
 
 // The open sessions that suit a person, earliest first, whether or not they have a place free.
 pub fn Board.options(self, person: Int) -> List<Option> {
   claim every option in result { @has_open(option.session) }
 
-  @options_in(@timetable, person, window => [window.span])
+  var options = List<Option>()
+  for window in @windows(person) {
+    options.append(@options_in(@timetable, person, window, [window.span]))
+  }
+
+  options
 }
 
 // The same, among just some of the board's sessions, and those that start in some parts of a
@@ -266,18 +274,17 @@ pub fn Board.options_in(
   self,
   timetable: Timetable,
   person: Int,
-  parts: fn(Window) -> List<Span>,
+  window: Window,
+  parts: [Span],
 ) -> List<Option> {
+  proved require window.span.start >= @opens
   claim every option in result { @has_open(option.session) }
 
   var options = List<Option>()
-  for window in @windows(person).sorted_by(window => window.span.start) {
-    if timetable.starting_in(window.site, window.span).is_empty() { continue }
-    for starts in parts(window) {
-      for (_, id) in timetable.starting_in(window.site, starts) {
-        if @suits(person, window, id) {
-          options.push(Option { session: id, department: window.department })
-        }
+  for starts in parts {
+    for (_, id) in timetable.starting_in(window.site, starts) {
+      if @suits(person, window, id) {
+        options.push(Option { session: id, department: window.department })
       }
     }
   }
@@ -297,7 +304,7 @@ pub fn Board.first_free(self, person: Int, except: Option? = none) -> Option? {
 pub fn Board.first_free_where(self, person: Int, accepts: fn(Option) -> Bool) -> Option? {
   claim if result is some(option) { @has_open(option.session) }
 
-  for window in @windows(person).sorted_by(window => window.span.start) {
+  for window in @windows(person) {
     if @vacant.starting_in(window.site, window.span).is_empty() { continue }
     for starts in @spare[window.department].chances(window.span) {
       for (_, id) in @vacant.starting_in(window.site, starts) {

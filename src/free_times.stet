@@ -45,14 +45,32 @@ pub fn near(settings: Settings, span: Span) -> Span {
   span.widened(1m * (settings.travel_minutes + settings.session_minutes))
 }
 
-// The earliest time within a span that a new session could have.
-pub fn FreeTimes.first_slot(edit self, site: Str, language: Language, within: Span) -> Span? {
+// The earliest time that a new session could have within one of some spans, which are in order, and
+// which of the languages it could be in.
+pub fn FreeTimes.first_slot(
+  edit self,
+  site: Id,
+  languages: [Language],
+  parts: [Span],
+) -> (Span, Int)? {
   settings = @hosts.roster.settings
-  settings.first_slot((try @first_run(site, language, try settings.starts(within))).start)
+  for part in parts {
+    var starts = settings.starts(part) else continue
+    var found: (Span, Int)? = none
+    for index, language in languages {
+      first = (@first_run(site, language, starts) else continue).start
+      found = (settings.first_slot(first), index)
+      starts = Span.between(starts.start, first) else break
+    }
+
+    if found is not none { return found }
+  }
+
+  none
 }
 
 // The first run of `starts` that a new session could have. Another run may follow it at once.
-pub fn FreeTimes.first_run(edit self, site: Str, language: Language, starts: Span) -> Span? {
+pub fn FreeTimes.first_run(edit self, site: Id, language: Language, starts: Span) -> Span? {
   if @trials.any(trial => near(@hosts.roster.settings, trial.session.span).overlaps(starts)) {
     members = @hosts.crew(site, language)
     return with_room(@hosts, site, starts, rest => @hosts.first_presenter(members, site, rest))

@@ -25,7 +25,7 @@ fn addable(roster: Roster, booked: [Session]) -> List<Session> {
 fn expect_first_times(edit free: FreeTimes, booked: [Session], edit rng: Rng) {
   (settings, sessions) = (free.hosts.roster.settings, addable(free.hosts.roster.value, booked))
   for _ in 0..20 {
-    site = if rng.below(2) == 0 { "north" } else { "south" }
+    site: Id = if rng.below(2) == 0 { "north" } else { "south" }
     language: Language = if rng.below(2) == 0 { "en" } else { "es" }
     start = half_hour(0) + 5m * rng.below(60)
     within = Span { start, end: start + 5m * (1 + rng.below(60)) }
@@ -34,7 +34,7 @@ fn expect_first_times(edit free: FreeTimes, booked: [Session], edit rng: Rng) {
         each => each.site == site and each.language == language and within.contains(each.span)
       )
       .map(each => each.span)
-    expect free.first_slot(site, language, within) == times.first()
+    expect free.first_slot(site, [language], [within])?.0 == times.first()
 
     run = free.first_run(site, language, settings.starts(within) else continue) else continue
     for slot in settings.slots(within.widened(2h)) {

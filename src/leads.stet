@@ -1,6 +1,7 @@
 // Where it's still worth looking for a place that could move to make room. Thousands of people can
 // be waiting at once, so what's learned for one of them is kept for the rest.
 import ./board { Board, Option, Window }
+import ./span { Span }
 import ./timetable { Timetable }
 
 pub type Leads {
@@ -13,18 +14,20 @@ pub fn Leads.start(board: Board) -> Leads {
   Leads { worth_trying: board.timetable, can_leave: List.filled(board.seats.size, none) }
 }
 
-// Those of a person's options that a move might open. Where their department can't spare them, it
-// takes a colleague's.
-pub fn Leads.options(self, board: Board, person: Int) -> List<Option> {
+// Those of a person's options in a window that a move might open. Where their department can't
+// spare them, it takes a colleague's.
+pub fn Leads.options(self, board: Board, person: Int, window: Window) -> List<Option> {
+  proved require window.span.start >= board.opens
   claim every option in result { board.has_open(option.session) }
 
-  board.options_in(@worth_trying, person, window => {
-    if @has_colleague(board, window) {
-      [window.span]
-    } else {
-      board.spare[window.department].chances(window.span)
-    }
-  })
+  if @worth_trying.starting_in(window.site, window.span).is_empty() { return [] }
+  parts: List<Span> = if @has_colleague(board, window) {
+    [window.span]
+  } else {
+    board.spare[window.department].chances(window.span)
+  }
+
+  board.options_in(@worth_trying, person, window, parts)
 }
 
 fn Leads.has_colleague(self, board: Board, window: Window) -> Bool {

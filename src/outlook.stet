@@ -65,18 +65,14 @@ pub fn Outlook.leaves(self, chance: Chance) -> Bool {
     and @free.hosts.can_add(site, @free.hosts.spoken.key_at(language), span)
 }
 
-// One of a person's chances, from the earliest shift that has any.
+// A person's earliest chance.
 pub fn Outlook.find_chance(edit self, person: Int, during: Span? = none) -> Chance? {
   spoken = @free.hosts.spoken_of(@board.employee(person).languages)
-  for Window { site, department, span } in @board.windows(person)
-      .sorted_by(window => window.span.start) {
-    for part in @spare[department].chances(span.intersection(during else span) else continue) {
-      for language in spoken {
-        slot = @free.first_slot(site, language, part) else continue
-        position = @free.hosts.spoken.position(language) else panic("it's spoken")
-        return Chance { department, language: position, span: slot }
-      }
-    }
+  for Window { site, department, span } in @board.windows(person) {
+    parts = @spare[department].chances(span.intersection(during else span) else continue)
+    (slot, index) = @free.first_slot(site, spoken, parts) else continue
+    language = @free.hosts.spoken.position(spoken[index]) else panic("it's spoken")
+    return Chance { department, language, span: slot }
   }
 
   none

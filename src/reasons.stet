@@ -84,7 +84,7 @@ const for_new_sessions: List<Reason> = [
 fn Inquiry.try_new_sessions(edit self, board: Board, person: Int, spoken: [Language]) -> Finding {
   claim result.person == person
 
-  windows = board.windows(person).sorted_by(window => window.span.start)
+  windows = board.windows(person)
   for reason in for_new_sessions {
     for window in windows {
       span = @first_as_close(board, window, spoken, reason) else continue
@@ -106,23 +106,14 @@ fn Inquiry.first_as_close(
   (Window { site, department, span }, settings) = (window, board.roster.settings)
   spare = board.spare[department]
   match reason {
-    :not_planned => first_hosted(edit @booked, site, spoken, spare.chances(span))
-    :all_booked => first_hosted(edit @unbooked, site, spoken, spare.chances(span))
-    :too_many_away => first_hosted(edit @unbooked, site, spoken, spare.above_minimum(span))
-    :minimum_staffing => first_hosted(edit @unbooked, site, spoken, [span])
+    :not_planned => @booked.first_slot(site, spoken, spare.chances(span))?.0
+    :all_booked => @unbooked.first_slot(site, spoken, spare.chances(span))?.0
+    :too_many_away => @unbooked.first_slot(site, spoken, spare.above_minimum(span))?.0
+    :minimum_staffing => @unbooked.first_slot(site, spoken, [span])?.0
     :no_presenter =>
       settings.first_slot((try @unbooked.hosts.first_room(site, try settings.starts(span))).start)
     else => settings.first_slot((try settings.starts(span)).start)
   }
-}
-
-fn first_hosted(edit free: FreeTimes, site: Str, spoken: [Language], parts: [Span]) -> Span? {
-  for part in parts {
-    slots = spoken.filter_map(language => free.first_slot(site, language, part))
-    if slots.min_by(slot => slot.start) is some(slot) { return slot }
-  }
-
-  none
 }
 
 // Whether a shift would have time for a session, if no notice were needed.

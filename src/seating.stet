@@ -123,12 +123,7 @@ fn can_seat(edit board: Board, edit leads: Leads, person: Int) -> Bool {
   claim board.is_same_as(old board)
 
   if board.first_free(person) is not none { return true }
-  options = leads.options(board, person)
-  for option in options {
-    if find_move(edit board, edit leads, person, option, _ => true) is not none { return true }
-  }
-
-  false
+  find_room(edit board, edit leads, person) is not none
 }
 
 // Seats a person in the first of their options that's free, or else where room can be made.
@@ -136,13 +131,31 @@ fn take_any(edit board: Board, edit leads: Leads, person: Int) {
   claim all_are_kept(old board, board)
 
   if board.first_free(person) is some(option) { return board.seat(person, Seat { option }) }
-  options = leads.options(board, person)
-  for option in options {
+  (option, move) = find_room(edit board, edit leads, person) else return
+  make_room(edit board, person, Seat { option }, move)
+}
+
+// The first of a person's options in which a move would make room.
+fn find_room(edit board: Board, edit leads: Leads, person: Int) -> (Option, Move)? {
+  claim board.is_same_as(old board)
+  claim if result is some((option, move)) {
+    board.has_open(option.session) and may_be_made(board, move)
+  }
+
+  windows = board.windows(person)
+  for window in windows {
     invariant board.is_same_as(old board)
 
-    move = find_move(edit board, edit leads, person, option, _ => true) else continue
-    return make_room(edit board, person, Seat { option }, move)
+    options = leads.options(board, person, window)
+    for option in options {
+      invariant board.is_same_as(old board)
+
+      move = find_move(edit board, edit leads, person, option, _ => true) else continue
+      return (option, move)
+    }
   }
+
+  none
 }
 
 type Way = free | after(Move) | blocked(Obstacle)
