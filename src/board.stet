@@ -448,8 +448,10 @@ fn Board.is_unused(self, session: Int) -> Bool {
   @is_open(session) and @sittings[session].people.is_empty()
 }
 
-pub fn Board.cancel_unused_sessions(edit self) {
-  @keep_sessions(Set.of(@sittings.keys().filter(id => not @is_unused(id))))
+pub fn Board.cancel_unused_sessions(edit self, which: fn(Sitting) -> Bool) {
+  @keep_sessions(
+    Set.of(@sittings.keys().filter(id => not (@is_unused(id) and which(@sittings[id]))))
+  )
 }
 
 // Cancels the others, which have to be empty.

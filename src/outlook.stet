@@ -1,30 +1,47 @@
-// The sessions that could be added for people who lack a place, as a board stands or after a change
-// to its places.
-//
-// A place can take such a chance in two ways. It may use the last absence that a department can
-// spare, or be the first in a session, whose room and presenter a plan would otherwise free.
-import ./board { Board, Window }
+// The ways in that people who lack a place have, as a board stands or after a change to its places.
+import ./board { Board, Option, Seat, Window }
 import ./free_times { FreeTimes }
+import ./leads { Leads }
+import ./schedule { Session }
 import ./span { Span }
-import ./spare { Spare }
 
 // A session that could be added for someone. `language` is a position in `Hosts.spoken`.
 pub data Chance { department: Int, language: Int, span: Span }
 
-// People join a session, or leave it if that's negative. With no department, staffing is left
-// alone.
-pub data Step { session: Int, department: Int?, people: Int }
+// Somewhere that a person could go.
+pub type Spot = existing(Option) | new(Chance)
+
+pub fn Spot.department(self) -> Int {
+  match self {
+    :existing(option) =>
+      option.department else panic("an open session takes them from a department")
+    :new(chance) => chance.department
+  }
+}
+
+// A spot, and whose provisional place has to move where, if it isn't free as it stands.
+pub data Way { spot: Spot, move: (Int, Spot)? = none }
+
+// A person gives up any place that they have, and gets this one.
+pub data Step { person: Int, seat: Seat? }
+
+// A change that's being tried.
+data Trial { undo: List<Step>, bookings: Int }
 
 pub type Outlook {
   pub readonly board: Board,
-
-  // These follow the change that's being tried.
-  spare: List<Spare>,
   free: FreeTimes,
+  leads: Leads? = none,  // For the board as it is now
+  trials: List<Trial> = [],
 }
 
-pub fn Outlook.of(board: Board) -> Outlook {
-  Outlook { board, spare: board.spare, free: FreeTimes.of(board.hosts()) }
+pub fn Outlook.of(board: Board) -> Outlook { Outlook { board, free: FreeTimes.of(board.hosts()) } }
+
+pub fn Outlook.span_of(self, spot: Spot) -> Span {
+  match spot {
+    :existing(option) => @board.sittings[option.session].session.span
+    :new(chance) => chance.span
+  }
 }
 
 // This contains every chance that a place in the session could take or give back.
@@ -32,50 +49,163 @@ pub fn Outlook.near(self, session: Int) -> Span {
   free_times.near(@board.roster.settings, @board.sittings[session].session.span)
 }
 
-// Tries a change, which has to be undone before the next.
+// Tries a change, until `undo`. Whoever is first in an open session takes its room and presenter,
+// which a plan would otherwise free, and whoever is last to leave gives them back.
 pub fn Outlook.make(edit self, change: [Step]) {
-  for (id, is_booked) in @apply(change, 1) { @free.try_out(@board.sittings[id].session, is_booked) }
-}
+  var was_empty = Map<Int, Bool>(), trial = Trial { undo: [], bookings: 0 }
+  for Step { person, seat } in change {
+    for place in [@board.seats[person], seat] {
+      id = (place else continue).option.session
+      _ = was_empty.get_or_insert(id, @board.sittings[id].people.is_empty())
+    }
 
-pub fn Outlook.undo(edit self, change: [Step]) {
-  for _ in @apply(change, -1) { @free.undo_trial() }
-}
-
-// Returns each open session that the change fills or empties, and whether it fills it.
-fn Outlook.apply(edit self, change: [Step], direction: Int) -> List<(Int, Bool)> {
-  var arrivals = Map<Int, Int>()
-  for Step { session, department, people } in change {
-    arrivals.get_or_insert(session, 0) += people
-    span = @board.sittings[session].session.span
-    @spare[department else continue].add_away(span, people * direction)
+    trial.undo.push(Step { person, seat: @board.unseat(person) })
+    if seat is some(given) { @board.seat(person, given) }
   }
 
-  arrivals.filter_map((id, people) => {
+  for id, is_booked in was_empty {
     sitting = @board.sittings[id]
-    is_toggled = sitting.people.is_empty() != (sitting.people.size + people == 0)
-    if is_toggled and @board.is_open(id) { (id, people > 0) } else { none }
-  })
+    if sitting.people.is_empty() == is_booked or not @board.is_open(id) { continue }
+    @free.try_out(sitting.session, is_booked)
+    trial.bookings += 1
+  }
+
+  @trials.push(trial)
+  @leads = none
+}
+
+// Undoes the latest change.
+pub fn Outlook.undo(edit self) {
+  trial = @trials.pop() else panic("there's a change to undo")
+  for _ in 0..trial.bookings { @free.undo_trial() }
+  for _, Step { person, seat } in reverse trial.undo {
+    _ = @board.unseat(person)
+    if seat is some(given) { @board.seat(person, given) }
+  }
+
+  @leads = none
+}
+
+// A person's earliest chance.
+pub fn Outlook.find_chance(edit self, person: Int, during: Span? = none) -> Chance? {
+  first_chance(@board, edit @free, person, during)
+}
+
+fn first_chance(board: Board, edit free: FreeTimes, person: Int, during: Span? = none) -> Chance? {
+  spoken = free.hosts.spoken_of(board.employee(person).languages)
+  for Window { site, department, span } in board.windows(person) {
+    parts = board.spare[department].chances(span.intersection(during else span) else continue)
+    (slot, index) = free.first_slot(site, spoken, parts) else continue
+    language = free.hosts.spoken.position(spoken[index]) else panic("it's spoken")
+    return Chance { department, language, span: slot }
+  }
+
+  none
+}
+
+fn find_spot(board: Board, edit free: FreeTimes, person: Int, except: Option? = none) -> Spot? {
+  if board.first_free(person, except) is some(option) { return :existing(option) }
+  :new(try first_chance(board, edit free, person))
+}
+
+pub fn Outlook.find_way(edit self, person: Int) -> Way? {
+  Way { spot: find_spot(@board, edit @free, person) else return @find_move(person) }
+}
+
+// The earliest open session that would take a person once one provisional place had moved.
+pub fn Outlook.find_move(edit self, person: Int, before: Moment? = none) -> Way? {
+  var leads = @leads.take() else Leads.start(@board)
+  way = @follow(edit leads, person, before)
+  @leads = leads
+  way
+}
+
+fn Outlook.follow(edit self, edit leads: Leads, person: Int, before: Moment?) -> Way? {
+  for window in @board.windows(person) {
+    if before is some(end) and window.span.start >= end { break }
+    for option in leads.options(@board, person, window) {
+      if before is some(end) and @span_of(:existing(option)).start >= end { break }
+      movers = leads.movers(edit @board, option, (board, other, held) => {
+        find_spot(board, edit @free, other, except: held) is not none
+      })
+
+      for other in movers {
+        to = @displace(person, option, other, (board, free) => find_spot(board, edit free, other))
+        return Way { spot: :existing(option), move: (other, to else continue) }
+      }
+
+      leads.give_up(option, movers)
+    }
+  }
+
+  none
+}
+
+// Asks where `other` could go if they gave way to a person. The session that they leave is still in
+// use while a new one is added, and so is the one that the person joins.
+fn Outlook.displace(
+  edit self,
+  person: Int,
+  option: Option,
+  other: Int,
+  find: fn(Board, edit FreeTimes) -> Spot?,
+) -> Spot? {
+  was_empty = @board.sittings[option.session].people.is_empty()
+  vacated = @board.unseat(other) else panic("whoever is in the way has a seat")
+  var found: Spot? = none
+  if @board.obstacle(option) is none {
+    @board.seat(person, Seat { option })
+    if was_empty {
+      @free.try_out(@board.sittings[option.session].session, is_booked: true)
+    }
+
+    found = find(@board, edit @free)
+    if was_empty { @free.undo_trial() }
+    _ = @board.unseat(person)
+  }
+
+  @board.seat(other, vacated)
+  found
+}
+
+// Gives a person their way in for good, and returns any session that it adds.
+pub fn Outlook.take_way(edit self, person: Int, way: Way) -> Session? {
+  (other, to) = way.move else return @settle(person, way.spot)
+  _ = @board.unseat(other)
+  _ = @settle(person, way.spot)
+  @settle(other, to)
+}
+
+fn Outlook.settle(edit self, person: Int, spot: Spot) -> Session? {
+  option = match spot {
+    :existing(existing) => existing
+    :new(chance) => Option {
+      session: @board.add_session(@session_for(chance)),
+      department: chance.department,
+    }
+  }
+
+  session = copy @board.sittings[option.session].session
+  if @board.sittings[option.session].people.is_empty() { @free.book(session) }
+  @board.seat(person, Seat { option })
+  if spot is :new(_) { session } else { none }
+}
+
+fn Outlook.session_for(self, chance: Chance) -> Session {
+  (hosts, span) = (@free.hosts, chance.span)
+  site = @board.roster.departments.value_at(chance.department).site
+  language = hosts.spoken.key_at(chance.language)
+  room = hosts.room_for(site, span, 1) else panic("a chance has a room")
+  presenter = hosts.presenter_for(site, language, span) else panic("it has a presenter too")
+  Session { site, room: room.id, presenter, language, span }
 }
 
 // Whether a chance holds after the change.
 pub fn Outlook.leaves(self, chance: Chance) -> Bool {
   Chance { department, language, span } = chance
   site = @board.roster.departments.value_at(department).site
-  @spare[department].during(span).people() > 0
+  @board.spare[department].during(span).people() > 0
     and @free.hosts.can_add(site, @free.hosts.spoken.key_at(language), span)
-}
-
-// A person's earliest chance.
-pub fn Outlook.find_chance(edit self, person: Int, during: Span? = none) -> Chance? {
-  spoken = @free.hosts.spoken_of(@board.employee(person).languages)
-  for Window { site, department, span } in @board.windows(person) {
-    parts = @spare[department].chances(span.intersection(during else span) else continue)
-    (slot, index) = @free.first_slot(site, spoken, parts) else continue
-    language = @free.hosts.spoken.position(spoken[index]) else panic("it's spoken")
-    return Chance { department, language, span: slot }
-  }
-
-  none
 }
 
 // Whether a chance that was found for someone else is this person's too.

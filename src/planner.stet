@@ -2,7 +2,7 @@
 // until no session would reach anyone.
 import ./board { Board, Option, Seat }
 import ./free_times { FreeTimes }
-import ./reasons
+import ./outlook { Outlook }
 import ./roster { Id, Language, Settings }
 import ./schedule { Session }
 import ./seating
@@ -17,17 +17,28 @@ const max_passes = 8
 pub data Plan { rounds: List<List<Proposal>> }
 
 // A round can move the last person out of a session, which frees its room and presenter for another
-// round.
+// round. Each round after the first seats someone.
 pub fn propose(board: Board) -> Plan {
-  var trial = copy board, rounds = List<List<Proposal>>()
+  var trial = copy board, rounds = List<List<Proposal>>(), proposals = propose_round(board)
   loop {
-    (lacking, proposals) = (trial.waiting().size, propose_round(trial))
+    lacking = trial.waiting().size
     adopt_round(edit trial, proposals)
+    if not rounds.is_empty() and trial.waiting().size == lacking { panic("a round seated nobody") }
     rounds.push(proposals)
-    could_reach_more = trial.waiting().size < lacking
-      and reasons.explain(trial).any(finding => finding.reason is :not_planned)
-    if not could_reach_more { return Plan { rounds } }
+
+    var outlook = Outlook.of(trial)
+    could_have_own = trial.waiting().any(person => outlook.find_chance(person) is not none)
+    proposals = if could_have_own { propose_round(trial) } else { propose_moves(edit outlook) }
+    if proposals.is_empty() { return Plan { rounds } }
   }
+}
+
+// A session for each colleague who could still make room by moving to it. `adopt` makes the moves.
+fn propose_moves(edit outlook: Outlook) -> List<Proposal> {
+  hopeful = outlook.board.waiting().filter(person => outlook.find_move(person) is not none)
+  seating.in_order_of_need(outlook.board, hopeful).filter_map(person => {
+    Proposal { session: try outlook.take_way(person, try outlook.find_way(person)), people: [] }
+  })
 }
 
 fn propose_round(board: Board) -> List<Proposal> {
@@ -93,16 +104,20 @@ fn reach(proposals: [Proposal]) -> Int { proposals.sum(proposal => proposal.peop
 // out.
 pub fn adopt(edit board: Board, plan: Plan) {
   for proposals in plan.rounds { adopt_round(edit board, proposals) }
+  board.cancel_unused_sessions(_ => true)
 }
 
+// A session that nobody is in may be someone's way in, so it stays unless a new one needs its room
+// or its presenter.
 fn adopt_round(edit board: Board, proposals: [Proposal]) {
-  board.cancel_unused_sessions()
+  var added = Set<Int>()
   var hosts = board.hosts()
   for Proposal { session, people } in proposals {
     is_a_slot = board.roster.settings.slots(session.span) == [session.span]
     if not is_a_slot or session.span.start < board.opens or not hosts.can_hold(session) { continue }
     hosts.book(session)
     session_id = board.add_session(session)
+    added.add(session_id)
     for id in people {
       person = board.roster.employees.position(id) else continue
       option = board.option(person, session_id) else continue
@@ -112,8 +127,8 @@ fn adopt_round(edit board: Board, proposals: [Proposal]) {
     }
   }
 
+  board.cancel_unused_sessions(each => not added.has(each.id) and not hosts.can_hold(each.session))
   seating.fill(edit board)
-  board.cancel_unused_sessions()
 }
 
 // A time when someone who lacks a place could come.

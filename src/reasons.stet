@@ -4,6 +4,7 @@ import json { Json }
 import ./board { Board, Window }
 import ./free_times { FreeTimes }
 import ./hosts { Hosts }
+import ./outlook { Outlook, Spot }
 import ./roster { Id, Language }
 import ./span { Span }
 
@@ -33,13 +34,13 @@ pub fn explain(board: Board) -> List<Finding> {
 
   var inquiry = Inquiry {
     unbooked: FreeTimes.of(Hosts.of(board.roster)),
-    booked: FreeTimes.of(board.hosts()),
+    outlook: Outlook.of(board),
   }
 
   board.waiting().map(person => inquiry.explain(board, person))
 }
 
-type Inquiry { unbooked: FreeTimes, booked: FreeTimes }
+type Inquiry { unbooked: FreeTimes, outlook: Outlook }
 
 fn Inquiry.explain(edit self, board: Board, person: Int) -> Finding {
   claim result.person == person
@@ -47,9 +48,12 @@ fn Inquiry.explain(edit self, board: Board, person: Int) -> Finding {
   employee = board.employee(person)
   if employee.deadline <= board.now { return Finding { person, reason: :deadline_passed } }
 
-  spoken = @booked.hosts.spoken_of(employee.languages)
+  if @first_to_plan(board, person) is some(closest) {
+    return Finding { person, reason: :not_planned, closest }
+  }
+
+  spoken = @unbooked.hosts.spoken_of(employee.languages)
   var finding = @try_new_sessions(board, person, spoken)
-  if finding.reason is :not_planned { return finding }
   for option in board.options(person) {
     finding.consider(
       board,
@@ -71,9 +75,16 @@ fn Inquiry.explain(edit self, board: Board, person: Int) -> Finding {
   if spoken.is_empty() { Finding { person, reason: :no_language } } else { finding }
 }
 
+// The earliest time at which a person could come if a session were added, for them or for someone
+// who's in their way.
+fn Inquiry.first_to_plan(edit self, board: Board, person: Int) -> Closest? {
+  chance = @outlook.find_chance(person)
+  spot = @outlook.find_move(person, before: chance?.span.start)?.spot else Spot.new(try chance)
+  closest_at(board, spot.department(), @outlook.span_of(spot))
+}
+
 // The closest reason comes first, so a time that gets as far as one gets no further.
 const for_new_sessions: List<Reason> = [
-  :not_planned,
   :all_booked,
   :too_many_away,
   :minimum_staffing,
@@ -88,7 +99,7 @@ fn Inquiry.try_new_sessions(edit self, board: Board, person: Int, spoken: [Langu
   for reason in for_new_sessions {
     for window in windows {
       span = @first_as_close(board, window, spoken, reason) else continue
-      return Finding { person, reason, closest: closest(board, window.department, span) }
+      return Finding { person, reason, closest: closest_at(board, window.department, span) }
     }
   }
 
@@ -106,7 +117,6 @@ fn Inquiry.first_as_close(
   (Window { site, department, span }, settings) = (window, board.roster.settings)
   spare = board.spare[department]
   match reason {
-    :not_planned => @booked.first_slot(site, spoken, spare.chances(span))?.0
     :all_booked => @unbooked.first_slot(site, spoken, spare.chances(span))?.0
     :too_many_away => @unbooked.first_slot(site, spoken, spare.above_minimum(span))?.0
     :minimum_staffing => @unbooked.first_slot(site, spoken, [span])?.0
@@ -138,10 +148,10 @@ fn Finding.consider(edit self, board: Board, department: Int, span: Span) {
 
   if not @is_beaten_by(reason, span) { return }
   @reason = reason
-  @closest = closest(board, department, span)
+  @closest = closest_at(board, department, span)
 }
 
-fn closest(board: Board, department: Int, span: Span) -> Closest {
+fn closest_at(board: Board, department: Int, span: Span) -> Closest {
   Closest {
     department: board.roster.departments.key_at(department),
     start: span.start,

@@ -52,7 +52,7 @@ fn could_be_seated(edit board: Board) -> List<Int> {
   people
 }
 
-fn in_order_of_need(board: Board, people: [Int]) -> List<Int> {
+pub fn in_order_of_need(board: Board, people: [Int]) -> List<Int> {
   people
     .map(person => (board.options(person).size, board.employee(person).deadline, person))
     .sorted()

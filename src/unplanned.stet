@@ -1,6 +1,6 @@
 // Says whether one person's switch would take the last time at which a session could be added for
 // someone else who is `not_planned`. Each of those people is judged alone.
-import ./board { Board, Move, Option }
+import ./board { Board, Move, Option, Seat }
 import ./outlook { Chance, Outlook, Step }
 
 // Those who have the same chance before the switch.
@@ -14,17 +14,17 @@ data Fallback { chance: Chance, people: List<Int> }
 pub type Unplanned {
   outlook: Outlook,
   groups: List<Group>,  // In order of their first chances
-  given_up: List<Step>,  // Every switch begins with the chooser's leaving any place that they have.
-  replacements: Map<(Option, Option), Bool> = Map(),  // `may_replace`'s answers
-  arrivals: Map<Step, Int?> = Map(),  // `stranded_by_arrival`'s answers
-  gains: Map<(Int, Option), Bool> = Map(),  // `could_gain`'s answers
+  chooser: Int,
+  replacements: Map<(Int, Option), Bool> = Map(),  // `may_replace`'s answers
+  arrivals: Map<Option, Int?> = Map(),             // `stranded_by_arrival`'s answers
+  gains: Map<(Int, Option), Bool> = Map(),         // `could_gain`'s answers
 }
 
-fn joining(option: Option) -> Step {
-  Step { session: option.session, department: option.department, people: 1 }
+fn Unplanned.joining(self, option: Option) -> Step {
+  Step { person: @chooser, seat: Seat { option, is_confirmed: true } }
 }
 
-fn leaving(option: Option) -> Step { Step { ..joining(option), people: -1 } }
+fn leaving(person: Int) -> Step { Step { person, seat: none } }
 
 // The board is the one before the switch, on which the chooser still has their place.
 pub fn Unplanned.of(board: Board, chooser: Int) -> Unplanned {
@@ -34,78 +34,80 @@ pub fn Unplanned.of(board: Board, chooser: Int) -> Unplanned {
     groups.get_or_insert(outlook.find_chance(person) else continue, []).push(person)
   }
 
+  // Every switch begins with this.
+  outlook.make([leaving(chooser)])
   Unplanned {
     outlook,
     groups: groups
       .map((first, people) => Group { first, fallbacks: [Fallback { chance: first, people }] })
       .sorted_by(group => group.first.span.start),
-    given_up: if board.seats[chooser] is some(seat) { [leaving(seat.option)] } else { [] },
+    chooser,
   }
 }
 
 // Whether everyone would still have a time, if the chooser took an option that has no obstacle.
 pub fn Unplanned.allow(edit self, option: Option) -> Bool {
-  @groups.is_empty() or @stranded_by([joining(option)]) is none
+  @groups.is_empty() or @stranded_by_arrival(option) is none
 }
 
 // The same, if a move makes room for them. Millions of moves can do harm for a few reasons, so each
 // part of the switch is tried first, and only once.
 pub fn Unplanned.allow_with(edit self, option: Option, move: Move) -> Bool {
   if @groups.is_empty() { return true }
-  from = (@outlook.board.seats[move.person] else panic("whoever moves has a seat")).option
-  if not @may_replace(from, option) { return false }
+  if not @may_replace(move.person, option) { return false }
 
   // What it does to a room and a presenter is the same whichever department the mover is in.
-  for arrival in [Step { ..joining(move.to), department: none }, joining(move.to)] {
+  for arrival in [Option { ..move.to, department: none }, move.to] {
     person = @stranded_by_arrival(arrival) else continue
 
     // Only the place that the move leaves could give them a time again.
-    if not @could_gain(person, from) { return false }
+    if not @could_gain(person, move.person) { return false }
   }
 
-  @stranded_by([leaving(from), joining(option), joining(move.to)]) is none
+  moving = Step { person: move.person, seat: Seat { option: move.to } }
+  @stranded_by([moving, @joining(option)]) is none
 }
 
-fn Unplanned.may_replace(edit self, from: Option, option: Option) -> Bool {
-  if @replacements.get((from, option)) is some(known) { return known }
-  is_harmless = @stranded_by([leaving(from), joining(option)]) is none
-  @replacements[(from, option)] = is_harmless
+fn Unplanned.may_replace(edit self, mover: Int, option: Option) -> Bool {
+  if @replacements.get((mover, option)) is some(known) { return known }
+  is_harmless = @stranded_by([leaving(mover), @joining(option)]) is none
+  @replacements[(mover, option)] = is_harmless
   is_harmless
 }
 
-fn Unplanned.stranded_by_arrival(edit self, arrival: Step) -> Int? {
+// The chooser stands in for anyone who can't be moved again.
+fn Unplanned.stranded_by_arrival(edit self, arrival: Option) -> Int? {
   if @arrivals.get(arrival) is some(known) { return known }
-  stranded = @stranded_by([arrival])
+  stranded = @stranded_by([@joining(arrival)])
   @arrivals[arrival] = stranded
   stranded
 }
 
-// Whether a person could have a time near a place, once it has been left.
-fn Unplanned.could_gain(edit self, person: Int, from: Option) -> Bool {
+// Whether a person could have a time near a mover's place, once it has been left.
+fn Unplanned.could_gain(edit self, person: Int, mover: Int) -> Bool {
+  from = (@outlook.board.seats[mover] else panic("whoever moves has a seat")).option
   near = @outlook.near(from.session)
   if not @outlook.board.employee(person).shifts.any(shift => shift.span().overlaps(near)) {
     return false
   }
 
   if @gains.get((person, from)) is some(known) { return known }
-  change = @given_up + [leaving(from)]
-  @outlook.make(change)
+  @outlook.make([leaving(mover)])
   has_time = @outlook.find_chance(person, during: near) is not none
-  @outlook.undo(change)
+  @outlook.undo()
   @gains[(person, from)] = has_time
   has_time
 }
 
 // Someone who would have no time left after these steps.
 fn Unplanned.stranded_by(edit self, steps: [Step]) -> Int? {
-  change = @given_up + steps
-  @outlook.make(change)
+  @outlook.make(steps)
   var found: Int? = none
   for step in steps {
-    if step.people > 0 and found is none { found = @stranded_near(step.session) }
+    if step.seat is some(seat) and found is none { found = @stranded_near(seat.option.session) }
   }
 
-  @outlook.undo(change)
+  @outlook.undo()
   found
 }
 
