@@ -5,7 +5,7 @@ These are within one campaign.
 
 1. I count as covered only if I have a place in a session that's during my shift, at the site where I'm working, in a language that I understand, and over by my deadline. My shift and site are as the roster had them until the session was over.
 2. My place is a real one: the room has a seat for me, and the room and the presenter are available and not booked twice. A walk-in needs no seat.
-3. Nobody else's switch leaves me without a place, takes my only option, whether or not its session has been planned yet, or moves a place that I've confirmed.
+3. Nobody else's switch leaves me without a place, takes my only option, even one whose session hasn't been planned yet or that needs a colleague to move to a new session, or moves a place that I've confirmed.
 4. Briefings never take my department below its minimum staffing, or take more of us at once than its limit. Walk-ins aren't held to this, since they've already been.
 5. Everyone who isn't covered is on the team's list, with a reason that's true.
 6. Only the team and I can see or choose my place.
@@ -19,13 +19,16 @@ These are within one campaign.
 14. A session's sheet has those who had a place in it when it ended, and the walk-ins that its last recording named, for as long as they're on the roster. Nobody is both. Only the team's recording of that sheet changes its marks or its walk-ins.
 15. Once a sheet has been recorded that I'm on, or that I'm taken off, my place is in the earliest session where I'm marked present that can cover me by rule 1. If there's none, I keep any place that I have in another session.
 16. Entering me as a walk-in, or taking that back, never marks me as having missed a session.
+17. On any roster within the limits, the team can plan, change the roster and see who is unreached.
+18. A switch that I'm offered works, if nothing has changed since.
 
 ## Other rules
 - A session lies within one shift, and within one of its room's and one of its presenter's available spans.
 - Sessions start on multiples of `start_every_minutes`, counted in UTC. Of two that would reach as many people, the earlier is picked.
 - A session gets the smallest free room that seats its people, and the free presenter with the fewest languages.
 - Seats go first to those with the fewest other options, and then to the earliest deadline. A time counts once for each language that someone could have it in.
-- Of the moves that would make room for a switch, the first that leaves everyone who is `not_planned` a time is made. Nobody is moved just to keep such a time free.
+- Of the moves that would make room for a switch, the first that strands nobody who is `not_planned` is made. Nobody is moved just to keep a way in open.
+- A session that a colleague could move to has to fit beside the one that they'd leave, even if they're its last person, and beside the one that they'd make room in, even if it's empty.
 - Switching confirms the new place, and a confirmation can't be undone. Only a change of roster, a switch by or for its holder, or the recording of a sheet that they're on, join or leave can then move it.
 - A place that a recording leaves where it is stays confirmed, if it was.
 - Of two sessions that start together, the one with the lower id counts as the earlier for someone who's marked present in both.

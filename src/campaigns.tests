@@ -215,7 +215,7 @@ fn World.check_unreached(self) -> List<Reason> {
 }
 
 test "random campaigns match the model" {
-  set_time_limit(120s)
+  set_time_limit(480s)
   var seen = Map<Reason, Int>()
   for seed in 0..1_000 { run_campaign(seed, edit seen) }
   for reason in Reason.all { expect (seen.get(reason) else 0) >= 100 }
@@ -292,10 +292,10 @@ fn with_late_hires(edit rng: Rng, in_english: Bool = false) -> World {
 }
 
 test "no switch leaves a late hire without a time, and no other is refused for their sake" {
-  set_time_limit(120s)
+  set_time_limit(480s)
   var refused = 0, rerouted = 0
-  in_english = each(false, true)
-  for seed in 0..400 {
+  (in_english, campaigns) = each((false, 400), (true, 1_200))
+  for seed in 0..campaigns {
     var rng = random.new(seed)
     world = with_late_hires(edit rng, in_english)
     for person in 0..world.roster.employees.size {

@@ -26,12 +26,16 @@ pub data Way { spot: Spot, move: (Int, Spot)? = none }
 pub data Step { person: Int, seat: Seat? }
 
 // A change that's being tried.
-data Trial { undo: List<Step>, bookings: Int }
+data Trial { undo: List<Step> = [], vacated: List<Vacated> = [], bookings: Int = 0 }
+
+// A place that a change gives up, with how its session and its department stood until then.
+data Vacated { option: Option, was_full: Bool, spare: List<Span> }
 
 pub type Outlook {
   pub readonly board: Board,
   free: FreeTimes,
-  leads: Leads? = none,  // For the board as it is now
+  leads: Leads? = none,     // For the board as it is now
+  prepared: Leads? = none,  // For the board with no change
   trials: List<Trial> = [],
 }
 
@@ -52,7 +56,13 @@ pub fn Outlook.near(self, session: Int) -> Span {
 // Tries a change, until `undo`. Whoever is first in an open session takes its room and presenter,
 // which a plan would otherwise free, and whoever is last to leave gives them back.
 pub fn Outlook.make(edit self, change: [Step]) {
-  var was_empty = Map<Int, Bool>(), trial = Trial { undo: [], bookings: 0 }
+  var was_empty = Map<Int, Bool>(), trial = Trial {}
+  for step in change {
+    option = (@board.seats[step.person] else continue).option
+    was_full = @board.sittings[option.session].is_full()
+    trial.vacated.push(Vacated { option, was_full, spare: @spare_during(option) })
+  }
+
   for Step { person, seat } in change {
     for place in [@board.seats[person], seat] {
       id = (place else continue).option.session
@@ -86,6 +96,46 @@ pub fn Outlook.undo(edit self) {
   @leads = none
 }
 
+fn Outlook.spare_during(self, option: Option) -> List<Span> {
+  @board.spare[option.department else return []].chances(@span_of(:existing(option)))
+}
+
+// Whether giving up a place may have left a seat, a room or an absence free for someone else.
+fn Outlook.is_freed(self, vacated: Vacated) -> Bool {
+  sitting = @board.sittings[vacated.option.session]
+  (vacated.was_full and not sitting.is_full())
+    or sitting.people.is_empty()
+    or @spare_during(vacated.option) != vacated.spare
+}
+
+pub fn Outlook.would_free_anything(edit self, change: [Step]) -> Bool {
+  @make(change)
+  found = @trials[@trials.size - 1].vacated.any(each => @is_freed(each))
+  @undo()
+  found
+}
+
+// Finds everyone who has nowhere to move to, before any change is made. They still have nowhere
+// after a change that frees nothing, so thousands of those can be tried without asking them again.
+pub fn Outlook.prepare_for_changes(edit self) {
+  var leads = @leads.take() else Leads.start(@board)
+  leads.ask_everyone(edit @board, (board, other, held) => {
+    find_spot(board, edit @free, other, except: held) is not none
+  })
+
+  @prepared = leads
+}
+
+fn Outlook.new_leads(self) -> Leads {
+  if @trials.any(trial => trial.vacated.any(each => @is_freed(each))) { return Leads.start(@board) }
+  var leads = copy (@prepared else return Leads.start(@board))
+  for trial in @trials {
+    for step in trial.undo { leads.note_move(@board, step.person) }
+  }
+
+  leads
+}
+
 // A person's earliest chance.
 pub fn Outlook.find_chance(edit self, person: Int, during: Span? = none) -> Chance? {
   first_chance(@board, edit @free, person, during)
@@ -114,7 +164,7 @@ pub fn Outlook.find_way(edit self, person: Int) -> Way? {
 
 // The earliest open session that would take a person once one provisional place had moved.
 pub fn Outlook.find_move(edit self, person: Int, before: Moment? = none) -> Way? {
-  var leads = @leads.take() else Leads.start(@board)
+  var leads = @leads.take() else @new_leads()
   way = @follow(edit leads, person, before)
   @leads = leads
   way
@@ -200,21 +250,36 @@ fn Outlook.session_for(self, chance: Chance) -> Session {
   Session { site, room: room.id, presenter, language, span }
 }
 
-// Whether a chance holds after the change.
-pub fn Outlook.leaves(self, chance: Chance) -> Bool {
-  Chance { department, language, span } = chance
-  site = @board.roster.departments.value_at(department).site
-  @board.spare[department].during(span).people() > 0
-    and @free.hosts.can_add(site, @free.hosts.spoken.key_at(language), span)
+// Whether a way that was found for a person is still there.
+pub fn Outlook.leaves(edit self, person: Int, way: Way) -> Bool {
+  (other, to) = way.move else return is_free(@board, @free, way.spot)
+  :existing(option) = way.spot else panic("only an open session has anyone in the way")
+  @board.seats[other]?.is_confirmed == false
+    and @displace(person, option, other, (board, free) => {
+      if is_free(board, free, to) { to } else { none }
+    }) is not none
 }
 
-// Whether a chance that was found for someone else is this person's too.
-pub fn Outlook.suits(self, person: Int, chance: Chance) -> Bool {
-  employee = @board.employee(person)
-  department = @board.roster.departments.key_at(chance.department)
-  employee.languages.has(@free.hosts.spoken.key_at(chance.language))
-    and chance.span.end <= employee.deadline
-    and employee.shifts.any(
-      shift => shift.span().contains(chance.span) and shift.department == department
-    )
+fn is_free(board: Board, free: FreeTimes, spot: Spot) -> Bool {
+  match spot {
+    :existing(option) => board.obstacle(option) is none
+    :new(Chance { department, language, span }) => {
+      site = board.roster.departments.value_at(department).site
+      board.spare[department].during(span).people() > 0
+        and free.hosts.can_add(site, free.hosts.spoken.key_at(language), span)
+    }
+  }
+}
+
+// Whether a spot that was found for someone else would do for this person too.
+pub fn Outlook.suits(self, person: Int, spot: Spot) -> Bool {
+  match spot {
+    :existing(option) => @board.option(person, option.session) == option
+    :new(Chance { department, language, span }) => {
+      (employee, id) = (@board.employee(person), @board.roster.departments.key_at(department))
+      employee.languages.has(@free.hosts.spoken.key_at(language))
+        and span.end <= employee.deadline
+        and employee.shifts.any(shift => shift.span().contains(span) and shift.department == id)
+    }
+  }
 }

@@ -112,8 +112,9 @@ pub fn choices(take board: Board, person: Int) -> List<(Option, Obstacle?)> {
   }
 
   var unplanned = Unplanned.of(board, person), leads = Leads.start(board)
-  _ = board.unseat(person)
+  held = board.unseat(person)?.option
   board.options(person).map(option => {
+    if held == option { return (option, none) }  // Confirming always works.
     way = find_way(edit board, edit leads, edit unplanned, person, option)
     (option, if way is :blocked(obstacle) { obstacle } else { none })
   })

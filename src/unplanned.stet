@@ -1,23 +1,67 @@
-// Says whether one person's switch would take the last time at which a session could be added for
-// someone else who is `not_planned`. Each of those people is judged alone.
+// Says whether one person's switch would strand someone else who is `not_planned`. If a session
+// could be added for them, that has to stay so. If they need a colleague to move, they have to be
+// left some way in. Each of those people is judged alone.
 import ./board { Board, Move, Option, Seat }
-import ./outlook { Chance, Outlook, Step }
+import ./outlook { Outlook, Step, Way }
+import ./span { Span }
 
-// Those who have the same chance before the switch.
-data Group { first: Chance, fallbacks: List<Fallback> }
+// Those who have the same way in before the switch.
+data Group { first: Way, fallbacks: List<Fallback> }
 
-// Some of a group, and the chance that they had when a switch last took their first.
-data Fallback { chance: Chance, people: List<Int> }
+// Some of a group, and the way that they had when a switch last took their first.
+data Fallback { way: Way, people: List<Int> }
 
-// A list of options tries thousands of switches, with thousands of people to look out for. So a
-// person's times are searched only if a switch takes both their first chance and their fallback.
+data Stranded { person: Int, needs_move: Bool }
+
+// A list of options tries thousands of switches, with thousands of people to look out for. So
+// someone's ways are searched only if a switch takes both their first and their fallback.
 pub type Unplanned {
   outlook: Outlook,
-  groups: List<Group>,  // In order of their first chances
   chooser: Int,
+  groups: List<Group> = [],
+
+  // These find the groups whose first way a switch could take.
+  by_time: List<(Span, Int)> = [],  // In order of their starts
+  longest: Duration = 0s,           // Of those spans
+  by_mover: Map<Int, List<Int>> = Map(),
+
   replacements: Map<(Int, Option), Bool> = Map(),  // `may_replace`'s answers
-  arrivals: Map<Option, Int?> = Map(),             // `stranded_by_arrival`'s answers
-  gains: Map<(Int, Option), Bool> = Map(),         // `could_gain`'s answers
+  arrivals: Map<Option, Stranded?> = Map(),        // `stranded_by_arrival`'s answers
+  time_gains: Map<(Int, Option), Bool> = Map(),    // `could_gain_time`'s answers
+  way_gains: Map<(Option, Option), Bool> = Map(),  // Whether a replacement frees anything
+}
+
+// The board is the one before the switch, on which the chooser still has their place.
+pub fn Unplanned.of(board: Board, chooser: Int) -> Unplanned {
+  var outlook = Outlook.of(board), by_way = Map<Way, List<Int>>()
+  for person in board.waiting() {
+    if person == chooser { continue }
+    way = own_way(edit outlook, person) else outlook.find_move(person) else continue
+    by_way.get_or_insert(way, []).push(person)
+  }
+
+  if by_way.any((way, _) => way.move is not none) { outlook.prepare_for_changes() }
+  outlook.make([leaving(chooser)])  // Every switch begins with this.
+
+  var unplanned = Unplanned { outlook, chooser }
+  for way, people in by_way { unplanned.add_group(way, people) }
+  unplanned.by_time.sort_by(((span, _)) => span.start)
+  unplanned
+}
+
+fn own_way(edit outlook: Outlook, person: Int) -> Way? {
+  Way { spot: :new(try outlook.find_chance(person)) }
+}
+
+fn Unplanned.add_group(edit self, first: Way, people: [Int]) {
+  group = @groups.size
+  @groups.push(Group { first, fallbacks: [Fallback { way: first, people }] })
+  if first.move is some((mover, _)) { @by_mover.get_or_insert(mover, []).push(group) }
+  for spot in [some(first.spot), first.move?.1] {
+    span = @outlook.span_of(spot else continue)
+    @by_time.push((span, group))
+    @longest = max(@longest, span.length())
+  }
 }
 
 fn Unplanned.joining(self, option: Option) -> Step {
@@ -26,26 +70,7 @@ fn Unplanned.joining(self, option: Option) -> Step {
 
 fn leaving(person: Int) -> Step { Step { person, seat: none } }
 
-// The board is the one before the switch, on which the chooser still has their place.
-pub fn Unplanned.of(board: Board, chooser: Int) -> Unplanned {
-  var outlook = Outlook.of(board), groups = Map<Chance, List<Int>>()
-  for person in board.waiting() {
-    if person == chooser { continue }
-    groups.get_or_insert(outlook.find_chance(person) else continue, []).push(person)
-  }
-
-  // Every switch begins with this.
-  outlook.make([leaving(chooser)])
-  Unplanned {
-    outlook,
-    groups: groups
-      .map((first, people) => Group { first, fallbacks: [Fallback { chance: first, people }] })
-      .sorted_by(group => group.first.span.start),
-    chooser,
-  }
-}
-
-// Whether everyone would still have a time, if the chooser took an option that has no obstacle.
+// Whether nobody would be stranded, if the chooser took an option that has no obstacle.
 pub fn Unplanned.allow(edit self, option: Option) -> Bool {
   @groups.is_empty() or @stranded_by_arrival(option) is none
 }
@@ -58,10 +83,14 @@ pub fn Unplanned.allow_with(edit self, option: Option, move: Move) -> Bool {
 
   // What it does to a room and a presenter is the same whichever department the mover is in.
   for arrival in [Option { ..move.to, department: none }, move.to] {
-    person = @stranded_by_arrival(arrival) else continue
+    Stranded { person, needs_move } = @stranded_by_arrival(arrival) else continue
+    could_gain = if needs_move {
+      @could_gain_way(person, option, move)
+    } else {
+      @could_gain_time(person, move.person)
+    }
 
-    // Only the place that the move leaves could give them a time again.
-    if not @could_gain(person, move.person) { return false }
+    if not could_gain { return false }
   }
 
   moving = Step { person: move.person, seat: Seat { option: move.to } }
@@ -75,66 +104,90 @@ fn Unplanned.may_replace(edit self, mover: Int, option: Option) -> Bool {
   is_harmless
 }
 
-// The chooser stands in for anyone who can't be moved again.
-fn Unplanned.stranded_by_arrival(edit self, arrival: Option) -> Int? {
+// The chooser stands in for whoever arrives.
+fn Unplanned.stranded_by_arrival(edit self, arrival: Option) -> Stranded? {
   if @arrivals.get(arrival) is some(known) { return known }
   stranded = @stranded_by([@joining(arrival)])
   @arrivals[arrival] = stranded
   stranded
 }
 
-// Whether a person could have a time near a mover's place, once it has been left.
-fn Unplanned.could_gain(edit self, person: Int, mover: Int) -> Bool {
-  from = (@outlook.board.seats[mover] else panic("whoever moves has a seat")).option
+// Someone whose last time a mover's arrival takes can only get another near the place that they
+// leave.
+fn Unplanned.could_gain_time(edit self, person: Int, mover: Int) -> Bool {
+  from = @place_of(mover)
   near = @outlook.near(from.session)
-  if not @outlook.board.employee(person).shifts.any(shift => shift.span().overlaps(near)) {
-    return false
-  }
-
-  if @gains.get((person, from)) is some(known) { return known }
+  if not @works_during(person, near) { return false }
+  if @time_gains.get((person, from)) is some(known) { return known }
   @outlook.make([leaving(mover)])
   has_time = @outlook.find_chance(person, during: near) is not none
   @outlook.undo()
-  @gains[(person, from)] = has_time
+  @time_gains[(person, from)] = has_time
   has_time
 }
 
-// Someone who would have no time left after these steps.
-fn Unplanned.stranded_by(edit self, steps: [Step]) -> Int? {
+// Someone whose last way a mover's arrival takes can get another if the mover could move again for
+// them, or if the rest of the switch frees anything.
+fn Unplanned.could_gain_way(edit self, person: Int, option: Option, move: Move) -> Bool {
+  (from, to) = (@place_of(move.person), @outlook.span_of(:existing(move.to)))
+  if @works_during(person, to) or @outlook.span_of(:existing(from)).overlaps(to) { return true }
+  if @way_gains.get((from, option)) is some(known) { return known }
+  frees = @outlook.would_free_anything([leaving(move.person), @joining(option)])
+  @way_gains[(from, option)] = frees
+  frees
+}
+
+fn Unplanned.place_of(self, mover: Int) -> Option {
+  (@outlook.board.seats[mover] else panic("whoever moves has a seat")).option
+}
+
+fn Unplanned.works_during(self, person: Int, span: Span) -> Bool {
+  @outlook.board.employee(person).shifts.any(shift => shift.span().overlaps(span))
+}
+
+fn Unplanned.stranded_by(edit self, steps: [Step]) -> Stranded? {
+  at_risk = steps.flat_map(step => @groups_at_risk(step))
   @outlook.make(steps)
-  var found: Int? = none
-  for step in steps {
-    if step.seat is some(seat) and found is none { found = @stranded_near(seat.option.session) }
+  var found: Stranded? = none
+  for group in at_risk {
+    found = @groups[group].find_stranded(edit @outlook)
+    if found is not none { break }
   }
 
   @outlook.undo()
   found
 }
 
-// Looks among those whose first chance a place in this session could have taken.
-fn Unplanned.stranded_near(edit self, session: Int) -> Int? {
-  near = @outlook.near(session)
-  start = @groups.partition_point(group => group.first.span.start < near.start)
-  end = @groups.partition_point(group => group.first.span.start < near.end)
-  for edit group in @groups[start..end] {
-    if @outlook.leaves(group.first) { continue }
-    if group.fall_back(edit @outlook) is some(person) { return person }
+// A step can take a way that needs its person to move, or one at the same time as its new place. If
+// that's in an empty session, it takes the room and the presenter too.
+fn Unplanned.groups_at_risk(self, step: Step) -> List<Int> {
+  var groups = copy (@by_mover.get(step.person) else [])
+  sitting = @outlook.board.sittings[(step.seat else return groups).option.session]
+  taken = if sitting.people.is_empty() { @outlook.near(sitting.id) } else { sitting.session.span }
+  first = @by_time.partition_point(((span, _)) => span.start <= taken.start - @longest)
+  for (span, group) in @by_time[first..] {
+    if span.start >= taken.end { break }
+    groups.push(group)
   }
 
-  none
+  groups
 }
 
-// Finds everyone a chance that holds, or returns someone who has none.
-fn Group.fall_back(edit self, edit outlook: Outlook) -> Int? {
+// Finds a new fallback for each person who needs one.
+fn Group.find_stranded(edit self, edit outlook: Outlook) -> Stranded? {
+  if outlook.leaves(@fallbacks[0].people[0], @first) { return none }
+  needs_move = @first.move is not none
   var next = 0
   while edit @fallbacks.get(next) is some(fallback) {
     next += 1
-    if outlook.leaves(fallback.chance) { continue }
-    chance = outlook.find_chance(fallback.people[0]) else return fallback.people[0]
-    others = fallback.people.filter(person => not outlook.suits(person, chance))
-    fallback.people.retain(person => outlook.suits(person, chance))
-    lost = replace(edit fallback.chance, chance)
-    if not others.is_empty() { @fallbacks.push(Fallback { chance: lost, people: others }) }
+    person = fallback.people[0]
+    if outlook.leaves(person, fallback.way) { continue }
+    found = if needs_move { outlook.find_way(person) } else { own_way(edit outlook, person) }
+    way = found else return Stranded { person, needs_move }
+    others = fallback.people.filter(other => not outlook.suits(other, way.spot))
+    fallback.people.retain(other => outlook.suits(other, way.spot))
+    lost = replace(edit fallback.way, way)
+    if not others.is_empty() { @fallbacks.push(Fallback { way: lost, people: others }) }
   }
 
   none
