@@ -32,7 +32,8 @@ pub data Sitting { id: Int, session: Session, seats: Int, people: List<Int> = []
 
 pub fn Sitting.is_full(self) -> Bool { @people.size >= @seats }
 
-data Absence { person: Int, session: Int, span: Span }
+// Those of one department who are in a session.
+data Party { session: Int, span: Span, people: List<Int> = [] }
 
 pub type Board {
   pub readonly roster: Frozen<Roster>,
@@ -44,7 +45,7 @@ pub type Board {
   pub readonly spare: List<Spare>,  // By department
   pub readonly timetable: Timetable = Timetable.empty(),
   vacant: Timetable = Timetable.empty(),  // The sessions that aren't full
-  away: List<List<Absence>>,  // By department, in order of their sessions' starts and then ids
+  away: List<List<Party>>,  // By department, in order of their sessions' starts and then ids
   next_session_id: Int,
   sheets: Frozen<Sheets>,  // In full, so that they don't change with the seats
 }
@@ -62,7 +63,7 @@ pub fn Board.open(
     opens: now + 1m * roster.settings.notice_minutes,
     seats: List.filled(roster.employees.size, none),
     spare: spare_by_department(roster),
-    away: List.filled(roster.departments.size, List<Absence>()),
+    away: List.filled(roster.departments.size, List<Party>()),
     next_session_id: saved.next_session_id,
     sheets: Frozen.of(without_leavers(sheets.in_full(saved, now), roster)),
   }
@@ -319,6 +320,12 @@ pub fn Board.first_free_where(self, person: Int, accepts: fn(Option) -> Bool) ->
   none
 }
 
+// Whether a session that overlaps a span has a free seat.
+pub fn Board.has_vacancy(self, site: Str, span: Span) -> Bool {
+  starts = Span { ..span, start: span.start - 1m * roster.max_session_minutes }
+  @vacant.starting_in(site, starts).any(((other, _)) => other.overlaps(span))
+}
+
 fn Board.suits(self, person: Int, window: Window, session_id: Int) -> Bool {
   session = @sittings[session_id].session
   window.span.contains(session.span) and @employee(person).languages.has(session.language)
@@ -355,8 +362,8 @@ pub fn Board.in_the_way(self, option: Option) -> List<Int> {
   if sitting.is_full() {
     people.extend(sitting.people)
   } else if option.department is some(department) {
-    for absence in @absences_near(department, sitting.session.span) {
-      if absence.span.overlaps(sitting.session.span) { people.push(absence.person) }
+    for party in @parties_near(department, sitting.session.span) {
+      if party.span.overlaps(sitting.session.span) { people.extend(party.people) }
     }
   }
 
@@ -367,14 +374,15 @@ pub fn Board.in_the_way(self, option: Option) -> List<Int> {
 
 // Whether any of a department's people who are away during a span is accepted.
 pub fn Board.any_away(self, department: Int, span: Span, accepts: fn(Int) -> Bool) -> Bool {
-  @absences_near(department, span).any(each => each.span.overlaps(span) and accepts(each.person))
+  @parties_near(department, span)
+    .any(party => party.span.overlaps(span) and party.people.any(accepts))
 }
 
 // These include all that overlap the span.
-fn Board.absences_near(self, department: Int, span: Span) -> [Absence] {
+fn Board.parties_near(self, department: Int, span: Span) -> [Party] {
   (all, earliest) = (@away[department], span.start - 1m * roster.max_session_minutes)
-  first = all.partition_point(absence => absence.span.start < earliest)
-  all[first..all.partition_point(absence => absence.span.start < span.end)]
+  first = all.partition_point(party => party.span.start < earliest)
+  all[first..all.partition_point(party => party.span.start < span.end)]
 }
 
 // The department that an option takes someone from, and when. What's past can't be changed, so it
@@ -415,23 +423,21 @@ pub fn Board.unseat(edit self, person: Int) -> Seat? {
 fn Board.add_away(edit self, person: Int, option: Option) {
   (department, span) = @absence(option) else return
   @spare[department].add_away(span, 1)
-  absence = Absence { person, session: option.session, span }
-  @away[department].insert(up_to(@away[department], absence), absence)
+  party_for(edit @away[department], option.session, span).people.push(person)
 }
 
 fn Board.remove_away(edit self, person: Int, option: Option) {
   (department, span) = @absence(option) else return
   @spare[department].add_away(span, -1)
-  edit all = @away[department]
-  end = up_to(all, Absence { person, session: option.session, span })
-  _ = all.remove(
-    all[..end].find_last_where(each => each.person == person) else panic("they're away")
-  )
+  party_for(edit @away[department], option.session, span).people.retain(other => other != person)
 }
 
-// How many absences are for the same session as this one, or an earlier.
-fn up_to(all: [Absence], last: Absence) -> Int {
-  all.partition_point(each => (each.span.start, each.session) <= (last.span.start, last.session))
+// A party stays once it's empty, since places are often given up just for a moment.
+fn party_for(edit parties: List<Party>, session: Int, span: Span) -> edit Party {
+  index =
+    parties.partition_point(party => (party.span.start, party.session) < (span.start, session))
+  if parties.get(index)?.session != session { parties.insert(index, Party { session, span }) }
+  parties[index]
 }
 
 // The rooms and presenters that new sessions can have, once the unused ones are canceled.

@@ -14,9 +14,10 @@ pub type FreeTimes {
   // sites often have the same group.
   crews: Map<List<Int>, RuledOut> = Map(),
 
-  // Bookings and cancellations that will be undone. Nothing is remembered about the times near
-  // them.
+  // Bookings and cancellations that will be undone. What's ruled out near them is kept apart, and
+  // only until the next change.
   trials: List<Trial> = [],
+  near_trials: Map<(Id, Language), RuledOut> = Map(),
 }
 
 // A site and a language. `crew` is a position in `FreeTimes.crews`.
@@ -32,12 +33,14 @@ pub fn FreeTimes.book(edit self, session: Session) { @hosts.book(session) }
 pub fn FreeTimes.try_out(edit self, session: Session, is_booked: Bool) {
   if is_booked { @hosts.book(session) } else { @hosts.cancel(session) }
   @trials.push(Trial { session, is_booked })
+  @near_trials.clear()
 }
 
 // Undoes the latest.
 pub fn FreeTimes.undo_trial(edit self) {
   Trial { session, is_booked } = @trials.pop() else panic("there's a trial to undo")
   if is_booked { @hosts.cancel(session) } else { @hosts.book(session) }
+  @near_trials.clear()
 }
 
 // This contains every new session whose room, presenter or staffing one at that time could affect.
@@ -72,8 +75,10 @@ pub fn FreeTimes.first_slot(
 // The first run of `starts` that a new session could have. Another run may follow it at once.
 pub fn FreeTimes.first_run(edit self, site: Id, language: Language, starts: Span) -> Span? {
   if @trials.any(trial => near(@hosts.roster.settings, trial.session.span).overlaps(starts)) {
-    members = @hosts.crew(site, language)
-    return with_room(@hosts, site, starts, rest => @hosts.first_presenter(members, site, rest))
+    return @near_trials.get_or_insert((site, language), RuledOut {}).first(starts, unknown => {
+      members = @hosts.crew(site, language)
+      with_room(@hosts, site, unknown, rest => @hosts.first_presenter(members, site, rest))
+    })
   }
 
   edit audience = @audiences.get_or_insert(site, Map()).get_or_insert_by(language, () => {

@@ -89,25 +89,3 @@ pub fn Leads.give_up(edit self, option: Option, movers: [Int]) {
   if not movers.is_empty() { @hopeless.add(option) }
   for person in movers { @can_leave[person] = none }
 }
-
-pub fn Leads.ask_everyone(edit self, edit board: Board, has_place: fn(Board, Int, Option) -> Bool) {
-  for session in board.sittings.keys() {
-    if not board.is_open(session) { continue }
-    for person in copy board.sittings[session].people {
-      if board.seats[person]?.is_confirmed == false {
-        _ = @could_leave(edit board, person, has_place)
-      }
-    }
-
-    _ = @movers(edit board, Option { session, department: none }, has_place)
-  }
-}
-
-// Someone has a new place, which they may be able to leave.
-pub fn Leads.note_move(edit self, board: Board, person: Int) {
-  sitting = board.sittings[(board.seats[person] else return).option.session]
-  @can_leave[person] = none
-  @hopeless.clear()
-  @worth_trying.remove(sitting.id, sitting.session)
-  @worth_trying.add(sitting.id, sitting.session)
-}

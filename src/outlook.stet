@@ -26,16 +26,12 @@ pub data Way { spot: Spot, move: (Int, Spot)? = none }
 pub data Step { person: Int, seat: Seat? }
 
 // A change that's being tried.
-data Trial { undo: List<Step> = [], vacated: List<Vacated> = [], bookings: Int = 0 }
-
-// A place that a change gives up, with how its session and its department stood until then.
-data Vacated { option: Option, was_full: Bool, spare: List<Span> }
+data Trial { undo: List<Step> = [], bookings: Int = 0 }
 
 pub type Outlook {
   pub readonly board: Board,
   free: FreeTimes,
-  leads: Leads? = none,     // For the board as it is now
-  prepared: Leads? = none,  // For the board with no change
+  leads: Leads? = none,  // For the board as it is now
   trials: List<Trial> = [],
 }
 
@@ -57,12 +53,6 @@ pub fn Outlook.near(self, session: Int) -> Span {
 // which a plan would otherwise free, and whoever is last to leave gives them back.
 pub fn Outlook.make(edit self, change: [Step]) {
   var was_empty = Map<Int, Bool>(), trial = Trial {}
-  for step in change {
-    option = (@board.seats[step.person] else continue).option
-    was_full = @board.sittings[option.session].is_full()
-    trial.vacated.push(Vacated { option, was_full, spare: @spare_during(option) })
-  }
-
   for Step { person, seat } in change {
     for place in [@board.seats[person], seat] {
       id = (place else continue).option.session
@@ -96,44 +86,11 @@ pub fn Outlook.undo(edit self) {
   @leads = none
 }
 
-fn Outlook.spare_during(self, option: Option) -> List<Span> {
-  @board.spare[option.department else return []].chances(@span_of(:existing(option)))
-}
-
-// Whether giving up a place may have left a seat, a room or an absence free for someone else.
-fn Outlook.is_freed(self, vacated: Vacated) -> Bool {
-  sitting = @board.sittings[vacated.option.session]
-  (vacated.was_full and not sitting.is_full())
-    or sitting.people.is_empty()
-    or @spare_during(vacated.option) != vacated.spare
-}
-
-pub fn Outlook.would_free_anything(edit self, change: [Step]) -> Bool {
-  @make(change)
-  found = @trials[@trials.size - 1].vacated.any(each => @is_freed(each))
-  @undo()
-  found
-}
-
-// Finds everyone who has nowhere to move to, before any change is made. They still have nowhere
-// after a change that frees nothing, so thousands of those can be tried without asking them again.
-pub fn Outlook.prepare_for_changes(edit self) {
-  var leads = @leads.take() else Leads.start(@board)
-  leads.ask_everyone(edit @board, (board, other, held) => {
-    find_spot(board, edit @free, other, except: held) is not none
-  })
-
-  @prepared = leads
-}
-
-fn Outlook.new_leads(self) -> Leads {
-  if @trials.any(trial => trial.vacated.any(each => @is_freed(each))) { return Leads.start(@board) }
-  var leads = copy (@prepared else return Leads.start(@board))
-  for trial in @trials {
-    for step in trial.undo { leads.note_move(@board, step.person) }
-  }
-
-  leads
+// Whether there may be a seat or a room to be had at the same time as a session.
+pub fn Outlook.has_space_during(self, id: Int) -> Bool {
+  Session { site, span, .. } = @board.sittings[id].session
+  starts = Span { ..span, start: span.start - 1m * @board.roster.settings.session_minutes }
+  @board.has_vacancy(site, span) or @free.hosts.first_room(site, starts) is not none
 }
 
 // A person's earliest chance.
@@ -163,18 +120,18 @@ pub fn Outlook.find_way(edit self, person: Int) -> Way? {
 }
 
 // The earliest open session that would take a person once one provisional place had moved.
-pub fn Outlook.find_move(edit self, person: Int, before: Moment? = none) -> Way? {
-  var leads = @leads.take() else @new_leads()
-  way = @follow(edit leads, person, before)
+pub fn Outlook.find_move(edit self, person: Int, starts: Span? = none) -> Way? {
+  var leads = @leads.take() else Leads.start(@board)
+  way = @follow(edit leads, person, starts)
   @leads = leads
   way
 }
 
-fn Outlook.follow(edit self, edit leads: Leads, person: Int, before: Moment?) -> Way? {
+fn Outlook.follow(edit self, edit leads: Leads, person: Int, starts: Span?) -> Way? {
   for window in @board.windows(person) {
-    if before is some(end) and window.span.start >= end { break }
+    wanted = window.span.intersection(starts else window.span) else continue
     for option in leads.options(@board, person, window) {
-      if before is some(end) and @span_of(:existing(option)).start >= end { break }
+      if not wanted.has(@span_of(:existing(option)).start) { continue }
       movers = leads.movers(edit @board, option, (board, other, held) => {
         find_spot(board, edit @free, other, except: held) is not none
       })
@@ -189,6 +146,22 @@ fn Outlook.follow(edit self, edit leads: Leads, person: Int, before: Moment?) ->
   }
 
   none
+}
+
+// Whether one particular person's move would let another in.
+pub fn Outlook.could_give_way(edit self, other: Int, person: Int) -> Bool {
+  held = @span_of(:existing((@board.seats[other] else return false).option))
+  for window in @board.windows(person).filter(window => window.span.overlaps(held)) {
+    starts = [Span.between(window.span.start, held.end) else continue]
+    for option in @board.options_in(@board.timetable, person, window, starts) {
+      if not @span_of(:existing(option)).overlaps(held) { continue }
+      if not @board.in_the_way(option).has(other) { continue }
+      to = @displace(person, option, other, (board, free) => find_spot(board, edit free, other))
+      if to is not none { return true }
+    }
+  }
+
+  false
 }
 
 // Asks where `other` could go if they gave way to a person. The session that they leave is still in

@@ -12,8 +12,9 @@ import ./state { database, State }
 import ./views { SessionView }
 
 pub fn add_routes(edit router: http.Router<Text>) {
-  // Each of these reads the whole roster, which at its largest takes about a tenth of a second.
-  router.with(http.Options { cpu: 2s }, group => {
+  // Each of these looks out for everyone who is waiting. That takes well under a second, but a busy
+  // machine mustn't make a switch that was offered fail.
+  router.with(http.Options { memory: 1 << 30, cpu: 10s }, group => {
     group.read("GET /me/place", show_own)
     group.write("PUT /me/place", choose_own)
     group.read("GET /campaigns/:campaign/employees/:employee/place", show_for_team)

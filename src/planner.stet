@@ -139,17 +139,32 @@ data Audience { site: Id, language: Language, openings: List<Opening>, longest: 
 
 // A run of starts for which there was a room and a presenter for an audience. A session with any of
 // those starts reaches at most `reach` people.
-data Candidate { audience: Int, starts: Span, reach: Int = Int.max_value() }
+data Candidate { audience: Int, starts: Span, reach: Int }
 
-fn is_better(a: Candidate, b: Candidate) -> Bool {
-  (b.reach, a.starts.start, a.audience) < (a.reach, b.starts.start, b.audience)
+fn rank(candidate: Candidate) -> (Int, Moment, Int) {
+  (-candidate.reach, candidate.starts.start, candidate.audience)
 }
+
+fn is_better(a: Candidate, b: Candidate) -> Bool { rank(a) < rank(b) }
+
+// The candidates that a pass has yet to try. Most come up only once, and a heap of them all is
+// slow.
+type Queue { surveyed: [Candidate], put_back: Heap<Candidate> = Heap() }
+
+fn Queue.pop(edit self) -> Candidate? {
+  next = @surveyed.first() else return @put_back.pop(is_better)
+  if @put_back.peek() is some(other) and is_better(other, next) { return @put_back.pop(is_better) }
+  @surveyed = @surveyed[1..]
+  next
+}
+
+fn Queue.push(edit self, candidate: Candidate) { @put_back.push(candidate, is_better) }
 
 // What's the same for every pass. `chances` has the number of sessions that could suit each person.
 data Survey {
   free: FreeTimes,
   audiences: List<Audience>,
-  candidates: List<Candidate>,
+  candidates: List<Candidate>,  // The best come first.
   chances: List<Int>,
 }
 
@@ -162,7 +177,8 @@ fn survey(board: Board) -> Survey {
     chances: List.filled(board.seats.size, 0),
   }
 
-  settings = board.roster.settings
+  (settings, unbooked) = (board.roster.settings, Pass.start(board, found))
+  everyone = List.filled(board.seats.size, true)
   for index, audience in found.audiences {
     runs = free_runs(edit found.free, audience, settings)
     for Opening { person, span, .. } in audience.openings {
@@ -172,9 +188,12 @@ fn survey(board: Board) -> Survey {
       }
     }
 
-    found.candidates.extend(runs.map(starts => Candidate { audience: index, starts }))
+    for run in runs {
+      unbooked.weigh(edit found.candidates, index, audience, run, everyone)
+    }
   }
 
+  found.candidates.sort_by(candidate => rank(candidate))
   found
 }
 
@@ -235,17 +254,17 @@ fn Pass.start(board: Board, survey: Survey) -> Pass {
 // if the top one's hasn't, it's the best, and the others needn't be worked out again.
 fn Pass.add_sessions(edit self, board: Board, survey: Survey, counts: [Bool]) {
   settings = board.roster.settings
-  var candidates = Heap.of(survey.candidates, is_better)
-  while candidates.pop(is_better) is some(candidate) {
+  var candidates = Queue { surveyed: survey.candidates }
+  while candidates.pop() is some(candidate) {
     (audience, starts) = (survey.audiences[candidate.audience], candidate.starts)
     first = (@free.first_run(audience.site, audience.language, starts) else continue).start
     if first > starts.start {
-      candidates.push(Candidate { ..candidate, starts: Span { ..starts, start: first } }, is_better)
+      candidates.push(Candidate { ..candidate, starts: Span { ..starts, start: first } })
       continue
     }
 
     span = settings.first_slot(first)
-    (reach, rises) = @reach(audience, span, counts, starts)
+    (reach, end) = @reach(audience, starts, counts)
     if reach == candidate.reach {
       // Seats go first to those who count, and then to those with the fewest other chances.
       ranked = @free_during(audience, span).sorted_by(opening => {
@@ -256,24 +275,46 @@ fn Pass.add_sessions(edit self, board: Board, survey: Survey, counts: [Bool]) {
       @book(board, audience, span, ranked)
 
       // Another room and presenter may be free at the same time.
-      candidates.push(candidate, is_better)
+      candidates.push(candidate)
       continue
     }
 
-    end = settings.first_slot(rises).start
     if reach > 0 {
-      candidates.push(Candidate { ..candidate, starts: Span { ..starts, end }, reach }, is_better)
+      candidates.push(Candidate { ..candidate, starts: Span { ..starts, end }, reach })
     }
 
     if Span.between(end, starts.end) is some(rest) {
-      candidates.push(Candidate { ..candidate, starts: rest }, is_better)
+      candidates.push(Candidate { ..candidate, starts: rest })
     }
+  }
+}
+
+// Splits a run of free starts wherever its reach could rise, and leaves out what would reach
+// nobody.
+fn Pass.weigh(
+  self,
+  edit candidates: List<Candidate>,
+  index: Int,
+  audience: Audience,
+  run: Span,
+  everyone: [Bool],
+) {
+  var start = run.start
+  while Span.between(start, run.end) is some(rest) {
+    (reach, end) = @reach(audience, rest, everyone)
+    if reach > 0 {
+      candidates.push(Candidate { audience: index, starts: Span { start, end }, reach })
+    }
+
+    start = end
   }
 }
 
 // How many people a session would reach at the first of `starts`, which has a room and a presenter.
 // Also returns the next of them at which it could reach more, or else their end.
-fn Pass.reach(self, audience: Audience, span: Span, counts: [Bool], starts: Span) -> (Int, Moment) {
+fn Pass.reach(self, audience: Audience, starts: Span, counts: [Bool]) -> (Int, Moment) {
+  settings = @free.hosts.roster.settings
+  span = settings.first_slot(starts.start)
   present = @free_during(audience, span).filter(opening => counts[opening.person])
   able = @who_can_leave(present, span)
   room = @free.hosts.room_for(audience.site, span, able.size) else panic("it has a room")
@@ -295,7 +336,7 @@ fn Pass.reach(self, audience: Audience, span: Span, counts: [Bool], starts: Span
     }
   }
 
-  (able.size, rises)
+  (able.size, settings.first_slot(rises).start)
 }
 
 fn Audience.started_by(self, at: Moment) -> Int {

@@ -11,7 +11,7 @@ import ./views { SessionView }
 
 pub fn add_routes(edit router: http.Router<Text>) {
   router.read("GET /campaigns/:campaign/sessions", list_sessions)
-  router.with(http.Options { cpu: 10s }, group => {
+  router.with(http.Options { memory: 1 << 30, cpu: 10s }, group => {
     group.read("GET /campaigns/:campaign/unreached", list_unreached)
   })
 }

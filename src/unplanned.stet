@@ -2,7 +2,7 @@
 // could be added for them, that has to stay so. If they need a colleague to move, they have to be
 // left some way in. Each of those people is judged alone.
 import ./board { Board, Move, Option, Seat }
-import ./outlook { Outlook, Step, Way }
+import ./outlook { Outlook, Spot, Step, Way }
 import ./span { Span }
 
 // Those who have the same way in before the switch.
@@ -10,6 +10,9 @@ data Group { first: Way, fallbacks: List<Fallback> }
 
 // Some of a group, and the way that they had when a switch last took their first.
 data Fallback { way: Way, people: List<Int> }
+
+// A spot that a group's first way needs.
+data Need { span: Span, spot: Spot, group: Int }
 
 data Stranded { person: Int, needs_move: Bool }
 
@@ -21,14 +24,13 @@ pub type Unplanned {
   groups: List<Group> = [],
 
   // These find the groups whose first way a switch could take.
-  by_time: List<(Span, Int)> = [],  // In order of their starts
-  longest: Duration = 0s,           // Of those spans
+  needs: List<Need> = [],  // In order of their starts
+  longest: Duration = 0s,  // Of their spans
   by_mover: Map<Int, List<Int>> = Map(),
 
   replacements: Map<(Int, Option), Bool> = Map(),  // `may_replace`'s answers
   arrivals: Map<Option, Stranded?> = Map(),        // `stranded_by_arrival`'s answers
   time_gains: Map<(Int, Option), Bool> = Map(),    // `could_gain_time`'s answers
-  way_gains: Map<(Option, Option), Bool> = Map(),  // Whether a replacement frees anything
 }
 
 // The board is the one before the switch, on which the chooser still has their place.
@@ -36,16 +38,17 @@ pub fn Unplanned.of(board: Board, chooser: Int) -> Unplanned {
   var outlook = Outlook.of(board), by_way = Map<Way, List<Int>>()
   for person in board.waiting() {
     if person == chooser { continue }
-    way = own_way(edit outlook, person) else outlook.find_move(person) else continue
+    way = own_way(edit outlook, person)
+      else way_by_move(edit outlook, person, chooser)
+      else continue
     by_way.get_or_insert(way, []).push(person)
   }
 
-  if by_way.any((way, _) => way.move is not none) { outlook.prepare_for_changes() }
   outlook.make([leaving(chooser)])  // Every switch begins with this.
 
   var unplanned = Unplanned { outlook, chooser }
   for way, people in by_way { unplanned.add_group(way, people) }
-  unplanned.by_time.sort_by(((span, _)) => span.start)
+  unplanned.needs.sort_by(need => need.span.start)
   unplanned
 }
 
@@ -53,13 +56,24 @@ fn own_way(edit outlook: Outlook, person: Int) -> Way? {
   Way { spot: :new(try outlook.find_chance(person)) }
 }
 
+// Most moves end in the chooser's own seat, so a way at another time has to be looked at less
+// often.
+fn way_by_move(edit outlook: Outlook, person: Int, chooser: Int) -> Way? {
+  first = try outlook.find_move(person)
+  held = outlook.span_of(:existing((outlook.board.seats[chooser] else return first).option))
+  if not outlook.span_of(first.spot).overlaps(held) { return first }
+  later = Span.between(held.end, outlook.board.employee(person).deadline) else return first
+  outlook.find_move(person, starts: later) else first
+}
+
 fn Unplanned.add_group(edit self, first: Way, people: [Int]) {
   group = @groups.size
   @groups.push(Group { first, fallbacks: [Fallback { way: first, people }] })
   if first.move is some((mover, _)) { @by_mover.get_or_insert(mover, []).push(group) }
-  for spot in [some(first.spot), first.move?.1] {
-    span = @outlook.span_of(spot else continue)
-    @by_time.push((span, group))
+  for each in [some(first.spot), first.move?.1] {
+    spot = each else continue
+    span = @outlook.span_of(spot)
+    @needs.push(Need { span, spot, group })
     @longest = max(@longest, span.length())
   }
 }
@@ -67,6 +81,8 @@ fn Unplanned.add_group(edit self, first: Way, people: [Int]) {
 fn Unplanned.joining(self, option: Option) -> Step {
   Step { person: @chooser, seat: Seat { option, is_confirmed: true } }
 }
+
+fn moving(move: Move) -> Step { Step { person: move.person, seat: Seat { option: move.to } } }
 
 fn leaving(person: Int) -> Step { Step { person, seat: none } }
 
@@ -93,8 +109,7 @@ pub fn Unplanned.allow_with(edit self, option: Option, move: Move) -> Bool {
     if not could_gain { return false }
   }
 
-  moving = Step { person: move.person, seat: Seat { option: move.to } }
-  @stranded_by([moving, @joining(option)]) is none
+  @stranded_by([moving(move), @joining(option)]) is none
 }
 
 fn Unplanned.may_replace(edit self, mover: Int, option: Option) -> Bool {
@@ -126,15 +141,39 @@ fn Unplanned.could_gain_time(edit self, person: Int, mover: Int) -> Bool {
   has_time
 }
 
-// Someone whose last way a mover's arrival takes can get another if the mover could move again for
-// them, or if the rest of the switch frees anything.
+// Someone whose last way a mover's arrival takes can only get another by what the mover leaves
+// behind, or by their moving again.
 fn Unplanned.could_gain_way(edit self, person: Int, option: Option, move: Move) -> Bool {
   (from, to) = (@place_of(move.person), @outlook.span_of(:existing(move.to)))
-  if @works_during(person, to) or @outlook.span_of(:existing(from)).overlaps(to) { return true }
-  if @way_gains.get((from, option)) is some(known) { return known }
-  frees = @outlook.would_free_anything([leaving(move.person), @joining(option)])
-  @way_gains[(from, option)] = frees
-  frees
+  if @outlook.span_of(:existing(from)).overlaps(to) or @could_use(person, from, option) {
+    return true
+  }
+
+  if not @works_during(person, to) { return false }
+  @outlook.make([moving(move), @joining(option)])
+  could_move_again = @outlook.could_give_way(move.person, person)
+  @outlook.undo()
+  could_move_again
+}
+
+// Whether a way for a person could need a place that's left, once the chooser has joined `option`.
+fn Unplanned.could_use(self, person: Int, left: Option, option: Option) -> Bool {
+  sitting = @outlook.board.sittings[left.session]
+  if left.session != option.session and (sitting.is_full() or sitting.people.size == 1) {
+    return true
+  }
+
+  span = sitting.session.span
+  if left.department == option.department and @outlook.span_of(:existing(option)).contains(span) {
+    return false
+  }
+
+  // A way takes at most two people from a department: this one, and whoever moves for them.
+  department = Spot.existing(left).department()
+  if @outlook.board.spare[department].during(span).people() >= 2 { return false }
+  @outlook.has_space_during(left.session)
+    or @outlook.board.windows(person)
+      .any(window => window.department == department and window.span.overlaps(span))
 }
 
 fn Unplanned.place_of(self, mover: Int) -> Option {
@@ -158,16 +197,22 @@ fn Unplanned.stranded_by(edit self, steps: [Step]) -> Stranded? {
   found
 }
 
-// A step can take a way that needs its person to move, or one at the same time as its new place. If
-// that's in an empty session, it takes the room and the presenter too.
+// A step can take a way that needs its person to move, or that needs its session or its department
+// at that time. In an empty session, it takes the room and the presenter too.
 fn Unplanned.groups_at_risk(self, step: Step) -> List<Int> {
   var groups = copy (@by_mover.get(step.person) else [])
-  sitting = @outlook.board.sittings[(step.seat else return groups).option.session]
-  taken = if sitting.people.is_empty() { @outlook.near(sitting.id) } else { sitting.session.span }
-  first = @by_time.partition_point(((span, _)) => span.start <= taken.start - @longest)
-  for (span, group) in @by_time[first..] {
+  Option { session, department } = (step.seat else return groups).option
+  sitting = @outlook.board.sittings[session]
+  taken = if sitting.people.is_empty() { @outlook.near(session) } else { sitting.session.span }
+  first = @needs.partition_point(need => need.span.start <= taken.start - @longest)
+  for Need { span, spot, group } in @needs[first..] {
     if span.start >= taken.end { break }
-    groups.push(group)
+    is_shared = match spot {
+      :existing(option) => option.session == session
+      :new(_) => sitting.people.is_empty()
+    }
+
+    if is_shared or department == spot.department() { groups.push(group) }
   }
 
   groups

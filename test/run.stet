@@ -119,10 +119,10 @@ pub data Option { session: Listed, obstacle: Text? }
 pub data Place is Json { session: Listed, confirmed: Bool }
 pub data Overview is Json { place: Place?, options: List<Option> }
 data Issued is Json { key: Text }
-data Attendee { employee: Text }
-data Sitting { session: Span, places: List<Attendee> }
-data Sittings is Json { sessions: List<Sitting> }
-data Reasons is Json { reasons: Map<Text, Int> }
+pub data Attendee { employee: Text }
+pub data Sitting { session: Span, places: List<Attendee> }
+pub data Sittings is Json { sessions: List<Sitting> }
+pub data Reasons is Json { reasons: Map<Text, Int> }
 
 pub fn put(client: web.Client, path: Url, body: Str) {
   _ = client.request(path, web.Request { method: "PUT", body: :bytes("application/json", body) })
