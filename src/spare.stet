@@ -1,8 +1,10 @@
 // How many more people a department can spare at each moment, as places are given and taken back.
-import ./roster { Department }
+import ./roster { Department, Period }
 import ./span { Span }
 
-// A step lasts until the next one. `above_minimum` is for the shifts alone, and may be negative.
+// A step lasts until the next one. `above_minimum` is for the shifts alone, and may be negative. It
+// isn't counted past `max_away + 1`, where it makes no difference, so a large department has few
+// steps.
 data Step { start: Moment, above_minimum: Int, away: Int = 0 }
 
 // The steps are in order, and there's one in force at every moment of every shift.
@@ -19,19 +21,24 @@ pub fn Spare.of(department: Department, shifts: [Span]) -> Spare {
     for at in [period.start, period.end] { _ = arrivals.get_or_insert(at, 0) }
   }
 
-  var steps = List<Step>(), on_shift = 0
-  for start in arrivals.keys().sorted() {
+  var steps = List<Step>(), on_shift = 0, begun = Heap<Period>()
+  var upcoming = department.periods.sorted_by(period => period.start).reversed()
+  times = arrivals.keys().sorted()
+  for start in times {
     on_shift += arrivals[start]
-    minimums =
-      department.periods.filter(period => period.has(start)).map(period => period.minimum_staff)
-    steps.push(Step {
-      start,
-      above_minimum: on_shift - (minimums.max() else department.minimum_staff),
-    })
+    while upcoming.last()?.start == start { begun.push(upcoming.pop() else break, is_higher) }
+    while begun.peek() is some(period) and period.end <= start { begun.pop(is_higher) }
+    minimum = begun.peek()?.minimum_staff else department.minimum_staff
+    above_minimum = min(on_shift - minimum, department.max_away + 1)
+    if steps.last()?.above_minimum != above_minimum or times.last() == start {
+      steps.push(Step { start, above_minimum })
+    }
   }
 
   Spare { max_away: department.max_away, steps }
 }
+
+fn is_higher(a: Period, b: Period) -> Bool { a.minimum_staff > b.minimum_staff }
 
 // How many more people each rule would let go, for the whole of a span.
 pub data Allowance { by_minimum: Int, by_limit: Int }
