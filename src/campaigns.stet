@@ -22,7 +22,7 @@ pub fn add_routes(edit router: http.Router<Text>) {
     group.write("DELETE /campaigns/:campaign/employees/:employee", remove_employee)
   })
 
-  router.with(http.Options { memory: 1 << 30, cpu: 60s, time_limit: 120s }, group => {
+  router.with(http.Options { memory: 2 << 30, cpu: 60s, time_limit: 120s }, group => {
     group.write("POST /campaigns/:campaign/plan", plan)
   })
 

@@ -110,8 +110,7 @@ pub fn adopt(edit board: Board, plan: Plan) {
 // A session that nobody is in may be someone's way in, so it stays unless a new one needs its room
 // or its presenter.
 fn adopt_round(edit board: Board, proposals: [Proposal]) {
-  var added = Set<Int>()
-  var hosts = board.hosts()
+  var hosts = board.hosts(), added = Set<Int>()
   for Proposal { session, people } in proposals {
     is_a_slot = board.roster.settings.slots(session.span) == [session.span]
     if not is_a_slot or session.span.start < board.opens or not hosts.can_hold(session) { continue }
@@ -179,6 +178,7 @@ fn survey(board: Board) -> Survey {
 
   (settings, unbooked) = (board.roster.settings, Pass.start(board, found))
   everyone = List.filled(board.seats.size, true)
+  var weighed = Map<(Id, List<Int>), List<Set<Int>>>()
   for index, audience in found.audiences {
     runs = free_runs(edit found.free, audience, settings)
     for Opening { person, span, .. } in audience.openings {
@@ -188,6 +188,12 @@ fn survey(board: Board) -> Survey {
       }
     }
 
+    // A language can't win if an earlier one has the same presenters, and all of its people.
+    crew = unbooked.free.hosts.crew(audience.site, audience.language)
+    people = Set.of(audience.openings.map(opening => opening.person))
+    edit rivals = weighed.get_or_insert((audience.site, crew), [])
+    if rivals.any(rival => rival.has_all(people)) { continue }
+    rivals.push(people)
     for run in runs {
       unbooked.weigh(edit found.candidates, index, audience, run, everyone)
     }
@@ -230,11 +236,12 @@ fn audiences(board: Board, spoken: Set<Language>) -> List<Audience> {
     }
   }
 
-  groups.map(((site, language), openings) => Audience {
-    site,
-    language,
-    openings: openings.sorted_by(opening => opening.span.start),
-    longest: openings.map(opening => opening.span.length()).max() else panic("a group isn't empty"),
+  // People with many languages make these large, so they're moved and not copied.
+  groups.keys().map(((site, language)) => {
+    var openings = replace(edit groups[(site, language)], [])
+    openings.sort_by(opening => opening.span.start)
+    longest = openings.map(opening => opening.span.length()).max() else panic("a group isn't empty")
+    Audience { site, language, openings, longest }
   })
 }
 
@@ -253,7 +260,6 @@ fn Pass.start(board: Board, survey: Survey) -> Pass {
 // Adds sessions until none would reach anyone who `counts`. A candidate's reach can only fall, so
 // if the top one's hasn't, it's the best, and the others needn't be worked out again.
 fn Pass.add_sessions(edit self, board: Board, survey: Survey, counts: [Bool]) {
-  settings = board.roster.settings
   var candidates = Queue { surveyed: survey.candidates }
   while candidates.pop() is some(candidate) {
     (audience, starts) = (survey.audiences[candidate.audience], candidate.starts)
@@ -263,9 +269,10 @@ fn Pass.add_sessions(edit self, board: Board, survey: Survey, counts: [Bool]) {
       continue
     }
 
-    span = settings.first_slot(first)
     (reach, end) = @reach(audience, starts, counts)
     if reach == candidate.reach {
+      span = board.roster.settings.first_slot(first)
+
       // Seats go first to those who count, and then to those with the fewest other chances.
       ranked = @free_during(audience, span).sorted_by(opening => {
         person = opening.person
