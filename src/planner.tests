@@ -1,8 +1,8 @@
 import random
 import ./random_rosters { day_length, half_hour, random_roster, roomy_roster }
 import ./roster { Roster, Settings }
-import ./samples { clinic, hour, hours, schedule_of, session_at, worker }
-import ./schedule { Schedule }
+import ./samples { clinic, hour, hours, schedule_of, session_at, small_ward, worker }
+import ./schedule { Schedule, Session }
 
 fn planned(roster: Roster, saved: Schedule = Schedule {}, now: Int = 0) -> Schedule {
   var board = Board.open(Frozen.of(roster), saved, hour(now))
@@ -115,4 +115,23 @@ test "weighing runs of starts picks the same sessions as trying every start" (se
   }
 
   expect best_of_all(plain, board, found) is none
+}
+
+test "an empty session is kept for someone whom a colleague's move lets into it" {
+  roster = small_ward([("bo", worker(8, 11)), ("eva", worker(8, 9, "es"))])
+  spanish = Session { ..session_at(8, "es"), room: "elm", presenter: "rosa" }
+  after = planned(roster, schedule_of([(session_at(8), ["bo"]), (spanish, [])]))
+  expect after.sessions.keys() == [2, 3]
+  expect after.places["eva"].session == 2 and after.session_of("bo") == session_at(9)
+
+  // Without it, she'd need both a move and a session of her own.
+  saved = schedule_of([(session_at(8), ["bo"])])
+  expect planned(roster, saved) == saved
+}
+
+test "the colleague who's moved is one who can be, and not just the one with the most time" {
+  var roster = clinic([("al", worker(0, 9)), ("bo", worker(8, 10)), ("eva", worker(8, 9))])
+  roster.rooms["oak"].available = [hours(8, 10)]
+  expect planned(roster, schedule_of([(session_at(8), ["al", "bo"])]))
+    == schedule_of([(session_at(8), ["al", "eva"]), (session_at(9), ["bo"])])
 }

@@ -49,6 +49,13 @@ test "reasons that come from other people's places" {
   expect finding(roster, schedule_of([(session_at(8), [])])).reason == :not_planned
 }
 
+test "a time that a colleague's move would open is as close as one that's free" {
+  roster = clinic([("a", worker(8, 9)), ("b", worker(8, 12)), ("c", worker(8, each(9, 12)))])
+  closest = Closest { department: "ward", start: hour(8), end: hour(9) }
+  expect finding(roster, schedule_of([(session_at(8), ["a", "b"])]))
+    == Finding { person: 2, reason: :not_planned, closest }
+}
+
 test "a full session isn't blamed if the department couldn't spare them anyway" {
   var roster = clinic([("a", worker(8, 9)), ("b", worker(8, 9)), ("c", worker(8, 9))])
   full = schedule_of([(session_at(8), ["a", "b"])])
