@@ -39,7 +39,8 @@ These are within one campaign.
 - If a presenter no longer has time to travel between two sessions, the one whose best place comes first in that order is kept. Only places that still hold count. A session with none comes last, and of two such the earlier is kept.
 - A change of roster adds no session, and doesn't change the time or length of one. To cancel a session, take its time out of its room's or its presenter's availability.
 - If the campaign changes while a plan is being made, the plan leaves out whatever no longer fits, including sessions of another length.
-- A plan cancels the open sessions that nobody is in.
+- A plan cancels the open sessions that nobody is in when it ends. Until then it may use one, unless a new session needs its room or presenter.
+- A time that a colleague's move would open ties with one at which a session could be added, so `closest` is the earlier.
 - A session that's over stays on record, even if its room or presenter leaves the roster.
 - Where a department's periods overlap, the highest minimum applies.
 - An employee's shifts can't overlap, and each lasts at most a week.

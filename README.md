@@ -50,12 +50,17 @@ canceled, and with who was `placed`, was `moved` or `lost_place`. A refused swit
 and gets 409 with `already_briefed`, `unsuitable`, `closed`, `minimum_staffing`, `too_many_away` or
 `session_full`.
 
-If none of those applies, it gets `someones_only_option` when someone else who is `not_planned`
-would have no time left at which a session could be added for them. A colleague's move to make room
-counts as part of the switch, and seats that then go to people who had none don't. That holds even
-if the seat that's freed would go to the person whose time is taken. Each person who is
-`not_planned` is judged alone, so two of them may still need the same time. Confirming a place
-always works.
+If none of those applies, it gets `someones_only_option` when it would strand someone else who is
+`not_planned`:
+- If a session could be added for them, they have to be left a time at which one could be.
+- If they need a colleague to move, they have to be left a way in. That's such a time, or an open
+  session that would take them, as it stands or after one provisional move to a session that exists
+  or could be added.
+
+A colleague's move to make room counts as part of the switch, and seats that then go to people who
+had none don't. That holds even if the seat that's freed would go to the person whose time is taken.
+Each person who is `not_planned` is judged alone, so two of them may still need the same time or the
+same move. Confirming a place always works, even if it takes someone's way in.
 
 A write that repeats its sender's `idempotency-key` header within a day gets the first reply, even
 if they've been issued a new key since. To give a leaver's id to someone new, first remove the
@@ -66,11 +71,20 @@ leaver or delete the campaign. The newcomer then gets none of their replies.
 [example.json](example.json) has every field, and only those marked optional below may be left out.
 A roster replaces the last one whole. Times are RFC 3339, with any offset, and come back in UTC.
 
-A roster can have 10,000 employees and 250,000 shifts. At that size, with a thousand sessions, a
-plan takes about a second and a switch under a tenth of one. With 8,000 sessions at one site and
-thousands of people left out, a plan takes 10 seconds and a switch up to about one. A list of
-options takes up to about a second too, when thousands of free seats are each someone's only option,
-and so does a sheet with 10,000 no-shows to rebook.
+A roster can have 10,000 employees and 250,000 shifts. These times are for rosters of that size, on
+four cores:
+
+| Roster | A plan | A change of roster | The unreached, options or a switch |
+|-|-|-|-|
+| 200 to 1,000 shops with too few presenters, even with starts every five minutes | About 1 s | 0.3 s | Up to 0.2 s |
+| An office of 2,000 teams, even as its minimums rise | 0.2 s | 0.4 s | 0.1 s |
+| 8,000 sessions at one site, and thousands left out | About 10 s | 0.5 s | Up to 0.5 s |
+| The slowest of 150 that were drawn, at 1 to 10,000 sites | 11 s | 2.3 s | Under 1 s |
+
+Options, a switch or the list of the unreached can take about 3 s if everyone has 50 languages, or
+if all are in one department with no real `max_away` and each has their own shift times. Options can
+also take that long if thousands of people rely on the chooser's moving. A sheet with 10,000
+no-shows to rebook takes about a second.
 
 | Part | Fields |
 |-|-|
@@ -140,19 +154,21 @@ The service looks at every time that they could come, and gives the reason for t
 | `too_many_away` | Their department would go over `max_away` |
 | `all_booked` | The rooms or presenters are booked for other sessions |
 | `session_full` | A session suits them, but it's full, and moving one provisional place wouldn't free a seat |
-| `not_planned` | A session could be added, so run the plan |
+| `not_planned` | A session could be added for them. Or an open session suits them, and would take them once one provisional place had moved to a session that could be added. Run the plan |
 
 ## Limits
 
 - To make room for someone, a switch or a plan may move one provisional place to another session
   that suits its holder. So a person can be `session_full` when two moves would have seated them.
+- Nothing is kept for someone who needs two moves, or both a move and a session of their own.
 - The planner is greedy, with a few retries for those it leaves out. It may miss a plan that would
   reach more people.
 - Someone with two languages can lose a last seat to a later deadline.
 - A session never changes its room or presenter. It can be full while a larger room is empty, and
   it's canceled with its presenter, even while under way.
 - Available spans that touch aren't joined.
-- An upload removes anyone whom it leaves out, with their attendance, even a hire who was just added.
+- An upload removes anyone whom it leaves out, with their attendance, even a hire who was just
+  added.
 - A roster's body can be at most 48 MiB.
 - Each campaign stands alone. Two that overlap can book the same room or presenter, or together take
   a department below its minimum.
@@ -255,10 +271,9 @@ A thousand random campaigns, of 30 steps each, are compared with slow models tha
 possibility. Their rosters have up to 16 people and cover a few hours. They check that:
 - Every plan, switch and change of roster passes the checks on saves.
 - No seat is left free which someone unreached could take, a switch is offered exactly when it would
-  work, and a plan leaves nobody as `not_planned` (3).
-- No switch, with its move, takes the last time of someone who is `not_planned`, and no other is
-  refused for their sake (3). Another 400 campaigns with late hires try this for every person and
-  session.
+  work, and a plan leaves nobody as `not_planned` (3, 18).
+- No switch, with its move, strands someone who is `not_planned`, and no other is refused for their
+  sake (3). Another 1,600 campaigns with late hires try this for every person and session.
 - A switch moves at most one provisional place for each person that it seats.
 - A change to one person, room, presenter or department leaves the places that it doesn't touch,
   except for a provisional one that moves to make room. What it does touch gives way in the order
@@ -271,6 +286,10 @@ and deadlines change. Their sheets, places, missed sessions and who is briefed a
 model that writes out each sheet, and who is at work, when a session ends (11 to 15). They're run
 again with walk-ins, who are entered and taken back at random (1, 16).
 
+Another 1,000 campaigns ask the planner itself. When just one person is waiting, they're
+`not_planned` exactly when a plan would reach them, and it still would after any switch that's
+allowed (3, 5).
+
 Other random tests change a roster in several ways at once (8), save a plan that has gone stale, and
 check that someone's shifts or deadline are blamed only when nothing else could help (5).
 
@@ -281,10 +300,14 @@ A simulated server is tested for sign-in, races, crashes and disk faults, and it
 with the model. It's also tested that a colleague can't tell which of two sessions with free seats
 someone chose, or who took the last seat (6). They can tell that a session is full, that their
 department can't spare them, or that someone else needs that time. The largest roster is tested on
-the real server, spread over 20 sites, crowded into one, with 6,000 people `not_planned`, and with
-all its shifts past and then left out.
+the real server, spread over 20 sites, crowded into one, with 6,000 people `not_planned`, with
+2,000 who need a colleague to move, and with all its shifts past and then left out. So are chains of
+200 to 1,000 shops, an office of 2,000 teams, and three rosters whose shapes are drawn at random (17,
+18).
 
 Sheets of 10,000 people, booked or walking in, are tested on the real server too. That has to wait
 for a session to end, so it takes up to 15 minutes, and is run by hand after `stet build`:
 
     DATA=$(mktemp -d) PROGRAM=$PWD/tmp/main PORT=8099 URL=http://127.0.0.1:8099 stet run slow/attendance.stet
+
+slow/shapes.stet is run the same way. It draws 60 shapes, and takes about four minutes.

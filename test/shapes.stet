@@ -2,7 +2,7 @@
 // Whatever the shape, the team can plan, change the roster and see who is unreached, and a switch
 // that's offered works. slow/shapes.stet draws more of them.
 import exec
-import json { Json }
+import json
 import random { Rng }
 import settings
 import web
@@ -11,7 +11,7 @@ import /src/span { Span }
 import ./run { put, start, token }
 import ./shops { Counts, check_unreached, plan, switch }
 
-data Shape is Json {
+data Shape {
   sites: Int,
   departments: Int,  // At least one for each site
   rooms: Int,        // The same
@@ -107,7 +107,7 @@ fn shake_up(edit roster: Roster, edit rng: Rng) {
 fn check_shape(team: web.Client, url: Url, seed: Int) {
   var rng = random.new(seed)
   shape = random_shape(edit rng)
-  Log.line("shape {seed}: {json.encode(shape)}")
+  Console.print("shape {seed}: {shape}")
   var roster = shape.roster(Clock.now().round_up(24h) + 48h, edit rng)
   check_unreached(team, plan(team, roster))
   _ = switch(team, url, "e0")
