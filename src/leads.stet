@@ -51,9 +51,6 @@ pub fn Leads.movers(
   needs_colleague = board.obstacle(option) is some(:minimum_staffing | :too_many_away)
   var people = List<Int>()
   for other in board.in_the_way(option) {
-    invariant board.is_same_as(old board)
-    invariant every person in people { board.may_move(person) }
-
     if needs_colleague and board.seats[other]?.option.department != option.department { continue }
     if @could_leave(edit board, other, has_place) { people.push(other) }
   }

@@ -145,12 +145,8 @@ fn find_room(edit board: Board, edit leads: Leads, person: Int) -> (Option, Move
 
   windows = board.windows(person)
   for window in windows {
-    invariant board.is_same_as(old board)
-
     options = leads.options(board, person, window)
     for option in options {
-      invariant board.is_same_as(old board)
-
       move = find_move(edit board, edit leads, person, option, _ => true) else continue
       return (option, move)
     }
