@@ -109,9 +109,12 @@ test "weighing runs of starts picks the same sessions as trying every start" (se
     (audience, span, reach) = best_of_all(plain, board, found) else panic("one is left")
     expect (session.site, session.language, session.span, people.size)
       == (audience.site, audience.language, span, reach)
-    chosen = plain.free_during(audience, span)
-      .filter(opening => people.has(roster.employees.key_at(opening.person)))
-    plain.book(board, audience, span, chosen)
+
+    // Those who got no seat still count when the room is chosen.
+    ranked = plain.free_during(audience, span)
+      .sorted_by(opening => not people.has(roster.employees.key_at(opening.person)))
+    plain.book(board, audience, span, ranked)
+    expect plain.proposals.last()?.session == session
   }
 
   expect best_of_all(plain, board, found) is none
