@@ -45,6 +45,9 @@ A campaign is one enrollment round. The team chooses every id except a session's
 | `GET /me/place` | Their place and their `options`. They can switch to one whose `obstacle` is null |
 | `PUT /me/place` | `{"session": 2}` switches to that session, or confirms the one that they're in |
 
+An employee's key is for one campaign, and ends when they leave its roster. Switching confirms the
+new place.
+
 A plan, a change of roster or a recorded sheet replies with the sessions that were added or
 canceled, and with who was `placed`, was `moved` or `lost_place`. A refused switch changes nothing,
 and gets 409 with `already_briefed`, `unsuitable`, `closed`, `minimum_staffing`, `too_many_away` or
@@ -94,7 +97,9 @@ no-shows to rebook takes about a second.
 | `presenters` | `languages` (in lower case), `sites`, and when they're `available` |
 | `employees` | `name`, `languages`, `deadline`, and `shifts`, each in a `department` |
 
-Staffing is counted from the shifts, so list everyone who works in a department.
+Staffing is counted from the shifts, so list everyone who works in a department. Where a
+department's periods overlap, the highest minimum applies. Sessions start on multiples of
+`start_every_minutes`, counted in UTC.
 
 A later roster may leave out past shifts. It keeps a place in a session that's over, unless its
 holder leaves the roster, no longer has its language, or gets a deadline before its end. Unless
@@ -117,7 +122,7 @@ whom neither list names then leaves it, and hasn't missed the session.
 
 An id in `present` that's neither on the sheet nor in `walk_ins` gets 409 `not_booked`. After that,
 a walk-in who isn't on the roster gets 409 `not_on_roster`. Each names the first such id, and
-changes nothing.
+changes nothing. A text that couldn't be an id gets 400.
 
 For each person on the old sheet or the new one:
 - If they're now marked present in a session that suits their languages and deadline, their place is
@@ -166,7 +171,8 @@ The service looks at every time that they could come, and gives the reason for t
 - Someone with two languages can lose a last seat to a later deadline.
 - A session never changes its room or presenter. It can be full while a larger room is empty, and
   it's canceled with its presenter, even while under way.
-- Available spans that touch aren't joined.
+- A session has to lie within one shift, and within one of its room's and one of its presenter's
+  available spans. Those that touch aren't joined.
 - An upload removes anyone whom it leaves out, with their attendance, even a hire who was just
   added.
 - A roster's body can be at most 48 MiB.
@@ -220,19 +226,19 @@ Each save is also compared with the last (src/continuity.stet). It's proved that
 - Nobody gets a place in a briefing that has begun, unless they're marked present on its sheet. They
   either had a place when it ended, or are its walk-in (7).
 - A plan, or someone else's switch, leaves you with a place. If yours is confirmed or closed, it
-  keeps its room and time. A provisional one may move (3, 7).
-- So does the recording of a sheet, if you're on neither the old sheet nor the new one (13).
+  keeps its room and time. A provisional one may move (7).
+- So does the recording of a sheet, if you're on neither the old sheet nor the new one (7).
 - Once your session is over, a change of roster keeps your place, unless you leave, lose its
-  language or get a deadline before its end (9).
+  language or get a deadline before its end (8).
 - Once you're briefed, you stay so, in the same session. The exceptions are those three, and the
-  recording of a sheet that you're on or join (12).
+  recording of a sheet that you're on or join (10).
 - Only the sheet that's recorded changes, except that leavers come off every sheet. Everyone who had
-  a place stays on it and is marked present or absent, and anyone else on it is a walk-in (14).
-- Entering you as a walk-in, or taking that back, doesn't change which sessions you've missed (16).
+  a place stays on it and is marked present or absent, and anyone else on it is a walk-in (11).
+- Entering you as a walk-in, or taking that back, doesn't change which sessions you've missed (12).
   If your own session had already ended, its sheet can still mark you absent.
 
 The remaining checks are only tested:
-- Nobody has a place in a session where they're marked absent (11).
+- Nobody has a place in a session where they're marked absent (1).
 - Nobody is put into a closed session, except when a sheet that they're on, join or leave is
   recorded (7).
 - No session is edited, or removed once it's over or has a sheet, and no session's id is reused. A
@@ -243,8 +249,8 @@ The remaining checks are only tested:
   what to compare it with.
 - A recording is of a finished session, adds or cancels none, and confirms no place.
 - Those on the old sheet or the new one have the earliest session that they came to and that can
-  cover them. If there's none, they keep a place that's in another session (15).
-- Past shifts change only with their roster, and a leaver's go with them (10).
+  cover them. If there's none, they keep a place that's in another session (11).
+- Past shifts change only with their roster, and a leaver's go with them (9).
 - Only the team changes rosters, sessions, marks and keys, and a key's holder is on the roster (6).
 
 ### Proved
@@ -252,11 +258,11 @@ The remaining checks are only tested:
 These are about the working copy of a schedule. Loading it, saving it and writing the reply are only
 tested. Nothing proves that a request finishes within the server's limits on time and memory.
 - A switch gives the place that was asked for, or else changes no place. It never joins a closed
-  session, or gives another session to someone who's briefed (12). That a fair switch isn't refused
+  session, or gives another session to someone who's briefed (10). That a fair switch isn't refused
   is only tested.
 - A switch, and the filling of free seats, leave everyone else who had a place with one. They don't
   move those people's confirmed or closed places, confirm a place for them, or put them into a
-  closed session (3, 7). That a switch spares the only option of someone who has no place yet is
+  closed session (7). That a switch spares the only option of someone who has no place yet is
   only tested, and no check on a save looks at it.
 - The list of the unreached has everyone without a place, and nobody else (5). That its reasons are
   true is only tested.
@@ -271,7 +277,7 @@ A thousand random campaigns, of 30 steps each, are compared with slow models tha
 possibility. Their rosters have up to 16 people and cover a few hours. They check that:
 - Every plan, switch and change of roster passes the checks on saves.
 - No seat is left free which someone unreached could take, a switch is offered exactly when it would
-  work, and a plan leaves nobody as `not_planned` (3, 18).
+  work, and a plan leaves nobody as `not_planned` (3, 14).
 - No switch, with its move, strands someone who is `not_planned`, and no other is refused for their
   sake (3). Another 1,600 campaigns with late hires try this for every person and session.
 - A switch moves at most one provisional place for each person that it seats.
@@ -283,8 +289,8 @@ possibility. Their rosters have up to 16 people and cover a few hours. They chec
 
 Another 300 campaigns have their sheets recorded and corrected between such steps, while languages
 and deadlines change. Their sheets, places, missed sessions and who is briefed are compared with a
-model that writes out each sheet, and who is at work, when a session ends (11 to 15). They're run
-again with walk-ins, who are entered and taken back at random (1, 16).
+model that writes out each sheet, and who is at work, when a session ends (1, 7, 10, 11). They're run
+again with walk-ins, who are entered and taken back at random (1, 12).
 
 Another 1,000 campaigns ask the planner itself. When just one person is waiting, they're
 `not_planned` exactly when a plan would reach them, and it still would after any switch that's
@@ -294,7 +300,7 @@ Other random tests change a roster in several ways at once (8), save a plan that
 check that someone's shifts or deadline are blamed only when nothing else could help (5).
 
 Random switches are sent under a few idempotency keys while an id changes hands, and each has to be
-answered for the person who sent it (10).
+answered for the person who sent it (9).
 
 A simulated server is tested for sign-in, races, crashes and disk faults, and its report is compared
 with the model. It's also tested that a colleague can't tell which of two sessions with free seats
@@ -302,8 +308,8 @@ someone chose, or who took the last seat (6). They can tell that a session is fu
 department can't spare them, or that someone else needs that time. The largest roster is tested on
 the real server, spread over 20 sites, crowded into one, with 6,000 people `not_planned`, with
 2,000 who need a colleague to move, and with all its shifts past and then left out. So are chains of
-200 to 1,000 shops, an office of 2,000 teams, and three rosters whose shapes are drawn at random (17,
-18).
+200 to 1,000 shops, an office of 2,000 teams, and three rosters whose shapes are drawn at random (13,
+14).
 
 Sheets of 10,000 people, booked or walking in, are tested on the real server too. That has to wait
 for a session to end, so it takes up to 15 minutes, and is run by hand after `stet build`:
