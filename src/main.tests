@@ -10,8 +10,8 @@ import ./model { World, new_session }
 import ./random_rosters { change_at_random, half_hour, random_roster }
 import ./reasons { Closest, Reason }
 import ./reasons_model { why_unreached }
-import ./roster { Department, Employee, Presenter, Roster }
-import ./samples { clinic, hour, hours, shift, small_ward, worker }
+import ./roster { Department, Employee, Presenter, Roster, Shift }
+import ./samples { clinic, day_worker, hour, hours, one_day, session_at, shift, small_ward, worker }
 import ./schedule { Place, Schedule, Session }
 import ./span { Span }
 import ./views { SessionView }
@@ -1391,5 +1391,158 @@ test "whatever fails, a walk-in's line and place are saved together" with scenar
     } else {
       expect held_by("di") == Place { session: 2 }
     }
+  })
+}
+
+const example_roster: [u8] = embed "../example.json"
+
+test "the README's example gives the answers that it shows" with scenarios {
+  with_server(() => {
+    expect team().put("/campaigns/fall", example_roster.utf8_lossy()).status() == 200
+    expect plan().body
+      == `{"covered":4,"unreached":1,"sessions_added":[1,2,3,4],"sessions_canceled":[],"placed":["ann","bo","cy","eva"],"moved":[],"lost_place":[]}`
+    planned = listed_schedule()
+    for i, (id, start, language) in [
+      ("ann", "09:00", "en"),
+      ("bo", "09:45", "en"),
+      ("cy", "10:30", "en"),
+      ("eva", "22:00", "es"),
+    ] {
+      expect planned.places[id] == Place { session: i + 1 }
+      expect sessions().text_at("sessions.{i}.session.start") == "2035-11-05T{start}:00.000Z"
+      expect planned.sessions[i + 1].language == language
+    }
+
+    expect_unreached("minh", :no_language)
+
+    reply = signed_in("ann").put("/me/place", choice(2))
+    expect reply.status() == 200 and reply.json_at("confirmed") == "true"
+    expect held_by("ann") == Place { session: 2, is_confirmed: true }
+    expect held_by("bo") == Place { session: 1 }
+  })
+}
+
+test "the health check needs no token, and the list of campaigns does" with scenarios {
+  with_server(() => {
+    expect anonymous().get("/healthz").status() == 200
+    expect anonymous().get("/campaigns").status() == 401
+  })
+}
+
+// One person is unreached, for this reason.
+fn expect_unreached(employee: Str, reason: Reason) {
+  report = unreached()
+  expect report.int_at("unreached") == 1 and report.text_at("employees.0.employee") == employee
+  expect report.text_at("employees.0.reason") == reason.name
+}
+
+fn expect_plan_changes_nothing() {
+  before = sessions().body
+  expect plan().json_at("sessions_added") == "[]" and sessions().body == before
+}
+
+test "a shift with an offset comes back in UTC, and sessions start by UTC's hours" with scenarios {
+  with_server(() => {
+    sent = json.encode(one_day([("ann", day_worker(9, 10))]))
+      .replace("T09:00:00.000Z", "T09:00:00+05:30")
+      .replace("T10:00:00.000Z", "T10:00:00+05:30")
+    expect team().put("/campaigns/fall", sent).status() == 200
+    saved = team().get("/campaigns/fall")
+    expect saved.json_at("employees.ann.shifts")
+      == `[{"department":"ward","start":"2027-03-02T03:30:00.000Z","end":"2027-03-02T04:30:00.000Z"}]`
+    expect_plan_changes_nothing()
+    expect_unreached("ann", :no_shift)
+
+    var roster = json.decode<Roster>(saved.body)
+    roster.settings.start_every_minutes = 30
+    _ = load(roster)
+    _ = plan()
+    expect start_of("ann") == hour(3) + 30m
+  })
+}
+
+test "spans that touch aren't joined, whether a room's, a presenter's or someone's shifts"
+    with scenarios {
+  with_server(() => {
+    var roster = one_day([("ann", day_worker(9, 10))])
+    middle = hour(9) + 30m
+    halves: List<Span> = [
+      Span { start: hour(9), end: middle },
+      Span { start: middle, end: hour(10) },
+    ]
+    reason = each(Reason.no_room, Reason.no_presenter, Reason.no_shift)
+    match reason {
+      :no_room => roster.rooms["oak"].available = halves
+      :no_presenter => roster.presenters["pat"].available = halves
+      else => roster.employees["ann"].shifts =
+        halves.map(half => Shift { department: "ward", start: half.start, end: half.end })
+    }
+
+    expect load(roster).status() == 200
+    expect_plan_changes_nothing()
+    expect_unreached("ann", reason)
+  })
+}
+
+test "a colleague's new session has to fit beside the one that they'd leave" with scenarios {
+  with_server(() => {
+    var roster = one_day([("al", day_worker(8, 9, "es", "desk")), ("bo", day_worker(9, 10))])
+    roster.settings.start_every_minutes = 30
+    roster.departments["desk"] = Department { ..roster.departments["ward"], max_away: 9 }
+    roster.rooms["elm"] = copy roster.rooms["oak"]
+    roster.presenters["rosa"] = Presenter { ..roster.presenters["pat"], languages: ["es"] }
+    half_past = Shift { department: "ward", start: hour(8) + 30m, end: hour(9) + 30m }
+    roster.employees["al"].shifts = [Shift { ..half_past, department: "desk" }]
+    roster.employees["bo"].shifts[0].end += 30m
+    _ = load(roster)
+    _ = plan()
+    expect held_by("al") == Place { session: 1 } and held_by("bo") == Place { session: 2 }
+    expect starts_of(["al", "bo"]) == [hour(8) + 30m, hour(9)]
+
+    _ = hire("eva", Employee { ..day_worker(8, 9, "es"), shifts: [half_past] })
+    expect_unreached("eva", :too_many_away)
+    expect_plan_changes_nothing()
+
+    _ = hire("bo", day_worker(9, 11))
+    expect_unreached("eva", :not_planned)
+    expect plan().body
+      == `{"covered":3,"unreached":0,"sessions_added":[3],"sessions_canceled":[2],"placed":["eva"],"moved":["bo"],"lost_place":[]}`
+    expect held_by("bo") == Place { session: 3 } and start_of("bo") == hour(10)
+    expect held_by("eva") == Place { session: 1 }
+  })
+}
+
+test "a plan doesn't seat someone who needs two moves" with scenarios {
+  with_server(() => {
+    var roster = one_day([("ann", day_worker(9, 11)), ("bo", day_worker(10, 12))])
+    roster.rooms["oak"].seats = 1
+    roster.departments["ward"].max_away = 5
+    _ = load(roster)
+    _ = plan()
+    expect starts_of(["ann", "bo"]) == [hour(9), hour(10)]
+
+    _ = hire("di", day_worker(9, 10))
+    expect_unreached("di", :session_full)
+    expect_plan_changes_nothing()
+  })
+}
+
+test "a session is canceled with its presenter, even if another is free to give it" with scenarios {
+  with_server(() => {
+    var roster = one_day([("ann", day_worker(9, 10))])
+    roster.presenters["sam"] = Presenter { ..roster.presenters["pat"], languages: ["en", "es"] }
+    _ = load(roster)
+    _ = plan()
+    expect listed_schedule().sessions == Map.of_pairs([(1, session_at(9))])
+    expect signed_in("ann").put("/me/place", choice(1)).json_at("confirmed") == "true"
+
+    roster.presenters.swap_remove("pat")
+    reply = load(roster)
+    expect reply.json_at("sessions_canceled") == "[1]" and reply.json_at("lost_place") == `["ann"]`
+    expect_unreached("ann", :not_planned)
+
+    _ = plan()
+    expect held_by("ann") == Place { session: 2 }
+    expect listed_schedule().sessions[2] == Session { ..session_at(9), presenter: "sam" }
   })
 }

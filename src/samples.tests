@@ -52,6 +52,21 @@ pub fn small_ward(employees: [(Str, Employee)]) -> Roster {
   roster
 }
 
+// Someone whose deadline is the end of the first day.
+pub fn day_worker(start: Int, end: Int, language: Str = "en", department: Str = "ward") -> Employee {
+  Employee { ..worker(start, end, language, department), deadline: hour(24) }
+}
+
+// The clinic for just its first day. The ward spares one person, the room has ten seats, and Pat
+// speaks only English.
+pub fn one_day(employees: [(Str, Employee)]) -> Roster {
+  var roster = clinic(employees)
+  roster.departments["ward"].max_away = 1
+  roster.rooms["oak"] = Room { site: "north", seats: 10, available: [hours(0, 24)] }
+  roster.presenters["pat"] = Presenter { languages: ["en"], sites: ["north"], available: [hours(0, 24)] }
+  roster
+}
+
 pub fn session_at(start: Int, language: Str = "en") -> Session {
   Session { site: "north", room: "oak", presenter: "pat", language, span: hours(start, start + 1) }
 }
