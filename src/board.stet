@@ -15,9 +15,6 @@ pub data Option { session: Int, department: Int? }
 
 pub data Seat { option: Option, is_confirmed: Bool = false }
 
-// Someone who's in the way, and where they could go instead.
-pub data Move { person: Int, to: Option }
-
 // Why an option has no place for one more. The last two only stand in the way of a switch.
 pub type Obstacle =
   | minimum_staffing

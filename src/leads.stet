@@ -1,6 +1,7 @@
-// Where it's still worth looking for a place that could move to make room. Thousands of people can
-// be waiting at once, so what's learned for one of them is kept for the rest.
+// The search for a move that makes room. Thousands of people can be waiting at once, so what's
+// learned for one of them about where it's worth looking is kept for the rest.
 import ./board { Board, Option, Window }
+import ./making_room { Move, if_displaced }
 import ./span { Span }
 import ./timetable { Timetable }
 
@@ -80,9 +81,27 @@ fn Leads.could_leave(
   found
 }
 
-// None of an option's movers could make room. The seats that they had in view may have been taken
-// since, so they're asked again.
-pub fn Leads.give_up(edit self, option: Option, movers: [Int]) {
+// The first of an option's movers who could go somewhere once a person had displaced them.
+// `find_place` is asked where.
+pub fn Leads.first_move<T: Copy + Owned>(
+  edit self,
+  edit board: Board,
+  person: Int,
+  option: Option,
+  movers: [Int],
+  find_place: fn(Board, Int) -> T?,
+) -> Move<T>? {
+  require board.seats[person] is none
+  claim board.is_same_as(old board)
+  claim if result is some(move) { movers.has(move.person) }
+
+  for other in movers {
+    found = if_displaced(edit board, other, person, option, trial => find_place(trial, other))
+    if found is some(to) { return Move { person: other, to } }
+  }
+
+  // The seats that they had in view may have been taken since, so they'll be asked again.
   if not movers.is_empty() { @hopeless.add(option) }
-  for person in movers { @can_leave[person] = none }
+  for other in movers { @can_leave[other] = none }
+  none
 }

@@ -2,6 +2,7 @@
 import ./board { Board, Option, Seat, Window }
 import ./free_times { FreeTimes }
 import ./leads { Leads }
+import ./making_room { Move }
 import ./schedule { Session }
 import ./span { Span }
 
@@ -20,7 +21,7 @@ pub fn Spot.department(self) -> Int {
 }
 
 // A spot, and whose provisional place has to move where, if it isn't free as it stands.
-pub data Way { spot: Spot, move: (Int, Spot)? = none }
+pub data WayIn { spot: Spot, move: Move<Spot>? = none }
 
 // A person gives up any place that they have, and gets this one.
 pub data Step { person: Int, seat: Seat? }
@@ -115,19 +116,19 @@ fn find_spot(board: Board, edit free: FreeTimes, person: Int, except: Option? = 
   :new(try first_chance(board, edit free, person))
 }
 
-pub fn Outlook.find_way(edit self, person: Int) -> Way? {
-  Way { spot: find_spot(@board, edit @free, person) else return @find_move(person) }
+pub fn Outlook.find_way_in(edit self, person: Int) -> WayIn? {
+  WayIn { spot: find_spot(@board, edit @free, person) else return @find_way_by_move(person) }
 }
 
 // The earliest open session that would take a person once one provisional place had moved.
-pub fn Outlook.find_move(edit self, person: Int, starts: Span? = none) -> Way? {
+pub fn Outlook.find_way_by_move(edit self, person: Int, starts: Span? = none) -> WayIn? {
   var leads = @leads.take() else Leads.start(@board)
   way = @follow(edit leads, person, starts)
   @leads = leads
   way
 }
 
-fn Outlook.follow(edit self, edit leads: Leads, person: Int, starts: Span?) -> Way? {
+fn Outlook.follow(edit self, edit leads: Leads, person: Int, starts: Span?) -> WayIn? {
   for window in @board.windows(person) {
     wanted = window.span.intersection(starts else window.span) else continue
     for option in leads.options(@board, person, window) {
@@ -136,12 +137,12 @@ fn Outlook.follow(edit self, edit leads: Leads, person: Int, starts: Span?) -> W
         find_spot(board, edit @free, other, except: held) is not none
       })
 
-      for other in movers {
-        to = @displace(person, option, other, (board, free) => find_spot(board, edit free, other))
-        return Way { spot: :existing(option), move: (other, to else continue) }
-      }
+      was_empty = @board.sittings[option.session].people.is_empty()
+      move = leads.first_move(edit @board, person, option, movers, (board, other) => {
+        beside(board, edit @free, option, was_empty, free => find_spot(board, edit free, other))
+      })
 
-      leads.give_up(option, movers)
+      if move is not none { return WayIn { spot: :existing(option), move } }
     }
   }
 
@@ -156,7 +157,7 @@ pub fn Outlook.could_give_way(edit self, other: Int, person: Int) -> Bool {
     for option in @board.options_in(@board.timetable, person, window, starts) {
       if not @span_of(:existing(option)).overlaps(held) { continue }
       if not @board.in_the_way(option).has(other) { continue }
-      to = @displace(person, option, other, (board, free) => find_spot(board, edit free, other))
+      to = @if_displaced(other, person, option, (board, free) => find_spot(board, edit free, other))
       if to is not none { return true }
     }
   }
@@ -164,36 +165,41 @@ pub fn Outlook.could_give_way(edit self, other: Int, person: Int) -> Bool {
   false
 }
 
-// Asks where `other` could go if they gave way to a person. The session that they leave is still in
-// use while a new one is added, and so is the one that the person joins.
-fn Outlook.displace(
+// `making_room.if_displaced`, for a mover who may go to a new session.
+fn Outlook.if_displaced(
   edit self,
+  other: Int,
   person: Int,
   option: Option,
-  other: Int,
   find: fn(Board, edit FreeTimes) -> Spot?,
 ) -> Spot? {
   was_empty = @board.sittings[option.session].people.is_empty()
-  vacated = @board.unseat(other) else panic("whoever is in the way has a seat")
-  var found: Spot? = none
-  if @board.obstacle(option) is none {
-    @board.seat(person, Seat { option })
-    if was_empty {
-      @free.try_out(@board.sittings[option.session].session, is_booked: true)
-    }
+  making_room.if_displaced(edit @board, other, person, option, board => {
+    beside(board, edit @free, option, was_empty, free => find(board, edit free))
+  })
+}
 
-    found = find(@board, edit @free)
-    if was_empty { @free.undo_trial() }
-    _ = @board.unseat(person)
+// A mover's new session has to fit beside the one that they make room in, so that one is booked for
+// the search if it was empty. It has to fit beside the one that they leave too, which stays booked.
+fn beside(
+  board: Board,
+  edit free: FreeTimes,
+  joined: Option,
+  was_empty: Bool,
+  find: fn(edit FreeTimes) -> Spot?,
+) -> Spot? {
+  if was_empty {
+    free.try_out(board.sittings[joined.session].session, is_booked: true)
   }
 
-  @board.seat(other, vacated)
+  found = find(edit free)
+  if was_empty { free.undo_trial() }
   found
 }
 
 // Gives a person their way in for good, and returns any session that it adds.
-pub fn Outlook.take_way(edit self, person: Int, way: Way) -> Session? {
-  (other, to) = way.move else return @settle(person, way.spot)
+pub fn Outlook.take_way(edit self, person: Int, way: WayIn) -> Session? {
+  Move { person: other, to } = way.move else return @settle(person, way.spot)
   _ = @board.unseat(other)
   _ = @settle(person, way.spot)
   @settle(other, to)
@@ -224,11 +230,11 @@ fn Outlook.session_for(self, chance: Chance) -> Session {
 }
 
 // Whether a way that was found for a person is still there.
-pub fn Outlook.leaves(edit self, person: Int, way: Way) -> Bool {
-  (other, to) = way.move else return is_free(@board, @free, way.spot)
+pub fn Outlook.leaves(edit self, person: Int, way: WayIn) -> Bool {
+  Move { person: other, to } = way.move else return is_free(@board, @free, way.spot)
   :existing(option) = way.spot else panic("only an open session has anyone in the way")
   @board.seats[other]?.is_confirmed == false
-    and @displace(person, option, other, (board, free) => {
+    and @if_displaced(other, person, option, (board, free) => {
       if is_free(board, free, to) { to } else { none }
     }) is not none
 }

@@ -2,6 +2,7 @@
 // until no session would reach anyone.
 import ./board { Board, Option, Seat }
 import ./free_times { FreeTimes }
+import ./making_room
 import ./outlook { Outlook }
 import ./roster { Id, Language, Settings }
 import ./schedule { Session }
@@ -35,9 +36,9 @@ pub fn propose(board: Board) -> Plan {
 
 // A session for each colleague who could still make room by moving to it. `adopt` makes the moves.
 fn propose_moves(edit outlook: Outlook) -> List<Proposal> {
-  hopeful = outlook.board.waiting().filter(person => outlook.find_move(person) is not none)
+  hopeful = outlook.board.waiting().filter(person => outlook.find_way_by_move(person) is not none)
   seating.in_order_of_need(outlook.board, hopeful).filter_map(person => {
-    Proposal { session: try outlook.take_way(person, try outlook.find_way(person)), people: [] }
+    Proposal { session: try outlook.take_way(person, try outlook.find_way_in(person)), people: [] }
   })
 }
 
@@ -62,20 +63,10 @@ fn displace_colleagues(edit trial: Board) -> Int {
       )
     })
 
-    displace(edit trial, other else return false, person, option)
-  }))
-}
-
-fn displace(edit trial: Board, other: Int, person: Int, option: Option) -> Bool {
-  vacated = trial.unseat(other) else panic("whoever is in the way has a seat")
-  if trial.obstacle(option) is none {
     // It's marked as confirmed so that the next person doesn't take it in turn.
-    trial.seat(person, Seat { option, is_confirmed: true })
-    return true
-  }
-
-  trial.seat(other, vacated)
-  false
+    seat = Seat { option, is_confirmed: true }
+    making_room.displace(edit trial, other else return false, person, seat) is not none
+  }))
 }
 
 // The largest sessions can use up the only time that suits a few. So if anyone is left out, this

@@ -80,7 +80,7 @@ fn Inquiry.explain(edit self, board: Board, person: Int) -> Finding {
 fn Inquiry.first_to_plan(edit self, board: Board, person: Int) -> Closest? {
   chance = @outlook.find_chance(person)
   earlier = Span.between(board.opens, chance?.span.start else board.employee(person).deadline)
-  way = if earlier is none { none } else { @outlook.find_move(person, starts: earlier) }
+  way = if earlier is none { none } else { @outlook.find_way_by_move(person, starts: earlier) }
   spot = way?.spot else Spot.new(try chance)
   closest_at(board, spot.department(), @outlook.span_of(spot))
 }

@@ -53,7 +53,12 @@ pub fn small_ward(employees: [(Str, Employee)]) -> Roster {
 }
 
 // Someone whose deadline is the end of the first day.
-pub fn day_worker(start: Int, end: Int, language: Str = "en", department: Str = "ward") -> Employee {
+pub fn day_worker(
+  start: Int,
+  end: Int,
+  language: Str = "en",
+  department: Str = "ward",
+) -> Employee {
   Employee { ..worker(start, end, language, department), deadline: hour(24) }
 }
 
@@ -63,7 +68,12 @@ pub fn one_day(employees: [(Str, Employee)]) -> Roster {
   var roster = clinic(employees)
   roster.departments["ward"].max_away = 1
   roster.rooms["oak"] = Room { site: "north", seats: 10, available: [hours(0, 24)] }
-  roster.presenters["pat"] = Presenter { languages: ["en"], sites: ["north"], available: [hours(0, 24)] }
+  roster.presenters["pat"] = Presenter {
+    languages: ["en"],
+    sites: ["north"],
+    available: [hours(0, 24)],
+  }
+
   roster
 }
 

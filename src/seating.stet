@@ -1,7 +1,8 @@
 // Gives out places in sessions that exist. To make room, it may move one provisional place to
 // another session, but it never takes a place away.
-import ./board { Board, Move, Obstacle, Option, Seat }
+import ./board { Board, Obstacle, Option, Seat }
 import ./leads { Leads }
+import ./making_room { Move }
 import ./unplanned { Unplanned }
 
 // All that may happen to a place without its holder's choice. Either it's the same, or it's now a
@@ -93,7 +94,7 @@ pub fn choose(edit board: Board, person: Int, session: Int) {
   var unplanned = Unplanned.of(board, person), leads = Leads.start(board)
   previous = board.unseat(person)
   chosen = Seat { option, is_confirmed: true }
-  match find_way(edit board, edit leads, edit unplanned, person, option) {
+  match judge_switch(edit board, edit leads, edit unplanned, person, option) {
     :free => board.seat(person, chosen)
     :after(move) => make_room(edit board, person, chosen, move)
     :blocked(obstacle) => {
@@ -115,8 +116,8 @@ pub fn choices(take board: Board, person: Int) -> List<(Option, Obstacle?)> {
   held = board.unseat(person)?.option
   board.options(person).map(option => {
     if held == option { return (option, none) }  // Confirming always works.
-    way = find_way(edit board, edit leads, edit unplanned, person, option)
-    (option, if way is :blocked(obstacle) { obstacle } else { none })
+    verdict = judge_switch(edit board, edit leads, edit unplanned, person, option)
+    (option, if verdict is :blocked(obstacle) { obstacle } else { none })
   })
 }
 
@@ -137,7 +138,7 @@ fn take_any(edit board: Board, edit leads: Leads, person: Int) {
 }
 
 // The first of a person's options in which a move would make room.
-fn find_room(edit board: Board, edit leads: Leads, person: Int) -> (Option, Move)? {
+fn find_room(edit board: Board, edit leads: Leads, person: Int) -> (Option, Move<Option>)? {
   claim board.is_same_as(old board)
   claim if result is some((option, move)) {
     board.has_open(option.session) and may_be_made(board, move)
@@ -155,16 +156,16 @@ fn find_room(edit board: Board, edit leads: Leads, person: Int) -> (Option, Move
   none
 }
 
-type Way = free | after(Move) | blocked(Obstacle)
+type Verdict = free | after(Move<Option>) | blocked(Obstacle)
 
-// How someone who has given up their seat could switch to an option.
-fn find_way(
+// Whether someone who has given up their seat could switch to an option, and by what move.
+fn judge_switch(
   edit board: Board,
   edit leads: Leads,
   edit unplanned: Unplanned,
   person: Int,
   option: Option,
-) -> Way {
+) -> Verdict {
   claim board.is_same_as(old board)
   claim if result is :after(move) { may_be_made(board, move) }
 
@@ -179,7 +180,7 @@ fn find_way(
 }
 
 // Seats a person by moving someone who's in the way.
-fn make_room(edit board: Board, person: Int, seat: Seat, move: Move) {
+fn make_room(edit board: Board, person: Int, seat: Seat, move: Move<Option>) {
   proved require may_be_made(board, move)
   require board.seats[person] is none
   claim others_are_kept(old board, board, person)
@@ -190,19 +191,18 @@ fn make_room(edit board: Board, person: Int, seat: Seat, move: Move) {
   board.seat(move.person, Seat { option: move.to })
 }
 
-spec fn may_be_made(board: Board, move: Move) -> Bool {
+spec fn may_be_made(board: Board, move: Move<Option>) -> Bool {
   board.may_move(move.person) and board.has_open(move.to.session)
 }
 
-// The first move that would make room and is accepted. This tries moves on the board, and undoes
-// each of them.
+// The first move to a session that exists which would make room, and is accepted.
 fn find_move(
   edit board: Board,
   edit leads: Leads,
   person: Int,
   option: Option,
-  accepts: fn(Move) -> Bool,
-) -> Move? {
+  accepts: fn(Move<Option>) -> Bool,
+) -> Move<Option>? {
   require board.seats[person] is none
   claim board.is_same_as(old board)
   claim if result is some(move) { may_be_made(board, move) }
@@ -211,21 +211,7 @@ fn find_move(
     trial.first_free(other, except: held) is not none
   })
 
-  for other in movers {
-    invariant board.is_same_as(old board)
-
-    var found: Option? = none
-    vacated = board.unseat(other) else panic("whoever is in the way has a seat")
-    if board.obstacle(option) is none {
-      board.seat(person, Seat { option })
-      found = board.first_free_where(other, to => accepts(Move { person: other, to }))
-      _ = board.unseat(person)
-    }
-
-    board.seat(other, vacated)
-    if found is some(to) { return Move { person: other, to } }
-  }
-
-  leads.give_up(option, movers)
-  none
+  leads.first_move(edit board, person, option, movers, (trial, other) => {
+    trial.first_free_where(other, to => accepts(Move { person: other, to }))
+  })
 }

@@ -1,15 +1,16 @@
 // Says whether one person's switch would strand someone else who is `not_planned`. If a session
 // could be added for them, that has to stay so. If they need a colleague to move, they have to be
 // left some way in. Each of those people is judged alone.
-import ./board { Board, Move, Option, Seat }
-import ./outlook { Outlook, Spot, Step, Way }
+import ./board { Board, Option, Seat }
+import ./making_room { Move }
+import ./outlook { Outlook, Spot, Step, WayIn }
 import ./span { Span }
 
 // Those who have the same way in before the switch.
-data Group { first: Way, fallbacks: List<Fallback> }
+data Group { first: WayIn, fallbacks: List<Fallback> }
 
 // Some of a group, and the way that they had when a switch last took their first.
-data Fallback { way: Way, people: List<Int> }
+data Fallback { way: WayIn, people: List<Int> }
 
 // A spot that a group's first way needs.
 data Need { span: Span, spot: Spot, group: Int }
@@ -35,7 +36,7 @@ pub type Unplanned {
 
 // The board is the one before the switch, on which the chooser still has their place.
 pub fn Unplanned.of(board: Board, chooser: Int) -> Unplanned {
-  var outlook = Outlook.of(board), by_way = Map<Way, List<Int>>()
+  var outlook = Outlook.of(board), by_way = Map<WayIn, List<Int>>()
   for person in board.waiting() {
     if person == chooser { continue }
     way = own_way(edit outlook, person)
@@ -52,25 +53,25 @@ pub fn Unplanned.of(board: Board, chooser: Int) -> Unplanned {
   unplanned
 }
 
-fn own_way(edit outlook: Outlook, person: Int) -> Way? {
-  Way { spot: :new(try outlook.find_chance(person)) }
+fn own_way(edit outlook: Outlook, person: Int) -> WayIn? {
+  WayIn { spot: :new(try outlook.find_chance(person)) }
 }
 
 // Most moves end in the chooser's own seat, so a way at another time has to be looked at less
 // often.
-fn way_by_move(edit outlook: Outlook, person: Int, chooser: Int) -> Way? {
-  first = try outlook.find_move(person)
+fn way_by_move(edit outlook: Outlook, person: Int, chooser: Int) -> WayIn? {
+  first = try outlook.find_way_by_move(person)
   held = outlook.span_of(:existing((outlook.board.seats[chooser] else return first).option))
   if not outlook.span_of(first.spot).overlaps(held) { return first }
   later = Span.between(held.end, outlook.board.employee(person).deadline) else return first
-  outlook.find_move(person, starts: later) else first
+  outlook.find_way_by_move(person, starts: later) else first
 }
 
-fn Unplanned.add_group(edit self, first: Way, people: [Int]) {
+fn Unplanned.add_group(edit self, first: WayIn, people: [Int]) {
   group = @groups.size
   @groups.push(Group { first, fallbacks: [Fallback { way: first, people }] })
-  if first.move is some((mover, _)) { @by_mover.get_or_insert(mover, []).push(group) }
-  for each in [some(first.spot), first.move?.1] {
+  if first.move is some(move) { @by_mover.get_or_insert(move.person, []).push(group) }
+  for each in [some(first.spot), first.move?.to] {
     spot = each else continue
     span = @outlook.span_of(spot)
     @needs.push(Need { span, spot, group })
@@ -82,7 +83,9 @@ fn Unplanned.joining(self, option: Option) -> Step {
   Step { person: @chooser, seat: Seat { option, is_confirmed: true } }
 }
 
-fn moving(move: Move) -> Step { Step { person: move.person, seat: Seat { option: move.to } } }
+fn moving(move: Move<Option>) -> Step {
+  Step { person: move.person, seat: Seat { option: move.to } }
+}
 
 fn leaving(person: Int) -> Step { Step { person, seat: none } }
 
@@ -93,7 +96,7 @@ pub fn Unplanned.allow(edit self, option: Option) -> Bool {
 
 // The same, if a move makes room for them. Millions of moves can do harm for a few reasons, so each
 // part of the switch is tried first, and only once.
-pub fn Unplanned.allow_with(edit self, option: Option, move: Move) -> Bool {
+pub fn Unplanned.allow_with(edit self, option: Option, move: Move<Option>) -> Bool {
   if @groups.is_empty() { return true }
   if not @may_replace(move.person, option) { return false }
 
@@ -143,7 +146,7 @@ fn Unplanned.could_gain_time(edit self, person: Int, mover: Int) -> Bool {
 
 // Someone whose last way a mover's arrival takes can only get another by what the mover leaves
 // behind, or by their moving again.
-fn Unplanned.could_gain_way(edit self, person: Int, option: Option, move: Move) -> Bool {
+fn Unplanned.could_gain_way(edit self, person: Int, option: Option, move: Move<Option>) -> Bool {
   (from, to) = (@place_of(move.person), @outlook.span_of(:existing(move.to)))
   if @outlook.span_of(:existing(from)).overlaps(to) or @could_use(person, from, option) {
     return true
@@ -227,7 +230,7 @@ fn Group.find_stranded(edit self, edit outlook: Outlook) -> Stranded? {
     next += 1
     person = fallback.people[0]
     if outlook.leaves(person, fallback.way) { continue }
-    found = if needs_move { outlook.find_way(person) } else { own_way(edit outlook, person) }
+    found = if needs_move { outlook.find_way_in(person) } else { own_way(edit outlook, person) }
     way = found else return Stranded { person, needs_move }
     others = fallback.people.filter(other => not outlook.suits(other, way.spot))
     fallback.people.retain(other => outlook.suits(other, way.spot))
