@@ -25,9 +25,20 @@ pub type Obstacle =
 
 pub Obstacle is Json
 
-pub data Sitting { id: Int, session: Session, seats: Int, people: List<Int> = [] }
+// A seat that's `reserved` is taken by nobody in particular, while a change is being tried.
+pub data Sitting {
+  id: Int,
+  session: Session,
+  seats: Int,
+  people: List<Int> = [],
+  reserved: Int = 0,
+}
 
-pub fn Sitting.is_full(self) -> Bool { @people.size >= @seats }
+fn Sitting.taken(self) -> Int { @people.size + @reserved }
+
+pub fn Sitting.is_full(self) -> Bool { @taken() >= @seats }
+
+pub fn Sitting.is_empty(self) -> Bool { @taken() == 0 }
 
 // Those of one department who are in a session.
 data Party { session: Int, span: Span, people: List<Int> = [] }
@@ -412,9 +423,22 @@ pub fn Board.unseat(edit self, person: Int) -> Seat? {
   seat = try @seats[person].take()
   edit sitting = @sittings[seat.option.session]
   sitting.people.retain(other => other != person)
-  if sitting.people.size == sitting.seats - 1 { @vacant.add(sitting.id, sitting.session) }
+  if sitting.taken() == sitting.seats - 1 { @vacant.add(sitting.id, sitting.session) }
   @remove_away(person, seat.option)
   seat
+}
+
+// Takes a seat in a session until `release`, without taking anyone from a department.
+pub fn Board.reserve(edit self, session: Int) {
+  edit sitting = @sittings[session]
+  sitting.reserved += 1
+  if sitting.is_full() { @vacant.remove(sitting.id, sitting.session) }
+}
+
+pub fn Board.release(edit self, session: Int) {
+  edit sitting = @sittings[session]
+  sitting.reserved -= 1
+  if sitting.taken() == sitting.seats - 1 { @vacant.add(sitting.id, sitting.session) }
 }
 
 fn Board.add_away(edit self, person: Int, option: Option) {
@@ -448,7 +472,7 @@ pub fn Board.hosts(self) -> Hosts {
 }
 
 fn Board.is_unused(self, session: Int) -> Bool {
-  @is_open(session) and @sittings[session].people.is_empty()
+  @is_open(session) and @sittings[session].is_empty()
 }
 
 pub fn Board.cancel_unused_sessions(edit self, which: fn(Sitting) -> Bool) {

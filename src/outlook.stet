@@ -24,10 +24,10 @@ pub fn Spot.department(self) -> Int {
 pub data WayIn { spot: Spot, move: Move<Spot>? = none }
 
 // A person gives up any place that they have, and gets this one.
-pub data Step { person: Int, seat: Seat? }
+pub data PlaceChange { person: Int, seat: Seat? }
 
-// A change that's being tried.
-data Trial { undo: List<Step> = [], bookings: Int = 0 }
+// What it takes to undo a change that's being tried.
+data Trial { undo: List<PlaceChange> = [], reserved_in: Int? = none, bookings: Int = 0 }
 
 pub type Outlook {
   pub readonly board: Board,
@@ -52,21 +52,21 @@ pub fn Outlook.near(self, session: Int) -> Span {
 
 // Tries a change, until `undo`. Whoever is first in an open session takes its room and presenter,
 // which a plan would otherwise free, and whoever is last to leave gives them back.
-pub fn Outlook.make(edit self, change: [Step]) {
+pub fn Outlook.make(edit self, changes: [PlaceChange]) {
   var was_empty = Map<Int, Bool>(), trial = Trial {}
-  for Step { person, seat } in change {
+  for PlaceChange { person, seat } in changes {
     for place in [@board.seats[person], seat] {
       id = (place else continue).option.session
-      _ = was_empty.get_or_insert(id, @board.sittings[id].people.is_empty())
+      _ = was_empty.get_or_insert(id, @board.sittings[id].is_empty())
     }
 
-    trial.undo.push(Step { person, seat: @board.unseat(person) })
+    trial.undo.push(PlaceChange { person, seat: @board.unseat(person) })
     if seat is some(given) { @board.seat(person, given) }
   }
 
   for id, is_booked in was_empty {
     sitting = @board.sittings[id]
-    if sitting.people.is_empty() == is_booked or not @board.is_open(id) { continue }
+    if sitting.is_empty() == is_booked or not @board.is_open(id) { continue }
     @free.try_out(sitting.session, is_booked)
     trial.bookings += 1
   }
@@ -75,11 +75,24 @@ pub fn Outlook.make(edit self, change: [Step]) {
   @leads = none
 }
 
+// Tries taking a seat in an open session for nobody in particular, until `undo`.
+pub fn Outlook.reserve_seat(edit self, session: Int) {
+  was_empty = @board.sittings[session].is_empty()
+  if was_empty {
+    @free.try_out(@board.sittings[session].session, is_booked: true)
+  }
+
+  @board.reserve(session)
+  @trials.push(Trial { reserved_in: session, bookings: Int(was_empty) })
+  @leads = none
+}
+
 // Undoes the latest change.
 pub fn Outlook.undo(edit self) {
   trial = @trials.pop() else panic("there's a change to undo")
   for _ in 0..trial.bookings { @free.undo_trial() }
-  for _, Step { person, seat } in reverse trial.undo {
+  if trial.reserved_in is some(session) { @board.release(session) }
+  for _, PlaceChange { person, seat } in reverse trial.undo {
     _ = @board.unseat(person)
     if seat is some(given) { @board.seat(person, given) }
   }
@@ -137,7 +150,7 @@ fn Outlook.follow(edit self, edit leads: Leads, person: Int, starts: Span?) -> W
         find_spot(board, edit @free, other, except: held) is not none
       })
 
-      was_empty = @board.sittings[option.session].people.is_empty()
+      was_empty = @board.sittings[option.session].is_empty()
       move = leads.first_move(edit @board, person, option, movers, (board, other) => {
         beside(board, edit @free, option, was_empty, free => find_spot(board, edit free, other))
       })
@@ -173,7 +186,7 @@ fn Outlook.if_displaced(
   option: Option,
   find: fn(Board, edit FreeTimes) -> Spot?,
 ) -> Spot? {
-  was_empty = @board.sittings[option.session].people.is_empty()
+  was_empty = @board.sittings[option.session].is_empty()
   making_room.if_displaced(edit @board, other, person, option, board => {
     beside(board, edit @free, option, was_empty, free => find(board, edit free))
   })
@@ -215,7 +228,7 @@ fn Outlook.settle(edit self, person: Int, spot: Spot) -> Session? {
   }
 
   session = copy @board.sittings[option.session].session
-  if @board.sittings[option.session].people.is_empty() { @free.book(session) }
+  if @board.sittings[option.session].is_empty() { @free.book(session) }
   @board.seat(person, Seat { option })
   if spot is :new(_) { session } else { none }
 }
@@ -230,7 +243,7 @@ fn Outlook.session_for(self, chance: Chance) -> Session {
 }
 
 // Whether a way that was found for a person is still there.
-pub fn Outlook.leaves(edit self, person: Int, way: WayIn) -> Bool {
+pub fn Outlook.is_still_there(edit self, person: Int, way: WayIn) -> Bool {
   Move { person: other, to } = way.move else return is_free(@board, @free, way.spot)
   :existing(option) = way.spot else panic("only an open session has anyone in the way")
   @board.seats[other]?.is_confirmed == false
