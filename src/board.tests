@@ -1,5 +1,6 @@
 import random
 import ./planner
+import ./plans
 import ./random_rosters { random_roster }
 import ./roster { Room }
 import ./samples { clinic, hour, hours, schedule_of, session_at, shift, worker }
@@ -106,7 +107,7 @@ test "a place that no longer holds doesn't win a presenter for its session" {
 test "the first free option is the first with no obstacle, as places come and go" (seed: u32) {
   var rng = random.new(seed)
   var board = Board.open(Frozen.of(random_roster(edit rng)), Schedule {}, hour(0))
-  planner.adopt(edit board, planner.propose(board))
+  plans.adopt(edit board, planner.propose(board))
   for _ in 0..100 {
     person = rng.below(board.seats.size)
     _ = board.unseat(person)

@@ -7,6 +7,7 @@ import ./access { Team }
 import ./board { Board }
 import ./past_shifts
 import ./planner
+import ./plans
 import ./roster { Employee, Id, Roster }
 import ./schedule { Schedule }
 import ./seating
@@ -91,7 +92,7 @@ fn plan(team: Team, request: Request, campaign: Id) -> Response {
   proposed = database.read(request, state => planner.propose(state.board(campaign, now)))
   database.write(request, team, (state, tx) => {
     var board = state.board(campaign, tx.now)
-    planner.adopt(edit board, proposed)
+    plans.adopt(edit board, proposed)
     save_and_report(edit state, campaign, board)
   })
 }

@@ -74,7 +74,7 @@ fn World.plan(edit self) {
   lacking = @lacking()
   best = @additions().map(addition => @attendance(addition, lacking)).max() else 0
   var board = @board()
-  planner.adopt(edit board, planner.propose(board))
+  plans.adopt(edit board, planner.propose(board))
   after = board.schedule()
   expect after.places.size >= @schedule.places.size + best
   for id, place in @schedule.places {
@@ -316,7 +316,7 @@ test "no switch leaves a late hire without a time, and no other is refused for t
 // Whether someone has a place once the plan has run.
 fn World.reaches(self, id: Str) -> Bool {
   var board = @board()
-  planner.adopt(edit board, planner.propose(board))
+  plans.adopt(edit board, planner.propose(board))
   board.schedule().places.has(id)
 }
 
@@ -359,7 +359,7 @@ test "whatever happens while a plan is being made, it can still be saved" {
     for _ in 0..rng.below(6) { world.step(edit rng) }
 
     var board = world.board()
-    planner.adopt(edit board, proposed)
+    plans.adopt(edit board, proposed)
     world.save(world.roster, board.schedule())
   }
 }

@@ -1,6 +1,5 @@
-import random
-import ./random_rosters { day_length, half_hour, random_roster, roomy_roster }
-import ./roster { Roster, Settings }
+import ./plans { adopt }
+import ./roster { Room, Roster, Settings }
 import ./samples { clinic, hour, hours, schedule_of, session_at, small_ward, worker }
 import ./schedule { Schedule, Session }
 
@@ -82,44 +81,6 @@ test "a plan that was made for other settings adds no session of the old length 
   expect board.sittings.is_empty()
 }
 
-// The session that would reach the most people next, by trying each audience at each time.
-fn best_of_all(pass: Pass, board: Board, survey: Survey) -> (Audience, Span, Int)? {
-  var best: (Audience, Span, Int)? = none
-  for span in board.roster.settings.slots(Span { start: hour(0), end: half_hour(day_length) }) {
-    for audience in survey.audiences {
-      if not pass.free.hosts.can_add(audience.site, audience.language, span) { continue }
-      people = pass.who_can_leave(pass.free_during(audience, span), span).size
-      reach = min(people, pass.free.hosts.room_for(audience.site, span, people)?.seats else 0)
-      if reach > (best?.2 else 0) { best = (audience, span, reach) }
-    }
-  }
-
-  best
-}
-
-test "weighing runs of starts picks the same sessions as trying every start" (seed: u32) {
-  var rng = random.new(seed)
-  var roster = if rng.below(2) == 0 { random_roster(edit rng) } else { roomy_roster(edit rng) }
-  roster.settings.start_every_minutes = 5
-  board = Board.open(Frozen.of(roster), Schedule {}, half_hour(-1))
-  found = survey(board)
-  var pass = Pass.start(board, found), plain = Pass.start(board, found)
-  pass.add_sessions(board, found, List.filled(board.seats.size, true))
-  for Proposal { session, people } in pass.proposals {
-    (audience, span, reach) = best_of_all(plain, board, found) else panic("one is left")
-    expect (session.site, session.language, session.span, people.size)
-      == (audience.site, audience.language, span, reach)
-
-    // Those who got no seat still count when the room is chosen.
-    ranked = plain.free_during(audience, span)
-      .sorted_by(opening => not people.has(roster.employees.key_at(opening.person)))
-    plain.book(board, audience, span, ranked)
-    expect plain.proposals.last()?.session == session
-  }
-
-  expect best_of_all(plain, board, found) is none
-}
-
 test "an empty session is kept for someone whom a colleague's move lets into it" {
   roster = small_ward([("bo", worker(8, 11)), ("eva", worker(8, 9, "es"))])
   spanish = Session { ..session_at(8, "es"), room: "elm", presenter: "rosa" }
@@ -137,4 +98,16 @@ test "the colleague who's moved is one who can be, and not just the one with the
   roster.rooms["oak"].available = [hours(8, 10)]
   expect planned(roster, schedule_of([(session_at(8), ["al", "bo"])]))
     == schedule_of([(session_at(8), ["al", "eva"]), (session_at(9), ["bo"])])
+}
+
+test "colleagues who make room are planned for together, so they share a session" {
+  var roster = clinic([
+    ("al", worker(8, 12)),
+    ("bo", worker(8, 12)),
+    ("cy", worker(8, 9)),
+    ("di", worker(8, 9)),
+  ])
+  roster.rooms["booth"] = Room { ..roster.rooms["oak"], seats: 1 }
+  expect planned(roster, schedule_of([(session_at(8), ["al", "bo"])]))
+    == schedule_of([(session_at(8), ["cy", "di"]), (session_at(9), ["al", "bo"])])
 }

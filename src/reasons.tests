@@ -1,5 +1,6 @@
 import random
 import ./planner
+import ./plans
 import ./random_rosters { half_hour, random_roster }
 import ./roster { Employee, Roster, Settings }
 import ./samples { clinic, hour, hours, schedule_of, session_at, shift, worker }
@@ -95,7 +96,7 @@ test "someone's shifts or deadline are blamed just when nothing else could help"
   now = half_hour(0) + 1m * rng.below(360)
   for Finding { person, reason, .. } in explain(Board.open(Frozen.of(roster), Schedule {}, now)) {
     var board = Board.open(Frozen.of(ideal_for(roster, person)), Schedule {}, now)
-    planner.adopt(edit board, planner.propose(board))
+    plans.adopt(edit board, planner.propose(board))
     expect (reason is :no_shift | :deadline_passed) == (board.seats[0] is none)
   }
 }
