@@ -315,7 +315,7 @@ pub fn Board.first_free_where(self, person: Int, accepts: fn(Option) -> Bool) ->
 
   for window in @windows(person) {
     if @vacant.starting_in(window.site, window.span).is_empty() { continue }
-    for starts in @spare[window.department].chances(window.span) {
+    for starts in @spare[window.department].spare_times(window.span) {
       for (_, id) in @vacant.starting_in(window.site, starts) {
         option = Option { session: id, department: window.department }
         if @suits(person, window, id) and @obstacle(option) is none and accepts(option) {

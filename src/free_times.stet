@@ -8,7 +8,7 @@ import ./span { Span }
 
 pub type FreeTimes {
   pub readonly hosts: Hosts,
-  audiences: Map<Id, Map<Language, Audience>> = Map(),  // By site
+  lookups: Map<Id, Map<Language, Lookup>> = Map(),  // By site
 
   // For each group of presenters, the starts for which none of them is free to go anywhere. Many
   // sites often have the same group.
@@ -16,14 +16,14 @@ pub type FreeTimes {
 
   // Bookings and cancellations that will be undone. What's ruled out near them is kept apart, and
   // only until the next change.
-  trials: List<Trial> = [],
+  trials: List<TrialBooking> = [],
   near_trials: Map<(Id, Language), RuledOut> = Map(),
 }
 
-// A site and a language. `crew` is a position in `FreeTimes.crews`.
-data Audience { crew: Int, ruled_out: RuledOut = RuledOut {} }
+// What is known for one site and language. `crew` is a position in `FreeTimes.crews`.
+data Lookup { crew: Int, ruled_out: RuledOut = RuledOut {} }
 
-data Trial { session: Session, is_booked: Bool }
+data TrialBooking { session: Session, is_booked: Bool }
 
 pub fn FreeTimes.of(take hosts: Hosts) -> FreeTimes { FreeTimes { hosts } }
 
@@ -32,13 +32,13 @@ pub fn FreeTimes.book(edit self, session: Session) { @hosts.book(session) }
 // Books a session or cancels it, until `undo_trial`.
 pub fn FreeTimes.try_out(edit self, session: Session, is_booked: Bool) {
   if is_booked { @hosts.book(session) } else { @hosts.cancel(session) }
-  @trials.push(Trial { session, is_booked })
+  @trials.push(TrialBooking { session, is_booked })
   @near_trials.clear()
 }
 
 // Undoes the latest.
 pub fn FreeTimes.undo_trial(edit self) {
-  Trial { session, is_booked } = @trials.pop() else panic("there's a trial to undo")
+  TrialBooking { session, is_booked } = @trials.pop() else panic("there's a trial to undo")
   if is_booked { @hosts.cancel(session) } else { @hosts.book(session) }
   @near_trials.clear()
 }
@@ -81,14 +81,14 @@ pub fn FreeTimes.first_run(edit self, site: Id, language: Language, starts: Span
     })
   }
 
-  edit audience = @audiences.get_or_insert(site, Map()).get_or_insert_by(language, () => {
+  edit lookup = @lookups.get_or_insert(site, Map()).get_or_insert_by(language, () => {
     members = @hosts.crew(site, language)
     _ = @crews.get_or_insert(members, RuledOut {})
-    Audience { crew: @crews.position(members) else panic("it was just added") }
+    Lookup { crew: @crews.position(members) else panic("it was just added") }
   })
 
-  crew = audience.crew
-  audience.ruled_out.first(starts, unknown => with_room(@hosts, site, unknown, rest => {
+  crew = lookup.crew
+  lookup.ruled_out.first(starts, unknown => with_room(@hosts, site, unknown, rest => {
     members = copy @crews.key_at(crew)
     anyone = @crews.value_at(crew).first(rest, left => @hosts.first_presenter(members, none, left))
     earlier = Span.between(rest.start, anyone?.start else rest.end) else return anyone

@@ -25,7 +25,7 @@ pub fn Leads.options(self, board: Board, person: Int, window: Window) -> List<Op
   parts: List<Span> = if @has_colleague(board, window) {
     [window.span]
   } else {
-    board.spare[window.department].chances(window.span)
+    board.spare[window.department].spare_times(window.span)
   }
 
   board.options_in(@worth_trying, person, window, parts)

@@ -115,7 +115,7 @@ pub fn Outlook.find_chance(edit self, person: Int, during: Span? = none) -> Chan
 fn first_chance(board: Board, edit free: FreeTimes, person: Int, during: Span? = none) -> Chance? {
   spoken = free.hosts.spoken_of(board.employee(person).languages)
   for Window { site, department, span } in board.windows(person) {
-    parts = board.spare[department].chances(span.intersection(during else span) else continue)
+    parts = board.spare[department].spare_times(span.intersection(during else span) else continue)
     (slot, index) = free.first_slot(site, spoken, parts) else continue
     language = free.hosts.spoken.position(spoken[index]) else panic("it's spoken")
     return Chance { department, language, span: slot }

@@ -119,7 +119,7 @@ fn Inquiry.first_as_close(
   (Window { site, department, span }, settings) = (window, board.roster.settings)
   spare = board.spare[department]
   match reason {
-    :all_booked => @unbooked.first_slot(site, spoken, spare.chances(span))?.0
+    :all_booked => @unbooked.first_slot(site, spoken, spare.spare_times(span))?.0
     :too_many_away => @unbooked.first_slot(site, spoken, spare.above_minimum(span))?.0
     :minimum_staffing => @unbooked.first_slot(site, spoken, [span])?.0
     :no_presenter =>

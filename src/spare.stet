@@ -58,7 +58,7 @@ pub fn Spare.during(self, span: Span) -> Allowance {
 }
 
 // The parts of a span in which one more person could be away, in order.
-pub fn Spare.chances(self, span: Span) -> List<Span> { @parts_within(span, @max_away) }
+pub fn Spare.spare_times(self, span: Span) -> List<Span> { @parts_within(span, @max_away) }
 
 // The same, if there were no `max_away`.
 pub fn Spare.above_minimum(self, span: Span) -> List<Span> { @parts_within(span, Int.max_value()) }

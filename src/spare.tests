@@ -29,7 +29,7 @@ test "one more may leave exactly when the proved check finds no shortage" (
     span = stretch.span()
     is_safe = staffing.find_shortage(department, shifts, absences + [span], hour(0)) is none
     expect (spare.during(span).people() > 0) == is_safe
-    expect spare.chances(hours(0, 11)).any(part => part.contains(span)) == is_safe
+    expect spare.spare_times(hours(0, 11)).any(part => part.contains(span)) == is_safe
     expect spare.above_minimum(hours(0, 11)).any(part => part.contains(span))
       == (spare.during(span).by_minimum > 0)
     if is_safe {

@@ -29,14 +29,14 @@ data Stranded { person: Int, owed: Owed }
 pub type Unplanned {
   outlook: Outlook,  // The chooser has left their place on it, as every switch begins with that.
   chooser: Int,
-  groups: Groups,
+  groups: WaitingGroups,
   known: KnownHarm = KnownHarm {},
 }
 
 // The board is the one before the switch, on which the chooser still has their place.
 pub fn Unplanned.of(board: Board, chooser: Int) -> Unplanned {
   var outlook = Outlook.of(board)
-  groups = Groups.of(edit outlook, chooser)
+  groups = WaitingGroups.of(edit outlook, chooser)
   outlook.make([leaving(chooser)])
   Unplanned { outlook, chooser, groups }
 }

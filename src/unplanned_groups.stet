@@ -14,7 +14,7 @@ data Fallback { way: WayIn, people: List<Int> }
 // A spot that a group's first way needs.
 data Need { span: Span, spot: Spot, group: Int }
 
-data Groups {
+data WaitingGroups {
   all: List<Group> = [],
 
   // These find the groups whose first way a switch could take.
@@ -24,7 +24,7 @@ data Groups {
 }
 
 // Has everyone who is `not_planned`, except the chooser.
-fn Groups.of(edit outlook: Outlook, chooser: Int) -> Groups {
+fn WaitingGroups.of(edit outlook: Outlook, chooser: Int) -> WaitingGroups {
   var by_way = Map<WayIn, List<Int>>()
   for person in outlook.board.waiting() {
     if person == chooser { continue }
@@ -34,7 +34,7 @@ fn Groups.of(edit outlook: Outlook, chooser: Int) -> Groups {
     by_way.get_or_insert(way, []).push(person)
   }
 
-  var groups = Groups {}
+  var groups = WaitingGroups {}
   for way, people in by_way { groups.add(outlook, way, people) }
   groups.needs.sort_by(need => need.span.start)
   groups
@@ -50,7 +50,7 @@ fn way_by_move(edit outlook: Outlook, person: Int, chooser: Int) -> WayIn? {
   outlook.find_way_by_move(person, starts: later) else first
 }
 
-fn Groups.add(edit self, outlook: Outlook, first: WayIn, people: [Int]) {
+fn WaitingGroups.add(edit self, outlook: Outlook, first: WayIn, people: [Int]) {
   group = @all.size
   owed: Owed = if first.move is none { :own_session } else { :any_way_in }
   var fallbacks = Deque<Fallback>()
@@ -66,11 +66,11 @@ fn Groups.add(edit self, outlook: Outlook, first: WayIn, people: [Int]) {
   }
 }
 
-fn Groups.is_empty(self) -> Bool { @all.is_empty() }
+fn WaitingGroups.is_empty(self) -> Bool { @all.is_empty() }
 
 // The groups whose first way a change could take. Giving up a place only frees things, so it harms
 // nobody but those who needed its holder to move.
-fn Groups.at_risk_from(self, outlook: Outlook, change: PlaceChange) -> List<Int> {
+fn WaitingGroups.at_risk_from(self, outlook: Outlook, change: PlaceChange) -> List<Int> {
   var groups = @relying_on(change.person)
   Option { session, department } = (change.seat else return groups).option
   groups.append(@competing_for(outlook, session, department))
@@ -78,12 +78,17 @@ fn Groups.at_risk_from(self, outlook: Outlook, change: PlaceChange) -> List<Int>
 }
 
 // The groups whose first way needs this person to move.
-fn Groups.relying_on(self, mover: Int) -> List<Int> { @by_mover.get(mover) else [] }
+fn WaitingGroups.relying_on(self, mover: Int) -> List<Int> { @by_mover.get(mover) else [] }
 
 // The groups whose first way needs something that one more place in a session would take. That's a
 // seat, and an absence from any department that's given. In an empty session, it's the room and the
 // presenter too.
-fn Groups.competing_for(self, outlook: Outlook, session: Int, department: Int?) -> List<Int> {
+fn WaitingGroups.competing_for(
+  self,
+  outlook: Outlook,
+  session: Int,
+  department: Int?,
+) -> List<Int> {
   sitting = outlook.board.sittings[session]
   taken = if sitting.is_empty() { outlook.near(session) } else { sitting.session.span }
   first = @needs.partition_point(need => need.span.start <= taken.start - @longest)
@@ -103,7 +108,7 @@ fn Groups.competing_for(self, outlook: Outlook, session: Int, department: Int?) 
 
 // Someone in these groups who lacks what they're owed, as the outlook stands. The fallbacks that it
 // finds on the way are kept for the next switch that's tried.
-fn Groups.find_stranded(edit self, edit outlook: Outlook, at_risk: [Int]) -> Stranded? {
+fn WaitingGroups.find_stranded(edit self, edit outlook: Outlook, at_risk: [Int]) -> Stranded? {
   for index in at_risk {
     edit group = @all[index]
     if outlook.is_still_there(group.member, group.first) { continue }
