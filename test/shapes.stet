@@ -1,130 +1,5 @@
-// Draws rosters of the largest size in many shapes, and runs each through the built server.
-// Whatever the shape, the team can plan, change the roster and see who is unreached, and a switch
-// that's offered works. slow/shapes.stet draws more of them.
-import exec
-import json
-import random { Rng }
-import settings
-import web
-import /src/roster { Department, Employee, Language, Presenter, Room, Roster, Settings, Shift }
-import /src/span { Span }
-import ./run { put, start, token }
-import ./shops { Counts, check_unreached, plan, switch }
-
-data Shape {
-  sites: Int,
-  departments: Int,  // At least one for each site
-  rooms: Int,        // The same
-  seats: Int,
-  presenters: Int,
-  languages: Int,
-  minimum_staff: Int,
-  max_away: Int,
-  shift_hours: Int,
-  spread_minutes: Int,  // How much later than their colleagues someone may start
-  settings: Settings,
-}
-
-fn one_of(edit rng: Rng, choices: [Int]) -> Int { choices[rng.below(choices.size)] }
-
-fn random_shape(edit rng: Rng) -> Shape {
-  sites = one_of(edit rng, [1, 1, 20, 300, 2_000, 10_000])
-  Shape {
-    sites,
-    departments: max(sites, one_of(edit rng, [1, 20, 200, 2_000])),
-    rooms: max(sites, one_of(edit rng, [1, 3, 40])),
-    seats: one_of(edit rng, [1, 4, 20, 200]),
-    presenters: one_of(edit rng, [2, 6, 15, 60]),
-    languages: one_of(edit rng, [1, 3, 12]),
-    minimum_staff: if sites == 10_000 { 0 } else { rng.below(3) },
-    max_away: one_of(edit rng, [1, 3, 100]),
-    shift_hours: one_of(edit rng, [2, 8, 12, 24]),
-    spread_minutes: one_of(edit rng, [1, 1, 240]),
-    settings: Settings {
-      session_minutes: one_of(edit rng, [20, 45, 120]),
-      start_every_minutes: one_of(edit rng, [5, 15, 60]),
-      travel_minutes: one_of(edit rng, [0, 60, 600]),
-    },
-  }
-}
-
-fn Shape.some_languages(self, edit rng: Rng) -> List<Language> {
-  // allow(slow-guard): each language is checked once.
-  List.filled_by(1 + rng.below(3), _ => Language("l{rng.below(@languages)}"))
-}
-
-fn Shape.roster(self, first_day: Moment, edit rng: Rng) -> Roster {
-  var roster = Roster.empty(@settings), days = List.filled_by(35, day => first_day + 24h * day)
-  whole = Span { start: first_day, end: first_day + 24h * 37 }
-  for i in 0..@departments {
-    roster.departments["d{i}"] = Department {
-      site: "s{i % @sites}",
-      minimum_staff: @minimum_staff,
-      max_away: @max_away,
-    }
-  }
-
-  for i in 0..@rooms {
-    roster.rooms["r{i}"] = Room { site: "s{i % @sites}", seats: @seats + i % 2, available: [whole] }
-  }
-
-  for i in 0..@presenters {
-    roster.presenters["p{i}"] = Presenter {
-      languages: @some_languages(edit rng),
-      sites: List.filled_by(@sites, site => "s{site}"),
-      available: days.map(day => Span { start: day + 8h * (i % 3), end: day + 8h * (i % 3 + 1) }),
-    }
-  }
-
-  for i in 0..10_000 {
-    rng.shuffle(edit days)
-    offset = 8h * (i % 3) + 1m * rng.below(@spread_minutes)
-    roster.employees["e{i}"] = Employee {
-      name: "Person {i}",
-      languages: @some_languages(edit rng),
-      deadline: whole.end,
-      shifts: days[..25].map(day => Shift {
-        department: "d{i % @departments}",
-        start: day + offset,
-        end: day + offset + 1h * @shift_hours,
-      }),
-    }
-  }
-
-  roster
-}
-
-// Some places stop holding, some seats open up, and some people can now only come on one day.
-fn shake_up(edit roster: Roster, edit rng: Rng) {
-  for id in roster.departments.keys() { roster.departments[id].minimum_staff += rng.below(2) }
-  for id in roster.rooms.keys() { roster.rooms[id].seats += Int(rng.below(4) == 0) }
-  roster.presenters["p0"].available.remove_range(0, 3)
-  for id in roster.employees.keys() {
-    if rng.below(10) == 0 { roster.employees[id].shifts.truncate(1) }
-  }
-}
-
-fn check_shape(team: web.Client, url: Url, seed: Int) {
-  var rng = random.new(seed)
-  shape = random_shape(edit rng)
-  Console.print("shape {seed}: {shape}")
-  var roster = shape.roster(Clock.now().round_up(24h) + 48h, edit rng)
-  check_unreached(team, plan(team, roster))
-  _ = switch(team, url, "e0")
-
-  shake_up(edit roster, edit rng)
-  put(team, "/campaigns/fall", json.encode(roster))
-  _ = team.get("/campaigns/fall/unreached")
-  for id in ["e1", "e2"] { _ = switch(team, url, id) }
-  check_unreached(team, team.post_json<Counts>("/campaigns/fall/plan", "\{}").covered)
-}
-
-pub fn check_shapes(seeds: [Int]) {
-  url = settings.url("URL") else panic("URL isn't set")
-  var server = start()
-  team = web.Client { site: web.site(url), auth: web.bearer_from_secret(token, url), timeout: 60s }
-  for seed in seeds { check_shape(team, url, seed) }
-  if exec.stop(server, :term, 10s) is not :exited(0) { panic("the server didn't stop cleanly") }
-}
+// Runs three of the largest rosters, drawn at random, through the built server. slow/shapes.stet
+// draws more of them.
+import ./support/shapes { check_shapes }
 
 fn main() { check_shapes([0, 1, 2]) }
