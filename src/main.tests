@@ -6,8 +6,8 @@ import server/request_search
 import server/scenarios
 import ./roster { Employee }
 import ./samples { clinic, hour, worker }
-import ./scenes/setups { plan_a_day }
 import ./scenes/requests { choice, record, sheet_path, signed_in, team, wait_until }
+import ./scenes/setups { plan_a_day }
 
 pub const team_token = "a-long-token-for-the-team"
 

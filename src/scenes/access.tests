@@ -6,8 +6,8 @@ import server/two_worlds
 import /src/main { with_server }
 import /src/roster { Employee }
 import /src/samples { clinic, shift, worker }
-import ./setups { plan_a_day }
 import ./requests { choice, key_of, load, place_of, plan, signed_in, team }
+import ./setups { plan_a_day }
 
 test "the health check needs no token, and the list of campaigns does" with scenarios {
   with_server(() => {

@@ -4,11 +4,11 @@ import server/scenarios
 import /src/main { with_server }
 import /src/samples { clinic, hour, small_ward, worker }
 import /src/schedule { Place }
-import ./setups { plan_a_morning }
 import ./requests {
   choice, held_by, hire, is_refused, load, place_of, plan, sessions, signed_in, start_of, starts_of,
   team, unreached,
 }
+import ./setups { morning_on_a_small_ward, plan_a_morning }
 
 type Bottleneck = max_away | seats
 
@@ -24,7 +24,7 @@ fn plan_for_bo_and_cy(shifts_end: Int = 12, bottleneck: Bottleneck = :max_away) 
 
 test "a switch can't take the only time at which a late hire could be planned for" with scenarios {
   with_server(() => {
-    _ = plan_a_morning()
+    plan_a_morning(morning_on_a_small_ward())
     _ = hire("eva", worker(11, 12, "es"))
     expect unreached().json_at("reasons") == `{"not_planned":1}`
 
@@ -46,7 +46,7 @@ test "a switch can't take the only time at which a late hire could be planned fo
 
 test "a switch can take one of a late hire's times, if they have another" with scenarios {
   with_server(() => {
-    _ = plan_a_morning()
+    plan_a_morning(morning_on_a_small_ward())
     _ = hire("eva", worker(10, 12, "es"))
     expect signed_in("ann").put("/me/place", choice(2)).status() == 200
     _ = plan()
@@ -56,7 +56,7 @@ test "a switch can take one of a late hire's times, if they have another" with s
 
 test "no time is kept for someone whom no plan could reach" with scenarios {
   with_server(() => {
-    _ = plan_a_morning()
+    plan_a_morning(morning_on_a_small_ward())
     _ = hire("eva", worker(11, 12, "vi"))
     expect unreached().json_at("reasons") == `{"no_language":1}`
     expect signed_in("ann").put("/me/place", choice(2)).status() == 200
@@ -65,7 +65,7 @@ test "no time is kept for someone whom no plan could reach" with scenarios {
 
 test "a switch can't move a colleague into a late hire's only time" with scenarios {
   with_server(() => {
-    _ = plan_a_morning()
+    plan_a_morning(morning_on_a_small_ward())
     _ = hire("di", worker(9, 12, "en", "desk"))
     expect start_of("di") == hour(11)
     _ = hire("eva", worker(11, 12, "es"))

@@ -37,13 +37,11 @@ pub fn choice(session: Int) -> Text { json.object().put("session", session).fini
 
 pub fn sheet_path(session: Int) -> Text { "/campaigns/fall/sessions/{session}/attendance" }
 
-pub fn record(session: Int, present: [Str]) -> Reply {
-  team().put(sheet_path(session), json.object().put("present", present).finish())
-}
-
-pub fn record_with(session: Int, present: [Str], walk_ins: [Str]) -> Reply {
-  body = json.object().put("present", present).put("walk_ins", walk_ins).finish()
-  team().put(sheet_path(session), body)
+// The request has no list of walk-ins unless one is given.
+pub fn record(session: Int, present: [Str], walk_ins: [Str]? = none) -> Reply {
+  var body = json.object().put("present", present)
+  if walk_ins is some(ids) { body = body.put("walk_ins", ids) }
+  team().put(sheet_path(session), body.finish())
 }
 
 // The server's clock may be a fraction of a second behind the test's.

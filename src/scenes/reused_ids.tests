@@ -3,32 +3,30 @@ import random
 import tasks
 import server/scenarios { Reply, TestClient, kill, start, wait }
 import /src/main { with_server }
-import /src/samples { clinic, worker }
-import ./setups { plan_a_day, plan_a_morning }
-import ./requests { choice, hire, is_refused, key_of, listed_schedule, load, plan, signed_in, team }
+import /src/roster { Roster }
+import /src/samples { worker }
+import ./requests { choice, hire, is_refused, key_of, listed_schedule, load, signed_in, team }
+import ./setups { morning, morning_on_a_small_ward, plan_a_day, plan_a_morning }
 
 fn switch_once(client: TestClient, idempotency_key: Str, session: Int) -> Reply {
   client.with_header("idempotency-key", idempotency_key).put("/me/place", choice(session))
 }
 
-// Loads a campaign in which Ann can have either of two sessions.
-fn plan_for_ann() {
-  var roster = clinic([("al", worker(9, 10)), ("bo", worker(11, 12))])
-  _ = load(roster)
-  _ = plan()
-  roster.employees["ann"] = worker(9, 12)
-  _ = load(roster)
+fn without_ann() -> Roster {
+  var roster = morning()
+  roster.employees.retain((id, _) => id != "ann")
+  roster
 }
 
 test "someone who's given a leaver's id doesn't get the leaver's reply" with scenarios {
   with_server(() => {
-    _ = plan_a_morning()
+    plan_a_morning(morning_on_a_small_ward())
     expect switch_once(signed_in("ann"), "switch-1", 2).status() == 200
     if each(true, false) {
       _ = team().delete("/campaigns/fall/employees/ann")
     } else {
       _ = team().delete("/campaigns/fall")
-      _ = plan_a_morning()
+      plan_a_morning(morning_on_a_small_ward())
     }
 
     _ = hire("ann", worker(9, 10))
@@ -57,7 +55,7 @@ test "a leaver's slow request isn't answered for the next person with their id" 
 test "a switch is a repeat just when the same person has sent it before" (seed: u32)
     with scenarios {
   with_server(() => {
-    plan_for_ann()
+    plan_a_morning(morning())
     var rng = random.new(seed), ann = signed_in("ann")
     var sent = Map<Int, Int>(), confirmed: Int? = none  // These are about whoever is Ann now.
     for _ in 0..20 {
@@ -67,11 +65,11 @@ test "a switch is a repeat just when the same person has sent it before" (seed: 
           if rng.below(2) == 0 { _ = team().delete(key_of("ann")) }
           _ = match rng.below(3) {
             0 => team().delete("/campaigns/fall/employees/ann")
-            1 => load(clinic([("al", worker(9, 10)), ("bo", worker(11, 12))]))
+            1 => load(without_ann())
             else => team().delete("/campaigns/fall")
           }
 
-          plan_for_ann()
+          plan_a_morning(morning())
           (ann, sent, confirmed) = (signed_in("ann"), Map(), none)
         }
         1 => {

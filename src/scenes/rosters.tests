@@ -5,11 +5,11 @@ import /src/main { with_server }
 import /src/roster { Employee, Presenter, Roster }
 import /src/samples { clinic, day_worker, hour, hours, one_day, session_at, shift, worker }
 import /src/schedule { Place, Session }
-import ./setups { plan_a_day }
 import ./requests {
   choice, expect_plan_changes_nothing, expect_unreached, held_by, listed_schedule, load, place_of,
   plan, sessions, signed_in, start_of, team, unreached,
 }
+import ./setups { plan_a_day }
 
 test "a roster survives a crash, and only the team can read or replace it" with scenarios {
   with_server(() => {

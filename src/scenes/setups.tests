@@ -1,7 +1,7 @@
 // Planned campaigns that the scenes of several subjects start from.
-import /src/roster { Department, Employee, Presenter, Roster }
-import /src/samples { clinic, hour, worker }
-import ./requests { listed_schedule, load, plan, start_of }
+import /src/roster { Employee, Presenter, Roster }
+import /src/samples { clinic, day_worker, hour, worker }
+import ./requests { listed_schedule, load, plan, starts_of }
 
 // Session 1 is at 8:00, and is full with Ann and Bo, who have no other option. Session 2 is at
 // 14:00 with Cy and Di, and session 3 is at 20:00 with Ed. Cy and Di could come to any of them.
@@ -23,36 +23,36 @@ pub fn plan_a_day() {
   ]))
 }
 
-// Ann and Al are in session 1 at 9:00, and Bo is in session 2 at 11:00. Ann could come to either.
-pub fn plan_two_sessions() -> Roster {
+// Al can only come at 9:00, and Bo only at 11:00. Ann could come with either.
+pub fn morning() -> Roster {
   var roster = clinic([
-    ("ann", Employee { ..worker(9, 12), name: "Ann", deadline: hour(24) }),
-    ("al", Employee { ..worker(9, 10), name: "Al", deadline: hour(24) }),
-    ("bo", Employee { ..worker(11, 12), name: "Bo", deadline: hour(24) }),
+    ("ann", Employee { ..day_worker(9, 12), name: "Ann" }),
+    ("al", Employee { ..day_worker(9, 10), name: "Al" }),
+    ("bo", Employee { ..day_worker(11, 12), name: "Bo" }),
   ])
   roster.departments.swap_remove("lab")
   roster.departments["ward"].max_away = 5
   roster.presenters["pat"].languages = ["en"]
-  _ = load(roster)
-  _ = plan()
-  expect ["ann", "al", "bo"].map(id => listed_schedule().places[id].session) == [1, 1, 2]
   roster
 }
 
-// The ward spares one person. Ann and Al are in session 1 at 9:00, and Bo is in session 2 at 11:00.
-pub fn plan_a_morning() -> Roster {
-  var roster = clinic([
-    ("ann", worker(9, 12)),
-    ("al", worker(9, 10, "en", "desk")),
-    ("bo", worker(11, 12, "en", "desk")),
-  ])
-  roster.departments["desk"] = Department { ..roster.departments["ward"], max_away: 5 }
+// Al and Bo work at a desk, and Ann's ward spares one person. With a second room and a presenter
+// for Spanish, only Ann can keep a late hire on the ward from a time.
+pub fn morning_on_a_small_ward() -> Roster {
+  var roster = morning()
+  roster.departments["desk"] = copy roster.departments["ward"]
+  for id in ["al", "bo"] { roster.employees[id].shifts[0].department = "desk" }
   roster.departments["ward"].max_away = 1
   roster.rooms["elm"] = copy roster.rooms["oak"]
-  roster.presenters["pat"].languages = ["en"]
   roster.presenters["rosa"] = Presenter { ..roster.presenters["pat"], languages: ["es"] }
+  roster
+}
+
+// Ann and Al are then in session 1 at 9:00, and Bo is in session 2 at 11:00.
+pub fn plan_a_morning(roster: Roster) {
   _ = load(roster)
   _ = plan()
-  expect ["ann", "al", "bo"].map(id => start_of(id)) == [hour(9), hour(9), hour(11)]
-  roster
+  people = ["ann", "al", "bo"]
+  expect people.map(id => listed_schedule().places[id].session) == [1, 1, 2]
+  expect starts_of(people) == [hour(9), hour(9), hour(11)]
 }

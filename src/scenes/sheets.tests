@@ -5,15 +5,16 @@ import /src/main { with_server }
 import /src/roster { Employee, Roster }
 import /src/samples { clinic, hour, shift, worker }
 import /src/schedule { Place }
-import ./setups { plan_two_sessions }
 import ./requests {
-  choice, held_by, hire, is_briefed, is_refused, load, missed, place_of, plan, record, record_with,
-  sessions, sheet, sheet_path, signed_in, start_of, team, unreached, wait_until,
+  choice, held_by, hire, is_briefed, is_refused, load, missed, place_of, plan, record, sessions,
+  sheet, sheet_path, signed_in, start_of, team, unreached, wait_until,
 }
+import ./setups { morning, plan_a_morning }
 
 fn after_first_session(scene: fn(Roster)) {
   with_server(() => {
-    roster = plan_two_sessions()
+    roster = morning()
+    plan_a_morning(roster)
     wait_until(hour(10))
     scene(roster)
   })
@@ -22,7 +23,7 @@ fn after_first_session(scene: fn(Roster)) {
 test "a session's sheet is due once it's over, and only the team sees or records it"
     with scenarios {
   with_server(() => {
-    _ = plan_two_sessions()
+    plan_a_morning(morning())
     wait_until(hour(10) - 1m)
     for reply in [team().get(sheet_path(1)), record(1, ["al"])] {
       expect is_refused(reply, "not_over")
@@ -63,7 +64,7 @@ test "a sheet keeps those who switch or lose their place after its session, unti
 
 test "someone who switches before their session ends isn't on its sheet" with scenarios {
   with_server(() => {
-    _ = plan_two_sessions()
+    plan_a_morning(morning())
     wait_until(hour(10) - 1m)
     expect team().put(place_of("ann"), choice(2)).status() == 200
     wait_until(hour(12))
@@ -287,6 +288,6 @@ test "a request can name as many of the longest ids as a roster has people" with
     wait_until(hour(10))
     ids = List.filled(10_000, id[..])
     expect record(1, ids).status() == 200 and is_briefed(id)
-    expect record_with(1, ids, ids).status() == 200 and is_briefed(id)
+    expect record(1, ids, ids).status() == 200 and is_briefed(id)
   })
 }

@@ -2,8 +2,8 @@
 import tasks
 import server/scenarios
 import /src/main { with_server }
-import ./setups { plan_a_day }
 import ./requests { choice, place_of, sessions, signed_in, team }
+import ./setups { plan_a_day }
 
 test "the team sees an employee's options, and switches for them" with scenarios {
   with_server(() => {
