@@ -63,7 +63,7 @@ fn remove_employee(team: Team, request: Request, campaign: Id, employee: Id) -> 
 }
 
 // Drops the keys, sessions and places that no longer hold, and seats whoever can be seated.
-fn replace_roster(
+pub fn replace_roster(
   edit state: State,
   campaign: Str,
   roster: Frozen<Roster>,

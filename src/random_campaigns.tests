@@ -1,19 +1,27 @@
-// Runs random campaigns, and compares each step with the model.
+// Runs random campaigns through the whole service, short of HTTP and the disk, and compares each
+// step with the slow models.
 import random { Rng }
 import server/saved_state
+import ./access
 import ./attendance
 import ./attendance_model { after_recording, marked_in, sheet_of }
+import ./board { Board }
+import ./campaigns { replace_roster }
 import ./model { World, new_session }
 import ./past_shifts { PastShifts }
+import ./planner
+import ./plans
 import ./random_rosters {
   Part, change_at_random, day_length, half_hour, random_hire, random_roster, roomy_roster,
 }
 import ./reasons { Reason }
 import ./reasons_model { why_unreached }
 import ./reload_model
-import ./roster { Shift }
-import ./schedule { Mark }
+import ./roster { Id, Roster, Shift }
+import ./schedule { Mark, Schedule }
+import ./seating
 import ./sheets
+import ./state { State }
 
 fn World.board(self) -> Board { Board.open(Frozen.of(@roster), @schedule, @now) }
 
