@@ -4,8 +4,8 @@ import json { Json }
 import server/http { Request, Response }
 import server/verbs { Verbs }
 import ./access { Team }
-import ./board { Board }
 import ./campaigns
+import ./carry_over { open_board }
 import ./roster { Id }
 import ./schedule { Mark, Schedule, Sheet }
 import ./seating
@@ -79,7 +79,7 @@ pub fn record_and_rebook(
 
   past = state.past(campaign)
   sheets.record(edit schedule, roster.value, past.value, session, present.union(walk_ins), now)
-  var board = Board.open(roster, schedule, now)
+  var board = open_board(roster, schedule, now)
   seating.fill(edit board)
   campaigns.save_and_report(edit state, campaign, board)
 }

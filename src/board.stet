@@ -58,108 +58,23 @@ pub type Board {
   sheets: Frozen<Sheets>,  // In full, so that they don't change with the seats
 }
 
-// Keeps whatever in `saved` still holds with this roster, and drops the rest.
-pub fn Board.open(
+// A board with no sessions or places yet. carry_over.stet decides which of the saved ones it gets.
+pub fn Board.empty(
   roster: Frozen<Roster>,
-  saved: Schedule,
   now: Moment,
-  previous: Frozen<Roster>? = none,
+  next_session_id: Int,
+  take sheets: Sheets,
 ) -> Board {
-  var board = Board {
+  Board {
     roster,
     now,
     opens: now + 1m * roster.settings.notice_minutes,
     seats: List.filled(roster.employees.size, none),
     spare: spare_by_department(roster),
     away: List.filled(roster.departments.size, List<Party>()),
-    next_session_id: saved.next_session_id,
-    sheets: Frozen.of(without_leavers(sheets.in_full(saved, now), roster)),
+    next_session_id,
+    sheets: Frozen.of(sheets),
   }
-
-  unbooked = Hosts.of(roster)
-  for entry in saved.sessions.entry_list().sorted_by(entry => entry.value.span.start) {
-    if entry.value.span.end <= now or unbooked.can_hold(entry.value) {
-      board.insert(entry.key, entry.value)
-    }
-  }
-
-  // Sessions compete if a presenter no longer has time to travel between them. Those that are over
-  // come first, then each as its first place is kept, and last those that are left empty.
-  var kept = Bookings { hosts: unbooked }
-  for _, sitting in board.sittings {
-    if sitting.session.span.end <= now { kept.add(sitting) }
-  }
-
-  for (person, seat) in board.ranked_places(saved, previous) {
-    if board.obstacle(seat.option) is none and kept.try_add(board.sittings[seat.option.session]) {
-      board.seat(person, seat)
-    }
-  }
-
-  for _, sitting in board.sittings { _ = kept.try_add(sitting) }
-  board.keep_sessions(kept.sessions)
-  board
-}
-
-fn without_leavers(take all: Sheets, roster: Roster) -> Sheets {
-  for session in all.keys() {
-    all[session].marks.retain((id, _) => roster.employees.has(id))
-  }
-
-  all
-}
-
-// The sessions that have been given their rooms and presenters.
-type Bookings { hosts: Hosts, sessions: Set<Int> = Set() }
-
-fn Bookings.add(edit self, sitting: Sitting) {
-  @hosts.book(sitting.session)
-  @sessions.add(sitting.id)
-}
-
-// Returns false if another session is in the way.
-fn Bookings.try_add(edit self, sitting: Sitting) -> Bool {
-  if @sessions.has(sitting.id) { return true }
-  if not @hosts.can_hold(sitting.session) { return false }
-  @add(sitting)
-  true
-}
-
-// The saved places that still suit their holders. Those in closed sessions come first, then those
-// that are confirmed, then those whose holders were in the same department in the `previous`
-// roster, and then the earliest.
-fn Board.ranked_places(self, saved: Schedule, previous: Frozen<Roster>?) -> List<(Int, Seat)> {
-  var places = List<(Int, Seat)>()
-  for id, place in saved.places {
-    person = @roster.employees.position(id) else continue
-    option = @held_option(person, place.session) else continue
-    places.push((person, Seat { option, is_confirmed: place.is_confirmed }))
-  }
-
-  places.sort_by(((person, seat)) => {
-    has_transferred =
-      previous is some(earlier) and @has_transferred(earlier.value, person, seat.option)
-    start = @sittings[seat.option.session].session.span.start
-    (start >= @opens, not seat.is_confirmed, has_transferred, start)
-  })
-
-  places
-}
-
-// Like `option`, for a place that the person has already. Once its session is over, shifts have no
-// bearing on it.
-fn Board.held_option(self, person: Int, session_id: Int) -> Option? {
-  (employee, session) = (@employee(person), (try @sittings.get(session_id)).session)
-  if session.span.end > @now { return @option(person, session_id) }
-  if session.counts_for(employee) { Option { session: session_id, department: none } } else { none }
-}
-
-// Whether this option takes a person from another department than it did in an earlier roster.
-fn Board.has_transferred(self, earlier: Roster, person: Int, option: Option) -> Bool {
-  employee = earlier.employees.get(@roster.employees.key_at(person)) else return true
-  department = @roster.departments.key_at(option.department else return false)
-  span = @sittings[option.session].session.span
-  not employee.shifts.any(shift => shift.span().contains(span) and shift.department == department)
 }
 
 fn spare_by_department(roster: Roster) -> List<Spare> {
@@ -482,7 +397,7 @@ pub fn Board.cancel_unused_sessions(edit self, which: fn(Sitting) -> Bool) {
 }
 
 // Cancels the others, which have to be empty.
-fn Board.keep_sessions(edit self, kept: Set<Int>) {
+pub fn Board.keep_sessions(edit self, kept: Set<Int>) {
   @sittings.retain((id, _) => kept.has(id))
   @timetable.retain(id => kept.has(id))
   @vacant.retain(id => kept.has(id))
@@ -492,11 +407,12 @@ fn Board.keep_sessions(edit self, kept: Set<Int>) {
 pub fn Board.add_session(edit self, session: Session) -> Int {
   id = @next_session_id
   @next_session_id += 1
-  @insert(id, session)
+  @insert_session(id, session)
   id
 }
 
-fn Board.insert(edit self, id: Int, session: Session) {
+// Like `add_session`, for one that has its id already.
+pub fn Board.insert_session(edit self, id: Int, session: Session) {
   // Only a session that's over can have lost its room.
   seats = if session.span.end <= @now { 0 } else { @roster.rooms[session.room].seats }
   @sittings[id] = Sitting { id, session, seats }

@@ -5,6 +5,7 @@ import server/http { Request, Response }
 import server/verbs { Verbs }
 import ./access { Team }
 import ./board { Board }
+import ./carry_over { open_board }
 import ./past_shifts
 import ./planner
 import ./plans
@@ -81,7 +82,7 @@ pub fn replace_roster(
     if not roster.employees.has(key.1) { state.keys.remove(key) }
   }
 
-  var board = Board.open(roster, state.schedule(campaign).value, now, previous)
+  var board = open_board(roster, state.schedule(campaign).value, now, previous)
   seating.fill(edit board)
   save_and_report(edit state, campaign, board)
 }

@@ -1,5 +1,6 @@
 import random
 import ./audiences { Audience }
+import ./carry_over { open_board }
 import ./random_rosters { day_length, half_hour, random_roster, roomy_roster }
 import ./samples { hour }
 import ./schedule { Schedule }
@@ -23,7 +24,7 @@ test "weighing runs of starts picks the same sessions as trying every start" (se
   var rng = random.new(seed)
   var roster = if rng.below(2) == 0 { random_roster(edit rng) } else { roomy_roster(edit rng) }
   roster.settings.start_every_minutes = 5
-  board = Board.open(Frozen.of(roster), Schedule {}, half_hour(-1))
+  board = open_board(Frozen.of(roster), Schedule {}, half_hour(-1))
   found = Survey.of(board)
   var draft = copy found.blank, plain = copy found.blank
   add_sessions(edit draft, board, found, List.filled(board.seats.size, true))

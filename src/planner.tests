@@ -1,10 +1,11 @@
+import ./carry_over { open_board }
 import ./plans { adopt }
 import ./roster { Room, Roster, Settings }
 import ./samples { clinic, hour, hours, schedule_of, session_at, small_ward, worker }
 import ./schedule { Schedule, Session }
 
 fn planned(roster: Roster, saved: Schedule = Schedule {}, now: Int = 0) -> Schedule {
-  var board = Board.open(Frozen.of(roster), saved, hour(now))
+  var board = open_board(Frozen.of(roster), saved, hour(now))
   adopt(edit board, propose(board))
   board.schedule()
 }
@@ -45,13 +46,13 @@ test "planning again keeps places, and cancels a session that nobody is in" {
 
 test "proposals that have gone stale are left out" {
   roster = clinic([("a", worker(8, 16))])
-  var board = Board.open(Frozen.of(roster), Schedule {}, hour(0))
+  var board = open_board(Frozen.of(roster), Schedule {}, hour(0))
   proposals = propose(board)
   for _ in 0..2 { adopt(edit board, proposals) }
   expect board.schedule() == schedule_of([(session_at(8), ["a"])])
 
   for (changed, now) in [(clinic([("a", worker(9, 16))]), 0), (clinic([]), 0), (roster, 9)] {
-    board = Board.open(Frozen.of(changed), Schedule {}, hour(now))
+    board = open_board(Frozen.of(changed), Schedule {}, hour(now))
     adopt(edit board, proposals)
     expect board.sittings.is_empty()
   }
@@ -74,9 +75,9 @@ test "a plan that was made for other settings adds no session of the old length 
     Settings { session_minutes: 60, start_every_minutes: 15 },
   )
   roster.employees["a"].shifts[0].start += 15m
-  proposals = propose(Board.open(Frozen.of(roster), Schedule {}, hour(0)))
+  proposals = propose(open_board(Frozen.of(roster), Schedule {}, hour(0)))
 
-  var board = Board.open(Frozen.of(clinic([("a", worker(8, 16))])), Schedule {}, hour(0))
+  var board = open_board(Frozen.of(clinic([("a", worker(8, 16))])), Schedule {}, hour(0))
   adopt(edit board, proposals)
   expect board.sittings.is_empty()
 }

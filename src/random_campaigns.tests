@@ -7,6 +7,7 @@ import ./attendance
 import ./attendance_model { after_recording, marked_in, sheet_of }
 import ./board { Board }
 import ./campaigns { replace_roster }
+import ./carry_over { open_board }
 import ./model { World, new_session }
 import ./past_shifts { PastShifts }
 import ./planner
@@ -23,7 +24,7 @@ import ./seating
 import ./sheets
 import ./state { State }
 
-fn World.board(self) -> Board { Board.open(Frozen.of(@roster), @schedule, @now) }
+fn World.board(self) -> Board { open_board(Frozen.of(@roster), @schedule, @now) }
 
 fn World.state(self) -> State {
   var state = State {}

@@ -1,4 +1,5 @@
 import random
+import ./carry_over { open_board }
 import ./planner
 import ./plans
 import ./random_rosters { half_hour, random_roster }
@@ -8,7 +9,7 @@ import ./schedule { Schedule }
 
 // The finding for the last person in the roster.
 fn finding(roster: Roster, saved: Schedule = Schedule {}, now: Int = 0) -> Finding {
-  explain(Board.open(Frozen.of(roster), saved, hour(now))).last()
+  explain(open_board(Frozen.of(roster), saved, hour(now))).last()
     else panic("someone lacks a place")
 }
 
@@ -94,8 +95,8 @@ test "someone's shifts or deadline are blamed just when nothing else could help"
   var roster = random_roster(edit rng)
   roster.settings.notice_minutes = rng.below(240)
   now = half_hour(0) + 1m * rng.below(360)
-  for Finding { person, reason, .. } in explain(Board.open(Frozen.of(roster), Schedule {}, now)) {
-    var board = Board.open(Frozen.of(ideal_for(roster, person)), Schedule {}, now)
+  for Finding { person, reason, .. } in explain(open_board(Frozen.of(roster), Schedule {}, now)) {
+    var board = open_board(Frozen.of(ideal_for(roster, person)), Schedule {}, now)
     plans.adopt(edit board, planner.propose(board))
     expect (reason is :no_shift | :deadline_passed) == (board.seats[0] is none)
   }

@@ -1,9 +1,10 @@
+import ./carry_over { open_board }
 import ./roster { Employee, Period, Presenter, Room, Roster }
 import ./samples { clinic, hour, hours, schedule_of, session_at, shift, small_ward, worker }
 import ./schedule { Place, Schedule, Session }
 
 fn filled(roster: Roster, saved: Schedule, now: Int = 0) -> Schedule {
-  var board = Board.open(Frozen.of(roster), saved, hour(now))
+  var board = open_board(Frozen.of(roster), saved, hour(now))
   fill(edit board)
   board.schedule()
 }
@@ -106,7 +107,7 @@ test "a colleague isn't moved out of a session that has begun" {
 }
 
 fn after_choice(roster: Roster, saved: Schedule, id: Str, session: Int, now: Int = 0) -> Schedule {
-  var board = Board.open(Frozen.of(roster), saved, hour(now))
+  var board = open_board(Frozen.of(roster), saved, hour(now))
   choose(
     edit board,
     roster.employees.position(id) else panic("the test names an employee"),

@@ -5,6 +5,7 @@ import server/store
 import ./access
 import ./audit
 import ./board { Board }
+import ./carry_over { open_board }
 import ./continuity { Change }
 import ./past_shifts { PastShifts }
 import ./roster { Roster }
@@ -49,7 +50,7 @@ pub fn State.past(self, campaign: Str) -> Frozen<PastShifts> {
 }
 
 pub fn State.board(self, campaign: Str, now: Moment) -> Board {
-  Board.open(@roster(campaign), @schedule(campaign).value, now)
+  open_board(@roster(campaign), @schedule(campaign).value, now)
 }
 
 pub fn State.save(edit self, campaign: Str, board: Board) {
