@@ -1,6 +1,5 @@
 // A working copy of a campaign's schedule, with the indexes that make it quick to ask who can go
 // where. Here a person is an employee's position in the roster, and likewise for a department.
-import json { Json }
 import ./hosts { Hosts }
 import ./roster { Employee, Id, Roster }
 import ./schedule { Mark, Place, Schedule, Session }
@@ -15,15 +14,8 @@ pub data Option { session: Int, department: Int? }
 
 pub data Seat { option: Option, is_confirmed: Bool = false }
 
-// Why an option has no place for one more. The last two only stand in the way of a switch.
-pub type Obstacle =
-  | minimum_staffing
-  | too_many_away
-  | session_full
-  | someones_only_option
-  | already_briefed
-
-pub Obstacle is Json
+// Why an option has no place for one more.
+pub type Obstacle = minimum_staffing | too_many_away | session_full
 
 // A seat that's `reserved` is taken by nobody in particular, while a change is being tried.
 pub data Sitting {

@@ -4,7 +4,7 @@ import json { Json }
 import server/http { Request, Response, SignedIn }
 import server/verbs { Verbs }
 import ./access { Team }
-import ./board { Board, Obstacle }
+import ./board { Board }
 import ./roster { Id }
 import ./seating { Refusal }
 import ./sheets
@@ -12,8 +12,8 @@ import ./state { database, State }
 import ./views { SessionView }
 
 pub fn add_routes(edit router: http.Router<Text>) {
-  // Each of these looks out for everyone who is waiting. That takes well under a second, but a busy
-  // machine mustn't make a switch that was offered fail.
+  // Each of these looks out for everyone who is waiting. That takes about 3 s on the hardest
+  // rosters in README.md, and a busy machine mustn't make a switch that was offered fail.
   router.with(http.Options { memory: 1 << 30, cpu: 10s }, group => {
     group.read("GET /me/place", show_own)
     group.write("PUT /me/place", choose_own)
@@ -61,7 +61,7 @@ fn choose_for_team(
 }
 
 data PlaceView is Json { session: SessionView, confirmed: Bool }
-data OptionView { session: SessionView, obstacle: Obstacle? }
+data OptionView { session: SessionView, obstacle: Refusal? }
 OptionView is Json { writes_null = true }
 
 data Overview {
@@ -122,22 +122,21 @@ fn to_error(refusal: Refusal) -> error.Error {
       code: "unsuitable",
     )
     :closed => error.conflict("it's too late to join that session", code: "closed")
-    :blocked(:session_full) => error.conflict(
+    :session_full => error.conflict(
       "that session is full, and no one move would free a seat",
       code: "session_full",
     )
-    :blocked(:minimum_staffing) => error.conflict(
+    :minimum_staffing => error.conflict(
       "your department would drop below its minimum staffing",
       code: "minimum_staffing",
     )
-    :blocked(:too_many_away) =>
+    :too_many_away =>
       error.conflict("too many people from your department would be away", code: "too_many_away")
-    :blocked(:someones_only_option) => error.conflict(
+    :someones_only_option => error.conflict(
       "that would leave someone else with no time for a briefing",
       code: "someones_only_option",
     )
-    :blocked(:already_briefed) =>
-      error.conflict("you've already been to a briefing", code: "already_briefed")
+    :already_briefed => error.conflict("you've already been to a briefing", code: "already_briefed")
   }
 }
 

@@ -150,9 +150,9 @@ fn World.switch_to(edit self, person: Int, session: Int, ways: [Schedule]) {
   var board = @board()
   seating.choose(edit board, person, session) catch refusal {
     expect not is_possible and board.schedule() == @schedule
-    expect (refusal is :blocked(:already_briefed)) == @is_briefed(id)
+    expect (refusal is :already_briefed) == @is_briefed(id)
     listed = seating.choices(board, person).first_where(((option, _)) => option.session == session)
-    expect (listed else return).1 is some(obstacle) and refusal == :blocked(obstacle)
+    expect (listed else return).1 == refusal
     return
   }
 

@@ -1,5 +1,6 @@
 // Gives out places in sessions that exist. To make room, it may move one provisional place to
 // another session, but it never takes a place away.
+import json { Json }
 import ./board { Board, Obstacle, Option, Seat }
 import ./leads { Leads }
 import ./making_room { Move }
@@ -60,7 +61,24 @@ pub fn in_order_of_need(board: Board, people: [Int]) -> List<Int> {
     .map(entry => entry.2)
 }
 
-pub type Refusal = no_such_session | unsuitable | closed | blocked(Obstacle)
+// Why a switch is refused.
+pub type Refusal =
+  | no_such_session
+  | already_briefed
+  | unsuitable
+  | closed
+  | minimum_staffing
+  | too_many_away
+  | session_full
+  | someones_only_option
+
+pub Refusal is Json
+
+table refusal_for(obstacle: Obstacle) -> Refusal {
+  :minimum_staffing => :minimum_staffing
+  :too_many_away    => :too_many_away
+  :session_full     => :session_full
+}
 
 // Gives a person a confirmed place in a session, which may be the one that they're already in. If
 // it's refused, no place has changed.
@@ -86,7 +104,7 @@ pub fn choose(edit board: Board, person: Int, session: Int) {
   }
 
   if not board.sittings.has(session) { fail Refusal.no_such_session }
-  if board.is_briefed(person) { fail Refusal.blocked(:already_briefed) }
+  if board.is_briefed(person) { fail Refusal.already_briefed }
   option = board.option(person, session) else fail Refusal.unsuitable
   if not board.is_open(session) { fail Refusal.closed }
 
@@ -97,19 +115,19 @@ pub fn choose(edit board: Board, person: Int, session: Int) {
   match judge_switch(edit board, edit leads, edit unplanned, person, option) {
     :free => board.seat(person, chosen)
     :after(move) => make_room(edit board, person, chosen, move)
-    :blocked(obstacle) => {
+    :refused(refusal) => {
       if previous is some(seat) { board.seat(person, seat) }
-      fail Refusal.blocked(obstacle)
+      fail refusal
     }
   }
 
   fill(edit board)
 }
 
-// Each of a person's options, with the obstacle that `choose` would refuse it for.
-pub fn choices(take board: Board, person: Int) -> List<(Option, Obstacle?)> {
+// Each of a person's options, with any refusal that `choose` would give.
+pub fn choices(take board: Board, person: Int) -> List<(Option, Refusal?)> {
   if board.is_briefed(person) {
-    return board.options(person).map(option => (option, some(Obstacle.already_briefed)))
+    return board.options(person).map(option => (option, some(Refusal.already_briefed)))
   }
 
   var unplanned = Unplanned.of(board, person), leads = Leads.start(board)
@@ -117,7 +135,7 @@ pub fn choices(take board: Board, person: Int) -> List<(Option, Obstacle?)> {
   board.options(person).map(option => {
     if held == option { return (option, none) }  // Confirming always works.
     verdict = judge_switch(edit board, edit leads, edit unplanned, person, option)
-    (option, if verdict is :blocked(obstacle) { obstacle } else { none })
+    (option, if verdict is :refused(refusal) { refusal } else { none })
   })
 }
 
@@ -156,7 +174,7 @@ fn find_room(edit board: Board, edit leads: Leads, person: Int) -> (Option, Move
   none
 }
 
-type Verdict = free | after(Move<Option>) | blocked(Obstacle)
+type Verdict = free | after(Move<Option>) | refused(Refusal)
 
 // Whether someone who has given up their seat could switch to an option, and by what move.
 fn judge_switch(
@@ -169,14 +187,15 @@ fn judge_switch(
   claim board.is_same_as(old board)
   claim if result is :after(move) { may_be_made(board, move) }
 
-  var obstacle = board.obstacle(option)
-    else return if unplanned.allow(option) { :free } else { :blocked(:someones_only_option) }
+  obstacle = board.obstacle(option)
+    else return if unplanned.allow(option) { :free } else { :refused(:someones_only_option) }
+  var refusal = refusal_for(obstacle)
   found = find_move(edit board, edit leads, person, option, move => {
-    obstacle = :someones_only_option  // This move would do, so nothing else is in the way.
+    refusal = :someones_only_option  // This move would do, so nothing else is in the way.
     unplanned.allow_with(option, move)
   })
 
-  if found is some(move) { :after(move) } else { :blocked(obstacle) }
+  if found is some(move) { :after(move) } else { :refused(refusal) }
 }
 
 // Seats a person by moving someone who's in the way.

@@ -117,7 +117,7 @@ fn after_choice(roster: Roster, saved: Schedule, id: Str, session: Int, now: Int
 }
 
 test "a switch is refused if it would take someone's only option" {
-  expect after_choice(trio(), all_placed(), "bo", 1) fails :blocked(:session_full)
+  expect after_choice(trio(), all_placed(), "bo", 1) fails :session_full
 }
 
 test "a switch can swap with a provisional place, but not with a confirmed one" {
@@ -127,7 +127,7 @@ test "a switch can swap with a provisional place, but not with a confirmed one" 
     after_choice(roster, schedule_of([(session_at(9), ["ann"]), (session_at(14), ["bo"])]), "bo", 1)
   expect swapped.places["bo"] == Place { session: 1, is_confirmed: true }
   expect swapped.places["ann"] == Place { session: 2 }
-  expect after_choice(roster, swapped, "ann", 1) fails :blocked(:session_full)
+  expect after_choice(roster, swapped, "ann", 1) fails :session_full
 }
 
 test "a seat that a switch frees goes to someone who lacks one" {
@@ -143,8 +143,8 @@ test "a switch is held to a department's minimum and its limit" {
   limited.departments["ward"].max_away = 1
   short.departments["ward"].periods = [Period { start: hour(8), end: hour(10), minimum_staff: 1 }]
   expect after_choice(pair, saved, "bo", 1).places["bo"].session == 1
-  expect after_choice(limited, saved, "bo", 1) fails :blocked(:too_many_away)
-  expect after_choice(short, saved, "bo", 1) fails :blocked(:minimum_staffing)
+  expect after_choice(limited, saved, "bo", 1) fails :too_many_away
+  expect after_choice(short, saved, "bo", 1) fails :minimum_staffing
 }
 
 test "a session that has begun can be confirmed or left, but not joined" {
@@ -167,9 +167,7 @@ test "of the moves that would make room, one that leaves a late hire their time 
   expect after_choice(roster, three_sessions(["ann"]), "di", 1).places["ann"].session == 3
 
   roster.employees["ann"] = worker(8, 16)
-  expect after_choice(roster, three_sessions(["ann"]), "di", 1) fails :blocked(
-    :someones_only_option
-  )
+  expect after_choice(roster, three_sessions(["ann"]), "di", 1) fails :someones_only_option
 }
 
 test "a switch and its move can't take a late hire's two times between them" {
@@ -179,9 +177,7 @@ test "a switch and its move can't take a late hire's two times between them" {
     ("eva", Employee { ..worker(0, 1, "es"), shifts: [shift(9, 10), shift(14, 15, "lab")] }),
   ])
   roster.departments["lab"].max_away = 1
-  expect after_choice(roster, three_sessions(["ann"]), "di", 1) fails :blocked(
-    :someones_only_option
-  )
+  expect after_choice(roster, three_sessions(["ann"]), "di", 1) fails :someones_only_option
 }
 
 test "a late hire's only time can be taken, if the switch or its move gives them another" {
@@ -216,25 +212,19 @@ test "the time that a switch gives back has to suit each late hire" {
     }
   }
 
-  expect after_choice(roster, three_sessions([], ["ann"]), "ann", 1) fails :blocked(
-    :someones_only_option
-  )
+  expect after_choice(roster, three_sessions([], ["ann"]), "ann", 1) fails :someones_only_option
 }
 
 test "nobody joins an empty session whose room or presenter is a late hire's only one" {
   var roster = clinic([("ann", worker(8, 16)), ("eva", worker(14, 15, "es", "lab"))])
-  expect after_choice(roster, three_sessions(["ann"]), "ann", 2) fails :blocked(
-    :someones_only_option
-  )
+  expect after_choice(roster, three_sessions(["ann"]), "ann", 2) fails :someones_only_option
 
   // Pat would need the hour after the session to get to Eva's site.
   roster.departments["lab"].site = "south"
   roster.rooms["elm"] = Room { ..roster.rooms["oak"], site: "south" }
   roster.presenters["pat"].sites.push("south")
   roster.employees["eva"] = worker(15, 16, "es", "lab")
-  expect after_choice(roster, three_sessions(["ann"]), "ann", 2) fails :blocked(
-    :someones_only_option
-  )
+  expect after_choice(roster, three_sessions(["ann"]), "ann", 2) fails :someones_only_option
 
   roster.settings.travel_minutes = 0
   expect after_choice(roster, three_sessions(["ann"]), "ann", 2).places["ann"].session == 2
@@ -246,14 +236,14 @@ test "leaving a session that has begun frees no room for a late hire" {
   saved.sessions[1].span = hours(9, 11)
   roster = clinic([("ann", worker(8, 16)), ("eva", eva)])
   expect after_choice(roster, saved, "ann", 2, now: 9).places["ann"].session == 2
-  expect after_choice(roster, saved, "ann", 2, now: 10) fails :blocked(:someones_only_option)
+  expect after_choice(roster, saved, "ann", 2, now: 10) fails :someones_only_option
 }
 
 test "a late hire's only time is kept for them when it runs past midnight" {
   var roster = small_ward([("ann", worker(8, 30)), ("eva", worker(23, 25, "es"))])
   roster.settings.session_minutes = 120
   saved = schedule_of([(session_at(9), ["ann"]), (session_at(24), [])])
-  expect after_choice(roster, saved, "ann", 2) fails :blocked(:someones_only_option)
+  expect after_choice(roster, saved, "ann", 2) fails :someones_only_option
 }
 
 test "someone may use their own only time" {
@@ -280,5 +270,5 @@ test "a seat that then goes to someone who had none isn't part of the switch" {
   roster.employees["di"].shifts.push(shift(14, 15))
   roster.employees["ann"].languages.push("es")
   saved = schedule_of([(session_at(9), ["ann", "cy"]), (session_at(14, "es"), [])])
-  expect after_choice(roster, saved, "ann", 2) fails :blocked(:someones_only_option)
+  expect after_choice(roster, saved, "ann", 2) fails :someones_only_option
 }
