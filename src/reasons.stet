@@ -37,23 +37,26 @@ pub fn explain(board: Board) -> List<Finding> {
     outlook: Outlook.of(board),
   }
 
-  board.waiting().map(person => inquiry.explain(board, person))
+  board.waiting().map(person => inquiry.explain(person))
 }
 
+// The outlook has the board. `unbooked` has its rooms and presenters as if it had no sessions.
 type Inquiry { unbooked: FreeTimes, outlook: Outlook }
 
-fn Inquiry.explain(edit self, board: Board, person: Int) -> Finding {
+fn Inquiry.explain(edit self, person: Int) -> Finding {
   claim result.person == person
 
-  employee = board.employee(person)
-  if employee.deadline <= board.now { return Finding { person, reason: :deadline_passed } }
+  if @outlook.board.employee(person).deadline <= @outlook.board.now {
+    return Finding { person, reason: :deadline_passed }
+  }
 
-  if @first_to_plan(board, person) is some(closest) {
+  if @first_to_plan(person) is some(closest) {
     return Finding { person, reason: :not_planned, closest }
   }
 
-  spoken = @unbooked.hosts.spoken_of(employee.languages)
-  var finding = @try_new_sessions(board, person, spoken)
+  spoken = @unbooked.hosts.spoken_of(@outlook.board.employee(person).languages)
+  var finding = @try_new_sessions(person, spoken)
+  board = @outlook.board
   for option in board.options(person) {
     finding.consider(
       board,
@@ -77,54 +80,51 @@ fn Inquiry.explain(edit self, board: Board, person: Int) -> Finding {
 
 // The earliest time at which a person could come if a session were added, for them or for someone
 // who's in their way.
-fn Inquiry.first_to_plan(edit self, board: Board, person: Int) -> Closest? {
+fn Inquiry.first_to_plan(edit self, person: Int) -> Closest? {
   chance = @outlook.find_chance(person)
-  earlier = Span.between(board.opens, chance?.span.start else board.employee(person).deadline)
+  latest = chance?.span.start else @outlook.board.employee(person).deadline
+  earlier = Span.between(@outlook.board.opens, latest)
   way = if earlier is none { none } else { @outlook.find_way_by_move(person, starts: earlier) }
   spot = way?.spot else Spot.new(try chance)
-  closest_at(board, spot.department(), @outlook.span_of(spot))
+  closest_at(@outlook.board, spot.department(), @outlook.span_of(spot))
 }
 
-// The closest reason comes first, so a time that gets as far as one gets no further.
-const for_new_sessions: List<Reason> = [
-  :all_booked,
-  :too_many_away,
-  :minimum_staffing,
-  :no_presenter,
-  :no_room,
-]
+// What can keep a session from being added for someone. The closest comes first, so a time that
+// gets as far as one gets no further.
+table Hurdle       | reason: Reason {
+  all_booked       | :all_booked
+  too_many_away    | :too_many_away
+  minimum_staffing | :minimum_staffing
+  no_presenter     | :no_presenter
+  no_room          | :no_room
+}
 
-fn Inquiry.try_new_sessions(edit self, board: Board, person: Int, spoken: [Language]) -> Finding {
+fn Inquiry.try_new_sessions(edit self, person: Int, spoken: [Language]) -> Finding {
   claim result.person == person
 
-  windows = board.windows(person)
-  for reason in for_new_sessions {
+  windows = @outlook.board.windows(person)
+  for hurdle in Hurdle.all {
     for window in windows {
-      span = @first_as_close(board, window, spoken, reason) else continue
-      return Finding { person, reason, closest: closest_at(board, window.department, span) }
+      span = @first_as_close(window, spoken, hurdle) else continue
+      closest = closest_at(@outlook.board, window.department, span)
+      return Finding { person, reason: hurdle.reason, closest }
     }
   }
 
   Finding { person, reason: :no_shift }
 }
 
-// The earliest time in a window at which a new session would come at least as close as a reason.
-fn Inquiry.first_as_close(
-  edit self,
-  board: Board,
-  window: Window,
-  spoken: [Language],
-  reason: Reason,
-) -> Span? {
-  (Window { site, department, span }, settings) = (window, board.roster.settings)
-  spare = board.spare[department]
-  match reason {
+// The earliest time in a window at which a new session would get at least as far as a hurdle.
+fn Inquiry.first_as_close(edit self, window: Window, spoken: [Language], hurdle: Hurdle) -> Span? {
+  (Window { site, department, span }, settings) = (window, @outlook.board.roster.settings)
+  spare = @outlook.board.spare[department]
+  match hurdle {
     :all_booked => @unbooked.first_slot(site, spoken, spare.spare_times(span))?.0
     :too_many_away => @unbooked.first_slot(site, spoken, spare.above_minimum(span))?.0
     :minimum_staffing => @unbooked.first_slot(site, spoken, [span])?.0
     :no_presenter =>
       settings.first_slot((try @unbooked.hosts.first_room(site, try settings.starts(span))).start)
-    else => settings.first_slot((try settings.starts(span)).start)
+    :no_room => settings.first_slot((try settings.starts(span)).start)
   }
 }
 
